@@ -1,0 +1,94 @@
+// The books of one impact. They are kept in whole numbers, so that nothing is lost to rounding, and
+// a push through them is the only way in which one ball can change another's velocity.
+import ./ball { Weight }
+
+pub type Percent = Int where 0 <= it <= 100
+pub type Amount = Int where it >= 0
+
+// A velocity is in micrometers a second, and is positive to the right.
+pub data Body { weight: Weight, velocity: Int }
+
+pub fn Body.meters_a_second(self) -> F64 { F64(@velocity) / 1e6 }
+
+pub spec fn momentum(bodies: [Body]) -> Int { bodies.sum(body => body.weight * body.velocity) }
+
+// This is twice the kinetic energy, which keeps it whole. Accounts are in the same unit.
+pub spec fn energy(bodies: [Body]) -> Int {
+  bodies.sum(body => body.weight * body.velocity * body.velocity)
+}
+
+// What has happened between two neighbors: the energy that their squeeze can still give back, the
+// energy that it has lost, and the momentum that it has passed from left to right.
+pub data Account { stored: Amount = 0, heat: Amount = 0, impulse: Amount = 0 }
+
+spec fn absorbed(accounts: [Account]) -> Int {
+  accounts.sum(account => account.stored + account.heat)
+}
+
+// Account i is for the contact between balls i and i + 1.
+pub type Ledger {
+  pub readonly before: List<Body>,
+  pub readonly bodies: List<Body>,
+  pub readonly accounts: List<Account>,
+}
+  claim @bodies.size == @before.size and @accounts.size == @bodies.size - 1
+  claim every i, body in @bodies { body.weight == @before[i].weight }
+  claim momentum(@bodies) == momentum(@before)
+  // All of the energy is in a ball's motion, in a squeeze, or lost as heat.
+  claim energy(@bodies) + absorbed(@accounts) == energy(@before)
+  // The balls to the left of a contact have lost just the momentum that it has passed on.
+  claim every i, account in @accounts {
+    momentum(@bodies[..i + 1]) + account.impulse == momentum(@before[..i + 1])
+  }
+
+pub fn Ledger.new(bodies: [Body]) -> Ledger {
+  require bodies.size >= 1
+  claim result.before == bodies and result.bodies == bodies
+
+  Ledger { before: bodies, bodies, accounts: List.filled(bodies.size - 1, Account {}) }
+}
+
+// Pushes two neighbors apart. Each unit of a push changes a ball's velocity by the other ball's
+// weight. A push that would take more energy than the squeeze has stored is cut down.
+pub fn Ledger.push(edit self, contact: Int, wanted: Amount, springiness: Percent) {
+  require 0 <= contact < @accounts.size
+  claim @before == old @before
+
+  (left, right, account) = (@bodies[contact], @bodies[contact + 1], @accounts[contact])
+  units = affordable(left, right, wanted, account.stored)
+  work = work_of(left, right, units)
+  lost = max(work, 0) / 100 * (100 - springiness)
+
+  @bodies[contact] = Body { ..left, velocity: left.velocity - units * right.weight }
+  @bodies[contact + 1] = Body { ..right, velocity: right.velocity + units * left.weight }
+  @accounts[contact] = Account {
+    stored: account.stored + work - lost,
+    heat: account.heat + lost,
+    impulse: account.impulse + units * left.weight * right.weight,
+  }
+}
+
+// Once two balls have parted, whatever their squeeze didn't give back is heat.
+pub fn Ledger.release(edit self, contact: Int) {
+  require 0 <= contact < @accounts.size
+  claim @before == old @before and @bodies == old @bodies
+  claim @accounts[contact].stored == 0
+
+  account = @accounts[contact]
+  @accounts[contact] = Account { ..account, stored: 0, heat: account.heat + account.stored }
+}
+
+// The energy that a push takes out of the balls' motion. It's negative if the push adds to it.
+fn work_of(left: Body, right: Body, units: Amount) -> Int {
+  closing = left.velocity - right.velocity
+  left.weight * right.weight * units * (2 * closing - units * (left.weight + right.weight))
+}
+
+fn affordable(left: Body, right: Body, wanted: Amount, stored: Amount) -> Amount {
+  claim stored + work_of(left, right, result) >= 0
+  claim if stored + work_of(left, right, wanted) >= 0 { result == wanted }
+
+  var units = wanted
+  while stored + work_of(left, right, units) < 0 { units /= 2 }
+  units
+}
