@@ -1,0 +1,60 @@
+// How hard two touching balls push on each other. This follows Hertz's law for spheres, in which
+// the force grows as the squeeze to the power of 3/2. Lengths are in meters, and times in seconds.
+import ./ball { Ball }
+import ./ledger { Percent }
+
+// Whatever the materials, the quickest part of a bounce is worked out in about this many steps.
+const steps_per_bounce = 60.0
+
+pub type Contact {
+  pub readonly springiness: Percent,
+  // The distance between the balls' surfaces, which is negative while they are dented.
+  pub readonly clearance: F64,
+  // The part of the dent that pushes back.
+  squeeze: F64 = 0.0,
+  stiffness: F64,
+  reduced_mass: F64,
+}
+
+// The softer ball takes more of the squeeze, and so has more say in how springy the contact is.
+pub fn Contact.new(left: Ball, right: Ball, clearance: F64) -> Contact {
+  (left_give, right_give) = (1.0 / left.material.stiffness, 1.0 / right.material.stiffness)
+  give = left_give + right_give
+  springiness =
+    (left_give * left.material.springiness + right_give * right.material.springiness) / give
+
+  Contact {
+    springiness: (springiness * 100.0).round().to_int_clamped(1, 100),
+    clearance,
+    stiffness: 4.0 / 3.0 * reduced(left.radius(), right.radius()).sqrt() / give,
+    reduced_mass: reduced(left.kilograms(), right.kilograms()),
+  }
+}
+
+fn reduced(a: F64, b: F64) -> F64 { a * b / (a + b) }
+
+fn Contact.share_returned(self) -> F64 { F64(@springiness) / 100.0 }
+
+pub fn Contact.is_squeezed(self) -> Bool { @squeeze > 0.0 }
+
+pub fn Contact.newtons(self) -> F64 { @stiffness * @squeeze * @squeeze.sqrt() }
+
+// The work that it takes to squeeze the balls this far.
+pub fn Contact.joules(self) -> F64 { 0.4 * @newtons() * @squeeze }
+
+// Moves the balls toward each other, or apart if the distance is negative. A squeeze relaxes over a
+// shorter distance than it built up in, and that is how it loses energy.
+pub fn Contact.close_by(edit self, distance: F64) {
+  @clearance -= distance
+  if distance > 0.0 {
+    @squeeze += min(distance, max(-@clearance, 0.0))
+  } else {
+    @squeeze = max(@squeeze + distance / @share_returned(), 0.0)
+  }
+}
+
+pub fn Contact.longest_step(self) -> F64 {
+  // This is how long the balls would touch if they met at 1 m/s. Their speed changes it little.
+  bounce_seconds = 3.218 * (@reduced_mass / @stiffness).pow(0.4)
+  bounce_seconds * @share_returned().sqrt() / steps_per_bounce
+}

@@ -1,0 +1,150 @@
+// Works out an impact in steps of about a microsecond. At each step the contacts say how hard they
+// would push, in floats, and the ledger makes those pushes in whole numbers.
+import ./ball { Ball }
+import ./contact { Contact }
+import ./ledger { Account, Body, Ledger, energy, momentum }
+
+// A ball that will cross a gap within this time is still carrying the same pulse.
+const longest_crossing = 0.004
+
+// An impact is over when no squeeze is left and all that remains is slower than this share of it.
+const dying_share = 0.1
+
+// If balls are still jostling after this long, what is left of that becomes another impact.
+const longest_impact = 0.04
+
+// One moment of an impact. For each contact, `squeezes` has the joules that its squeeze took, and
+// `clearances` has the meters between its balls.
+pub data Frame {
+  seconds: F64,
+  bodies: List<Body>,
+  accounts: List<Account>,
+  squeezes: List<F64>,
+  clearances: List<F64>,
+}
+
+// The frames run from just before the impact to its end, and are closest where most happens.
+pub data Impact { balls: List<Ball>, frames: List<Frame>, after: List<Body> }
+
+// `clearances` has the meters between each ball and the next.
+pub fn resolve(balls: [Ball], bodies: [Body], clearances: [F64]) -> Impact {
+  require bodies.size == balls.size and clearances.size == balls.size - 1
+  claim result.after.size == bodies.size
+  claim every i, body in result.after { body.weight == bodies[i].weight }
+  claim momentum(result.after) == momentum(bodies)
+  claim energy(result.after) <= energy(bodies)
+
+  // Wherever the row is cut in two, the right part has never pulled the left part toward it.
+  claim every i in 0..clearances.size {
+    momentum(result.after[..i + 1]) <= momentum(bodies[..i + 1])
+  }
+
+  var books = Ledger(bodies)
+  var chain = Chain(balls, clearances)
+  var speed = chain.meeting_speed(bodies)
+  step = chain.contacts.map(contact => contact.longest_step()).min() else longest_impact
+  var frames: List<Frame> = [chain.frame(books)]
+
+  loop {
+    chain.advance(edit books, step)
+    speed = max(speed, chain.meeting_speed(books.bodies))
+    is_over = chain.is_over(books.bodies, speed)
+    if is_over or is_due(frames[frames.size - 1], chain.seconds, books.bodies, speed) {
+      frames.push(chain.frame(books))
+    }
+
+    if is_over { break }
+  }
+
+  prove every i in 0..clearances.size {
+    books.accounts[i].impulse >= 0 and momentum(books.bodies[..i + 1]) <= momentum(bodies[..i + 1])
+  }
+
+  Impact { balls, frames, after: books.bodies }
+}
+
+// `owed` has the fraction of a unit that each contact has yet to push by.
+type Chain {
+  contacts: List<Contact>,
+  owed: List<F64>,
+  seconds: F64 = 0.0,
+  starts_on_left: Bool = false,
+}
+
+fn Chain.new(balls: [Ball], clearances: [F64]) -> Chain {
+  Chain {
+    contacts: List.filled_by(clearances.size, i => Contact(balls[i], balls[i + 1], clearances[i])),
+    owed: List.filled(clearances.size, 0.0),
+  }
+}
+
+fn Chain.advance(edit self, edit books: Ledger, step: F64) {
+  claim books.before == old books.before
+
+  @seconds += step
+  for i, edit contact in @contacts { contact.close_by(closing_speed(books.bodies, i) * step) }
+
+  // The ledger takes one push at a time, and credits an earlier one with a little of its neighbor's
+  // work. Starting from each end in turn cancels that out.
+  @starts_on_left = not @starts_on_left
+  for turn in 0..@contacts.size {
+    @push(edit books, if @starts_on_left { turn } else { @contacts.size - 1 - turn }, step)
+  }
+}
+
+fn Chain.push(edit self, edit books: Ledger, at: Int, step: F64) {
+  contact = @contacts[at]
+  if contact.is_squeezed() {
+    due = @owed[at] + contact.newtons() * step / newton_seconds_per_unit(books.bodies, at)
+    units = due.to_int(low: 0) else panic("a squeeze's force is never negative")
+    @owed[at] = due - F64(units)
+    books.push(at, units, contact.springiness)
+  } else if books.accounts[at].stored > 0 {
+    books.release(at)
+  }
+}
+
+// A step of weight is 10⁻² kg, and a step of velocity is 10⁻⁶ m/s.
+fn newton_seconds_per_unit(bodies: [Body], contact: Int) -> F64 {
+  F64(bodies[contact].weight * bodies[contact + 1].weight) * 1e-8
+}
+
+fn closing_speed(bodies: [Body], contact: Int) -> F64 {
+  bodies[contact].meters_a_second() - bodies[contact + 1].meters_a_second()
+}
+
+// The greatest speed at which two balls are meeting, or are about to.
+fn Chain.meeting_speed(self, bodies: [Body]) -> F64 {
+  var fastest = 0.0
+  for i, contact in @contacts {
+    speed = closing_speed(bodies, i)
+    if contact.clearance <= speed * longest_crossing { fastest = max(fastest, speed) }
+  }
+
+  fastest
+}
+
+fn Chain.is_over(self, bodies: [Body], speed: F64) -> Bool {
+  if @seconds >= longest_impact { return true }
+  if @contacts.any(contact => contact.is_squeezed()) { return false }
+  @meeting_speed(bodies) <= speed * dying_share
+}
+
+fn Chain.frame(self, books: Ledger) -> Frame {
+  Frame {
+    seconds: @seconds,
+    bodies: books.bodies,
+    accounts: books.accounts,
+    squeezes: @contacts.map(contact => contact.joules()),
+    clearances: @contacts.map(contact => contact.clearance),
+  }
+}
+
+// Steel passes a pulse on some thirty times faster than rubber. Taking a frame whenever a ball's
+// speed has changed enough gives each a fair share of the slow motion and of the chart.
+fn is_due(latest: Frame, seconds: F64, bodies: [Body], speed: F64) -> Bool {
+  if seconds - latest.seconds >= max(0.0001, seconds / 25.0) { return true }
+  bodies.size.any_below(i => {
+    (bodies[i].meters_a_second() - latest.bodies[i].meters_a_second()).abs() >= speed / 16.0
+  })
+}

@@ -1,0 +1,81 @@
+import ./samples { are_near, clay, rubber, steel, strike, wood }
+
+fn speeds(impact: Impact) -> List<F64> { impact.after.map(body => body.meters_a_second()) }
+
+fn seconds(impact: Impact) -> F64 { impact.frames[impact.frames.size - 1].seconds }
+
+test "any two balls part as the textbook's formula says" (left: Ball, right: Ball) {
+  restitution = (F64(Contact(left, right, 0.0).springiness) / 100.0).sqrt()
+  (a, b) = (F64(left.weight), F64(right.weight))
+  expected = [(a - restitution * b) / (a + b), a * (1.0 + restitution) / (a + b)]
+  expect are_near(speeds(strike([left, right])), expected, 0.005)
+}
+
+test "the softer of two materials decides how they bounce" {
+  expect are_near(speeds(strike([steel(100), steel(100)])), [0.003, 0.997], 0.003)
+  expect are_near(speeds(strike([steel(100), rubber(100)])), [0.039, 0.961], 0.003)
+  expect are_near(speeds(strike([wood(100), steel(100)])), [0.079, 0.921], 0.003)
+  expect are_near(speeds(strike([steel(100), clay(100)])), [0.429, 0.571], 0.003)
+}
+
+// Hertz's time is 2.87 (m² / (R E² v))^(1/5), in the pair's reduced mass, radius and modulus.
+test "two balls touch for as long as Hertz's formula says" {
+  expect (seconds(strike([steel(100), steel(100)])) - 89e-6).abs() < 3e-6
+  expect (seconds(strike([steel(100), steel(100)], velocities: [0.1])) - 141e-6).abs() < 5e-6
+}
+
+// These are the well-known figures for five lossless spheres. This steel loses a quarter of a
+// percent of the pulse's speed at each of the four contacts.
+test "five touching steel balls leave as a Hertzian chain does" {
+  found = speeds(strike(List.filled(5, steel(100))))
+  expect are_near(found, [-0.071, -0.030, -0.015, 0.127, 0.989 * 0.9975.powi(4)], 0.012)
+}
+
+test "with gaps, the same balls pass the pulse on one pair at a time" {
+  found = speeds(strike(List.filled(5, steel(100, gap: 5))))
+  expect are_near(found, [0.003, 0.003, 0.003, 0.003, 0.99], 0.003)
+}
+
+test "balls that are moving apart leave each other alone" {
+  expect speeds(strike([clay(100), clay(100)], velocities: [-0.5, 0.25])) == [-0.5, 0.25]
+}
+
+test "a row struck from the right is the mirror of one struck from the left" (
+  a: Ball,
+  b: Ball,
+  c: Ball,
+) {
+  balls = [a, b, c].map(ball => Ball { ..ball, gap: 0 })
+  mirrored = speeds(strike(balls.reversed(), velocities: [0.0, 0.0, -1.0]))
+  expect are_near(speeds(strike(balls)), mirrored.reversed().map(speed => -speed), 0.01)
+}
+
+test "the order in which the contacts push doesn't favor either end" {
+  rightward = speeds(strike([clay(20), wood(20), steel(40)]))
+  leftward = speeds(strike([steel(40), wood(20), clay(20)], velocities: [0.0, 0.0, -1.0]))
+  expect are_near(rightward, leftward.reversed().map(speed => -speed), 0.002)
+}
+
+// Newton's second law in plain floats, with no ledger and with much shorter steps.
+fn plain_model(balls: [Ball], duration: F64) -> List<F64> {
+  step = 1e-7
+  var velocities = List.filled_by(balls.size, i => if i == 0 { 1.0 } else { 0.0 })
+  var contacts = List.filled_by(balls.size - 1, i => {
+    Contact(balls[i], balls[i + 1], F64(balls[i].gap) * 1e-4)
+  })
+
+  for _ in 0..(duration / step).to_int_clamped() {
+    for i, edit contact in contacts { contact.close_by((velocities[i] - velocities[i + 1]) * step) }
+    for i, contact in contacts {
+      velocities[i] -= contact.newtons() * step / balls[i].kilograms()
+      velocities[i + 1] += contact.newtons() * step / balls[i + 1].kilograms()
+    }
+  }
+
+  velocities
+}
+
+test "the ledger doesn't bend the physics" (a: Ball, b: Ball, c: Ball, d: Ball) {
+  found = strike([a, b, c, d])
+  expect are_near(speeds(found), plain_model([a, b, c, d], seconds(found)), 0.02)
+}
