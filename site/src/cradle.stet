@@ -1,0 +1,186 @@
+// The balls on their strings. Between impacts each one swings by itself, as a pendulum does at
+// small angles. An impact is so short that it takes no time on the swing's clock.
+import ./ball { Ball }
+import ./impact { Impact }
+import ./ledger { Body, energy, momentum }
+
+pub const min_balls = 2
+pub const max_balls = 8
+pub const string_meters = 0.13
+pub const tick_seconds = 0.0005
+
+const gravity = 9.81
+const frequency = (gravity / string_meters).sqrt()
+
+// The air takes this share of a ball's speed in a second.
+const drag = 0.3
+
+// Balls that meet more slowly than this, in meters a second, just lean on each other.
+const gentlest_impact = 0.003
+
+// Balls that are more meters apart than this when an impact begins don't meet until a later one.
+const impact_reach = 0.0025
+
+// A swing of fewer meters than this can hardly be seen.
+const least_swing = 0.0015
+
+// One impact can set off another at the same instant. Any beyond this many wait for the next tick.
+const max_impacts_at_once = 8
+const nanometers_per_gap_step = 100_000
+
+pub type Row = List<Ball> where min_balls <= it.size <= max_balls
+
+// A ball's offset is how far it is along its arc, in nanometers to the right of where it hangs.
+pub type Cradle {
+  pub readonly balls: Row,
+  pub readonly offsets: List<Int>,
+  pub readonly bodies: List<Body>,
+}
+  claim @offsets.size == @balls.size and @bodies.size == @balls.size
+  claim every i, body in @bodies { body.weight == @balls[i].weight }
+  claim are_apart(@balls, @offsets)
+
+// No ball has come further toward its neighbor than the gap between them allows.
+spec fn are_apart(balls: [Ball], offsets: [Int]) -> Bool {
+  offsets.size <= balls.size and every i in 1..offsets.size {
+    offsets[i - 1] - offsets[i] <= balls[i - 1].gap * nanometers_per_gap_step
+  }
+}
+
+// Where a ball's center is, given every ball's radius in nanometers.
+spec fn center(cradle: Cradle, radii: [Int], at: Int) -> Int {
+  require radii.size == cradle.balls.size and 0 <= at < radii.size
+
+  gaps = cradle.balls[..at].sum(ball => ball.gap * nanometers_per_gap_step)
+  2 * radii[..at].sum() + gaps + radii[at] + cradle.offsets[at]
+}
+
+pub proof fn keeps_its_order(cradle: Cradle, radii: [Int], left: Int, right: Int) {
+  require radii.size == cradle.balls.size and every radius in radii { radius > 0 }
+  require 0 <= left < right < radii.size
+  claim center(cradle, radii, left) + radii[left] <= center(cradle, radii, right) - radii[right]
+
+  if right > left + 1 { keeps_its_order(cradle, radii, left, right - 1) }
+}
+
+pub fn Cradle.new(balls: Row) -> Cradle { Cradle.held(balls, 0, 0) }
+
+// A still cradle in which one ball is held aside. That ball pushes any that are in its way.
+pub fn Cradle.held(balls: Row, held: Int, offset: Int) -> Cradle {
+  require 0 <= held < balls.size
+  claim result.balls == balls and result.offsets[held] == offset
+  claim every body in result.bodies { body.velocity == 0 }
+
+  // It doesn't pull along the balls behind it.
+  claim every i, other in result.offsets {
+    if (offset >= 0 and i < held) or (offset <= 0 and i > held) { other == 0 }
+  }
+
+  var offsets = List.filled(balls.size, 0)
+  offsets[held] = offset
+  for i in reverse 0..held { offsets[i] = min(0, offsets[i + 1] + gap_of(balls[i])) }
+  for i in held + 1..balls.size { offsets[i] = max(0, offsets[i - 1] - gap_of(balls[i - 1])) }
+
+  Cradle { balls, offsets, bodies: balls.map(ball => Body { weight: ball.weight, velocity: 0 }) }
+}
+
+fn gap_of(ball: Ball) -> Int { ball.gap * nanometers_per_gap_step }
+
+pub fn offset_at(radians: F64) -> Int { whole(radians * string_meters * 1e9) }
+
+fn whole(number: F64) -> Int {
+  number.round().to_int() else panic("a swing is out of range")
+}
+
+fn Cradle.meters(self, at: Int) -> F64 { F64(@offsets[at]) / 1e9 }
+
+pub fn Cradle.radians(self, at: Int) -> F64 { @meters(at) / string_meters }
+
+fn Cradle.clearance(self, contact: Int) -> F64 {
+  F64(gap_of(@balls[contact]) + @offsets[contact + 1] - @offsets[contact]) / 1e9
+}
+
+// Whether two balls would run into each other during the next tick.
+fn Cradle.is_about_to_collide(self) -> Bool {
+  (@balls.size - 1).any_below(i => {
+    speed = @bodies[i].meters_a_second() - @bodies[i + 1].meters_a_second()
+    speed >= gentlest_impact and @clearance(i) <= speed * tick_seconds
+  })
+}
+
+fn Cradle.collide(edit self) -> Impact {
+  claim momentum(@bodies) == momentum(old @bodies)
+
+  // No ball is raised either, so the cradle gains no energy of any kind.
+  claim energy(@bodies) <= energy(old @bodies) and @offsets == old @offsets
+
+  // Wherever the row is cut in two, the right part has never pulled the left part toward it.
+  claim every i in 0..@balls.size - 1 {
+    momentum(@bodies[..i + 1]) <= momentum((old @bodies)[..i + 1])
+  }
+
+  claim @balls == old @balls and result.after == @bodies
+
+  clearances = List.filled_by(@balls.size - 1, i => {
+    if @clearance(i) <= impact_reach { @clearance(i) } else { F64.infinity() }
+  })
+
+  outcome = impact.resolve(@balls, @bodies, clearances)
+  @bodies = outcome.after
+  outcome
+}
+
+// Moves on by one tick, and returns the impacts that it ends with.
+pub fn Cradle.tick(edit self) -> List<Impact> {
+  claim @balls == old @balls
+
+  @swing()
+  var impacts = List<Impact>()
+  while impacts.size < max_impacts_at_once and @is_about_to_collide() { impacts.push(@collide()) }
+  impacts
+}
+
+// A pendulum's speed and its offset times its frequency go round a circle, so a tick is a turn.
+fn Cradle.swing(edit self) {
+  claim @balls == old @balls
+
+  (cos, sin) = ((frequency * tick_seconds).cos(), (frequency * tick_seconds).sin())
+  var offsets = List<Int>()
+  for i in 0..@bodies.size {
+    (aside, speed) = (@meters(i) * frequency, @bodies[i].meters_a_second())
+    @bodies[i].velocity = whole((speed * cos - aside * sin) * (1.0 - drag * tick_seconds) * 1e6)
+    offsets.push(whole((aside * cos + speed * sin) / frequency * 1e9))
+  }
+
+  @offsets = kept_apart(@balls, offsets)
+}
+
+// Where two balls lean on each other, the higher one gives way, since lifting one would add energy.
+fn kept_apart(balls: [Ball], wanted: [Int]) -> List<Int> {
+  require wanted.size == balls.size and wanted.size >= 1
+  claim result.size == wanted.size and are_apart(balls, result)
+  claim every i, offset in result { min(0, wanted[i]) <= offset <= max(0, wanted[i]) }
+  claim if are_apart(balls, wanted) { result == wanted }
+
+  var offsets: List<Int> = wanted
+  for i in 1..offsets.size {
+    offsets[i] = max(offsets[i], min(0, offsets[i - 1] - gap_of(balls[i - 1])))
+  }
+
+  for i in reverse 1..offsets.size {
+    invariant every k, offset in offsets { min(0, wanted[k]) <= offset <= max(0, wanted[k]) }
+    invariant every k in 1..offsets.size {
+      offsets[k] >= min(0, offsets[k - 1] - gap_of(balls[k - 1]))
+    }
+
+    offsets[i - 1] = min(offsets[i - 1], offsets[i] + gap_of(balls[i - 1]))
+  }
+
+  offsets
+}
+
+pub fn Cradle.is_nearly_still(self) -> Bool {
+  @balls.size.all_below(
+    i => @meters(i).hypot(@bodies[i].meters_a_second() / frequency) < least_swing
+  )
+}
