@@ -1,0 +1,160 @@
+// Reads an impact as the story of a pulse: where its energy was at each moment, and what became of
+// it at each contact. Every energy here is a share of what the balls had as the impact began.
+import ./ball { Ball }
+import ./impact { Frame, Impact }
+import ./ledger { Body }
+
+// The ledger counts twice the energy, in steps of 10⁻² kg and 10⁻⁶ m/s.
+const joules_per_unit = 0.5e-14
+
+pub table Side | sign: F64 {
+  left         | -1.0
+  right        | 1.0
+}
+
+pub table Fate | label: Str {
+  through      | "went through"
+  split        | "split"
+  back         | "turned back"
+  died         | "died"
+  unreached    | "not reached"
+}
+
+// `motion` has each ball's energy, which is negative if it moves against the pulse's heading. The
+// other lists have an item for each contact.
+pub data Instant {
+  seconds: F64,
+  motion: List<F64>,
+  stored: List<F64>,
+  heat: List<F64>,
+  squeezes: List<F64>,
+  clearances: List<F64>,
+}
+
+// What became of the energy that reached a contact. What's `kept` stayed with the ball that brought
+// it, which followed on behind.
+pub data Passage { through: F64, back: F64, died: F64, kept: F64 }
+
+pub fn Passage.arrived(self) -> F64 { @through + @back + @died + @kept }
+
+pub fn Passage.fate(self) -> Fate {
+  arrived = @arrived()
+  if arrived < 0.02 { return :unreached }
+  if @through >= arrived * 0.75 { return :through }
+  if @back > arrived / 2.0 { return :back }
+  if @died > max(@through, @back) { :died } else { :split }
+}
+
+// The heading is the way that most of the energy was moving as the impact began.
+pub data Pulse {
+  balls: List<Ball>,
+  before: List<Body>,
+  after: List<Body>,
+  heading: Side,
+  instants: List<Instant>,
+  passages: List<Passage>,
+}
+
+pub fn Pulse.new(impact: Impact) -> Pulse {
+  before = impact.frames[0].bodies
+  heading: Side = if before.sum(signed_energy) >= 0.0 { :right } else { :left }
+  total = before.sum(body => signed_energy(body).abs())
+  instants = impact.frames.map(frame => instant_of(frame, heading, total))
+  passages = List.filled_by(before.size - 1, contact => passage_at(contact, instants, heading))
+  Pulse { balls: impact.balls, before, after: impact.after, heading, instants, passages }
+}
+
+fn signed_energy(body: Body) -> F64 { F64(body.weight * body.velocity * body.velocity.abs()) }
+
+fn instant_of(frame: Frame, heading: Side, total: F64) -> Instant {
+  Instant {
+    seconds: frame.seconds,
+    motion: frame.bodies.map(body => signed_energy(body) * heading.sign / total),
+    stored: frame.accounts.map(account => F64(account.stored) / total),
+    heat: frame.accounts.map(account => F64(account.heat) / total),
+    squeezes: frame.squeezes.map(joules => joules / joules_per_unit / total),
+    clearances: frame.clearances,
+  }
+}
+
+// Energy that crosses a contact may be sent back over it from further along. It still went through
+// here, so this goes by how far the energy beyond the contact rose, and not by where it ended.
+fn passage_at(contact: Int, instants: [Instant], heading: Side) -> Passage {
+  (near, far) = if heading == :right { (contact, contact + 1) } else { (contact + 1, contact) }
+  (first, last) = (instants[0], instants[instants.size - 1])
+  from_far = instants.map(instant => instant.energy_from(far, heading))
+  from_near = instants.map(instant => instant.energy_from(near, heading))
+
+  // What the near ball was already bringing counts as having just arrived.
+  arrived = greatest_rise(from_near, from_near[0] - max(first.motion[near], 0.0))
+  through = greatest_rise(from_far, from_far[0])
+  stopped = max(arrived - through, 0.0)
+  died = min(last.heat[contact], stopped)
+  kept = last.motion[near].clamp(0.0, stopped - died)
+  Passage { through, back: stopped - died - kept, died, kept }
+}
+
+// The energy of every kind in a ball and in all that lies beyond it.
+fn Instant.energy_from(self, ball: Int, heading: Side) -> F64 {
+  (from, to) = if heading == :right { (ball, @motion.size - 1) } else { (0, ball) }
+  @motion[from..to + 1].sum(share => share.abs()) + @stored[from..to].sum() + @heat[from..to].sum()
+}
+
+fn greatest_rise(levels: [F64], start: F64) -> F64 {
+  var lowest = start, rise = 0.0
+  for level in levels {
+    lowest = min(lowest, level)
+    rise = max(rise, level - lowest)
+  }
+
+  rise
+}
+
+pub fn Pulse.end(self) -> read Instant { @instants[@instants.size - 1] }
+
+// The instant that's this far through the impact's frames, from 0 to 1.
+pub fn Pulse.at(self, progress: F64) -> Instant {
+  position = progress * F64(@instants.size - 1)
+  index = position.floor().to_int_clamped(0, @instants.size - 2)
+  (a, b, part) = (@instants[index], @instants[index + 1], position - F64(index))
+
+  Instant {
+    seconds: a.seconds + (b.seconds - a.seconds) * part,
+    motion: blend(a.motion, b.motion, part),
+    stored: blend(a.stored, b.stored, part),
+    heat: blend(a.heat, b.heat, part),
+    squeezes: blend(a.squeezes, b.squeezes, part),
+    clearances: if part < 0.5 { a.clearances } else { b.clearances },
+  }
+}
+
+// Sizes and signs are blended apart, or a ball that turns round would seem to lose energy.
+fn blend(from: [F64], to: [F64], part: F64) -> List<F64> {
+  List.filled_by(from.size, i => {
+    size = from[i].abs() + (to[i].abs() - from[i].abs()) * part
+    size.copysign(from[i] + (to[i] - from[i]) * part)
+  })
+}
+
+// The greatest change in any ball's velocity, in meters a second.
+pub fn Pulse.jolt(self) -> F64 {
+  changes = List.filled_by(@before.size, i => {
+    (@after[i].meters_a_second() - @before[i].meters_a_second()).abs()
+  })
+
+  changes.max() else 0.0
+}
+
+// Where the energy was at the end, in whole percents.
+pub data Outcome { onward: Int, back: Int, heat: Int }
+
+pub fn Pulse.outcome(self) -> Outcome {
+  claim result.onward + result.back + result.heat == 100
+  claim result.onward >= 0 and result.back >= 0 and result.heat >= 0
+
+  moving = percent(@end().motion.sum(share => share.abs()))
+  onward = min(percent(@end().motion.sum(share => max(share, 0.0))), moving)
+  Outcome { onward, back: moving - onward, heat: 100 - moving }
+}
+
+pub fn percent(share: F64) -> Int { (share * 100.0).round().to_int_clamped(0, 100) }

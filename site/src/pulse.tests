@@ -1,0 +1,57 @@
+import ./cradle { Row }
+import ./samples { are_near, clay, rubber, steel, strike, wood }
+
+fn fates(pulse: Pulse) -> List<Fate> { pulse.passages.map(passage => passage.fate()) }
+
+fn shares(passage: Passage) -> List<F64> {
+  [passage.through, passage.back, passage.died, passage.kept]
+}
+
+// Without loss, a ball passes on 4ab / (a + b)² of its energy, which is 64% for weights of 1 and 4.
+test "a heavier ball sends the rest of the pulse back, and a lighter one leaves it to follow on" {
+  into_heavy = Pulse(strike([steel(100), steel(400)]))
+  expect are_near(shares(into_heavy.passages[0]), [0.64, 0.36, 0.0, 0.0], 0.01)
+  expect into_heavy.outcome() == Outcome { onward: 64, back: 35, heat: 1 }
+
+  into_light = Pulse(strike([steel(400), steel(100)]))
+  expect are_near(shares(into_light.passages[0]), [0.64, 0.0, 0.0, 0.36], 0.01)
+  expect fates(into_heavy) == [:split] and fates(into_light) == [:split]
+}
+
+// With a restitution of √0.02, the balls leave at 0.429 and 0.571 m/s.
+test "the pulse dies in clay" {
+  pulse = Pulse(strike([steel(100), clay(100)]))
+  expect are_near(shares(pulse.passages[0]), [0.326, 0.0, 0.49, 0.184], 0.005)
+  expect fates(pulse) == [:died]
+}
+
+test "an echo is put down to the contact that caused it, from either side" {
+  balls = [steel(40), steel(40), steel(40), steel(400)]
+  expect fates(Pulse(strike(balls))) == [:through, :through, :back]
+
+  leftward = Pulse(strike(balls.reversed(), velocities: [0.0, 0.0, 0.0, -1.0]))
+  expect leftward.heading == :left and fates(leftward) == [:back, :through, :through]
+}
+
+test "the contacts behind a pulse aren't reached" {
+  pulse = Pulse(strike(List.filled(3, steel(100, gap: 5)), velocities: [0.0, 1.0]))
+  expect fates(pulse) == [:unreached, :through]
+}
+
+test "all of the energy is somewhere at every instant" (balls: Row, hundredths: u8) {
+  instant = Pulse(strike(balls)).at(F64(hundredths % 101) / 100.0)
+  expect (instant.energy_from(0, :right) - 1.0).abs() < 1e-9
+}
+
+test "no energy goes missing between two frames in which a ball turns round" {
+  instant = Pulse(strike([rubber(20), rubber(60)])).at(0.61)
+  expect (instant.energy_from(0, :right) - 1.0).abs() < 1e-9
+}
+
+test "what goes through one contact is what arrives at the next" (balls: Row) {
+  var arriving = 1.0
+  for passage in Pulse(strike(balls)).passages {
+    expect (passage.arrived() - arriving).abs() < 1e-6
+    arriving = passage.through
+  }
+}
