@@ -1,0 +1,42 @@
+// How a swing begins: some balls at one end of the row are drawn aside, and let go.
+import ./ball { Ball }
+import ./cradle { Cradle, Row, offset_at }
+import ./pulse { Side }
+
+pub const min_degrees = 5
+const max_degrees = 40
+
+// A string would go slack if its ball flew much higher than this.
+const highest_flight = 80.0
+
+pub data Lift { side: Side = :left, count: Int = 1, degrees: Int = 30 }
+
+// The lift in which this ball is the one that's held.
+pub fn Lift.by_ball(balls: Row, at: Int, side: Side, degrees: Int) -> Lift {
+  Lift { side, count: if side == :left { at + 1 } else { balls.size - at }, degrees }
+}
+
+fn Lift.held_ball(self, balls: Row) -> Int {
+  if @side == :left { @count - 1 } else { balls.size - @count }
+}
+
+// The highest lift that would be safe even if all of its energy went to the lightest ball.
+pub fn Lift.highest_degrees(self, balls: Row) -> Int {
+  lifted: [Ball] = if @side == :left { balls[..@count] } else { balls[balls.size - @count..] }
+  lightest = balls.map(ball => Int(ball.weight)).min() else panic("a row has balls")
+  ratio = F64(lightest) / F64(lifted.sum(ball => Int(ball.weight)))
+  (highest_flight * ratio.sqrt()).floor().to_int_clamped(min_degrees, max_degrees)
+}
+
+// The nearest lift that this row allows.
+pub fn Lift.fitted(self, balls: Row) -> Lift {
+  claim 1 <= result.count <= balls.size and min_degrees <= result.degrees <= max_degrees
+
+  lift = Lift { ..self, count: @count.clamp(1, balls.size) }
+  Lift { ..lift, degrees: @degrees.clamp(min_degrees, lift.highest_degrees(balls)) }
+}
+
+// The cradle when its balls have been drawn this many degrees toward the lift's side.
+pub fn Lift.cradle_at(self, balls: Row, degrees: F64) -> Cradle {
+  Cradle.held(balls, @held_ball(balls), offset_at(@side.sign * degrees.to_radians()))
+}

@@ -1,0 +1,162 @@
+// Plays a swing as it's watched. The balls are lifted and let go, and at each impact the swing
+// waits while that impact is shown in slow motion.
+import ./cradle { Cradle, Row, tick_seconds }
+import ./lift { Lift, min_degrees }
+import ./pulse { Pulse, Side }
+
+const lifting_seconds = 0.8
+
+// An impact that changes no ball's speed by this much, in meters a second, is only a rattle. Unless
+// it's a swing's first, it isn't slowed or recorded.
+const least_jolt = 0.06
+
+pub type Phase = still | lifting(progress: F64) | held(degrees: F64) | swinging
+
+// A pulse, and the cradle as it was when that pulse ran through it.
+pub data Record { pulse: Pulse, cradle: Cradle }
+
+// How far the slow motion of a recorded pulse has got, from 0 to 1.
+pub data SlowMotion { index: Int, progress: F64 = 0.0 }
+
+pub type Player {
+  pub readonly cradle: Cradle,
+  pub readonly phase: Phase = :still,
+  pub readonly is_paused: Bool = false,
+  pub readonly records: List<Frozen<Record>> = [],
+  pub readonly slow_motion: SlowMotion? = none,
+  // The pulse that's being studied, whose slow motion is the slowest.
+  pub readonly chosen: Int = 0,
+  wanted_lift: Lift,
+  // One tick can end with several impacts, which are shown in turn.
+  waiting: List<Pulse> = [],
+  // Time that has passed, but doesn't yet make up a tick.
+  spare_seconds: F64 = 0.0,
+}
+
+pub fn Player.new(balls: Row, lift: Lift) -> Player {
+  Player { cradle: Cradle(balls), wanted_lift: lift }
+}
+
+pub fn Player.lift(self) -> Lift { @wanted_lift.fitted(@cradle.balls) }
+
+pub fn Player.set_lift(edit self, lift: Lift) { @wanted_lift = lift }
+
+pub fn Player.is_under_way(self) -> Bool {
+  @slow_motion is not none or @phase is :lifting(_) | :swinging
+}
+
+pub fn Player.has_stale_records(self) -> Bool {
+  @records.first() is some(record) and record.cradle.balls != @cradle.balls
+}
+
+// Stops the swing and hangs this row. What has been recorded stays until the next swing.
+pub fn Player.hang(edit self, balls: Row) {
+  @cradle = Cradle(balls)
+  @phase = :still
+  @waiting.clear()
+  @slow_motion = none
+  @is_paused = false
+}
+
+pub fn Player.stop(edit self) { @hang(copy @cradle.balls) }
+
+pub fn Player.start(edit self) {
+  @stop()
+  @phase = :lifting(0.0)
+}
+
+// Holds a ball at an angle, which is positive to the right.
+pub fn Player.hold(edit self, at: Int, degrees: F64) {
+  @stop()
+  side: Side = if degrees < 0.0 { :left } else { :right }
+  lift = Lift.by_ball(@cradle.balls, at, side, degrees.abs().round().to_int_clamped(0, 90))
+  allowed = min(degrees.abs(), F64(lift.highest_degrees(@cradle.balls)))
+  if allowed >= F64(min_degrees) { @wanted_lift = lift.fitted(@cradle.balls) }
+  @cradle = lift.cradle_at(@cradle.balls, allowed)
+  @phase = :held(allowed)
+}
+
+// A ball that has been brought back to its place is just put down.
+pub fn Player.let_go(edit self) {
+  :held(degrees) = @phase else return
+  if degrees >= F64(min_degrees) { @release() } else { @stop() }
+}
+
+fn Player.release(edit self) {
+  @phase = :swinging
+  @records.clear()
+  @chosen = 0
+  @spare_seconds = 0.0
+}
+
+pub fn Player.toggle_pause(edit self) { @is_paused = @is_under_way() and not @is_paused }
+
+pub fn Player.replay(edit self, index: Int) {
+  if not (0 <= index < @records.size) or @phase is :held(_) { return }
+  @chosen = index
+  if @has_stale_records() { return }
+  @slow_motion = SlowMotion { index }
+  @is_paused = false
+}
+
+// Stops time at one moment of a recorded pulse.
+pub fn Player.freeze(edit self, index: Int, progress: F64) {
+  @replay(index)
+  if edit @slow_motion is some(motion) {
+    motion.progress = progress.clamp(0.0, 1.0)
+    @is_paused = true
+  }
+}
+
+// Moves on by some of the watcher's seconds. A pace of 2 plays slow motion twice as fast as usual,
+// and with none, impacts aren't slowed.
+pub fn Player.advance(edit self, seconds: F64, pace: F64?) {
+  if @is_paused { return }
+  if @slow_motion is some(motion) {
+    progress = motion.progress + seconds * (pace else 1.0) / @slow_seconds(motion.index)
+    @slow_motion = if progress < 1.0 { SlowMotion { ..motion, progress } } else { none }
+    return
+  }
+
+  match @phase {
+    :lifting(progress) => @raise(progress + seconds / lifting_seconds)
+    :swinging => @swing(seconds, pace is not none)
+    :still | :held(_) => return
+  }
+}
+
+// The balls ease up to their height, and wait there for the last quarter of the time.
+fn Player.raise(edit self, progress: F64) {
+  part = min(progress / 0.75, 1.0)
+  eased = part * part * (3.0 - 2.0 * part)
+  @cradle = @lift().cradle_at(@cradle.balls, F64(@lift().degrees) * eased)
+  if progress < 1.0 { @phase = :lifting(progress) } else { @release() }
+}
+
+fn Player.swing(edit self, seconds: F64, slows: Bool) {
+  @spare_seconds += seconds
+  while @slow_motion is none {
+    if not @waiting.is_empty() {
+      @record(@waiting.remove(0), slows)
+    } else if @spare_seconds >= tick_seconds {
+      @spare_seconds -= tick_seconds
+      @waiting = @cradle.tick().map(impact => Pulse(impact))
+    } else {
+      break
+    }
+  }
+
+  if @slow_motion is none and @cradle.is_nearly_still() { @stop() }
+}
+
+fn Player.record(edit self, take pulse: Pulse, slows: Bool) {
+  if pulse.jolt() < least_jolt and not @records.is_empty() { return }
+  if slows { @slow_motion = SlowMotion { index: @records.size } }
+  @records.push(Frozen.of(Record { pulse, cradle: @cradle }))
+}
+
+// How long a pulse's slow motion lasts. A swing has dozens, so all but the chosen one are brief.
+pub fn Player.slow_seconds(self, index: Int) -> F64 {
+  full = (F64(@records[index].pulse.instants.size) / 20.0).clamp(2.5, 6.0)
+  if index == @chosen { full } else { full * (@records[index].pulse.jolt() * 0.7).clamp(0.12, 0.4) }
+}

@@ -1,0 +1,83 @@
+import ./samples { clay, rubber, steel }
+
+fn three_steel() -> Player { Player(List.filled(3, steel(100, gap: 2)), Lift {}) }
+
+fn watch(edit player: Player, seconds: F64, pace: F64? = 1.0, frame: F64 = 0.02) {
+  for _ in 0..(seconds / frame).round().to_int_clamped() { player.advance(frame, pace) }
+}
+
+test "the swing waits while an impact is shown, and then goes on" {
+  var player = three_steel()
+  player.start()
+  watch(edit player, 1.1)
+  expect player.records.size == 1 and player.slow_motion?.index == 0
+
+  waiting = copy player.cradle
+  watch(edit player, 2.0)
+  expect player.cradle == waiting
+  watch(edit player, 0.6)
+  expect player.slow_motion is none and player.cradle.radians(2) > 0.4
+  watch(edit player, 0.3)
+  expect player.slow_motion?.index == 1
+}
+
+test "what happens doesn't depend on the frame rate or the slow motion" {
+  var slowed = Player([steel(100), rubber(200), clay(50)], Lift {})
+  slowed.start()
+  var hurried = copy slowed
+  watch(edit slowed, 90.0, frame: 0.007)
+  watch(edit hurried, 90.0, pace: none, frame: 0.05)
+  expect slowed.phase == :still and hurried.phase == :still
+  expect slowed.records.size > 1 and slowed.records == hurried.records
+}
+
+test "a drag becomes the lift that the next swing repeats" {
+  var player = three_steel()
+  player.hold(1, 75.0)
+  player.let_go()
+  expect player.phase == :swinging and player.lift() == Lift { side: :right, count: 2, degrees: 40 }
+}
+
+test "a ball that is put back doesn't swing" {
+  var player = three_steel()
+  player.hold(0, -2.0)
+  player.let_go()
+  expect player == three_steel()
+}
+
+type Step =
+  | start
+  | stop
+  | hold(u8, i8)
+  | let_go
+  | pause
+  | replay(u8)
+  | freeze(u8, u8)
+  | hang(Row)
+  | watch
+
+test "whatever is done in whatever order, slow motion shows the row that is hanging" (
+  steps: List<Step>,
+) {
+  set_time_limit(120s)
+  var player = three_steel()
+  for step in steps {
+    match step {
+      :start => player.start()
+      :stop => player.stop()
+      :hold(at, degrees) => player.hold(Int(at) % player.cradle.balls.size, F64(degrees))
+      :let_go => player.let_go()
+      :pause => player.toggle_pause()
+      :replay(index) => player.replay(index)
+      :freeze(index, hundredths) => player.freeze(index, F64(hundredths) / 100.0)
+      :hang(balls) => player.hang(balls)
+      :watch => watch(edit player, 1.1)
+    }
+
+    if player.slow_motion is some(motion) {
+      expect player.records[motion.index].cradle.balls == player.cradle.balls
+    }
+
+    expect player.is_under_way() or not player.is_paused
+  }
+}
