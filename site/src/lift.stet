@@ -4,7 +4,7 @@ import ./cradle { Cradle, Row, offset_at }
 import ./pulse { Side }
 
 pub const min_degrees = 5
-const max_degrees = 40
+pub const max_degrees = 40
 
 // A string would go slack if its ball flew much higher than this.
 const highest_flight = 80.0

@@ -1,0 +1,83 @@
+// The controls that start, pause and slow a swing.
+import icons { Icon }
+import ./desk { Pace }
+import ./lift { Lift, min_degrees }
+import ./pulse { Side }
+
+pub view Transport() {
+  <div class="transport">
+    <button class="primary" on.click={desk.start()}><Icon name={icons.play}/>"Swing"</button>
+    <button class="pause" disabled={not desk.is_under_way} on.click={desk.toggle_pause()}>
+      if desk.is_paused { "Resume" } else { "Pause" }
+    </button>
+    <button disabled={not desk.is_under_way} on.click={desk.stop()}>"Stop"</button>
+    <div class="pace">
+      <span id="pace-label">"Slow motion"</span>
+      <div class="segmented" role="group" aria-labelledby="pace-label">
+        for pace in Pace.all {
+          <button aria-pressed={desk.pace == pace} on.click={desk.set_pace(pace)}>
+            {pace.label}
+          </button>
+        }
+      </div>
+    </div>
+  </div>
+}
+
+pub view LiftSettings() {
+  live current = desk.current_lift
+  live highest = @current.highest_degrees(desk.balls)
+
+  <section class="panel">
+    <header>
+      <h2>"The swing"</h2>
+      <div class="segmented" role="group" aria-label="The end to lift">
+        for side in Side.all {
+          <button
+            aria-pressed={@current.side == side}
+            on.click={desk.set_lift(Lift { ..@current, side })}
+          >
+            "From {side.name}"
+          </button>
+        }
+      </div>
+    </header>
+    <Slider
+      label="Balls lifted"
+      reading="{@current.count}"
+      low={1}
+      high={desk.balls.size}
+      level={@current.count}
+      on.slide={desk.set_lift(Lift { ..@current, count: value })}
+    />
+    <Slider
+      label="Angle"
+      reading="{@current.degrees}°"
+      low={min_degrees}
+      high={@highest}
+      level={@current.degrees}
+      on.slide={desk.set_lift(Lift { ..@current, degrees: value })}
+    />
+    if @highest < lift.max_degrees {
+      <p class="note">
+        "Up to {@highest}° here, so that the lightest ball can’t fly over the bar."
+      </p>
+    }
+  </section>
+}
+
+pub view Slider(label: Str, reading: Str, low: Int, high: Int, level: Int, on.slide: Int) {
+  <div class="slider">
+    <span aria-hidden="true">{label}</span>
+    <input
+      type="range"
+      aria-label={label}
+      aria-valuetext={reading}
+      min={low}
+      max={high}
+      value={level}
+      on.input={on.slide(value)}
+    />
+    <span class="reading" aria-hidden="true">{reading}</span>
+  </div>
+}

@@ -1,0 +1,56 @@
+// The cradle that's on the page, and the loop that moves it.
+import ./ball { Ball }
+import ./cradle { Row }
+import ./lift { Lift }
+import ./player { Player }
+
+pub table Pace | label: Str | rate: F64? {
+  slower       | "Slower"   | 0.4
+  slow         | "Slow"     | 1.0
+  off          | "Off"      | none
+}
+
+var playing = Player(List.filled(5, Ball { material: :steel, weight: 10 }), Lift {})
+pub var pace = Pace.slow
+
+pub live balls: Row = @playing.cradle.balls
+pub live current_lift = @playing.lift()
+pub live phase = @playing.phase
+pub live is_under_way = @playing.is_under_way()
+pub live is_paused = @playing.is_paused
+pub live slow_motion = @playing.slow_motion
+pub live records = @playing.records
+
+// A replay shows the balls where they were at the time.
+pub live shown_cradle = if @slow_motion is some(motion) {
+  @records[motion.index].cradle
+} else {
+  @playing.cradle
+}
+
+task play {
+  run while @is_under_way and not @is_paused
+
+  var last_frame = await Window.next_frame()
+  loop {
+    now = await Window.next_frame()
+
+    // A hidden tab gets no frames, so a long gap counts as a short one.
+    @playing.advance(min(now - last_frame, 100.0) / 1000.0, @pace.rate)
+    last_frame = now
+  }
+}
+
+pub fn start() { @playing.start() }
+
+pub fn stop() { @playing.stop() }
+
+pub fn toggle_pause() { @playing.toggle_pause() }
+
+pub fn hold(at: Int, degrees: F64) { @playing.hold(at, degrees) }
+
+pub fn let_go() { @playing.let_go() }
+
+pub fn set_lift(wanted: Lift) { @playing.set_lift(wanted) }
+
+pub fn set_pace(wanted: Pace) { @pace = wanted }

@@ -1,0 +1,45 @@
+// Where things go in the picture of the cradle. Its unit is the millimeter, and its origin is the
+// middle of the bar.
+import ./ball { Ball }
+import ./cradle { string_meters }
+
+pub const string_length = string_meters * 1000.0
+pub const top = -16.0
+
+const swinging_room = 92.0
+const least_height = 200.0
+
+pub data Layout { pivots: List<F64>, radii: List<F64>, row_width: F64 }
+
+pub fn Layout.new(balls: [Ball]) -> Layout {
+  radii = balls.map(ball => ball.radius() * 1000.0)
+  var centers = List<F64>(), edge = 0.0
+  for i, radius in radii {
+    if i > 0 { edge += balls[i - 1].gap_millimeters() }
+    centers.push(edge + radius)
+    edge += 2.0 * radius
+  }
+
+  Layout { pivots: centers.map(center => center - edge / 2.0), radii, row_width: edge }
+}
+
+pub fn Layout.largest_radius(self) -> F64 { @radii.max() else 0.0 }
+
+// The top of the cradle's base.
+pub fn Layout.floor(self) -> F64 { top + @height() - 24.0 }
+
+pub fn Layout.width(self) -> F64 { @row_width + 2.0 * swinging_room }
+
+pub fn Layout.height(self) -> F64 {
+  max(least_height, string_length + @largest_radius() + 34.0 - top)
+}
+
+// The picture is scaled to fit inside its element, which is this many pixels wide and high.
+pub fn Layout.millimeters_per_pixel(self, width: F64, height: F64) -> F64 {
+  max(@width() / width, @height() / height)
+}
+
+// The angle of a ball that began at `radians`, and has been moved sideways by this much.
+pub fn dragged_degrees(radians: F64, millimeters: F64) -> F64 {
+  (radians.sin() + millimeters / string_length).clamp(-1.0, 1.0).asin().to_degrees()
+}
