@@ -18,7 +18,7 @@
   --squeeze: #fffaf0;
 }
 
-body, main { background: var(--night); }
+html, body, main { background: var(--night); }
 
 main {
   display: grid;

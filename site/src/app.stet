@@ -1,4 +1,5 @@
 import ./controls { LiftSettings, Transport }
+import ./slow_motion { Stopwatch }
 import ./stage { Stage }
 
 view Page() {
@@ -10,6 +11,7 @@ view Page() {
     <div class="bench">
       <section class="theater" aria-label="The cradle">
         <Stage/>
+        <Stopwatch/>
         <Transport/>
       </section>
     </div>

@@ -20,13 +20,10 @@ pub live is_under_way = @playing.is_under_way()
 pub live is_paused = @playing.is_paused
 pub live slow_motion = @playing.slow_motion
 pub live records = @playing.records
+pub live slowed = @playing.slowed(@pace.rate)
 
 // A replay shows the balls where they were at the time.
-pub live shown_cradle = if @slow_motion is some(motion) {
-  @records[motion.index].cradle
-} else {
-  @playing.cradle
-}
+pub live shown_cradle = @slowed?.record.cradle else @playing.cradle
 
 task play {
   run while @is_under_way and not @is_paused

@@ -81,8 +81,10 @@ fn Chain.new(balls: [Ball], clearances: [F64]) -> Chain {
 fn Chain.advance(edit self, edit books: Ledger, step: F64) {
   claim books.before == old books.before
 
-  @seconds += step
   for i, edit contact in @contacts { contact.close_by(closing_speed(books.bodies, i) * step) }
+
+  // An impact is timed from the first touch.
+  if @seconds > 0.0 or @is_squeezed() { @seconds += step }
 
   // The ledger takes one push at a time, and credits an earlier one with a little of its neighbor's
   // work. Starting from each end in turn cancels that out.
@@ -124,9 +126,11 @@ fn Chain.meeting_speed(self, bodies: [Body]) -> F64 {
   fastest
 }
 
+fn Chain.is_squeezed(self) -> Bool { @contacts.any(contact => contact.is_squeezed()) }
+
 fn Chain.is_over(self, bodies: [Body], speed: F64) -> Bool {
   if @seconds >= longest_impact { return true }
-  if @contacts.any(contact => contact.is_squeezed()) { return false }
+  if @is_squeezed() { return false }
   @meeting_speed(bodies) <= speed * dying_share
 }
 

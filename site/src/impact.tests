@@ -56,12 +56,13 @@ test "the order in which the contacts push doesn't favor either end" {
   expect are_near(rightward, leftward.reversed().map(speed => -speed), 0.002)
 }
 
-// Newton's second law in plain floats, with no ledger and with much shorter steps.
+// Newton's second law in plain floats, from the first touch, with no ledger and with much shorter
+// steps.
 fn plain_model(balls: [Ball], duration: F64) -> List<F64> {
   step = 1e-7
   var velocities = List.filled_by(balls.size, i => if i == 0 { 1.0 } else { 0.0 })
   var contacts = List.filled_by(balls.size - 1, i => {
-    Contact(balls[i], balls[i + 1], F64(balls[i].gap) * 1e-4)
+    Contact(balls[i], balls[i + 1], if i == 0 { 0.0 } else { F64(balls[i].gap) * 1e-4 })
   })
 
   for _ in 0..(duration / step).to_int_clamped() {

@@ -1,7 +1,7 @@
 // Where things go in the picture of the cradle. Its unit is the millimeter, and its origin is the
 // middle of the bar.
 import ./ball { Ball }
-import ./cradle { string_meters }
+import ./cradle { Cradle, string_meters }
 
 pub const string_length = string_meters * 1000.0
 pub const top = -16.0
@@ -37,6 +37,26 @@ pub fn Layout.height(self) -> F64 {
 // The picture is scaled to fit inside its element, which is this many pixels wide and high.
 pub fn Layout.millimeters_per_pixel(self, width: F64, height: F64) -> F64 {
   max(@width() / width, @height() / height)
+}
+
+// How far a picture of this shape can be enlarged, and still show the balls and their batons.
+pub fn Layout.zoom(self, aspect: F64) -> F64 {
+  shown_height = @millimeters_per_pixel(aspect, 1.0)
+  across = shown_height * aspect / (@row_width + 40.0)
+  min(across, shown_height / (2.0 * @largest_radius() + 50.0))
+}
+
+pub fn Layout.centers(self, hanging: Cradle) -> List<(F64, F64)> {
+  List.filled_by(@pivots.size, i => {
+    radians = hanging.radians(i)
+    (@pivots[i] + string_length * radians.sin(), string_length * radians.cos())
+  })
+}
+
+// The point halfway between the first ball and the last.
+pub fn middle(centers: [(F64, F64)]) -> (F64, F64) {
+  (first, last) = (centers[0], centers[centers.size - 1])
+  ((first.0 + last.0) / 2.0, (first.1 + last.1) / 2.0)
 }
 
 // The angle of a ball that began at `radians`, and has been moved sideways by this much.

@@ -1,4 +1,4 @@
-// The gradients that the cradle is painted with. stage.css refers to them by their ids.
+// The gradients that the cradle is painted with. The style sheets refer to them by their ids.
 pub view Paints() {
   <defs>
     <radialGradient id="steel" cx="0.38" cy="0.22" r="0.85">

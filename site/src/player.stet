@@ -2,7 +2,7 @@
 // waits while that impact is shown in slow motion.
 import ./cradle { Cradle, Row, tick_seconds }
 import ./lift { Lift, min_degrees }
-import ./pulse { Pulse, Side }
+import ./pulse { Instant, Pulse, Side }
 
 const lifting_seconds = 0.8
 
@@ -156,7 +156,23 @@ fn Player.record(edit self, take pulse: Pulse, slows: Bool) {
 }
 
 // How long a pulse's slow motion lasts. A swing has dozens, so all but the chosen one are brief.
-pub fn Player.slow_seconds(self, index: Int) -> F64 {
+fn Player.slow_seconds(self, index: Int) -> F64 {
   full = (F64(@records[index].pulse.instants.size) / 20.0).clamp(2.5, 6.0)
   if index == @chosen { full } else { full * (@records[index].pulse.jolt() * 0.7).clamp(0.12, 0.4) }
+}
+
+// What slow motion is showing. The factor is how many times slower than life it's running.
+pub data Slowed { record: Frozen<Record>, now: Instant, factor: F64, is_chosen: Bool }
+
+pub fn Player.slowed(self, pace: F64?) -> Slowed? {
+  motion = try @slow_motion
+  record = @records[motion.index]
+  watched_seconds = @slow_seconds(motion.index) / (pace else 1.0)
+
+  Slowed {
+    record,
+    now: record.pulse.at(motion.progress),
+    factor: watched_seconds / record.pulse.seconds_per_progress(motion.progress),
+    is_chosen: motion.index == @chosen,
+  }
 }

@@ -128,6 +128,12 @@ pub fn Pulse.at(self, progress: F64) -> Instant {
   }
 }
 
+// How long the impact would last if all its frames were as far apart as those near this point.
+pub fn Pulse.seconds_per_progress(self, progress: F64) -> F64 {
+  (from, to) = (max(progress - 0.05, 0.0), min(progress + 0.05, 1.0))
+  (@at(to).seconds - @at(from).seconds) / (to - from)
+}
+
 // Sizes and signs are blended apart, or a ball that turns round would seem to lose energy.
 fn blend(from: [F64], to: [F64], part: F64) -> List<F64> {
   List.filled_by(from.size, i => {

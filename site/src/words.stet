@@ -1,0 +1,19 @@
+// How the page words its figures.
+
+pub fn duration(seconds: F64) -> Text {
+  if seconds < 0.0009995 {
+    "{(seconds * 1e6).to_fixed(0)} µs"
+  } else {
+    "{(seconds * 1e3).to_fixed(2)} ms"
+  }
+}
+
+expect duration(0.000089) == "89 µs" and duration(0.0009999) == "1.00 ms"
+
+// Keeps two digits, since the rest would only flicker.
+pub fn roughly(number: F64) -> Text {
+  whole = number.round().to_int_clamped(1, 1_000_000_000)
+  whole.round_down(10.pow(max(whole.ilog10() - 1, 0))).with_commas()
+}
+
+expect roughly(12_845.0) == "12,000" and roughly(7.2) == "7"
