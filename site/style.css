@@ -10,6 +10,7 @@
   --panel: #151b25;
   --edge: #273140;
   --quiet: #9aa7b8;
+  --chart-margin: 3.2rem;
 
   /* Each kind of energy has one color, wherever it's drawn. */
   --onward: #ffb940;
@@ -45,7 +46,14 @@ h2 { font-size: 1.15rem; }
 .panel > header h2 { margin-inline-end: auto; }
 .note { color: var(--quiet); font-size: 0.8rem; }
 
+.tone-onward, .tone-through { color: var(--onward); }
+.tone-back { color: var(--back); }
+.tone-heat, .tone-died { color: var(--heat); }
+.tone-squeeze, .tone-split { color: var(--squeeze); }
+.tone-kept, .tone-unreached { color: var(--quiet); }
+
 @media (max-width: 62rem) {
   main { grid-template-columns: minmax(0, 1fr); padding-inline: 8px; }
   .panel { padding-inline: 10px; }
+  :root { --chart-margin: 2.6rem; }
 }

@@ -1,3 +1,4 @@
+import ./chart { Chart }
 import ./controls { LiftSettings, Transport }
 import ./slow_motion { Stopwatch }
 import ./stage { Stage }
@@ -14,6 +15,7 @@ view Page() {
         <Stopwatch/>
         <Transport/>
       </section>
+      <Chart/>
     </div>
     <div class="workshop">
       <LiftSettings/>

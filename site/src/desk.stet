@@ -20,6 +20,10 @@ pub live is_under_way = @playing.is_under_way()
 pub live is_paused = @playing.is_paused
 pub live slow_motion = @playing.slow_motion
 pub live records = @playing.records
+pub live chosen = @playing.chosen
+pub live charted = @records.get(@chosen)
+pub live is_chart_stale = @playing.has_stale_records()
+pub live chart_progress = if @slow_motion?.index == @chosen { @slow_motion?.progress } else { none }
 pub live slowed = @playing.slowed(@pace.rate)
 
 // A replay shows the balls where they were at the time.
@@ -47,6 +51,10 @@ pub fn toggle_pause() { @playing.toggle_pause() }
 pub fn hold(at: Int, degrees: F64) { @playing.hold(at, degrees) }
 
 pub fn let_go() { @playing.let_go() }
+
+pub fn replay(index: Int) { @playing.replay(index) }
+
+pub fn freeze(progress: F64) { @playing.freeze(@chosen, progress) }
 
 pub fn set_lift(wanted: Lift) { @playing.set_lift(wanted) }
 

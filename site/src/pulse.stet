@@ -142,6 +142,16 @@ fn blend(from: [F64], to: [F64], part: F64) -> List<F64> {
   })
 }
 
+// How far through the impact a contact is squeezed hardest, from 0 to 1.
+pub fn Pulse.climax(self, contact: Int) -> F64 {
+  var hardest = 0
+  for i, instant in @instants {
+    if instant.squeezes[contact] > @instants[hardest].squeezes[contact] { hardest = i }
+  }
+
+  F64(hardest) / F64(@instants.size - 1)
+}
+
 // The greatest change in any ball's velocity, in meters a second.
 pub fn Pulse.jolt(self) -> F64 {
   changes = List.filled_by(@before.size, i => {

@@ -9,3 +9,5 @@
 .ball-of-clay .texture { stroke-width: 0.07; }
 
 .stress { fill: var(--onward); fill-opacity: 0.42; stroke: var(--squeeze); stroke-width: 0.4; }
+
+.bead { flex: none; width: var(--bead-size, 30px); height: var(--bead-size, 30px); }

@@ -1,8 +1,8 @@
 // One ball on the cradle, drawn round its center.
-import ./ball { Material }
+import ./ball { Ball, Material, max_weight }
 import ./shapes { Flank, outline }
 
-pub view Sphere(material: Material, radius: F64, left: Flank, right: Flank) {
+pub view Sphere(material: Material, radius: F64, left: Flank = Flank {}, right: Flank = Flank {}) {
   <g class="ball-of-{material.name}">
     <rect class="eyelet" x="-1.4" y={-radius - 2.5} width="2.8" height="4" rx="1"/>
     <path class="body" d={outline(radius, left, right)}/>
@@ -10,6 +10,16 @@ pub view Sphere(material: Material, radius: F64, left: Flank, right: Flank) {
     <Stress radius={radius} flank={left} sign={-1.0}/>
     <Stress radius={radius} flank={right} sign={1.0}/>
   </g>
+}
+
+// A small picture of a ball, for lists and headings. A heavier ball is larger.
+pub view Bead(ball: Ball) {
+  <svg class="bead" viewBox="-20 -20 40 40" aria-hidden="true">
+    <Sphere
+      material={ball.material}
+      radius={17.0 * (F64(ball.weight) / F64(max_weight)).pow(0.25)}
+    />
+  </svg>
 }
 
 // Rings that spread from where the ball is pressed, as they do in glass under polarized light.

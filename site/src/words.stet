@@ -1,4 +1,5 @@
 // How the page words its figures.
+import ./pulse { Pulse }
 
 pub fn duration(seconds: F64) -> Text {
   if seconds < 0.0009995 {
@@ -17,3 +18,19 @@ pub fn roughly(number: F64) -> Text {
 }
 
 expect roughly(12_845.0) == "12,000" and roughly(7.2) == "7"
+
+pub fn contact_name(contact: Int) -> Text { "{contact + 1}–{contact + 2}" }
+
+// What happened to a pulse, in the order that it met the contacts, up to where it died.
+pub fn story(pulse: Pulse) -> Text {
+  var events = List<Text>()
+  for turn in 0..pulse.passages.size {
+    contact = if pulse.heading == :right { turn } else { pulse.passages.size - 1 - turn }
+    fate = pulse.passages[contact].fate()
+    if fate is :split | :back | :died { events.push("{fate.label} at {contact_name(contact)}") }
+    if fate == :died { break }
+  }
+
+  last = events.pop() else return "The pulse went straight through."
+  if events.is_empty() { "The pulse {last}." } else { "The pulse {events.join(", ")} and {last}." }
+}

@@ -1,0 +1,115 @@
+// The chart under the row, which shows one impact from its start, at the top, to its end.
+import icons { Icon }
+import ./desk
+import ./fates { Fates }
+import ./pulse { Pulse }
+import ./ribbons { lane_width, ribbons_of }
+import ./sphere { Bead }
+import ./words
+
+pub view Chart() {
+  <section class="panel chart" aria-label="The chart">
+    if desk.charted is some(record) {
+      <Heading pulse={record.pulse}/>
+      <div class="sheet" class.stale={desk.is_chart_stale} style.--lanes={record.pulse.balls.size}>
+        <Lanes pulse={record.pulse}/>
+        <Plot pulse={record.pulse}/>
+        <Fates pulse={record.pulse}/>
+      </div>
+      <Legend pulse={record.pulse}/>
+    } else {
+      <p class="blank">"Swing a ball, and the path of its pulse will be charted here."</p>
+    }
+  </section>
+}
+
+view Heading(pulse: Pulse) {
+  <header>
+    <h2>
+      <small>"Impact {desk.chosen + 1}"</small> <span class="story">{words.story(pulse)}</span>
+    </h2>
+    if desk.is_chart_stale {
+      <button class="small" on.click={desk.start()}>"The row has changed. Swing it"</button>
+    } else {
+      <input
+        type="range"
+        aria-label="Moment in the impact"
+        min="0"
+        max="100"
+        value={((desk.chart_progress else 1.0) * 100.0).round().to_int_clamped(0, 100)}
+        on.input={desk.freeze(F64(value) / 100.0)}
+      />
+      <button class="small" on.click={desk.replay(desk.chosen)}>
+        <Icon name={icons.rotate_ccw}/>"Replay"
+      </button>
+    }
+  </header>
+}
+
+view Lanes(pulse: Pulse) {
+  <ol class="lanes">
+    for i, ball in pulse.balls key i {
+      <li><Bead ball={ball}/><span><b>"{i + 1}"</b>" {ball.grams()} g"</span></li>
+    }
+  </ol>
+}
+
+view Plot(pulse: Pulse) {
+  var is_scrubbing = false
+  live width = lane_width * F64(pulse.balls.size)
+
+  <div class="plot">
+    <svg
+      viewBox="0 0 {@width} {ribbons.height}"
+      preserveAspectRatio="none"
+      role="img"
+      aria-label="Where the energy was as the impact went on"
+      on.click={desk.freeze(event.y / event.height)}
+      on.pointerdown={@is_scrubbing = event.button == 0 and not event.touch}
+      on.pointermove={if @is_scrubbing { desk.freeze(event.y / event.height) }}
+      on.pointerup={@is_scrubbing = false}
+      on.pointercancel={@is_scrubbing = false}
+    >
+      <Ribbons pulse={pulse}/>
+    </svg>
+    <Playhead/>
+    for quarter in 0..=4 {
+      <span class="time" style.top="{quarter * 25}%">
+        {words.duration(pulse.at(F64(quarter) / 4.0).seconds)}
+      </span>
+    }
+  </div>
+}
+
+view Ribbons(pulse: Pulse) {
+  for lane in 0..pulse.balls.size {
+    <path class="lane" d="M {(F64(lane) + 0.5) * lane_width} 0 V {ribbons.height}"/>
+  }
+  for i, ribbon in ribbons_of(pulse) key i {
+    <polygon
+      class="ribbon tone-{ribbon.kind.name}"
+      data-center={ribbon.center}
+      points={ribbon.points()}
+    />
+  }
+}
+
+view Playhead() {
+  if desk.chart_progress is some(progress) {
+    <div class="future" style.top="{progress * 100.0}%"></div>
+  }
+}
+
+view Legend(pulse: Pulse) {
+  live outcome = pulse.outcome()
+
+  <ul class="legend" aria-label="Where the energy ended up">
+    <li class="tone-onward">"{@outcome.onward}% went on"</li>
+    <li class="tone-back">"{@outcome.back}% came back"</li>
+    <li class="tone-heat">"{@outcome.heat}% became heat"</li>
+    <li class="tone-squeeze">"White is a squeeze"</li>
+  </ul>
+  <p class="note">
+    "A ribbon is as wide as the energy it carries. Time runs down, and is stretched where much happens. Click the chart to stop time there."
+  </p>
+}

@@ -1,0 +1,21 @@
+/* A contact lies between two lanes, so these begin half a lane in. */
+.fates {
+  display: grid;
+  grid-auto-columns: minmax(0, 1fr);
+  grid-auto-flow: column;
+  margin: 6px 0 0;
+  padding: 0 calc(50% / var(--lanes));
+  list-style: none;
+}
+
+.fates li { display: flex; flex-wrap: wrap; gap: 0 7px; place-content: start center; margin: 0; text-align: center; transition: opacity 0.3s; }
+.fates .ahead { opacity: 0.15; }
+.fates strong { display: flex; flex: 0 0 100%; flex-wrap: wrap; gap: 0 4px; align-items: center; justify-content: center; }
+.fates small { font-size: 0.75rem; white-space: nowrap; }
+
+.mark { width: 24px; height: 16px; fill: none; stroke: currentColor; stroke-width: 1.8; stroke-linecap: round; stroke-linejoin: round; }
+
+@media (max-width: 40rem) {
+  .fates strong { flex-direction: column; justify-content: start; min-height: 2.7rem; font-size: 0.66rem; line-height: 1.15; }
+  .fates small { font-size: 0.6rem; white-space: normal; }
+}

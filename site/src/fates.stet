@@ -1,0 +1,47 @@
+// The foot of the chart, which says what became of the pulse at each contact.
+import ./desk
+import ./pulse { Fate, Passage, Pulse, Side, percent }
+import ./words
+
+pub view Fates(pulse: Pulse) {
+  live climaxes = List.filled_by(pulse.passages.size, contact => pulse.climax(contact))
+
+  <ol class="fates">
+    for contact, passage in pulse.passages key contact {
+      <li id="fate-{contact + 1}" class.ahead={(desk.chart_progress else 1.0) < @climaxes[contact]}>
+        <span class="sr-only">"At {words.contact_name(contact)}: "</span>
+        <strong class="tone-{passage.fate().name}">
+          <Mark fate={passage.fate()} heading={pulse.heading}/>
+          {passage.fate().label}
+        </strong>
+        if passage.fate() != :unreached { <Shares passage={passage}/> }
+      </li>
+    }
+  </ol>
+}
+
+view Shares(passage: Passage) {
+  <Share share={passage.through} word="on" class="tone-through"/>
+  <Share share={passage.back} word="back" class="tone-back"/>
+  <Share share={passage.died} word="heat" class="tone-died"/>
+  <Share share={passage.kept} word="trails" class="tone-kept"/>
+}
+
+view Share(share: F64, word: Str, ...small) {
+  if percent(share) > 0 { <small ...>"{percent(share)}% {word}"</small> }
+}
+
+pub view Mark(fate: Fate, heading: Side) {
+  <svg class="mark tone-{fate.name}" viewBox="-12 -8 24 16" role="img" aria-label={fate.label}>
+    <path d={stroke(fate)} transform="scale({heading.sign} 1)"/>
+  </svg>
+}
+
+// These are drawn for a pulse that's heading right.
+table stroke(fate: Fate) -> Str {
+  :through   => "M -9 0 H 9 M 4 -5 L 9 0 L 4 5"
+  :split     => "M -10 0 H -3 L 8 -5 M -3 0 L 8 5 M 4 -6.5 L 8 -5 L 6.5 -1.5 M 4 6.5 L 8 5 L 6.5 1.5"
+  :back      => "M -6 -5 H 3 A 4 4 0 0 1 3 3 H -8 M -4.5 -0.5 L -8 3 L -4.5 6.5"
+  :died      => "M -10 0 H -3 M 1 -4 L 9 4 M 1 4 L 9 -4"
+  :unreached => "M 0 0 H 0.1"
+}
