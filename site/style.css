@@ -44,6 +44,9 @@ h2 { font-size: 1.15rem; }
 .panel { display: grid; grid-template-columns: minmax(0, 1fr); gap: 10px; padding: 12px 16px 16px; }
 .panel > header { display: flex; flex-wrap: wrap; gap: 6px; align-items: center; }
 .panel > header h2 { margin-inline-end: auto; }
+.choice { display: flex; gap: 2px; align-items: center; justify-content: center; padding: 4px 2px; border: 1px solid var(--edge); border-radius: 8px; }
+.choice:hover { border-color: var(--quiet); }
+.choice[aria-pressed="true"] { border-color: var(--onward); background: #ffb9401a; }
 .note { color: var(--quiet); font-size: 0.8rem; }
 
 .tone-onward, .tone-through { color: var(--onward); }

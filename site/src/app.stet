@@ -1,5 +1,6 @@
 import ./chart { Chart }
 import ./controls { LiftSettings, Transport }
+import ./editor { Editor }
 import ./slow_motion { Stopwatch }
 import ./stage { Stage }
 
@@ -18,6 +19,7 @@ view Page() {
       <Chart/>
     </div>
     <div class="workshop">
+      <Editor/>
       <LiftSettings/>
     </div>
   </main>

@@ -3,6 +3,7 @@ import ./ball { Ball }
 import ./cradle { Row }
 import ./lift { Lift }
 import ./player { Player }
+import ./setup { Setup }
 
 pub table Pace | label: Str | rate: F64? {
   slower       | "Slower"   | 0.4
@@ -15,6 +16,7 @@ pub var pace = Pace.slow
 
 pub live balls: Row = @playing.cradle.balls
 pub live current_lift = @playing.lift()
+pub live current_setup = Setup { balls: @balls, lift: @current_lift }
 pub live phase = @playing.phase
 pub live is_under_way = @playing.is_under_way()
 pub live is_paused = @playing.is_paused
@@ -55,6 +57,13 @@ pub fn let_go() { @playing.let_go() }
 pub fn replay(index: Int) { @playing.replay(index) }
 
 pub fn freeze(progress: F64) { @playing.freeze(@chosen, progress) }
+
+pub fn hang(row: Row) { @playing.hang(row) }
+
+pub fn set_up(next: Setup) {
+  hang(next.balls)
+  set_lift(next.lift)
+}
 
 pub fn set_lift(wanted: Lift) { @playing.set_lift(wanted) }
 

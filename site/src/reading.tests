@@ -1,5 +1,6 @@
 // Helpers that read the page's drawings back.
 import test_tabs { BrowserTab, css }
+import ./ball { Material }
 
 // All the numbers in an attribute such as a path or a transform.
 pub fn numbers(tab: BrowserTab, selector: Str, attribute: Str) -> List<F64> {
@@ -11,4 +12,13 @@ pub fn numbers(tab: BrowserTab, selector: Str, attribute: Str) -> List<F64> {
 // How many millimeters a ball is to the right of the middle of the bar.
 pub fn ball_x(tab: BrowserTab, number: Int) -> F64 {
   numbers(tab, "#ball-{number}", "transform")[0]
+}
+
+// The materials of the balls on the cradle, from left to right.
+pub fn hanging(tab: BrowserTab) -> Text {
+  materials = List.filled_by(tab.count(css(".ball")), at => {
+    Material.all.filter(material => tab.count(css("#ball-{at + 1} .ball-of-{material.name}")) == 1)
+  })
+
+  materials.map(found => Text(found[0].name)).join(" ")
 }

@@ -13,6 +13,7 @@
 .base { fill: url(#walnut); }
 .pivot { fill: #d5dce6; }
 .string { stroke: #aeb9c7; stroke-width: 0.45; }
+.selection { fill: none; stroke: var(--onward); stroke-width: 0.7; }
 .ball-number { fill: #ecd3a4; font-size: 8px; font-weight: 600; text-anchor: middle; }
 
 .ball { cursor: grab; }
@@ -31,6 +32,9 @@
     transform: translate(0, 108px) scale(var(--zoom))
       translate(calc(-1 * var(--look-x)), calc(-1 * var(--look-y)));
   }
+
+  .stand { transition: opacity 0.45s; }
+  .close .stand { opacity: 0; }
 }
 
 @media (max-width: 40rem) {

@@ -5,6 +5,7 @@ import ./paints { Paints }
 import ./shapes { Flank, flank_at }
 import ./slow_motion { Batons }
 import ./sphere { Sphere }
+import ./workshop
 
 // These are the shapes that stage.css gives the picture, on a phone and elsewhere.
 const narrow_aspect = 1.6
@@ -38,8 +39,12 @@ fn finish(event: PointerEvent, is_canceled: Bool) {
   held = @grip else return
   if event.id != held.pointer { return }
   @grip = none
-  if not held.has_moved { return }
-  if is_canceled { desk.stop() } else { desk.let_go() }
+  match (held.has_moved, is_canceled) {
+    (true, false) => desk.let_go()
+    (true, true) => desk.stop()
+    (false, false) => workshop.select(held.ball)
+    (false, true) => return
+  }
 }
 
 // A key or another finger may stop the cradle, or change its row, in the middle of a drag.
@@ -69,7 +74,7 @@ pub view Stage() {
       style.--narrow-zoom={@plan.zoom(narrow_aspect)}
       style.--wide-zoom={@plan.zoom(wide_aspect)}
     >
-      <Stand/>
+      <g class="stand"><Stand/></g>
       for i, hung in desk.balls key i {
         (x, y) = @centers[i]
         <line class="string" x1={@plan.pivots[i]} y1="0" x2={x} y2={y}/>
@@ -119,6 +124,9 @@ view Stand() {
   />
   for i, pivot in @plan.pivots key i {
     <circle class="pivot" cx={pivot} r="1.5"/>
+    if i == workshop.selected {
+      <circle class="selection" cx={pivot} cy={@plan.floor() + 7.7} r="5.6"/>
+    }
     <text class="ball-number" x={pivot} y={@plan.floor() + 10.5}>"{i + 1}"</text>
   }
 }

@@ -1,0 +1,71 @@
+import test_tabs { css, open_tab, wait }
+import ./reading { ball_x, hanging }
+
+with test_tabs
+
+test "a ball's material, weight and gap change the cradle" {
+  tab = open_tab("/")
+  tab.click("Ball 2: steel, 100 g")
+  tab.click("Wood")
+  tab.type("Weight", "40")
+  tab.type("Gap to next", "7")
+  expect hanging(tab) == "steel wood steel steel steel"
+  expect tab.is_visible("400 g") and tab.is_visible("0.7 mm")
+
+  // The radii are 14.52 mm and 50.31 mm.
+  expect (ball_x(tab, 2) - ball_x(tab, 1) - 64.83).abs() < 0.02
+  expect (ball_x(tab, 3) - ball_x(tab, 2) - 65.53).abs() < 0.02
+}
+
+test "a row has from two balls to eight" {
+  tab = open_tab("/")
+  tab.click("Clay")
+  for _ in 0..3 { tab.click("Add a ball") }
+  expect hanging(tab) == "clay clay clay clay steel steel steel steel"
+  expect tab.is_disabled("Add a ball")
+
+  tab.type("Balls lifted", "8")
+  for _ in 0..6 { tab.click("Remove") }
+  expect hanging(tab) == "clay clay" and tab.is_disabled("Remove")
+  expect tab.value("Balls lifted") == "2"
+}
+
+test "Undo takes back one change, or one run of a slider" {
+  tab = open_tab("/")
+  tab.click("Steel")
+  expect tab.is_disabled("Undo")
+  tab.click("Rubber")
+  for weight in ["11", "12", "13"] { tab.type("Weight", weight) }
+  tab.click("Undo")
+  expect tab.is_visible("Ball 1: rubber, 100 g")
+  tab.click("Undo")
+  expect tab.is_visible("Ball 1: steel, 100 g") and tab.is_disabled("Undo")
+}
+
+test "removing a ball in slow motion stops the swing, and marks the chart as out of date" {
+  tab = open_tab("/")
+  tab.click("Swing")
+  wait(2s)
+  tab.click("Remove")
+  expect tab.count(css(".baton")) == 0 and tab.count(css(".lanes li")) == 5
+  tab.click("The row has changed. Swing it")
+  wait(2s)
+  expect tab.count(css(".lanes li")) == 4 and tab.is_visible("Replay")
+}
+
+test "clicking a ball on the cradle selects it" {
+  tab = open_tab("/")
+  tab.click(css("#ball-4"))
+  tab.click("Clay")
+  expect hanging(tab) == "steel steel steel clay steel"
+}
+
+test "a ball can be rehung in another place" {
+  tab = open_tab("/")
+  tab.click("Wood")
+  tab.press_in("Move ball 1", "space")
+  tab.press("right")
+  tab.press("right")
+  tab.press("space")
+  expect hanging(tab) == "steel steel wood steel steel"
+}

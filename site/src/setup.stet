@@ -1,0 +1,22 @@
+// A row of balls and the way that it's swung, which is all that a person chooses.
+import ./cradle { Row, max_balls, min_balls }
+import ./lift { Lift }
+
+pub data Setup { balls: Row, lift: Lift = Lift {} }
+
+// Hangs a twin to the right of a ball, if there's room.
+pub fn with_twin(balls: Row, at: Int) -> Row {
+  if balls.size == max_balls { balls } else { balls[..at + 1] + balls[at..] }
+}
+
+pub fn without(balls: Row, at: Int) -> Row {
+  if balls.size == min_balls { balls } else { balls[..at] + balls[at + 1..] }
+}
+
+pub fn moved<T: Copy>(items: [T], from: Int, to: Int) -> List<T> {
+  var rest = items[..from] + items[from + 1..]
+  rest.insert(to, items[from])
+  rest
+}
+
+expect moved([1, 2, 3, 4], 0, 2) == [2, 3, 1, 4] and moved([1, 2, 3, 4], 3, 1) == [1, 4, 2, 3]

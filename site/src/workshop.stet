@@ -1,0 +1,68 @@
+// Changes to the row: which ball is being edited, and what Undo would bring back.
+import extra/undo { History }
+import ./ball { Ball, Gap, Material, Weight }
+import ./cradle { Row }
+import ./desk
+import ./setup { Setup, moved, with_twin, without }
+
+type Slide = weight(ball: Int) | gap(ball: Int)
+
+var history = History<Setup>.new()
+var wanted_ball = 0
+
+// The slider that made the latest change, if one did. A run of its changes is one step to undo.
+var latest_slide: Slide? = none
+
+pub live selected = min(@wanted_ball, desk.balls.size - 1)
+pub live selected_ball = desk.balls[@selected]
+pub live can_undo = @history.can_undo()
+
+pub fn select(at: Int) { @wanted_ball = at }
+
+pub fn load(next: Setup) {
+  if next != desk.current_setup { @history.record(desk.current_setup) }
+  @latest_slide = none
+  desk.set_up(next)
+}
+
+fn rehang(balls: Row, slide: Slide? = none) {
+  if balls == desk.balls { return }
+  if slide is none or slide != @latest_slide { @history.record(desk.current_setup) }
+  @latest_slide = slide
+  desk.hang(balls)
+}
+
+pub fn undo_change() {
+  var earlier = copy desk.current_setup
+  if @history.undo(edit earlier) { desk.set_up(earlier) }
+  @latest_slide = none
+}
+
+pub fn set_material(material: Material) { rehang(replaced(Ball { ..@selected_ball, material })) }
+
+pub fn set_weight(weight: Weight) {
+  rehang(replaced(Ball { ..@selected_ball, weight }), slide: :weight(@selected))
+}
+
+pub fn set_gap(gap: Gap) {
+  rehang(replaced(Ball { ..@selected_ball, gap }), slide: :gap(@selected))
+}
+
+fn replaced(ball: Ball) -> Row {
+  var balls: List<Ball> = desk.balls
+  balls[@selected] = ball
+  balls
+}
+
+pub fn add_ball() {
+  at = @selected
+  rehang(with_twin(desk.balls, at))
+  select(at + 1)
+}
+
+pub fn remove_ball() { rehang(without(desk.balls, @selected)) }
+
+pub fn move_ball(from: Int, to: Int) {
+  rehang(moved(desk.balls, from, to))
+  select(to)
+}
