@@ -1,6 +1,7 @@
 import ./chart { Chart }
 import ./controls { LiftSettings, Transport }
 import ./editor { Editor }
+import ./shelf { Shelf }
 import ./slow_motion { Stopwatch }
 import ./stage { Stage }
 
@@ -19,6 +20,7 @@ view Page() {
       <Chart/>
     </div>
     <div class="workshop">
+      <Shelf/>
       <Editor/>
       <LiftSettings/>
     </div>

@@ -1,11 +1,11 @@
-import test_tabs { open_tab, wait }
-import ./reading { ball_x }
+import test_tabs { wait }
+import ./reading { ball_x, open_classic }
 
 with test_tabs
 
 // Balls of 100 g of steel are 29.04 mm across, and 30° on a 130 mm string is 65 mm aside.
 test "Swing lifts the first ball, and the last one flies out" {
-  tab = open_tab("/")
+  tab = open_classic()
   expect ball_x(tab, 1) == -58.08 and ball_x(tab, 5) == 58.08
   tab.click("Swing")
   wait(700ms)
@@ -17,7 +17,7 @@ test "Swing lifts the first ball, and the last one flies out" {
 }
 
 test "the lift's settings choose the end, the number of balls and the angle" {
-  tab = open_tab("/")
+  tab = open_classic()
   tab.click("From right")
   tab.type("Balls lifted", "2")
   tab.type("Angle", "10")
@@ -27,7 +27,7 @@ test "the lift's settings choose the end, the number of balls and the angle" {
 }
 
 test "a swing can be paused, resumed and stopped" {
-  tab = open_tab("/")
+  tab = open_classic()
   tab.click("Off")
   tab.click("Swing")
   wait(1100ms)

@@ -1,5 +1,5 @@
-import test_tabs { BrowserTab, css, open_tab, wait }
-import ./reading { ball_x, numbers }
+import test_tabs { BrowserTab, css, wait }
+import ./reading { ball_x, numbers, open_classic }
 
 with test_tabs
 
@@ -13,17 +13,17 @@ fn ribbon_ends(tab: BrowserTab, kind: Str, center: Int) -> (Int, Int) {
 
 // By the figures in impact.tests, ball 5 leaves at 0.979 of the speed, and ball 4 at 0.127.
 test "the chart shows a pulse going through five steel balls" {
-  tab = open_tab("/")
+  tab = open_classic()
   tab.click("Swing")
   wait(5s)
   expect tab.texts(css(".story")) == ["The pulse went straight through."]
-  expect tab.texts(css(".fates strong")) == List.filled(4, "went through")
+  expect tab.texts(css(".fates strong")) == List.filled(4, "through")
   expect ribbon_ends(tab, "onward", 50) == (100, 0)
   expect ribbon_ends(tab, "onward", 350) == (0, 2) and ribbon_ends(tab, "onward", 450) == (0, 96)
 }
 
 test "the slider stops time in the charted impact, even after the swing has been stopped" {
-  tab = open_tab("/")
+  tab = open_classic()
   tab.click("Swing")
   wait(5s)
   tab.click("Stop")
@@ -37,7 +37,7 @@ test "the slider stops time in the charted impact, even after the swing has been
 }
 
 test "a replay puts the balls back for a while, and then the swing goes on from where it was" {
-  tab = open_tab("/")
+  tab = open_classic()
   tab.click("Off")
   tab.click("Swing")
   wait(1150ms)

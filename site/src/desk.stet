@@ -1,6 +1,6 @@
 // The cradle that's on the page, and the loop that moves it.
-import ./ball { Ball }
 import ./cradle { Row }
+import ./experiments
 import ./lift { Lift }
 import ./player { Player }
 import ./setup { Setup }
@@ -11,7 +11,7 @@ pub table Pace | label: Str | rate: F64? {
   off          | "Off"      | none
 }
 
-var playing = Player(List.filled(5, Ball { material: :steel, weight: 10 }), Lift {})
+var playing = Player(experiments.all[0].setup.balls, experiments.all[0].setup.lift)
 pub var pace = Pace.slow
 
 pub live balls: Row = @playing.cradle.balls
@@ -30,6 +30,10 @@ pub live slowed = @playing.slowed(@pace.rate)
 
 // A replay shows the balls where they were at the time.
 pub live shown_cradle = @slowed?.record.cradle else @playing.cradle
+
+task opening_swing {
+  if not Window.matches_media("(prefers-reduced-motion: reduce)") { start() }
+}
 
 task play {
   run while @is_under_way and not @is_paused

@@ -1,10 +1,10 @@
 import test_tabs { css, open_tab, wait }
-import ./reading { ball_x, hanging }
+import ./reading { ball_x, hanging, open_classic }
 
 with test_tabs
 
 test "a ball's material, weight and gap change the cradle" {
-  tab = open_tab("/")
+  tab = open_classic()
   tab.click("Ball 2: steel, 100 g")
   tab.click("Wood")
   tab.type("Weight", "40")
@@ -18,7 +18,7 @@ test "a ball's material, weight and gap change the cradle" {
 }
 
 test "a row has from two balls to eight" {
-  tab = open_tab("/")
+  tab = open_classic()
   tab.click("Clay")
   for _ in 0..3 { tab.click("Add a ball") }
   expect hanging(tab) == "clay clay clay clay steel steel steel steel"
@@ -37,13 +37,13 @@ test "Undo takes back one change, or one run of a slider" {
   tab.click("Rubber")
   for weight in ["11", "12", "13"] { tab.type("Weight", weight) }
   tab.click("Undo")
-  expect tab.is_visible("Ball 1: rubber, 100 g")
+  expect tab.is_visible("Ball 1: rubber, 80 g")
   tab.click("Undo")
-  expect tab.is_visible("Ball 1: steel, 100 g") and tab.is_disabled("Undo")
+  expect tab.is_visible("Ball 1: steel, 80 g") and tab.is_disabled("Undo")
 }
 
 test "removing a ball in slow motion stops the swing, and marks the chart as out of date" {
-  tab = open_tab("/")
+  tab = open_classic()
   tab.click("Swing")
   wait(2s)
   tab.click("Remove")
@@ -54,14 +54,14 @@ test "removing a ball in slow motion stops the swing, and marks the chart as out
 }
 
 test "clicking a ball on the cradle selects it" {
-  tab = open_tab("/")
+  tab = open_classic()
   tab.click(css("#ball-4"))
   tab.click("Clay")
   expect hanging(tab) == "steel steel steel clay steel"
 }
 
 test "a ball can be rehung in another place" {
-  tab = open_tab("/")
+  tab = open_classic()
   tab.click("Wood")
   tab.press_in("Move ball 1", "space")
   tab.press("right")

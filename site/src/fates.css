@@ -16,6 +16,6 @@
 .mark { width: 24px; height: 16px; fill: none; stroke: currentColor; stroke-width: 1.8; stroke-linecap: round; stroke-linejoin: round; }
 
 @media (max-width: 40rem) {
-  .fates strong { flex-direction: column; justify-content: start; min-height: 2.7rem; font-size: 0.66rem; line-height: 1.15; }
+  .fates strong { flex-direction: column; justify-content: start; font-size: 0.66rem; line-height: 1.15; }
   .fates small { font-size: 0.6rem; white-space: normal; }
 }

@@ -12,7 +12,7 @@ pub view Fates(pulse: Pulse) {
         <span class="sr-only">"At {words.contact_name(contact)}: "</span>
         <strong class="tone-{passage.fate().name}">
           <Mark fate={passage.fate()} heading={pulse.heading}/>
-          {passage.fate().label}
+          <span aria-hidden="true">{passage.fate().label}</span>
         </strong>
         if passage.fate() != :unreached { <Shares passage={passage}/> }
       </li>
@@ -32,7 +32,7 @@ view Share(share: F64, word: Str, ...small) {
 }
 
 pub view Mark(fate: Fate, heading: Side) {
-  <svg class="mark tone-{fate.name}" viewBox="-12 -8 24 16" role="img" aria-label={fate.label}>
+  <svg class="mark tone-{fate.name}" viewBox="-12 -8 24 16" role="img" aria-label={fate.phrase}>
     <path d={stroke(fate)} transform="scale({heading.sign} 1)"/>
   </svg>
 }

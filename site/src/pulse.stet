@@ -12,12 +12,12 @@ pub table Side | sign: F64 {
   right        | 1.0
 }
 
-pub table Fate | label: Str {
-  through      | "went through"
-  split        | "split"
-  back         | "turned back"
-  died         | "died"
-  unreached    | "not reached"
+pub table Fate | label: Str | phrase: Str {
+  through      | "through"  | "went through"
+  split        | "split"    | "split"
+  back         | "back"     | "turned back"
+  died         | "died"     | "mostly died"
+  unreached    | "quiet"    | "not reached"
 }
 
 // `motion` has each ball's energy, which is negative if it moves against the pulse's heading. The

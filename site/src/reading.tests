@@ -1,5 +1,5 @@
-// Helpers that read the page's drawings back.
-import test_tabs { BrowserTab, css }
+// Helpers that open the page, and read its drawings back.
+import test_tabs { BrowserTab, css, open_tab }
 import ./ball { Material }
 
 // All the numbers in an attribute such as a path or a transform.
@@ -21,4 +21,12 @@ pub fn hanging(tab: BrowserTab) -> Text {
   })
 
   materials.map(found => Text(found[0].name)).join(" ")
+}
+
+// A page with five steel balls of 100 g, hanging still.
+pub fn open_classic() -> BrowserTab {
+  tab = open_tab("/")
+  tab.click("The classic")
+  tab.click("Stop")
+  tab
 }

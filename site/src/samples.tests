@@ -2,6 +2,9 @@
 import ./ball { Ball, Gap }
 import ./impact { Impact }
 import ./ledger { Body }
+import ./player { Player }
+import ./pulse { Pulse }
+import ./setup { Setup }
 
 pub fn steel(grams: Int, gap: Gap = 0) -> Ball {
   Ball { material: :steel, weight: grams / 10, gap }
@@ -33,4 +36,12 @@ pub fn strike(balls: [Ball], velocities: [F64] = [1.0]) -> Impact {
 pub fn are_near(found: [F64], expected: [F64], tolerance: F64) -> Bool {
   found.size == expected.size
     and found.size.all_below(i => (found[i] - expected[i]).abs() <= tolerance)
+}
+
+// The first impact of a swing, as the page would record it.
+pub fn first_pulse(setup: Setup) -> Pulse {
+  var playing = Player(setup.balls, setup.lift)
+  playing.start()
+  for _ in 0..12 { playing.advance(0.1, none) }
+  playing.records[0].pulse
 }

@@ -1,10 +1,10 @@
-import test_tabs { css, open_tab, wait }
-import ./reading { ball_x, numbers }
+import test_tabs { css, wait }
+import ./reading { ball_x, numbers, open_classic }
 
 with test_tabs
 
 test "the squeeze and the baton travel from the first ball to the last" {
-  tab = open_tab("/")
+  tab = open_classic()
   tab.click("Swing")
   wait(1020ms)
   expect tab.texts(css(".baton")) == ["100%"]
@@ -27,7 +27,7 @@ test "the squeeze and the baton travel from the first ball to the last" {
 }
 
 test "the stopwatch runs as much slower as it says" {
-  tab = open_tab("/")
+  tab = open_classic()
   tab.click("Slower")
   tab.click("Swing")
   wait(3s)

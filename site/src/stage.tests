@@ -1,12 +1,12 @@
-import test_tabs { BrowserTab, css, open_tab, wait }
-import ./reading { ball_x }
+import test_tabs { BrowserTab, css, wait }
+import ./reading { ball_x, open_classic }
 
 with test_tabs
 
 fn point_at(tab: BrowserTab, millimeters: F64) { tab.point_at(css(".stage"), millimeters, 130.0) }
 
 fn drag_second_ball() -> BrowserTab {
-  tab = open_tab("/")
+  tab = open_classic()
   point_at(tab, -29.0)
   tab.pointer_down()
   point_at(tab, -73.5)
@@ -40,7 +40,7 @@ test "a drag ends if a swing is started from the keyboard meanwhile" {
 }
 
 test "a second finger doesn't take over a drag" {
-  tab = open_tab("/")
+  tab = open_classic()
   tab.finger_down(css(".stage"), -58.0, 130.0)
   tab.finger_move(css(".stage"), -110.0, 130.0)
   tab.finger_down(css(".stage"), 58.0, 130.0, finger: 2)

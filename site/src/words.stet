@@ -27,7 +27,7 @@ pub fn story(pulse: Pulse) -> Text {
   for turn in 0..pulse.passages.size {
     contact = if pulse.heading == :right { turn } else { pulse.passages.size - 1 - turn }
     fate = pulse.passages[contact].fate()
-    if fate is :split | :back | :died { events.push("{fate.label} at {contact_name(contact)}") }
+    if fate is :split | :back | :died { events.push("{fate.phrase} at {contact_name(contact)}") }
     if fate == :died { break }
   }
 

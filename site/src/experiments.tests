@@ -1,0 +1,30 @@
+// Each lesson is held to what it says.
+import ./pulse { Pulse }
+import ./samples { first_pulse }
+
+fn swung(title: Str) -> Pulse {
+  first_pulse((all.first_where(each => each.title == title) else panic("no such row")).setup)
+}
+
+// Each ball's velocity after the impact, as a share of the first ball's before it.
+fn leaving(title: Str) -> List<F64> {
+  pulse = swung(title)
+  pulse.after.map(body => body.meters_a_second() / pulse.before[0].meters_a_second())
+}
+
+expect swung("Odds and ends").passages.map(passage => passage.fate())
+  == [:through, :through, :split, :died]
+
+expect -0.1 < leaving("The classic")[0] < -0.03 and leaving("The classic")[4] > 0.95
+
+expect leaving("Two for two").map(share => share.abs().round_to(1))
+  == [0.0, 0.0, 0.0, 0.0, 1.0, 1.0]
+
+expect 47 <= swung("The wall").outcome().back <= 53
+  and swung("The wall").passages[3].fate() == :back
+
+expect leaving("The whip")[4] > 2.0
+expect leaving("Rubber heart")[3] > 0.5
+expect (leaving("Rubber heart")[3] - leaving("Rubber heart")[4]).abs() < 0.01
+expect swung("Dead center").outcome().heat > 75
+expect swung("The courier").passages[1].through > 0.88
