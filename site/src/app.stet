@@ -1,6 +1,7 @@
 import ./chart { Chart }
 import ./controls { LiftSettings, Transport }
 import ./editor { Editor }
+import ./journal { Journal }
 import ./shelf { Shelf }
 import ./slow_motion { Stopwatch }
 import ./stage { Stage }
@@ -12,12 +13,13 @@ view Page() {
       <p>"Hang any mix of balls, swing one, and follow the pulse along the row."</p>
     </header>
     <div class="bench">
-      <section class="theater" aria-label="The cradle">
+      <section class="theater" id="theater" aria-label="The cradle">
         <Stage/>
         <Stopwatch/>
         <Transport/>
       </section>
       <Chart/>
+      <Journal/>
     </div>
     <div class="workshop">
       <Shelf/>

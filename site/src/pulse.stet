@@ -5,7 +5,7 @@ import ./impact { Frame, Impact }
 import ./ledger { Body }
 
 // The ledger counts twice the energy, in steps of 10⁻² kg and 10⁻⁶ m/s.
-const joules_per_unit = 0.5e-14
+pub const joules_per_unit = 0.5e-14
 
 pub table Side | sign: F64 {
   left         | -1.0

@@ -1,0 +1,13 @@
+/* The height is fixed, so that the page doesn't shift as impacts are added. */
+.entries { height: 11rem; margin: 0; padding: 0; overflow-y: auto; list-style: none; scrollbar-width: thin; }
+.entries li { margin: 0; }
+.entries .choice { gap: 0; width: 100%; padding-inline: 0; }
+.entries .choice[aria-pressed="false"]:not(:hover) { border-color: transparent; }
+.ordinal { width: var(--chart-margin); color: var(--quiet); text-align: center; }
+
+/* Each mark lies under its contact in the chart. */
+.marks { display: flex; flex: 1; justify-content: center; }
+.marks :global(.mark) { flex: 0 0 calc(100% / var(--lanes)); }
+
+.figures { font-variant-numeric: tabular-nums; --background: var(--panel); --card: var(--panel); --border: var(--edge); }
+.figures :global(tbody tr:last-of-type) { color: var(--onward); font-weight: 600; }
