@@ -1,7 +1,9 @@
+import widgets/toasts
 import ./chart { Chart }
 import ./controls { LiftSettings, Transport }
 import ./editor { Editor }
 import ./journal { Journal }
+import ./sharing { ShareButton }
 import ./shelf { Shelf }
 import ./slow_motion { Stopwatch }
 import ./stage { Stage }
@@ -11,6 +13,7 @@ view Page() {
     <header class="masthead">
       <h1>"The Clacking Relay"</h1>
       <p>"Hang any mix of balls, swing one, and follow the pulse along the row."</p>
+      <div class="row"><ShareButton/></div>
     </header>
     <div class="bench">
       <section class="theater" id="theater" aria-label="The cradle">
@@ -26,5 +29,6 @@ view Page() {
       <Editor/>
       <LiftSettings/>
     </div>
+    <toasts.ToastList/>
   </main>
 }

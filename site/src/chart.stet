@@ -64,10 +64,12 @@ view Plot(pulse: Pulse) {
       preserveAspectRatio="none"
       role="img"
       aria-label="Where the energy was as the impact went on"
-      on.click={desk.freeze(event.y / event.height)}
-      on.pointerdown={@is_scrubbing = event.button == 0 and not event.touch}
-      on.pointermove={if @is_scrubbing { desk.freeze(event.y / event.height) }}
-      on.pointerup={@is_scrubbing = false}
+      on.pointerdown={@is_scrubbing = event.button == 0}
+      on.pointermove={if @is_scrubbing and not event.touch { desk.freeze(event.y / event.height) }}
+      on.pointerup={
+        if @is_scrubbing { desk.freeze(event.y / event.height) }
+        @is_scrubbing = false
+      }
       on.pointercancel={@is_scrubbing = false}
     >
       <Ribbons pulse={pulse}/>

@@ -1,4 +1,4 @@
-import test_tabs { BrowserTab, css, wait }
+import test_tabs { BrowserTab, css, open_tab, wait }
 import ./reading { ball_x, numbers, open_classic }
 
 with test_tabs
@@ -47,4 +47,30 @@ test "a replay puts the balls back for a while, and then the swing goes on from 
   expect flown_to > 110.0 and ball_x(tab, 5) == 58.08
   wait(1530ms)
   expect (ball_x(tab, 5) - flown_to).abs() < 5.0
+}
+
+// Ball 1 gives 63.7% to a ball four times its weight. The clay gets 0.326 of that, 0.49 of it is
+// lost, and 0.184 stays with ball 2.
+test "the chart shows a pulse that splits and then dies" {
+  tab = open_tab("/?row=left-1-40_steel-10-0_steel-40-3_clay-40-0")
+  wait(1500ms)
+  expect tab.texts(css(".fates strong")) == ["split", "died"]
+  expect tab.texts(css("#fate-1 small")) == ["64% on", "36% back", "1% heat"]
+  expect tab.texts(css("#fate-2 small")) == ["21% on", "31% heat", "12% trails"]
+  expect tab.texts(css(".legend li"))[..3] == ["32% went on", "36% came back", "32% became heat"]
+  expect ribbon_ends(tab, "onward", 50) == (100, 0) and ribbon_ends(tab, "back", 50) == (0, 36)
+  expect ribbon_ends(tab, "onward", 150) == (0, 12) and ribbon_ends(tab, "onward", 250) == (0, 21)
+  expect ribbon_ends(tab, "heat", 200) == (0, 31)
+}
+
+test "dragging down the chart moves through the impact, until the button is let go" {
+  tab = open_classic()
+  tab.click("Swing")
+  wait(1500ms)
+  tab.point_at(css(".plot svg"), 250.0, 20.0)
+  tab.pointer_down()
+  tab.point_at(css(".plot svg"), 250.0, 75.0)
+  tab.pointer_up()
+  tab.point_at(css(".plot svg"), 250.0, 10.0)
+  expect tab.value("Moment in the impact") == "75" and tab.is_visible("Time is stopped")
 }

@@ -63,10 +63,10 @@ pub proof fn keeps_its_order(cradle: Cradle, radii: [Int], left: Int, right: Int
   if right > left + 1 { keeps_its_order(cradle, radii, left, right - 1) }
 }
 
-pub fn Cradle.new(balls: Row) -> Cradle { Cradle.held(balls, 0, 0) }
+pub fn Cradle.new(take balls: Row) -> Cradle { Cradle.held(balls, 0, 0) }
 
 // A still cradle in which one ball is held aside. That ball pushes any that are in its way.
-pub fn Cradle.held(balls: Row, held: Int, offset: Int) -> Cradle {
+pub fn Cradle.held(take balls: Row, held: Int, offset: Int) -> Cradle {
   require 0 <= held < balls.size
   claim result.balls == balls and result.offsets[held] == offset
   claim every body in result.bodies { body.velocity == 0 }

@@ -31,10 +31,6 @@ pub live slowed = @playing.slowed(@pace.rate)
 // A replay shows the balls where they were at the time.
 pub live shown_cradle = @slowed?.record.cradle else @playing.cradle
 
-task opening_swing {
-  if not Window.matches_media("(prefers-reduced-motion: reduce)") { start() }
-}
-
 task play {
   run while @is_under_way and not @is_paused
 
