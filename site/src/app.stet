@@ -7,6 +7,7 @@ import ./sharing { ShareButton }
 import ./shelf { Shelf }
 import ./slow_motion { Stopwatch }
 import ./stage { Stage }
+import ./trophies { Trophies }
 
 view Page() {
   <main class="dark">
@@ -28,6 +29,7 @@ view Page() {
       <Shelf/>
       <Editor/>
       <LiftSettings/>
+      <Trophies/>
     </div>
     <toasts.ToastList/>
   </main>

@@ -1,0 +1,29 @@
+// Things to aim for, each of which is judged on a swing's first impact.
+import ./ball { Material }
+import ./ledger { Body }
+import ./pulse { Pulse }
+
+pub table Challenge | title: Str         | goal: Str {
+  echo              | "Return to sender" | "Have at least 75% of the energy come back."
+  thud              | "Thud"             | "Turn at least 90% of it into heat."
+  halves            | "Fifty–fifty"      | "Have at least 48% go on, and at least 48% come back."
+  whip              | "Crack the whip"   | "Send a ball off at three times the speed that came in."
+  team              | "Mixed team"       | "Hang all four materials, and have at least 80% go on."
+}
+
+pub fn Challenge.is_met_by(self, pulse: Pulse) -> Bool {
+  outcome = pulse.outcome()
+  match self {
+    :echo => outcome.back >= 75
+    :thud => outcome.heat >= 90
+    :halves => outcome.onward >= 48 and outcome.back >= 48
+    :whip => top_speed(pulse.after) >= 3 * top_speed(pulse.before)
+    :team => outcome.onward >= 80 and has_every_material(pulse)
+  }
+}
+
+fn top_speed(bodies: [Body]) -> Int { bodies.map(body => body.velocity.abs()).max() else 0 }
+
+fn has_every_material(pulse: Pulse) -> Bool {
+  Material.all.all(material => pulse.balls.any(ball => ball.material == material))
+}
