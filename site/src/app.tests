@@ -1,4 +1,4 @@
-import test_tabs { wait }
+import test_tabs { open_tab, wait }
 import ./reading { ball_x, open_classic }
 
 with test_tabs
@@ -40,4 +40,16 @@ test "a swing can be paused, resumed and stopped" {
   expect ball_x(tab, 5) > paused_at
   tab.click("Stop")
   expect ball_x(tab, 5) == 58.08 and tab.is_disabled("Stop") and tab.is_disabled("Pause")
+}
+
+// Drag alone stills the highest flight in 32 s.
+test "a full row of the hardest and softest balls swings to a stop" {
+  set_time_limit(120s)
+  tab = open_tab(
+    "/?row=left-1-40_steel-40-10_steel-2-0_steel-2-0_rubber-40-10_clay-40-0_steel-2-0_steel-2-10_rubber-40-0"
+  )
+  tab.click("Off")
+  expect not tab.is_disabled("Stop")
+  wait(33s)
+  expect tab.is_disabled("Stop")
 }

@@ -5,13 +5,14 @@ import ./contact { Contact }
 import ./ledger { Account, Body, Ledger, energy, momentum }
 
 // A ball that will cross a gap within this time is still carrying the same pulse.
-const longest_crossing = 0.004
+const longest_crossing = 0.015
 
-// An impact is over when no squeeze is left and all that remains is slower than this share of it.
+// An impact is over when its squeezes are spent, and no balls are meeting at this share of its
+// speed.
 const dying_share = 0.1
 
-// If balls are still jostling after this long, what is left of that becomes another impact.
-const longest_impact = 0.04
+// No pulse takes this long to cross a row. Any jostling that's left becomes another impact.
+const longest_impact = 0.25
 
 // One moment of an impact. For each contact, `squeezes` has the joules that its squeeze took, and
 // `clearances` has the meters between its balls.
@@ -130,7 +131,7 @@ fn Chain.is_squeezed(self) -> Bool { @contacts.any(contact => contact.is_squeeze
 
 fn Chain.is_over(self, bodies: [Body], speed: F64) -> Bool {
   if @seconds >= longest_impact { return true }
-  if @is_squeezed() { return false }
+  if not @contacts.all(contact => contact.is_spent(speed)) { return false }
   @meeting_speed(bodies) <= speed * dying_share
 }
 

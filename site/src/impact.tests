@@ -80,3 +80,10 @@ test "the ledger doesn't bend the physics" (a: Ball, b: Ball, c: Ball, d: Ball) 
   found = strike([a, b, c, d])
   expect are_near(speeds(found), plain_model([a, b, c, d], seconds(found)), 0.02)
 }
+
+// Each of the seven bounces passes on 0.961 of the speed.
+test "the slowest pulse is followed to the end of the longest row" {
+  row = List.filled(8, Ball { ..rubber(400), gap: 10 })
+  speed = each(0.09, 0.3)
+  expect (speeds(strike(row, velocities: [speed]))[7] / speed - 0.757).abs() < 0.005
+}
