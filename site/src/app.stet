@@ -6,6 +6,7 @@ import ./journal { Journal }
 import ./sharing { ShareButton }
 import ./shelf { Shelf }
 import ./slow_motion { Stopwatch }
+import ./sound { SoundButton }
 import ./stage { Stage }
 import ./trophies { Trophies }
 
@@ -14,7 +15,7 @@ view Page() {
     <header class="masthead">
       <h1>"The Clacking Relay"</h1>
       <p>"Hang any mix of balls, swing one, and follow the pulse along the row."</p>
-      <div class="row"><ShareButton/></div>
+      <div class="row"><SoundButton/><ShareButton/></div>
     </header>
     <div class="bench">
       <section class="theater" id="theater" aria-label="The cradle">

@@ -1,0 +1,12 @@
+import ./samples { clay, steel, strike, wood }
+
+test "each contact clacks once, in its softer ball's voice, and more faintly as the pulse fades" {
+  pulse = Pulse(strike([steel(100), wood(100), clay(100), steel(100)]))
+  var heard = List<Clack>()
+  for step in 0..50 {
+    heard.append(clacks_between(pulse, F64(step) / 50.0, F64(step + 1) / 50.0))
+  }
+
+  expect heard.map(clack => clack.material) == [:wood, :clay, :clay]
+  expect heard[0].loudness > heard[1].loudness > heard[2].loudness
+}
