@@ -2,6 +2,7 @@ import widgets/toasts
 import ./chart { Chart }
 import ./controls { LiftSettings, Transport }
 import ./editor { Editor }
+import ./help { HelpButton }
 import ./journal { Journal }
 import ./sharing { ShareButton }
 import ./shelf { Shelf }
@@ -11,11 +12,11 @@ import ./stage { Stage }
 import ./trophies { Trophies }
 
 view Page() {
-  <main class="dark">
+  <main class="dark" on.keydown={help.press(event)}>
     <header class="masthead">
       <h1>"The Clacking Relay"</h1>
       <p>"Hang any mix of balls, swing one, and follow the pulse along the row."</p>
-      <div class="row"><SoundButton/><ShareButton/></div>
+      <div class="row"><SoundButton/><ShareButton/><HelpButton/></div>
     </header>
     <div class="bench">
       <section class="theater" id="theater" aria-label="The cradle">

@@ -55,3 +55,13 @@ test "what goes through one contact is what arrives at the next" (balls: Row) {
     arriving = passage.through
   }
 }
+
+test "a fate changes where the help says that it does" {
+  expect Passage { through: 0.75, back: 0.25, died: 0.0, kept: 0.0 }.fate() == :through
+  expect Passage { through: 0.74, back: 0.26, died: 0.0, kept: 0.0 }.fate() == :split
+  expect Passage { through: 0.25, back: 0.25, died: 0.0, kept: 0.0 }.fate() == :split
+  expect Passage { through: 0.24, back: 0.26, died: 0.0, kept: 0.0 }.fate() == :back
+  expect Passage { through: 0.2, back: 0.2, died: 0.21, kept: 0.3 }.fate() == :died
+  expect Passage { through: 0.02, back: 0.0, died: 0.0, kept: 0.0 }.fate() == :through
+  expect Passage { through: 0.019, back: 0.0, died: 0.0, kept: 0.0 }.fate() == :unreached
+}

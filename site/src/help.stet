@@ -1,0 +1,80 @@
+// The keyboard shortcuts, and the dialog that lists them and explains the page.
+import widgets/dialog
+import widgets/shortcuts { Command }
+import ./desk
+import ./fates { Mark }
+import ./pulse { Fate }
+import ./sound
+import ./workshop
+
+type Action = swing | pause | stop | replay | sound | undo | help
+
+const commands: List<Command<Action>> = [
+  Command { id: :swing, label: "Swing", keys: "s" },
+  Command { id: :pause, label: "Pause or resume", keys: "p" },
+  Command { id: :stop, label: "Stop", keys: "x" },
+  Command { id: :replay, label: "Replay the charted impact", keys: "r" },
+  Command { id: :sound, label: "Turn sound on or off", keys: "m" },
+  Command { id: :undo, label: "Undo a change to the row", keys: "mod+z" },
+  Command { id: :help, label: "Show this help", keys: "?" },
+]
+
+var listener = shortcuts.Listener()
+var is_open = false
+
+pub fn press(key: KeyEvent) {
+  chosen = @listener.press(key, commands) else return
+  match chosen {
+    :swing => desk.start()
+    :pause => desk.toggle_pause()
+    :stop => desk.stop()
+    :replay => desk.replay(desk.chosen)
+    :sound => sound.toggle()
+    :undo => workshop.undo_change()
+    :help => @is_open = true
+  }
+}
+
+pub view HelpButton() {
+  <button class="small ghost" on.click={@is_open = true}>"How it works"</button>
+  if @is_open {
+    <dialog.Dialog aria-label="About the cradle" on.close={@is_open = false}>
+      <div class="stack">
+        <div class="row">
+          <h2>"How it works"</h2>
+          <button class="small end" on.click={@is_open = false}>"Close"</button>
+        </div>
+        <Explanation/>
+        <h3>"Keys"</h3>
+        <shortcuts.Sheet commands={commands}/>
+      </div>
+    </dialog.Dialog>
+  }
+}
+
+view Explanation() {
+  <p>
+    "Where two balls meet, they flatten a little and push each other apart. "
+    "The page works that out about a microsecond at a time, from their weights, materials and gaps. "
+    "A real squeeze is too small to see, so the picture exaggerates it."
+  </p>
+  <h3>"Reading the chart"</h3>
+  <p>
+    "Each percentage is a share of the energy that the impact began with. "
+    "What reaches a contact goes on, goes back, becomes heat, or trails along with the ball that brought it."
+  </p>
+  <dl class="meanings">
+    for fate in Fate.all {
+      <dt class="tone-{fate.name}"><Mark fate={fate} heading={:right}/>{fate.label}</dt>
+      <dd>{meaning(fate)}</dd>
+    }
+  </dl>
+}
+
+table meaning(fate: Fate) -> Str {
+  :through   => "At least three quarters of what arrived went on."
+  :split     => "Some went on, and much of it didn’t."
+  :back      => "More than half of it turned back."
+  :died      => "More became heat than went either way."
+  :unreached => "Less than 2% of the energy got there."
+}

@@ -1,0 +1,25 @@
+import test_tabs { css, wait }
+import ./reading { hanging, open_classic }
+
+with test_tabs
+
+test "the keys do what the help says" {
+  tab = open_classic()
+  tab.press("s")
+  wait(1500ms)
+  tab.press("p")
+  expect tab.is_visible("Time is stopped")
+  tab.press("x")
+  expect tab.is_disabled("Stop") and tab.count(css(".baton")) == 0
+  tab.press("r")
+  expect tab.count(css(".baton")) == 1
+  tab.press("m")
+  expect tab.attribute("Sound", "aria-pressed") == "true"
+  tab.click("Clay")
+  tab.press("ctrl+z")
+  expect hanging(tab) == "steel steel steel steel steel"
+  tab.press("?")
+  expect tab.is_visible("Reading the chart")
+  tab.click("Close")
+  expect not tab.is_visible("Reading the chart")
+}
