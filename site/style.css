@@ -8,7 +8,7 @@
 
   --night: #0d1118;
   --panel: #151b25;
-  --edge: #273140;
+  --hairline: #273140;
   --quiet: #9aa7b8;
   --chart-margin: 3.2rem;
 
@@ -19,11 +19,12 @@
   --squeeze: #fffaf0;
 }
 
-html, body, main { background: var(--night); }
+html, body, main { color-scheme: dark; background: var(--night); }
 
 main {
   display: grid;
   grid-template-columns: minmax(0, 1fr) 24rem;
+  grid-template-rows: auto auto 1fr;
   gap: 14px;
   align-items: start;
   max-width: 96rem;
@@ -36,15 +37,16 @@ h1 { font-size: 1.7rem; }
 h2 { font-size: 1.15rem; }
 
 .masthead { grid-column: 1 / -1; display: flex; flex-wrap: wrap; gap: 2px 18px; align-items: baseline; }
-.masthead p { flex: 1 1 16rem; color: var(--quiet); }
-.bench, .workshop { display: grid; grid-template-columns: minmax(0, 1fr); gap: 14px; }
+.masthead > p { flex: 1 1 16rem; color: var(--quiet); }
+.workshop { grid-area: 2 / 2 / span 2; }
+.bench, .workshop, .records { display: grid; grid-template-columns: minmax(0, 1fr); gap: 14px; }
 
-.theater, .panel { border: 1px solid var(--edge); border-radius: 14px; background: var(--panel); }
+.theater, .panel { border: 1px solid var(--hairline); border-radius: 14px; background: var(--panel); }
 .theater { position: relative; overflow: hidden; }
 .panel { display: grid; grid-template-columns: minmax(0, 1fr); gap: 10px; padding: 12px 16px 16px; }
 .panel > header { display: flex; flex-wrap: wrap; gap: 6px; align-items: center; }
 .panel > header h2 { margin-inline-end: auto; }
-.choice { display: flex; gap: 2px; align-items: center; justify-content: center; padding: 4px 2px; border: 1px solid var(--edge); border-radius: 8px; }
+.choice { display: flex; gap: 2px; align-items: center; justify-content: center; padding: 4px 2px; border: 1px solid var(--hairline); border-radius: 8px; }
 .choice:hover { border-color: var(--quiet); }
 .choice[aria-pressed="true"] { border-color: var(--onward); background: #ffb9401a; }
 .note { color: var(--quiet); font-size: 0.8rem; }
@@ -57,6 +59,7 @@ h2 { font-size: 1.15rem; }
 
 @media (max-width: 62rem) {
   main { grid-template-columns: minmax(0, 1fr); padding-inline: 8px; }
+  .workshop { grid-area: auto; }
   .panel { padding-inline: 10px; }
   :root { --chart-margin: 2.6rem; }
 }

@@ -25,7 +25,6 @@ view Page() {
         <Transport/>
       </section>
       <Chart/>
-      <Journal/>
     </div>
     <div class="workshop">
       <Shelf/>
@@ -33,6 +32,7 @@ view Page() {
       <LiftSettings/>
       <Trophies/>
     </div>
+    <div class="records"><Journal/></div>
     <toasts.ToastList/>
   </main>
 }

@@ -1,4 +1,4 @@
-import test_tabs { open_tab, wait }
+import test_tabs { css, open_tab, wait }
 import ./reading { ball_x, open_classic }
 
 with test_tabs
@@ -52,4 +52,33 @@ test "a full row of the hardest and softest balls swings to a stop" {
   expect not tab.is_disabled("Stop")
   wait(33s)
   expect tab.is_disabled("Stop")
+}
+
+test "the widest row fits a phone, where a button under the settings brings the cradle into view" {
+  tab = open_tab("/?row=left-1-30" + "_wood-40-10".repeat(8))
+  tab.resize(360, 700)
+  wait(1500ms)
+  expect not tab.overflows_horizontally(css("html"))
+  tab.click("Swing this row")
+  wait(500ms)
+  expect tab.bounding_box(css(".stage")).y >= 0.0
+}
+
+test "the angle's slider follows the row's limit, down and up again" {
+  tab = open_tab("/")
+  tab.click("The whip")
+  expect tab.value("Angle") == "25"
+  expect tab.is_visible("Up to 25° here, so that the lightest ball can’t fly over the bar.")
+  tab.click("The classic")
+  expect tab.value("Angle") == "30"
+}
+
+test "the page survives being used at random" {
+  set_time_limit(120s)
+  tab = open_tab("/")
+  tab.set_frame_rate(10)
+  for _ in 0..6 {
+    wait(1200ms)
+    tab.run_random_steps(15)
+  }
 }

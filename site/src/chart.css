@@ -13,12 +13,12 @@ header input { width: 8rem; margin-inline-end: 6px; }
 
 .plot { position: relative; }
 .plot svg { display: block; width: 100%; height: clamp(180px, 24vh, 300px); border-radius: 6px; background: var(--night); cursor: ns-resize; }
-.lane { stroke: var(--edge); vector-effect: non-scaling-stroke; }
+.lane { stroke: var(--hairline); vector-effect: non-scaling-stroke; }
 .ribbon { fill: currentColor; }
 .future { position: absolute; inset: 0; border-top: 1px solid var(--squeeze); background: #0d1118d8; pointer-events: none; }
 .time { position: absolute; right: calc(100% + 6px); translate: 0 -50%; color: var(--quiet); font-size: 0.7rem; white-space: nowrap; }
 
-.legend { display: flex; flex-wrap: wrap; gap: 2px 18px; margin: 0; padding: 8px 0 0; border-top: 1px solid var(--edge); font-weight: 600; list-style: none; }
+.legend { display: flex; flex-wrap: wrap; gap: 2px 18px; margin: 0; padding: 8px 0 0; border-top: 1px solid var(--hairline); font-weight: 600; list-style: none; }
 .legend li { margin: 0; }
 .legend li::before { content: ""; display: inline-block; width: 10px; height: 10px; margin-inline-end: 6px; border-radius: 3px; background: currentColor; }
 

@@ -6,3 +6,7 @@
 .slider { display: grid; grid-template-columns: 5.5rem minmax(0, 1fr) 4.2rem; gap: 8px; align-items: center; }
 .slider input { width: 100%; }
 .reading { font-variant-numeric: tabular-nums; font-weight: 600; text-align: end; }
+
+@media (width > 62rem) {
+  .nearby { display: none; }
+}

@@ -4,6 +4,12 @@ import ./desk { Pace }
 import ./lift { Lift, min_degrees }
 import ./pulse { Side }
 
+// On a narrow screen, the cradle may be far above the control that swings it.
+pub fn swing_in_view() {
+  desk.start()
+  Window.scroll_into_view("theater")
+}
+
 pub view Transport() {
   <div class="transport">
     <button class="primary" on.click={desk.start()}><Icon name={icons.play}/>"Swing"</button>
@@ -63,6 +69,7 @@ pub view LiftSettings() {
         "Up to {@highest}° here, so that the lightest ball can’t fly over the bar."
       </p>
     }
+    <button class="primary nearby" on.click={swing_in_view()}>"Swing this row"</button>
   </section>
 }
 

@@ -16,6 +16,6 @@
 .mark { width: 24px; height: 16px; fill: none; stroke: currentColor; stroke-width: 1.8; stroke-linecap: round; stroke-linejoin: round; }
 
 @media (max-width: 40rem) {
-  .fates strong { flex-direction: column; justify-content: start; font-size: 0.66rem; line-height: 1.15; }
-  .fates small { font-size: 0.6rem; white-space: normal; }
+  .fates strong { flex-direction: column; justify-content: start; font-size: 0.6rem; font-weight: 500; line-height: 1.15; }
+  .fates small { margin-top: 3px; font-size: 0.6rem; line-height: 1.1; white-space: normal; }
 }

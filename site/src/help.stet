@@ -38,7 +38,7 @@ pub fn press(key: KeyEvent) {
 pub view HelpButton() {
   <button class="small ghost" on.click={@is_open = true}>"How it works"</button>
   if @is_open {
-    <dialog.Dialog aria-label="About the cradle" on.close={@is_open = false}>
+    <dialog.Dialog class="help" aria-label="About the cradle" on.close={@is_open = false}>
       <div class="stack">
         <div class="row">
           <h2>"How it works"</h2>

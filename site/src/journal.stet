@@ -59,6 +59,6 @@ view Figures(pulse: Pulse) {
         "A minus means leftward. The row keeps its momentum, and never gains energy."
       </p>
     </header>
-    <data_table.Table table={@figures} label="Before and after"/>
+    <data_table.Table table={@figures} label="Before and after" cards={false}/>
   </section>
 }

@@ -53,10 +53,11 @@ pub fn Layout.centers(self, hanging: Cradle) -> List<(F64, F64)> {
   })
 }
 
-// The point halfway between the first ball and the last.
-pub fn middle(centers: [(F64, F64)]) -> (F64, F64) {
+// The point halfway between the two ends of the row.
+pub fn Layout.middle(self, centers: [(F64, F64)]) -> (F64, F64) {
   (first, last) = (centers[0], centers[centers.size - 1])
-  ((first.0 + last.0) / 2.0, (first.1 + last.1) / 2.0)
+  (left, right) = (first.0 - @radii[0], last.0 + @radii[centers.size - 1])
+  ((left + right) / 2.0, (first.1 + last.1) / 2.0)
 }
 
 // The angle of a ball that began at `radians`, and has been moved sideways by this much.

@@ -162,7 +162,7 @@ fn Player.slow_seconds(self, index: Int) -> F64 {
 }
 
 // What slow motion is showing. The factor is how many times slower than life it's running.
-pub data Slowed { record: Frozen<Record>, now: Instant, factor: F64, is_chosen: Bool }
+pub data Slowed { index: Int, record: Frozen<Record>, now: Instant, factor: F64 }
 
 pub fn Player.slowed(self, pace: F64?) -> Slowed? {
   motion = try @slow_motion
@@ -170,9 +170,9 @@ pub fn Player.slowed(self, pace: F64?) -> Slowed? {
   watched_seconds = @slow_seconds(motion.index) / (pace else 1.0)
 
   Slowed {
+    index: motion.index,
     record,
     now: record.pulse.at(motion.progress),
     factor: watched_seconds / record.pulse.seconds_per_progress(motion.progress),
-    is_chosen: motion.index == @chosen,
   }
 }

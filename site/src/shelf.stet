@@ -1,4 +1,5 @@
 // The panel of ready-made rows.
+import ./controls { swing_in_view }
 import ./desk
 import ./experiments { Experiment }
 import ./sphere { Bead }
@@ -31,5 +32,5 @@ pub view Shelf() {
 
 fn run(experiment: Experiment) {
   workshop.load(experiment.setup)
-  desk.start()
+  swing_in_view()
 }

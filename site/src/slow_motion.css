@@ -20,5 +20,6 @@
 .stopwatch span { color: var(--quiet); font-size: 0.8rem; }
 
 @media (max-width: 40rem) {
+  .stopwatch { inset: 2px auto auto 2px; display: flex; gap: 8px; align-items: baseline; padding-block: 2px; }
   .stopwatch strong { font-size: 1rem; }
 }

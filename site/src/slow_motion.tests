@@ -33,7 +33,7 @@ test "the stopwatch runs as much slower as it says" {
   wait(3s)
   from = microseconds(tab)
   wait(500ms)
-  factor = tab.texts(css(".stopwatch span"))[0].replace(",", "").cut_text("×").0.to_float() else 0.0
+  factor = tab.texts(css(".stopwatch span"))[1].replace(",", "").cut_text("×").0.to_float() else 0.0
   wait(500ms)
   expect 0.8 < (microseconds(tab) - from) * factor / 1e6 < 1.2
 

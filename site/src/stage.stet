@@ -68,9 +68,9 @@ pub view Stage() {
     <Paints/>
     <g
       class="camera"
-      class.close={desk.slowed?.is_chosen == true}
-      style.--look-x="{layout.middle(@centers).0}px"
-      style.--look-y="{layout.middle(@centers).1}px"
+      class.close={desk.slowed?.index == desk.chosen}
+      style.--look-x="{@plan.middle(@centers).0}px"
+      style.--look-y="{@plan.middle(@centers).1}px"
       style.--narrow-zoom={@plan.zoom(narrow_aspect)}
       style.--wide-zoom={@plan.zoom(wide_aspect)}
     >
