@@ -16,7 +16,7 @@ test "the chart shows a pulse going through five steel balls" {
   tab = open_classic()
   tab.click("Swing")
   wait(5s)
-  expect tab.texts(css(".story")) == ["The pulse went straight through."]
+  expect tab.texts(css(".story")) == ["The pulse went all the way through."]
   expect tab.texts(css(".fates strong")) == List.filled(4, "through")
   expect ribbon_ends(tab, "onward", 50) == (100, 0)
   expect ribbon_ends(tab, "onward", 350) == (0, 2) and ribbon_ends(tab, "onward", 450) == (0, 96)

@@ -76,5 +76,5 @@ table meaning(fate: Fate) -> Str {
   :split     => "Some went on, and much of it didn’t."
   :back      => "More than half of it turned back."
   :died      => "More became heat than went either way."
-  :unreached => "Less than 2% of the energy got there."
+  :unreached => "Less than 2% of the energy went on, went back or was lost here."
 }

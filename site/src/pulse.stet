@@ -38,8 +38,9 @@ pub data Passage { through: F64, back: F64, died: F64, kept: F64 }
 pub fn Passage.arrived(self) -> F64 { @through + @back + @died + @kept }
 
 pub fn Passage.fate(self) -> Fate {
+  // A ball may be carrying much of the energy, and yet never meet its neighbor.
+  if @through + @back + @died < 0.02 { return :unreached }
   arrived = @arrived()
-  if arrived < 0.02 { return :unreached }
   if @through >= arrived * 0.75 { return :through }
   if @back > arrived / 2.0 { return :back }
   if @died > max(@through, @back) { :died } else { :split }

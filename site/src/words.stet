@@ -23,14 +23,22 @@ pub fn contact_name(contact: Int) -> Text { "{contact + 1}–{contact + 2}" }
 
 // What happened to a pulse, in the order that it met the contacts, up to where it died.
 pub fn story(pulse: Pulse) -> Text {
-  var events = List<Text>()
+  var events = List<Text>(), passed = List<Text>()
   for turn in 0..pulse.passages.size {
     contact = if pulse.heading == :right { turn } else { pulse.passages.size - 1 - turn }
     fate = pulse.passages[contact].fate()
+    if fate == :through { passed.push(contact_name(contact)) }
     if fate is :split | :back | :died { events.push("{fate.phrase} at {contact_name(contact)}") }
     if fate == :died { break }
   }
 
-  last = events.pop() else return "The pulse went straight through."
-  if events.is_empty() { "The pulse {last}." } else { "The pulse {events.join(", ")} and {last}." }
+  if not events.is_empty() { return "The pulse {listed(events)}." }
+  if passed.size == pulse.passages.size { return "The pulse went all the way through." }
+  if passed.is_empty() { return "The balls only nudged each other." }
+  "The pulse went through at {listed(passed)}."
+}
+
+fn listed(items: [Text]) -> Text {
+  last = items.size - 1
+  if last == 0 { items[0] } else { "{items[..last].join(", ")} and {items[last]}" }
 }

@@ -8,3 +8,13 @@ test "a story follows the pulse's own direction, and ends where the pulse dies" 
   leftward = Pulse(strike(mirrored, velocities: [0.0, 0.0, 0.0, -1.0]))
   expect story(leftward) == "The pulse split at 3–4 and mostly died at 2–3."
 }
+
+test "a ball that never catches its neighbor isn't said to split the pulse there" {
+  pulse = Pulse(strike(List.filled(3, steel(100, gap: 5)), velocities: [0.8, 0.0, 1.0]))
+  expect story(pulse) == "The pulse went through at 1–2."
+}
+
+test "balls that swing along together only nudge each other" {
+  pulse = Pulse(strike([steel(100), steel(100)], velocities: [0.505, 0.5]))
+  expect story(pulse) == "The balls only nudged each other."
+}
