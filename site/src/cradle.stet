@@ -55,6 +55,7 @@ spec fn center(cradle: Cradle, radii: [Int], at: Int) -> Int {
   2 * radii[..at].sum() + gaps + radii[at] + cradle.offsets[at]
 }
 
+// Whatever sizes the balls are, each lies wholly to the left of every later one.
 pub proof fn keeps_its_order(cradle: Cradle, radii: [Int], left: Int, right: Int) {
   require radii.size == cradle.balls.size and every radius in radii { radius > 0 }
   require 0 <= left < right < radii.size

@@ -54,6 +54,11 @@ pub fn Ledger.push(edit self, contact: Int, wanted: Amount, springiness: Percent
   require 0 <= contact < @accounts.size
   claim @before == old @before
 
+  // Neither ball is ever drawn toward the other, and no other ball is touched.
+  claim @bodies[contact].velocity <= (old @bodies)[contact].velocity
+  claim @bodies[contact + 1].velocity >= (old @bodies)[contact + 1].velocity
+  claim every i, body in @bodies { i == contact or i == contact + 1 or body == (old @bodies)[i] }
+
   (left, right, account) = (@bodies[contact], @bodies[contact + 1], @accounts[contact])
   units = affordable(left, right, wanted, account.stored)
   work = work_of(left, right, units)

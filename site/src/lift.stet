@@ -37,6 +37,6 @@ pub fn Lift.fitted(self, balls: Row) -> Lift {
 }
 
 // The cradle when its balls have been drawn this many degrees toward the lift's side.
-pub fn Lift.cradle_at(self, balls: Row, degrees: F64) -> Cradle {
+pub fn Lift.cradle_at(self, take balls: Row, degrees: F64) -> Cradle {
   Cradle.held(balls, @held_ball(balls), offset_at(@side.sign * degrees.to_radians()))
 }
