@@ -1,4 +1,5 @@
-.blank { padding: 5rem 1rem; color: var(--quiet); text-align: center; }
+/* This is about as tall as a chart, so that the page hardly shifts between swings. */
+.blank { padding: 11rem 1rem; color: var(--quiet); text-align: center; }
 
 h2 { flex: 1 1 18rem; }
 h2 small { margin-inline-end: 10px; color: var(--quiet); font: 600 0.75rem var(--font-sans); letter-spacing: 0.05em; text-transform: uppercase; }

@@ -17,6 +17,8 @@ pub view Chart() {
         <Fates pulse={record.pulse}/>
       </div>
       <Legend pulse={record.pulse}/>
+    } else if desk.current_lift.count == desk.balls.size {
+      <p class="blank">"With every ball lifted, none hits another. Lift fewer to send a pulse."</p>
     } else {
       <p class="blank">"Swing a ball, and the path of its pulse will be charted here."</p>
     }

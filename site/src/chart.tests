@@ -74,3 +74,9 @@ test "dragging down the chart moves through the impact, until the button is let 
   tab.point_at(css(".plot svg"), 250.0, 10.0)
   expect tab.value("Moment in the impact") == "75" and tab.is_visible("Time is stopped")
 }
+
+test "a swing with no impact says why there's nothing to chart" {
+  tab = open_tab("/?row=left-3-30_steel-10-0_wood-40-0_clay-2-0")
+  wait(3s)
+  expect tab.is_visible("With every ball lifted, none hits another. Lift fewer to send a pulse.")
+}

@@ -49,3 +49,13 @@ test "a second finger doesn't take over a drag" {
   wait(100ms)
   expect (ball_x(tab, 1) + 110.0).abs() < 1.0 and ball_x(tab, 5) == 58.08
 }
+
+test "a finger that scrolls the page from a ball neither lifts nor selects it" {
+  tab = open_classic()
+  tab.resize(390, 600)
+  tab.finger_down(css(".stage"), 58.0, 130.0)
+  tab.finger_move(css(".stage"), 58.0, 20.0)
+  tab.finger_up()
+  expect ball_x(tab, 5) == 58.08 and tab.is_disabled("Stop")
+  expect tab.attribute("Ball 1: steel, 100 g", "aria-pressed") == "true"
+}
