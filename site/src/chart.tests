@@ -55,6 +55,8 @@ test "the chart shows a pulse that splits and then dies" {
   tab = open_tab("/?row=left-1-40_steel-10-0_steel-40-3_clay-40-0")
   wait(1500ms)
   expect tab.texts(css(".fates strong")) == ["split", "died"]
+  expect tab.texts(css(".lanes li")) == ["1 100 g", "2 400 g", "3 400 g"]
+  expect tab.attribute(css(".entries .mark:nth-child(2)"), "aria-label") == "mostly died"
   expect tab.texts(css("#fate-1 small")) == ["64% on", "36% back", "1% heat"]
   expect tab.texts(css("#fate-2 small")) == ["21% on", "31% heat", "12% trails"]
   expect tab.texts(css(".legend li"))[..3] == ["32% went on", "36% came back", "32% became heat"]

@@ -1,4 +1,4 @@
-import ./samples { clay, rubber, steel }
+import ./samples { clay, rubber, steel, strike }
 
 fn three_steel() -> Player { Player(List.filled(3, steel(100, gap: 2)), Lift {}) }
 
@@ -80,4 +80,11 @@ test "whatever is done in whatever order, slow motion shows the row that is hang
 
     expect player.is_under_way() or not player.is_paused
   }
+}
+
+test "an impact that was waiting to be shown doesn't turn up in the next swing" {
+  var player = Player { ..three_steel(), waiting: [Pulse(strike([clay(50), clay(50)]))] }
+  player.start()
+  watch(edit player, 1.1)
+  expect player.records[0].pulse.balls == player.cradle.balls
 }

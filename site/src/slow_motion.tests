@@ -1,4 +1,4 @@
-import test_tabs { css, wait }
+import test_tabs { css, open_tab, wait }
 import ./reading { ball_x, numbers, open_classic }
 
 with test_tabs
@@ -43,4 +43,14 @@ test "the stopwatch runs as much slower as it says" {
 
 fn microseconds(tab: test_tabs.BrowserTab) -> F64 {
   tab.texts(css(".stopwatch strong"))[0].strip_suffix(" µs")?.to_float() else panic("no time shows")
+}
+
+// Steel gives 55.3% of its energy to a ball five times its weight, and comes back with 43.9%.
+test "a pulse that splits has a baton for each part, pointing the way that it goes" {
+  tab = open_tab("/?row=right-1-30_steel-40-0_steel-8-0")
+  wait(1500ms)
+  tab.type("Moment in the impact", "100")
+  expect tab.texts(css(".baton.onward")) == ["55%"] and tab.texts(css(".baton.back")) == ["44%"]
+  expect numbers(tab, ".baton.onward", "transform")[0] == ball_x(tab, 1)
+  expect numbers(tab, ".baton.onward path", "d")[0] < 0.0 < numbers(tab, ".baton.back path", "d")[0]
 }
