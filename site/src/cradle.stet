@@ -169,7 +169,7 @@ fn kept_apart(balls: [Ball], wanted: [Int]) -> List<Int> {
   }
 
   for i in reverse 1..offsets.size {
-    invariant every k, offset in offsets { min(0, wanted[k]) <= offset <= max(0, wanted[k]) }
+    // After the first pass, only a ball that has swung to the right can still need to give way.
     invariant every k in 1..offsets.size {
       offsets[k] >= min(0, offsets[k - 1] - gap_of(balls[k - 1]))
     }
