@@ -43,9 +43,10 @@ These are only tested:
 
 - **How a pulse divides follows from the weights, materials and gaps.** Impacts are compared with
   the textbook formula for two balls, Hertz's contact time, the known speeds for five touching
-  spheres, and a plain model that has the same law of contact but no ledger.
-- An impact happens when two balls meet. The swing between impacts gains no energy beyond rounding,
-  and no ball flies over the bar.
+  spheres, and a plain model that has the same law of contact but no ledger. Light balls that
+  rattle between heavy ones are chaotic, so their final speeds are plausible, and not exact.
+- An impact happens when two balls meet, and its dents stay shallow. The swing between impacts gains
+  no energy beyond rounding, and no ball flies over the bar.
 - All that the page shows: the picture, the slow motion, the chart, its verdicts and the figures.
 
 Which clacks are due is tested, but nobody has listened to them.
@@ -53,7 +54,8 @@ Which clacks are due is tested, but nobody has listened to them.
 ## What's simplified
 
 - Balls push by Hertz's law, and each material gives back a fixed share of a squeeze. The materials'
-  figures are typical ones, and weren't measured. Balls don't spin or ring, and clay keeps no dent.
+  figures are typical ones, and weren't measured. Balls don't spin or ring, and a dent lasts only
+  until its impact ends.
 - Balls swing as pendulums do at small angles, so a high swing is a little too quick. The lift is
   limited so that no string could go slack.
 - An impact takes no time on the swing's clock. Its dents and the gaps that it crosses decide the

@@ -8,5 +8,7 @@ test "each contact clacks once, in its softer ball's voice, and more faintly as 
   }
 
   expect heard.map(clack => clack.material) == [:wood, :clay, :clay]
-  expect heard[0].loudness > heard[1].loudness > heard[2].loudness
+
+  along_row = clacks_between(pulse, 0.0, 1.0)
+  expect along_row[0].loudness > along_row[1].loudness > along_row[2].loudness
 }

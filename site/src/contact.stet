@@ -3,15 +3,13 @@
 import ./ball { Ball }
 import ./ledger { Percent }
 
-// Whatever the materials, the quickest part of a bounce is worked out in about this many steps.
-const steps_per_bounce = 60.0
-
 pub type Contact {
   pub readonly springiness: Percent,
   // The distance between the balls' surfaces, which is negative while they are dented.
   pub readonly clearance: F64,
   // The part of the dent that pushes back.
   squeeze: F64 = 0.0,
+  deepest_dent: F64 = 0.0,
   stiffness: F64,
   reduced_mass: F64,
 }
@@ -49,18 +47,15 @@ pub fn Contact.is_spent(self, speed: F64) -> Bool {
 }
 
 // Moves the balls toward each other, or apart if the distance is negative. A squeeze relaxes over a
-// shorter distance than it built up in, and that is how it loses energy.
+// shorter distance than it built up in, and that is how it loses energy. The rest of the dent
+// stays, so balls that meet again lose nothing until they press deeper than before.
 pub fn Contact.close_by(edit self, distance: F64) {
   @clearance -= distance
-  if distance > 0.0 {
-    @squeeze += min(distance, max(-@clearance, 0.0))
-  } else {
-    @squeeze = max(@squeeze + distance / @share_returned(), 0.0)
-  }
+  @deepest_dent = max(@deepest_dent, -@clearance)
+  @squeeze = max(@deepest_dent - (@deepest_dent + @clearance) / @share_returned(), 0.0)
 }
 
-pub fn Contact.longest_step(self) -> F64 {
-  // This is how long the balls would touch if they met at 1 m/s. Their speed changes it little.
-  bounce_seconds = 3.218 * (@reduced_mass / @stiffness).pow(0.4)
-  bounce_seconds * @share_returned().sqrt() / steps_per_bounce
+// How much of the work that's being done on the contact just now it will give back.
+pub fn Contact.percent_stored(self) -> Percent {
+  if -@clearance < @deepest_dent { 100 } else { @springiness }
 }

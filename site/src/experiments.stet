@@ -23,7 +23,7 @@ pub const all: List<Experiment> = [
       hung(:steel, 80),
       hung(:wood, 60),
       hung(:rubber, 60, gap: 3),
-      hung(:steel, 400, gap: 3),
+      hung(:steel, 300, gap: 3),
       hung(:clay, 300),
     ],
   ),

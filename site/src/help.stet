@@ -55,7 +55,7 @@ pub view HelpButton() {
 view Explanation() {
   <p>
     "Where two balls meet, they flatten a little and push each other apart. "
-    "The page works that out about a microsecond at a time, from their weights, materials and gaps. "
+    "The page works that out half a microsecond at a time, from their weights, materials and gaps. "
     "A real squeeze is too small to see, so the picture exaggerates it."
   </p>
   <h3>"Reading the chart"</h3>

@@ -1,8 +1,11 @@
-// Works out an impact in steps of about a microsecond. At each step the contacts say how hard they
+// Works out an impact in very short steps. At each step the contacts say how hard they
 // would push, in floats, and the ledger makes those pushes in whole numbers.
 import ./ball { Ball }
 import ./contact { Contact }
 import ./ledger { Account, Body, Ledger, energy, momentum }
+
+// Times are in seconds. The quickest bounce, of two 20 g steel balls, takes about 90 steps.
+const step = 0.5e-6
 
 // A ball that will cross a gap within this time is still carrying the same pulse.
 const longest_crossing = 0.015
@@ -43,11 +46,10 @@ pub fn resolve(balls: [Ball], bodies: [Body], clearances: [F64]) -> Impact {
   var books = Ledger(bodies)
   var chain = Chain(balls, clearances)
   var speed = chain.meeting_speed(bodies)
-  step = chain.contacts.map(contact => contact.longest_step()).min() else longest_impact
   var frames: List<Frame> = [chain.frame(books)]
 
   loop {
-    chain.advance(edit books, step)
+    chain.advance(edit books)
     speed = max(speed, chain.meeting_speed(books.bodies))
     is_over = chain.is_over(books.bodies, speed)
     if is_over or is_due(frames[frames.size - 1], chain.seconds, books.bodies, speed) {
@@ -79,7 +81,7 @@ fn Chain.new(balls: [Ball], clearances: [F64]) -> Chain {
   }
 }
 
-fn Chain.advance(edit self, edit books: Ledger, step: F64) {
+fn Chain.advance(edit self, edit books: Ledger) {
   claim books.before == old books.before
 
   for i, edit contact in @contacts { contact.close_by(closing_speed(books.bodies, i) * step) }
@@ -91,17 +93,17 @@ fn Chain.advance(edit self, edit books: Ledger, step: F64) {
   // work. Starting from each end in turn cancels that out.
   @starts_on_left = not @starts_on_left
   for turn in 0..@contacts.size {
-    @push(edit books, if @starts_on_left { turn } else { @contacts.size - 1 - turn }, step)
+    @push(edit books, if @starts_on_left { turn } else { @contacts.size - 1 - turn })
   }
 }
 
-fn Chain.push(edit self, edit books: Ledger, at: Int, step: F64) {
+fn Chain.push(edit self, edit books: Ledger, at: Int) {
   contact = @contacts[at]
   if contact.is_squeezed() {
     due = @owed[at] + contact.newtons() * step / newton_seconds_per_unit(books.bodies, at)
     units = due.to_int(low: 0) else panic("a squeeze's force is never negative")
     @owed[at] = due - F64(units)
-    books.push(at, units, contact.springiness)
+    books.push(at, units, contact.percent_stored())
   } else if books.accounts[at].stored > 0 {
     books.release(at)
   }

@@ -58,27 +58,59 @@ test "the order in which the contacts push doesn't favor either end" {
 
 // Newton's second law in plain floats, from the first touch, with no ledger and with much shorter
 // steps.
-fn plain_model(balls: [Ball], duration: F64) -> List<F64> {
+fn plain_model(balls: [Ball], duration: F64, altered: Int = 0, factor: F64 = 1.0) -> List<F64> {
   step = 1e-7
+  var masses = balls.map(ball => ball.kilograms())
+  masses[altered] *= factor
   var velocities = List.filled_by(balls.size, i => if i == 0 { 1.0 } else { 0.0 })
   var contacts = List.filled_by(balls.size - 1, i => {
     Contact(balls[i], balls[i + 1], if i == 0 { 0.0 } else { F64(balls[i].gap) * 1e-4 })
   })
 
-  for _ in 0..(duration / step).to_int_clamped() {
+  // After a long drift its last bounce may come a little later, so that's allowed to finish.
+  var elapsed = 0.0
+  while elapsed < duration or not contacts.all(contact => contact.is_spent(1.0)) {
+    elapsed += step
     for i, edit contact in contacts { contact.close_by((velocities[i] - velocities[i + 1]) * step) }
     for i, contact in contacts {
-      velocities[i] -= contact.newtons() * step / balls[i].kilograms()
-      velocities[i + 1] += contact.newtons() * step / balls[i + 1].kilograms()
+      velocities[i] -= contact.newtons() * step / masses[i]
+      velocities[i + 1] += contact.newtons() * step / masses[i + 1]
     }
   }
 
   velocities
 }
 
+// A row with many bounces can be chaotic. So where the two disagree, this also allows for how far
+// the plain model strays from itself when one ball's weight is off by half a percent.
+fn agrees_with_plain_model(balls: [Ball]) -> Bool {
+  found = strike(balls)
+  plain = plain_model(balls, seconds(found))
+  if are_near(speeds(found), plain, 0.02) { return true }
+
+  var spread = 0.0
+  for ball in 0..balls.size {
+    for factor in [0.995, 1.005] {
+      strayed = plain_model(balls, seconds(found), altered: ball, factor: factor)
+      for i, speed in strayed { spread = max(spread, (speed - plain[i]).abs()) }
+    }
+  }
+
+  are_near(speeds(found), plain, 0.02 + spread)
+}
+
 test "the ledger doesn't bend the physics" (a: Ball, b: Ball, c: Ball, d: Ball) {
-  found = strike([a, b, c, d])
-  expect are_near(speeds(found), plain_model([a, b, c, d], seconds(found)), 0.02)
+  expect agrees_with_plain_model([a, b, c, d])
+}
+
+test "rows in which light balls rattle agree with the plain model too" {
+  expect agrees_with_plain_model([
+    rubber(390),
+    Ball { ..clay(20), gap: 10 },
+    steel(20, gap: 1),
+    steel(370),
+  ])
+  expect agrees_with_plain_model([steel(270), steel(30, gap: 1), steel(20), clay(190)])
 }
 
 // Each of the seven bounces passes on 0.961 of the speed.
@@ -86,4 +118,34 @@ test "the slowest pulse is followed to the end of the longest row" {
   row = List.filled(8, Ball { ..rubber(400), gap: 10 })
   speed = each(0.09, 0.3)
   expect (speeds(strike(row, velocities: [speed]))[7] / speed - 0.757).abs() < 0.005
+}
+
+// Stuck together, the three would move at 170 / 330 of the speed.
+test "light clay between two heavy balls is crushed once, and doesn't chatter" {
+  rightward = strike([steel(170), clay(20), steel(140)])
+  leftward = strike([steel(140), clay(20), steel(170)], velocities: [0.0, 0.0, -1.0])
+  expect are_near(speeds(rightward), speeds(leftward).reversed().map(speed => -speed), 0.01)
+  expect seconds(rightward) < 0.006 and speeds(rightward)[0] < 0.515 < speeds(rightward)[2]
+}
+
+test "no dent is half as deep as a ball's radius" (a: Ball, b: Ball, c: Ball, d: Ball) {
+  balls = [a, b, c, d]
+  for frame in strike(balls).frames {
+    for i, clearance in frame.clearances {
+      expect -clearance < min(balls[i].radius(), balls[i + 1].radius()) / 2.0
+    }
+  }
+}
+
+test "errors don't add up over several bounces between soft balls" {
+  expect agrees_with_plain_model([rubber(60), steel(20), Ball { ..clay(160), gap: 2 }, clay(120)])
+}
+
+test "a bounce that comes after a long drift agrees with the plain model" {
+  expect agrees_with_plain_model([
+    rubber(40),
+    steel(40, gap: 2),
+    Ball { ..clay(30), gap: 6 },
+    rubber(330),
+  ])
 }

@@ -20,7 +20,7 @@ test "the squeeze and the baton travel from the first ball to the last" {
     if squeezed.size <= 2 { expect x < -29.0 }
     expect numbers(tab, ".baton.onward", "transform")[0] >= x
     x = numbers(tab, ".baton.onward", "transform")[0]
-    wait(100ms)
+    wait(40ms)
   }
 
   expect squeezed == [1, 2, 3, 4, 5] and x > 56.0
