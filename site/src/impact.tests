@@ -67,10 +67,7 @@ fn plain_model(balls: [Ball], duration: F64, altered: Int = 0, factor: F64 = 1.0
     Contact(balls[i], balls[i + 1], if i == 0 { 0.0 } else { F64(balls[i].gap) * 1e-4 })
   })
 
-  // After a long drift its last bounce may come a little later, so that's allowed to finish.
-  var elapsed = 0.0
-  while elapsed < duration or not contacts.all(contact => contact.is_spent(1.0)) {
-    elapsed += step
+  for _ in 0..(duration / step).to_int_clamped() {
     for i, edit contact in contacts { contact.close_by((velocities[i] - velocities[i + 1]) * step) }
     for i, contact in contacts {
       velocities[i] -= contact.newtons() * step / masses[i]
@@ -148,4 +145,8 @@ test "a bounce that comes after a long drift agrees with the plain model" {
     Ball { ..clay(30), gap: 6 },
     rubber(330),
   ])
+}
+
+test "an impact that leaves a faint bounce to the next one agrees with the plain model" {
+  expect agrees_with_plain_model([rubber(280), Ball { ..wood(20), gap: 8 }, wood(100), rubber(400)])
 }
