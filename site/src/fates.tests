@@ -1,0 +1,82 @@
+import test_tabs { BrowserTab, css, open_tab, wait }
+
+with test_tabs
+
+// A page that has swung for a while at full speed.
+fn swung(address: Str) -> BrowserTab {
+  tab = open_tab(address)
+  tab.click("Off")
+  wait(3s)
+  tab
+}
+
+fn choose_impact(tab: BrowserTab, number: Int) {
+  tab.click(css(".entries li:nth-child({number}) button"))
+}
+
+// The verdict and the figures under each contact, from left to right.
+fn under_contacts(tab: BrowserTab) -> List<Text> {
+  List.filled_by(tab.count(css(".fates li")), contact => {
+    tab.texts(css("#fate-{contact + 1} :is(strong, small)")).join(", ")
+  })
+}
+
+fn totals(tab: BrowserTab) -> List<Text> { tab.texts(css(".legend li"))[..3] }
+
+test "the contacts of Odds and ends show all their heat, in its first impact and its second" {
+  tab = swung("/")
+  expect tab.texts(css(".story")) == ["The pulse split at 3–4 and mostly died at 4–5."]
+  expect under_contacts(tab) == [
+    "through, 83% on, 4% back, 12% heat",
+    "through, 77% on, 6% heat",
+    "split, 53% on, 14% back, 10% heat",
+    "died, 13% on, 19% heat, 21% trails",
+  ]
+
+  choose_impact(tab, 2)
+  expect totals(tab) == ["42% went on", "0% came back", "58% became heat"]
+  expect under_contacts(tab) == [
+    "through, 25% on, 3% heat, 5% trails",
+    "split, 32% on, 7% heat, 6% trails",
+    "through, 46% on, 7% heat",
+    "died, 3% on, 42% heat",
+  ]
+}
+
+test "the heat between two balls that were lifted together is all shown, from either side" {
+  expected: List<Text> = ["died, 5% on, 62% heat", "split, 32% on, 13% back, 5% trails"]
+  tab = swung("/?row=left-2-30_clay-10-0_steel-10-0_steel-40-0")
+  expect under_contacts(tab) == expected
+  expect totals(tab) == ["37% went on", "0% came back", "63% became heat"]
+
+  mirror = swung("/?row=right-2-30_steel-40-0_steel-10-0_clay-10-0")
+  expect under_contacts(mirror) == expected.reversed()
+}
+
+test "a contact that made nearly all of the heat isn't quiet, in the chart or in the list" {
+  tab = swung("/?row=right-1-37_clay-7-1_steel-30-0_steel-5-0")
+  choose_impact(tab, 2)
+  expect under_contacts(tab) == ["died, 12% heat", "back, 1% on, 54% back, 1% heat"]
+  expect totals(tab) == ["0% went on", "88% came back", "12% became heat"]
+  expect tab.texts(css(".story")) == ["The pulse turned back at 2–3 and mostly died at 1–2."]
+
+  mark = css(".entries li:nth-child(2) .mark:first-child")
+  expect tab.attribute(mark, "aria-label") == "mostly died"
+}
+
+// 38 is less than three quarters of 38 + 18.
+test "a verdict and the headline go by all of a contact's heat" {
+  tab = swung("/?row=left-2-40_wood-2-10_wood-2-1_steel-10-0")
+  expect under_contacts(tab) == ["split, 38% on, 18% heat", "through, 61% on, 12% heat"]
+  expect totals(tab) == ["61% went on", "9% came back", "30% became heat"]
+  expect tab.texts(css(".story")) == ["The pulse split at 1–2."]
+}
+
+// The ledger has 1.63%, 1.69% and 0.90% at the last three contacts.
+test "a quiet contact still shows its heat" {
+  tab = swung("/?row=right-1-27_steel-2-0_steel-3-0_wood-3-5_clay-3-0_steel-40-0_steel-3-9")
+  choose_impact(tab, 7)
+  expect totals(tab) == ["0% went on", "96% came back", "4% became heat"]
+  expect under_contacts(tab)
+    == ["quiet", "quiet", "quiet, 2% heat", "quiet, 2% heat", "back, 73% back, 1% heat"]
+}
