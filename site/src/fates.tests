@@ -1,4 +1,7 @@
 import test_tabs { BrowserTab, css, open_tab, wait }
+import ./cradle { Row }
+import ./link
+import ./samples { drawn_setup }
 
 with test_tabs
 
@@ -79,4 +82,26 @@ test "a quiet contact still shows its heat" {
   expect totals(tab) == ["0% went on", "96% came back", "4% became heat"]
   expect under_contacts(tab)
     == ["quiet", "quiet", "quiet, 2% heat", "quiet, 2% heat", "back, 73% back, 1% heat"]
+}
+
+fn percents(tab: BrowserTab, selector: Str) -> List<Int> {
+  tab.texts(css(selector)).map(text => text.cut('%').0.to_int() else panic("{text} has no percent"))
+}
+
+test "the heat under the contacts adds up to the total, in every listed impact" (
+  balls: Row,
+  side: Side,
+  count: u8,
+  degrees: u8,
+) {
+  set_time_limit(120s)
+  tab = swung("/?row={link.write(drawn_setup(balls, side, count, degrees))}")
+  expect tab.count(css(".entries li")) > 0
+  for number in 1..=tab.count(css(".entries li")) {
+    choose_impact(tab, number)
+    missing = percents(tab, ".legend .tone-heat")[0] - percents(tab, ".fates small.tone-died").sum()
+
+    // Rounding can move the total, and each contact's figure, by half a point.
+    expect missing.abs() <= balls.size / 2
+  }
 }

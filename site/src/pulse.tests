@@ -1,5 +1,6 @@
 import ./cradle { Row }
-import ./samples { are_near, clay, rubber, steel, strike, wood }
+import ./link
+import ./samples { are_near, clay, drawn_setup, listed_pulses, rubber, steel, strike, wood }
 
 fn fates(pulse: Pulse) -> List<Fate> { pulse.passages.map(passage => passage.fate()) }
 
@@ -54,6 +55,40 @@ test "what goes through one contact is what arrives at the next" (balls: Row) {
     expect (passage.arrived() - arriving).abs() < 1e-6
     arriving = passage.through
   }
+}
+
+// The share of their energy that the balls lost, going by their velocities alone.
+fn share_lost(pulse: Pulse) -> F64 {
+  before = pulse.before.sum(body => body.weight * body.velocity * body.velocity)
+  after = pulse.after.sum(body => body.weight * body.velocity * body.velocity)
+  F64(before - after) / F64(before)
+}
+
+fn expect_all_heat_placed(pulse: Pulse) {
+  expect pulse.passages.sum(passage => passage.died).is_near(share_lost(pulse), 1e-9)
+  for contact, passage in pulse.passages {
+    expect passage.died >= pulse.end().heat[contact]
+    expect passage.died < 0.02 or passage.fate() != :unreached
+  }
+}
+
+test "all that the balls lose in any impact is heat at the contact that made it" (
+  balls: Row,
+  side: Side,
+  count: u8,
+  degrees: u8,
+) {
+  set_time_limit(120s)
+  for pulse in listed_pulses(drawn_setup(balls, side, count, degrees), 25) {
+    expect_all_heat_placed(pulse)
+  }
+}
+
+test "a squeeze that's left when its impact ends is heat too" {
+  setup = link.parse("left-1-8_steel-2-0_steel-10-4_wood-40-0_rubber-10-6") else panic("a bad link")
+  pulse = listed_pulses(setup, 30)[5]
+  expect pulse.end().stored.sum() > 0.002
+  expect_all_heat_placed(pulse)
 }
 
 test "a fate changes where the help says that it does" {

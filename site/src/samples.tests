@@ -1,9 +1,11 @@
 // Helpers that several files of tests share.
 import ./ball { Ball, Gap }
+import ./cradle { Row }
 import ./impact { Impact }
 import ./ledger { Body }
+import ./lift { Lift, max_degrees, min_degrees }
 import ./player { Player }
-import ./pulse { Pulse }
+import ./pulse { Pulse, Side }
 import ./setup { Setup }
 
 pub fn steel(grams: Int, gap: Gap = 0) -> Ball {
@@ -38,10 +40,23 @@ pub fn are_near(found: [F64], expected: [F64], tolerance: F64) -> Bool {
     and found.size.all_below(i => (found[i] - expected[i]).abs() <= tolerance)
 }
 
-// The first impact of a swing, as the page would record it.
-pub fn first_pulse(setup: Setup) -> Pulse {
+// Makes a swing out of generated values. It always leaves a ball hanging, so there's an impact.
+pub fn drawn_setup(balls: Row, side: Side, count: u8, degrees: u8) -> Setup {
+  wanted = Lift {
+    side,
+    count: 1 + Int(count) % (balls.size - 1),
+    degrees: max_degrees - Int(degrees) % (max_degrees - min_degrees + 1),
+  }
+
+  Setup { balls, lift: wanted.fitted(balls) }
+}
+
+// The impacts that the page would list, this many tenths of a second after Swing is pressed.
+pub fn listed_pulses(setup: Setup, tenths: Int) -> List<Pulse> {
   var playing = Player(setup.balls, setup.lift)
   playing.start()
-  for _ in 0..12 { playing.advance(0.1, none) }
-  playing.records[0].pulse
+  for _ in 0..tenths { playing.advance(0.1, none) }
+  playing.records.map(record => record.pulse)
 }
+
+pub fn first_pulse(setup: Setup) -> Pulse { listed_pulses(setup, 12)[0] }
