@@ -14,7 +14,7 @@ pub fn clacks_between(pulse: Pulse, from: F64, to: F64) -> List<Clack> {
     softer = if left.stiffness < right.stiffness { left } else { right }
     clacks.push(Clack {
       material: softer,
-      loudness: min(pulse.jolt() * passage.arrived().sqrt(), 1.0),
+      loudness: min(pulse.jolt() * pulse.strength(contact).sqrt(), 1.0),
     })
   }
 

@@ -12,3 +12,9 @@ test "each contact clacks once, in its softer ball's voice, and more faintly as 
   along_row = clacks_between(pulse, 0.0, 1.0)
   expect along_row[0].loudness > along_row[1].loudness > along_row[2].loudness
 }
+
+// Ball 1 has 1 / (1 + 0.9²) of the energy, and the clay turns nearly all of both balls' into heat.
+test "a clack's loudness goes by the pulse's strength, and not by the heat" {
+  pulse = Pulse(strike([clay(100), clay(100)], velocities: [0.5, -0.45]))
+  expect clacks_between(pulse, 0.0, 1.0)[0].loudness.is_near(pulse.jolt() / 1.81.sqrt(), 1e-6)
+}

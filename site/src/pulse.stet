@@ -81,18 +81,28 @@ fn instant_of(frame: Frame, heading: Side, total: F64) -> Instant {
 // Energy that crosses a contact may be sent back over it from further along. It still went through
 // here, so this goes by how far the energy beyond the contact rose, and not by where it ended.
 fn passage_at(contact: Int, instants: [Instant], heading: Side) -> Passage {
-  (near, far) = if heading == :right { (contact, contact + 1) } else { (contact + 1, contact) }
-  (first, last) = (instants[0], instants[instants.size - 1])
+  (near, far) = near_and_far(contact, heading)
+  last = instants[instants.size - 1]
   from_far = instants.map(instant => instant.energy_from(far, heading))
-  from_near = instants.map(instant => instant.energy_from(near, heading))
-
-  // What the near ball was already bringing counts as having just arrived.
-  arrived = greatest_rise(from_near, from_near[0] - max(first.motion[near], 0.0))
   through = greatest_rise(from_far, from_far[0])
-  stopped = max(arrived - through, 0.0)
+  stopped = max(strength_at(contact, instants, heading) - through, 0.0)
   died = min(last.heat[contact], stopped)
   kept = last.motion[near].clamp(0.0, stopped - died)
   Passage { through, back: stopped - died - kept, died, kept }
+}
+
+// The energy that the pulse itself brings to a contact, including what the near ball began with.
+pub fn Pulse.strength(self, contact: Int) -> F64 { strength_at(contact, @instants, @heading) }
+
+fn strength_at(contact: Int, instants: [Instant], heading: Side) -> F64 {
+  (near, _) = near_and_far(contact, heading)
+  from_near = instants.map(instant => instant.energy_from(near, heading))
+  greatest_rise(from_near, from_near[0] - max(instants[0].motion[near], 0.0))
+}
+
+// A contact's two balls, in the order that the pulse meets them.
+fn near_and_far(contact: Int, heading: Side) -> (Int, Int) {
+  if heading == :right { (contact, contact + 1) } else { (contact + 1, contact) }
 }
 
 // The energy of every kind in a ball and in all that lies beyond it.
