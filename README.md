@@ -47,6 +47,11 @@ These are only tested:
   rattle between heavy ones are chaotic, so their final speeds are plausible, and not exact.
 - An impact happens when two balls meet, and its dents stay shallow. The swing between impacts gains
   no energy beyond rounding, and no ball flies over the bar.
+- **The heat under the contacts adds up to the chart's total,** apart from rounding, in every listed
+  impact. Each contact shows all the heat that was made there, as a share of the energy that the
+  impact began with. That includes any squeeze that's left when the impact ends.
+- **A contact that turned 2% or more of the energy into heat is never called quiet.** Choosing the
+  verdict is proved to keep this, if no figure is negative. Working out the figures is only tested.
 - All that the page shows: the picture, the slow motion, the chart, its verdicts and the figures.
 
 Which clacks are due is tested, but nobody has listened to them.
@@ -64,7 +69,8 @@ Which clacks are due is tested, but nobody has listened to them.
 - After a swing's first impact, a rattle that changes no ball's velocity by 6 cm/s is worked out,
   but isn't slowed or listed. Balls that meet at under 3 mm/s only lean on each other.
 - The picture exaggerates the squeeze. The chart follows the direction that has most of the energy,
-  so when balls come in from both ends, the weaker pulse shows as coming back.
+  so when balls come in from both ends, the weaker pulse shows as coming back. Heat counts whichever
+  side it came from, so a contact's figures can add up to more than the one before it passed on.
 
 ## The code
 

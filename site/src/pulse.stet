@@ -32,12 +32,15 @@ pub data Instant {
 }
 
 // What became of the energy that reached a contact. What's `kept` stayed with the ball that brought
-// it, which followed on behind.
+// it, which followed on behind. What `died` is all of the heat that was made there. Balls on both
+// sides can feed that, so the four may add up to more than the pulse's strength.
 pub data Passage { through: F64, back: F64, died: F64, kept: F64 }
 
 pub fn Passage.arrived(self) -> F64 { @through + @back + @died + @kept }
 
 pub fn Passage.fate(self) -> Fate {
+  claim if @died >= 0.02 and @through >= 0.0 and @back >= 0.0 { result != :unreached }
+
   // A ball may be carrying much of the energy, and yet never meet its neighbor.
   if @through + @back + @died < 0.02 { return :unreached }
   arrived = @arrived()
@@ -86,9 +89,12 @@ fn passage_at(contact: Int, instants: [Instant], heading: Side) -> Passage {
   from_far = instants.map(instant => instant.energy_from(far, heading))
   through = greatest_rise(from_far, from_far[0])
   stopped = max(strength_at(contact, instants, heading) - through, 0.0)
-  died = min(last.heat[contact], stopped)
-  kept = last.motion[near].clamp(0.0, stopped - died)
-  Passage { through, back: stopped - died - kept, died, kept }
+  still_moving = max(stopped - last.heat[contact], 0.0)
+  kept = last.motion[near].clamp(0.0, still_moving)
+
+  // A squeeze that's left when the impact ends is never given back.
+  died = last.heat[contact] + last.stored[contact]
+  Passage { through, back: still_moving - kept, died, kept }
 }
 
 // The energy that the pulse itself brings to a contact, including what the near ball began with.

@@ -50,9 +50,14 @@ test "no energy goes missing between two frames in which a ball turns round" {
 }
 
 test "what goes through one contact is what arrives at the next" (balls: Row) {
+  pulse = Pulse(strike(balls))
   var arriving = 1.0
-  for passage in Pulse(strike(balls)).passages {
-    expect (passage.arrived() - arriving).abs() < 1e-6
+  for contact, passage in pulse.passages {
+    expect (pulse.strength(contact) - arriving).abs() < 1e-6
+
+    // The figures go beyond that only by heat, from an echo or from a squeeze that's left over.
+    echo_heat = max(passage.through + pulse.end().heat[contact] - arriving, 0.0)
+    expect (passage.arrived() - arriving - echo_heat - pulse.end().stored[contact]).abs() < 1e-6
     arriving = passage.through
   }
 }
