@@ -18,6 +18,8 @@ been tried only in Chromium.
 - Pick one of the rows to try, or select a ball and change its material, weight and gap.
 - The chart stays on a swing's first impact, so that there's time to read it. Click it to stop time
   at that moment, or choose a later impact from the list below it.
+- Each figure under a contact is rounded by itself, and 0% is left out. A quiet contact shows only
+  its heat. Verdicts go by the unrounded figures, so one that made 1.7% reads "quiet" and "2% heat".
 - The address holds your row, so it can be shared. The browser remembers which challenges you've met.
 - **How it works** explains the chart and lists the keys.
 

@@ -14,7 +14,11 @@ pub view Fates(pulse: Pulse) {
           <Mark fate={passage.fate()} heading={pulse.heading}/>
           <span aria-hidden="true">{passage.fate().label}</span>
         </strong>
-        if passage.fate() != :unreached { <Shares passage={passage}/> }
+        if passage.fate() == :unreached {
+          <Heat passage={passage}/>
+        } else {
+          <Shares passage={passage}/>
+        }
       </li>
     }
   </ol>
@@ -23,8 +27,12 @@ pub view Fates(pulse: Pulse) {
 view Shares(passage: Passage) {
   <Share share={passage.through} word="on" class="tone-through"/>
   <Share share={passage.back} word="back" class="tone-back"/>
-  <Share share={passage.died} word="heat" class="tone-died"/>
+  <Heat passage={passage}/>
   <Share share={passage.kept} word="trails" class="tone-kept"/>
+}
+
+view Heat(passage: Passage) {
+  <Share share={passage.died} word="heat" class="tone-died"/>
 }
 
 view Share(share: F64, word: Str, ...small) {
