@@ -1,5 +1,7 @@
+import random
 import test_tabs { BrowserTab, css, open_tab, wait }
-import ./cradle { Row }
+import ./ball { Ball, Material }
+import ./cradle { max_balls, min_balls }
 import ./link
 import ./samples { drawn_setup }
 
@@ -88,20 +90,35 @@ fn percents(tab: BrowserTab, selector: Str) -> List<Int> {
   tab.texts(css(selector)).map(text => text.cut('%').0.to_int() else panic("{text} has no percent"))
 }
 
-test "the heat under the contacts adds up to the total, in every listed impact" (
-  balls: Row,
-  side: Side,
-  count: u8,
-  degrees: u8,
-) {
+fn expect_heat_adds_up(tab: BrowserTab) {
+  missing = percents(tab, ".legend .tone-heat")[0] - percents(tab, ".fates small.tone-died").sum()
+
+  // Rounding can move the total, and each contact's figure, by half a point.
+  expect missing.abs() <= (tab.count(css(".fates li")) + 1) / 2
+}
+
+// A swing of the page takes seconds, so this draws fewer than pulse.tests does.
+test "the heat under the contacts adds up to the total, in every listed impact" {
   set_time_limit(120s)
-  tab = swung("/?row={link.write(drawn_setup(balls, side, count, degrees))}")
+  (size, side, round) = (each(min_balls..=max_balls), each(Side.left, Side.right), each(0..4))
+  var rng = random.new(100 * round + 2 * size + Int(side))
+  balls = List.filled_by(size, _ => {
+    // Half of them touch, so that several contacts are squeezed at once.
+    gap = if rng.below(2) == 0 { 0 } else { 1 + rng.below(10) }
+    Ball { material: Material.all[rng.below(4)], weight: 2 + rng.below(39), gap }
+  })
+
+  setup = drawn_setup(balls, side, u8(rng.below(256)), u8(rng.below(256)))
+  tab = swung("/?row={link.write(setup)}")
   expect tab.count(css(".entries li")) > 0
   for number in 1..=tab.count(css(".entries li")) {
     choose_impact(tab, number)
-    missing = percents(tab, ".legend .tone-heat")[0] - percents(tab, ".fates small.tone-died").sum()
-
-    // Rounding can move the total, and each contact's figure, by half a point.
-    expect missing.abs() <= balls.size / 2
+    expect_heat_adds_up(tab)
   }
+}
+
+test "the heat adds up when two balls meet for the second time" {
+  tab = swung("/?row=right-1-40_rubber-3-0_wood-2-0")
+  choose_impact(tab, 2)
+  expect_heat_adds_up(tab)
 }
