@@ -18,3 +18,9 @@ test "a clack's loudness goes by the pulse's strength, and not by the heat" {
   pulse = Pulse(strike([clay(100), clay(100)], velocities: [0.5, -0.45]))
   expect clacks_between(pulse, 0.0, 1.0)[0].loudness.is_near(pulse.jolt() / 1.81.sqrt(), 1e-6)
 }
+
+// The heavy ball brings 64% of the energy and stops, and the light one leaves with 99%.
+test "a clack is as loud as the pulse that leaves, if that's stronger than the one that came" {
+  pulse = Pulse(strike([steel(400), steel(100)], velocities: [0.2, -0.3]))
+  expect clacks_between(pulse, 0.0, 1.0)[0].loudness.is_near(pulse.jolt() * 0.99.sqrt(), 0.002)
+}

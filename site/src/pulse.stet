@@ -88,7 +88,7 @@ fn passage_at(contact: Int, instants: [Instant], heading: Side) -> Passage {
   last = instants[instants.size - 1]
   from_far = instants.map(instant => instant.energy_from(far, heading))
   through = greatest_rise(from_far, from_far[0])
-  stopped = max(strength_at(contact, instants, heading) - through, 0.0)
+  stopped = max(brought_to(contact, instants, heading) - through, 0.0)
   still_moving = max(stopped - last.heat[contact], 0.0)
   kept = last.motion[near].clamp(0.0, still_moving)
 
@@ -97,10 +97,13 @@ fn passage_at(contact: Int, instants: [Instant], heading: Side) -> Passage {
   Passage { through, back: still_moving - kept, died, kept }
 }
 
-// The energy that the pulse itself brings to a contact, including what the near ball began with.
-pub fn Pulse.strength(self, contact: Int) -> F64 { strength_at(contact, @instants, @heading) }
+// The pulse's energy as it comes to a contact or as it leaves, whichever is more.
+pub fn Pulse.strength(self, contact: Int) -> F64 {
+  max(brought_to(contact, @instants, @heading), @passages[contact].through)
+}
 
-fn strength_at(contact: Int, instants: [Instant], heading: Side) -> F64 {
+// The energy that the pulse itself brings to a contact, including what the near ball began with.
+fn brought_to(contact: Int, instants: [Instant], heading: Side) -> F64 {
   (near, _) = near_and_far(contact, heading)
   from_near = instants.map(instant => instant.energy_from(near, heading))
   greatest_rise(from_near, from_near[0] - max(instants[0].motion[near], 0.0))
