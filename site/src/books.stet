@@ -1,6 +1,6 @@
 // An impact's figures in everyday units, each as "before → after".
 import fields
-import ./ledger { Body }
+import ./ledger { Body, energy, momentum }
 import ./pulse { Pulse, joules_per_unit }
 
 pub data Line { name: Text, velocity: Text, momentum: Text, energy: Text }
@@ -8,6 +8,15 @@ pub Line is fields.Fields
 
 // A line for each ball, and then one for the whole row.
 pub fn lines(pulse: Pulse) -> List<Line> {
+  claim result.size == pulse.balls.size + 1
+
+  // The row's momentum reads the same on both sides of the arrow.
+  claim result[pulse.balls.size].momentum
+    == change(gram_meters_a_second(pulse.before), gram_meters_a_second(pulse.before))
+
+  claim result[pulse.balls.size].energy
+    == change(millijoules(pulse.before), millijoules(pulse.after))
+
   var all = List.filled_by(pulse.balls.size, i => {
     (ball, before, after) = (pulse.balls[i], pulse.before[i], pulse.after[i])
     name = "{i + 1}. {ball.material.label}, {ball.grams()} g"
@@ -29,10 +38,14 @@ fn line(name: Str, velocity: Str, before: [Body], after: [Body]) -> Line {
 }
 
 fn gram_meters_a_second(bodies: [Body]) -> F64 {
+  claim result == F64(momentum(bodies)) / 1e5
+
   F64(bodies.sum(body => body.weight * body.velocity)) / 1e5
 }
 
 fn millijoules(bodies: [Body]) -> F64 {
+  claim result == F64(energy(bodies)) * joules_per_unit * 1000.0
+
   F64(bodies.sum(body => body.weight * body.velocity * body.velocity)) * joules_per_unit * 1000.0
 }
 

@@ -2,7 +2,9 @@
 // would push, in floats, and the ledger makes those pushes in whole numbers.
 import ./ball { Ball }
 import ./contact { Contact }
-import ./ledger { Account, Body, Ledger, energy, momentum }
+import ./ledger {
+  Account, Body, Ledger, absorbed, are_bodies_of, energy, has_no_pull, is_lawful, momentum,
+}
 
 // Times are in seconds. The quickest bounce, of two 20 g steel balls, takes about 90 steps.
 const step = 0.5e-6
@@ -28,20 +30,30 @@ pub data Frame {
 }
 
 // The frames run from just before the impact to its end, and are closest where most happens.
-pub data Impact { balls: List<Ball>, frames: List<Frame>, after: List<Body> }
+pub type Impact {
+  pub readonly balls: List<Ball>,
+  pub readonly before: List<Body>,
+  pub readonly frames: List<Frame>,
+  pub readonly after: List<Body>,
+}
+  claim are_bodies_of(@balls, @before) and is_lawful(@before, @after)
+  claim @frames.size >= 2
+  claim @frames[0].bodies == @before and @frames[@frames.size - 1].bodies == @after
+  claim every frame in @frames { is_balanced(frame, @before) }
+  claim every i in 1..@frames.size { has_no_pull(@frames[i - 1].bodies, @frames[i].bodies) }
+
+// The frame has all of the momentum that came in, and all of the energy, as motion, squeeze or
+// heat.
+spec fn is_balanced(frame: Frame, before: [Body]) -> Bool {
+  momentum(frame.bodies) == momentum(before)
+    and energy(frame.bodies) + absorbed(frame.accounts) == energy(before)
+}
 
 // `clearances` has the meters between each ball and the next.
 pub fn resolve(balls: [Ball], bodies: [Body], clearances: [F64]) -> Impact {
   require bodies.size == balls.size and clearances.size == balls.size - 1
-  claim result.after.size == bodies.size
-  claim every i, body in result.after { body.weight == bodies[i].weight }
-  claim momentum(result.after) == momentum(bodies)
-  claim energy(result.after) <= energy(bodies)
-
-  // Wherever the row is cut in two, the right part has never pulled the left part toward it.
-  claim every i in 0..clearances.size {
-    momentum(result.after[..i + 1]) <= momentum(bodies[..i + 1])
-  }
+  proved require are_bodies_of(balls, bodies)
+  claim result.balls == balls and result.before == bodies
 
   var books = Ledger(bodies)
   var chain = Chain(balls, clearances)
@@ -49,6 +61,9 @@ pub fn resolve(balls: [Ball], bodies: [Body], clearances: [F64]) -> Impact {
   var frames: List<Frame> = [chain.frame(books)]
 
   loop {
+    invariant every i in 1..frames.size { has_no_pull(frames[i - 1].bodies, frames[i].bodies) }
+    invariant has_no_pull(frames[frames.size - 1].bodies, books.bodies)
+
     chain.advance(edit books)
     speed = max(speed, chain.meeting_speed(books.bodies))
     is_over = chain.is_over(books.bodies, speed)
@@ -63,7 +78,7 @@ pub fn resolve(balls: [Ball], bodies: [Body], clearances: [F64]) -> Impact {
     books.accounts[i].impulse >= 0 and momentum(books.bodies[..i + 1]) <= momentum(bodies[..i + 1])
   }
 
-  Impact { balls, frames, after: books.bodies }
+  Impact { balls, before: bodies, frames, after: books.bodies }
 }
 
 // `owed` has the fraction of a unit that each contact has yet to push by.
@@ -82,7 +97,7 @@ fn Chain.new(balls: [Ball], clearances: [F64]) -> Chain {
 }
 
 fn Chain.advance(edit self, edit books: Ledger) {
-  claim books.before == old books.before
+  claim books.before == old books.before and has_no_pull(old books.bodies, books.bodies)
 
   for i, edit contact in @contacts { contact.close_by(closing_speed(books.bodies, i) * step) }
 

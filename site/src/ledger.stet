@@ -1,6 +1,6 @@
 // The books of one impact. They are kept in whole numbers, so that nothing is lost to rounding, and
 // a push through them is the only way in which one ball can change another's velocity.
-import ./ball { Weight }
+import ./ball { Ball, Weight }
 
 pub type Percent = Int where 0 <= it <= 100
 pub type Amount = Int where it >= 0
@@ -10,6 +10,10 @@ pub data Body { weight: Weight, velocity: Int }
 
 pub fn Body.meters_a_second(self) -> F64 { F64(@velocity) / 1e6 }
 
+pub spec fn are_bodies_of(balls: [Ball], bodies: [Body]) -> Bool {
+  bodies.size == balls.size and every i, body in bodies { body.weight == balls[i].weight }
+}
+
 pub spec fn momentum(bodies: [Body]) -> Int { bodies.sum(body => body.weight * body.velocity) }
 
 // This is twice the kinetic energy, which keeps it whole. Accounts are in the same unit.
@@ -17,11 +21,26 @@ pub spec fn energy(bodies: [Body]) -> Int {
   bodies.sum(body => body.weight * body.velocity * body.velocity)
 }
 
+// Wherever the row is cut in two, the right part hasn't pulled the left part toward it.
+pub spec fn has_no_pull(before: [Body], after: [Body]) -> Bool {
+  after.size == before.size
+    and every i in 0..before.size - 1 { momentum(after[..i + 1]) <= momentum(before[..i + 1]) }
+}
+
+// The rules of an impact: the same balls leave with the same momentum and no more energy, and none
+// has pulled on another.
+pub spec fn is_lawful(before: [Body], after: [Body]) -> Bool {
+  has_no_pull(before, after)
+    and (every i, body in after { body.weight == before[i].weight })
+    and momentum(after) == momentum(before)
+    and energy(after) <= energy(before)
+}
+
 // What has happened between two neighbors: the energy that their squeeze can still give back, the
 // energy that it has lost, and the momentum that it has passed from left to right.
 pub data Account { stored: Amount = 0, heat: Amount = 0, impulse: Amount = 0 }
 
-spec fn absorbed(accounts: [Account]) -> Int {
+pub spec fn absorbed(accounts: [Account]) -> Int {
   accounts.sum(account => account.stored + account.heat)
 }
 
@@ -40,6 +59,7 @@ pub type Ledger {
   claim every i, account in @accounts {
     momentum(@bodies[..i + 1]) + account.impulse == momentum(@before[..i + 1])
   }
+  claim every method { @before == old @before and has_no_pull(old @bodies, @bodies) }
 
 pub fn Ledger.new(bodies: [Body]) -> Ledger {
   require bodies.size >= 1

@@ -2,7 +2,7 @@
 // it at each contact. Every energy here is a share of what the balls had as the impact began.
 import ./ball { Ball }
 import ./impact { Frame, Impact }
-import ./ledger { Body }
+import ./ledger { Body, are_bodies_of, is_lawful }
 
 // The ledger counts twice the energy, in steps of 10⁻² kg and 10⁻⁶ m/s.
 pub const joules_per_unit = 0.5e-14
@@ -50,23 +50,39 @@ pub fn Passage.fate(self) -> Fate {
 }
 
 // The heading is the way that most of the energy was moving as the impact began.
-pub data Pulse {
-  balls: List<Ball>,
-  before: List<Body>,
-  after: List<Body>,
-  heading: Side,
-  instants: List<Instant>,
-  passages: List<Passage>,
+pub type Pulse {
+  pub readonly balls: List<Ball>,
+  pub readonly before: List<Body>,
+  pub readonly after: List<Body>,
+  pub readonly heading: Side,
+  pub readonly instants: List<Instant>,
+  pub readonly passages: List<Passage>,
+}
+  claim are_bodies_of(@balls, @before) and is_lawful(@before, @after)
+  claim @instants.size >= 2 and @passages.size == @balls.size - 1
+  // The chart begins with the balls that came in, and ends with those that left.
+  claim shows(@instants[0], @before, @heading, total_energy(@before))
+  claim shows(@instants[@instants.size - 1], @after, @heading, total_energy(@before))
+
+spec fn shows(instant: Instant, bodies: [Body], heading: Side, total: F64) -> Bool {
+  instant.motion.size == bodies.size and every i, body in bodies {
+    identical(instant.motion[i], signed_energy(body) * heading.sign / total)
+  }
 }
 
 pub fn Pulse.new(impact: Impact) -> Pulse {
-  before = impact.frames[0].bodies
+  claim result.balls == impact.balls
+  claim result.before == impact.before and result.after == impact.after
+
+  before = impact.before
   heading: Side = if before.sum(signed_energy) >= 0.0 { :right } else { :left }
-  total = before.sum(body => signed_energy(body).abs())
+  total = total_energy(before)
   instants = impact.frames.map(frame => instant_of(frame, heading, total))
   passages = List.filled_by(before.size - 1, contact => passage_at(contact, instants, heading))
   Pulse { balls: impact.balls, before, after: impact.after, heading, instants, passages }
 }
+
+fn total_energy(bodies: [Body]) -> F64 { bodies.sum(body => signed_energy(body).abs()) }
 
 fn signed_energy(body: Body) -> F64 { F64(body.weight * body.velocity * body.velocity.abs()) }
 
