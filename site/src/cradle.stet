@@ -2,7 +2,7 @@
 // small angles. An impact is so short that it takes no time on the swing's clock.
 import ./ball { Ball }
 import ./impact { Impact }
-import ./ledger { Body, energy, momentum }
+import ./ledger { Body, are_bodies_of, is_lawful }
 
 pub const min_balls = 2
 pub const max_balls = 8
@@ -36,9 +36,12 @@ pub type Cradle {
   pub readonly offsets: List<Int>,
   pub readonly bodies: List<Body>,
 }
-  claim @offsets.size == @balls.size and @bodies.size == @balls.size
-  claim every i, body in @bodies { body.weight == @balls[i].weight }
+  claim @offsets.size == @balls.size and are_bodies_of(@balls, @bodies)
   claim are_apart(@balls, @offsets)
+  // However a cradle is moved on, its balls coast, and then only impacts change their velocities.
+  claim every method {
+    @balls == old @balls and is_lawful(coasted_bodies(old self), @bodies)
+  }
 
 // No ball has come further toward its neighbor than the gap between them allows.
 spec fn are_apart(balls: [Ball], offsets: [Int]) -> Bool {
@@ -109,51 +112,73 @@ fn Cradle.is_about_to_collide(self) -> Bool {
   })
 }
 
-fn Cradle.collide(edit self) -> Impact {
-  claim momentum(@bodies) == momentum(old @bodies)
-
-  // No ball is raised either, so the cradle gains no energy of any kind.
-  claim energy(@bodies) <= energy(old @bodies) and @offsets == old @offsets
-
-  // Wherever the row is cut in two, the right part has never pulled the left part toward it.
-  claim every i in 0..@balls.size - 1 {
-    momentum(@bodies[..i + 1]) <= momentum((old @bodies)[..i + 1])
-  }
-
-  claim @balls == old @balls and result.after == @bodies
+fn Cradle.next_impact(self) -> Impact {
+  claim result.balls == @balls and result.before == @bodies
 
   clearances = List.filled_by(@balls.size - 1, i => {
     if @clearance(i) <= impact_reach { @clearance(i) } else { F64.infinity() }
   })
 
-  outcome = impact.resolve(@balls, @bodies, clearances)
-  @bodies = outcome.after
-  outcome
+  impact.resolve(@balls, @bodies, clearances)
 }
 
 // Moves on by one tick, and returns the impacts that it ends with.
 pub fn Cradle.tick(edit self) -> List<Impact> {
-  claim @balls == old @balls
+  claim every impact in result { impact.balls == @balls }
+  claim leads(result, coasted_bodies(old self), @bodies)
+
+  // No impact is skipped.
+  claim result.size == max_impacts_at_once or not @is_about_to_collide()
 
   @swing()
   var impacts = List<Impact>()
-  while impacts.size < max_impacts_at_once and @is_about_to_collide() { impacts.push(@collide()) }
+  while impacts.size < max_impacts_at_once and @is_about_to_collide() {
+    outcome = @next_impact()
+    @bodies = outcome.after
+    impacts.push(outcome)
+  }
+
   impacts
 }
 
-// A pendulum's speed and its offset times its frequency go round a circle, so a tick is a turn.
-fn Cradle.swing(edit self) {
-  claim @balls == old @balls
+// These impacts, each of which begins where the one before it ended, are all that comes between
+// the two sets of velocities.
+spec fn leads(impacts: [Impact], from: [Body], to: [Body]) -> Bool {
+  if impacts.is_empty() { return to == from }
+  impacts[0].before == from
+    and impacts[impacts.size - 1].after == to
+    and every i in 1..impacts.size { impacts[i].before == impacts[i - 1].after }
+}
 
-  (cos, sin) = ((frequency * tick_seconds).cos(), (frequency * tick_seconds).sin())
+fn Cradle.swing(edit self) {
+  claim @bodies == coasted_bodies(old self)
+
   var offsets = List<Int>()
   for i in 0..@bodies.size {
-    (aside, speed) = (@meters(i) * frequency, @bodies[i].meters_a_second())
-    @bodies[i].velocity = whole((speed * cos - aside * sin) * (1.0 - drag * tick_seconds) * 1e6)
-    offsets.push(whole((aside * cos + speed * sin) / frequency * 1e9))
+    (offset, velocity) = coast(@offsets[i], @bodies[i].velocity)
+    @bodies[i].velocity = velocity
+    offsets.push(offset)
   }
 
   @offsets = kept_apart(@balls, offsets)
+}
+
+spec fn coasted_bodies(cradle: Cradle) -> [Body] {
+  range_list(0, cradle.bodies.size).map(i => Body {
+    ..cradle.bodies[i],
+    velocity: coast(cradle.offsets[i], cradle.bodies[i].velocity).1,
+  })
+}
+
+// The offset and velocity that a ball would have a tick later, if it hung alone. A pendulum's speed
+// and its offset times its frequency go round a circle, so a tick is a turn.
+fn coast(offset: Int, velocity: Int) -> (Int, Int) {
+  (cos, sin) = ((frequency * tick_seconds).cos(), (frequency * tick_seconds).sin())
+  (aside, speed) = (F64(offset) / 1e9 * frequency, F64(velocity) / 1e6)
+  (
+    whole((aside * cos + speed * sin) / frequency * 1e9),
+    whole((speed * cos - aside * sin) * (1.0 - drag * tick_seconds) * 1e6),
+  )
 }
 
 // Where two balls lean on each other, the higher one gives way, since lifting one would add energy.

@@ -72,3 +72,12 @@ test "light clay that jostles as it swings gains no energy" {
   balls = [clay(20), clay(20), steel(20), wood(20)]
   expect greatest_gain(Cradle.held(balls, 0, offset_at(-0.8))) < 0.0001
 }
+
+// The first ball is left almost still, so its last bit of momentum would be easy to lose.
+test "the cradle goes on with all the momentum that an impact began with" {
+  var cradle = Cradle.held(List.filled(2, steel(100)), 0, offset_at(-0.26))
+  var impacts = List<Impact>()
+  while impacts.is_empty() { impacts = cradle.tick() }
+  expect 0 < cradle.bodies[0].velocity < 1000
+  expect cradle.bodies[0].velocity + cradle.bodies[1].velocity == impacts[0].before[0].velocity
+}
