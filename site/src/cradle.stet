@@ -38,16 +38,32 @@ pub type Cradle {
 }
   claim @offsets.size == @balls.size and are_bodies_of(@balls, @bodies)
   claim are_apart(@balls, @offsets)
-  // However a cradle is moved on, its balls coast, and then only impacts change their velocities.
+  // However a cradle is moved on, its balls coast. Then only impacts change their velocities, and
+  // only a neighbor's push changes their places.
   claim every method {
     @balls == old @balls and is_lawful(coasted_bodies(old self), @bodies)
   }
+  claim every method { are_only_pushed(@balls, coasted_offsets(old self), @offsets) }
 
 // No ball has come further toward its neighbor than the gap between them allows.
 spec fn are_apart(balls: [Ball], offsets: [Int]) -> Bool {
   offsets.size <= balls.size and every i in 1..offsets.size {
     offsets[i - 1] - offsets[i] <= balls[i - 1].gap * nanometers_per_gap_step
   }
+}
+
+// A ball that isn't where it would be alone has been pushed there, by a neighbor that's touching
+// it. It has given way toward where it hangs, so it hasn't been lifted.
+spec fn are_only_pushed(balls: [Ball], alone: [Int], offsets: [Int]) -> Bool {
+  alone.size == balls.size and offsets.size == balls.size and every i, offset in offsets {
+    (offset <= alone[i] or (offset <= 0 and touches_next(balls, offsets, i - 1)))
+      and (offset >= alone[i] or (offset >= 0 and touches_next(balls, offsets, i)))
+  }
+}
+
+spec fn touches_next(balls: [Ball], offsets: [Int], at: Int) -> Bool {
+  0 <= at < min(balls.size, offsets.size) - 1
+    and offsets[at] - offsets[at + 1] == balls[at].gap * nanometers_per_gap_step
 }
 
 // Where a ball's center is, given every ball's radius in nanometers.
@@ -78,6 +94,13 @@ pub fn Cradle.held(take balls: Row, held: Int, offset: Int) -> Cradle {
   // It doesn't pull along the balls behind it.
   claim every i, other in result.offsets {
     if (offset >= 0 and i < held) or (offset <= 0 and i > held) { other == 0 }
+  }
+
+  // Any other ball that has moved is leaning on the one that pushed it.
+  claim every i, other in result.offsets {
+    i == held
+      or other == 0
+      or touches_next(balls, result.offsets, if other > 0 { i - 1 } else { i })
   }
 
   var offsets = List.filled(balls.size, 0)
@@ -170,6 +193,10 @@ spec fn coasted_bodies(cradle: Cradle) -> [Body] {
   })
 }
 
+spec fn coasted_offsets(cradle: Cradle) -> [Int] {
+  range_list(0, cradle.bodies.size).map(i => coast(cradle.offsets[i], cradle.bodies[i].velocity).0)
+}
+
 // The offset and velocity that a ball would have a tick later, if it hung alone. A pendulum's speed
 // and its offset times its frequency go round a circle, so a tick is a turn.
 fn coast(offset: Int, velocity: Int) -> (Int, Int) {
@@ -186,6 +213,7 @@ fn kept_apart(balls: [Ball], wanted: [Int]) -> List<Int> {
   require wanted.size == balls.size and wanted.size >= 1
   claim result.size == wanted.size and are_apart(balls, result)
   claim every i, offset in result { min(0, wanted[i]) <= offset <= max(0, wanted[i]) }
+  claim are_only_pushed(balls, wanted, result)
   claim if are_apart(balls, wanted) { result == wanted }
 
   var offsets: List<Int> = wanted
@@ -193,10 +221,21 @@ fn kept_apart(balls: [Ball], wanted: [Int]) -> List<Int> {
     offsets[i] = max(offsets[i], min(0, offsets[i - 1] - gap_of(balls[i - 1])))
   }
 
+  spec first_pass = offsets
+  prove first_pass[0] == wanted[0]
+  prove every k in 1..offsets.size {
+    first_pass[k] == max(wanted[k], min(0, first_pass[k - 1] - gap_of(balls[k - 1])))
+  }
+
   for i in reverse 1..offsets.size {
     // After the first pass, only a ball that has swung to the right can still need to give way.
     invariant every k in 1..offsets.size {
       offsets[k] >= min(0, offsets[k - 1] - gap_of(balls[k - 1]))
+    }
+
+    invariant every k, offset in offsets {
+      offset == first_pass[k]
+        or (k >= i - 1 and 0 <= offset < first_pass[k] and touches_next(balls, offsets, k))
     }
 
     offsets[i - 1] = min(offsets[i - 1], offsets[i] + gap_of(balls[i - 1]))

@@ -81,3 +81,20 @@ test "the cradle goes on with all the momentum that an impact began with" {
   expect 0 < cradle.bodies[0].velocity < 1000
   expect cradle.bodies[0].velocity + cradle.bodies[1].velocity == impacts[0].before[0].velocity
 }
+
+// It's back after half a period, which is 723 ticks.
+test "a ball that swings away from its neighbor leaves it hanging" {
+  var cradle = Cradle.held([clay(100), clay(100), clay(100)], 0, 0)
+  away = each((0, -100_000), (2, 100_000))
+  cradle.bodies[away.0].velocity = away.1
+  run(edit cradle, 700)
+  expect cradle.offsets[away.0] != 0 and cradle.offsets.count(offset => offset == 0) == 2
+  expect cradle.bodies.count(body => body.velocity == 0) == 2
+}
+
+test "of two balls that lean on each other, the higher gives way, and no third ball follows" {
+  balls = List.filled(3, steel(100))
+  expect kept_apart(balls, [0, 500, 300]) == [0, 300, 300]
+  expect kept_apart(balls, [-300, -500, 0]) == [-300, -300, 0]
+  expect kept_apart(balls, [200, -100, 700]) == [0, 0, 700]
+}
