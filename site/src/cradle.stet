@@ -3,17 +3,10 @@
 import ./ball { Ball }
 import ./impact { Impact }
 import ./ledger { Body, are_bodies_of, is_lawful }
+import ./pendulum { coast, frequency, string_meters, tick_seconds }
 
 pub const min_balls = 2
 pub const max_balls = 8
-pub const string_meters = 0.13
-pub const tick_seconds = 0.0005
-
-const gravity = 9.81
-const frequency = (gravity / string_meters).sqrt()
-
-// The air takes this share of a ball's speed in a second.
-const drag = 0.3
 
 // Balls that meet more slowly than this, in meters a second, just lean on each other.
 const gentlest_impact = 0.003
@@ -113,12 +106,6 @@ pub fn Cradle.held(take balls: Row, held: Int, offset: Int) -> Cradle {
 
 fn gap_of(ball: Ball) -> Int { ball.gap * nanometers_per_gap_step }
 
-pub fn offset_at(radians: F64) -> Int { whole(radians * string_meters * 1e9) }
-
-fn whole(number: F64) -> Int {
-  number.round().to_int() else panic("a swing is out of range")
-}
-
 fn Cradle.meters(self, at: Int) -> F64 { F64(@offsets[at]) / 1e9 }
 
 pub fn Cradle.radians(self, at: Int) -> F64 { @meters(at) / string_meters }
@@ -195,17 +182,6 @@ spec fn coasted_bodies(cradle: Cradle) -> [Body] {
 
 spec fn coasted_offsets(cradle: Cradle) -> [Int] {
   range_list(0, cradle.bodies.size).map(i => coast(cradle.offsets[i], cradle.bodies[i].velocity).0)
-}
-
-// The offset and velocity that a ball would have a tick later, if it hung alone. A pendulum's speed
-// and its offset times its frequency go round a circle, so a tick is a turn.
-fn coast(offset: Int, velocity: Int) -> (Int, Int) {
-  (cos, sin) = ((frequency * tick_seconds).cos(), (frequency * tick_seconds).sin())
-  (aside, speed) = (F64(offset) / 1e9 * frequency, F64(velocity) / 1e6)
-  (
-    whole((aside * cos + speed * sin) / frequency * 1e9),
-    whole((speed * cos - aside * sin) * (1.0 - drag * tick_seconds) * 1e6),
-  )
 }
 
 // Where two balls lean on each other, the higher one gives way, since lifting one would add energy.

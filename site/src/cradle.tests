@@ -1,3 +1,4 @@
+import ./pendulum { offset_at }
 import ./samples { clay, steel, wood }
 
 // In joules, with the small-angle height that the swing goes by.

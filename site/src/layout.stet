@@ -1,7 +1,8 @@
 // Where things go in the picture of the cradle. Its unit is the millimeter, and its origin is the
 // middle of the bar.
 import ./ball { Ball }
-import ./cradle { Cradle, string_meters }
+import ./cradle { Cradle }
+import ./pendulum { string_meters }
 
 pub const string_length = string_meters * 1000.0
 pub const top = -16.0

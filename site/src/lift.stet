@@ -1,6 +1,7 @@
 // How a swing begins: some balls at one end of the row are drawn aside, and let go.
 import ./ball { Ball }
-import ./cradle { Cradle, Row, offset_at }
+import ./cradle { Cradle, Row }
+import ./pendulum { offset_at }
 import ./pulse { Side }
 
 pub const min_degrees = 5

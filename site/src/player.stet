@@ -1,6 +1,7 @@
 // Plays a swing as it's watched. The balls are lifted and let go, and at each impact the swing
 // waits while that impact is shown in slow motion.
-import ./cradle { Cradle, Row, tick_seconds }
+import ./cradle { Cradle, Row }
+import ./pendulum { tick_seconds }
 import ./lift { Lift, min_degrees }
 import ./pulse { Instant, Pulse, Side }
 
