@@ -1,3 +1,4 @@
+import ./plain_model { Start, pair }
 import ./samples { are_near, clay, rubber, steel, strike, wood }
 
 fn speeds(impact: Impact) -> List<F64> { impact.after.map(body => body.meters_a_second()) }
@@ -5,7 +6,7 @@ fn speeds(impact: Impact) -> List<F64> { impact.after.map(body => body.meters_a_
 fn seconds(impact: Impact) -> F64 { impact.frames[impact.frames.size - 1].seconds }
 
 test "any two balls part as the textbook's formula says" (left: Ball, right: Ball) {
-  restitution = (F64(Contact(left, right, 0.0).springiness) / 100.0).sqrt()
+  restitution = pair(left, right).springiness.sqrt()
   (a, b) = (F64(left.weight), F64(right.weight))
   expected = [(a - restitution * b) / (a + b), a * (1.0 + restitution) / (a + b)]
   expect are_near(speeds(strike([left, right])), expected, 0.005)
@@ -22,6 +23,26 @@ test "the softer of two materials decides how they bounce" {
 test "two balls touch for as long as Hertz's formula says" {
   expect (seconds(strike([steel(100), steel(100)])) - 89e-6).abs() < 3e-6
   expect (seconds(strike([steel(100), steel(100)], velocities: [0.1])) - 141e-6).abs() < 5e-6
+}
+
+type Centimeters = Int where 1 <= it <= 200
+
+// Half of Hertz's time goes by as the balls come to their deepest dent. They part over a shorter
+// distance and at a lower speed, which together shorten the other half by the restitution.
+test "any two balls dent as deeply and touch for as long as Hertz's formulas say" (
+  left: Ball,
+  right: Ball,
+  centimeters_a_second: Centimeters,
+) {
+  (reduced, speed) = (pair(left, right), F64(centimeters_a_second) / 100.0)
+  stiffness = reduced.modulus * reduced.radius.sqrt()
+  depth = (15.0 * reduced.mass * speed * speed / (16.0 * stiffness)).pow(0.4)
+  time = 2.943 * depth / speed * (1.0 + reduced.springiness.sqrt()) / 2.0
+
+  found = strike([Ball { ..left, gap: 0 }, right], velocities: [speed])
+  deepest = found.frames.map(frame => -frame.clearances[0]).max() else panic("no frames")
+  expect (deepest / depth - 1.0).abs() < 0.01
+  expect (seconds(found) / time - 1.0).abs() < 0.025
 }
 
 // These are the well-known figures for five lossless spheres. This steel loses a quarter of a
@@ -56,44 +77,31 @@ test "the order in which the contacts push doesn't favor either end" {
   expect are_near(rightward, leftward.reversed().map(speed => -speed), 0.002)
 }
 
-// Newton's second law in plain floats, from the first touch, with no ledger and with much shorter
-// steps.
-fn plain_model(balls: [Ball], duration: F64, altered: Int = 0, factor: F64 = 1.0) -> List<F64> {
-  step = 1e-7
-  var masses = balls.map(ball => ball.kilograms())
-  masses[altered] *= factor
-  var velocities = List.filled_by(balls.size, i => if i == 0 { 1.0 } else { 0.0 })
-  var contacts = List.filled_by(balls.size - 1, i => {
-    Contact(balls[i], balls[i + 1], if i == 0 { 0.0 } else { F64(balls[i].gap) * 1e-4 })
-  })
-
-  for _ in 0..(duration / step).to_int_clamped() {
-    for i, edit contact in contacts { contact.close_by((velocities[i] - velocities[i + 1]) * step) }
-    for i, contact in contacts {
-      velocities[i] -= contact.newtons() * step / masses[i]
-      velocities[i + 1] += contact.newtons() * step / masses[i + 1]
-    }
-  }
-
-  velocities
-}
-
 // A row with many bounces can be chaotic. So where the two disagree, this also allows for how far
 // the plain model strays from itself when one ball's weight is off by half a percent.
-fn agrees_with_plain_model(balls: [Ball]) -> Bool {
-  found = strike(balls)
-  plain = plain_model(balls, seconds(found))
-  if are_near(speeds(found), plain, 0.02) { return true }
+fn agrees(found: Impact, start: Start, tolerance: F64) -> Bool {
+  plain = start.after(seconds(found))
+  if are_near(speeds(found), plain, tolerance) { return true }
 
   var spread = 0.0
-  for ball in 0..balls.size {
+  for ball in 0..start.masses.size {
     for factor in [0.995, 1.005] {
-      strayed = plain_model(balls, seconds(found), altered: ball, factor: factor)
-      for i, speed in strayed { spread = max(spread, (speed - plain[i]).abs()) }
+      var altered = copy start
+      altered.masses[ball] *= factor
+      for i, speed in altered.after(seconds(found)) {
+        spread = max(spread, (speed - plain[i]).abs())
+      }
     }
   }
 
-  are_near(speeds(found), plain, 0.02 + spread)
+  are_near(speeds(found), plain, tolerance + spread)
+}
+
+// The first ball is just touching the second, at a meter a second.
+fn agrees_with_plain_model(balls: [Ball]) -> Bool {
+  velocities = List.filled_by(balls.size, i => if i == 0 { 1.0 } else { 0.0 })
+  gaps = List.filled_by(balls.size - 1, i => if i == 0 { 0.0 } else { F64(balls[i].gap) * 1e-4 })
+  agrees(strike(balls), Start(balls, velocities, gaps), 0.02)
 }
 
 test "the ledger doesn't bend the physics" (a: Ball, b: Ball, c: Ball, d: Ball) {
