@@ -80,7 +80,7 @@ test "the order in which the contacts push doesn't favor either end" {
 // A row with many bounces can be chaotic. So where the two disagree, this also allows for how far
 // the plain model strays from itself when one ball's weight is off by half a percent.
 fn agrees(found: Impact, start: Start, tolerance: F64) -> Bool {
-  plain = start.after(seconds(found))
+  plain = start.after(seconds(found)).velocities
   if are_near(speeds(found), plain, tolerance) { return true }
 
   var spread = 0.0
@@ -88,7 +88,7 @@ fn agrees(found: Impact, start: Start, tolerance: F64) -> Bool {
     for factor in [0.995, 1.005] {
       var altered = copy start
       altered.masses[ball] *= factor
-      for i, speed in altered.after(seconds(found)) {
+      for i, speed in altered.after(seconds(found)).velocities {
         spread = max(spread, (speed - plain[i]).abs())
       }
     }

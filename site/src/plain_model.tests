@@ -7,7 +7,9 @@ const step = 1e-7
 
 fn mass(ball: Ball) -> F64 { F64(ball.weight) * 0.01 }
 
-fn radius(ball: Ball) -> F64 { (0.75 * mass(ball) / (pi * ball.material.density)).pow(1.0 / 3.0) }
+fn radius(ball: Ball) -> F64 {
+  (0.75 * mass(ball) / (pi * ball.material.density)).pow(1.0 / 3.0)
+}
 
 // Two balls' reduced mass, radius and modulus, and the share of a squeeze's work that comes back.
 pub data Pair { mass: F64, radius: F64, modulus: F64, springiness: F64 }
@@ -33,6 +35,11 @@ fn Pair.force(self, overlap: F64, deepest: F64) -> F64 {
   4.0 / 3.0 * @modulus * depth * (@radius * depth).sqrt()
 }
 
+// The work that a squeeze with this force would do as it relaxed.
+fn Pair.spring_joules(self, force: F64, overlap: F64, deepest: F64) -> F64 {
+  if force == 0.0 { 0.0 } else { 0.4 * force * (overlap - deepest * (1.0 - @springiness)) }
+}
+
 // A row as an impact begins, in kilograms, meters a second and meters.
 pub data Start { pairs: List<Pair>, masses: List<F64>, velocities: List<F64>, gaps: List<F64> }
 
@@ -41,21 +48,37 @@ pub fn Start.new(balls: [Ball], velocities: [F64], gaps: [F64]) -> Start {
   Start { pairs, masses: balls.map(mass), velocities, gaps }
 }
 
-// The balls' velocities, this long after the first touch.
-pub fn Start.after(self, seconds: F64) -> List<F64> {
+// `joules` has the heat that each contact has made. `rebounds` counts the times
+// that two balls which had parted pressed on each other again.
+pub data End { velocities: List<F64>, joules: List<F64>, rebounds: Int }
+
+// How things stand this long after the first touch.
+pub fn Start.after(self, seconds: F64) -> End {
   var velocities = @velocities, overlaps = @gaps.map(gap => -gap)
-  var deepest = List.filled(@gaps.size, 0.0), elapsed = 0.0
+  var deepest = List.filled(@gaps.size, 0.0), forces = List.filled(@gaps.size, 0.0)
+  var joules = List.filled(@gaps.size, 0.0), rebounds = 0, elapsed = 0.0
   while elapsed < seconds {
-    for i, edit overlap in overlaps { overlap += (velocities[i] - velocities[i + 1]) * step }
-    for i, overlap in overlaps {
+    for i, edit overlap in overlaps {
+      moved = (velocities[i] - velocities[i + 1]) * step
+      overlap += moved
+      force = @pairs[i].force(overlap, max(deepest[i], overlap))
+      if force > 0.0 and forces[i] == 0.0 and deepest[i] > 0.0 { rebounds += 1 }
+      joules[i] += (forces[i] + force) / 2.0 * moved
+      forces[i] = force
       deepest[i] = max(deepest[i], overlap)
-      impulse = @pairs[i].force(overlap, deepest[i]) * step
-      velocities[i] -= impulse / @masses[i]
-      velocities[i + 1] += impulse / @masses[i + 1]
     }
 
-    if elapsed > 0.0 or overlaps.any(overlap => overlap > 0.0) { elapsed += step }
+    for i, force in forces {
+      velocities[i] -= force * step / @masses[i]
+      velocities[i + 1] += force * step / @masses[i + 1]
+    }
+
+    if elapsed > 0.0 or forces.any(force => force > 0.0) { elapsed += step }
   }
 
-  velocities
+  for i, edit lost in joules {
+    lost -= @pairs[i].spring_joules(forces[i], overlaps[i], deepest[i])
+  }
+
+  End { velocities, joules, rebounds }
 }
