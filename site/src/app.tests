@@ -16,6 +16,19 @@ test "Swing lifts the first ball, and the last one flies out" {
   expect ball_x(tab, 5) > 110.0
 }
 
+// The radii are 23.05, 8.49, 50.31 and 13.84 mm, and a center is written to a hundredth.
+test "balls of all sizes are drawn in order, and clear of each other, as they swing" {
+  tab = open_tab("/?row=right-2-40_steel-40-0_steel-2-0_wood-40-0_clay-2-0")
+  tab.click("Off")
+  for _ in 0..60 {
+    wait(50ms)
+    xs = [1, 2, 3, 4].map(number => ball_x(tab, number))
+    for i, least in [31.54, 58.8, 64.15] { expect xs[i + 1] - xs[i] > least - 0.02 }
+  }
+
+  expect tab.count(css(".entries li")) > 1
+}
+
 test "the lift's settings choose the end, the number of balls and the angle" {
   tab = open_classic()
   tab.click("From right")

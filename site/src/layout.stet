@@ -47,11 +47,24 @@ pub fn Layout.zoom(self, aspect: F64) -> F64 {
   min(across, shown_height / (2.0 * @largest_radius() + 50.0))
 }
 
+// Rounding can make two touching balls overlap by a hair, and then the right one is moved clear.
 pub fn Layout.centers(self, hanging: Cradle) -> List<(F64, F64)> {
-  List.filled_by(@pivots.size, i => {
+  claim result.size == @pivots.size
+  claim every i in 1..result.size {
+    not (result[i].0 < result[i - 1].0 + @radii[i - 1] + @radii[i])
+  }
+
+  var centers = List.filled_by(@pivots.size, i => {
     radians = hanging.radians(i)
     (@pivots[i] + string_length * radians.sin(), string_length * radians.cos())
   })
+
+  for i in 1..centers.size {
+    touching = centers[i - 1].0 + @radii[i - 1] + @radii[i]
+    if centers[i].0 < touching { centers[i].0 = touching }
+  }
+
+  centers
 }
 
 // The point halfway between the two ends of the row.
