@@ -14,7 +14,8 @@ const least_jolt = 0.06
 pub type Phase = still | lifting(progress: F64) | held(degrees: F64) | swinging
 
 // A pulse, and the cradle as it was when that pulse ran through it.
-pub data Record { pulse: Pulse, cradle: Cradle }
+pub type Record { pub readonly pulse: Pulse, pub readonly cradle: Cradle }
+  claim @pulse.balls == @cradle.balls
 
 // How far the slow motion of a recorded pulse has got, from 0 to 1.
 pub data SlowMotion { index: Int, progress: F64 = 0.0 }
@@ -33,6 +34,16 @@ pub type Player {
   // Time that has passed, but doesn't yet make up a tick.
   spare_seconds: F64 = 0.0,
 }
+  // Slow motion only ever shows the row that's hanging.
+  claim if @slow_motion is some(motion) {
+    0 <= motion.index < @records.size and @records[motion.index].cradle.balls == @cradle.balls
+  }
+  claim every record in @records { record.cradle.balls == @records[0].cradle.balls }
+  claim if @phase == :swinging {
+    every record in @records { record.cradle.balls == @cradle.balls }
+  }
+  claim every pulse in @waiting { pulse.balls == @cradle.balls }
+  claim if @phase is :held(_) { @slow_motion is none }
 
 pub fn Player.new(balls: Row, lift: Lift) -> Player {
   Player { cradle: Cradle(balls), wanted_lift: lift }
@@ -84,6 +95,8 @@ pub fn Player.let_go(edit self) {
 }
 
 fn Player.release(edit self) {
+  proved require @slow_motion is none
+
   @phase = :swinging
   @records.clear()
   @chosen = 0
@@ -128,6 +141,8 @@ pub fn Player.advance(edit self, seconds: F64, pace: F64?) {
 
 // The balls ease up to their height, and wait there for the last quarter of the time.
 fn Player.raise(edit self, progress: F64) {
+  proved require @slow_motion is none
+
   part = min(progress / 0.75, 1.0)
   eased = part * part * (3.0 - 2.0 * part)
   @cradle = @lift().cradle_at(@cradle.balls, F64(@lift().degrees) * eased)
@@ -135,6 +150,8 @@ fn Player.raise(edit self, progress: F64) {
 }
 
 fn Player.swing(edit self, seconds: F64, slows: Bool) {
+  proved require @phase == :swinging
+
   @spare_seconds += seconds
   while @slow_motion is none {
     if not @waiting.is_empty() {
@@ -151,6 +168,8 @@ fn Player.swing(edit self, seconds: F64, slows: Bool) {
 }
 
 fn Player.record(edit self, take pulse: Pulse, slows: Bool) {
+  proved require @phase == :swinging and pulse.balls == @cradle.balls
+
   if pulse.jolt() < least_jolt and not @records.is_empty() { return }
   if slows { @slow_motion = SlowMotion { index: @records.size } }
   @records.push(Frozen.of(Record { pulse, cradle: @cradle }))
@@ -166,6 +185,8 @@ fn Player.slow_seconds(self, index: Int) -> F64 {
 pub data Slowed { index: Int, record: Frozen<Record>, now: Instant, factor: F64 }
 
 pub fn Player.slowed(self, pace: F64?) -> Slowed? {
+  claim if result is some(shown) { shown.record.cradle.balls == @cradle.balls }
+
   motion = try @slow_motion
   record = @records[motion.index]
   watched_seconds = @slow_seconds(motion.index) / (pace else 1.0)
