@@ -77,31 +77,15 @@ test "the order in which the contacts push doesn't favor either end" {
   expect are_near(rightward, leftward.reversed().map(speed => -speed), 0.002)
 }
 
-// A row with many bounces can be chaotic. So where the two disagree, this also allows for how far
-// the plain model strays from itself when one ball's weight is off by half a percent.
-fn agrees(found: Impact, start: Start, tolerance: F64) -> Bool {
-  plain = start.after(seconds(found)).velocities
-  if are_near(speeds(found), plain, tolerance) { return true }
-
-  var spread = 0.0
-  for ball in 0..start.masses.size {
-    for factor in [0.995, 1.005] {
-      var altered = copy start
-      altered.masses[ball] *= factor
-      for i, speed in altered.after(seconds(found)).velocities {
-        spread = max(spread, (speed - plain[i]).abs())
-      }
-    }
-  }
-
-  are_near(speeds(found), plain, tolerance + spread)
-}
-
-// The first ball is just touching the second, at a meter a second.
+// The first ball is just touching the second, at a meter a second. A row with many bounces can be
+// chaotic, so where the two disagree, this also allows for how far the model strays from itself.
 fn agrees_with_plain_model(balls: [Ball]) -> Bool {
   velocities = List.filled_by(balls.size, i => if i == 0 { 1.0 } else { 0.0 })
   gaps = List.filled_by(balls.size - 1, i => if i == 0 { 0.0 } else { F64(balls[i].gap) * 1e-4 })
-  agrees(strike(balls), Start(balls, velocities, gaps), 0.02)
+  (found, start) = (strike(balls), Start(balls, velocities, gaps))
+  plain = start.after(seconds(found)).velocities
+  are_near(speeds(found), plain, 0.02)
+    or are_near(speeds(found), plain, 0.02 + start.spread(seconds(found), share: 0.005))
 }
 
 test "the ledger doesn't bend the physics" (a: Ball, b: Ball, c: Ball, d: Ball) {

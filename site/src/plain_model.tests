@@ -82,3 +82,20 @@ pub fn Start.after(self, seconds: F64) -> End {
 
   End { velocities, joules, rebounds }
 }
+
+// How far the velocities stray when one ball's weight is off by a share, or its velocity by some
+// meters a second, either way.
+pub fn Start.spread(self, seconds: F64, share: F64 = 0.0, nudge: F64 = 0.0) -> F64 {
+  plain = @after(seconds).velocities
+  var spread = 0.0
+  for ball in 0..@masses.size {
+    for sign in [-1.0, 1.0] {
+      var altered = copy self
+      altered.masses[ball] *= 1.0 + sign * share
+      altered.velocities[ball] += sign * nudge
+      for i, speed in altered.after(seconds).velocities { spread = max(spread, (speed - plain[i]).abs()) }
+    }
+  }
+
+  spread
+}

@@ -3,6 +3,7 @@ import random
 import ./ball { Ball, Material }
 import ./cradle { Cradle, Row, max_balls, min_balls }
 import ./impact { Impact }
+import ./link
 import ./plain_model { Start }
 import ./pulse { Pulse, Side }
 import ./samples { drawn_setup, rubber, steel }
@@ -10,7 +11,7 @@ import ./setup { Setup }
 
 // The greatest error in a ball's velocity, as a share of the speed at which the balls met, and in a
 // contact's heat, as a share of the energy.
-data Errors { velocity: F64, heat: F64, rebounds: Int }
+data Errors { velocity: F64, heat: F64, rebounds: Int, start: Start, seconds: F64, speed: F64 }
 
 fn greatest(count: Int, figure: fn(Int) -> F64) -> F64 {
   List.filled_by(count, figure).max() else panic("a row has balls")
@@ -37,6 +38,9 @@ fn errors_of(found: Impact, cradle: Cradle) -> Errors {
     }),
     heat: greatest(gaps.size, i => (pulse.passages[i].died - plain.joules[i] / joules).abs()),
     rebounds: plain.rebounds,
+    start,
+    seconds: pulse.end().seconds,
+    speed,
   }
 }
 
@@ -53,13 +57,15 @@ fn errors_in(setup: Setup) -> List<Errors> {
   all
 }
 
-// Each rebound magnifies a small difference, so after a few the velocities can part. That
+// A rebound magnifies a small difference, and after a few the velocities can part altogether. That
 // changes which ball leaves with the energy far more than where the heat is made.
 fn expect_agreement(errors: Errors) {
-  if errors.rebounds <= 1 {
-    expect errors.velocity < 0.02 and errors.heat < 0.005
-  } else {
-    expect errors.heat < 0.03
+  expect errors.heat < if errors.rebounds <= 1 { 0.005 } else { 0.03 }
+  if errors.rebounds == 0 { expect errors.velocity < 0.02 }
+  if errors.rebounds == 1 and errors.velocity >= 0.02 {
+    // The ledger changes a velocity in steps of up to 40 µm/s, and a bounce can be a few steps out.
+    spread = errors.start.spread(errors.seconds, nudge: 120e-6)
+    expect errors.velocity < 0.02 + spread / errors.speed
   }
 }
 
@@ -85,6 +91,12 @@ test "a squeeze that the model is still in the middle of isn't taken for heat" {
     rubber(350),
   ]
   for errors in errors_in(drawn_setup(balls, :left, 1, 1)) { expect_agreement(errors) }
+}
+
+// Wood drifts off steel at a quarter of a millimeter a second, and is then knocked back into it.
+test "a single rebound that turns on a micrometer is within the model's own spread" {
+  code = "left-4-17_rubber-3-9_steel-3-3_steel-19-9_clay-39-8_rubber-38-3_steel-38-2_wood-10-0_rubber-3-0"
+  for errors in errors_in(link.parse(code) else panic("a bad link")) { expect_agreement(errors) }
 }
 
 // Half of them touch, so that several contacts are squeezed at once.
