@@ -1,5 +1,6 @@
 import ./pendulum { offset_at }
-import ./samples { clay, steel, wood }
+import ./pulse { Side }
+import ./samples { clay, drawn_setup, steel, wood }
 
 // In joules, with the small-angle height that the swing goes by.
 fn total_energy(cradle: Cradle) -> F64 {
@@ -98,4 +99,30 @@ test "of two balls that lean on each other, the higher gives way, and no third b
   expect kept_apart(balls, [0, 500, 300]) == [0, 300, 300]
   expect kept_apart(balls, [-300, -500, 0]) == [-300, -300, 0]
   expect kept_apart(balls, [200, -100, 700]) == [0, 0, 700]
+}
+
+// Whether two balls are closing at 3 mm/s and would touch within half a millisecond. The slack is
+// in micrometers a second and in nanometers, and allows for a tie.
+fn are_any_meeting(cradle: Cradle, bodies: [Body], slack: Int) -> Bool {
+  (bodies.size - 1).any_below(i => {
+    closing = bodies[i].velocity - bodies[i + 1].velocity
+    gap = cradle.balls[i].gap * 100_000 + cradle.offsets[i + 1] - cradle.offsets[i]
+    closing + slack >= 3000 and gap - slack <= closing / 2
+  })
+}
+
+test "an impact comes when two balls meet, and at no other time" (
+  balls: Row,
+  side: Side,
+  count: u8,
+  degrees: u8,
+) {
+  set_time_limit(120s)
+  lift = drawn_setup(balls, side, count, degrees).lift
+  var cradle = lift.cradle_at(balls, F64(lift.degrees))
+  for _ in 0..1500 {
+    impacts = cradle.tick()
+    for found in impacts { expect are_any_meeting(cradle, found.before, 1) }
+    expect impacts.size == 8 or not are_any_meeting(cradle, cradle.bodies, -1)
+  }
 }
