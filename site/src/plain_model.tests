@@ -93,7 +93,9 @@ pub fn Start.spread(self, seconds: F64, share: F64 = 0.0, nudge: F64 = 0.0) -> F
       var altered = copy self
       altered.masses[ball] *= 1.0 + sign * share
       altered.velocities[ball] += sign * nudge
-      for i, speed in altered.after(seconds).velocities { spread = max(spread, (speed - plain[i]).abs()) }
+      for i, speed in altered.after(seconds).velocities {
+        spread = max(spread, (speed - plain[i]).abs())
+      }
     }
   }
 

@@ -64,6 +64,7 @@ pub type Pulse {
   claim shows(@instants[0], @before, @heading, total_energy(@before))
   claim shows(@instants[@instants.size - 1], @after, @heading, total_energy(@before))
 
+// Each ball's motion in the instant is its own energy, as a share of the total.
 spec fn shows(instant: Instant, bodies: [Body], heading: Side, total: F64) -> Bool {
   instant.motion.size == bodies.size and every i, body in bodies {
     identical(instant.motion[i], signed_energy(body) * heading.sign / total)
@@ -73,6 +74,10 @@ spec fn shows(instant: Instant, bodies: [Body], heading: Side, total: F64) -> Bo
 pub fn Pulse.new(impact: Impact) -> Pulse {
   claim result.balls == impact.balls
   claim result.before == impact.before and result.after == impact.after
+  claim result.instants.size == impact.frames.size
+  claim every i, frame in impact.frames {
+    shows(result.instants[i], frame.bodies, result.heading, total_energy(impact.before))
+  }
 
   before = impact.before
   heading: Side = if before.sum(signed_energy) >= 0.0 { :right } else { :left }
