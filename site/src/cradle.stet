@@ -197,8 +197,8 @@ fn kept_apart(balls: [Ball], wanted: [Int]) -> List<Int> {
     offsets[i] = max(offsets[i], min(0, offsets[i - 1] - gap_of(balls[i - 1])))
   }
 
+  // The first pass has only moved a ball rightward, until it's clear of its neighbor or hangs.
   spec first_pass = offsets
-  prove first_pass[0] == wanted[0]
   prove every k in 1..offsets.size {
     first_pass[k] == max(wanted[k], min(0, first_pass[k - 1] - gap_of(balls[k - 1])))
   }

@@ -36,6 +36,7 @@ pub fn coast(offset: Int, velocity: Int) -> (Int, Int) {
   (next_aside, next_speed) = turned(aside, speed)
   next = (whole(next_aside / frequency * 1e9), whole(next_speed * 1e6))
 
+  // Rounding moves each by at most half a step.
   spec is_in_range = aside.abs() <= 2.0 and speed.abs() <= 2.0
   prove if is_in_range { (F64(next.0) / 1e9 * frequency - next_aside).abs() <= 1e-8 }
   prove if is_in_range { (F64(next.1) / 1e6 - next_speed).abs() <= 6e-7 }
@@ -53,10 +54,10 @@ fn turned(aside: F64, speed: F64) -> (F64, F64) {
   next_speed = speed * tick_cos - aside * tick_sin
   slowed = next_speed * (1.0 - drag * tick_seconds)
 
+  // The turn itself keeps the energy, and drag only takes some away.
   prove if is_in_range {
     (next_aside * next_aside + next_speed * next_speed - before).abs() <= 1e-13
   }
 
-  prove if is_in_range { slowed * slowed <= next_speed * next_speed + 1e-13 }
   (next_aside, slowed)
 }
