@@ -28,27 +28,52 @@ been tried only in Chromium.
 These are proved, for every row and every swing:
 
 - **Balls keep their left-to-right order.** Measured along its arc, each lies wholly to the left of
-  the next, whether it's swinging or held.
+  the next, whether it's swinging or held. In the picture, no center is less than the two radii to
+  the right of the one before it, and slow motion only shows the row that's hanging.
 - **Balls never pull on each other.** No push within an impact draws two balls together. Wherever
-  the row is cut in two, an impact never gives the left part momentum toward the right part.
-  Holding a ball aside doesn't move the balls behind it.
-- **Every impact conserves momentum,** exactly.
+  the row is cut in two, an impact never gives the left part momentum toward the right part. Between
+  impacts, each ball's velocity changes just as it would if the ball hung alone. So does its place,
+  unless a neighbor that's touching it pushes it away. Holding a ball aside doesn't move the balls
+  behind it, and only moves those ahead by leaning on them.
+- **Every impact conserves momentum,** exactly, from the velocities that the balls arrive with to
+  those that they swing on with.
 - **No impact adds energy.** The balls never leave with more kinetic energy than they came with,
   and no ball is lifted.
+- **The swing between impacts adds no energy beyond rounding.** That's at most 1.5 µJ a kilogram in
+  each half millisecond, for a ball that's within 88° of hanging and slower than 2 m/s. A ball that
+  gives way to its neighbor only goes down.
+- **The chart and the table are read from the impact that happened.** Its first frame has the balls
+  that came in, and its last has those that left. Every frame has all of the momentum, and all of
+  the energy as motion, squeeze or heat. Each ball's motion in the chart comes from those frames,
+  and the table's last line has the row's totals, with the same momentum before and after.
 
 They hold because floats only propose what happens. A ledger makes each push in whole numbers. It
 checks every push against the energy that the squeeze has stored, and cuts down one that's too
-large. Likewise, a swinging ball is stopped at its neighbor's surface. The proofs cover calls that
-return. That none panics or runs forever is only tested.
+large. Likewise, a swinging ball is stopped at its neighbor's surface, and a ball that would be
+drawn across its neighbor is moved clear.
+
+This is where the proofs stop:
+
+- They cover calls that return. That none panics or runs forever is only tested.
+- They say what an impact may not do, and one that did nothing would pass. Likewise for a lone ball's
+  swing: its period and its drag are only tested.
+- The prover can't follow a sine, so the drawn order is checked as each picture is laid out. That
+  this never moves a ball by more than rounding, and that the radii are right, is only tested.
+- They end at the values that are handed to the views. Choosing which impacts to list, turning
+  energies into shares and figures into text, and all of the drawing are only tested.
 
 These are only tested:
 
-- **How a pulse divides follows from the weights, materials and gaps.** Impacts are compared with
-  the textbook formula for two balls, Hertz's contact time, the known speeds for five touching
-  spheres, and a plain model that has the same law of contact but no ledger. Light balls that
-  rattle between heavy ones are chaotic, so their final speeds are plausible, and not exact.
-- An impact happens when two balls meet, and its dents stay shallow. The swing between impacts gains
-  no energy beyond rounding, and no ball flies over the bar.
+- **How a pulse divides follows from the weights, materials and gaps.** Any two balls are compared
+  with the textbook's formula for their speeds, and with Hertz's for their dent and their time in
+  contact. Five touching spheres are compared with their known speeds. Whole swings, of two to eight
+  balls with any number lifted from either side, are compared with a plain model that shares only
+  the table of materials with the code. If no two balls part and meet again within an impact, every
+  velocity agrees to 2% of the speed at which they met. Balls that rattle are chaotic, so their final
+  speeds are plausible, and not exact: about 1 listed impact in 20 is further out than that. Each
+  contact's heat agrees to 3% of the energy even then.
+- An impact happens when two balls meet and at no other time, and its dents stay shallow. Rounding
+  doesn't build up into a gain of energy over a swing, and no ball flies over the bar.
 - **The heat under the contacts adds up to the chart's total,** apart from rounding, in every listed
   impact. Each contact shows all the heat that was made there, as a share of the energy that the
   impact began with. That includes any squeeze that's left when the impact ends.
@@ -69,7 +94,8 @@ Which clacks are due is tested, but nobody has listened to them.
   new velocities, and then each ball goes on from where it was. Balls that are more than 2.5 mm
   apart meet in a later impact.
 - After a swing's first impact, a rattle that changes no ball's velocity by 6 cm/s is worked out,
-  but isn't slowed or listed. Balls that meet at under 3 mm/s only lean on each other.
+  but isn't slowed or listed. Balls that meet at under 3 mm/s only lean on each other. Once no ball
+  swings as far as 1.5 mm, the cradle is put at rest.
 - The picture exaggerates the squeeze. The chart follows the direction that has most of the energy,
   so when balls come in from both ends, the weaker pulse shows as coming back. Heat counts whichever
   side it came from, so a contact's figures can add up to more than the one before it passed on.
@@ -77,8 +103,8 @@ Which clacks are due is tested, but nobody has listened to them.
 ## The code
 
 It's all in site/src. The rules have no vars or views, and read best in this order: `ball`, `ledger`,
-`contact`, `impact`, `cradle`, `lift`, `pulse` and `player`. `desk` and `workshop` hold the page's
-main state, and `app` puts the views together.
+`contact`, `impact`, `pendulum`, `cradle`, `lift`, `pulse` and `player`. `desk` and `workshop` hold
+the page's main state, and `app` puts the views together. The plain model is plain_model.tests.
 
 The page uses Stet's look, icons, sortable list, data table, undo history, dialog, toasts and
 shortcuts. It leaves extra/sortable/dragging, which is made for lifting a thing by resting a finger
