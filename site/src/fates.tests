@@ -122,3 +122,13 @@ test "the heat adds up when two balls meet for the second time" {
   choose_impact(tab, 2)
   expect_heat_adds_up(tab)
 }
+
+// The light ball gives 18% to the heavy steel, at under a tenth of its own speed. Of that, the clay
+// gets 0.326, 0.49 is lost, and 0.184 stays with the steel.
+test "a slow pulse in a heavy ball is followed into the ball that it's touching" {
+  tab = swung("/?row=left-1-30_steel-2-0_steel-40-0_clay-40-0")
+  expect under_contacts(tab)
+    == ["back, 18% on, 81% back, 1% heat", "died, 6% on, 9% heat, 3% trails"]
+
+  expect totals(tab) == ["9% went on", "81% came back", "10% became heat"]
+}
