@@ -4,7 +4,7 @@ import ./ball { Ball, Material }
 import ./cradle { Cradle, Row, max_balls, min_balls }
 import ./impact { Impact }
 import ./link
-import ./plain_model { Start }
+import ./plain_model { Start, pair }
 import ./pulse { Pulse, Side }
 import ./samples { drawn_setup, rubber, steel }
 import ./setup { Setup }
@@ -126,4 +126,31 @@ test "nine impacts in ten agree, however they rattle, over every length of row a
   expect all.count(errors => errors.rebounds <= 1) >= 20
   expect all.count(errors => errors.rebounds > 1) >= 20
   expect all.count(errors => errors.velocity < 0.02) * 10 >= all.size * 9
+}
+
+// The greatest share of an impact's energy that's in the approach of two balls which, as it ends,
+// will meet within 10 ms.
+fn left_to_come(found: Impact) -> F64 {
+  joules = found.before.sum(body => F64(body.weight) * 0.01 * body.meters_a_second().powi(2) / 2.0)
+  gaps = found.frames[found.frames.size - 1].clearances
+  greatest(gaps.size, i => {
+    closing = found.after[i].meters_a_second() - found.after[i + 1].meters_a_second()
+    if closing <= 0.0 or gaps[i] > closing * 0.01 { return 0.0 }
+    pair(found.balls[i], found.balls[i + 1]).mass * closing * closing / 2.0 / joules
+  })
+}
+
+// The comparisons above stop the model when the code stops, so they can't tell if that's too soon.
+test "no impact ends just as a hundredth of its energy is coming to a contact" (
+  balls: Row,
+  side: Side,
+  count: u8,
+  degrees: u8,
+) {
+  set_time_limit(120s)
+  lift = drawn_setup(balls, side, count, degrees).lift
+  var swinging = lift.cradle_at(balls, F64(lift.degrees))
+  for _ in 0..1500 {
+    for found in swinging.tick() { expect left_to_come(found) < 0.01 }
+  }
 }
