@@ -40,11 +40,11 @@ pub fn Contact.newtons(self) -> F64 { @stiffness * @squeeze * @squeeze.sqrt() }
 // The work that it takes to squeeze the balls this far.
 pub fn Contact.joules(self) -> F64 { 0.4 * @newtons() * @squeeze }
 
+// The work that it takes to stop the balls from closing at this speed.
+pub fn Contact.joules_to_stop(self, speed: F64) -> F64 { @reduced_mass * speed * speed / 2.0 }
+
 // Whether the squeeze is too slight to part the balls at a hundredth of this speed.
-pub fn Contact.is_spent(self, speed: F64) -> Bool {
-  least = speed / 100.0
-  @joules() <= @reduced_mass * least * least / 2.0
-}
+pub fn Contact.is_spent(self, speed: F64) -> Bool { @joules() <= @joules_to_stop(speed / 100.0) }
 
 // Moves the balls toward each other, or apart if the distance is negative. A squeeze relaxes over a
 // shorter distance than it built up in, and that is how it loses energy. The rest of the dent

@@ -77,13 +77,18 @@ test "a verdict and the headline go by all of a contact's heat" {
   expect tab.texts(css(".story")) == ["The pulse split at 1–2."]
 }
 
-// The ledger has 1.63%, 1.69% and 0.90% at the last three contacts.
+// The ledger has 1.87% at the last contact.
 test "a quiet contact still shows its heat" {
-  tab = swung("/?row=right-1-27_steel-2-0_steel-3-0_wood-3-5_clay-3-0_steel-40-0_steel-3-9")
-  choose_impact(tab, 7)
-  expect totals(tab) == ["0% went on", "96% came back", "4% became heat"]
-  expect under_contacts(tab)
-    == ["quiet", "quiet", "quiet, 2% heat", "quiet, 2% heat", "back, 73% back, 1% heat"]
+  tab = swung("/?row=left-1-24_steel-2-0_rubber-38-0_wood-25-8_clay-2-0_steel-40-3_clay-14-7")
+  choose_impact(tab, 2)
+  expect totals(tab) == ["0% went on", "71% came back", "29% became heat"]
+  expect under_contacts(tab) == [
+    "back, 9% on, 70% back, 14% heat",
+    "through, 9% on, 1% heat",
+    "died, 3% on, 6% heat",
+    "died, 6% heat",
+    "quiet, 2% heat",
+  ]
 }
 
 fn percents(tab: BrowserTab, selector: Str) -> List<Int> {

@@ -12,9 +12,10 @@ const step = 0.5e-6
 // A ball that will cross a gap within this time is still carrying the same pulse.
 const longest_crossing = 0.015
 
-// An impact is over when its squeezes are spent, and no balls are meeting at this share of its
-// speed.
-const dying_share = 0.1
+// An impact is over when its squeezes are spent, and no balls are meeting with these shares of its
+// speed or of its energy. Heavy balls can meet slowly and yet have much of the energy.
+const dying_speed = 0.1
+const dying_energy = 0.005
 
 // No pulse takes this long to cross a row. Any jostling that's left becomes another impact.
 const longest_impact = 0.25
@@ -58,6 +59,7 @@ pub fn resolve(balls: [Ball], bodies: [Body], clearances: [F64]) -> Impact {
   var books = Ledger(bodies)
   var chain = Chain(balls, clearances)
   var speed = chain.meeting_speed(bodies)
+  joules = bodies.sum(body => body.joules())
   var frames: List<Frame> = [chain.frame(books)]
 
   loop {
@@ -66,7 +68,7 @@ pub fn resolve(balls: [Ball], bodies: [Body], clearances: [F64]) -> Impact {
 
     chain.advance(edit books)
     speed = max(speed, chain.meeting_speed(books.bodies))
-    is_over = chain.is_over(books.bodies, speed)
+    is_over = chain.is_over(books.bodies, speed, joules)
     if is_over or is_due(frames[frames.size - 1], chain.seconds, books.bodies, speed) {
       frames.push(chain.frame(books))
     }
@@ -133,23 +135,28 @@ fn closing_speed(bodies: [Body], contact: Int) -> F64 {
   bodies[contact].meters_a_second() - bodies[contact + 1].meters_a_second()
 }
 
-// The greatest speed at which two balls are meeting, or are about to.
+// The speed at which two balls are meeting, or are about to. It's 0 if they aren't.
+fn Chain.approach(self, bodies: [Body], at: Int) -> F64 {
+  speed = closing_speed(bodies, at)
+  if @contacts[at].clearance <= speed * longest_crossing { max(speed, 0.0) } else { 0.0 }
+}
+
 fn Chain.meeting_speed(self, bodies: [Body]) -> F64 {
   var fastest = 0.0
-  for i, contact in @contacts {
-    speed = closing_speed(bodies, i)
-    if contact.clearance <= speed * longest_crossing { fastest = max(fastest, speed) }
-  }
-
+  for at in 0..@contacts.size { fastest = max(fastest, @approach(bodies, at)) }
   fastest
 }
 
 fn Chain.is_squeezed(self) -> Bool { @contacts.any(contact => contact.is_squeezed()) }
 
-fn Chain.is_over(self, bodies: [Body], speed: F64) -> Bool {
+fn Chain.is_over(self, bodies: [Body], speed: F64, joules: F64) -> Bool {
   if @seconds >= longest_impact { return true }
   if not @contacts.all(contact => contact.is_spent(speed)) { return false }
-  @meeting_speed(bodies) <= speed * dying_share
+  @contacts.size.all_below(at => {
+    meeting = @approach(bodies, at)
+    meeting <= speed * dying_speed
+      and @contacts[at].joules_to_stop(meeting) <= joules * dying_energy
+  })
 }
 
 fn Chain.frame(self, books: Ledger) -> Frame {

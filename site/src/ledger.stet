@@ -10,6 +10,8 @@ pub data Body { weight: Weight, velocity: Int }
 
 pub fn Body.meters_a_second(self) -> F64 { F64(@velocity) / 1e6 }
 
+pub fn Body.joules(self) -> F64 { F64(@weight) * 0.01 * @meters_a_second().powi(2) / 2.0 }
+
 pub spec fn are_bodies_of(balls: [Ball], bodies: [Body]) -> Bool {
   bodies.size == balls.size and every i, body in bodies { body.weight == balls[i].weight }
 }

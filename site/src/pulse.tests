@@ -90,9 +90,9 @@ test "all that the balls lose in any impact is heat at the contact that made it"
 }
 
 test "a squeeze that's left when its impact ends is heat too" {
-  setup = link.parse("left-1-8_steel-2-0_steel-10-4_wood-40-0_rubber-10-6") else panic("a bad link")
-  pulse = listed_pulses(setup, 30)[5]
-  expect pulse.end().stored.sum() > 0.002
+  code = "left-2-13_steel-2-6_steel-2-0_steel-2-10_steel-40-9_steel-35-10_steel-17-1_steel-2-0"
+  pulse = listed_pulses(link.parse(code) else panic("a bad link"), 12)[0]
+  expect pulse.end().stored.sum() > 0.001
   expect_all_heat_placed(pulse)
 }
 
