@@ -1,4 +1,4 @@
-import test_tabs { BrowserTab, css, wait }
+import test_tabs { BrowserTab, css, open_tab, wait }
 import ./reading { numbers, open_classic }
 
 with test_tabs
@@ -41,4 +41,14 @@ test "each impact gets a line, and choosing one charts it" {
   tab.click("Swing")
   wait(1100ms)
   expect tab.is_visible("1 impact in this swing") and tab.is_visible("Impact 1")
+}
+
+// From 5°, the heavy ball is sent off at 3.8 cm/s with 64% of the energy, and takes 26 ms to cross
+// the gap. By then the first impact is over.
+test "a gentle impact that passes on most of the swing's energy is listed" {
+  tab = open_tab("/?row=left-1-5_steel-10-0_steel-40-10_steel-40-0")
+  tab.click("Off")
+  wait(1200ms)
+  expect tab.is_visible("2 impacts in this swing")
+  expect tab.is_visible("Impact 2: The pulse went through at 2–3.")
 }
