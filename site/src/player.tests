@@ -1,4 +1,4 @@
-import ./samples { clay, rubber, steel, strike }
+import ./samples { clay, drawn_setup, listed_pulses, rubber, steel, strike }
 
 fn three_steel() -> Player { Player(List.filled(3, steel(100, gap: 2)), Lift {}) }
 
@@ -87,4 +87,29 @@ test "an impact that was waiting to be shown doesn't turn up in the next swing" 
   player.start()
   watch(edit player, 1.1)
   expect player.records[0].pulse.balls == player.cradle.balls
+}
+
+test "any impact that squeezes a contact with a tenth of the swing's energy is listed" (
+  balls: Row,
+  side: Side,
+  count: u8,
+  degrees: u8,
+) {
+  set_time_limit(120s)
+
+  // Faint impacts matter most in a low swing, so this draws from 5° to 16°.
+  setup = drawn_setup(balls, side, count, 35 - degrees % 12)
+  listed = listed_pulses(setup, 20).map(pulse => pulse.before)
+  var swinging = setup.lift.cradle_at(balls, F64(setup.lift.degrees))
+  heights = List.filled_by(balls.size, i => 0.13 * (1.0 - swinging.radians(i).cos()))
+  joules = List.filled_by(balls.size, i => balls[i].kilograms() * 9.81 * heights[i]).sum()
+
+  for _ in 0..2000 {
+    for found in swinging.tick() {
+      is_hard = found.frames.any(frame => frame.squeezes.any(squeeze => squeeze >= joules / 10.0))
+      expect not is_hard or listed.has(found.before)
+    }
+
+    if swinging.is_nearly_still() { break }
+  }
 }
