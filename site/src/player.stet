@@ -7,9 +7,10 @@ import ./pulse { Instant, Pulse, Side }
 
 const lifting_seconds = 0.8
 
-// An impact that changes no ball's speed by this much, in meters a second, is only a rattle. Unless
-// it's a swing's first, it isn't slowed or recorded.
+// An impact is only a rattle, which isn't slowed or recorded, if it changes no ball's velocity by
+// this many meters a second, nor by enough to give a still ball this share of the swing's energy.
 const least_jolt = 0.06
+const least_share = 0.02
 
 pub type Phase = still | lifting(progress: F64) | held(degrees: F64) | swinging
 
@@ -170,9 +171,15 @@ fn Player.swing(edit self, seconds: F64, slows: Bool) {
 fn Player.record(edit self, take pulse: Pulse, slows: Bool) {
   proved require @phase == :swinging and pulse.balls == @cradle.balls
 
-  if pulse.jolt() < least_jolt and not @records.is_empty() { return }
+  if @records.first() is some(first) and is_rattle(pulse, first.pulse) { return }
   if slows { @slow_motion = SlowMotion { index: @records.size } }
   @records.push(Frozen.of(Record { pulse, cradle: @cradle }))
+}
+
+// A swing's energy is what its first impact began with.
+fn is_rattle(pulse: Pulse, first: Pulse) -> Bool {
+  least_joules = least_share * first.before.sum(body => body.joules())
+  pulse.jolt() < least_jolt and pulse.kicks().all(kick => kick.joules() < least_joules)
 }
 
 // How long a pulse's slow motion lasts. A swing has dozens, so all but the chosen one are brief.

@@ -193,13 +193,16 @@ pub fn Pulse.climax(self, contact: Int) -> F64 {
   F64(hardest) / F64(@instants.size - 1)
 }
 
+// Each ball, with only the change that the impact made to its velocity.
+pub fn Pulse.kicks(self) -> List<Body> {
+  List.filled_by(@before.size, i => {
+    Body { ..@before[i], velocity: @after[i].velocity - @before[i].velocity }
+  })
+}
+
 // The greatest change in any ball's velocity, in meters a second.
 pub fn Pulse.jolt(self) -> F64 {
-  changes = List.filled_by(@before.size, i => {
-    (@after[i].meters_a_second() - @before[i].meters_a_second()).abs()
-  })
-
-  changes.max() else 0.0
+  @kicks().map(kick => kick.meters_a_second().abs()).max() else 0.0
 }
 
 // Where the energy was at the end, in whole percents.

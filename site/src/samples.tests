@@ -51,12 +51,17 @@ pub fn drawn_setup(balls: Row, side: Side, count: u8, degrees: u8) -> Setup {
   Setup { balls, lift: wanted.fitted(balls) }
 }
 
-// The impacts that the page would list, this many tenths of a second after Swing is pressed.
-pub fn listed_pulses(setup: Setup, tenths: Int) -> List<Pulse> {
+// A swing at full speed, this many tenths of a second after Swing is pressed. The lift takes eight.
+pub fn played(setup: Setup, tenths: Int) -> Player {
   var playing = Player(setup.balls, setup.lift)
   playing.start()
   for _ in 0..tenths { playing.advance(0.1, none) }
-  playing.records.map(record => record.pulse)
+  playing
+}
+
+// The impacts that the page would list by then.
+pub fn listed_pulses(setup: Setup, tenths: Int) -> List<Pulse> {
+  played(setup, tenths).records.map(record => record.pulse)
 }
 
 pub fn first_pulse(setup: Setup) -> Pulse { listed_pulses(setup, 12)[0] }

@@ -6,7 +6,7 @@ import ./impact { Impact }
 import ./link
 import ./plain_model { Start, pair }
 import ./pulse { Pulse, Side }
-import ./samples { drawn_setup, rubber, steel }
+import ./samples { drawn_setup, played, rubber, steel }
 import ./setup { Setup }
 
 // The greatest error in a ball's velocity, as a share of the speed at which the balls met, and in a
@@ -17,14 +17,14 @@ fn greatest(count: Int, figure: fn(Int) -> F64) -> F64 {
   List.filled_by(count, figure).max() else panic("a row has balls")
 }
 
-fn errors_of(found: Impact, cradle: Cradle) -> Errors {
-  velocities = found.before.map(body => F64(body.velocity) * 1e-6)
+fn errors_of(pulse: Pulse, cradle: Cradle) -> Errors {
+  velocities = pulse.before.map(body => F64(body.velocity) * 1e-6)
   gaps = List.filled_by(velocities.size - 1, i => {
     gap = F64(cradle.balls[i].gap) * 1e-4 + F64(cradle.offsets[i + 1] - cradle.offsets[i]) * 1e-9
     if gap > 0.0025 { F64.infinity() } else { gap }
   })
 
-  (start, pulse) = (Start(cradle.balls, velocities, gaps), Pulse(found))
+  start = Start(cradle.balls, velocities, gaps)
   plain = start.after(pulse.end().seconds)
   speed = greatest(gaps.size, i => {
     if gaps[i].is_finite() { velocities[i] - velocities[i + 1] } else { 0.0 }
@@ -46,15 +46,7 @@ fn errors_of(found: Impact, cradle: Cradle) -> Errors {
 
 // These are for the impacts that the page lists in a swing's first second.
 fn errors_in(setup: Setup) -> List<Errors> {
-  var swinging = setup.lift.cradle_at(setup.balls, F64(setup.lift.degrees))
-  var all = List<Errors>()
-  for _ in 0..2000 {
-    for found in swinging.tick() {
-      if all.is_empty() or Pulse(found).jolt() >= 0.06 { all.push(errors_of(found, swinging)) }
-    }
-  }
-
-  all
+  played(setup, 18).records.map(record => errors_of(record.pulse, record.cradle))
 }
 
 // A rebound magnifies a small difference, and after a few the velocities can part altogether. That
