@@ -3,6 +3,7 @@ import test_tabs { BrowserTab, css, open_tab, wait }
 import ./ball { Ball, Material }
 import ./cradle { max_balls, min_balls }
 import ./link
+import ./reading { numbers }
 import ./samples { drawn_setup }
 
 with test_tabs
@@ -136,4 +137,19 @@ test "a slow pulse in a heavy ball is followed into the ball that it's touching"
     == ["back, 18% on, 81% back, 1% heat", "died, 6% on, 9% heat, 3% trails"]
 
   expect totals(tab) == ["9% went on", "81% came back", "10% became heat"]
+}
+
+// Ball 3 has three quarters of the energy, and is heading left. Ball 1 comes the other way with
+// the rest, and stops dead against ball 2.
+test "a contact that only a pulse from the other side reaches isn't quiet" {
+  tab = swung("/?row=right-1-21_steel-37-0_steel-28-9_steel-2-0")
+  choose_impact(tab, 2)
+  expect under_contacts(tab) == ["through, 24% on", "back, 74% back, 1% heat"]
+  expect tab.texts(css(".story"))
+    == ["The pulse turned back at 2–3. Another, from the left, went through at 1–2."]
+
+  for marks in [".fates li", ".entries li:nth-child(2) .mark"] {
+    expect numbers(tab, "{marks}:first-child path", "transform") == [1.0, 1.0]
+    expect numbers(tab, "{marks}:last-child path", "transform") == [-1.0, 1.0]
+  }
 }

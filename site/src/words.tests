@@ -18,3 +18,9 @@ test "balls that swing along together only nudge each other" {
   pulse = Pulse(strike([steel(100), steel(100)], velocities: [0.505, 0.5]))
   expect story(pulse) == "The balls only nudged each other."
 }
+
+// Ball 1 is flying away with most of the energy, and takes no part.
+test "a ball that hands its neighbor all that it has isn't said to nudge it" {
+  pulse = Pulse(strike(List.filled(3, steel(100, gap: 5)), velocities: [-1.0, 0.8, 0.0]))
+  expect story(pulse) == "The pulse went through at 2–3."
+}
