@@ -105,3 +105,26 @@ test "a fate changes where the help says that it does" {
   expect Passage { through: 0.02, back: 0.0, died: 0.0, kept: 0.0 }.fate() == :through
   expect Passage { through: 0.019, back: 0.0, died: 0.0, kept: 0.0 }.fate() == :unreached
 }
+
+// What some balls and the contacts between them gained, going by the velocities and the heat.
+fn share_gained(pulse: Pulse, from: Int, to: Int) -> F64 {
+  motion = pulse.after[from..to].sum(Body.joules) - pulse.before[from..to].sum(Body.joules)
+  heat = pulse.passages[from..to - 1].sum(passage => passage.died)
+  motion / pulse.before.sum(Body.joules) + heat
+}
+
+test "under 2% of the energy crosses a quiet contact, either way, in any impact" (
+  balls: Row,
+  side: Side,
+  count: u8,
+  degrees: u8,
+) {
+  set_time_limit(120s)
+  for pulse in listed_pulses(drawn_setup(balls, side, count, degrees), 25) {
+    for contact, passage in pulse.passages {
+      if passage.fate() != :unreached { continue }
+      expect share_gained(pulse, 0, contact + 1).abs() < 0.02
+      expect share_gained(pulse, contact + 1, balls.size).abs() < 0.02
+    }
+  }
+}
