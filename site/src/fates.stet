@@ -11,7 +11,7 @@ pub view Fates(pulse: Pulse) {
       <li id="fate-{contact + 1}" class.ahead={(desk.chart_progress else 1.0) < @climaxes[contact]}>
         <span class="sr-only">"At {words.contact_name(contact)}: "</span>
         <strong class="tone-{passage.fate().name}">
-          <Mark fate={passage.fate()} heading={pulse.heading}/>
+          <Mark fate={passage.fate()} heading={passage.heading}/>
           <span aria-hidden="true">{passage.fate().label}</span>
         </strong>
         if passage.fate() == :unreached {

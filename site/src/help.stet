@@ -61,7 +61,8 @@ view Explanation() {
   <h3>"Reading the chart"</h3>
   <p>
     "Each percentage is a share of the energy that the impact began with. "
-    "What reaches a contact goes on, goes back, becomes heat, or trails along with the ball that brought it."
+    "What reaches a contact goes on, goes back, becomes heat, or trails along with the ball that brought it. "
+    "A contact that only a weaker pulse from the other side reaches tells of that one, and its mark faces the other way."
   </p>
   <dl class="meanings">
     for fate in Fate.all {

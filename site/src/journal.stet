@@ -35,7 +35,7 @@ view Entry(index: Int, pulse: Pulse) {
       <span class="ordinal">"{index + 1}"</span>
       <span class="marks">
         for i, passage in pulse.passages key i {
-          <Mark fate={passage.fate()} heading={pulse.heading}/>
+          <Mark fate={passage.fate()} heading={passage.heading}/>
         }
       </span>
     </button>

@@ -12,6 +12,13 @@ pub table Side | sign: F64 {
   right        | 1.0
 }
 
+pub fn Side.opposite(self) -> Side {
+  if self == :left { :right } else { :left }
+}
+
+// Less than this share of the energy is too little to tell of.
+const least_told = 0.02
+
 pub table Fate | label: Str | phrase: Str {
   through      | "through"  | "went through"
   split        | "split"    | "split"
@@ -31,10 +38,10 @@ pub data Instant {
   clearances: List<F64>,
 }
 
-// What became of the energy that reached a contact. What's `kept` stayed with the ball that brought
-// it, which followed on behind. What `died` is all of the heat that was made there. Balls on both
-// sides can feed that, so the four may add up to more than the pulse's strength.
-pub data Passage { through: F64, back: F64, died: F64, kept: F64 }
+// What became of the energy that reached a contact, going toward `heading`. What's `kept` stayed
+// with the ball that brought it, which followed on behind. What `died` is all of the heat that was
+// made there. Balls on both sides can feed that, so the four may add up to more than its strength.
+pub data Passage { heading: Side, through: F64, back: F64, died: F64, kept: F64 }
 
 pub fn Passage.arrived(self) -> F64 { @through + @back + @died + @kept }
 
@@ -42,7 +49,7 @@ pub fn Passage.fate(self) -> Fate {
   claim if @died >= 0.02 and @through >= 0.0 and @back >= 0.0 { result != :unreached }
 
   // A ball may be carrying much of the energy, and yet never meet its neighbor.
-  if @through + @back + @died < 0.02 { return :unreached }
+  if @through + @back + @died < least_told { return :unreached }
   arrived = @arrived()
   if @through >= arrived * 0.75 { return :through }
   if @back > arrived / 2.0 { return :back }
@@ -102,32 +109,49 @@ fn instant_of(frame: Frame, heading: Side, total: F64) -> Instant {
   }
 }
 
+// Where the pulse hardly acts, a weaker one may be coming the other way. If that gives the contact
+// another fate, it's the one that's told of.
+fn passage_at(contact: Int, instants: [Instant], heading: Side) -> Passage {
+  along = passage_toward(heading, contact, instants, heading)
+  if along.through + along.back >= least_told { return along }
+
+  against = passage_toward(heading.opposite(), contact, instants, heading)
+  acts_more = against.through + against.back > along.through + along.back
+  if acts_more and against.fate() != along.fate() { against } else { along }
+}
+
 // Energy that crosses a contact may be sent back over it from further along. It still went through
 // here, so this goes by how far the energy beyond the contact rose, and not by where it ended.
-fn passage_at(contact: Int, instants: [Instant], heading: Side) -> Passage {
-  (near, far) = near_and_far(contact, heading)
+fn passage_toward(side: Side, contact: Int, instants: [Instant], heading: Side) -> Passage {
+  (near, far) = near_and_far(contact, side)
   last = instants[instants.size - 1]
-  from_far = instants.map(instant => instant.energy_from(far, heading))
+  from_far = instants.map(instant => instant.energy_from(far, side))
   through = greatest_rise(from_far, from_far[0])
-  stopped = max(brought_to(contact, instants, heading) - through, 0.0)
+  stopped = max(brought_toward(side, contact, instants, heading) - through, 0.0)
   still_moving = max(stopped - last.heat[contact], 0.0)
-  kept = last.motion[near].clamp(0.0, still_moving)
+  kept = last.motion_toward(side, near, heading).clamp(0.0, still_moving)
 
   // A squeeze that's left when the impact ends is never given back.
   died = last.heat[contact] + last.stored[contact]
-  Passage { through, back: still_moving - kept, died, kept }
+  Passage { heading: side, through, back: still_moving - kept, died, kept }
 }
 
 // The pulse's energy as it comes to a contact or as it leaves, whichever is more.
 pub fn Pulse.strength(self, contact: Int) -> F64 {
-  max(brought_to(contact, @instants, @heading), @passages[contact].through)
+  passage = @passages[contact]
+  max(brought_toward(passage.heading, contact, @instants, @heading), passage.through)
 }
 
-// The energy that the pulse itself brings to a contact, including what the near ball began with.
-fn brought_to(contact: Int, instants: [Instant], heading: Side) -> F64 {
-  (near, _) = near_and_far(contact, heading)
-  from_near = instants.map(instant => instant.energy_from(near, heading))
-  greatest_rise(from_near, from_near[0] - max(instants[0].motion[near], 0.0))
+// The energy that a pulse itself brings to a contact, including what the near ball began with.
+fn brought_toward(side: Side, contact: Int, instants: [Instant], heading: Side) -> F64 {
+  (near, _) = near_and_far(contact, side)
+  from_near = instants.map(instant => instant.energy_from(near, side))
+  greatest_rise(from_near, from_near[0] - max(instants[0].motion_toward(side, near, heading), 0.0))
+}
+
+// A ball's energy, which is negative if it's moving away from that side.
+fn Instant.motion_toward(self, side: Side, ball: Int, heading: Side) -> F64 {
+  if side == heading { @motion[ball] } else { -@motion[ball] }
 }
 
 // A contact's two balls, in the order that the pulse meets them.

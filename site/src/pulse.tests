@@ -96,14 +96,18 @@ test "a squeeze that's left when its impact ends is heat too" {
   expect_all_heat_placed(pulse)
 }
 
+fn fate_of(through: F64, back: F64, died: F64, kept: F64) -> Fate {
+  Passage { heading: :right, through, back, died, kept }.fate()
+}
+
 test "a fate changes where the help says that it does" {
-  expect Passage { through: 0.75, back: 0.25, died: 0.0, kept: 0.0 }.fate() == :through
-  expect Passage { through: 0.74, back: 0.26, died: 0.0, kept: 0.0 }.fate() == :split
-  expect Passage { through: 0.25, back: 0.25, died: 0.0, kept: 0.0 }.fate() == :split
-  expect Passage { through: 0.24, back: 0.26, died: 0.0, kept: 0.0 }.fate() == :back
-  expect Passage { through: 0.2, back: 0.2, died: 0.21, kept: 0.3 }.fate() == :died
-  expect Passage { through: 0.02, back: 0.0, died: 0.0, kept: 0.0 }.fate() == :through
-  expect Passage { through: 0.019, back: 0.0, died: 0.0, kept: 0.0 }.fate() == :unreached
+  expect fate_of(through: 0.75, back: 0.25, died: 0.0, kept: 0.0) == :through
+  expect fate_of(through: 0.74, back: 0.26, died: 0.0, kept: 0.0) == :split
+  expect fate_of(through: 0.25, back: 0.25, died: 0.0, kept: 0.0) == :split
+  expect fate_of(through: 0.24, back: 0.26, died: 0.0, kept: 0.0) == :back
+  expect fate_of(through: 0.2, back: 0.2, died: 0.21, kept: 0.3) == :died
+  expect fate_of(through: 0.02, back: 0.0, died: 0.0, kept: 0.0) == :through
+  expect fate_of(through: 0.019, back: 0.0, died: 0.0, kept: 0.0) == :unreached
 }
 
 // What some balls and the contacts between them gained, going by the velocities and the heat.

@@ -1,5 +1,5 @@
 // How the page words its figures.
-import ./pulse { Pulse }
+import ./pulse { Pulse, Side }
 
 pub fn duration(seconds: F64) -> Text {
   if seconds < 0.0009995 {
@@ -21,21 +21,32 @@ expect roughly(12_845.0) == "12,000" and roughly(7.2) == "7"
 
 pub fn contact_name(contact: Int) -> Text { "{contact + 1}–{contact + 2}" }
 
-// What happened to a pulse, in the order that it met the contacts, up to where it died.
 pub fn story(pulse: Pulse) -> Text {
+  match (course(pulse, pulse.heading), course(pulse, pulse.heading.opposite())) {
+    (some(main), some(other)) =>
+      "The pulse {main}. Another, from the {pulse.heading.name}, {other}."
+    (some(only), none) | (none, some(only)) => "The pulse {only}."
+    (none, none) => "The balls only nudged each other."
+  }
+}
+
+// What happened to the energy that was heading this way, in the order that it met the contacts, up
+// to where it died.
+fn course(pulse: Pulse, heading: Side) -> Text? {
   var events = List<Text>(), passed = List<Text>()
   for turn in 0..pulse.passages.size {
-    contact = if pulse.heading == :right { turn } else { pulse.passages.size - 1 - turn }
+    contact = if heading == :right { turn } else { pulse.passages.size - 1 - turn }
+    if pulse.passages[contact].heading != heading { continue }
     fate = pulse.passages[contact].fate()
     if fate == :through { passed.push(contact_name(contact)) }
     if fate is :split | :back | :died { events.push("{fate.phrase} at {contact_name(contact)}") }
     if fate == :died { break }
   }
 
-  if not events.is_empty() { return "The pulse {listed(events)}." }
-  if passed.size == pulse.passages.size { return "The pulse went all the way through." }
-  if passed.is_empty() { return "The balls only nudged each other." }
-  "The pulse went through at {listed(passed)}."
+  if not events.is_empty() { return listed(events) }
+  if passed.size == pulse.passages.size { return "went all the way through" }
+  if passed.is_empty() { return none }
+  "went through at {listed(passed)}"
 }
 
 fn listed(items: [Text]) -> Text {
