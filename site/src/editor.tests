@@ -69,3 +69,21 @@ test "a ball can be rehung in another place" {
   tab.press("space")
   expect hanging(tab) == "steel steel wood steel steel"
 }
+
+test "Undo leaves an angle that was chosen after the change" {
+  tab = open_classic()
+  tab.click("Clay")
+  tab.type("Angle", "12")
+  tab.click("Undo")
+  expect tab.is_visible("Ball 1: steel, 100 g") and tab.value("Angle") == "12"
+}
+
+test "Undo goes back to a weight that was swung" {
+  tab = open_classic()
+  tab.type("Weight", "20")
+  tab.click("Swing")
+  wait(1s)
+  tab.type("Weight", "30")
+  tab.click("Undo")
+  expect tab.is_visible("Ball 1: steel, 200 g")
+}
