@@ -1,4 +1,4 @@
-import test_tabs { css, open_tab, wait }
+import test_tabs { BrowserTab, css, open_tab, wait }
 import ./reading { ball_x, hanging, open_classic }
 
 with test_tabs
@@ -86,4 +86,45 @@ test "Undo goes back to a weight that was swung" {
   tab.type("Weight", "30")
   tab.click("Undo")
   expect tab.is_visible("Ball 1: steel, 200 g")
+}
+
+type Change = material | weight | gap | add | remove
+
+fn change_row(tab: BrowserTab, change: Change, is_second: Bool) {
+  match change {
+    :material => tab.click(if is_second { "Wood" } else { "Clay" })
+    :weight => tab.type("Weight", if is_second { "12" } else { "11" })
+    :gap => tab.type("Gap to next", if is_second { "2" } else { "1" })
+    :add => tab.click("Add a ball")
+    :remove => tab.click("Remove")
+  }
+}
+
+// The lift and the row, as the address has them once it has settled.
+fn addressed(tab: BrowserTab) -> (Text, Text) {
+  wait(500ms)
+  address = tab.address()
+  (start, row) = address.cut('_')
+  (start.strip_prefix("/?row=") else panic("no lift"), row else panic("no row"))
+}
+
+test "after any change to a row that was swung, Undo brings back that row and does nothing else" {
+  (first, second) = (each(Change.all), each(Change.all))
+  tab = open_classic()
+  change_row(tab, first, false)
+  tab.click("Swing")
+  (_, swung) = addressed(tab)
+  change_row(tab, second, true)
+  tab.click("From right")
+  tab.type("Balls lifted", "2")
+  tab.type("Angle", "12")
+  tab.click("Undo")
+  expect addressed(tab) == ("right-2-12", swung)
+}
+
+test "undoing a ready-made row brings back the lift that it replaced" {
+  tab = open_tab("/?row=right-1-12_wood-5-0_clay-7-0")
+  tab.click("Two for two")
+  tab.click("Undo")
+  expect addressed(tab) == ("right-1-12", "wood-5-0_clay-7-0")
 }
