@@ -3,15 +3,26 @@ import extra/undo { History }
 import ./ball { Ball, Gap, Material, Weight }
 import ./cradle { Row }
 import ./desk
+import ./lift { Lift }
 import ./setup { Setup, moved, with_twin, without }
 
 type Slide = weight(ball: Int) | gap(ball: Int)
 
-var history = History<Setup>.new()
+// What was there before a change. It has a lift only if the change was to a ready-made row.
+data Earlier { balls: Row, lift: Lift? = none }
+
+var history = History<Earlier>.new()
 var wanted_ball = 0
 
 // The slider that made the latest change, if one did. A run of its changes is one step to undo.
 var latest_slide: Slide? = none
+
+// A row that has been swung is worth coming back to, so a swing ends the run.
+task end_slide {
+  run while desk.phase != :still
+
+  @latest_slide = none
+}
 
 pub live selected = min(@wanted_ball, desk.balls.size - 1)
 pub live selected_ball = desk.balls[@selected]
@@ -20,21 +31,26 @@ pub live can_undo = @history.can_undo()
 pub fn select(at: Int) { @wanted_ball = at }
 
 pub fn load(next: Setup) {
-  if next != desk.current_setup { @history.record(desk.current_setup) }
+  if next != desk.current_setup {
+    @history.record(Earlier { balls: desk.balls, lift: desk.current_lift })
+  }
+
   @latest_slide = none
   desk.set_up(next)
 }
 
 fn rehang(balls: Row, slide: Slide? = none) {
   if balls == desk.balls { return }
-  if slide is none or slide != @latest_slide { @history.record(desk.current_setup) }
+  if slide is none or slide != @latest_slide { @history.record(Earlier { balls: desk.balls }) }
   @latest_slide = slide
   desk.hang(balls)
 }
 
 pub fn undo_change() {
-  var earlier = copy desk.current_setup
-  if @history.undo(edit earlier) { desk.set_up(earlier) }
+  var earlier = Earlier { balls: desk.balls }
+  if not @history.undo(edit earlier) { return }
+  desk.hang(earlier.balls)
+  if earlier.lift is some(lift) { desk.set_lift(lift) }
   @latest_slide = none
 }
 
