@@ -1,4 +1,5 @@
-import ./samples { clay, drawn_setup, listed_pulses, rubber, steel, strike }
+import ./samples { clay, drawn_setup, listed_pulses, played, rubber, steel, strike }
+import ./setup { Setup }
 
 fn three_steel() -> Player { Player(List.filled(3, steel(100, gap: 2)), Lift {}) }
 
@@ -112,4 +113,33 @@ test "any impact that squeezes a contact with a tenth of the swing's energy is l
 
     if swinging.is_nearly_still() { break }
   }
+}
+
+// In millimeters. A pendulum of 13 cm turns through 8.687 radians of its cycle in a second.
+fn widest_swing(cradle: Cradle) -> F64 {
+  reaches = List.filled_by(cradle.balls.size, i => {
+    (F64(cradle.offsets[i]) / 1e6).hypot(F64(cradle.bodies[i].velocity) / 1e3 / 8.687)
+  })
+
+  reaches.max() else panic("a row has balls")
+}
+
+// The proofs are about a cradle's own ticks, and would let the player hang another in its place.
+test "a swing is left alone until no ball swings as far as 1.5 mm" {
+  set_time_limit(120s)
+  balls: Row = each(
+    [20, 370, 400, 110, 20, 230, 400, 400].map(grams => steel(grams, gap: 3)),
+    [clay(100), clay(100)],
+    [rubber(60), steel(300, gap: 10), clay(20)],
+  )
+
+  var player = played(Setup { balls }, 8)
+  var alone = copy player.cradle
+  while player.phase == :swinging {
+    expect player.cradle == alone and widest_swing(alone) > 1.499
+    player.advance(tick_seconds, none)
+    _ = alone.tick()
+  }
+
+  expect widest_swing(alone) < 1.501
 }
