@@ -12,6 +12,20 @@ been tried only in Chromium.
     stet prove          # proves the claims
     stet release        # writes the site to site/dist
 
+## Questions for the owner
+
+- **Should a ball that takes no part count in an impact's chart?** It does now, so one that's flying
+  away can set which way is "on", and its energy is in the totals. The alternative is to go by the
+  balls that are struck, which would change the figures of later impacts.
+- **Which pulse should a contact tell of when two meet there?** It tells of the one that's heading
+  with most of the energy. So a ball that comes the other way and bounces off can read as "through".
+- **Should "mostly died" allow for what trails?** It compares the heat with what went on or back. So
+  impact 2 of `?row=left-1-35_wood-2-0_wood-2-2_clay-21-8` "mostly died" where 14% became heat and
+  68% trailed. The alternative is to call that "split".
+- **Should the picture have room for the highest flight?** A ball that flies past about 45° can leave
+  it for a moment, as the last ball of "The whip" does on a phone. Room for 80° would make the
+  cradle about a fifth smaller there.
+
 ## Using it
 
 - Drag a ball aside and let go, or press **Swing**.
@@ -20,6 +34,10 @@ been tried only in Chromium.
   at that moment, or choose a later impact from the list below it.
 - Each figure under a contact is rounded by itself, and 0% is left out. A quiet contact shows only
   its heat. Verdicts go by the unrounded figures, so one that made 1.7% reads "quiet" and "2% heat".
+- A contact that only a weaker pulse from the other side reaches tells of that one. Its mark faces
+  the other way, and the headline gives it a sentence of its own.
+- **Undo** takes back one change to the row, or one run of a slider between swings. It leaves the
+  lift alone, unless the change was to one of the rows to try.
 - The address holds your row, so it can be shared. The browser remembers which challenges you've met.
 - **How it works** explains the chart and lists the keys.
 
@@ -57,6 +75,8 @@ This is where the proofs stop:
 - They cover calls that return. That none panics or runs forever is only tested.
 - They say what an impact may not do, and one that did nothing would pass. Likewise for a lone ball's
   swing: its period and its drag are only tested.
+- They're about a cradle's own steps. That the page leaves a swing alone until it has died down, or
+  is stopped, is only tested.
 - The prover can't follow a sine, so the drawn order is checked as each picture is laid out. That
   this never moves a ball by more than rounding, and that the radii are right, is only tested.
 - They end at the values that are handed to the views. Choosing which impacts to list, turning
@@ -71,14 +91,17 @@ These are only tested:
   the table of materials with the code. If no two balls part and meet again within an impact, every
   velocity agrees to 2% of the speed at which they met. Balls that rattle are chaotic, so their final
   speeds are plausible, and not exact: about 1 listed impact in 20 is further out than that. Each
-  contact's heat agrees to 3% of the energy even then.
+  contact's heat nearly always agrees to 3% of the energy even then. One impact of 14,688 was 4% out.
 - An impact happens when two balls meet and at no other time, and its dents stay shallow. Rounding
   doesn't build up into a gain of energy over a swing, and no ball flies over the bar.
+- An impact doesn't end just as 1% of its energy is coming to a contact, unless it runs out of time.
+  One that squeezes a contact with a tenth of the swing's energy is always listed.
 - **The heat under the contacts adds up to the chart's total,** apart from rounding, in every listed
   impact. Each contact shows all the heat that was made there, as a share of the energy that the
   impact began with. That includes any squeeze that's left when the impact ends.
 - **A contact that turned 2% or more of the energy into heat is never called quiet.** Choosing the
   verdict is proved to keep this, if no figure is negative. Working out the figures is only tested.
+  So is the rule that under 2% of the energy crosses a quiet contact, either way.
 - All that the page shows: the picture, the slow motion, the chart, its verdicts and the figures.
 
 Which clacks are due is tested, but nobody has listened to them.
@@ -92,13 +115,16 @@ Which clacks are due is tested, but nobody has listened to them.
   limited so that no string could go slack.
 - An impact takes no time on the swing's clock. Its dents and the gaps that it crosses decide the
   new velocities, and then each ball goes on from where it was. Balls that are more than 2.5 mm
-  apart meet in a later impact.
-- After a swing's first impact, a rattle that changes no ball's velocity by 6 cm/s is worked out,
-  but isn't slowed or listed. Balls that meet at under 3 mm/s only lean on each other. Once no ball
-  swings as far as 1.5 mm, the cradle is put at rest.
+  apart meet in a later impact, and so may those that need over 15 ms to cross a gap. An impact is
+  cut off after a quarter of a second. Working out such a long one can stall the page for about 0.3 s.
+- After a swing's first impact, a rattle is worked out, but isn't slowed or listed. That's an impact
+  that changes no ball's velocity by 6 cm/s, nor by enough to give a still ball 2% of the swing's
+  energy. Balls that meet at under 3 mm/s only lean on each other. Once no ball swings as far as
+  1.5 mm, the cradle is put at rest.
 - The picture exaggerates the squeeze. The chart follows the direction that has most of the energy,
-  so when balls come in from both ends, the weaker pulse shows as coming back. Heat counts whichever
-  side it came from, so a contact's figures can add up to more than the one before it passed on.
+  so when balls come in from both ends, the ribbons and totals show the weaker pulse as coming back.
+  Heat counts whichever side it came from, so a contact's figures can add up to more than the one
+  before it passed on.
 
 ## The code
 
