@@ -1,5 +1,5 @@
 import test_tabs { BrowserTab, css, open_tab, wait }
-import ./reading { ball_x, numbers, open_classic }
+import ./reading { ball_x, choose_impact, numbers, open_classic, swung, totals }
 
 with test_tabs
 
@@ -81,4 +81,42 @@ test "a swing with no impact says why there's nothing to chart" {
   tab = open_tab("/?row=left-3-30_steel-10-0_wood-40-0_clay-2-0")
   wait(3s)
   expect tab.is_visible("With every ball lifted, none hits another. Lift fewer to send a pulse.")
+}
+
+fn velocity(tab: BrowserTab, ball: Int) -> Text {
+  tab.texts(css(".figures tbody :is(th, td)"))[4 * (ball - 1) + 1]
+}
+
+// The true figures are 48.4%, 0%, 0.4% and 51.2%.
+test "a ball that's never touched is gray, and doesn't set which way is on" {
+  tab = swung("/?row=left-1-30_steel-5-0_steel-5-0_steel-5-0_steel-5-0_steel-40-0")
+  choose_impact(tab, 4)
+  expect velocity(tab, 1) == "33.8 → 33.8"
+  expect tab.texts(css(".story")) == ["The pulse went through at 4–5, 3–4 and 2–3."]
+  expect totals(tab) == ["48% went on", "0% came back", "0% became heat", "52% took no part"]
+  expect ribbon_ends(tab, "idle", 50) == (51, 51)
+  expect tab.count(css(".ribbon[data-center='50']")) == 1
+
+  ends = [150, 250, 350, 450].map(center => ribbon_ends(tab, "onward", center).1)
+  expect 47 <= ends.sum() <= 49
+}
+
+// The true figures are 1.6%, 0.6%, 0% and 97.8%.
+test "a ball that's flying clear is in no baton, and only its own total" {
+  tab = swung("/?row=left-1-30" + "_steel-10-0".repeat(5))
+  expect totals(tab) == ["98% went on", "0% came back", "2% became heat"]
+  choose_impact(tab, 2)
+  expect velocity(tab, 5) == "−53.4 → −53.4"
+  expect totals(tab) == ["2% went on", "0% came back", "0% became heat", "98% took no part"]
+
+  tab.type("Moment in the impact", "100")
+  expect tab.texts(css(".baton")) == ["2%"]
+}
+
+// The true figures are 25.3%, 0%, 12.3% and 62.4%.
+test "a lifted ball that hasn't caught up takes no part, and doesn't help to meet a challenge" {
+  tab = swung("/?row=left-2-5_steel-40-10_rubber-20-0_clay-10-0_wood-2-0")
+  expect velocity(tab, 1) == "8.7 → 8.7"
+  expect totals(tab) == ["25% went on", "0% came back", "12% became heat", "63% took no part"]
+  expect tab.is_visible("0 of 5")
 }

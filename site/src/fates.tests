@@ -1,24 +1,12 @@
 import random
-import test_tabs { BrowserTab, css, open_tab, wait }
+import test_tabs { BrowserTab, css }
 import ./ball { Ball, Material }
 import ./cradle { max_balls, min_balls }
 import ./link
-import ./reading { numbers }
+import ./reading { choose_impact, numbers, swung, totals }
 import ./samples { drawn_setup }
 
 with test_tabs
-
-// A page that has swung for a while at full speed.
-fn swung(address: Str) -> BrowserTab {
-  tab = open_tab(address)
-  tab.click("Off")
-  wait(3s)
-  tab
-}
-
-fn choose_impact(tab: BrowserTab, number: Int) {
-  tab.click(css(".entries li:nth-child({number}) button"))
-}
 
 // The verdict and the figures under each contact, from left to right.
 fn under_contacts(tab: BrowserTab) -> List<Text> {
@@ -26,8 +14,6 @@ fn under_contacts(tab: BrowserTab) -> List<Text> {
     tab.texts(css("#fate-{contact + 1} :is(strong, small)")).join(", ")
   })
 }
-
-fn totals(tab: BrowserTab) -> List<Text> { tab.texts(css(".legend li"))[..3] }
 
 test "the contacts of Odds and ends show all their heat, in its first impact and its second" {
   tab = swung("/")

@@ -1,5 +1,5 @@
 // Helpers that open the page, and read its drawings back.
-import test_tabs { BrowserTab, css, open_tab }
+import test_tabs { BrowserTab, css, open_tab, wait }
 import ./ball { Material }
 
 // All the numbers in an attribute such as a path or a transform.
@@ -30,3 +30,18 @@ pub fn open_classic() -> BrowserTab {
   tab.click("Stop")
   tab
 }
+
+// A page that has swung for a while at full speed.
+pub fn swung(address: Str) -> BrowserTab {
+  tab = open_tab(address)
+  tab.click("Off")
+  wait(3s)
+  tab
+}
+
+pub fn choose_impact(tab: BrowserTab, number: Int) {
+  tab.click(css(".entries li:nth-child({number}) button"))
+}
+
+// The totals under the chart. The legend's last item isn't one.
+pub fn totals(tab: BrowserTab) -> List<Text> { tab.texts(css(".legend li:not(:last-child)")) }
