@@ -1,0 +1,60 @@
+// Compares all that's shown as going on or coming back with the velocities of the balls that were
+// touched, in every listed impact of a swing.
+import ./cradle { Row }
+import ./ledger { Body }
+import ./pulse { Pulse, Side }
+import ./ribbons { Kind, ribbons_of }
+import ./samples { drawn_setup, listed_pulses }
+import ./shapes { batons }
+
+// A squeeze can fall between two frames, but then it shows in the ball's velocity.
+fn touched_balls(pulse: Pulse) -> List<Int> {
+  List.filled_by(pulse.balls.size, ball => ball).filter(ball => {
+    pulse.after[ball] != pulse.before[ball]
+      or pulse.instants.any(
+        now => [ball - 1, ball].any(at => (now.squeezes.get(at) else 0.0) > 0.0)
+      )
+  })
+}
+
+// The share of the whole row's energy that the touched balls have in moving toward a side.
+fn share_toward(side: Side, bodies: [Body], pulse: Pulse) -> F64 {
+  moving = touched_balls(pulse).filter(ball => bodies[ball].meters_a_second() * side.sign > 0.0)
+  moving.sum(ball => bodies[ball].joules()) / pulse.before.sum(Body.joules)
+}
+
+fn width_at_foot(pulse: Pulse, kind: Kind) -> F64 {
+  ribbons = ribbons_of(pulse).filter(ribbon => ribbon.kind == kind)
+  ribbons.sum(ribbon => ribbon.shares[ribbon.shares.size - 1])
+}
+
+fn expect_only_touched_balls_counted(pulse: Pulse) {
+  (ahead, behind) = (pulse.heading, pulse.heading.opposite())
+  expect share_toward(ahead, pulse.before, pulse) >= share_toward(behind, pulse.before, pulse)
+
+  (onward, back) =
+    (share_toward(ahead, pulse.after, pulse), share_toward(behind, pulse.after, pulse))
+  expect F64(pulse.outcome().onward).is_near(100.0 * onward, 1.0)
+  expect F64(pulse.outcome().back).is_near(100.0 * back, 1.0)
+
+  // A ribbon of under 0.1% isn't drawn.
+  expect width_at_foot(pulse, :onward).is_near(onward, 0.008)
+  expect width_at_foot(pulse, :back).is_near(back, 0.008)
+
+  places = pulse.balls.map(_ => 0.0)
+  (onward_baton, back_baton) = batons(pulse.end(), places, places)
+  expect onward_baton.share.is_near(onward + pulse.end().stored.sum(), 1e-9)
+  expect back_baton.share.is_near(back, 1e-9)
+}
+
+test "only the balls that are touched set the heading, go on or come back" (
+  balls: Row,
+  side: Side,
+  count: u8,
+  degrees: u8,
+) {
+  set_time_limit(120s)
+  for pulse in listed_pulses(drawn_setup(balls, side, count, degrees), 25) {
+    expect_only_touched_balls_counted(pulse)
+  }
+}
