@@ -12,28 +12,21 @@ been tried only in Chromium.
     stet prove          # proves the claims
     stet release        # writes the site to site/dist
 
-## Questions for the owner
-
-- **Should a ball that takes no part count in an impact's chart?** It does now, so one that's flying
-  away can set which way is "on", and its energy is in the totals. The alternative is to go by the
-  balls that are struck, which would change the figures of later impacts.
-- **Which pulse should a contact tell of when two meet there?** It tells of the one that's heading
-  with most of the energy. So a ball that comes the other way and bounces off can read as "through".
-- **Should "mostly died" allow for what trails?** It compares the heat with what went on or back. So
-  impact 2 of `?row=left-1-35_wood-2-0_wood-2-2_clay-21-8` "mostly died" where 14% became heat and
-  68% trailed. The alternative is to call that "split".
-- **Should the picture have room for the highest flight?** A ball that flies past about 45° can leave
-  it for a moment, as the last ball of "The whip" does on a phone. Room for 80° would make the
-  cradle about a fifth smaller there.
-
 ## Using it
 
 - Drag a ball aside and let go, or press **Swing**.
 - Pick one of the rows to try, or select a ball and change its material, weight and gap.
 - The chart stays on a swing's first impact, so that there's time to read it. Click it to stop time
   at that moment, or choose a later impact from the list below it.
+- A ball takes no part in an impact if neither side of it is squeezed at any moment. Its ribbon is
+  gray, it's in no baton, and its energy has a fourth total, "took no part", which is left out at 0%.
+  Only the balls that take part set which way is "on".
+- The totals are shares of the whole row's energy. They're whole percents that add up to 100, each
+  within a point of its true figure. Challenges go by them, and one that's been met stays met.
 - Each figure under a contact is rounded by itself, and 0% is left out. A quiet contact shows only
   its heat. Verdicts go by the unrounded figures, so one that made 1.7% reads "quiet" and "2% heat".
+- Where two pulses meet, a contact tells of the one that's heading with most of the energy, among the
+  balls that take part. So a ball that bounces off from the other side can read as "through".
 - A contact that only a weaker pulse from the other side reaches tells of that one. Its mark faces
   the other way, and the headline gives it a sentence of its own.
 - **Undo** takes back one change to the row, or one run of a slider between swings. It leaves the
@@ -64,6 +57,9 @@ These are proved, for every row and every swing:
   that came in, and its last has those that left. Every frame has all of the momentum, and all of
   the energy as motion, squeeze or heat. Each ball's motion in the chart comes from those frames,
   and the table's last line has the row's totals, with the same momentum before and after.
+- **A ball that's counted as taking no part keeps its velocity,** and has no energy going on or coming
+  back at any instant of the chart. That it's counted so whenever it isn't squeezed is only tested.
+- **The chart's totals add up to 100,** and none is negative.
 
 They hold because floats only propose what happens. A ledger makes each push in whole numbers. It
 checks every push against the energy that the squeeze has stored, and cuts down one that's too
@@ -96,6 +92,8 @@ These are only tested:
   doesn't build up into a gain of energy over a swing, and no ball flies over the bar.
 - An impact doesn't end just as 1% of its energy is coming to a contact, unless it runs out of time.
   One that squeezes a contact with a tenth of the swing's energy is always listed.
+- **The energy of a ball that isn't touched is never shown as going on or coming back.** The heading,
+  the totals, the ribbons and the batons are compared with the velocities, in every listed impact.
 - **The heat under the contacts adds up to the chart's total,** apart from rounding, in every listed
   impact. Each contact shows all the heat that was made there, as a share of the energy that the
   impact began with. That includes any squeeze that's left when the impact ends.
@@ -121,6 +119,8 @@ Which clacks are due is tested, but nobody has listened to them.
   that changes no ball's velocity by 6 cm/s, nor by enough to give a still ball 2% of the swing's
   energy. Balls that meet at under 3 mm/s only lean on each other. Once no ball swings as far as
   1.5 mm, the cradle is put at rest.
+- The slightest squeeze counts as taking part, even one that's too faint to change a velocity. So a
+  ball that's only grazed has all of its energy counted as going on or coming back.
 - The picture exaggerates the squeeze. The chart follows the direction that has most of the energy,
   so when balls come in from both ends, the ribbons and totals show the weaker pulse as coming back.
   Heat counts whichever side it came from, so a contact's figures can add up to more than the one

@@ -17,6 +17,7 @@
   --back: #55bdff;
   --heat: #f0587e;
   --squeeze: #fffaf0;
+  --idle: #8f9194;
 }
 
 html, body, main { color-scheme: dark; background: var(--night); }
@@ -55,6 +56,7 @@ h2 { font-size: 1.15rem; }
 .tone-back { color: var(--back); }
 .tone-heat, .tone-died { color: var(--heat); }
 .tone-squeeze, .tone-split { color: var(--squeeze); }
+.tone-idle { color: var(--idle); }
 .tone-kept, .tone-unreached { color: var(--quiet); }
 
 @media (max-width: 62rem) {

@@ -111,6 +111,7 @@ view Legend(pulse: Pulse) {
     <li class="tone-onward">"{@outcome.onward}% went on"</li>
     <li class="tone-back">"{@outcome.back}% came back"</li>
     <li class="tone-heat">"{@outcome.heat}% became heat"</li>
+    if @outcome.idle > 0 { <li class="tone-idle">"{@outcome.idle}% took no part"</li> }
     <li class="tone-squeeze">"White is a squeeze"</li>
   </ul>
   <p class="note">

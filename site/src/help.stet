@@ -60,8 +60,13 @@ view Explanation() {
   </p>
   <h3>"Reading the chart"</h3>
   <p>
-    "Each percentage is a share of the energy that the impact began with. "
+    "Each percentage is a share of the energy that the whole row had as the impact began. "
+    "A ball that isn’t squeezed at all takes no part. Its ribbon is gray, and its energy has a total of its own. "
+    "Among the other balls, “on” is the way that most of the energy was heading."
+  </p>
+  <p>
     "What reaches a contact goes on, goes back, becomes heat, or trails along with the ball that brought it. "
+    "Where two pulses meet, it tells of the one that’s heading on, so a ball that bounces off from the other side can read as “through”. "
     "A contact that only a weaker pulse from the other side reaches tells of that one, and its mark faces the other way."
   </p>
   <dl class="meanings">

@@ -30,18 +30,28 @@ pub data Frame {
   clearances: List<F64>,
 }
 
-// The frames run from just before the impact to its end, and are closest where most happens.
+// The frames run from just before the impact to its end, and are closest where most happens. A ball
+// takes part if either side of it is squeezed at any step, however slightly.
 pub type Impact {
   pub readonly balls: List<Ball>,
   pub readonly before: List<Body>,
   pub readonly frames: List<Frame>,
   pub readonly after: List<Body>,
+  pub readonly takes_part: List<Bool>,
 }
   claim are_bodies_of(@balls, @before) and is_lawful(@before, @after)
   claim @frames.size >= 2
   claim @frames[0].bodies == @before and @frames[@frames.size - 1].bodies == @after
   claim every frame in @frames { is_balanced(frame, @before) }
   claim every i in 1..@frames.size { has_no_pull(@frames[i - 1].bodies, @frames[i].bodies) }
+  claim every frame in @frames { spares_the_rest(@takes_part, @before, frame.bodies) }
+
+// Any ball that takes no part has kept its velocity.
+pub spec fn spares_the_rest(takes_part: [Bool], before: [Body], after: [Body]) -> Bool {
+  takes_part.size == before.size
+    and after.size == before.size
+    and every i, body in after { takes_part[i] or body == before[i] }
+}
 
 // The frame has all of the momentum that came in, and all of the energy, as motion, squeeze or
 // heat.
@@ -65,6 +75,8 @@ pub fn resolve(balls: [Ball], bodies: [Body], clearances: [F64]) -> Impact {
   loop {
     invariant every i in 1..frames.size { has_no_pull(frames[i - 1].bodies, frames[i].bodies) }
     invariant has_no_pull(frames[frames.size - 1].bodies, books.bodies)
+    invariant spares_the_rest(chain.takes_part, bodies, books.bodies)
+    invariant every frame in frames { spares_the_rest(chain.takes_part, bodies, frame.bodies) }
 
     chain.advance(edit books)
     speed = max(speed, chain.meeting_speed(books.bodies))
@@ -80,13 +92,14 @@ pub fn resolve(balls: [Ball], bodies: [Body], clearances: [F64]) -> Impact {
     books.accounts[i].impulse >= 0 and momentum(books.bodies[..i + 1]) <= momentum(bodies[..i + 1])
   }
 
-  Impact { balls, before: bodies, frames, after: books.bodies }
+  Impact { balls, before: bodies, frames, after: books.bodies, takes_part: chain.takes_part }
 }
 
 // `owed` has the fraction of a unit that each contact has yet to push by.
 type Chain {
   contacts: List<Contact>,
   owed: List<F64>,
+  takes_part: List<Bool>,
   seconds: F64 = 0.0,
   starts_on_left: Bool = false,
 }
@@ -95,11 +108,15 @@ fn Chain.new(balls: [Ball], clearances: [F64]) -> Chain {
   Chain {
     contacts: List.filled_by(clearances.size, i => Contact(balls[i], balls[i + 1], clearances[i])),
     owed: List.filled(clearances.size, 0.0),
+    takes_part: List.filled(balls.size, false),
   }
 }
 
 fn Chain.advance(edit self, edit books: Ledger) {
+  proved require @takes_part.size == books.bodies.size
   claim books.before == old books.before and has_no_pull(old books.bodies, books.bodies)
+  claim spares_the_rest(@takes_part, old books.bodies, books.bodies)
+  claim every i, took_part in old @takes_part { @takes_part[i] or not took_part }
 
   for i, edit contact in @contacts { contact.close_by(closing_speed(books.bodies, i) * step) }
 
@@ -117,6 +134,8 @@ fn Chain.advance(edit self, edit books: Ledger) {
 fn Chain.push(edit self, edit books: Ledger, at: Int) {
   contact = @contacts[at]
   if contact.is_squeezed() {
+    @takes_part[at] = true
+    @takes_part[at + 1] = true
     due = @owed[at] + contact.newtons() * step / newton_seconds_per_unit(books.bodies, at)
     units = due.to_int(low: 0) else panic("a squeeze's force is never negative")
     @owed[at] = due - F64(units)

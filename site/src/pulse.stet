@@ -1,7 +1,7 @@
 // Reads an impact as the story of a pulse: where its energy was at each moment, and what became of
 // it at each contact. Every energy here is a share of what the balls had as the impact began.
 import ./ball { Ball }
-import ./impact { Frame, Impact }
+import ./impact { Frame, Impact, spares_the_rest }
 import ./ledger { Body, are_bodies_of, is_lawful }
 
 // The ledger counts twice the energy, in steps of 10⁻² kg and 10⁻⁶ m/s.
@@ -27,8 +27,8 @@ pub table Fate | label: Str | phrase: Str {
   unreached    | "quiet"    | "not reached"
 }
 
-// `motion` has each ball's energy, which is negative if it moves against the pulse's heading. The
-// other lists have an item for each contact.
+// `motion` has each ball's energy, which is negative if it moves against the pulse's heading, and 0
+// if the ball takes no part. The other lists have an item for each contact.
 pub data Instant {
   seconds: F64,
   motion: List<F64>,
@@ -56,11 +56,14 @@ pub fn Passage.fate(self) -> Fate {
   if @died > max(@through, @back) { :died } else { :split }
 }
 
-// The heading is the way that most of the energy was moving as the impact began.
+// The heading is the way that most of the energy was moving as the impact began, among the balls
+// that take part. `idle` has each other ball's energy, which is the same at every instant.
 pub type Pulse {
   pub readonly balls: List<Ball>,
   pub readonly before: List<Body>,
   pub readonly after: List<Body>,
+  pub readonly takes_part: List<Bool>,
+  pub readonly idle: List<F64>,
   pub readonly heading: Side,
   pub readonly instants: List<Instant>,
   pub readonly passages: List<Passage>,
@@ -68,40 +71,84 @@ pub type Pulse {
   claim are_bodies_of(@balls, @before) and is_lawful(@before, @after)
   claim @instants.size >= 2 and @passages.size == @balls.size - 1
   // The chart begins with the balls that came in, and ends with those that left.
-  claim shows(@instants[0], @before, @heading, total_energy(@before))
-  claim shows(@instants[@instants.size - 1], @after, @heading, total_energy(@before))
-
-// Each ball's motion in the instant is its own energy, as a share of the total.
-spec fn shows(instant: Instant, bodies: [Body], heading: Side, total: F64) -> Bool {
-  instant.motion.size == bodies.size and every i, body in bodies {
-    identical(instant.motion[i], signed_energy(body) * heading.sign / total)
+  claim shows(@instants[0], @before, @takes_part, @heading, total_energy(@before))
+  claim shows(@instants[@instants.size - 1], @after, @takes_part, @heading, total_energy(@before))
+  // A ball that takes no part keeps its velocity, and is never shown going on or coming back.
+  claim spares_the_rest(@takes_part, @before, @after)
+  claim every instant in @instants {
+    every i, share in instant.motion { @takes_part.get(i) == true or share == 0.0 }
   }
+  // Its energy is counted as idle, and no other ball's is.
+  claim @idle.size == @before.size and every i, body in @before {
+    identical(
+      @idle[i],
+      if @takes_part[i] { 0.0 } else { signed_energy(body).abs() / total_energy(@before) },
+    )
+  }
+
+// The motion of each ball that takes part is its own energy, as a share of the total.
+spec fn shows(
+  instant: Instant,
+  bodies: [Body],
+  takes_part: [Bool],
+  heading: Side,
+  total: F64,
+) -> Bool {
+  instant.motion.size == bodies.size
+    and takes_part.size == bodies.size
+    and every i, body in bodies {
+      not takes_part[i] or identical(instant.motion[i], signed_energy(body) * heading.sign / total)
+    }
 }
 
 pub fn Pulse.new(impact: Impact) -> Pulse {
   claim result.balls == impact.balls
   claim result.before == impact.before and result.after == impact.after
+  claim result.takes_part == impact.takes_part
   claim result.instants.size == impact.frames.size
   claim every i, frame in impact.frames {
-    shows(result.instants[i], frame.bodies, result.heading, total_energy(impact.before))
+    shows(
+      result.instants[i],
+      frame.bodies,
+      impact.takes_part,
+      result.heading,
+      total_energy(impact.before),
+    )
   }
 
-  before = impact.before
-  heading: Side = if before.sum(signed_energy) >= 0.0 { :right } else { :left }
+  (before, takes_part) = (impact.before, impact.takes_part)
   total = total_energy(before)
-  instants = impact.frames.map(frame => instant_of(frame, heading, total))
+  brought =
+    List.filled_by(before.size, i => if takes_part[i] { signed_energy(before[i]) } else { 0.0 })
+  idle = List.filled_by(before.size, i => {
+    if takes_part[i] { 0.0 } else { signed_energy(before[i]).abs() / total }
+  })
+
+  heading: Side = if brought.sum() >= 0.0 { :right } else { :left }
+  instants = impact.frames.map(frame => instant_of(frame, takes_part, heading, total))
   passages = List.filled_by(before.size - 1, contact => passage_at(contact, instants, heading))
-  Pulse { balls: impact.balls, before, after: impact.after, heading, instants, passages }
+  Pulse {
+    balls: impact.balls,
+    before,
+    after: impact.after,
+    takes_part,
+    idle,
+    heading,
+    instants,
+    passages,
+  }
 }
 
 fn total_energy(bodies: [Body]) -> F64 { bodies.sum(body => signed_energy(body).abs()) }
 
 fn signed_energy(body: Body) -> F64 { F64(body.weight * body.velocity * body.velocity.abs()) }
 
-fn instant_of(frame: Frame, heading: Side, total: F64) -> Instant {
+fn instant_of(frame: Frame, takes_part: [Bool], heading: Side, total: F64) -> Instant {
   Instant {
     seconds: frame.seconds,
-    motion: frame.bodies.map(body => signed_energy(body) * heading.sign / total),
+    motion: List.filled_by(frame.bodies.size, i => {
+      if takes_part[i] { signed_energy(frame.bodies[i]) * heading.sign / total } else { 0.0 }
+    }),
     stored: frame.accounts.map(account => F64(account.stored) / total),
     heat: frame.accounts.map(account => F64(account.heat) / total),
     squeezes: frame.squeezes.map(joules => joules / joules_per_unit / total),
@@ -230,15 +277,20 @@ pub fn Pulse.jolt(self) -> F64 {
 }
 
 // Where the energy was at the end, in whole percents.
-pub data Outcome { onward: Int, back: Int, heat: Int }
+pub data Outcome { onward: Int, back: Int, heat: Int, idle: Int }
 
+// It's the running total that's rounded, so the figures add up. The idle energy is added after the
+// pulse's, so that rounding can't move any of it into what went on or came back.
 pub fn Pulse.outcome(self) -> Outcome {
-  claim result.onward + result.back + result.heat == 100
-  claim result.onward >= 0 and result.back >= 0 and result.heat >= 0
+  claim result.onward + result.back + result.heat + result.idle == 100
+  claim result.onward >= 0 and result.back >= 0 and result.heat >= 0 and result.idle >= 0
+  claim result.onward + result.back <= percent(@end().motion.sum(share => share.abs()))
 
-  moving = percent(@end().motion.sum(share => share.abs()))
-  onward = min(percent(@end().motion.sum(share => max(share, 0.0))), moving)
-  Outcome { onward, back: moving - onward, heat: 100 - moving }
+  in_pulse = @end().motion.sum(share => share.abs())
+  moving = percent(in_pulse + @idle.sum())
+  carried = min(percent(in_pulse), moving)
+  onward = min(percent(@end().motion.sum(share => max(share, 0.0))), carried)
+  Outcome { onward, back: carried - onward, heat: 100 - moving, idle: moving - carried }
 }
 
 pub fn percent(share: F64) -> Int { (share * 100.0).round().to_int_clamped(0, 100) }

@@ -8,7 +8,7 @@ pub const height = 100.0
 // This is the width of a ribbon that has all of the energy.
 const full_width = 90.0
 
-pub type Kind = onward | back | squeeze | heat
+pub type Kind = onward | back | idle | squeeze | heat
 pub data Ribbon { kind: Kind, center: F64, shares: List<F64> }
 
 pub fn ribbons_of(pulse: Pulse) -> List<Ribbon> {
@@ -18,6 +18,7 @@ pub fn ribbons_of(pulse: Pulse) -> List<Ribbon> {
     motion = pulse.instants.map(instant => instant.motion[i])
     all.push(Ribbon { kind: :onward, center, shares: motion.map(share => max(share, 0.0)) })
     all.push(Ribbon { kind: :back, center, shares: motion.map(share => max(-share, 0.0)) })
+    all.push(Ribbon { kind: :idle, center, shares: List.filled(motion.size, pulse.idle[i]) })
   }
 
   for i in 0..pulse.passages.size {

@@ -2,9 +2,9 @@
 // touched, in every listed impact of a swing.
 import ./cradle { Row }
 import ./ledger { Body }
-import ./pulse { Pulse, Side }
+import ./pulse { Outcome, Pulse, Side }
 import ./ribbons { Kind, ribbons_of }
-import ./samples { drawn_setup, listed_pulses }
+import ./samples { drawn_setup, listed_pulses, steel, strike }
 import ./shapes { batons }
 
 // A squeeze can fall between two frames, but then it shows in the ball's velocity.
@@ -47,6 +47,15 @@ fn expect_only_touched_balls_counted(pulse: Pulse) {
   expect back_baton.share.is_near(back, 1e-9)
 }
 
+fn expect_the_rest_counted_apart(pulse: Pulse) {
+  joules = pulse.before.sum(Body.joules)
+  idle = 1.0 - touched_balls(pulse).sum(ball => pulse.before[ball].joules()) / joules
+  expect F64(pulse.outcome().idle).is_near(100.0 * idle, 1.0)
+  expect F64(pulse.outcome().heat)
+    .is_near(100.0 - 100.0 * pulse.after.sum(Body.joules) / joules, 0.501)
+  expect width_at_foot(pulse, :idle).is_near(idle, 0.008)
+}
+
 test "only the balls that are touched set the heading, go on or come back" (
   balls: Row,
   side: Side,
@@ -56,5 +65,24 @@ test "only the balls that are touched set the heading, go on or come back" (
   set_time_limit(120s)
   for pulse in listed_pulses(drawn_setup(balls, side, count, degrees), 25) {
     expect_only_touched_balls_counted(pulse)
+    expect_the_rest_counted_apart(pulse)
   }
+}
+
+// Ball 1 is touching ball 2, and is faster or slower by a hundredth of a millimeter a second.
+test "the slightest squeeze counts, even one that's too faint to change a velocity" {
+  balls = [steel(400), steel(400), steel(20)]
+  pressing = Pulse(strike(balls, velocities: [0.50001, 0.5, 0.5]))
+  expect pressing.takes_part == [true, true, false] and pressing.after == pressing.before
+  expect pressing.outcome() == Outcome { onward: 98, back: 0, heat: 0, idle: 2 }
+
+  parting = Pulse(strike(balls, velocities: [0.49999, 0.5, 0.5]))
+  expect parting.outcome() == Outcome { onward: 0, back: 0, heat: 0, idle: 100 }
+}
+
+// Ball 1 is flying away with most of the energy. Of the two that meet, ball 2 has more.
+test "where two pulses meet, a ball that takes no part doesn't choose which is told of" {
+  pulse = Pulse(strike(List.filled(3, steel(100, gap: 5)), velocities: [-1.0, 0.5, -0.3]))
+  expect pulse.heading == :right and pulse.passages[1].heading == :right
+  expect pulse.outcome() == Outcome { onward: 19, back: 6, heat: 0, idle: 75 }
 }

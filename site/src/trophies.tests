@@ -1,4 +1,4 @@
-import test_tabs { css, open_tab, wait }
+import test_tabs { css, open_blank_tab, open_tab, wait }
 
 with test_tabs
 
@@ -19,4 +19,13 @@ test "a challenge is met once its impact has been shown, and is remembered" {
   tab.click("Swing")
   wait(1100ms)
   expect tab.texts(css(".met strong")) == ["Return to sender", "Thud"]
+}
+
+test "a challenge that was met stays met, though the same swing wouldn't meet it now" {
+  tab = open_blank_tab()
+  tab.store(:local, "challenges", `{"names":["team"]}`)
+  tab.visit("/?row=left-2-5_steel-40-10_rubber-20-0_clay-10-0_wood-2-0")
+  tab.click("Off")
+  wait(2s)
+  expect tab.is_visible("25% went on") and tab.texts(css(".met strong")) == ["Mixed team"]
 }
