@@ -8,8 +8,11 @@ import ./sharing { ShareButton }
 import ./shelf { Shelf }
 import ./slow_motion { Stopwatch }
 import ./sound { SoundButton }
+import ./speaker { Speaker, WebAudio }
 import ./stage { Stage }
 import ./trophies { Trophies }
+
+with Speaker = WebAudio {}
 
 view Page() {
   <main class="dark" on.keydown={help.press(event)}>

@@ -1,18 +1,15 @@
 // Plays the clacks, once the person has turned sound on.
-import browser
 import icons { Icon }
-import ./ball { Material }
 import ./clack { Clack, clacks_between }
 import ./desk
 import ./player { SlowMotion }
+import ./speaker { Speaker }
 
-// A browser allows sound only after a click or a key press, so this is made when it's turned on.
-var audio: AudioContext? = none
 var is_on = false
 var heard_to: SlowMotion? = none
 
 pub fn toggle() {
-  if @audio is none and window.supports("AudioContext") { @audio = AudioContext() }
+  Speaker.wake()
   @is_on = not @is_on
 }
 
@@ -33,35 +30,10 @@ task at_full_speed {
 }
 
 fn play_part(index: Int, from: F64, to: F64) {
-  context = @audio else return
   if not @is_on { return }
   clacks = clacks_between(desk.records[index].pulse, from, to)
   for clack in clacks {
-    play(context, Clack { ..clack, loudness: clack.loudness / F64(clacks.size) })
-  }
-}
-
-// A material's pitch in hertz, and how many seconds it rings for.
-table voice(material: Material) -> (F64, F64) {
-  :steel  => (2900.0, 0.07)
-  :wood   => (850.0, 0.06)
-  :rubber => (210.0, 0.14)
-  :clay   => (110.0, 0.07)
-}
-
-// Overtones that aren't whole multiples make a knock, where whole ones would make a note.
-fn play(context: AudioContext, clack: Clack) {
-  (pitch, seconds) = voice(clack.material)
-  now = context.current_time
-  for overtone in [1.0, 1.59, 2.41] {
-    tone = OscillatorNode(context, frequency: pitch * overtone)
-    volume = GainNode(context)
-    volume.gain.set_value_at_time(0.4 * clack.loudness / overtone, now)
-    volume.gain.exponential_ramp_to_value_at_time(0.0001, now + seconds)
-    tone.connect(volume)
-    volume.connect(context.destination)
-    tone.start(now)
-    tone.stop(now + seconds)
+    Speaker.play(Clack { ..clack, loudness: clack.loudness / F64(clacks.size) })
   }
 }
 
