@@ -1,4 +1,5 @@
-import ./samples { clay, steel, strike, wood }
+import ./link
+import ./samples { clay, listed_pulses, steel, strike, wood }
 
 test "each contact clacks once, in its softer ball's voice, and more faintly as the pulse fades" {
   pulse = Pulse(strike([steel(100), wood(100), clay(100), steel(100)]))
@@ -23,4 +24,13 @@ test "a clack's loudness goes by the pulse's strength, and not by the heat" {
 test "a clack is as loud as the pulse that leaves, if that's stronger than the one that came" {
   pulse = Pulse(strike([steel(400), steel(100)], velocities: [0.2, -0.3]))
   expect clacks_between(pulse, 0.0, 1.0)[0].loudness.is_near(pulse.jolt() * 0.99.sqrt(), 0.002)
+}
+
+test "a contact clacks even if its squeeze comes and goes between two frames" {
+  code = "right-2-35_steel-36-0_steel-26-0_steel-21-5_steel-13-1_steel-18-0_steel-22-0_steel-2-0_steel-8-3"
+  pulse = listed_pulses(link.parse(code) else panic("a bad link"), 30)[19]
+  expect pulse.instants.all(now => now.squeezes[0] == 0.0)
+    and pulse.passages[0].fate() != :unreached
+  expect clacks_between(pulse, 0.0, 1.0).size
+    == pulse.passages.count(passage => passage.fate() != :unreached)
 }
