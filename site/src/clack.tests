@@ -1,5 +1,7 @@
+import ./cradle { Row }
 import ./link
-import ./samples { clay, listed_pulses, steel, strike, wood }
+import ./pulse { Side }
+import ./samples { clay, drawn_setup, listed_pulses, steel, strike, wood }
 
 test "each contact clacks once, in its softer ball's voice, and more faintly as the pulse fades" {
   pulse = Pulse(strike([steel(100), wood(100), clay(100), steel(100)]))
@@ -26,11 +28,27 @@ test "a clack is as loud as the pulse that leaves, if that's stronger than the o
   expect clacks_between(pulse, 0.0, 1.0)[0].loudness.is_near(pulse.jolt() * 0.99.sqrt(), 0.002)
 }
 
+fn expect_every_clack(pulse: Pulse) {
+  expect clacks_between(pulse, 0.0, 1.0).size
+    == pulse.passages.count(passage => passage.fate() != :unreached)
+}
+
 test "a contact clacks even if its squeeze comes and goes between two frames" {
   code = "right-2-35_steel-36-0_steel-26-0_steel-21-5_steel-13-1_steel-18-0_steel-22-0_steel-2-0_steel-8-3"
   pulse = listed_pulses(link.parse(code) else panic("a bad link"), 30)[19]
   expect pulse.instants.all(now => now.squeezes[0] == 0.0)
     and pulse.passages[0].fate() != :unreached
-  expect clacks_between(pulse, 0.0, 1.0).size
-    == pulse.passages.count(passage => passage.fate() != :unreached)
+  expect_every_clack(pulse)
+}
+
+test "every contact that isn't quiet has a clack, in any listed impact" (
+  balls: Row,
+  side: Side,
+  count: u8,
+  degrees: u8,
+) {
+  set_time_limit(120s)
+  for pulse in listed_pulses(drawn_setup(balls, side, count, degrees), 25) {
+    expect_every_clack(pulse)
+  }
 }

@@ -1,8 +1,11 @@
+import random
 import test_tabs { BrowserTab, becomes_true, css, open_tab, wait }
-import ./ball { Material }
+import ./ball { Ball, Material }
 import ./experiments
-import ./pulse { Pulse }
-import ./samples { are_near, listed_pulses }
+import ./link
+import ./pulse { Pulse, Side }
+import ./reading { choose_impact }
+import ./samples { are_near, drawn_setup, listed_pulses }
 import ./setup { Setup }
 
 test "a swing plays through with the sound on, slowed or not" with test_tabs {
@@ -59,4 +62,88 @@ test "with slow motion off, impacts that come in the same frame each sound their
   expect due[..counts.size].map(clacks => clacks.size) == counts
   expect heard().size == due.sum(clacks => clacks.size)
   expect are_near(loudnesses(heard()), due.flat_map(clacks => loudnesses(clacks)), 1e-6)
+}
+
+fn voices(clacks: [Clack]) -> List<Int> {
+  Material.all.map(material => clacks.count(clack => clack.material == material))
+}
+
+// Waits until slow motion has left this impact, or any impact if there's no number.
+fn sit_out(tab: BrowserTab, number: Str = "") {
+  expect becomes_true(20s, () => not tab.has_text(css(".stopwatch"), "Into impact {number}"))
+}
+
+test "every listed impact is heard once, and again if it's replayed, however it's watched"
+    with test_tabs, Speaker = Ear {} {
+  set_time_limit(120s)
+  seed = each(0..8)
+  var rng = random.new(seed)
+  balls = List.filled_by(3 + seed % 3, _ => {
+    material = if rng.below(2) == 0 { Material.steel } else { Material.all[rng.below(4)] }
+    Ball { material, weight: 2 + rng.below(39), gap: rng.below(4) }
+  })
+
+  setup = drawn_setup(balls, Side.all[seed % 2], u8(rng.below(256)), 0)
+  tab = open_tab("/?row={link.write(setup)}")
+  tab.set_frame_rate([10, 30][seed / 4])
+  tab.click("Sound")
+
+  var replays = 0
+  for _ in 0..12 {
+    wait(Duration.from_ms(100 + rng.below(700)))
+    if tab.is_disabled("Stop") { break }
+    match rng.below(4) {
+      0 => tab.click("Off")
+      1 => tab.click("Slow")
+      2 => {
+        tab.click("Pause")
+        wait(200ms)
+        tab.click("Resume")
+      }
+      else => if listed(tab) > 1 {
+        // This breaks into the latest impact's slow motion, if that's showing.
+        replays += 1
+        choose_impact(tab, 1)
+        sit_out(tab, "1")
+      }
+    }
+  }
+
+  tab.click("Off")
+  sit_out(tab)
+  wait(200ms)
+  due = listed_pulses(setup, 100)[..listed(tab)].map(clacks_of)
+  expect voices(heard()) == voices((due + List.filled(replays, due[0])).flat_map(clacks => clacks))
+}
+
+test "turning sound on, or slow motion off, doesn't sound the impacts that are past"
+    with test_tabs, Speaker = Ear {} {
+  tab = open_tab("/")
+  tab.click(each("Slow", "Off"))
+  tab.click("The courier")
+  expect becomes_true(20s, () => listed(tab) == 2)
+  sit_out(tab)
+  tab.click("Sound")
+  wait(50ms)
+  tab.click("Off")
+  wait(50ms)
+  expect listed(tab) == 2 and heard().is_empty()
+
+  expect becomes_true(5s, () => listed(tab) == 5)
+  expect heard().size == 4
+}
+
+test "dragging forward through an impact sounds the clacks that are passed"
+    with test_tabs, Speaker = Ear {} {
+  tab = open_tab("/")
+  tab.click("Off")
+  tab.click("The classic")
+  wait(1100ms)
+  tab.click("Sound")
+  tab.type("Moment in the impact", "0")
+  expect heard().is_empty()
+  tab.type("Moment in the impact", "100")
+  expect heard().size == 4
+  tab.type("Moment in the impact", "0")
+  expect heard().size == 4
 }
