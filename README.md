@@ -29,6 +29,10 @@ been tried only in Chromium.
   balls that take part. So a ball that bounces off from the other side can read as "through".
 - A contact that only a weaker pulse from the other side reaches tells of that one. Its mark faces
   the other way, and the headline gives it a sentence of its own.
+- With **Sound** on, each listed impact sounds its clacks once, and again if it's replayed. There's one
+  for each contact that isn't quiet, so an impact in which the balls only nudge each other has none.
+  If replaying one impact breaks into another's slow motion, the rest of that one's clacks come when
+  the swing goes on. Stopping the swing drops them.
 - **Undo** takes back one change to the row, or one run of a slider between swings. It leaves the
   lift alone, unless the change was to one of the rows to try.
 - The address holds your row, so it can be shared. The browser remembers which challenges you've met.
@@ -101,8 +105,8 @@ These are only tested:
   verdict is proved to keep this, if no figure is negative. Working out the figures is only tested.
   So is the rule that under 2% of the energy crosses a quiet contact, either way.
 - All that the page shows: the picture, the slow motion, the chart, its verdicts and the figures.
-
-Which clacks are due is tested, but nobody has listened to them.
+- **With sound on, no listed impact loses its clacks or sounds them twice,** unless it's replayed. The
+  tests hear what the page sends to the speaker, but nobody has listened to it.
 
 ## What's simplified
 

@@ -4,6 +4,7 @@ import ./experiments
 import ./lift { Lift }
 import ./player { Player }
 import ./setup { Setup }
+import ./sound
 
 pub table Pace | label: Str | rate: F64? {
   slower       | "Slower"   | 0.4
@@ -39,7 +40,7 @@ task play {
     now = await Window.next_frame()
 
     // A hidden tab gets no frames, so a long gap counts as a short one.
-    @playing.advance(min(now - last_frame, 100.0) / 1000.0, @pace.rate)
+    sound.play(@playing.advance(min(now - last_frame, 100.0) / 1000.0, @pace.rate))
     last_frame = now
   }
 }
@@ -56,7 +57,7 @@ pub fn let_go() { @playing.let_go() }
 
 pub fn replay(index: Int) { @playing.replay(index) }
 
-pub fn freeze(progress: F64) { @playing.freeze(@chosen, progress) }
+pub fn freeze(progress: F64) { sound.play(@playing.freeze(@chosen, progress)) }
 
 pub fn hang(row: Row) { @playing.hang(row) }
 

@@ -1,5 +1,6 @@
 // Plays a swing as it's watched. The balls are lifted and let go, and at each impact the swing
 // waits while that impact is shown in slow motion.
+import ./clack { Clack, clacks_between }
 import ./cradle { Cradle, Row }
 import ./pendulum { tick_seconds }
 import ./lift { Lift, min_degrees }
@@ -34,6 +35,8 @@ pub type Player {
   waiting: List<Pulse> = [],
   // Time that has passed, but doesn't yet make up a tick.
   spare_seconds: F64 = 0.0,
+  // How far the latest record's clacks have been given out, from 0 to 1.
+  heard_to: F64 = 1.0,
 }
   // Slow motion only ever shows the row that's hanging.
   claim if @slow_motion is some(motion) {
@@ -101,6 +104,7 @@ fn Player.release(edit self) {
   @phase = :swinging
   @records.clear()
   @chosen = 0
+  @heard_to = 1.0
   @spare_seconds = 0.0
 }
 
@@ -114,30 +118,46 @@ pub fn Player.replay(edit self, index: Int) {
   @is_paused = false
 }
 
-// Stops time at one moment of a recorded pulse.
-pub fn Player.freeze(edit self, index: Int, progress: F64) {
+// Stops time at one moment of a recorded pulse. If that one was showing, this returns the clacks
+// that were passed on the way.
+pub fn Player.freeze(edit self, index: Int, progress: F64) -> List<Clack> {
+  earlier = copy @slow_motion
   @replay(index)
-  if edit @slow_motion is some(motion) {
-    motion.progress = progress.clamp(0.0, 1.0)
-    @is_paused = true
+  motion = @slow_motion else return []
+  moment = progress.clamp(0.0, 1.0)
+  @slow_motion = SlowMotion { ..motion, progress: moment }
+  @is_paused = true
+  if earlier is some(from) and from.index == index {
+    @hear(index, from.progress, moment)
+  } else {
+    []
   }
 }
 
-// Moves on by some of the watcher's seconds. A pace of 2 plays slow motion twice as fast as usual,
-// and with none, impacts aren't slowed.
-pub fn Player.advance(edit self, seconds: F64, pace: F64?) {
-  if @is_paused { return }
+// Moves on by some of the watcher's seconds, and returns the clacks that came in them. A pace of 2
+// plays slow motion twice as fast as usual, and with none, impacts aren't slowed.
+pub fn Player.advance(edit self, seconds: F64, pace: F64?) -> List<Clack> {
+  if @is_paused { return [] }
   if @slow_motion is some(motion) {
     progress = motion.progress + seconds * (pace else 1.0) / @slow_seconds(motion.index)
     @slow_motion = if progress < 1.0 { SlowMotion { ..motion, progress } } else { none }
-    return
+    return @hear(motion.index, motion.progress, progress)
   }
 
   match @phase {
     :lifting(progress) => @raise(progress + seconds / lifting_seconds)
-    :swinging => @swing(seconds, pace is not none)
-    :still | :held(_) => return
+    :swinging => return @swing(seconds, pace is not none)
+    :still | :held(_) => {}
   }
+
+  []
+}
+
+// The clacks in a part of a recorded pulse. They come together, so they share the volume.
+fn Player.hear(edit self, index: Int, from: F64, to: F64) -> List<Clack> {
+  if index == @records.size - 1 { @heard_to = max(@heard_to, to) }
+  clacks = clacks_between(@records[index].pulse, from, to)
+  clacks.map(clack => Clack { ..clack, loudness: clack.loudness / F64(clacks.size) })
 }
 
 // The balls ease up to their height, and wait there for the last quarter of the time.
@@ -150,12 +170,16 @@ fn Player.raise(edit self, progress: F64) {
   if progress < 1.0 { @phase = :lifting(progress) } else { @release() }
 }
 
-fn Player.swing(edit self, seconds: F64, slows: Bool) {
+fn Player.swing(edit self, seconds: F64, slows: Bool) -> List<Clack> {
   proved require @phase == :swinging
 
+  var clacks = List<Clack>()
   @spare_seconds += seconds
   while @slow_motion is none {
-    if not @waiting.is_empty() {
+    if @heard_to < 1.0 {
+      // The latest impact wasn't slowed, or a replay of another one cut its slow motion short.
+      clacks.append(@hear(@records.size - 1, @heard_to, 1.0))
+    } else if not @waiting.is_empty() {
       @record(@waiting.remove(0), slows)
     } else if @spare_seconds >= tick_seconds {
       @spare_seconds -= tick_seconds
@@ -166,6 +190,7 @@ fn Player.swing(edit self, seconds: F64, slows: Bool) {
   }
 
   if @slow_motion is none and @cradle.is_nearly_still() { @stop() }
+  clacks
 }
 
 fn Player.record(edit self, take pulse: Pulse, slows: Bool) {
@@ -174,6 +199,7 @@ fn Player.record(edit self, take pulse: Pulse, slows: Bool) {
   if @records.first() is some(first) and is_rattle(pulse, first.pulse) { return }
   if slows { @slow_motion = SlowMotion { index: @records.size } }
   @records.push(Frozen.of(Record { pulse, cradle: @cradle }))
+  @heard_to = 0.0
 }
 
 // A swing's energy is what its first impact began with.

@@ -4,7 +4,7 @@ import ./setup { Setup }
 fn three_steel() -> Player { Player(List.filled(3, steel(100, gap: 2)), Lift {}) }
 
 fn watch(edit player: Player, seconds: F64, pace: F64? = 1.0, frame: F64 = 0.02) {
-  for _ in 0..(seconds / frame).round().to_int_clamped() { player.advance(frame, pace) }
+  for _ in 0..(seconds / frame).round().to_int_clamped() { _ = player.advance(frame, pace) }
 }
 
 test "the swing waits while an impact is shown, and then goes on" {
@@ -30,6 +30,27 @@ test "what happens doesn't depend on the frame rate or the slow motion" {
   watch(edit hurried, 90.0, pace: none, frame: 0.05)
   expect slowed.phase == :still and hurried.phase == :still
   expect slowed.records.size > 1 and slowed.records == hurried.records
+}
+
+fn clacks_in(edit player: Player, frames: Int) -> Int {
+  var count = 0
+  for _ in 0..frames { count += player.advance(0.02, 1.0).size }
+  count
+}
+
+// Each impact of three balls has two clacks. The replay begins between those of the second.
+test "an impact whose slow motion is broken into by a replay is heard out afterward, and only once" {
+  var player = three_steel()
+  player.start()
+  while player.records.size < 2 { _ = clacks_in(edit player, 1) }
+  while clacks_in(edit player, 1) == 0 {}
+
+  index = each(0, 1)
+  player.replay(index)
+  var replayed = 0
+  while player.slow_motion is not none { replayed += clacks_in(edit player, 1) }
+  expect replayed == 2
+  expect clacks_in(edit player, 5) == if index == 0 { 1 } else { 0 }
 }
 
 test "a drag becomes the lift that the next swing repeats" {
@@ -70,7 +91,7 @@ test "whatever is done in whatever order, slow motion shows the row that is hang
       :let_go => player.let_go()
       :pause => player.toggle_pause()
       :replay(index) => player.replay(index)
-      :freeze(index, hundredths) => player.freeze(index, F64(hundredths) / 100.0)
+      :freeze(index, hundredths) => _ = player.freeze(index, F64(hundredths) / 100.0)
       :hang(balls) => player.hang(balls)
       :watch => watch(edit player, 1.1)
     }
@@ -137,7 +158,7 @@ test "a swing is left alone until no ball swings as far as 1.5 mm" {
   var alone = copy player.cradle
   while player.phase == :swinging {
     expect player.cradle == alone and widest_swing(alone) > 1.499
-    player.advance(tick_seconds, none)
+    _ = player.advance(tick_seconds, none)
     _ = alone.tick()
   }
 

@@ -254,11 +254,13 @@ fn blend(from: [F64], to: [F64], part: F64) -> List<F64> {
   })
 }
 
-// How far through the impact a contact is squeezed hardest, from 0 to 1.
+// How far through the impact a contact is squeezed hardest, from 0 to 1. A squeeze that comes and
+// goes between two frames shows only in its heat.
 pub fn Pulse.climax(self, contact: Int) -> F64 {
+  signs = @instants.map(instant => (instant.squeezes[contact], instant.heat[contact]))
   var hardest = 0
-  for i, instant in @instants {
-    if instant.squeezes[contact] > @instants[hardest].squeezes[contact] { hardest = i }
+  for i, sign in signs {
+    if sign > signs[hardest] { hardest = i }
   }
 
   F64(hardest) / F64(@instants.size - 1)

@@ -55,7 +55,7 @@ pub fn drawn_setup(balls: Row, side: Side, count: u8, degrees: u8) -> Setup {
 pub fn played(setup: Setup, tenths: Int) -> Player {
   var playing = Player(setup.balls, setup.lift)
   playing.start()
-  for _ in 0..tenths { playing.advance(0.1, none) }
+  for _ in 0..tenths { _ = playing.advance(0.1, none) }
   playing
 }
 

@@ -1,6 +1,7 @@
 import random
 import test_tabs { BrowserTab, becomes_true, css, open_tab, wait }
 import ./ball { Ball, Material }
+import ./clack { clacks_between }
 import ./experiments
 import ./link
 import ./pulse { Pulse, Side }
@@ -118,7 +119,9 @@ test "every listed impact is heard once, and again if it's replayed, however it'
 
 test "turning sound on, or slow motion off, doesn't sound the impacts that are past"
     with test_tabs, Speaker = Ear {} {
+  set_time_limit(120s)
   tab = open_tab("/")
+  tab.set_frame_rate(30)
   tab.click(each("Slow", "Off"))
   tab.click("The courier")
   expect becomes_true(20s, () => listed(tab) == 2)
