@@ -139,3 +139,13 @@ test "a contact that only a pulse from the other side reaches isn't quiet" {
     expect numbers(tab, "{marks}:last-child path", "transform") == [-1.0, 1.0]
   }
 }
+
+test "a pulse isn't said to have died where little of it became heat" {
+  tab = swung("/?row=left-1-35_wood-2-0_wood-2-2_clay-21-8")
+  choose_impact(tab, 2)
+  expect tab.texts(css(".story")) == ["The pulse split at 2–3 and split at 1–2."]
+
+  lumps = swung("/?row=left-1-30_clay-40-0_clay-15-0")
+  expect under_contacts(lumps) == ["split, 26% on, 27% heat, 47% trails"]
+  expect lumps.texts(css(".story")) == ["The pulse split at 1–2."]
+}
