@@ -47,6 +47,8 @@ pub fn Passage.arrived(self) -> F64 { @through + @back + @died + @kept }
 
 pub fn Passage.fate(self) -> Fate {
   claim if @died >= 0.02 and @through >= 0.0 and @back >= 0.0 { result != :unreached }
+  // A pulse has only died where its heat is at least a third of the four figures.
+  claim if result == :died { not (@died < (@through + @back + @died + @kept) / 3.0) }
 
   // A ball may be carrying much of the energy, and yet never meet its neighbor.
   if @through + @back + @died < least_told { return :unreached }
