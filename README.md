@@ -25,6 +25,8 @@ been tried only in Chromium.
   within a point of its true figure. Challenges go by them, and one that's been met stays met.
 - Each figure under a contact is rounded by itself, and 0% is left out. A quiet contact shows only
   its heat. Verdicts go by the unrounded figures, so one that made 1.7% reads "quiet" and "2% heat".
+- A contact reads "died" only if more became heat than went on or went back, and the heat is at least
+  a third of its four figures together: on, back, heat and trails. With less, it reads "split".
 - Where two pulses meet, a contact tells of the one that's heading with most of the energy, among the
   balls that take part. So a ball that bounces off from the other side can read as "through".
 - A contact that only a weaker pulse from the other side reaches tells of that one. Its mark faces
@@ -64,6 +66,8 @@ These are proved, for every row and every swing:
 - **A ball that's counted as taking no part keeps its velocity,** and has no energy going on or coming
   back at any instant of the chart. That it's counted so whenever it isn't squeezed is only tested.
 - **The chart's totals add up to 100,** and none is negative.
+- **A contact never reads "died" unless its heat is a third or more of its four figures.** That it
+  does read so when it should is only tested.
 
 They hold because floats only propose what happens. A ledger makes each push in whole numbers. It
 checks every push against the energy that the squeeze has stored, and cuts down one that's too

@@ -79,8 +79,8 @@ view Explanation() {
 
 table meaning(fate: Fate) -> Str {
   :through   => "At least three quarters of what arrived went on."
-  :split     => "Some went on, and much of it didn’t."
+  :split     => "It was divided, or much of it trailed, and no other word fits."
   :back      => "More than half of it turned back."
-  :died      => "More became heat than went either way."
+  :died      => "At least a third of it became heat, and that’s more than went either way."
   :unreached => "Less than 2% of the energy went on, went back or was lost here."
 }

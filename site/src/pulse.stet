@@ -47,9 +47,16 @@ pub fn Passage.arrived(self) -> F64 { @through + @back + @died + @kept }
 
 pub fn Passage.fate(self) -> Fate {
   claim if @died >= 0.02 and @through >= 0.0 and @back >= 0.0 { result != :unreached }
+
   // A pulse has only died where its heat is at least a third of the four figures.
   claim if result == :died { not (@died < (@through + @back + @died + @kept) / 3.0) }
 
+  leaning = @leaning()
+  if leaning == :died and @died < @arrived() / 3.0 { :split } else { leaning }
+}
+
+// The fate that the energy leans to, even if too little became heat to say that it died.
+fn Passage.leaning(self) -> Fate {
   // A ball may be carrying much of the energy, and yet never meet its neighbor.
   if @through + @back + @died < least_told { return :unreached }
   arrived = @arrived()
@@ -158,15 +165,15 @@ fn instant_of(frame: Frame, takes_part: [Bool], heading: Side, total: F64) -> In
   }
 }
 
-// Where the pulse hardly acts, a weaker one may be coming the other way. If that gives the contact
-// another fate, it's the one that's told of.
+// Where the pulse hardly acts, a weaker one may be coming the other way. If that leans to another
+// fate, it's the one that's told of.
 fn passage_at(contact: Int, instants: [Instant], heading: Side) -> Passage {
   along = passage_toward(heading, contact, instants, heading)
   if along.through + along.back >= least_told { return along }
 
   against = passage_toward(heading.opposite(), contact, instants, heading)
   acts_more = against.through + against.back > along.through + along.back
-  if acts_more and against.fate() != along.fate() { against } else { along }
+  if acts_more and against.leaning() != along.leaning() { against } else { along }
 }
 
 // Energy that crosses a contact may be sent back over it from further along. It still went through

@@ -105,9 +105,21 @@ test "a fate changes where the help says that it does" {
   expect fate_of(through: 0.74, back: 0.26, died: 0.0, kept: 0.0) == :split
   expect fate_of(through: 0.25, back: 0.25, died: 0.0, kept: 0.0) == :split
   expect fate_of(through: 0.24, back: 0.26, died: 0.0, kept: 0.0) == :back
-  expect fate_of(through: 0.2, back: 0.2, died: 0.21, kept: 0.3) == :died
+  expect fate_of(through: 0.2, back: 0.2, died: 0.21, kept: 0.0) == :died
+  expect fate_of(through: 0.2, back: 0.2, died: 0.21, kept: 0.3) == :split
+  expect fate_of(through: 0.125, back: 0.0, died: 0.25, kept: 0.375) == :died
+  expect fate_of(through: 0.125, back: 0.0, died: 0.25, kept: 0.376) == :split
+  expect fate_of(through: 0.26, back: 0.0, died: 0.25, kept: 0.0) == :split
   expect fate_of(through: 0.02, back: 0.0, died: 0.0, kept: 0.0) == :through
   expect fate_of(through: 0.019, back: 0.0, died: 0.0, kept: 0.0) == :unreached
+}
+
+// Of the main pulse, 1.6% goes on at 3–4, 1.8% is heat and 64% trails. From the right, 5% goes on.
+test "a main pulse that hardly acts gives way to the other, though both would read as split" {
+  setup = link.parse("right-1-9_wood-24-0_rubber-25-6_wood-34-0_steel-6-1") else panic("a bad link")
+  pulse = listed_pulses(setup, 30)[5]
+  expect pulse.heading == :right and pulse.passages[2].heading == :left
+  expect pulse.passages[2].fate() == :split
 }
 
 // What some balls and the contacts between them gained, going by the velocities and the heat.
