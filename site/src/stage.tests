@@ -1,5 +1,5 @@
-import test_tabs { BrowserTab, css, wait }
-import ./reading { ball_x, open_classic }
+import test_tabs { BrowserTab, css, open_tab, wait }
+import ./reading { ball_x, numbers, open_classic }
 
 with test_tabs
 
@@ -58,4 +58,56 @@ test "a finger that scrolls the page from a ball neither lifts nor selects it" {
   tab.finger_up()
   expect ball_x(tab, 5) == 58.08 and tab.is_disabled("Stop")
   expect tab.attribute("Ball 1: steel, 100 g", "aria-pressed") == "true"
+}
+
+const whip = "left-1-25_steel-40-2_steel-23-2_steel-13-2_steel-7-2_steel-4-2"
+
+const long_whip =
+  "right-1-17_steel-2-2_steel-3-2_steel-5-2_steel-8-2_steel-12-2_steel-18-2_steel-27-2_steel-40-2"
+
+fn open_phone(row: Str, width: Int) -> BrowserTab {
+  tab = open_tab("/?row={row}")
+  tab.resize(width, 800)
+  tab.set_frame_rate(30)
+  tab
+}
+
+// Watches a flight, and returns the greatest angle that the ball reached.
+fn watch_in_picture(tab: BrowserTab, ball: Int) -> F64 {
+  var highest = 0.0
+  for _ in 0..12 {
+    picture = tab.bounding_box(css(".stage"))
+    for body in tab.bounding_boxes(css(".stage .body")) {
+      expect picture.x <= body.x and body.x + body.width <= picture.x + picture.width
+      expect picture.y <= body.y and body.y + body.height <= picture.y + picture.height
+    }
+
+    highest = max(highest, numbers(tab, "#ball-{ball}", "transform")[2].abs())
+    wait(33ms)
+  }
+
+  highest
+}
+
+test "a ball that's whipped high stays wholly in the picture on a phone" {
+  set_time_limit(120s)
+  (row, ball, degrees) = each((whip, 5, 63.0), (long_whip, 1, 60.0))
+  tab = open_phone(row, each(360, 390))
+  tab.click("Off")
+  wait(1s)
+  expect watch_in_picture(tab, ball).is_near(degrees, 2.0)
+}
+
+// A test skips the camera's glide, which takes 0.3 s, so this looks at when that begins.
+test "the camera has time to pull back before slow motion lets the balls fly" {
+  set_time_limit(120s)
+  tab = open_phone(whip, 360)
+  tab.click(each("Slow", "Slower"))
+  wait(2s)
+  expect tab.count(css(".camera.close")) == 1
+  while tab.count(css(".camera.close")) == 1 { wait(33ms) }
+  wait(250ms)
+  expect tab.is_visible("Into impact 1")
+  wait(100ms)
+  expect not tab.is_visible("Into impact 1")
 }
