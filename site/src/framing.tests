@@ -1,0 +1,50 @@
+// Whatever is done on the page, the balls stay within the picture's viewBox, all of which shows in
+// a window of any shape.
+import random
+import test_tabs { BrowserTab, css, open_tab, wait }
+import ./ball { Ball, Material }
+import ./link
+import ./pulse { Side }
+import ./reading { choose_impact, numbers }
+import ./samples { drawn_setup }
+
+with test_tabs
+
+fn watch_in_view(tab: BrowserTab, balls: [Ball], frames: Int) {
+  for _ in 0..frames {
+    [left, top, width, height] = numbers(tab, ".stage", "viewBox") else panic("a bad viewBox")
+    for i, ball in balls {
+      [x, y, ..] = numbers(tab, "#ball-{i + 1}", "transform") else panic("a bad transform")
+      radius = ball.radius() * 1000.0
+      expect left <= x - radius and x + radius <= left + width
+      expect top <= y - radius and y + radius <= top + height
+    }
+
+    wait(50ms)
+  }
+}
+
+// The balls get lighter along the row, so the far one flies high.
+test "every ball stays in the picture, though the lift is changed under a swing or its replay" {
+  set_time_limit(120s)
+  (size, side) = (each(2, 3, 5, 8), each(Side.left, Side.right))
+  var rng = random.new(2 * size + Int(side))
+  var balls = List.filled_by(size, _ => {
+    material = if rng.below(4) == 0 { Material.rubber } else { Material.steel }
+    Ball { material, weight: 2 + rng.below(39), gap: rng.below(4) }
+  })
+
+  balls.sort_by(ball => if side == :left { -Int(ball.weight) } else { Int(ball.weight) })
+  tab = open_tab("/?row={link.write(drawn_setup(balls, side, u8(rng.below(2)), 0))}")
+  tab.set_frame_rate(20)
+  tab.click("Off")
+  wait(900ms)
+  tab.type("Angle", "5")
+  watch_in_view(tab, balls, 25)
+
+  tab.click("Stop")
+  for number in 1..=tab.count(css(".entries li")) {
+    choose_impact(tab, number)
+    watch_in_view(tab, balls, 1)
+  }
+}
