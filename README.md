@@ -16,6 +16,10 @@ been tried only in Chromium.
 
 - Drag a ball aside and let go, or press **Swing**.
 - Pick one of the rows to try, or select a ball and change its material, weight and gap.
+- Every ball stays wholly in the picture, except while slow motion is zoomed in. The camera pulls back
+  in the last moments of that. The cradle is only drawn smaller when it's set up for a swing that could
+  send an end ball past about 43°, going by the row's momentum and energy. The picture keeps its size
+  while a ball is dragged, and is fitted to the new swing when that's let go.
 - The chart stays on a swing's first impact, so that there's time to read it. Click it to stop time
   at that moment, or choose a later impact from the list below it.
 - A ball takes no part in an impact if neither side of it is squeezed at any moment. Its ribbon is
@@ -108,6 +112,7 @@ These are only tested:
 - **A contact that turned 2% or more of the energy into heat is never called quiet.** Choosing the
   verdict is proved to keep this, if no figure is negative. Working out the figures is only tested.
   So is the rule that under 2% of the energy crosses a quiet contact, either way.
+- **Every ball stays in the picture.** The tests skip the camera's glide, and only see when it begins.
 - All that the page shows: the picture, the slow motion, the chart, its verdicts and the figures.
 - **With sound on, no listed impact loses its clacks or sounds them twice,** unless it's replayed. The
   tests hear what the page sends to the speaker, but nobody has listened to it.

@@ -225,3 +225,25 @@ pub fn Cradle.is_nearly_still(self) -> Bool {
     i => @meters(i).hypot(@bodies[i].meters_a_second() / frequency) < least_swing
   )
 }
+
+// The most radians that either end ball can swing to from now on. No impact affects how the row's
+// center of mass swings, so a ball can only add to that with the energy that's left over. It can't
+// have all of that either, since the others have to recoil.
+pub fn Cradle.highest_flight(self) -> F64 {
+  weights = @bodies.map(body => F64(body.weight))
+  var offset_sum = 0.0, speed_sum = 0.0, square_sum = 0.0
+  for i, weight in weights {
+    // A speed counts as the meters that it would swing the ball.
+    (offset, speed) = (@meters(i), @bodies[i].meters_a_second() / frequency)
+    offset_sum += weight * offset
+    speed_sum += weight * speed
+    square_sum += weight * (offset * offset + speed * speed)
+  }
+
+  (whole, end) = (weights.sum(), min(weights[0], weights[weights.size - 1]))
+  together = offset_sum.hypot(speed_sum) / whole
+
+  // If the balls all swing as one, rounding can take this below 0.
+  left_over = max(square_sum - whole * together * together, 0.0)
+  (together + (left_over * (1.0 / end - 1.0 / whole)).sqrt()) / string_meters
+}

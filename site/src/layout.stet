@@ -7,12 +7,15 @@ import ./pendulum { string_meters }
 pub const string_length = string_meters * 1000.0
 pub const top = -16.0
 
-const swinging_room = 92.0
+// There's always this much room on each side of the row, which is enough for the highest lift.
+const least_room = 92.0
+const flight_margin = 4.0
 const least_height = 200.0
 
-pub data Layout { pivots: List<F64>, radii: List<F64>, row_width: F64 }
+pub data Layout { pivots: List<F64>, radii: List<F64>, row_width: F64, room: F64 }
 
-pub fn Layout.new(balls: [Ball]) -> Layout {
+// There's room for an end ball to swing out by `flight` radians.
+pub fn Layout.new(balls: [Ball], flight: F64 = 0.0) -> Layout {
   radii = balls.map(ball => ball.radius() * 1000.0)
   var centers = List<F64>(), edge = 0.0
   for i, radius in radii {
@@ -21,7 +24,8 @@ pub fn Layout.new(balls: [Ball]) -> Layout {
     edge += 2.0 * radius
   }
 
-  Layout { pivots: centers.map(center => center - edge / 2.0), radii, row_width: edge }
+  room = max(least_room, string_length * flight.sin() + flight_margin)
+  Layout { pivots: centers.map(center => center - edge / 2.0), radii, row_width: edge, room }
 }
 
 pub fn Layout.largest_radius(self) -> F64 { @radii.max() else 0.0 }
@@ -29,7 +33,7 @@ pub fn Layout.largest_radius(self) -> F64 { @radii.max() else 0.0 }
 // The top of the cradle's base.
 pub fn Layout.floor(self) -> F64 { top + @height() - 24.0 }
 
-pub fn Layout.width(self) -> F64 { @row_width + 2.0 * swinging_room }
+pub fn Layout.width(self) -> F64 { @row_width + 2.0 * @room }
 
 pub fn Layout.height(self) -> F64 {
   max(least_height, string_length + @largest_radius() + 34.0 - top)

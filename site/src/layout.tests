@@ -1,4 +1,6 @@
 import ./cradle { Row }
+import ./experiments
+import ./lift { Lift }
 import ./pulse { Side }
 import ./samples { are_near, drawn_setup, steel, wood }
 
@@ -28,4 +30,36 @@ test "each ball is drawn at the end of its string, all through any swing" (
 
     _ = swinging.tick()
   }
+}
+
+fn layout_for(balls: Row, lift: Lift) -> Layout {
+  Layout(balls, flight: lift.cradle_at(balls, F64(lift.degrees)).highest_flight())
+}
+
+test "no ball needs the margin, in any swing" (balls: Row, side: Side, count: u8, degrees: u8) {
+  set_time_limit(120s)
+
+  // Only a high swing comes near the edge, so this draws from 29° to 40°.
+  lift = drawn_setup(balls, side, count, degrees % 12).lift
+  plan = layout_for(balls, lift)
+  var swinging = lift.cradle_at(balls, F64(lift.degrees))
+  for _ in 0..3000 {
+    for i, (x, y) in plan.centers(swinging) {
+      expect x.abs() + plan.radii[i] <= plan.width() / 2.0 - flight_margin
+      expect y - plan.radii[i] >= top
+    }
+
+    _ = swinging.tick()
+  }
+}
+
+test "room is only taken for a swing that may need it" {
+  roomy = experiments.all.filter(row => layout_for(row.setup.balls, row.setup.lift).room > 92.0)
+  expect roomy.map(row => row.title) == ["The whip"]
+  expect layout_for(roomy[0].setup.balls, Lift { degrees: 15 }).room == 92.0
+
+  // One ball can't send another off at over twice its speed, and balls that swing as one never
+  // meet.
+  expect layout_for([steel(400), steel(20)], Lift { degrees: 17 }).room == 92.0
+  expect layout_for(List.filled(5, steel(100)), Lift { count: 5, degrees: 40 }).room == 92.0
 }

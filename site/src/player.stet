@@ -37,6 +37,8 @@ pub type Player {
   spare_seconds: F64 = 0.0,
   // How far the latest record's clacks have been given out, from 0 to 1.
   heard_to: F64 = 1.0,
+  // What `highest_flight` stays at while the balls swing or are held, whatever lift is chosen.
+  kept_flight: F64? = none,
 }
   // Slow motion only ever shows the row that's hanging.
   claim if @slow_motion is some(motion) {
@@ -65,10 +67,20 @@ pub fn Player.has_stale_records(self) -> Bool {
   @records.first() is some(record) and record.cradle.balls != @cradle.balls
 }
 
+// The radians that the picture needs room for: those of the swing that's under way, or else of the
+// next one and of any impact that's being replayed.
+pub fn Player.highest_flight(self) -> F64 {
+  if @kept_flight is some(flight) { return flight }
+  next = @lift().cradle_at(@cradle.balls, F64(@lift().degrees)).highest_flight()
+  motion = @slow_motion else return next
+  max(next, @records[motion.index].cradle.highest_flight())
+}
+
 // Stops the swing and hangs this row. What has been recorded stays until the next swing.
 pub fn Player.hang(edit self, balls: Row) {
   @cradle = Cradle(balls)
   @phase = :still
+  @kept_flight = none
   @waiting.clear()
   @slow_motion = none
   @is_paused = false
@@ -83,7 +95,10 @@ pub fn Player.start(edit self) {
 
 // Holds a ball at an angle, which is positive to the right.
 pub fn Player.hold(edit self, at: Int, degrees: F64) {
+  // If the picture changed size now, the ball would slip from under the finger.
+  flight = @highest_flight()
   @stop()
+  @kept_flight = flight
   side: Side = if degrees < 0.0 { :left } else { :right }
   lift = Lift.by_ball(@cradle.balls, at, side, degrees.abs().round().to_int_clamped(0, 90))
   allowed = min(degrees.abs(), F64(lift.highest_degrees(@cradle.balls)))
@@ -102,6 +117,7 @@ fn Player.release(edit self) {
   proved require @slow_motion is none
 
   @phase = :swinging
+  @kept_flight = @cradle.highest_flight()
   @records.clear()
   @chosen = 0
   @heard_to = 1.0
@@ -214,8 +230,9 @@ fn Player.slow_seconds(self, index: Int) -> F64 {
   if index == @chosen { full } else { full * (@records[index].pulse.jolt() * 0.7).clamp(0.12, 0.4) }
 }
 
-// What slow motion is showing. The factor is how many times slower than life it's running.
-pub data Slowed { index: Int, record: Frozen<Record>, now: Instant, factor: F64 }
+// What slow motion is showing. The factor is how many times slower than life it's running, and the
+// seconds left are the watcher's.
+pub data Slowed { index: Int, record: Frozen<Record>, now: Instant, factor: F64, seconds_left: F64 }
 
 pub fn Player.slowed(self, pace: F64?) -> Slowed? {
   claim if result is some(shown) { shown.record.cradle.balls == @cradle.balls }
@@ -229,5 +246,6 @@ pub fn Player.slowed(self, pace: F64?) -> Slowed? {
     record,
     now: record.pulse.at(motion.progress),
     factor: watched_seconds / record.pulse.seconds_per_progress(motion.progress),
+    seconds_left: watched_seconds * (1.0 - motion.progress),
   }
 }

@@ -24,13 +24,17 @@
 .camera {
   --zoom: var(--wide-zoom);
   transform: translate(0, 130px) scale(1) translate(0, -130px);
-  transition: transform 0.45s ease-out;
+  transition: none;
 }
+
+/* It only glides while time is slowed, since a flying ball would outrun it. */
+.camera.slowed { transition: transform 0.3s ease-out; }
 
 @media (prefers-reduced-motion: no-preference) {
   .camera.close {
     transform: translate(0, 108px) scale(var(--zoom))
       translate(calc(-1 * var(--look-x)), calc(-1 * var(--look-y)));
+    transition-duration: 0.45s;
   }
 
   .stand { transition: opacity 0.45s; }

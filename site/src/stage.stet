@@ -11,14 +11,21 @@ import ./workshop
 const narrow_aspect = 1.6
 const wide_aspect = 2.8
 
+// This is how long stage.css takes to pull the camera back, which it does before the balls fly.
+const pull_back_seconds = 0.3
+
 // A press becomes a drag once it has moved this many pixels, so that a click doesn't stop a swing.
 const least_drag = 4.0
 
 data Grip { ball: Int, pointer: Int, client_x: F64, radians: F64, has_moved: Bool = false }
 
 var grip: Grip? = none
-live plan = Layout(desk.balls)
+live plan = Layout(desk.balls, flight: desk.highest_flight)
 live centers = @plan.centers(desk.shown_cradle)
+
+live is_close = desk.slowed is some(slowed)
+  and slowed.index == desk.chosen
+  and (desk.is_paused or slowed.seconds_left > pull_back_seconds)
 
 fn grab(at: Int, event: PointerEvent) {
   if event.button != 0 or @grip?.has_moved == true { return }
@@ -68,7 +75,8 @@ pub view Stage() {
     <Paints/>
     <g
       class="camera"
-      class.close={desk.slowed?.index == desk.chosen}
+      class.slowed={desk.slowed is not none}
+      class.close={@is_close}
       style.--look-x="{@plan.middle(@centers).0}px"
       style.--look-y="{@plan.middle(@centers).1}px"
       style.--narrow-zoom={@plan.zoom(narrow_aspect)}

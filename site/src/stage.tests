@@ -111,3 +111,22 @@ test "the camera has time to pull back before slow motion lets the balls fly" {
   wait(100ms)
   expect not tab.is_visible("Into impact 1")
 }
+
+// The whip needs room at 25° and none at 10°, so each drag changes what the next swing needs.
+test "a dragged ball stays under the finger, and the room is fitted to its swing once it's let go" {
+  set_time_limit(120s)
+  (angle, pixels) = each(("25", 18.0), ("10", 53.0))
+  tab = open_phone(whip, 390)
+  tab.click("Stop")
+  tab.type("Angle", angle)
+  (before, picture) = (tab.bounding_box(css("#ball-1 .body")), tab.bounding_box(css(".stage")))
+  (x, width) = (ball_x(tab, 1), numbers(tab, ".stage", "viewBox")[2])
+  tab.finger_down(css(".stage"), x, 130.0)
+  tab.finger_move(css(".stage"), x - pixels * width / picture.width, 130.0)
+
+  held = tab.bounding_box(css("#ball-1 .body"))
+  expect (held.x + held.width / 2.0).is_near(before.x + before.width / 2.0 - pixels, 1.0)
+  tab.finger_up()
+  expect (numbers(tab, ".stage", "viewBox")[2] > width) == (angle == "10")
+  expect numbers(tab, ".stage", "viewBox")[2] != width
+}
