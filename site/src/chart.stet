@@ -28,7 +28,7 @@ pub view Chart() {
 view Heading(pulse: Pulse) {
   <header>
     <h2>
-      <small>"Impact {desk.chosen + 1}"</small> <span class="story">{words.story(pulse)}</span>
+      <small>"Impact {desk.chosen + 1}"</small> <Story pulse={pulse}/>
     </h2>
     if desk.is_chart_stale {
       <button class="small" on.click={desk.start()}>"The row has changed. Swing it"</button>
@@ -46,6 +46,15 @@ view Heading(pulse: Pulse) {
       </button>
     }
   </header>
+}
+
+view Story(pulse: Pulse) {
+  <span class="story">
+    for i, word in words.story(pulse).split(' ').list() key i {
+      if i > 0 { " " }
+      <span class="word">{word}</span>
+    }
+  </span>
 }
 
 view Lanes(pulse: Pulse) {

@@ -1,0 +1,61 @@
+// Measures the chart's text in Chromium.
+import test_tabs { BrowserTab, css, open_tab, wait }
+import ./reading { choose_impact }
+
+with test_tabs
+
+const full_row = "/?row=left-1-30_steel-10-0_wood-20-2_rubber-10-0_steel-30-2_wood-10-0_rubber-20-1_steel-5-0_clay-10-0"
+
+fn charted(address: Str, impact: Int) -> BrowserTab {
+  tab = open_tab(address)
+  tab.set_frame_rate(10)
+  tab.click("Off")
+  wait(2s)
+  tab.click("Stop")
+  choose_impact(tab, impact)
+  tab.click("Stop")
+  tab
+}
+
+// The fewest pixels across the page from any of these under one contact to any under the next.
+fn least_gap(tab: BrowserTab, selector: Str) -> F64 {
+  boxes = List.filled_by(tab.count(css(".fates li")), contact => {
+    tab.bounding_boxes(css("#fate-{contact + 1} {selector}"))
+  })
+
+  var least = F64.infinity()
+  for i in 1..boxes.size {
+    for left in boxes[i - 1] {
+      for right in boxes[i] { least = min(least, right.x - left.x - left.width) }
+    }
+  }
+
+  least
+}
+
+// A word that's broken over two lines is twice as tall as the first word.
+fn expect_whole_words(tab: BrowserTab) {
+  words = tab.bounding_boxes(css(".story .word"))
+  expect words.all(word => word.height < words[0].height * 1.5)
+}
+
+// Figures of the same contact are 7 pixels apart.
+test "a contact's figures are much nearer to each other than to its neighbor's" {
+  tab = charted("/", 2)
+  expect tab.texts(css("#fate-1 small")).has("5% trails")
+    and tab.texts(css("#fate-2 small")).has("32% on")
+  expect least_gap(tab, "small") >= 21.0
+}
+
+test "on a phone, a full row's figures don't run together" {
+  tab = charted(full_row, 1)
+  tab.resize(390, 800)
+  expect least_gap(tab, "small") >= 6.0
+}
+
+test "on a phone, the headline doesn't break inside a contact's name" {
+  tab = charted(full_row, 1)
+  tab.resize(390, 800)
+  expect tab.texts(css(".story")) == ["The pulse split at 6–7 and mostly died at 7–8."]
+  expect_whole_words(tab)
+}
