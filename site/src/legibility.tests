@@ -59,3 +59,16 @@ test "on a phone, the headline doesn't break inside a contact's name" {
   expect tab.texts(css(".story")) == ["The pulse split at 6–7 and mostly died at 7–8."]
   expect_whole_words(tab)
 }
+
+// The chart is narrowest on a phone, and just past each width at which the page's layout changes.
+test "contacts stay apart and names stay whole, for any length of row in any window" {
+  set_time_limit(120s)
+  balls = ["_steel-10-0", "_wood-20-2", "_rubber-10-0", "_wood-6-2"]
+  tab = charted("/?row=left-1-30" + List.filled_by(each(3..=8), i => balls[i % 4]).join(""), 1)
+  for width in [360, 375, 390, 430, 520, 640, 641, 800, 993, 1100, 1280, 1600] {
+    tab.resize(width, 800)
+    expect least_gap(tab, "small") >= 6.0 and least_gap(tab, "strong span") >= 3.0
+    expect not tab.overflows_horizontally(css(".fates li"))
+    expect_whole_words(tab)
+  }
+}
