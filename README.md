@@ -113,6 +113,8 @@ These are only tested:
   verdict is proved to keep this, if no figure is negative. Working out the figures is only tested.
   So is the rule that under 2% of the energy crosses a quiet contact, either way.
 - **Every ball stays in the picture.** The tests skip the camera's glide, and only see when it begins.
+- Neighboring contacts' figures stay apart, and the headline keeps each contact's name on one line.
+  That's measured in windows from 360 px to 1600 px wide, in one machine's fonts.
 - All that the page shows: the picture, the slow motion, the chart, its verdicts and the figures.
 - **With sound on, no listed impact loses its clacks or sounds them twice,** unless it's replayed. The
   tests hear what the page sends to the speaker, but nobody has listened to it.

@@ -3,6 +3,7 @@
 
 h2 { flex: 1 1 18rem; }
 h2 small { margin-inline-end: 10px; color: var(--quiet); font: 600 0.75rem var(--font-sans); letter-spacing: 0.05em; text-transform: uppercase; }
+.word { white-space: nowrap; }
 header input { width: 8rem; margin-inline-end: 6px; }
 
 .sheet { padding-inline-start: var(--chart-margin); }

@@ -48,6 +48,7 @@ view Heading(pulse: Pulse) {
   </header>
 }
 
+// A browser would break a line at the dash in a contact's name, so each word is kept whole.
 view Story(pulse: Pulse) {
   <span class="story">
     for i, word in words.story(pulse).split(' ').list() key i {

@@ -8,14 +8,17 @@
   list-style: none;
 }
 
-.fates li { display: flex; flex-wrap: wrap; gap: 0 7px; place-content: start center; margin: 0; text-align: center; transition: opacity 0.3s; }
+.fates li { container-type: inline-size; display: flex; flex-wrap: wrap; gap: 0 7px; place-content: start center; margin: 0; padding-inline: 9%; text-align: center; transition: opacity 0.3s; }
+.fates li + li { box-shadow: -1px 0 #3d4a5e; }
 .fates .ahead { opacity: 0.15; }
-.fates strong { display: flex; flex: 0 0 100%; flex-wrap: wrap; gap: 0 4px; align-items: center; justify-content: center; }
-.fates small { font-size: 0.75rem; white-space: nowrap; }
+.fates small { font-size: 0.75rem; }
+
+/* A verdict can't wrap, so it may reach into the padding, and shrinks if it has to. */
+.fates strong { display: flex; flex: 0 0 100%; flex-wrap: wrap; gap: 0 4px; align-items: center; justify-content: center; min-width: 0; font-size: min(1em, 28cqi); }
 
 .mark { width: 24px; height: 16px; fill: none; stroke: currentColor; stroke-width: 1.8; stroke-linecap: round; stroke-linejoin: round; }
 
 @media (max-width: 40rem) {
-  .fates strong { flex-direction: column; justify-content: start; font-size: 0.6rem; font-weight: 500; line-height: 1.15; }
-  .fates small { margin-top: 3px; font-size: 0.6rem; line-height: 1.1; white-space: normal; }
+  .fates strong { flex-direction: column; justify-content: start; font-size: min(0.6rem, 32cqi); font-weight: 500; line-height: 1.15; }
+  .fates small { margin-top: 3px; font-size: 0.6rem; line-height: 1.1; }
 }
