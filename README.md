@@ -16,29 +16,30 @@ been tried only in Chromium.
 
 - Drag a ball aside and let go, or press **Swing**.
 - Pick one of the rows to try, or select a ball and change its material, weight and gap.
-- Every ball stays wholly in the picture, except while slow motion is zoomed in. The camera pulls back
-  in the last moments of that. The cradle is only drawn smaller when it's set up for a swing that could
-  send an end ball past about 43°, going by the row's momentum and energy. The picture keeps its size
-  while a ball is dragged, and is fitted to the new swing when that's let go.
+- Every ball stays wholly in the picture, except while slow motion is zoomed in. The camera pulls
+  back in the last moments of that. The cradle is only drawn smaller when it's set up for a swing
+  that could send an end ball past about 43°, going by the row's momentum and energy. The picture
+  keeps its size while a ball is dragged, and is fitted to the new swing when that's let go.
 - The chart stays on a swing's first impact, so that there's time to read it. Click it to stop time
   at that moment, or choose a later impact from the list below it.
 - A ball takes no part in an impact if neither side of it is squeezed at any moment. Its ribbon is
-  gray, it's in no baton, and its energy has a fourth total, "took no part", which is left out at 0%.
-  Only the balls that take part set which way is "on".
+  gray, it's in no baton, and its energy has a fourth total, "took no part", which is left out at
+  0%. Only the balls that take part set which way is "on".
 - The totals are shares of the whole row's energy. They're whole percents that add up to 100, each
   within a point of its true figure. Challenges go by them, and one that's been met stays met.
 - Each figure under a contact is rounded by itself, and 0% is left out. A quiet contact shows only
   its heat. Verdicts go by the unrounded figures, so one that made 1.7% reads "quiet" and "2% heat".
-- A contact reads "died" only if more became heat than went on or went back, and the heat is at least
-  a third of its four figures together: on, back, heat and trails. With less, it reads "split".
-- Where two pulses meet, a contact tells of the one that's heading with most of the energy, among the
-  balls that take part. So a ball that bounces off from the other side can read as "through".
+- A contact reads "died" only if more became heat than went on or went back, and the heat is at
+  least a third of its four figures together: on, back, heat and trails. With less, it reads
+  "split".
+- Where two pulses meet, a contact tells of the one that's heading with most of the energy, among
+  the balls that take part. So a ball that bounces off from the other side can read as "through".
 - A contact that only a weaker pulse from the other side reaches tells of that one. Its mark faces
   the other way, and the headline gives it a sentence of its own.
-- With **Sound** on, each listed impact sounds its clacks once, and again if it's replayed. There's one
-  for each contact that isn't quiet, so an impact in which the balls only nudge each other has none.
-  If replaying one impact breaks into another's slow motion, the rest of that one's clacks come when
-  the swing goes on. Stopping the swing drops them.
+- With **Sound** on, each listed impact sounds its clacks once, and again if it's replayed. There's
+  one for each contact that isn't quiet, so an impact in which the balls only nudge each other has
+  none. If replaying one impact breaks into another's slow motion, the rest of that one's clacks
+  come when the swing goes on. Stopping the swing drops them.
 - **Undo** takes back one change to the row, or one run of a slider between swings. It leaves the
   lift alone, unless the change was to one of the rows to try.
 - The address holds your row, so it can be shared. The browser remembers which challenges you've met.
@@ -65,10 +66,11 @@ These are proved, for every row and every swing:
   gives way to its neighbor only goes down.
 - **The chart and the table are read from the impact that happened.** Its first frame has the balls
   that came in, and its last has those that left. Every frame has all of the momentum, and all of
-  the energy as motion, squeeze or heat. Each ball's motion in the chart comes from those frames,
-  and the table's last line has the row's totals, with the same momentum before and after.
-- **A ball that's counted as taking no part keeps its velocity,** and has no energy going on or coming
-  back at any instant of the chart. That it's counted so whenever it isn't squeezed is only tested.
+  the energy as motion, squeeze or heat. The motion of each ball that takes part comes from those
+  frames, and the table's last line has the row's totals, with the same momentum before and after.
+- **A ball that's counted as taking no part keeps its velocity,** and has no energy going on or
+  coming back at any instant of the chart. That it's counted so whenever it isn't squeezed is only
+  tested.
 - **The chart's totals add up to 100,** and none is negative.
 - **A contact never reads "died" unless its heat is a third or more of its four figures.** That it
   does read so when it should is only tested.
@@ -104,20 +106,23 @@ These are only tested:
   doesn't build up into a gain of energy over a swing, and no ball flies over the bar.
 - An impact doesn't end just as 1% of its energy is coming to a contact, unless it runs out of time.
   One that squeezes a contact with a tenth of the swing's energy is always listed.
-- **The energy of a ball that isn't touched is never shown as going on or coming back.** The heading,
-  the totals, the ribbons and the batons are compared with the velocities, in every listed impact.
+- **The energy of a ball that isn't touched is never shown as going on or coming back.** The
+  heading, the totals, the ribbons and the batons are compared with the velocities, in every listed
+  impact.
 - **The heat under the contacts adds up to the chart's total,** apart from rounding, in every listed
   impact. Each contact shows all the heat that was made there, as a share of the energy that the
   impact began with. That includes any squeeze that's left when the impact ends.
 - **A contact that turned 2% or more of the energy into heat is never called quiet.** Choosing the
   verdict is proved to keep this, if no figure is negative. Working out the figures is only tested.
   So is the rule that under 2% of the energy crosses a quiet contact, either way.
-- **Every ball stays in the picture.** The tests skip the camera's glide, and only see when it begins.
+- **Every ball stays in the picture.** The tests skip the camera's glide, and only see when it
+  begins.
 - Neighboring contacts' figures stay apart, and the headline keeps each contact's name on one line.
   That's measured in windows from 360 px to 1600 px wide, in one machine's fonts.
 - All that the page shows: the picture, the slow motion, the chart, its verdicts and the figures.
-- **With sound on, no listed impact loses its clacks or sounds them twice,** unless it's replayed. The
-  tests hear what the page sends to the speaker, but nobody has listened to it.
+- **With sound on, no listed impact loses its clacks or sounds them twice,** unless it's replayed or
+  the swing is stopped in the middle of it. The tests hear what the page sends to the speaker, but
+  nobody has listened to it.
 
 ## What's simplified
 
@@ -136,10 +141,10 @@ These are only tested:
   1.5 mm, the cradle is put at rest.
 - The slightest squeeze counts as taking part, even one that's too faint to change a velocity. So a
   ball that's only grazed has all of its energy counted as going on or coming back.
-- The picture exaggerates the squeeze. The chart follows the direction that has most of the energy,
-  so when balls come in from both ends, the ribbons and totals show the weaker pulse as coming back.
-  Heat counts whichever side it came from, so a contact's figures can add up to more than the one
-  before it passed on.
+- The picture exaggerates the squeeze. The chart follows the direction that has most of the energy
+  among the balls that take part, so when balls come in from both ends, the ribbons and totals show
+  the weaker pulse as coming back. Heat counts whichever side it came from, so a contact's figures
+  can add up to more than the one before it passed on.
 
 ## The code
 

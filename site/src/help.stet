@@ -66,7 +66,7 @@ view Explanation() {
   </p>
   <p>
     "What reaches a contact goes on, goes back, becomes heat, or trails along with the ball that brought it. "
-    "Where two pulses meet, it tells of the one that’s heading on, so a ball that bounces off from the other side can read as “through”. "
+    "Where two pulses meet, a contact tells of the one that’s heading with most of the energy, so a ball that bounces off from the other side can read as “through”. "
     "A contact that only a weaker pulse from the other side reaches tells of that one, and its mark faces the other way."
   </p>
   <dl class="meanings">
