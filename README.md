@@ -14,7 +14,8 @@ been tried only in Chromium.
 
 ## Using it
 
-- Drag a ball aside and let go, or press **Swing**.
+- Drag a ball aside and let go, or press **Swing**. A dragged ball is let go from the whole degree
+  that **Angle** shows, so any swing can be repeated.
 - Pick one of the rows to try, or select a ball and change its material, weight and gap.
 - Every ball stays wholly in the picture, except while slow motion is zoomed in. The camera pulls
   back in the last moments of that. The cradle is only drawn smaller when it's set up for a swing
@@ -32,6 +33,7 @@ been tried only in Chromium.
 - A contact reads "died" only if more became heat than went on or went back, and the heat is at
   least a third of its four figures together: on, back, heat and trails. With less, it reads
   "split".
+- A headline that doesn't say "died" ends with the total for heat, if that's 33% or more.
 - Where two pulses meet, a contact tells of the one that's heading with most of the energy, among
   the balls that take part. So a ball that bounces off from the other side can read as "through".
 - A contact that only a weaker pulse from the other side reaches tells of that one. Its mark faces
@@ -43,7 +45,31 @@ been tried only in Chromium.
 - **Undo** takes back one change to the row, or one run of a slider between swings. It leaves the
   lift alone, unless the change was to one of the rows to try.
 - The address holds your row, so it can be shared. The browser remembers which challenges you've met.
-- **How it works** explains the chart and lists the keys.
+- **How it works** explains the chart and the comparison, and lists the keys.
+
+### Keeping and comparing
+
+- **Keep** saves a result: the latest swing's first impact, with the row and lift that made it,
+  whatever has been charted or changed since. A swing becomes the latest when its balls are let go.
+  With no impact, Keep is disabled.
+- The browser remembers up to six results, A to F, and a new one takes the first free letter. A
+  seventh is refused. Keeping the same row and lift again only names its letter, even if there are
+  six. The last ball's gap never counts as a difference.
+- **Rehang** sets a result up and swings it, as one step for Undo.
+- One result at most is the baseline. Keep makes its result the baseline, unless it's refused, and
+  you can choose another or none. Removing the baseline leaves none, even if another tab removes it.
+- The comparison sets the baseline against the latest swing's first impact. It has both charts, what
+  differs, the change in each total, and each ball's leaving velocity. Equal shares have equally wide
+  ribbons, so a shorter row has a narrower chart. Each chart has its own times.
+- Balls and contacts are matched by number, whichever side was lifted. A contact is marked if its
+  verdict is another word, and not if it only faces the other way. Rows of different lengths aren't
+  matched.
+- While there's a baseline, the address and **Copy link** add `&vs=` and its code. Only the address
+  holds the choice of baseline, so each tab has its own. One that you haven't kept is called "Shared",
+  and is gone once you choose another. If `vs` is unreadable or has no impact, the page warns you and
+  opens the row alone.
+- If you've asked for less motion, a link doesn't swing by itself. The comparison then shows only the
+  baseline until you press Swing.
 
 ## The rules
 
