@@ -120,3 +120,9 @@ test "a lifted ball that hasn't caught up takes no part, and doesn't help to mee
   expect totals(tab) == ["25% went on", "0% came back", "12% became heat", "63% took no part"]
   expect tab.is_visible("0 of 5")
 }
+
+test "five wooden balls don't read as steel ones do" {
+  tab = swung("/?row=left-1-30" + "_wood-10-0".repeat(5))
+  expect tab.texts(css(".story"))
+    == ["The pulse went all the way through. 44% became heat on the way."]
+}

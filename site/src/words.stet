@@ -1,5 +1,8 @@
 // How the page words its figures.
-import ./pulse { Pulse, Side }
+import ./pulse { Fate, Pulse, Side }
+
+// In percent.
+const least_told_heat = 33
 
 pub fn duration(seconds: F64) -> Text {
   if seconds < 0.0009995 {
@@ -21,7 +24,14 @@ expect roughly(12_845.0) == "12,000" and roughly(7.2) == "7"
 
 pub fn contact_name(contact: Int) -> Text { "{contact + 1}–{contact + 2}" }
 
+// A pulse can lose much of its energy without dying at any one contact, and then that's told too.
 pub fn story(pulse: Pulse) -> Text {
+  (told, heat) = (courses(pulse), pulse.outcome().heat)
+  if heat < least_told_heat or told.contains(Fate.died.label) { return told }
+  "{told} {heat}% became heat on the way."
+}
+
+fn courses(pulse: Pulse) -> Text {
   match (course(pulse, pulse.heading), course(pulse, pulse.heading.opposite())) {
     (some(main), some(other)) =>
       "The pulse {main}. Another, from the {pulse.heading.name}, {other}."

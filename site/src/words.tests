@@ -1,4 +1,6 @@
-import ./samples { clay, steel, strike }
+import ./experiments
+import ./samples { clay, first_pulse, rubber, steel, strike, wood }
+import ./setup { Setup }
 
 test "a story follows the pulse's own direction, and ends where the pulse dies" {
   balls = [steel(100, gap: 5), steel(400, gap: 5), clay(400), clay(400)]
@@ -23,4 +25,25 @@ test "balls that swing along together only nudge each other" {
 test "a ball that hands its neighbor all that it has isn't said to nudge it" {
   pulse = Pulse(strike(List.filled(3, steel(100, gap: 5)), velocities: [-1.0, 0.8, 0.0]))
   expect story(pulse) == "The pulse went through at 2–3."
+}
+
+fn heat_and_story(swung: Setup) -> (Int, Text) {
+  pulse = first_pulse(swung)
+  (pulse.outcome().heat, story(pulse))
+}
+
+test "a headline tells of the heat once the total that's shown is 33%" {
+  expect heat_and_story(Setup { balls: [100, 100, 100, 50].map(wood) })
+    == (32, "The pulse split at 3–4.")
+  expect heat_and_story(Setup { balls: [100, 100, 100, 60].map(wood) })
+    == (33, "The pulse went all the way through. 33% became heat on the way.")
+  expect heat_and_story(Setup { balls: [100, 100, 100, 400].map(wood) })
+    == (43, "The pulse split at 3–4. 43% became heat on the way.")
+  expect heat_and_story(Setup { balls: List.filled(5, rubber(100)) }).0 == 24
+  expect not heat_and_story(Setup { balls: List.filled(5, rubber(100)) }).1.contains("heat")
+}
+
+test "a headline that says that the pulse died doesn't add the heat" {
+  expect heat_and_story(experiments.all[0].setup)
+    == (48, "The pulse split at 3–4 and mostly died at 4–5.")
 }
