@@ -17,7 +17,7 @@ pub var pace = Pace.slow
 
 pub live balls: Row = @playing.cradle.balls
 pub live current_lift = @playing.lift()
-pub live current_setup = Setup { balls: @balls, lift: @current_lift }
+pub live current_setup = @playing.setup()
 pub live phase = @playing.phase
 pub live is_under_way = @playing.is_under_way()
 pub live is_paused = @playing.is_paused

@@ -5,6 +5,7 @@ import ./cradle { Cradle, Row }
 import ./pendulum { tick_seconds }
 import ./lift { Lift, min_degrees }
 import ./pulse { Instant, Pulse, Side }
+import ./setup { Setup }
 
 const lifting_seconds = 0.8
 
@@ -26,6 +27,8 @@ pub type Player {
   pub readonly cradle: Cradle,
   pub readonly phase: Phase = :still,
   pub readonly is_paused: Bool = false,
+  // The row and lift of the latest swing, which made the records.
+  pub readonly swung: Setup? = none,
   pub readonly records: List<Frozen<Record>> = [],
   pub readonly slow_motion: SlowMotion? = none,
   // The pulse that's being studied, whose slow motion is the slowest.
@@ -48,6 +51,8 @@ pub type Player {
   claim if @phase == :swinging {
     every record in @records { record.cradle.balls == @cradle.balls }
   }
+  claim every record in @records { @swung?.balls == record.cradle.balls }
+  claim if @phase == :swinging { @swung?.balls == @cradle.balls }
   claim every pulse in @waiting { pulse.balls == @cradle.balls }
   claim if @phase is :held(_) { @slow_motion is none }
 
@@ -56,6 +61,8 @@ pub fn Player.new(balls: Row, lift: Lift) -> Player {
 }
 
 pub fn Player.lift(self) -> Lift { @wanted_lift.fitted(@cradle.balls) }
+
+pub fn Player.setup(self) -> Setup { Setup { balls: @cradle.balls, lift: @lift() } }
 
 pub fn Player.set_lift(edit self, lift: Lift) { @wanted_lift = lift }
 
@@ -71,7 +78,7 @@ pub fn Player.has_stale_records(self) -> Bool {
 // next one and of any impact that's being replayed.
 pub fn Player.highest_flight(self) -> F64 {
   if @kept_flight is some(flight) { return flight }
-  next = @lift().cradle_at(@cradle.balls, F64(@lift().degrees)).highest_flight()
+  next = @setup().lifted().highest_flight()
   motion = @slow_motion else return next
   max(next, @records[motion.index].cradle.highest_flight())
 }
@@ -113,9 +120,13 @@ pub fn Player.let_go(edit self) {
   if degrees >= F64(min_degrees) { @release() } else { @stop() }
 }
 
+// A dragged ball may be between two degrees, but it's let go from the whole one that's shown.
 fn Player.release(edit self) {
   proved require @slow_motion is none
+  claim @swung == old @setup() and @cradle == old @setup().lifted() and @records.is_empty()
 
+  @swung = @setup()
+  @cradle = @setup().lifted()
   @phase = :swinging
   @kept_flight = @cradle.highest_flight()
   @records.clear()

@@ -1,5 +1,4 @@
 import ./samples { clay, drawn_setup, listed_pulses, played, rubber, steel, strike }
-import ./setup { Setup }
 
 fn three_steel() -> Player { Player(List.filled(3, steel(100, gap: 2)), Lift {}) }
 
@@ -58,6 +57,36 @@ test "a drag becomes the lift that the next swing repeats" {
   player.hold(1, 75.0)
   player.let_go()
   expect player.phase == :swinging and player.lift() == Lift { side: :right, count: 2, degrees: 40 }
+}
+
+test "a dragged ball is let go just as Swing would let it go" (balls: Row, at: u8, tenths: i16) {
+  var dragged = Player(balls, Lift {})
+  dragged.hold(Int(at) % balls.size, F64(tenths % 500) / 10.0)
+  dragged.let_go()
+  if (tenths % 500).abs() < 50 {
+    expect dragged.phase == :still and dragged.swung is none
+    return
+  }
+
+  var repeated = copy dragged
+  repeated.start()
+  _ = repeated.advance(lifting_seconds, none)
+  expect dragged.swung == dragged.setup() and repeated == dragged
+}
+
+test "a swing's row and lift are remembered until the next one is let go" {
+  var player = three_steel()
+  player.start()
+  player.set_lift(Lift { degrees: 25 })
+  watch(edit player, 1.1)
+  player.set_lift(Lift { degrees: 10 })
+  player.hang([clay(50), clay(50)])
+  player.start()
+  watch(edit player, 0.7)
+  expect player.swung == Setup { balls: three_steel().cradle.balls, lift: Lift { degrees: 25 } }
+  watch(edit player, 0.2)
+  expect player.swung == Setup { balls: [clay(50), clay(50)], lift: Lift { degrees: 10 } }
+  expect player.records.is_empty()
 }
 
 test "a ball that is put back doesn't swing" {

@@ -31,6 +31,16 @@ pub fn open_classic() -> BrowserTab {
   tab
 }
 
+// Drags the first ball out to the left, and lets go.
+pub fn drag_first_ball(tab: BrowserTab, degrees: F64) {
+  x = ball_x(tab, 1)
+  tab.point_at(css(".stage"), x, 130.0)
+  tab.pointer_down()
+  tab.point_at(css(".stage"), x - 130.0 * degrees.to_radians().sin(), 130.0)
+  expect numbers(tab, "#ball-1", "transform")[2].is_near(degrees, 0.09)
+  tab.pointer_up()
+}
+
 // A page that has swung for a while at full speed.
 pub fn swung(address: Str) -> BrowserTab {
   tab = open_tab(address)

@@ -1,8 +1,11 @@
 // A row of balls and the way that it's swung, which is all that a person chooses.
-import ./cradle { Row, max_balls, min_balls }
+import ./cradle { Cradle, Row, max_balls, min_balls }
 import ./lift { Lift }
 
 pub data Setup { balls: Row, lift: Lift = Lift {} }
+
+// The cradle as its balls are let go. Every swing begins here, so any swing can be repeated.
+pub fn Setup.lifted(self) -> Cradle { @lift.cradle_at(@balls, F64(@lift.degrees)) }
 
 // Hangs a twin to the right of a ball, if there's room.
 pub fn with_twin(balls: Row, at: Int) -> Row {

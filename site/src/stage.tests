@@ -1,5 +1,5 @@
 import test_tabs { BrowserTab, css, open_tab, wait }
-import ./reading { ball_x, numbers, open_classic }
+import ./reading { ball_x, drag_first_ball, numbers, open_classic }
 
 with test_tabs
 
@@ -21,6 +21,15 @@ test "a dragged ball follows the pointer, pushes the ball ahead and leaves the r
   expect tab.value("Balls lifted") == "2" and tab.value("Angle") == "20"
   wait(300ms)
   expect ball_x(tab, 2) > -30.0
+}
+
+// From 23.4°, it would arrive at 44.9 cm/s.
+test "a dragged ball is let go from the whole degree that Angle shows" {
+  tab = open_classic()
+  drag_first_ball(tab, 23.4)
+  expect tab.value("Angle") == "23"
+  wait(500ms)
+  expect tab.texts(css(".figures tbody :is(th, td)"))[1].starts_with("44.1 → ")
 }
 
 test "a ball that is dragged back to its place doesn't swing" {
