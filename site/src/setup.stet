@@ -7,6 +7,9 @@ pub data Setup { balls: Row, lift: Lift = Lift {} }
 // The cradle as its balls are let go. Every swing begins here, so any swing can be repeated.
 pub fn Setup.lifted(self) -> Cradle { @lift.cradle_at(@balls, F64(@lift.degrees)) }
 
+// If every ball is lifted, they swing as one.
+pub fn Setup.has_impact(self) -> Bool { @lift.count < @balls.size }
+
 // Hangs a twin to the right of a ball, if there's room.
 pub fn with_twin(balls: Row, at: Int) -> Row {
   if balls.size == max_balls { balls } else { balls[..at + 1] + balls[at..] }
