@@ -10,6 +10,16 @@ pub fn Setup.lifted(self) -> Cradle { @lift.cradle_at(@balls, F64(@lift.degrees)
 // If every ball is lifted, they swing as one.
 pub fn Setup.has_impact(self) -> Bool { @lift.count < @balls.size }
 
+// The last ball has no neighbor on its right, so its gap changes nothing.
+pub fn Setup.is_same_as(self, other: Setup) -> Bool {
+  @lift == other.lift and @balls.size == other.balls.size and @balls.size.all_below(i => {
+    (mine, theirs) = (@balls[i], other.balls[i])
+    mine.material == theirs.material
+      and mine.weight == theirs.weight
+      and (mine.gap == theirs.gap or i == @balls.size - 1)
+  })
+}
+
 // Hangs a twin to the right of a ball, if there's room.
 pub fn with_twin(balls: Row, at: Int) -> Row {
   if balls.size == max_balls { balls } else { balls[..at + 1] + balls[at..] }
