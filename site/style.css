@@ -40,7 +40,8 @@ h2 { font-size: 1.15rem; }
 .masthead { grid-column: 1 / -1; display: flex; flex-wrap: wrap; gap: 2px 18px; align-items: baseline; }
 .masthead > p { flex: 1 1 16rem; color: var(--quiet); }
 .workshop { grid-area: 2 / 2 / span 2; }
-.bench, .workshop, .records { display: grid; grid-template-columns: minmax(0, 1fr); gap: 14px; }
+.results { grid-column: 1 / -1; }
+.bench, .workshop, .records, .results { display: grid; grid-template-columns: minmax(0, 1fr); gap: 14px; }
 
 .theater, .panel { border: 1px solid var(--hairline); border-radius: 14px; background: var(--panel); }
 .theater { position: relative; overflow: hidden; }

@@ -4,6 +4,7 @@ import ./controls { LiftSettings, Transport }
 import ./editor { Editor }
 import ./help { HelpButton }
 import ./journal { Journal }
+import ./kept { KeptList }
 import ./sharing { ShareButton }
 import ./shelf { Shelf }
 import ./slow_motion { Stopwatch }
@@ -36,6 +37,7 @@ view Page() {
       <Trophies/>
     </div>
     <div class="records"><Journal/></div>
+    <div class="results"><KeptList/></div>
     <toasts.ToastList/>
   </main>
 }

@@ -2,7 +2,7 @@
 import icons { Icon }
 import ./desk
 import ./fates { Fates }
-import ./pulse { Pulse }
+import ./pulse { Outcome, Pulse }
 import ./ribbons { lane_width, ribbons_of }
 import ./sphere { Bead }
 import ./words
@@ -49,7 +49,7 @@ view Heading(pulse: Pulse) {
 }
 
 // A browser would break a line at the dash in a contact's name, so each word is kept whole.
-view Story(pulse: Pulse) {
+pub view Story(pulse: Pulse) {
   <span class="story">
     for i, word in words.story(pulse).split(' ').list() key i {
       if i > 0 { " " }
@@ -115,16 +115,18 @@ view Playhead() {
 }
 
 view Legend(pulse: Pulse) {
-  live outcome = pulse.outcome()
-
-  <ul class="legend" aria-label="Where the energy ended up">
-    <li class="tone-onward">"{@outcome.onward}% went on"</li>
-    <li class="tone-back">"{@outcome.back}% came back"</li>
-    <li class="tone-heat">"{@outcome.heat}% became heat"</li>
-    if @outcome.idle > 0 { <li class="tone-idle">"{@outcome.idle}% took no part"</li> }
-    <li class="tone-squeeze">"White is a squeeze"</li>
-  </ul>
+  <Totals outcome={pulse.outcome()} explains_white={true}/>
   <p class="note">
     "A ribbon is as wide as the energy it carries. Time runs down, and is stretched where much happens. Click the chart to stop time there."
   </p>
+}
+
+pub view Totals(outcome: Outcome, explains_white: Bool = false) {
+  <ul class="legend" aria-label="Where the energy ended up">
+    <li class="tone-onward">"{outcome.onward}% went on"</li>
+    <li class="tone-back">"{outcome.back}% came back"</li>
+    <li class="tone-heat">"{outcome.heat}% became heat"</li>
+    if outcome.idle > 0 { <li class="tone-idle">"{outcome.idle}% took no part"</li> }
+    if explains_white { <li class="tone-squeeze">"White is a squeeze"</li> }
+  </ul>
 }

@@ -3,6 +3,7 @@ import icons { Icon }
 import ./desk { Pace }
 import ./lift { Lift, min_degrees }
 import ./pulse { Side }
+import ./results
 
 // On a narrow screen, the cradle may be far above the control that swings it.
 pub fn swing_in_view() {
@@ -17,6 +18,7 @@ pub view Transport() {
       if desk.is_paused { "Resume" } else { "Pause" }
     </button>
     <button disabled={not desk.is_under_way} on.click={desk.stop()}>"Stop"</button>
+    <button disabled={desk.latest is none} on.click={results.keep_latest()}>"Keep"</button>
     <div class="pace">
       <span id="pace-label">"Slow motion"</span>
       <div class="segmented" role="group" aria-labelledby="pace-label">

@@ -5,6 +5,7 @@ import ./lift { Lift }
 import ./player { Player }
 import ./setup { Setup }
 import ./sound
+import ./trial { Trial }
 
 pub table Pace | label: Str | rate: F64? {
   slower       | "Slower"   | 0.4
@@ -23,6 +24,16 @@ pub live is_under_way = @playing.is_under_way()
 pub live is_paused = @playing.is_paused
 pub live slow_motion = @playing.slow_motion
 pub live records = @playing.records
+pub live swung = @playing.swung
+live first_record = @records.first()
+
+// The latest swing's first impact, whatever has been charted or changed since.
+pub live latest: Trial? = if (@swung, @first_record) is (some(made_by), some(record)) {
+  Trial { setup: made_by, pulse: Frozen.of(record.pulse) }
+} else {
+  none
+}
+
 pub live chosen = @playing.chosen
 pub live charted = @records.get(@chosen)
 pub live is_chart_stale = @playing.has_stale_records()

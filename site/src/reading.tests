@@ -54,4 +54,33 @@ pub fn choose_impact(tab: BrowserTab, number: Int) {
 }
 
 // The totals under the chart. The legend's last item isn't one.
-pub fn totals(tab: BrowserTab) -> List<Text> { tab.texts(css(".legend li:not(:last-child)")) }
+pub fn totals(tab: BrowserTab) -> List<Text> {
+  tab.texts(css(".chart .legend li:not(:last-child)"))
+}
+
+pub const classic = "left-1-30_steel-10-0_steel-10-0_steel-10-0_steel-10-0_steel-10-0"
+
+// Presses a button that starts a swing, and waits for its first impact.
+pub fn swing_by(tab: BrowserTab, button: Str) {
+  tab.click(button)
+  wait(1100ms)
+}
+
+// Opens a link, and waits for its swing's first impact.
+pub fn follow_link(tab: BrowserTab, address: Str) {
+  tab.visit(address)
+  wait(1100ms)
+}
+
+pub fn make_third_ball(tab: BrowserTab, material: Str) {
+  tab.click(css(".ball-chip[aria-label^='Ball 3']"))
+  tab.click(material)
+}
+
+pub fn letters(tab: BrowserTab) -> Text { tab.texts(css(".result h3")).join("") }
+
+// The totals inside an element, as in "98 / 0 / 2".
+pub fn figures(tab: BrowserTab, selector: Str) -> Text {
+  items = tab.texts(css("{selector} .legend li:not(.tone-squeeze)"))
+  items.map(item => Text(item.cut('%').0)).join(" / ")
+}

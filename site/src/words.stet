@@ -1,5 +1,6 @@
 // How the page words its figures.
 import ./pulse { Fate, Pulse, Side }
+import ./setup { Setup }
 
 // In percent.
 const least_told_heat = 33
@@ -23,6 +24,15 @@ pub fn roughly(number: F64) -> Text {
 expect roughly(12_845.0) == "12,000" and roughly(7.2) == "7"
 
 pub fn contact_name(contact: Int) -> Text { "{contact + 1}–{contact + 2}" }
+
+// The lift and the gaps, which a picture of the balls doesn't show.
+pub fn setting(swung: Setup) -> Text {
+  (lift, spaced) = (swung.lift, swung.balls[..swung.balls.size - 1])
+  lifted = "{lift.count} lifted from the {lift.side.name} to {lift.degrees}°."
+  if spaced.all(ball => ball.gap == 0) { return "{lifted} No gaps." }
+  gaps = spaced.map(ball => if ball.gap == 0 { "0" } else { ball.gap_millimeters().to_fixed(1) })
+  "{lifted} {if gaps.size == 1 { "A gap" } else { "Gaps" }} of {listed(gaps)} mm."
+}
 
 // A pulse can lose much of its energy without dying at any one contact, and then that's told too.
 pub fn story(pulse: Pulse) -> Text {

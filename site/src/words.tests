@@ -1,6 +1,5 @@
 import ./experiments
 import ./samples { clay, first_pulse, rubber, steel, strike, wood }
-import ./setup { Setup }
 
 test "a story follows the pulse's own direction, and ends where the pulse dies" {
   balls = [steel(100, gap: 5), steel(400, gap: 5), clay(400), clay(400)]

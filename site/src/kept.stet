@@ -1,0 +1,57 @@
+// The list of kept results.
+import ./album { Letter }
+import ./chart { Story, Totals }
+import ./controls { swing_in_view }
+import ./results
+import ./setup { Setup }
+import ./sphere { Bead }
+import ./trial
+import ./words
+import ./workshop
+
+pub view KeptList() {
+  <section class="panel kept" aria-label="Kept results" tabindex="-1">
+    <header>
+      <h2>"Kept results"</h2>
+      <span class="note">"{results.kept.size} of {Letter.all.size}"</span>
+    </header>
+    if results.kept.is_empty() {
+      <p class="note">"Press Keep after a swing, and the next one will be compared with it."</p>
+    } else {
+      <ul class="cards">
+        for each in results.kept { <Card letter={each.letter} swung={each.setup}/> }
+      </ul>
+    }
+  </section>
+}
+
+view Card(letter: Letter, swung: Setup) {
+  live found = trial.run(swung) else panic("a kept result has an impact")
+
+  fn rehang() {
+    workshop.load(swung)
+    swing_in_view()
+  }
+
+  <li class="result" id="result-{letter.name}">
+    <header>
+      <h3>{letter.label}</h3>
+      <button class="small" aria-label="Rehang {letter.label}" on.click={rehang()}>"Rehang"</button>
+      <button
+        class="small ghost"
+        aria-label="Remove {letter.label}"
+        on.click={results.remove(letter)}
+      >
+        "Remove"
+      </button>
+    </header>
+    <ol class="balls">
+      for i, ball in swung.balls key i {
+        <li><Bead ball={ball}/><span>"{ball.material.name} "<br/>"{ball.grams()} g"</span></li>
+      }
+    </ol>
+    <p class="note">{words.setting(swung)}</p>
+    <p><Story pulse={@found.pulse.value}/></p>
+    <Totals outcome={@found.pulse.outcome()}/>
+  </li>
+}

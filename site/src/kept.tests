@@ -1,0 +1,103 @@
+import test_tabs { BrowserTab, css, open_tab, wait }
+import ./reading {
+  choose_impact, classic, figures, follow_link, hanging, letters, make_third_ball, swing_by, swung,
+}
+
+with test_tabs
+
+fn card(tab: BrowserTab, letter: Str) -> List<Text> {
+  tab.texts(css("#result-{letter} :is(.balls li, p, .legend li)"))
+}
+
+test "Keep takes the first impact, and the row and lift that made it, whatever has changed since" {
+  set_time_limit(120s)
+  tab = swung("/?row={classic}")
+  choose_impact(tab, 2)
+  tab.type("Angle", "20")
+  make_third_ball(tab, "Clay")
+  tab.click("Keep")
+  expect tab.is_visible("Kept as A.") and letters(tab) == "A"
+  expect card(tab, "a")
+    == List.filled(5, Text("steel 100 g")) + [
+      "1 lifted from the left to 30°. No gaps.",
+      "The pulse went all the way through.",
+      "98% went on",
+      "0% came back",
+      "2% became heat",
+    ]
+
+  swing_by(tab, "Rehang A")
+  expect hanging(tab) == "steel steel steel steel steel" and tab.value("Angle") == "30"
+  expect figures(tab, ".chart") == "98 / 0 / 2" and not tab.is_disabled("Stop")
+  tab.click("Undo")
+  expect hanging(tab) == "steel steel clay steel steel" and tab.value("Angle") == "20"
+}
+
+test "Keep is disabled until the latest swing has had an impact" {
+  tab = open_tab("/")
+  expect tab.is_disabled("Keep") and tab.count(css(".result")) == 0
+  wait(1100ms)
+  expect not tab.is_disabled("Keep")
+
+  // By now the ball has been let go, and hasn't arrived.
+  tab.click("Swing")
+  wait(900ms)
+  tab.click("Stop")
+  expect tab.is_disabled("Keep")
+}
+
+test "six results are kept by letter, none of them twice, and they outlast a reload" {
+  set_time_limit(120s)
+  tab = swung("/?row={classic}")
+  tab.click("Keep")
+  follow_link(tab, "/?row=left-1-30{"_steel-10-0".repeat(4)}_steel-10-7")
+  tab.click("Keep")
+  expect letters(tab) == "A" and tab.is_visible("This row and lift are already kept as A.")
+
+  for title in ["Odds and ends", "Two for two", "The wall", "The whip", "Rubber heart"] {
+    swing_by(tab, title)
+    tab.click("Keep")
+    expect figures(tab, ".result:last-child") == figures(tab, ".chart")
+  }
+
+  six = tab.texts(css(".result"))
+  swing_by(tab, "Dead center")
+  tab.click("Keep")
+  expect tab.is_visible("Six results are kept already. Remove one to keep this.")
+  expect letters(tab) == "ABCDEF" and tab.texts(css(".result")) == six
+
+  tab.click("Remove B")
+  expect letters(tab) == "ACDEF"
+  tab.click("Keep")
+  expect letters(tab) == "ABCDEF" and figures(tab, "#result-b") == figures(tab, ".chart")
+  expect card(tab, "b")[2] == "clay 200 g"
+
+  now = tab.texts(css(".result"))
+  expect now[0] == six[0] and now[2..] == six[2..]
+  tab.reload()
+  expect tab.texts(css(".result")) == now
+}
+
+test "a card gives the gaps, the side, the heat's sentence and what took no part" {
+  set_time_limit(120s)
+  tab = swung("/?row=left-1-30" + "_wood-10-0".repeat(5))
+  tab.click("Keep")
+  expect card(tab, "a")[6] == "The pulse went all the way through. 44% became heat on the way."
+
+  follow_link(tab, "/?row=right-2-5_wood-2-0_clay-10-0_rubber-20-10_steel-40-3")
+  tab.click("Keep")
+  expect card(tab, "b")[4] == "2 lifted from the right to 5°. Gaps of 0, 0 and 1.0 mm."
+  expect figures(tab, "#result-b") == "25 / 0 / 12 / 63"
+}
+
+test "two tabs share the list, and neither loses the other's result" {
+  set_time_limit(120s)
+  (first, second) = (swung("/?row={classic}"), swung("/"))
+  first.click("Keep")
+  second.click("Keep")
+  first.click("Remove A")
+  first.click("Keep")
+  for tab in [first, second] {
+    expect figures(tab, "#result-a") == "98 / 0 / 2" and figures(tab, "#result-b") == "34 / 18 / 48"
+  }
+}

@@ -1,0 +1,29 @@
+// The results that this browser has kept, and the one that's the baseline. This only reads the
+// desk, so it can't disturb a swing.
+import storage
+import widgets/toasts
+import ./album { Album, Letter }
+import ./desk
+import ./setup { Setup }
+import ./trial { Trial }
+
+live saved = storage.slot("results", Album())
+
+pub data Kept { key letter: Letter, setup: Setup }
+
+pub live kept =
+  Letter.all.filter_map(letter => { Kept { letter, setup: try @saved.value.get(letter) } })
+
+pub fn keep(found: Trial) {
+  swung = found.setup
+  match @saved.change(it => it.keep(swung)) {
+    :added(letter) => toasts.show("Kept as {letter.label}.", kind: :success)
+    :already(letter) => toasts.show("This row and lift are already kept as {letter.label}.")
+    :refused =>
+      toasts.show("Six results are kept already. Remove one to keep this.", kind: :warning)
+  }
+}
+
+pub fn keep_latest() { keep(desk.latest else return) }
+
+pub fn remove(letter: Letter) { @saved.change(it => it.remove(letter)) }
