@@ -1,5 +1,6 @@
 import widgets/toasts
 import ./chart { Chart }
+import ./comparison { Comparison }
 import ./controls { LiftSettings, Transport }
 import ./editor { Editor }
 import ./help { HelpButton }
@@ -37,7 +38,7 @@ view Page() {
       <Trophies/>
     </div>
     <div class="records"><Journal/></div>
-    <div class="results"><KeptList/></div>
+    <div class="results"><KeptList/><Comparison/></div>
     <toasts.ToastList/>
   </main>
 }

@@ -8,6 +8,7 @@ header input { width: 8rem; margin-inline-end: 6px; }
 
 .sheet { padding-inline-start: var(--chart-margin); }
 .sheet.stale { opacity: 0.45; }
+.sheet.still { width: calc(var(--chart-margin) + (100% - var(--chart-margin)) * var(--lanes) / var(--room)); }
 
 .lanes { display: grid; grid-auto-columns: minmax(0, 1fr); grid-auto-flow: column; margin: 0; padding: 0; list-style: none; }
 .lanes li { display: flex; flex-wrap: wrap; gap: 0 4px; align-items: center; justify-content: center; margin: 0; color: var(--quiet); font-size: 0.78rem; }
@@ -15,6 +16,7 @@ header input { width: 8rem; margin-inline-end: 6px; }
 
 .plot { position: relative; }
 .plot svg { display: block; width: 100%; height: clamp(180px, 24vh, 300px); border-radius: 6px; background: var(--night); cursor: ns-resize; }
+.still .plot svg { cursor: auto; }
 .lane { stroke: var(--hairline); vector-effect: non-scaling-stroke; }
 .ribbon { fill: currentColor; }
 .future { position: absolute; inset: 0; border-top: 1px solid var(--squeeze); background: #0d1118d8; pointer-events: none; }

@@ -14,7 +14,7 @@ pub view Chart() {
       <div class="sheet" class.stale={desk.is_chart_stale} style.--lanes={record.pulse.balls.size}>
         <Lanes pulse={record.pulse}/>
         <Plot pulse={record.pulse}/>
-        <Fates pulse={record.pulse}/>
+        <Fates pulse={record.pulse} progress={desk.chart_progress else 1.0}/>
       </div>
       <Legend pulse={record.pulse}/>
     } else if desk.current_lift.count == desk.balls.size {
@@ -23,6 +23,16 @@ pub view Chart() {
       <p class="blank">"Swing a ball, and the path of its pulse will be charted here."</p>
     }
   </section>
+}
+
+// A whole impact, which can't be scrubbed. Its lanes are as wide as those of a row of `room` balls,
+// so two of these have the same scale.
+pub view StillSheet(name: Literal, pulse: Pulse, room: Int, marked: List<Int>) {
+  <div class="sheet still" style.--lanes={pulse.balls.size} style.--room={room}>
+    <Lanes pulse={pulse}/>
+    <div class="plot"><Drawing pulse={pulse}/><Times pulse={pulse}/></div>
+    <Fates name="{name}-fate" pulse={pulse} marked={marked}/>
+  </div>
 }
 
 view Heading(pulse: Pulse) {
@@ -68,14 +78,10 @@ view Lanes(pulse: Pulse) {
 
 view Plot(pulse: Pulse) {
   var is_scrubbing = false
-  live width = lane_width * F64(pulse.balls.size)
 
   <div class="plot">
-    <svg
-      viewBox="0 0 {@width} {ribbons.height}"
-      preserveAspectRatio="none"
-      role="img"
-      aria-label="Where the energy was as the impact went on"
+    <Drawing
+      pulse={pulse}
       on.pointerdown={@is_scrubbing = event.button == 0}
       on.pointermove={if @is_scrubbing and not event.touch { desk.freeze(event.y / event.height) }}
       on.pointerup={
@@ -83,16 +89,30 @@ view Plot(pulse: Pulse) {
         @is_scrubbing = false
       }
       on.pointercancel={@is_scrubbing = false}
-    >
-      <Ribbons pulse={pulse}/>
-    </svg>
+    />
     <Playhead/>
-    for quarter in 0..=4 {
-      <span class="time" style.top="{quarter * 25}%">
-        {words.duration(pulse.at(F64(quarter) / 4.0).seconds)}
-      </span>
-    }
+    <Times pulse={pulse}/>
   </div>
+}
+
+view Drawing(pulse: Pulse, ...svg) {
+  <svg
+    viewBox="0 0 {lane_width * F64(pulse.balls.size)} {ribbons.height}"
+    preserveAspectRatio="none"
+    role="img"
+    aria-label="Where the energy was as the impact went on"
+    ...
+  >
+    <Ribbons pulse={pulse}/>
+  </svg>
+}
+
+view Times(pulse: Pulse) {
+  for quarter in 0..=4 {
+    <span class="time" style.top="{quarter * 25}%">
+      {words.duration(pulse.at(F64(quarter) / 4.0).seconds)}
+    </span>
+  }
 }
 
 view Ribbons(pulse: Pulse) {
@@ -121,12 +141,12 @@ view Legend(pulse: Pulse) {
   </p>
 }
 
-pub view Totals(outcome: Outcome, explains_white: Bool = false) {
+pub view Totals(outcome: Outcome, shows_idle: Bool = false, explains_white: Bool = false) {
   <ul class="legend" aria-label="Where the energy ended up">
     <li class="tone-onward">"{outcome.onward}% went on"</li>
     <li class="tone-back">"{outcome.back}% came back"</li>
     <li class="tone-heat">"{outcome.heat}% became heat"</li>
-    if outcome.idle > 0 { <li class="tone-idle">"{outcome.idle}% took no part"</li> }
+    if outcome.idle > 0 or shows_idle { <li class="tone-idle">"{outcome.idle}% took no part"</li> }
     if explains_white { <li class="tone-squeeze">"White is a squeeze"</li> }
   </ul>
 }

@@ -1,5 +1,6 @@
 // The controls that start, pause and slow a swing.
 import icons { Icon }
+import ./comparison { ComparisonLink }
 import ./desk { Pace }
 import ./lift { Lift, min_degrees }
 import ./pulse { Side }
@@ -19,6 +20,7 @@ pub view Transport() {
     </button>
     <button disabled={not desk.is_under_way} on.click={desk.stop()}>"Stop"</button>
     <button disabled={desk.latest is none} on.click={results.keep_latest()}>"Keep"</button>
+    <ComparisonLink/>
     <div class="pace">
       <span id="pace-label">"Slow motion"</span>
       <div class="segmented" role="group" aria-labelledby="pace-label">

@@ -11,6 +11,8 @@
 .fates li { container-type: inline-size; display: flex; flex-wrap: wrap; gap: 0 7px; place-content: start center; margin: 0; padding-inline: 9%; text-align: center; transition: opacity 0.3s; }
 .fates li + li { box-shadow: -1px 0 #3d4a5e; }
 .fates .ahead { opacity: 0.15; }
+.fates .marked { position: relative; padding-bottom: 12px; border-radius: 6px; outline: 1px dashed var(--squeeze); outline-offset: -1px; }
+.differs { position: absolute; bottom: -7px; left: calc(50% - 8px); width: 16px; border-radius: 8px; background: var(--squeeze); color: var(--night); font-size: 13px; font-weight: 700; line-height: 16px; }
 .fates small { font-size: 0.75rem; }
 
 /* A verdict can't wrap, so it may reach into the padding, and shrinks if it has to. */

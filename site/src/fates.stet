@@ -1,19 +1,23 @@
 // The foot of the chart, which says what became of the pulse at each contact.
-import ./desk
 import ./pulse { Fate, Passage, Pulse, Side, percent }
 import ./words
 
-pub view Fates(pulse: Pulse) {
+// The verdicts that lie beyond `progress` are dimmed. Those that are marked differ from another
+// chart's.
+pub view Fates(pulse: Pulse, name: HtmlName = "fate", progress: F64 = 1.0, marked: List<Int> = []) {
   live climaxes = List.filled_by(pulse.passages.size, contact => pulse.climax(contact))
 
   <ol class="fates">
     for contact, passage in pulse.passages key contact {
-      <li id="fate-{contact + 1}" class.ahead={(desk.chart_progress else 1.0) < @climaxes[contact]}>
+      <li id="{name}-{contact + 1}" class.ahead={progress < @climaxes[contact]} class.marked={marked.has(contact)}>
         <span class="sr-only">"At {words.contact_name(contact)}: "</span>
         <strong class="tone-{passage.fate().name}">
           <Mark fate={passage.fate()} heading={passage.heading}/>
           <span aria-hidden="true">{passage.fate().label}</span>
         </strong>
+        if marked.has(contact) {
+          <span class="differs" role="img" aria-label="This verdict differs">"≠"</span>
+        }
         if passage.fate() == :unreached {
           <Heat passage={passage}/>
         } else {

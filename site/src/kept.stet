@@ -1,4 +1,5 @@
 // The list of kept results.
+import icons { Icon }
 import ./album { Letter }
 import ./chart { Story, Totals }
 import ./controls { swing_in_view }
@@ -27,15 +28,25 @@ pub view KeptList() {
 
 view Card(letter: Letter, swung: Setup) {
   live found = trial.run(swung) else panic("a kept result has an impact")
+  live is_baseline = results.baseline_letter == letter
 
   fn rehang() {
     workshop.load(swung)
     swing_in_view()
   }
 
-  <li class="result" id="result-{letter.name}">
+  <li class="result" class.baseline={@is_baseline} id="result-{letter.name}">
     <header>
       <h3>{letter.label}</h3>
+      <button
+        class="small"
+        aria-label="Baseline {letter.label}"
+        aria-pressed={@is_baseline}
+        on.click={results.choose(if @is_baseline { none } else { @found })}
+      >
+        if @is_baseline { <Icon name={icons.check}/> }
+        "Baseline"
+      </button>
       <button class="small" aria-label="Rehang {letter.label}" on.click={rehang()}>"Rehang"</button>
       <button
         class="small ghost"

@@ -1,6 +1,6 @@
 import test_tabs { BrowserTab, css, open_tab, wait }
 import ./reading {
-  choose_impact, classic, figures, follow_link, hanging, letters, make_third_ball, swing_by, swung,
+  baseline_name, choose_impact, classic, figures, follow_link, hanging, letters, make_third_ball, swing_by, swung,
 }
 
 with test_tabs
@@ -65,12 +65,15 @@ test "six results are kept by letter, none of them twice, and they outlast a rel
   tab.click("Keep")
   expect tab.is_visible("Six results are kept already. Remove one to keep this.")
   expect letters(tab) == "ABCDEF" and tab.texts(css(".result")) == six
+  expect baseline_name(tab) == "F"
 
   tab.click("Remove B")
   expect letters(tab) == "ACDEF"
   tab.click("Keep")
   expect letters(tab) == "ABCDEF" and figures(tab, "#result-b") == figures(tab, ".chart")
   expect card(tab, "b")[2] == "clay 200 g"
+
+  expect baseline_name(tab) == "B"
 
   now = tab.texts(css(".result"))
   expect now[0] == six[0] and now[2..] == six[2..]

@@ -84,3 +84,19 @@ pub fn figures(tab: BrowserTab, selector: Str) -> Text {
   items = tab.texts(css("{selector} .legend li:not(.tone-squeeze)"))
   items.map(item => Text(item.cut('%').0)).join(" / ")
 }
+
+// The baseline's name, or none if there's no comparison.
+pub fn baseline_name(tab: BrowserTab) -> Text? {
+  heading = try tab.texts(css("#baseline h3")).first()
+  try heading.strip_prefix("Baseline: ")
+}
+
+// The verdicts that are marked in one half of the comparison, as in "4 split" for the fourth.
+pub fn marks(tab: BrowserTab, half: Str) -> List<Text> {
+  var found = List<Text>()
+  for i, verdict in tab.texts(css("#{half} .fates strong")) {
+    if tab.texts(css("#{half}-fate-{i + 1} .differs")) == ["≠"] { found.push("{i + 1} {verdict}") }
+  }
+
+  found
+}

@@ -7,23 +7,41 @@ import ./desk
 import ./setup { Setup }
 import ./trial { Trial }
 
-live saved = storage.slot("results", Album())
+live saved = storage.slot("results", Album(), on.outside_change: drop_removed_baseline())
 
 pub data Kept { key letter: Letter, setup: Setup }
 
-pub live kept =
-  Letter.all.filter_map(letter => { Kept { letter, setup: try @saved.value.get(letter) } })
+pub live kept = Letter.all.filter_map(letter => {
+  Kept { letter, setup: try @saved.value.get(letter) }
+})
+
+// Each tab has a baseline of its own.
+pub var baseline: Trial? = none
+pub live baseline_letter = if @baseline is some(found) { @saved.value.letter_of(found.setup) } else { none }
+
+pub fn choose(wanted: Trial?) { @baseline = wanted }
 
 pub fn keep(found: Trial) {
   swung = found.setup
   match @saved.change(it => it.keep(swung)) {
     :added(letter) => toasts.show("Kept as {letter.label}.", kind: :success)
     :already(letter) => toasts.show("This row and lift are already kept as {letter.label}.")
-    :refused =>
+    :refused => {
       toasts.show("Six results are kept already. Remove one to keep this.", kind: :warning)
+      return
+    }
   }
+
+  choose(found)
 }
 
 pub fn keep_latest() { keep(desk.latest else return) }
 
-pub fn remove(letter: Letter) { @saved.change(it => it.remove(letter)) }
+pub fn remove(letter: Letter) {
+  @saved.change(it => it.remove(letter))
+  drop_removed_baseline()
+}
+
+fn drop_removed_baseline() {
+  if @baseline_letter is none { choose(none) }
+}

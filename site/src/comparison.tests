@@ -1,0 +1,92 @@
+import test_tabs { BrowserTab, css, open_tab, wait }
+import ./reading {
+  baseline_name, choose_impact, classic, figures, letters, make_third_ball, marks, swing_by, swung,
+}
+
+with test_tabs
+
+fn keeping(code: Str) -> BrowserTab {
+  tab = open_tab("/?row={code}")
+  tab.set_frame_rate(20)
+  wait(1100ms)
+  tab.click("Keep")
+  tab
+}
+
+test "the comparison follows each new swing, and marks the verdicts that differ" {
+  set_time_limit(120s)
+  tab = keeping(classic)
+  expect baseline_name(tab) == "A" and marks(tab, "latest").is_empty()
+
+  make_third_ball(tab, "Wood")
+  expect figures(tab, "#latest") == "98 / 0 / 2"
+  swing_by(tab, "Swing")
+  expect figures(tab, "#baseline") == "98 / 0 / 2" and figures(tab, "#latest") == "67 / 3 / 30"
+  expect marks(tab, "baseline") == ["4 through"] and marks(tab, "latest") == ["4 split"]
+
+  tab.click("Clay")
+  swing_by(tab, "Swing")
+  expect marks(tab, "baseline") == ["2 through", "3 through", "4 through"]
+  expect marks(tab, "latest").size == 3 and tab.count(css(".chart .differs")) == 0
+}
+
+// The chart dims the verdicts that slow motion hasn't come to.
+test "each half shows all that the chart does for its first impact, whatever is charted since" {
+  set_time_limit(120s)
+  parts =
+    ":is(.story, .lanes li, .time, .fates strong, .fates small, .legend li:not(.tone-squeeze))"
+  tab = keeping("left-1-30" + "_wood-10-0".repeat(5))
+  wooden = tab.texts(css(".chart {parts}"))
+  expect wooden[0] == "The pulse went all the way through. 44% became heat on the way."
+
+  swing_by(tab, "Odds and ends")
+  mixed = tab.texts(css(".chart {parts}"))
+  expect tab.count(css(".chart .ahead")) > 0 and tab.count(css("#comparison .ahead")) == 0
+  tab.click("Off")
+  wait(6s)
+  choose_impact(tab, 2)
+  expect tab.texts(css("#baseline {parts}")) == wooden
+    and tab.texts(css("#latest {parts}")) == mixed
+}
+
+test "another result can be the baseline, or none, and removing the baseline leaves none" {
+  set_time_limit(120s)
+  tab = keeping(classic)
+  swing_by(tab, "Odds and ends")
+  tab.click("Keep")
+  expect baseline_name(tab) == "B" and tab.attribute("Baseline B", "aria-pressed") == "true"
+  tab.click("Baseline A")
+  expect baseline_name(tab) == "A" and figures(tab, "#baseline") == "98 / 0 / 2"
+  tab.click("Baseline A")
+  expect baseline_name(tab) is none
+
+  // Keeping B again adds nothing, but it isn't refused.
+  tab.click("Keep")
+  expect baseline_name(tab) == "B"
+  tab.click("Stop comparing")
+  expect baseline_name(tab) is none and letters(tab) == "AB"
+
+  tab.click("Baseline B")
+  tab.click("Remove A")
+  expect baseline_name(tab) == "B"
+  tab.click("Remove B")
+  expect baseline_name(tab) is none and letters(tab) == ""
+}
+
+test "each tab has its own baseline, and loses it if the other removes that result" {
+  set_time_limit(120s)
+  (first, second) = (keeping(classic), keeping("left-1-30_steel-2-0_steel-40-0"))
+  expect baseline_name(first) == "A" and baseline_name(second) == "B"
+  second.click("Remove A")
+  expect baseline_name(first) is none and baseline_name(second) == "B"
+}
+
+test "the comparison says when the latest swing has no impact" {
+  tab = keeping(classic)
+  tab.click("Swing")
+  wait(900ms)
+  expect tab.texts(css(".missing")) == ["This swing has no impact yet."]
+  tab.click("Stop")
+  expect tab.texts(css(".missing")) == ["This swing has no impact, so there’s nothing to compare."]
+  expect figures(tab, "#baseline") == "98 / 0 / 2"
+}
