@@ -20,18 +20,20 @@ pub fn lines(pulse: Pulse) -> List<Line> {
   var all = List.filled_by(pulse.balls.size, i => {
     (ball, before, after) = (pulse.balls[i], pulse.before[i], pulse.after[i])
     name = "{i + 1}. {ball.material.label}, {ball.grams()} g"
-    velocity = change(before.meters_a_second() * 100.0, after.meters_a_second() * 100.0)
-    line(name, velocity, [before], [after])
+    line(name, "{velocity(before)} → {velocity(after)}", [before], [after])
   })
 
   all.push(line("The whole row", "", pulse.before, pulse.after))
   all
 }
 
-fn line(name: Str, velocity: Str, before: [Body], after: [Body]) -> Line {
+// In centimeters a second.
+pub fn velocity(body: Body) -> Text { figure(body.meters_a_second() * 100.0) }
+
+fn line(name: Str, velocities: Str, before: [Body], after: [Body]) -> Line {
   Line {
     name,
-    velocity,
+    velocity: velocities,
     momentum: change(gram_meters_a_second(before), gram_meters_a_second(after)),
     energy: change(millijoules(before), millijoules(after)),
   }

@@ -9,3 +9,6 @@
 .headline { font-size: 1rem; font-weight: 600; }
 
 .missing { display: grid; place-content: center; min-height: 6rem; padding: 1rem; border: 1px dashed var(--hairline); border-radius: 8px; color: var(--quiet); text-align: center; }
+
+/* This is about as tall as the findings, so that the page hardly shifts between swings. */
+.reserved { height: 15rem; }

@@ -2,9 +2,12 @@
 import ./chart { StillSheet, Story, Totals }
 import ./contrast
 import ./desk
+import ./findings { Findings }
 import ./results
 import ./trial { Trial }
 import ./words
+
+live is_impact_due = desk.phase == :swinging and desk.swung?.has_impact() == true
 
 // The comparison is far down the page, so this leads there from the cradle.
 pub view ComparisonLink() {
@@ -31,12 +34,17 @@ pub view Comparison() {
         <p class="missing">{why_missing()}</p>
       }
     </div>
+    if desk.latest is some(latest) {
+      <Findings baseline={baseline} latest={latest}/>
+    } else if @is_impact_due {
+      <div class="reserved"></div>
+    }
   </section>
 }
 
 fn why_missing() -> Str {
-  swung = desk.swung else return "There’s no swing to compare yet. Press Swing."
-  if desk.phase == :swinging and swung.has_impact() { return "This swing has no impact yet." }
+  if desk.swung is none { return "There’s no swing to compare yet. Press Swing." }
+  if @is_impact_due { return "This swing has no impact yet." }
   "This swing has no impact, so there’s nothing to compare."
 }
 

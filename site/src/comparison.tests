@@ -1,17 +1,9 @@
-import test_tabs { BrowserTab, css, open_tab, wait }
+import test_tabs { css, wait }
 import ./reading {
-  baseline_name, choose_impact, classic, figures, letters, make_third_ball, marks, swing_by, swung,
+  baseline_name, choose_impact, classic, figures, keeping, letters, make_third_ball, marks, swing_by,
 }
 
 with test_tabs
-
-fn keeping(code: Str) -> BrowserTab {
-  tab = open_tab("/?row={code}")
-  tab.set_frame_rate(20)
-  wait(1100ms)
-  tab.click("Keep")
-  tab
-}
 
 test "the comparison follows each new swing, and marks the verdicts that differ" {
   set_time_limit(120s)

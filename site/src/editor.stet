@@ -7,6 +7,7 @@ import ./cradle { max_balls, min_balls }
 import ./desk
 import ./setup { moved }
 import ./sphere { Bead }
+import ./words
 import ./workshop
 
 data Chip { id: Int, at: Int, ball: Ball }
@@ -96,7 +97,7 @@ view BallSettings(at: Int, ball: Ball) {
   if at < desk.balls.size - 1 {
     <Slider
       label="Gap to next"
-      reading={if ball.gap == 0 { "touching" } else { "{ball.gap_millimeters().to_fixed(1)} mm" }}
+      reading={words.gap(ball.gap)}
       low={0}
       high={max_gap}
       level={ball.gap}

@@ -100,3 +100,21 @@ pub fn marks(tab: BrowserTab, half: Str) -> List<Text> {
 
   found
 }
+
+pub fn what_differs(tab: BrowserTab) -> List<Text> { tab.texts(css("#differences li")) }
+
+// The lines of one of the comparison's tables, with a space between cells.
+pub fn table_lines(tab: BrowserTab, id: Str) -> List<Text> {
+  columns = tab.count(css("#{id} thead th"))
+  if columns == 0 { return [] }
+  tab.texts(css("#{id} tbody :is(th, td)")).chunks(columns).map(cells => cells.join(" "))
+}
+
+// A page that has swung this row as far as its first impact, and kept it.
+pub fn keeping(code: Str) -> BrowserTab {
+  tab = open_tab("/?row={code}")
+  tab.set_frame_rate(20)
+  wait(1100ms)
+  tab.click("Keep")
+  tab
+}

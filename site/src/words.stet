@@ -1,4 +1,6 @@
 // How the page words its figures.
+import ./ball { Gap, grams_per_step }
+import ./contrast { Difference }
 import ./pulse { Fate, Pulse, Side }
 import ./setup { Setup }
 
@@ -24,6 +26,29 @@ pub fn roughly(number: F64) -> Text {
 expect roughly(12_845.0) == "12,000" and roughly(7.2) == "7"
 
 pub fn contact_name(contact: Int) -> Text { "{contact + 1}–{contact + 2}" }
+
+pub fn gap(steps: Gap) -> Text {
+  if steps == 0 { "touching" } else { "{(F64(steps) / 10.0).to_fixed(1)} mm" }
+}
+
+pub fn signed(points: Int) -> Text {
+  if points > 0 { "+{points}" } else if points < 0 { "−{-points}" } else { "0" }
+}
+
+pub fn difference(found: Difference) -> Text {
+  match found {
+    :length(from, to) => "The row: {from} balls → {to} balls"
+    :material(at, from, to) => "Ball {at + 1}: {from.name} → {to.name}"
+    :weight(at, from, to) => "Ball {at + 1}: {from * grams_per_step} g → {to * grams_per_step} g"
+    :gap(at, from, to) => "Gap after ball {at + 1}: {gap(from)} → {gap(to)}"
+    :side(from, to) => "Lifted from: {from.name} → {to.name}"
+    :count(from, to) => "Balls lifted: {from} → {to}"
+    :angle(from, to) => "Angle: {from}° → {to}°"
+  }
+}
+
+expect difference(:weight(1, 5, 40)) == "Ball 2: 50 g → 400 g"
+expect difference(:side(:left, :right)) == "Lifted from: left → right"
 
 // The lift and the gaps, which a picture of the balls doesn't show.
 pub fn setting(swung: Setup) -> Text {
