@@ -19,12 +19,15 @@ pub view ComparisonLink() {
 
 pub view Comparison() {
   baseline = results.baseline else return
-  name = results.baseline_letter?.label else ""
+  name = results.baseline_letter?.label else "Shared"
 
   <section class="panel" id="comparison" aria-label="The comparison">
     <header>
       <h2>"{name} against the latest swing"</h2>
-      <button class="small ghost" on.click={results.choose(none)}>"Stop comparing"</button>
+      if results.baseline_letter is none {
+        <button class="small" on.click={results.keep(baseline)}>"Keep the shared result"</button>
+      }
+      <button class="small ghost" on.click={results.choose_none()}>"Stop comparing"</button>
     </header>
     <div class="pair">
       <Half name="baseline" title="Baseline: {name}" shown={baseline} other={desk.latest}/>

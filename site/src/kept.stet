@@ -42,7 +42,7 @@ view Card(letter: Letter, swung: Setup) {
         class="small"
         aria-label="Baseline {letter.label}"
         aria-pressed={@is_baseline}
-        on.click={results.choose(if @is_baseline { none } else { @found })}
+        on.click={if @is_baseline { results.choose_none() } else { results.choose(@found) }}
       >
         if @is_baseline { <Icon name={icons.check}/> }
         "Baseline"

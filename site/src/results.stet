@@ -7,7 +7,7 @@ import ./desk
 import ./setup { Setup }
 import ./trial { Trial }
 
-live saved = storage.slot("results", Album(), on.outside_change: drop_removed_baseline())
+live saved = storage.slot("results", Album(), on.outside_change: follow_album())
 
 pub data Kept { key letter: Letter, setup: Setup }
 
@@ -19,7 +19,17 @@ pub live kept = Letter.all.filter_map(letter => {
 pub var baseline: Trial? = none
 pub live baseline_letter = if @baseline is some(found) { @saved.value.letter_of(found.setup) } else { none }
 
-pub fn choose(wanted: Trial?) { @baseline = wanted }
+// Whether the baseline came from a link, and hasn't been kept since.
+var is_shared = false
+
+// A result that's kept goes by the code that it was kept with, which may have another last gap.
+pub fn choose(found: Trial) {
+  own = @kept.first_where(each => each.setup.is_same_as(found.setup))
+  @baseline = Trial { ..found, setup: own?.setup else found.setup }
+  @is_shared = own is none
+}
+
+pub fn choose_none() { @baseline = none }
 
 pub fn keep(found: Trial) {
   swung = found.setup
@@ -39,9 +49,14 @@ pub fn keep_latest() { keep(desk.latest else return) }
 
 pub fn remove(letter: Letter) {
   @saved.change(it => it.remove(letter))
-  drop_removed_baseline()
+  follow_album()
 }
 
-fn drop_removed_baseline() {
-  if @baseline_letter is none { choose(none) }
+// Removing the baseline leaves none, whichever tab removes it.
+fn follow_album() {
+  if @baseline_letter is not none {
+    @is_shared = false
+  } else if not @is_shared {
+    choose_none()
+  }
 }
