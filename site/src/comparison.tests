@@ -1,6 +1,7 @@
-import test_tabs { css, wait }
+import test_tabs { BrowserTab, css, wait }
 import ./reading {
-  baseline_name, choose_impact, classic, figures, keeping, letters, make_third_ball, marks, swing_by,
+  baseline_name, choose_impact, classic, compared, figures, keeping, letters, make_third_ball,
+  marks, numbers, swing_by,
 }
 
 with test_tabs
@@ -81,4 +82,48 @@ test "the comparison says when the latest swing has no impact" {
   tab.click("Stop")
   expect tab.texts(css(".missing")) == ["This swing has no impact, so there’s nothing to compare."]
   expect figures(tab, "#baseline") == "98 / 0 / 2"
+}
+
+const eight =
+  "left-1-30_steel-10-0_wood-20-2_rubber-10-0_steel-30-2_wood-10-0_rubber-20-1_steel-5-0_clay-10-0"
+
+// The first ball's ribbon begins with all of the energy that takes part, so its width gives the
+// pixels that all of the energy would have.
+fn full_ribbon(tab: BrowserTab, half: Str, lane: Int) -> F64 {
+  ribbon = "#{half} .ribbon.tone-onward[data-center='{lane * 100 - 50}']"
+  xs = numbers(tab, ribbon, "points").chunks(2).map(corner => corner[0])
+  share = ((xs.max() else 0.0) - (xs.min() else 0.0)) / 90.0
+  tab.bounding_box(css(ribbon)).width / share
+}
+
+test "the charts have one scale, and are side by side at 1280 px and stacked on a phone" {
+  set_time_limit(120s)
+  (row, lane, baseline) = each(
+    ("left-2-5_steel-40-10_rubber-20-0_clay-10-0_wood-2-0", 2, classic),
+    (eight, 1, "left-1-30_steel-2-0_steel-40-0"),
+    (classic, 1, eight),
+  )
+  tab = compared(row, baseline)
+  tab.click("Keep the shared result")
+  for width in [1280, 360] {
+    tab.resize(width, 800)
+    expect full_ribbon(tab, "baseline", 1).is_near(full_ribbon(tab, "latest", lane), 0.1)
+    expect not tab.overflows_horizontally(css("html"))
+    expect not tab.overflows_horizontally(css("#comparison *:has(> table)"))
+
+    [first, second] = tab.bounding_boxes(css("#comparison .plot")) else panic("not two charts")
+    if width == 1280 {
+      expect first.y == second.y and first.x + first.width < second.x
+    } else {
+      expect first.x == second.x and first.y + first.height < second.y
+    }
+  }
+}
+
+test "a button by the cradle brings the comparison into view" {
+  tab = compared(classic, eight)
+  tab.resize(360, 700)
+  tab.click("See the comparison")
+  wait(1s)
+  expect 0.0 <= tab.bounding_box(css("#comparison")).y + 1.0 < 350.0
 }

@@ -1,6 +1,6 @@
 // Measures the chart's text in Chromium.
 import test_tabs { BrowserTab, css, open_tab, wait }
-import ./reading { choose_impact }
+import ./reading { choose_impact, compared }
 
 with test_tabs
 
@@ -18,9 +18,9 @@ fn charted(address: Str, impact: Int) -> BrowserTab {
 }
 
 // The fewest pixels across the page from any of these under one contact to any under the next.
-fn least_gap(tab: BrowserTab, selector: Str) -> F64 {
-  boxes = List.filled_by(tab.count(css(".fates li")), contact => {
-    tab.bounding_boxes(css("#fate-{contact + 1} {selector}"))
+fn least_gap(tab: BrowserTab, selector: Str, chart: Str = ".chart") -> F64 {
+  boxes = List.filled_by(tab.count(css("{chart} .fates li")), contact => {
+    tab.bounding_boxes(css("{chart} .fates li:nth-child({contact + 1}) {selector}"))
   })
 
   var least = F64.infinity()
@@ -70,5 +70,20 @@ test "contacts stay apart and names stay whole, for any length of row in any win
     expect least_gap(tab, "small") >= 6.0 and least_gap(tab, "strong span") >= 3.0
     expect not tab.overflows_horizontally(css(".fates li"))
     expect_whole_words(tab)
+  }
+}
+
+// The two charts come side by side at about 1,160 px, and are narrowest there.
+test "contacts stay apart in the comparison too" {
+  set_time_limit(120s)
+  tab = compared("left-1-30" + "_steel-10-0".repeat(each(3, 8)), full_row["/?row=".size..])
+  for width in [360, 390, 640, 641, 993, 1150, 1160, 1170, 1180, 1280, 1600] {
+    tab.resize(width, 800)
+    for half in ["#baseline", "#latest"] {
+      expect least_gap(tab, "small", chart: half) >= 6.0
+      expect least_gap(tab, "strong span", chart: half) >= 3.0
+    }
+
+    expect not tab.overflows_horizontally(css("html"))
   }
 }

@@ -118,3 +118,11 @@ pub fn keeping(code: Str) -> BrowserTab {
   tab.click("Keep")
   tab
 }
+
+// A page that has opened a link with a baseline, and swung as far as its first impact.
+pub fn compared(row: Str, baseline: Str) -> BrowserTab {
+  tab = open_tab("/?row={row}&vs={baseline}")
+  tab.set_frame_rate(20)
+  wait(1100ms)
+  tab
+}

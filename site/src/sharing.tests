@@ -1,8 +1,8 @@
 import json
-import test_tabs { BrowserTab, css, open_blank_tab, open_tab, wait }
+import test_tabs { css, open_blank_tab, open_tab, wait }
 import ./album { Letter }
 import ./reading {
-  baseline_name, classic, figures, follow_link, hanging, keeping, letters, swing_by, table_lines,
+  baseline_name, classic, compared, figures, follow_link, hanging, keeping, letters, swing_by, table_lines,
   what_differs,
 }
 
@@ -38,13 +38,6 @@ test "a damaged link says so, and shows the usual row" {
 }
 
 const rebound = "left-1-30_steel-2-0_steel-40-0"
-
-fn compared(row: Str, baseline: Str) -> BrowserTab {
-  tab = open_tab("/?row={row}&vs={baseline}")
-  tab.set_frame_rate(20)
-  wait(1100ms)
-  tab
-}
 
 test "the address and the copied link have the baseline while there is one" {
   tab = keeping(rebound)

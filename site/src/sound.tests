@@ -5,7 +5,7 @@ import ./clack { clacks_between }
 import ./experiments
 import ./link
 import ./pulse { Pulse, Side }
-import ./reading { choose_impact }
+import ./reading { ball_x, choose_impact, classic }
 import ./samples { are_near, drawn_setup, listed_pulses }
 import ./setup { Setup }
 
@@ -149,4 +149,34 @@ test "dragging forward through an impact sounds the clacks that are passed"
   expect heard().size == 4
   tab.type("Moment in the impact", "0")
   expect heard().size == 4
+}
+
+// Both tabs swing the same row at the same time, but only one is meddled with, and has its sound on.
+test "keeping, comparing and removing don't disturb a swing, make a clack or meet a challenge"
+    with test_tabs, Speaker = Ear {} {
+  set_time_limit(120s)
+  pace = each("Slow", "Off")
+  plain = open_tab("/?row={classic}", browser: "phone")
+  busy = open_tab("/?row={classic}&vs=left-1-30_steel-2-0_steel-40-0")
+  for tab in [plain, busy] { tab.click(pace) }
+  busy.click("Sound")
+  wait(1100ms)
+
+  watched = css(":is(.stopwatch, .chart, .records)")
+  for button in [
+    "Keep the shared result", "Keep", "Baseline A", "Keep", "Stop comparing", "Baseline B",
+    "Remove A", "Remove B",
+  ] {
+    before = heard().size
+    busy.click(button)
+    expect heard().size == before
+    wait(500ms)
+    expect ball_x(busy, 5) == ball_x(plain, 5) and busy.texts(watched) == plain.texts(watched)
+  }
+
+  busy.click("Off")
+  sit_out(busy)
+  wait(50ms)
+  due = listed_pulses(ready_made("The classic"), 100)[..listed(busy)].flat_map(clacks_of)
+  expect heard().size == due.size and busy.is_visible("0 of 5") and busy.is_disabled("Undo")
 }
