@@ -125,8 +125,9 @@ fn Player.release(edit self) {
   proved require @slow_motion is none
   claim @swung == old @setup() and @cradle == old @setup().lifted() and @records.is_empty()
 
-  @swung = @setup()
-  @cradle = @setup().lifted()
+  chosen_setup = @setup()
+  @cradle = chosen_setup.lifted()
+  @swung = chosen_setup
   @phase = :swinging
   @kept_flight = @cradle.highest_flight()
   @records.clear()

@@ -24,9 +24,9 @@ var is_shared = false
 
 // A result that's kept goes by the code that it was kept with, which may have another last gap.
 pub fn choose(found: Trial) {
-  own = @kept.first_where(each => each.setup.is_same_as(found.setup))
-  @baseline = Trial { ..found, setup: own?.setup else found.setup }
-  @is_shared = own is none
+  at = @kept.find_where(each => each.setup.is_same_as(found.setup))
+  @baseline = if at is some(i) { Trial { ..found, setup: @kept[i].setup } } else { found }
+  @is_shared = at is none
 }
 
 pub fn choose_none() { @baseline = none }
