@@ -6,7 +6,6 @@ import ./controls { swing_in_view }
 import ./results
 import ./setup { Setup }
 import ./sphere { Bead }
-import ./trial
 import ./words
 import ./workshop
 
@@ -20,14 +19,16 @@ pub view KeptList() {
       <p class="note">"Press Keep after a swing, and the next one will be compared with it."</p>
     } else {
       <ul class="cards">
-        for each in results.kept { <Card letter={each.letter} swung={each.setup}/> }
+        for each in results.kept {
+          <Card key={each.setup} letter={each.letter} swung={each.setup}/>
+        }
       </ul>
     }
   </section>
 }
 
 view Card(letter: Letter, swung: Setup) {
-  live found = trial.run(swung) else panic("a kept result has an impact")
+  var found = results.trial_of(swung)
   live is_baseline = results.baseline_letter == letter
 
   fn rehang() {

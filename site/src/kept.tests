@@ -1,6 +1,7 @@
-import test_tabs { BrowserTab, css, open_tab, wait }
+import test_tabs { BrowserTab, css, open_tab, role, wait }
 import ./reading {
-  baseline_name, choose_impact, classic, figures, follow_link, hanging, letters, make_third_ball, swing_by, swung,
+  baseline_name, choose_impact, classic, figures, follow_link, hanging, keeping, letters,
+  make_third_ball, swing_by, swung,
 }
 
 with test_tabs
@@ -103,4 +104,18 @@ test "two tabs share the list, and neither loses the other's result" {
   for tab in [first, second] {
     expect figures(tab, "#result-a") == "98 / 0 / 2" and figures(tab, "#result-b") == "34 / 18 / 48"
   }
+}
+
+test "a card follows its letter when another tab gives that to another result" {
+  tab = keeping(classic)
+  tab.store(:local, "results", `{"codes":[["a","left-1-30_steel-2-0_steel-40-0"]]}`)
+  expect figures(tab, "#result-a") == "18 / 81 / 1" and baseline_name(tab) is none
+}
+
+test "if the browser can't save a result, the page says so and still compares it" {
+  tab = open_tab("/?row={classic}")
+  tab.set_storage_full(true)
+  wait(1100ms)
+  tab.click("Keep")
+  expect tab.has_text(role(:alert), "couldn't be saved") and baseline_name(tab) == "A"
 }

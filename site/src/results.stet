@@ -31,6 +31,13 @@ pub fn choose(found: Trial) {
 
 pub fn choose_none() { @baseline = none }
 
+// A long impact takes a while to work out, which would stall a swing. One that has just been kept
+// is the baseline, so that's used.
+pub fn trial_of(swung: Setup) -> Trial {
+  if @baseline is some(found) and found.setup == swung { return found }
+  trial.run(swung) else panic("a kept result has an impact")
+}
+
 pub fn keep(found: Trial) {
   swung = found.setup
   match @saved.change(it => it.keep(swung)) {
