@@ -3,6 +3,7 @@
 A desk cradle on which you hang two to eight balls of steel, wood, rubber and clay, from 20 g to
 400 g, with gaps of up to 1 mm. At each impact time slows, and you watch the squeeze pass from ball
 to ball. A chart under the row shows where the pulse went through, split, turned back or died.
+Keep a result, and the next swing is compared with it.
 
 It's a web page of HTML and SVG, written in Stet. Stet's pages are experimental, and this one has
 been tried only in Chromium.
@@ -43,7 +44,7 @@ been tried only in Chromium.
   none. If replaying one impact breaks into another's slow motion, the rest of that one's clacks
   come when the swing goes on. Stopping the swing drops them.
 - **Undo** takes back one change to the row, or one run of a slider between swings. It leaves the
-  lift alone, unless the change was to one of the rows to try.
+  lift alone, unless the change was to one of the rows to try, or was a Rehang.
 - The address holds your row, so it can be shared. The browser remembers which challenges you've met.
 - **How it works** explains the chart and the comparison, and lists the keys.
 
@@ -58,9 +59,10 @@ been tried only in Chromium.
 - **Rehang** sets a result up and swings it, as one step for Undo.
 - One result at most is the baseline. Keep makes its result the baseline, unless it's refused, and
   you can choose another or none. Removing the baseline leaves none, even if another tab removes it.
-- The comparison sets the baseline against the latest swing's first impact. It has both charts, what
-  differs, the change in each total, and each ball's leaving velocity. Equal shares have equally wide
-  ribbons, so a shorter row has a narrower chart. Each chart has its own times.
+- The comparison is at the foot of the page, and sets the baseline against the latest swing's first
+  impact. It has both charts, what differs, the change in each total, and each ball's leaving
+  velocity. Equal shares have equally wide ribbons, so a shorter row has a narrower chart. Each chart
+  has its own times.
 - Balls and contacts are matched by number, whichever side was lifted. A contact is marked if its
   verdict is another word, and not if it only faces the other way. Rows of different lengths aren't
   matched.
@@ -100,8 +102,18 @@ These are proved, for every row and every swing:
 - **The chart's totals add up to 100,** and none is negative.
 - **A contact never reads "died" unless its heat is a third or more of its four figures.** That it
   does read so when it should is only tested.
+- **Each change in a total is the difference of the two results' totals, and the changes add up to
+  zero.** "Took no part" is left out only if both have 0%.
+- **Nothing is said to differ in just those cases where Keep calls two results the same.** What counts
+  as the same, and which differences are listed, is only tested. In rows of one length, a contact is
+  marked if and only if its verdicts differ, and in others none is.
+- **Keeping or removing a result leaves the others as they were.** A new one's code is saved under the
+  first free letter, unless one of those kept is the same. It's refused only if it's new and six are
+  kept. That a code reads back as its row and lift is only tested.
+- **A swing begins from the whole-degree lift that's remembered with it,** even if it was dragged, and
+  its impacts are those of the row that's remembered.
 
-They hold because floats only propose what happens. A ledger makes each push in whole numbers. It
+The rules of motion hold because floats only propose what happens. A ledger makes each push in whole numbers. It
 checks every push against the energy that the squeeze has stored, and cuts down one that's too
 large. Likewise, a swinging ball is stopped at its neighbor's surface, and a ball that would be
 drawn across its neighbor is moved clear.
@@ -120,6 +132,14 @@ This is where the proofs stop:
 
 These are only tested:
 
+- **A result shows exactly the figures that its row and lift give when swung,** also after a reload
+  or through a link. Only the row and lift are saved, and the impact is worked out again. In drawn
+  swings, it's equal in every figure to the one that the page lists.
+- **Keeping, comparing or removing never disturbs the swing, makes a clack or meets a challenge.** A
+  page on which that's done is compared with one that's left alone. Which result is the baseline is
+  only tested too.
+- The two compared charts have one scale, and the page doesn't scroll sideways. That's measured at
+  1280 px and at 360 px.
 - **How a pulse divides follows from the weights, materials and gaps.** Any two balls are compared
   with the textbook's formula for their speeds, and with Hertz's for their dent and their time in
   contact. Five touching spheres are compared with their known speeds. Whole swings, of two to eight
@@ -161,6 +181,7 @@ These are only tested:
   new velocities, and then each ball goes on from where it was. Balls that are more than 2.5 mm
   apart meet in a later impact, and so may those that need over 15 ms to cross a gap. An impact is
   cut off after a quarter of a second. Working out such a long one can stall the page for about 0.3 s.
+  Kept results are worked out as the page opens, so six of the longest delay that by about 2 s.
 - After a swing's first impact, a rattle is worked out, but isn't slowed or listed. That's an impact
   that changes no ball's velocity by 6 cm/s, nor by enough to give a still ball 2% of the swing's
   energy. Balls that meet at under 3 mm/s only lean on each other. Once no ball swings as far as
@@ -175,9 +196,12 @@ These are only tested:
 ## The code
 
 It's all in site/src. The rules have no vars or views, and read best in this order: `ball`, `ledger`,
-`contact`, `impact`, `pendulum`, `cradle`, `lift`, `pulse` and `player`. `desk` and `workshop` hold
-the page's main state, and `app` puts the views together. The plain model is plain_model.tests.
+`contact`, `impact`, `pendulum`, `cradle`, `lift`, `pulse` and `player`, and then `trial`, `album`
+and `contrast` for kept results. `desk`, `workshop` and `results` hold the page's main state, and
+`app` puts the views together. The plain model is plain_model.tests.
 
 The page uses Stet's look, icons, sortable list, data table, undo history, dialog, toasts and
 shortcuts. It leaves extra/sortable/dragging, which is made for lifting a thing by resting a finger
 on it, since a ball should move at once. There's no part for charts, so the chart is drawn by hand.
+It leaves extra/diff_view, which compares text and not rows of balls. The kept results are cards, and
+not a data table, since each has a picture and a headline and there's nothing to sort.

@@ -75,6 +75,26 @@ view Explanation() {
       <dd>{meaning(fate)}</dd>
     }
   </dl>
+  <p>
+    "A pulse can lose a little at every contact. "
+    "So a headline that doesn’t say “died” ends with the heat, if that’s 33% or more."
+  </p>
+  <h3>"Keeping and comparing"</h3>
+  <p>
+    "Keep saves the latest swing’s first impact, with the row and lift that made it. "
+    "This browser remembers six results, A to F, and Rehang swings one again. "
+    "A dragged ball is let go from the whole degree that Angle shows, so any swing can be repeated."
+  </p>
+  <p>
+    "The result that you keep becomes the baseline, or you can choose another. "
+    "At the foot of the page, it’s set against the first impact of each new swing. "
+    "Equal shares have equally wide ribbons in both charts, but each has its own times. "
+    "Balls and contacts are matched by number, if the rows are equally long, and ≠ marks a verdict that differs."
+  </p>
+  <p>
+    "While there’s a baseline, Copy link includes it. "
+    "Someone who hasn’t kept it sees it as “Shared”, and can keep it too."
+  </p>
 }
 
 table meaning(fate: Fate) -> Str {

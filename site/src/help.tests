@@ -19,7 +19,7 @@ test "the keys do what the help says" {
   tab.press("ctrl+z")
   expect hanging(tab) == "steel steel steel steel steel"
   tab.press("?")
-  expect tab.is_visible("Reading the chart")
+  expect tab.is_visible("Reading the chart") and tab.is_visible("Keeping and comparing")
   tab.click("Close")
   expect not tab.is_visible("Reading the chart")
 }

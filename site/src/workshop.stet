@@ -8,7 +8,7 @@ import ./setup { Setup, moved, with_twin, without }
 
 type Slide = weight(ball: Int) | gap(ball: Int)
 
-// What was there before a change. It has a lift only if the change was to a ready-made row.
+// What was there before a change. It has a lift only if a whole setup was loaded.
 data Earlier { balls: Row, lift: Lift? = none }
 
 var history = History<Earlier>.new()
