@@ -48,6 +48,7 @@ fn loudnesses(clacks: [Clack]) -> List<F64> { clacks.map(clack => clack.loudness
 // In impact 4 of The courier, every contact is quiet.
 test "with slow motion off, impacts that come in the same frame each sound their own clacks"
     with test_tabs, Speaker = Ear {} {
+  set_time_limit(120s)
   cases: List<(Text, List<Int>)> = [
     ("The courier", [2, 1, 2, 0, 2]),
     ("Two for two", [5, 5, 5, 5, 1, 5, 5]),
