@@ -104,14 +104,14 @@ These are proved, for every row and every swing:
   does read so when it should is only tested.
 - **Each change in a total is the difference of the two results' totals, and the changes add up to
   zero.** "Took no part" is left out only if both have 0%.
-- **Nothing is said to differ in just those cases where Keep calls two results the same.** What counts
-  as the same, and which differences are listed, is only tested. In rows of one length, a contact is
-  marked if and only if its verdicts differ, and in others none is.
+- **The comparison finds no differences exactly when Keep would call the two results the same.** Which
+  ones it lists otherwise is only tested. In rows of one length, a contact is marked exactly when its
+  verdicts differ, and in other rows none is.
 - **Keeping or removing a result leaves the others as they were.** A new one's code is saved under the
   first free letter, unless one of those kept is the same. It's refused only if it's new and six are
   kept. That a code reads back as its row and lift is only tested.
 - **A swing begins from the whole-degree lift that's remembered with it,** even if it was dragged, and
-  its impacts are those of the row that's remembered.
+  its impacts are those of the row that's remembered. Turning a lift into places is only tested.
 
 The rules of motion hold because floats only propose what happens. A ledger makes each push in whole numbers. It
 checks every push against the energy that the squeeze has stored, and cuts down one that's too
