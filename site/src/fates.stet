@@ -9,7 +9,11 @@ pub view Fates(pulse: Pulse, name: HtmlName = "fate", progress: F64 = 1.0, marke
 
   <ol class="fates">
     for contact, passage in pulse.passages key contact {
-      <li id="{name}-{contact + 1}" class.ahead={progress < @climaxes[contact]} class.marked={marked.has(contact)}>
+      <li
+        id="{name}-{contact + 1}"
+        class.ahead={progress < @climaxes[contact]}
+        class.marked={marked.has(contact)}
+      >
         <span class="sr-only">"At {words.contact_name(contact)}: "</span>
         <strong class="tone-{passage.fate().name}">
           <Mark fate={passage.fate()} heading={passage.heading}/>

@@ -11,13 +11,17 @@ live saved = storage.slot("results", Album(), on.outside_change: follow_album())
 
 pub data Kept { key letter: Letter, setup: Setup }
 
-pub live kept = Letter.all.filter_map(letter => {
-  Kept { letter, setup: try @saved.value.get(letter) }
-})
+pub live kept =
+  Letter.all.filter_map(letter => { Kept { letter, setup: try @saved.value.get(letter) } })
 
 // Each tab has a baseline of its own.
 pub var baseline: Trial? = none
-pub live baseline_letter = if @baseline is some(found) { @saved.value.letter_of(found.setup) } else { none }
+
+pub live baseline_letter = if @baseline is some(found) {
+  @saved.value.letter_of(found.setup)
+} else {
+  none
+}
 
 // Whether the baseline came from a link, and hasn't been kept since.
 var is_shared = false
@@ -61,9 +65,5 @@ pub fn remove(letter: Letter) {
 
 // Removing the baseline leaves none, whichever tab removes it.
 fn follow_album() {
-  if @baseline_letter is not none {
-    @is_shared = false
-  } else if not @is_shared {
-    choose_none()
-  }
+  if @baseline_letter is not none { @is_shared = false } else if not @is_shared { choose_none() }
 }

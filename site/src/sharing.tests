@@ -2,8 +2,8 @@ import json
 import test_tabs { css, open_blank_tab, open_tab, wait }
 import ./album { Letter }
 import ./reading {
-  baseline_name, classic, compared, figures, follow_link, hanging, keeping, letters, swing_by, table_lines,
-  what_differs,
+  baseline_name, classic, compared, figures, follow_link, hanging, keeping, letters, swing_by,
+  table_lines, what_differs,
 }
 
 with test_tabs

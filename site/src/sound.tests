@@ -152,7 +152,8 @@ test "dragging forward through an impact sounds the clacks that are passed"
   expect heard().size == 4
 }
 
-// Both tabs swing the same row at the same time, but only one is meddled with, and has its sound on.
+// Both tabs swing the same row at the same time, but only one is meddled with, and has its sound
+// on.
 test "keeping, comparing and removing don't disturb a swing, make a clack or meet a challenge"
     with test_tabs, Speaker = Ear {} {
   set_time_limit(120s)
