@@ -48,6 +48,23 @@ been tried only in Chromium.
 - The address holds your row, so it can be shared. The browser remembers which challenges you've met.
 - **How it works** explains the chart and the comparison, and lists the keys.
 
+### Swinging from both ends
+
+- With **Both ends** chosen, Swing lifts the number that **Balls lifted** shows from each end, to the
+  same angle, and lets them all go together. Each end starts from where it would if it were lifted
+  alone.
+- No ball can be in both hands, so at most half of the row is lifted from each end, rounded down. A
+  larger number is cut down to that, in a link too. So such a swing always has an impact.
+- The limit on **Angle** counts the weight at both ends, since all of their energy could go to one
+  ball. So it can be lower than for either end alone.
+- The chart reads as in any impact where two pulses meet. If the two ends bring the same energy, "on"
+  is rightward. As always, a ball that takes no part brings none.
+- It meets no challenge. That goes by the lift that was swung, whatever has been chosen since.
+- It's kept, rehung and compared like any other swing. In a link, `both` stands where `left` or
+  `right` does, for `row` and for `vs`.
+- Dragging a ball lifts just that side, and chooses **From left** or **From right**. The rows to try
+  keep their own lifts.
+
 ### Keeping and comparing
 
 - **Keep** saves a result: the latest swing's first impact, with the row and lift that made it,
