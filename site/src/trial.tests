@@ -32,3 +32,25 @@ test "with every ball lifted there's no result, and the swing has no impact" (
   expect run(Setup { balls, lift }) is none
   expect played(Setup { balls, lift }, 24).records.is_empty()
 }
+
+// Links and kept results hold only a code, so its figures mustn't drift. These are in µm/s. The
+// second code asks for more degrees than its row allows, and the last two lift over half of theirs.
+test "a code for a swing from one end gives the very figures that it always has" {
+  (code, velocities): (Str, List<Int>) = each(
+    (
+      "left-1-30_steel-8-0_wood-6-0_rubber-6-3_steel-30-3_clay-30-0",
+      [-230559, -104662, -30750, 135540, 106440],
+    ),
+    (
+      "right-3-40_steel-10-0_wood-20-2_rubber-10-4_steel-30-2",
+      [-753820, -705253, -363291, -379157],
+    ),
+    (
+      "left-4-12_clay-5-1_steel-40-0_wood-2-10_steel-9-3_rubber-17-0",
+      [128240, 122364, 187517, 183595, 289197],
+    ),
+  )
+
+  found = run(link.parse(code) else panic("unreadable")) else panic("no impact")
+  expect found.pulse.after.map(body => body.velocity) == velocities
+}
