@@ -48,7 +48,7 @@ test "any other difference makes a new result" {
   _ = album.keep(pair(30))
   other = each(
     pair(29),
-    Setup { ..pair(30), lift: Lift { side: :right } },
+    Setup { ..pair(30), lift: Lift { ends: :right } },
     Setup { balls: [steel(100), wood(100)] },
     Setup { balls: [steel(100), steel(110)] },
     Setup { balls: [steel(100, gap: 1), steel(100)] },

@@ -1,6 +1,6 @@
 import ./cradle { Row }
+import ./lift { Ends }
 import ./link
-import ./pulse { Side }
 import ./samples { clay, drawn_setup, listed_pulses, steel, strike, wood }
 
 test "each contact clacks once, in its softer ball's voice, and more faintly as the pulse fades" {
@@ -43,12 +43,12 @@ test "a contact clacks even if its squeeze comes and goes between two frames" {
 
 test "every contact that isn't quiet has a clack, in any listed impact" (
   balls: Row,
-  side: Side,
+  ends: Ends,
   count: u8,
   degrees: u8,
 ) {
   set_time_limit(120s)
-  for pulse in listed_pulses(drawn_setup(balls, side, count, degrees), 25) {
+  for pulse in listed_pulses(drawn_setup(balls, ends, count, degrees), 25) {
     expect_every_clack(pulse)
   }
 }

@@ -1,6 +1,7 @@
 // How two results differ. Balls and contacts are matched by number, and only in rows of one length.
 import ./ball { Gap, Material, Weight }
-import ./pulse { Pulse, Side }
+import ./lift { Ends }
+import ./pulse { Pulse }
 import ./setup { Setup }
 
 // Each has the baseline's value, and then the latest swing's.
@@ -9,7 +10,7 @@ pub type Difference =
   | material(ball: Int, from: Material, to: Material)
   | weight(ball: Int, from: Weight, to: Weight)
   | gap(ball: Int, from: Gap, to: Gap)
-  | side(from: Side, to: Side)
+  | ends(from: Ends, to: Ends)
   | count(from: Int, to: Int)
   | angle(from: Int, to: Int)
 
@@ -30,7 +31,7 @@ pub fn differences(from: Setup, to: Setup) -> List<Difference> {
   }
 
   (before, after) = (from.lift, to.lift)
-  if before.side != after.side { found.push(:side(before.side, after.side)) }
+  if before.ends != after.ends { found.push(:ends(before.ends, after.ends)) }
   if before.count != after.count { found.push(:count(before.count, after.count)) }
   if before.degrees != after.degrees { found.push(:angle(before.degrees, after.degrees)) }
   found

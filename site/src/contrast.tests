@@ -9,7 +9,7 @@ test "each ball's material, weight and gap is compared, and then the lift" {
   from = Setup { balls: [steel(100), wood(50), steel(100, gap: 2)] }
   to = Setup {
     balls: [steel(100, gap: 3), clay(80), steel(120, gap: 9)],
-    lift: Lift { side: :right, count: 2, degrees: 12 },
+    lift: Lift { ends: :right, count: 2, degrees: 12 },
   }
 
   expect differences(from, to) == [
@@ -17,7 +17,7 @@ test "each ball's material, weight and gap is compared, and then the lift" {
     :material(1, :wood, :clay),
     :weight(1, 5, 8),
     :weight(2, 10, 12),
-    :side(:left, :right),
+    :ends(:left, :right),
     :count(1, 2),
     :angle(30, 12),
   ]
@@ -46,7 +46,7 @@ test "making the listed changes to the baseline gives the latest swing" (
       :weight(i, was, now) => expect replace(edit changed[i].weight, now) == was and was != now
       :gap(i, was, now) =>
         expect replace(edit changed[i].gap, now) == was and was != now and i < size - 1
-      :side(was, now) => expect replace(edit from.lift.side, now) == was and was != now
+      :ends(was, now) => expect replace(edit from.lift.ends, now) == was and was != now
       :count(was, now) => expect replace(edit from.lift.count, now) == was and was != now
       :angle(was, now) => expect replace(edit from.lift.degrees, now) == was and was != now
     }
@@ -64,6 +64,6 @@ test "a wooden third ball changes the totals and one verdict" {
 }
 
 test "a pulse that only comes from the other side has the same verdicts" {
-  mirrored = Setup { ..classic(), lift: Lift { side: :right } }
+  mirrored = Setup { ..classic(), lift: Lift { ends: :right } }
   expect marked_contacts(first_pulse(classic()), first_pulse(mirrored)).is_empty()
 }

@@ -2,8 +2,7 @@
 import icons { Icon }
 import ./comparison { ComparisonLink }
 import ./desk { Pace }
-import ./lift { Lift, min_degrees }
-import ./pulse { Side }
+import ./lift { Ends, Lift, min_degrees }
 import ./results
 
 // On a narrow screen, the cradle may be far above the control that swings it.
@@ -42,12 +41,12 @@ pub view LiftSettings() {
     <header>
       <h2>"The swing"</h2>
       <div class="segmented" role="group" aria-label="The end to lift">
-        for side in Side.all {
+        for ends in Ends.all {
           <button
-            aria-pressed={@current.side == side}
-            on.click={desk.set_lift(Lift { ..@current, side })}
+            aria-pressed={@current.ends == ends}
+            on.click={desk.set_lift(Lift { ..@current, ends })}
           >
-            "From {side.name}"
+            {ends.choice}
           </button>
         }
       </div>

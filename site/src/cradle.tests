@@ -1,5 +1,5 @@
+import ./lift { Ends }
 import ./pendulum { offset_at }
-import ./pulse { Side }
 import ./samples { clay, drawn_setup, steel, wood }
 
 // In joules, with the small-angle height that the swing goes by.
@@ -113,12 +113,12 @@ fn are_any_meeting(cradle: Cradle, bodies: [Body], slack: Int) -> Bool {
 
 test "an impact comes when two balls meet, and at no other time" (
   balls: Row,
-  side: Side,
+  ends: Ends,
   count: u8,
   degrees: u8,
 ) {
   set_time_limit(120s)
-  lift = drawn_setup(balls, side, count, degrees).lift
+  lift = drawn_setup(balls, ends, count, degrees).lift
   var cradle = lift.cradle_at(balls, F64(lift.degrees))
   for _ in 0..1500 {
     impacts = cradle.tick()

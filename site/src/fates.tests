@@ -2,6 +2,7 @@ import random
 import test_tabs { BrowserTab, css }
 import ./ball { Ball, Material }
 import ./cradle { max_balls, min_balls }
+import ./lift { Ends }
 import ./link
 import ./reading { choose_impact, numbers, swung, totals }
 import ./samples { drawn_setup }
@@ -92,15 +93,15 @@ fn expect_heat_adds_up(tab: BrowserTab) {
 // A swing of the page takes seconds, so this draws fewer than pulse.tests does.
 test "the heat under the contacts adds up to the total, in every listed impact" {
   set_time_limit(120s)
-  (size, side, round) = (each(min_balls..=max_balls), each(Side.left, Side.right), each(0..4))
-  var rng = random.new(100 * round + 2 * size + Int(side))
+  (size, ends, round) = (each(min_balls..=max_balls), each(Ends.left, Ends.right), each(0..4))
+  var rng = random.new(100 * round + 2 * size + Int(ends))
   balls = List.filled_by(size, _ => {
     // Half of them touch, so that several contacts are squeezed at once.
     gap = if rng.below(2) == 0 { 0 } else { 1 + rng.below(10) }
     Ball { material: Material.all[rng.below(4)], weight: 2 + rng.below(39), gap }
   })
 
-  setup = drawn_setup(balls, side, u8(rng.below(256)), u8(rng.below(256)))
+  setup = drawn_setup(balls, ends, u8(rng.below(256)), u8(rng.below(256)))
   tab = swung("/?row={link.write(setup)}")
   expect tab.count(css(".entries li")) > 0
   for number in 1..=tab.count(css(".entries li")) {

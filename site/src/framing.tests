@@ -3,8 +3,8 @@
 import random
 import test_tabs { BrowserTab, css, open_tab, wait }
 import ./ball { Ball, Material }
+import ./lift { Ends }
 import ./link
-import ./pulse { Side }
 import ./reading { choose_impact, numbers }
 import ./samples { drawn_setup }
 
@@ -27,15 +27,15 @@ fn watch_in_view(tab: BrowserTab, balls: [Ball], frames: Int) {
 // The balls get lighter along the row, so the far one flies high.
 test "every ball stays in the picture, though the lift is changed under a swing or its replay" {
   set_time_limit(120s)
-  (size, side) = (each(2, 3, 5, 8), each(Side.left, Side.right))
-  var rng = random.new(2 * size + Int(side))
+  (size, ends) = (each(2, 3, 5, 8), each(Ends.left, Ends.right))
+  var rng = random.new(2 * size + Int(ends))
   var balls = List.filled_by(size, _ => {
     material = if rng.below(4) == 0 { Material.rubber } else { Material.steel }
     Ball { material, weight: 2 + rng.below(39), gap: rng.below(4) }
   })
 
-  balls.sort_by(ball => if side == :left { -Int(ball.weight) } else { Int(ball.weight) })
-  tab = open_tab("/?row={link.write(drawn_setup(balls, side, u8(rng.below(2)), 0))}")
+  balls.sort_by(ball => if ends == :left { -Int(ball.weight) } else { Int(ball.weight) })
+  tab = open_tab("/?row={link.write(drawn_setup(balls, ends, u8(rng.below(2)), 0))}")
   tab.set_frame_rate(20)
   tab.click("Off")
   wait(900ms)

@@ -1,7 +1,6 @@
 import ./cradle { Row }
 import ./experiments
-import ./lift { Lift }
-import ./pulse { Side }
+import ./lift { Ends, Lift }
 import ./samples { are_near, drawn_setup, steel, wood }
 
 // Their radii are 14.52, 50.31 and 14.52 mm, so with the gap the row is 159.7 mm wide.
@@ -14,12 +13,12 @@ test "the balls hang side by side, with their gaps, about the middle of the bar"
 // So the order that's drawn is the cradle's own, and isn't only made by moving a ball clear.
 test "each ball is drawn at the end of its string, all through any swing" (
   balls: Row,
-  side: Side,
+  ends: Ends,
   count: u8,
   degrees: u8,
 ) {
   set_time_limit(120s)
-  (plan, lift) = (Layout(balls), drawn_setup(balls, side, count, degrees).lift)
+  (plan, lift) = (Layout(balls), drawn_setup(balls, ends, count, degrees).lift)
   var swinging = lift.cradle_at(balls, F64(lift.degrees))
   for _ in 0..1500 {
     for i, (x, y) in plan.centers(swinging) {
@@ -36,11 +35,11 @@ fn layout_for(balls: Row, lift: Lift) -> Layout {
   Layout(balls, flight: lift.cradle_at(balls, F64(lift.degrees)).highest_flight())
 }
 
-test "no ball needs the margin, in any swing" (balls: Row, side: Side, count: u8, degrees: u8) {
+test "no ball needs the margin, in any swing" (balls: Row, ends: Ends, count: u8, degrees: u8) {
   set_time_limit(120s)
 
   // Only a high swing comes near the edge, so this draws from 29° to 40°.
-  lift = drawn_setup(balls, side, count, degrees % 12).lift
+  lift = drawn_setup(balls, ends, count, degrees % 12).lift
   plan = layout_for(balls, lift)
   var swinging = lift.cradle_at(balls, F64(lift.degrees))
   for _ in 0..3000 {

@@ -6,13 +6,13 @@ test "a lift is cut down to fit the row" {
   expect Lift { count: 7, degrees: 90 }.fitted(even) == Lift { count: 3, degrees: 40 }
 
   uneven: Row = [steel(320), steel(20)]
-  expect Lift { side: :left }.fitted(uneven).degrees == 20
-  expect Lift { side: :right }.fitted(uneven).degrees == 30
+  expect Lift { ends: :left }.fitted(uneven).degrees == 20
+  expect Lift { ends: :right }.fitted(uneven).degrees == 30
 }
 
-test "no ball flies as high as the bar" (balls: Row, side: Side, count: u8) {
+test "no ball flies as high as the bar" (balls: Row, ends: Ends, count: u8) {
   set_time_limit(120s)
-  lift = Lift { side, count: Int(count), degrees: 90 }.fitted(balls)
+  lift = Lift { ends, count: Int(count), degrees: 90 }.fitted(balls)
   var swinging = lift.cradle_at(balls, F64(lift.degrees))
   for _ in 0..1500 {
     _ = swinging.tick()

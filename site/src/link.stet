@@ -2,12 +2,11 @@
 // comes first, and then each ball's material, weight and gap.
 import ./ball { Ball, Gap, Material, Weight }
 import ./cradle { Row }
-import ./lift { Lift }
-import ./pulse { Side }
+import ./lift { Ends, Lift }
 import ./setup { Setup }
 
 pub fn write(shared: Setup) -> Text {
-  var code = "{shared.lift.side.name}-{shared.lift.count}-{shared.lift.degrees}"
+  var code = "{shared.lift.ends.name}-{shared.lift.count}-{shared.lift.degrees}"
   for ball in shared.balls { code.add("_{ball.material.name}-{ball.weight}-{ball.gap}") }
   code
 }
@@ -18,8 +17,8 @@ pub fn parse(code: Str) -> Setup? {
   for part in (try rest).split('_') { balls.push(try parse_ball(part)) }
   row = try Row.of(balls)
 
-  (side, count, degrees) = try parse_part(first)
-  Setup { balls: row, lift: Lift { side: try Side.from_name(side), count, degrees }.fitted(row) }
+  (ends, count, degrees) = try parse_part(first)
+  Setup { balls: row, lift: Lift { ends: try Ends.from_name(ends), count, degrees }.fitted(row) }
 }
 
 fn parse_ball(part: Str) -> Ball? {

@@ -1,3 +1,4 @@
+import ./lift { Ends }
 import ./samples { clay, drawn_setup, listed_pulses, played, rubber, steel, strike }
 
 fn three_steel() -> Player { Player(List.filled(3, steel(100, gap: 2)), Lift {}) }
@@ -56,7 +57,7 @@ test "a drag becomes the lift that the next swing repeats" {
   var player = three_steel()
   player.hold(1, 75.0)
   player.let_go()
-  expect player.phase == :swinging and player.lift() == Lift { side: :right, count: 2, degrees: 40 }
+  expect player.phase == :swinging and player.lift() == Lift { ends: :right, count: 2, degrees: 40 }
 }
 
 test "a dragged ball is let go just as Swing would let it go" (balls: Row, at: u8, tenths: i16) {
@@ -142,14 +143,14 @@ test "an impact that was waiting to be shown doesn't turn up in the next swing" 
 
 test "any impact that squeezes a contact with a tenth of the swing's energy is listed" (
   balls: Row,
-  side: Side,
+  ends: Ends,
   count: u8,
   degrees: u8,
 ) {
   set_time_limit(120s)
 
   // Faint impacts matter most in a low swing, so this draws from 5° to 16°.
-  setup = drawn_setup(balls, side, count, 35 - degrees % 12)
+  setup = drawn_setup(balls, ends, count, 35 - degrees % 12)
   listed = listed_pulses(setup, 20).map(pulse => pulse.before)
   var swinging = setup.lift.cradle_at(balls, F64(setup.lift.degrees))
   heights = List.filled_by(balls.size, i => 0.13 * (1.0 - swinging.radians(i).cos()))

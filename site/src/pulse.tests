@@ -1,4 +1,5 @@
 import ./cradle { Row }
+import ./lift { Ends }
 import ./link
 import ./samples { are_near, clay, drawn_setup, listed_pulses, rubber, steel, strike, wood }
 
@@ -79,12 +80,12 @@ fn expect_all_heat_placed(pulse: Pulse) {
 
 test "all that the balls lose in any impact is heat at the contact that made it" (
   balls: Row,
-  side: Side,
+  ends: Ends,
   count: u8,
   degrees: u8,
 ) {
   set_time_limit(120s)
-  for pulse in listed_pulses(drawn_setup(balls, side, count, degrees), 25) {
+  for pulse in listed_pulses(drawn_setup(balls, ends, count, degrees), 25) {
     expect_all_heat_placed(pulse)
   }
 }
@@ -131,12 +132,12 @@ fn share_gained(pulse: Pulse, from: Int, to: Int) -> F64 {
 
 test "under 2% of the energy crosses a quiet contact, either way, in any impact" (
   balls: Row,
-  side: Side,
+  ends: Ends,
   count: u8,
   degrees: u8,
 ) {
   set_time_limit(120s)
-  for pulse in listed_pulses(drawn_setup(balls, side, count, degrees), 25) {
+  for pulse in listed_pulses(drawn_setup(balls, ends, count, degrees), 25) {
     for contact, passage in pulse.passages {
       if passage.fate() != :unreached { continue }
       expect share_gained(pulse, 0, contact + 1).abs() < 0.02

@@ -3,9 +3,9 @@ import ./ball { Ball, Gap }
 import ./cradle { Row }
 import ./impact { Impact }
 import ./ledger { Body }
-import ./lift { Lift, max_degrees, min_degrees }
+import ./lift { Ends, Lift, max_degrees, min_degrees }
 import ./player { Player }
-import ./pulse { Pulse, Side }
+import ./pulse { Pulse }
 import ./setup { Setup }
 
 pub fn steel(grams: Int, gap: Gap = 0) -> Ball {
@@ -41,9 +41,9 @@ pub fn are_near(found: [F64], expected: [F64], tolerance: F64) -> Bool {
 }
 
 // Makes a swing out of generated values. It always leaves a ball hanging, so there's an impact.
-pub fn drawn_setup(balls: Row, side: Side, count: u8, degrees: u8) -> Setup {
+pub fn drawn_setup(balls: Row, ends: Ends, count: u8, degrees: u8) -> Setup {
   wanted = Lift {
-    side,
+    ends,
     count: 1 + Int(count) % (balls.size - 1),
     degrees: max_degrees - Int(degrees) % (max_degrees - min_degrees + 1),
   }

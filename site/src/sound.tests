@@ -3,8 +3,9 @@ import test_tabs { BrowserTab, becomes_true, css, open_tab, wait }
 import ./ball { Ball, Material }
 import ./clack { clacks_between }
 import ./experiments
+import ./lift { Ends }
 import ./link
-import ./pulse { Pulse, Side }
+import ./pulse { Pulse }
 import ./reading { ball_x, choose_impact, classic }
 import ./samples { are_near, drawn_setup, listed_pulses }
 import ./setup { Setup }
@@ -85,7 +86,7 @@ test "every listed impact is heard once, and again if it's replayed, however it'
     Ball { material, weight: 2 + rng.below(39), gap: rng.below(4) }
   })
 
-  setup = drawn_setup(balls, Side.all[seed % 2], u8(rng.below(256)), 0)
+  setup = drawn_setup(balls, Ends.all[seed % 2], u8(rng.below(256)), 0)
   tab = open_tab("/?row={link.write(setup)}")
   tab.set_frame_rate([10, 30][seed / 4])
   tab.click("Sound")

@@ -3,9 +3,10 @@ import random
 import ./ball { Ball, Material }
 import ./cradle { Cradle, Row, max_balls, min_balls }
 import ./impact { Impact }
+import ./lift { Ends }
 import ./link
 import ./plain_model { Start, pair }
-import ./pulse { Pulse, Side }
+import ./pulse { Pulse }
 import ./samples { drawn_setup, played, rubber, steel }
 import ./setup { Setup }
 
@@ -63,12 +64,12 @@ fn expect_agreement(errors: Errors) {
 
 test "the impacts of any swing agree with the plain model" (
   balls: Row,
-  side: Side,
+  ends: Ends,
   count: u8,
   degrees: u8,
 ) {
   set_time_limit(120s)
-  all = errors_in(drawn_setup(balls, side, count, degrees))
+  all = errors_in(drawn_setup(balls, ends, count, degrees))
   expect not all.is_empty()
   for errors in all { expect_agreement(errors) }
 }
@@ -103,13 +104,13 @@ fn drawn_row(size: Int, seed: Int) -> Row {
 // Over 47,000 such impacts, 95% agreed.
 test "nine impacts in ten agree, however they rattle, over every length of row and every lift" {
   set_time_limit(120s)
-  side = each(Side.left, Side.right)
+  ends = each(Ends.left, Ends.right)
   var all = List<Errors>()
   for size in min_balls..=max_balls {
     for count in 0..size - 1 {
       for round in 0..3 {
-        balls = drawn_row(size, 1000 * round + 100 * size + 2 * count + Int(side))
-        all.extend(errors_in(drawn_setup(balls, side, u8(count), u8(12 * round))))
+        balls = drawn_row(size, 1000 * round + 100 * size + 2 * count + Int(ends))
+        all.extend(errors_in(drawn_setup(balls, ends, u8(count), u8(12 * round))))
       }
     }
   }
@@ -135,12 +136,12 @@ fn left_to_come(found: Impact) -> F64 {
 // The comparisons above stop the model when the code stops, so they can't tell if that's too soon.
 test "no impact ends just as a hundredth of its energy is coming to a contact" (
   balls: Row,
-  side: Side,
+  ends: Ends,
   count: u8,
   degrees: u8,
 ) {
   set_time_limit(120s)
-  lift = drawn_setup(balls, side, count, degrees).lift
+  lift = drawn_setup(balls, ends, count, degrees).lift
   var swinging = lift.cradle_at(balls, F64(lift.degrees))
   for _ in 0..1500 {
     for found in swinging.tick() { expect left_to_come(found) < 0.01 }

@@ -2,6 +2,7 @@
 // touched, in every listed impact of a swing.
 import ./cradle { Row }
 import ./ledger { Body }
+import ./lift { Ends }
 import ./pulse { Outcome, Pulse, Side }
 import ./ribbons { Kind, ribbons_of }
 import ./samples { drawn_setup, listed_pulses, steel, strike }
@@ -58,12 +59,12 @@ fn expect_the_rest_counted_apart(pulse: Pulse) {
 
 test "only the balls that are touched set the heading, go on or come back" (
   balls: Row,
-  side: Side,
+  ends: Ends,
   count: u8,
   degrees: u8,
 ) {
   set_time_limit(120s)
-  for pulse in listed_pulses(drawn_setup(balls, side, count, degrees), 25) {
+  for pulse in listed_pulses(drawn_setup(balls, ends, count, degrees), 25) {
     expect_only_touched_balls_counted(pulse)
     expect_the_rest_counted_apart(pulse)
   }

@@ -41,19 +41,19 @@ pub fn difference(found: Difference) -> Text {
     :material(at, from, to) => "Ball {at + 1}: {from.name} → {to.name}"
     :weight(at, from, to) => "Ball {at + 1}: {from * grams_per_step} g → {to * grams_per_step} g"
     :gap(at, from, to) => "Gap after ball {at + 1}: {gap(from)} → {gap(to)}"
-    :side(from, to) => "Lifted from: {from.name} → {to.name}"
+    :ends(from, to) => "Lifted from: {from.label} → {to.label}"
     :count(from, to) => "Balls lifted: {from} → {to}"
     :angle(from, to) => "Angle: {from}° → {to}°"
   }
 }
 
 expect difference(:weight(1, 5, 40)) == "Ball 2: 50 g → 400 g"
-expect difference(:side(:left, :right)) == "Lifted from: left → right"
+expect difference(:ends(:left, :right)) == "Lifted from: left → right"
 
 // The lift and the gaps, which a picture of the balls doesn't show.
 pub fn setting(swung: Setup) -> Text {
   (lift, spaced) = (swung.lift, swung.balls[..swung.balls.size - 1])
-  lifted = "{lift.count} lifted from the {lift.side.name} to {lift.degrees}°."
+  lifted = "{lift.count} lifted from {lift.ends.phrase} to {lift.degrees}°."
   if spaced.all(ball => ball.gap == 0) { return "{lifted} No gaps." }
   gaps = spaced.map(ball => if ball.gap == 0 { "0" } else { ball.gap_millimeters().to_fixed(1) })
   "{lifted} {if gaps.size == 1 { "A gap" } else { "Gaps" }} of {listed(gaps)} mm."
