@@ -40,7 +40,7 @@ pub view LiftSettings() {
   <section class="panel">
     <header>
       <h2>"The swing"</h2>
-      <div class="segmented" role="group" aria-label="The end to lift">
+      <div class="segmented" role="group" aria-label="The ends to lift">
         for ends in Ends.all {
           <button
             aria-pressed={@current.ends == ends}
@@ -55,7 +55,7 @@ pub view LiftSettings() {
       label="Balls lifted"
       reading="{@current.count}"
       low={1}
-      high={desk.balls.size}
+      high={@current.ends.highest_count(desk.balls)}
       level={@current.count}
       on.slide={desk.set_lift(Lift { ..@current, count: value })}
     />

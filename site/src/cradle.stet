@@ -104,6 +104,18 @@ pub fn Cradle.held(take balls: Row, held: Int, offset: Int) -> Cradle {
   Cradle { balls, offsets, bodies: balls.map(ball => Body { weight: ball.weight, velocity: 0 }) }
 }
 
+// The balls before `at` are as they are in one cradle, and the rest as they are in the other.
+pub fn Cradle.joined(left: Cradle, right: Cradle, at: Int) -> Cradle {
+  require left.balls == right.balls and 0 < at < left.balls.size
+  require left.offsets[at - 1] <= right.offsets[at]
+
+  Cradle {
+    balls: left.balls,
+    offsets: left.offsets[..at] + right.offsets[at..],
+    bodies: left.bodies[..at] + right.bodies[at..],
+  }
+}
+
 fn gap_of(ball: Ball) -> Int { ball.gap * nanometers_per_gap_step }
 
 fn Cradle.meters(self, at: Int) -> F64 { F64(@offsets[at]) / 1e9 }

@@ -1,4 +1,4 @@
-// How a swing begins: some balls at one end of the row are drawn aside, and let go.
+// How a swing begins: some balls at one end of the row, or at both, are drawn aside, and let go.
 import ./ball { Ball }
 import ./cradle { Cradle, Row }
 import ./pendulum { offset_at }
@@ -11,11 +11,18 @@ pub const max_degrees = 40
 const highest_flight = 80.0
 
 // Where a lift is from. The columns word that for a button, a difference and a result.
-pub table Ends | choice: Str  | label: Str | phrase: Str {
-  left         | "From left"  | "left"     | "the left"
-  right        | "From right" | "right"    | "the right"
+pub table Ends | choice: Str  | label: Str  | phrase: Str {
+  left         | "From left"  | "left"      | "the left"
+  right        | "From right" | "right"     | "the right"
+  both         | "Both ends"  | "both ends" | "each end"
 }
 
+// No ball can be in both hands.
+pub fn Ends.highest_count(self, balls: Row) -> Int {
+  if self == :both { balls.size / 2 } else { balls.size }
+}
+
+// The count is of the balls at each end that's lifted.
 pub data Lift { ends: Ends = :left, count: Int = 1, degrees: Int = 30 }
 
 // The lift in which this ball is the one that's held.
@@ -28,17 +35,31 @@ pub fn Lift.by_ball(balls: Row, at: Int, side: Side, degrees: Int) -> Lift {
 
 // The highest lift that would be safe even if all of its energy went to the lightest ball.
 pub fn Lift.highest_degrees(self, balls: Row) -> Int {
-  lifted: [Ball] = if @ends == :left { balls[..@count] } else { balls[balls.size - @count..] }
+  (left, right) = (weight_of(balls[..@count]), weight_of(balls[balls.size - @count..]))
+  lifted = match @ends {
+    :left => left
+    :right => right
+    :both => left + right
+  }
+
   lightest = balls.map(ball => Int(ball.weight)).min() else panic("a row has balls")
-  ratio = F64(lightest) / F64(lifted.sum(ball => Int(ball.weight)))
+  ratio = F64(lightest) / F64(lifted)
   (highest_flight * ratio.sqrt()).floor().to_int_clamped(min_degrees, max_degrees)
 }
+
+fn weight_of(balls: [Ball]) -> Int { balls.sum(ball => Int(ball.weight)) }
 
 // The nearest lift that this row allows.
 pub fn Lift.fitted(self, balls: Row) -> Lift {
   claim 1 <= result.count <= balls.size and min_degrees <= result.degrees <= max_degrees
+  claim result.ends == @ends
 
-  lift = Lift { ..self, count: @count.clamp(1, balls.size) }
+  // The number is only cut down if there aren't that many balls for each hand.
+  spec hands = if @ends == :both { 2 } else { 1 }
+  claim hands * result.count <= balls.size
+  claim if @count >= 1 and hands * @count <= balls.size { result.count == @count }
+
+  lift = Lift { ..self, count: @count.clamp(1, @ends.highest_count(balls)) }
   Lift { ..lift, degrees: @degrees.clamp(min_degrees, lift.highest_degrees(balls)) }
 }
 
@@ -47,6 +68,11 @@ pub fn Lift.cradle_at(self, take balls: Row, degrees: F64) -> Cradle {
   match @ends {
     :left => drawn_aside(balls, :left, @count, degrees)
     :right => drawn_aside(balls, :right, @count, degrees)
+    :both => Cradle.joined(
+      drawn_aside(balls, :left, @count, degrees),
+      drawn_aside(balls, :right, @count, degrees),
+      @count,
+    )
   }
 }
 

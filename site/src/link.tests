@@ -19,3 +19,6 @@ test "a damaged link is refused" {
 
 expect parse("left-1-30" + "_clay-2-0".repeat(9)) is none
 expect parse("left-99-999_clay-2-0_clay-2-0")?.lift == Lift { count: 2, degrees: 40 }
+
+expect parse("both-99-999" + "_clay-2-0".repeat(3))?.lift
+  == Lift { ends: :both, count: 1, degrees: 40 }

@@ -40,11 +40,12 @@ pub fn are_near(found: [F64], expected: [F64], tolerance: F64) -> Bool {
     and found.size.all_below(i => (found[i] - expected[i]).abs() <= tolerance)
 }
 
-// Makes a swing out of generated values. It always leaves a ball hanging, so there's an impact.
+// Makes a swing out of generated values. One hand never has every ball, so there's an impact.
 pub fn drawn_setup(balls: Row, ends: Ends, count: u8, degrees: u8) -> Setup {
+  most = if ends == :both { balls.size / 2 } else { balls.size - 1 }
   wanted = Lift {
     ends,
-    count: 1 + Int(count) % (balls.size - 1),
+    count: 1 + Int(count) % most,
     degrees: max_degrees - Int(degrees) % (max_degrees - min_degrees + 1),
   }
 

@@ -20,13 +20,19 @@ test "the lowest lift crosses the widest gaps" {
   expect run(Setup { balls: List.filled(8, steel(100, gap: 10)), lift }) is not none
 }
 
+test "the lowest lift from both ends crosses the widest gaps, even with no ball left hanging" {
+  lift = Lift { ends: :both, count: each(1, 4), degrees: 5 }
+  expect run(Setup { balls: List.filled(8, steel(100, gap: 10)), lift }) is not none
+}
+
 // The gaps close a little less with each swing to and fro, so the first few are the nearest misses.
 test "with every ball lifted there's no result, and the swing has no impact" (
   balls: Row,
-  ends: Ends,
+  is_from_left: Bool,
   degrees: u8,
 ) {
   set_time_limit(120s)
+  ends: Ends = if is_from_left { :left } else { :right }
   lift = Lift { ends, count: balls.size, degrees: Int(degrees) % 41 }.fitted(balls)
   expect run(Setup { balls, lift }) is none
   expect played(Setup { balls, lift }, 24).records.is_empty()

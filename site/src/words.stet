@@ -49,6 +49,7 @@ pub fn difference(found: Difference) -> Text {
 
 expect difference(:weight(1, 5, 40)) == "Ball 2: 50 g → 400 g"
 expect difference(:ends(:left, :right)) == "Lifted from: left → right"
+expect difference(:ends(:both, :right)) == "Lifted from: both ends → right"
 
 // The lift and the gaps, which a picture of the balls doesn't show.
 pub fn setting(swung: Setup) -> Text {
