@@ -2,6 +2,7 @@
 import ./ball { Material }
 import ./ledger { Body }
 import ./pulse { Pulse }
+import ./trial { Trial }
 
 pub table Challenge | title: Str         | goal: Str {
   echo              | "Return to sender" | "Have at least 75% of the energy come back."
@@ -11,7 +12,14 @@ pub table Challenge | title: Str         | goal: Str {
   team              | "Mixed team"       | "Hang all four materials, and have at least 80% go on."
 }
 
-pub fn Challenge.is_met_by(self, pulse: Pulse) -> Bool {
+pub fn Challenge.is_met_by(self, tried: Trial) -> Bool {
+  claim if tried.setup.lift.ends == :both { not result }
+
+  // Two hands would make some of them too easy.
+  tried.setup.lift.ends != :both and @is_shown_by(tried.pulse.value)
+}
+
+fn Challenge.is_shown_by(self, pulse: Pulse) -> Bool {
   outcome = pulse.outcome()
   match self {
     :echo => outcome.back >= 75

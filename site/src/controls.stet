@@ -67,6 +67,11 @@ pub view LiftSettings() {
       level={@current.degrees}
       on.slide={desk.set_lift(Lift { ..@current, degrees: value })}
     />
+    if @current.ends == :both {
+      <p class="note">
+        "Each hand can lift up to half of the row. A swing from both ends meets no challenge."
+      </p>
+    }
     if @highest < lift.max_degrees {
       <p class="note">
         "Up to {@highest}° here, so that the lightest ball can’t fly over the bar."

@@ -15,10 +15,9 @@ live met = storage.slot("challenges", Met {})
 task judge {
   run while not desk.records.is_empty() and desk.slow_motion?.index != 0
 
+  latest = desk.latest else panic("a record comes from a swing")
   for challenge in Challenge.all {
-    if @met.value.names.has(challenge.name) or not challenge.is_met_by(desk.records[0].pulse) {
-      continue
-    }
+    if @met.value.names.has(challenge.name) or not challenge.is_met_by(latest) { continue }
 
     @met.change(it => it.names.push(challenge.name))
     toasts.show("Challenge met: {challenge.title}", kind: :success)

@@ -1,4 +1,5 @@
 import test_tabs { css, open_blank_tab, open_tab, wait }
+import ./reading { figures }
 
 with test_tabs
 
@@ -28,4 +29,30 @@ test "a challenge that was met stays met, though the same swing wouldn't meet it
   tab.click("Off")
   wait(2s)
   expect tab.is_visible("25% went on") and tab.texts(css(".met strong")) == ["Mixed team"]
+}
+
+// Five steel balls have the figures for Fifty–fifty, and two of clay those for Thud.
+test "a swing from both ends meets no challenge, but can be kept" {
+  (row, shares) =
+    each(("_steel-10-0".repeat(5), "49 / 50 / 1"), ("_clay-10-0".repeat(2), "1 / 1 / 98"))
+  tab = open_tab("/?row=both-1-30{row}")
+  tab.set_frame_rate(20)
+  wait(8s)
+  expect figures(tab, ".chart") == shares and not tab.is_visible("Into impact 1")
+  expect tab.is_visible("0 of 5") and not tab.is_disabled("Keep")
+}
+
+// The choice changes while the first impact is in slow motion, which is before it's judged.
+test "a challenge goes by the ends that were swung, and not by those that are chosen since" {
+  (code, chosen, count) = each(
+    ("both-1-30_clay-10-0_clay-10-0", "From left", "0 of 5"),
+    ("left-1-30_steel-2-0_clay-40-0", "Both ends", "1 of 5"),
+  )
+  tab = open_tab("/?row={code}")
+  tab.set_frame_rate(20)
+  wait(1100ms)
+  expect tab.is_visible("Into impact 1") and tab.is_visible("0 of 5")
+  tab.click(chosen)
+  wait(7s)
+  expect tab.is_visible(count) and not tab.is_visible("Into impact 1")
 }
