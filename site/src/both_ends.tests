@@ -1,6 +1,9 @@
 // Swings with a hand at each end of the row, as the page shows them.
 import test_tabs { BrowserTab, css, open_tab, wait }
-import ./reading { ball_x, figures, open_classic, swing_by }
+import ./reading {
+  ball_x, baseline_name, classic, compared, drag_first_ball, figures, keeping, letters,
+  open_classic, swing_by, what_differs,
+}
 
 with test_tabs
 
@@ -71,4 +74,60 @@ test "Balls lifted goes up to half of the row, and follows the row's length" {
 
   tab.click("From right")
   expect tab.attribute("Balls lifted", "max") == "3"
+}
+
+test "two clay balls all but stop each other, and that can be a shared baseline" {
+  code = "both-1-30_clay-10-0_clay-10-0"
+  tab = compared(code, code)
+  expect velocities(tab) == ["57.5 → −8.1", "−57.5 → 8.1"]
+  expect baseline_name(tab) == "Shared" and figures(tab, "#baseline") == "1 / 1 / 98"
+  expect tab.count(css(".toast")) == 0 and tab.address() == "/?row={code}&vs={code}"
+}
+
+test "a swing from both ends is compared, kept and rehung like any other" {
+  set_time_limit(120s)
+  tab = keeping(classic)
+  tab.click("Both ends")
+  swing_by(tab, "Swing")
+  expect what_differs(tab) == ["Lifted from: left → both ends"]
+  tab.click("Keep")
+  expect letters(tab) == "AB"
+  expect tab.texts(css("#result-b .note")) == ["1 lifted from each end to 30°. No gaps."]
+
+  swing_by(tab, "The wall")
+  expect chosen_ends(tab) == ["From left"]
+  tab.reload()
+  swing_by(tab, "Rehang B")
+  expect chosen_ends(tab) == ["Both ends"] and velocities(tab) == classic_velocities
+}
+
+test "a drag lifts just its own side, and chooses it" {
+  tab = classic_from_both_ends()
+  drag_first_ball(tab, 23.0)
+  expect ball_x(tab, 5) == 58.08 and chosen_ends(tab) == ["From left"]
+  wait(500ms)
+  expect velocities(tab)[0].starts_with("44.1 → ") and velocities(tab)[4].starts_with("0.0 → ")
+}
+
+test "a row to try has its own lift, and Undo brings back both ends" {
+  tab = classic_from_both_ends()
+  tab.click("Two for two")
+  expect chosen_ends(tab) == ["From left"] and tab.value("Balls lifted") == "2"
+  tab.click("Undo")
+  expect chosen_ends(tab) == ["Both ends"] and tab.value("Balls lifted") == "1"
+}
+
+// The panel is narrowest on a phone, and beside the cradle.
+test "the three choices can be read whole, on one line, and the page doesn't scroll sideways" {
+  tab = classic_from_both_ends()
+  choices = css("[aria-label='The ends to lift'] button")
+  expect tab.texts(choices) == ["From left", "From right", "Both ends"]
+  for width in [360, 1280] {
+    tab.resize(width, 800)
+    boxes = tab.bounding_boxes(choices)
+    expect boxes.all(
+      box => box.y == boxes[0].y and 0.0 <= box.x and box.x + box.width <= F64(width)
+    )
+    expect not tab.overflows_horizontally(choices) and not tab.overflows_horizontally(css("html"))
+  }
 }
