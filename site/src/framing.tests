@@ -27,7 +27,7 @@ fn watch_in_view(tab: BrowserTab, balls: [Ball], frames: Int) {
 // The balls get lighter along the row, so the far one flies high.
 test "every ball stays in the picture, though the lift is changed under a swing or its replay" {
   set_time_limit(120s)
-  (size, ends) = (each(2, 3, 5, 8), each(Ends.left, Ends.right))
+  (size, ends) = (each(2, 3, 5, 8), each(Ends.left, Ends.right, Ends.both))
   var rng = random.new(2 * size + Int(ends))
   var balls = List.filled_by(size, _ => {
     material = if rng.below(4) == 0 { Material.rubber } else { Material.steel }

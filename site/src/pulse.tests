@@ -1,7 +1,10 @@
+import ./ball { Ball }
 import ./cradle { Row }
 import ./lift { Ends }
 import ./link
-import ./samples { are_near, clay, drawn_setup, listed_pulses, rubber, steel, strike, wood }
+import ./samples {
+  are_near, clay, drawn_setup, first_pulse, listed_pulses, rubber, steel, strike, wood,
+}
 
 fn fates(pulse: Pulse) -> List<Fate> { pulse.passages.map(passage => passage.fate()) }
 
@@ -33,6 +36,22 @@ test "an echo is put down to the contact that caused it, from either side" {
 
   leftward = Pulse(strike(balls.reversed(), velocities: [0.0, 0.0, 0.0, -1.0]))
   expect leftward.heading == :left and fates(leftward) == [:back, :through, :through]
+}
+
+// The ends only have the same weights and gaps. Their materials, and the balls between, may differ.
+test "if the two ends bring the same energy, on is rightward" (balls: Row, count: u8, degrees: u8) {
+  set_time_limit(120s)
+  var matched: List<Ball> = balls
+  (lifted, last) = (drawn_setup(balls, :both, count, degrees).lift.count, balls.size - 1)
+  for i in 0..lifted { matched[last - i].weight = balls[i].weight }
+  for i in 0..lifted - 1 { matched[last - i - 1].gap = balls[i].gap }
+  expect first_pulse(drawn_setup(matched, :both, count, degrees)).heading == :right
+}
+
+test "ends of the same weight tie however it's shared out, and ten grams breaks the tie" {
+  (grams, heading) = each((300, Side.right), (310, Side.left))
+  balls = [steel(200), wood(200), rubber(50), clay(100), steel(grams)]
+  expect first_pulse(drawn_setup(balls, :both, 1, each(u8(0), u8(35)))).heading == heading
 }
 
 test "the contacts behind a pulse aren't reached" {

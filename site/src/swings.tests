@@ -7,7 +7,7 @@ import ./lift { Ends }
 import ./link
 import ./plain_model { Start, pair }
 import ./pulse { Pulse }
-import ./samples { drawn_setup, played, rubber, steel }
+import ./samples { drawn_setup, first_pulse, played, rubber, steel }
 import ./setup { Setup }
 
 // The greatest error in a ball's velocity, as a share of the speed at which the balls met, and in a
@@ -104,7 +104,7 @@ fn drawn_row(size: Int, seed: Int) -> Row {
 // Over 47,000 such impacts, 95% agreed.
 test "nine impacts in ten agree, however they rattle, over every length of row and every lift" {
   set_time_limit(120s)
-  ends = each(Ends.left, Ends.right)
+  ends = each(Ends.left, Ends.right, Ends.both)
   var all = List<Errors>()
   for size in min_balls..=max_balls {
     for count in 0..size - 1 {
@@ -145,5 +145,18 @@ test "no impact ends just as a hundredth of its energy is coming to a contact" (
   var swinging = lift.cradle_at(balls, F64(lift.degrees))
   for _ in 0..1500 {
     for found in swinging.tick() { expect left_to_come(found) < 0.01 }
+  }
+}
+
+// Balls from both ends meet twice as fast, and can trap a light one between them.
+test "no dent is half as deep as a ball's radius in the highest swing from both ends" (
+  balls: Row,
+  count: u8,
+) {
+  set_time_limit(120s)
+  for now in first_pulse(drawn_setup(balls, :both, count, 0)).instants {
+    for i, clearance in now.clearances {
+      expect -clearance < min(balls[i].radius(), balls[i + 1].radius()) / 2.0
+    }
   }
 }
