@@ -65,6 +65,29 @@ pub fn Lift.fitted(self, balls: Row) -> Lift {
 
 // The cradle when its balls have been drawn this many degrees aside.
 pub fn Lift.cradle_at(self, take balls: Row, degrees: F64) -> Cradle {
+  require 1 <= @count <= @ends.highest_count(balls)
+
+  // Every ball starts from rest, so both ends are let go at the same instant.
+  claim result.balls == balls and every body in result.bodies { body.velocity == 0 }
+
+  // An end that's lifted is in the same place, whether or not the other is lifted too.
+  claim if @ends != :right {
+    every i in 0..@count {
+      result.offsets[i] == drawn_aside(balls, :left, @count, degrees).offsets[i]
+    }
+  }
+
+  claim if @ends != :left {
+    every i in balls.size - @count..balls.size {
+      result.offsets[i] == drawn_aside(balls, :right, @count, degrees).offsets[i]
+    }
+  }
+
+  // Neither hand pulls along the balls between them.
+  claim if @ends == :both and degrees >= 0.0 {
+    every i in @count..balls.size - @count { result.offsets[i] == 0 }
+  }
+
   match @ends {
     :left => drawn_aside(balls, :left, @count, degrees)
     :right => drawn_aside(balls, :right, @count, degrees)
@@ -78,6 +101,10 @@ pub fn Lift.cradle_at(self, take balls: Row, degrees: F64) -> Cradle {
 
 // The innermost of the lifted balls is the one that's held.
 fn drawn_aside(take balls: Row, side: Side, count: Int, degrees: F64) -> Cradle {
+  claim if side == :right and degrees >= 0.0 {
+    every i in 0..balls.size - count { result.offsets[i] == 0 }
+  }
+
   held = if side == :left { count - 1 } else { balls.size - count }
   Cradle.held(balls, held, offset_at(side.sign * degrees.to_radians()))
 }

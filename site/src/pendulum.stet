@@ -11,7 +11,11 @@ const tick_sin = (frequency * tick_seconds).sin()
 // The air takes this share of a ball's speed in a second.
 const drag = 0.3
 
-pub fn offset_at(radians: F64) -> Int { whole(radians * string_meters * 1e9) }
+pub fn offset_at(radians: F64) -> Int {
+  claim if radians >= 0.0 { result >= 0 }
+
+  whole(radians * string_meters * 1e9)
+}
 
 fn whole(number: F64) -> Int {
   number.round().to_int() else panic("a swing is out of range")
