@@ -17,6 +17,7 @@ been tried only in Chromium.
 
 - Drag a ball aside and let go, or press **Swing**. A dragged ball is let go from the whole degree
   that **Angle** shows, so any swing can be repeated.
+- Lift **From left**, **From right** or from **Both ends** at once.
 - Pick one of the rows to try, or select a ball and change its material, weight and gap.
 - Every ball stays wholly in the picture, except while slow motion is zoomed in. The camera pulls
   back in the last moments of that. The cradle is only drawn smaller when it's set up for a swing
@@ -46,7 +47,7 @@ been tried only in Chromium.
 - **Undo** takes back one change to the row, or one run of a slider between swings. It leaves the
   lift alone, unless the change was to one of the rows to try, or was a Rehang.
 - The address holds your row, so it can be shared. The browser remembers which challenges you've met.
-- **How it works** explains the chart and the comparison, and lists the keys.
+- **How it works** explains the chart, swinging from both ends and the comparison, and lists the keys.
 
 ### Swinging from both ends
 
@@ -129,6 +130,11 @@ These are proved, for every row and every swing:
   kept. That a code reads back as its row and lift is only tested.
 - **A swing begins from the whole-degree lift that's remembered with it,** even if it was dragged, and
   its impacts are those of the row that's remembered. Turning a lift into places is only tested.
+- **Both ends are let go at the same instant, each from where it would be if it were lifted alone**
+  to that angle. Every ball starts from rest, the balls between the hands hang, and no ball is in
+  both hands. The limit on the angle is only tested.
+- **A result whose lift is from both ends meets no challenge.** That the page judges the lift that was
+  swung, and not one that's been chosen since, is only tested.
 
 The rules of motion hold because floats only propose what happens. A ledger makes each push in whole numbers. It
 checks every push against the energy that the squeeze has stored, and cuts down one that's too
@@ -155,13 +161,16 @@ These are only tested:
 - **Keeping, comparing or removing never disturbs the swing, makes a clack or meets a challenge.** A
   page on which that's done is compared with one that's left alone. Which result is the baseline is
   only tested too.
+- **Links and kept results from one end give the figures that they always have.** Three are pinned to
+  the micrometer a second, and many more to the figures that the page shows.
+- If the two ends bring the same energy, "on" is rightward. The three choices of end fit at 360 px.
 - The two compared charts have one scale, and the page doesn't scroll sideways. That's measured at
   1280 px and at 360 px.
 - **How a pulse divides follows from the weights, materials and gaps.** Any two balls are compared
   with the textbook's formula for their speeds, and with Hertz's for their dent and their time in
   contact. Five touching spheres are compared with their known speeds. Whole swings, of two to eight
-  balls with any number lifted from either side, are compared with a plain model that shares only
-  the table of materials with the code. If no two balls part and meet again within an impact, every
+  balls with any number lifted from either end or both, are compared with a plain model that shares
+  only the table of materials with the code. If no two balls part and meet again in an impact, every
   velocity agrees to 2% of the speed at which they met. Balls that rattle are chaotic, so their final
   speeds are plausible, and not exact: about 1 listed impact in 20 is further out than that. Each
   contact's heat nearly always agrees to 3% of the energy even then. One impact of 14,688 was 4% out.

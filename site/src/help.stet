@@ -79,6 +79,14 @@ view Explanation() {
     "A pulse can lose a little at every contact. "
     "So a headline that doesn’t say “died” ends with the heat, if that’s 33% or more."
   </p>
+  <h3>"Swinging from both ends"</h3>
+  <p>
+    "With “Both ends” chosen, Swing lifts the same number of balls from each end, to the same angle, and lets them all go together. "
+    "Each hand can lift up to half of the row. "
+    "If the two ends bring the same energy, “on” is rightward. "
+    "Such a swing can be kept and compared like any other, but it meets no challenge. "
+    "Dragging a ball still lifts just its own side."
+  </p>
   <h3>"Keeping and comparing"</h3>
   <p>
     "Keep saves the latest swing’s first impact, with the row and lift that made it. "

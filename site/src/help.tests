@@ -20,6 +20,7 @@ test "the keys do what the help says" {
   expect hanging(tab) == "steel steel steel steel steel"
   tab.press("?")
   expect tab.is_visible("Reading the chart") and tab.is_visible("Keeping and comparing")
+  expect tab.is_visible("Swinging from both ends")
   tab.click("Close")
   expect not tab.is_visible("Reading the chart")
 }
