@@ -110,42 +110,46 @@ These are proved, for every row and every swing:
 - **The swing between impacts adds no energy beyond rounding.** That's at most 1.5 µJ a kilogram in
   each half millisecond, for a ball that's within 88° of hanging and slower than 2 m/s. A ball that
   gives way to its neighbor only goes down.
-- **The chart and the table are read from the impact that happened.** Its first frame has the balls
-  that came in, and its last has those that left. Every frame has all of the momentum, and all of
-  the energy as motion, squeeze or heat. The motion of each ball that takes part comes from those
-  frames, and the table's last line has the row's totals, with the same momentum before and after.
+- **The chart follows an impact from the balls that came in to those that left.** At each moment
+  that's charted, the impact has all of its momentum, and all of its energy as motion, squeeze or
+  heat. Each ball that takes part is charted with its own energy. The table's last line has the row's
+  momentum and energy, before and after.
 - **A ball that's counted as taking no part keeps its velocity,** and has no energy going on or
   coming back at any instant of the chart. That it's counted so whenever it isn't squeezed is only
   tested.
-- **The chart's totals add up to 100,** and none is negative.
+- **The chart's totals add up to 100,** and none is negative. That each is within a point of its true
+  figure is only tested.
 - **A contact never reads "died" unless its heat is a third or more of its four figures.** That it
-  does read so when it should is only tested.
+  does read so when it should is only tested. Nothing is proved of the headline, which can say that
+  the pulse "mostly died" when most of it went on (see REVIEWS.md).
 - **Each change in a total is the difference of the two results' totals, and the changes add up to
   zero.** "Took no part" is left out only if both have 0%.
 - **The comparison finds no differences exactly when Keep would call the two results the same.** Which
   ones it lists otherwise is only tested. In rows of one length, a contact is marked exactly when its
   verdicts differ, and in other rows none is.
-- **Keeping or removing a result leaves the others as they were.** A new one's code is saved under the
-  first free letter, unless one of those kept is the same. It's refused only if it's new and six are
-  kept. That a code reads back as its row and lift is only tested.
-- **A swing begins from the whole-degree lift that's remembered with it,** even if it was dragged, and
-  its impacts are those of the row that's remembered. Turning a lift into places is only tested.
+- **Keeping or removing a result leaves the others in the list as they were.** A new one takes the
+  first free letter. Keep refuses a result only if it's new and six are kept. Saving the list in the
+  browser, sharing it between tabs and reading each row and lift back are only tested.
+- **A swing begins from the row and lift that are remembered with it,** at a whole degree even if it
+  was dragged, and its listed impacts are of that row.
 - **Both ends are let go at the same instant, each from where it would be if it were lifted alone**
-  to that angle. Every ball starts from rest, the balls between the hands hang, and no ball is in
-  both hands. The limit on the angle is only tested.
+  to the same angle. Every ball starts from rest, the balls between the hands hang, and no ball is in
+  both hands.
 - **A result whose lift is from both ends meets no challenge.** That the page judges the lift that was
   swung, and not one that's been chosen since, is only tested.
 
-The rules of motion hold because floats only propose what happens. A ledger makes each push in whole numbers. It
-checks every push against the energy that the squeeze has stored, and cuts down one that's too
-large. Likewise, a swinging ball is stopped at its neighbor's surface, and a ball that would be
-drawn across its neighbor is moved clear.
+The rules of motion hold because the forces only propose each push. A ledger then makes it in whole
+numbers, and cuts it down if it would take more energy than the squeeze has stored. Likewise, a
+swinging ball is stopped at its neighbor's surface, and a ball that would be drawn across its
+neighbor is moved clear.
 
 This is where the proofs stop:
 
 - They cover calls that return. That none panics or runs forever is only tested.
 - They say what an impact may not do, and one that did nothing would pass. Likewise for a lone ball's
   swing: its period and its drag are only tested.
+- They don't say where a lift puts the balls. That the right balls rise to the angle that's shown,
+  and the row's limit on that angle, are only tested, for one end or both.
 - They're about a cradle's own steps. That the page leaves a swing alone until it has died down, or
   is stopped, is only tested.
 - The prover can't follow a sine, so the drawn order is checked as each picture is laid out. That
