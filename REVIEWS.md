@@ -59,3 +59,80 @@
 - 2,400 drawn swings to their end, in that build. None panicked or failed to stop. Two of the costliest
   stalled Chromium for 0.15 s at most, and kept their balls in the picture at 360 px.
 - Not tried: sound, a touch screen, and other browsers.
+
+## 2027-01-08, second review, at 1faa7f3
+
+This one looked where the first didn't: at a swing's later impacts, touch, sound and Undo. The code
+hasn't changed since, so the first review's bugs and questions are still open.
+
+### Bugs
+
+**3. Identical balls that are swung from both ends go lopsided, and the middle one is knocked aside.**
+
+- Input: open `?row=both-1-30_steel-10-0_steel-10-0_steel-10-0`, and choose impact 2. These are three
+  equal steel balls, with one lifted from each end.
+- Right answer: the middle ball stays still, and the ends leave at about −54 and 54 cm/s. The row and
+  the lift are their own mirror image, and the table has the balls arrive at 54.2, 0.0 and −54.2.
+  Nothing rattles, so README.md's allowance for chaos doesn't apply. A separate model of lossless
+  Hertz contacts on pendulums, started from the program's own unrounded velocities after impact 1,
+  keeps the middle ball under 0.03 cm/s through impact 5.
+- What it did: the balls leave at −56.3, 5.1 and 51.2, with "45% went on, 54% came back". The middle
+  ball then swings visibly. The headline changes from "The pulse turned back at 1–2." to "The pulse
+  went all the way through." at impact 3.
+- Also, in the ticket's own rows: "The classic" with "Both ends" and two lifted has impact 4 arrive at
+  55.3, 38.9, 0.0, −38.9 and −55.3. The five leave at −48.8, −37.1, −13.4, 41.6 and 57.7, and ball 3
+  then sweeps 29 px in a window 1280 px wide. With one lifted, ball 3 leaves impact 4 at −6.5.
+- How often: of 144 swings of three, five or seven equal, touching steel balls, with one lifted from
+  each end, 83 give the middle ball over 5% of the arriving speed within five impacts.
+
+**4. The headline says that the pulse "went all the way through" when most of it came back.**
+
+- Input: open `?row=left-1-30_steel-2-3_steel-5-3_steel-14-3_steel-39-0`. One 20 g steel ball strikes
+  steel balls of 50 g, 140 g and 390 g.
+- Right answer: a headline that tells that half of the pulse turned back. Three of the four balls
+  leave leftward, and the totals are "48% went on, 50% came back". "The wall" has 46% and 52%, and
+  reads "turned back". SPEC.md has the chart record where the pulse turned back, and the owner has
+  already objected to this same headline where 44% became heat.
+- What it did: the whole headline is "The pulse went all the way through.", just as for "The classic",
+  where 0% comes back. A kept result's card and the comparison say the same.
+- Also: `left-1-30_steel-2-10_steel-5-0_steel-2-3_steel-2-3_steel-5-10_steel-14-0_steel-40-0_steel-40-0`
+  reads so over "30% went on, 68% came back". It's rare in drawn rows: of 2,527 with one ball lifted
+  and that headline, 6 sent a third or more back. But the first input is much like "The whip" reversed.
+
+**Another case of bug 1,** in which the pulse does die, but the headline names the wrong place.
+`?row=right-2-30_clay-40-0_steel-10-6_rubber-10-10_clay-2-0` reads only "The pulse mostly died at 3–4."
+That contact made 10% heat. Then 82% went through 2–3, and 60% became heat at 1–2.
+
+### For the owner to decide
+
+- **Should "Mixed team" be met by a pulse that only touches steel?**
+  `?row=left-1-5_steel-2-0_steel-4-10_wood-10-0_rubber-10-0_clay-10-0` meets it with "88% went on",
+  since impact 1 is cut off before ball 2 reaches the wood. At 6°, the pulse crosses the whole row, and
+  34% goes on. So the first review's question about one degree arises with a single lifted ball too.
+- **Should the angle survive things that are taken back?** The first review asked this of "Both ends".
+  It's also lost in these three ways:
+  - In "The classic", drag ball 1 out, bring it back and put it down. Nothing swings, but Angle has
+    gone from 30° to 5°.
+  - In "Odds and ends", slide "Balls lifted" to 5 and back to 1. Angle has gone from 30° to 21°.
+  - In "The classic", make ball 1 400 g and ball 2 20 g, which lowers Angle to 17°. Undo brings back
+    30°. But pick "The wall" first, and three Undos bring back the classic's balls at 17°.
+- **Should a symmetric row always give a symmetric first impact?** In
+  `?row=both-1-12_steel-40-4_steel-2-7_steel-10-7_steel-2-4_steel-40-0`, the middle ball leaves at
+  8.2 cm/s. Unlike in bug 3, these balls rattle, which README.md allows for. Of 4,000 drawn symmetric
+  swings, 12 were over 2 cm/s from their own mirror image.
+
+### What was tried, with nothing else found
+
+- With touch emulated in Chromium: dragging a ball, a slider and a chip, tapping the chart, and the
+  layout at 320, 360 and 390 px and on a phone that's turned sideways.
+- Pressing a result's Remove twice, by mouse and by touch; Undo in the middle of reordering the row,
+  by mouse and by keys; and keeping two results with the browser's storage full, and with it blocked.
+- Sound, turned on by its key: the browser's audio runs, and is given a clack for each contact of the
+  classic's first impact. Nobody listened.
+- In a native build of the rules: 9,000 first impacts against their mirror images, whose totals all
+  agreed to within 4 points. Also the 43,913 listed impacts of 1,500 drawn swings: their headlines
+  and "back" figures against the balls' motion, and, by calculation, that the zoom has each contact
+  that isn't quiet within its width.
+- 241 of those impacts in Chromium. Each had the native build's velocities and headline, kept its
+  momentum and added no energy.
+- Not tried: a real phone, and other browsers.
