@@ -1,6 +1,7 @@
 // How the page words its figures.
 import ./ball { Gap, grams_per_step }
 import ./contrast { Difference }
+import ./course
 import ./pulse { Fate, Pulse, Side }
 import ./setup { Setup }
 
@@ -68,7 +69,7 @@ pub fn story(pulse: Pulse) -> Text {
 }
 
 fn courses(pulse: Pulse) -> Text {
-  match (course(pulse, pulse.heading), course(pulse, pulse.heading.opposite())) {
+  match (course_of(pulse, pulse.heading), course_of(pulse, pulse.heading.opposite())) {
     (some(main), some(other)) =>
       "The pulse {main}. Another, from the {pulse.heading.name}, {other}."
     (some(only), none) | (none, some(only)) => "The pulse {only}."
@@ -76,23 +77,17 @@ fn courses(pulse: Pulse) -> Text {
   }
 }
 
-// What happened to the energy that was heading this way, in the order that it met the contacts, up
-// to where it died.
-fn course(pulse: Pulse, heading: Side) -> Text? {
-  var events = List<Text>(), passed = List<Text>()
-  for turn in 0..pulse.passages.size {
-    contact = if heading == :right { turn } else { pulse.passages.size - 1 - turn }
-    if pulse.passages[contact].heading != heading { continue }
-    fate = pulse.passages[contact].fate()
-    if fate == :through { passed.push(contact_name(contact)) }
-    if fate is :split | :back | :died { events.push("{fate.phrase} at {contact_name(contact)}") }
-    if fate == :died { break }
+// The contacts that a pulse went through are only named if nothing else happened to it.
+fn course_of(pulse: Pulse, heading: Side) -> Text? {
+  events = course.events(pulse, heading)
+  setbacks = events.filter(event => event.fate != :through)
+  if not setbacks.is_empty() {
+    return listed(setbacks.map(event => "{event.fate.phrase} at {contact_name(event.contact)}"))
   }
 
-  if not events.is_empty() { return listed(events) }
-  if passed.size == pulse.passages.size { return "went all the way through" }
-  if passed.is_empty() { return none }
-  "went through at {listed(passed)}"
+  if events.size == pulse.passages.size { return "went all the way through" }
+  if events.is_empty() { return none }
+  "went through at {listed(events.map(event => contact_name(event.contact)))}"
 }
 
 fn listed(items: [Text]) -> Text {

@@ -1,5 +1,7 @@
+import ./cradle { Row }
 import ./experiments
-import ./samples { clay, first_pulse, rubber, steel, strike, wood }
+import ./lift { Ends }
+import ./samples { clay, drawn_setup, first_pulse, listed_pulses, rubber, steel, strike, wood }
 
 test "a story follows the pulse's own direction, and ends where the pulse dies" {
   balls = [steel(100, gap: 5), steel(400, gap: 5), clay(400), clay(400)]
@@ -45,4 +47,46 @@ test "a headline tells of the heat once the total that's shown is 33%" {
 test "a headline that says that the pulse died doesn't add the heat" {
   expect heat_and_story(experiments.all[0].setup)
     == (48, "The pulse split at 3–4 and mostly died at 4–5.")
+}
+
+// The words for the pulse that's heading this way. If both have some, "on" comes first.
+fn sentence_for(pulse: Pulse, heading: Side) -> Text {
+  if not pulse.passages.any(
+    passage => passage.heading == heading and passage.fate() != :unreached
+  ) {
+    return ""
+  }
+
+  headline = story(pulse)
+  (first, second) = headline.cut_text("Another")
+  if heading == pulse.heading { first } else { second else first }
+}
+
+test "no headline makes much of a slight setback, or says that a pulse died which mostly went on" (
+  balls: Row,
+  ends: Ends,
+  count: u8,
+  degrees: u8,
+) {
+  set_time_limit(120s)
+  for pulse in listed_pulses(drawn_setup(balls, ends, count, degrees), 20) {
+    if pulse.outcome().onward > 2 * pulse.outcome().heat {
+      expect not sentence_for(pulse, pulse.heading).contains("died")
+    }
+
+    for contact, passage in pulse.passages {
+      setback = "{passage.fate().phrase} at {contact_name(contact)}"
+      if passage.fate() == :through or not story(pulse).contains(setback) { continue }
+      ahead = if passage.heading == :right {
+        pulse.passages[contact + 1..]
+      } else {
+        pulse.passages[..contact]
+      }
+
+      for later in ahead {
+        if later.heading != passage.heading or later.fate() == :unreached { continue }
+        expect 4.0 * passage.arrived() >= later.arrived()
+      }
+    }
+  }
 }

@@ -1,0 +1,67 @@
+// Which contacts a headline tells of, and what it says of each.
+import ./pulse { Fate, Pulse, Side }
+
+pub data Event { contact: Int, fate: Fate }
+
+// What happened to the energy that was heading this way, in the order that it met the contacts, up
+// to where it died.
+pub fn events(pulse: Pulse, heading: Side) -> List<Event> {
+  spec mostly_went_on =
+    heading == pulse.heading and pulse.outcome().onward > 2 * pulse.outcome().heat
+
+  claim if mostly_went_on {
+    every event in result { event.fate != :died }
+  }
+
+  // Otherwise each contact is told by its own verdict.
+  claim every event in result {
+    acts_at(pulse, heading, event.contact) and {
+      verdict = pulse.passages[event.contact].fate()
+      event.fate == if mostly_went_on and verdict == :died { Fate.split } else { verdict }
+    }
+  }
+
+  // A slight setback is never told. Nothing else is left out, unless the pulse died before it.
+  claim every event in result { not is_slight_setback(pulse, heading, event.contact) }
+  claim every contact in 0..pulse.passages.size {
+    not acts_at(pulse, heading, contact)
+      or is_slight_setback(pulse, heading, contact)
+      or any event in result {
+        event.contact == contact
+          or (event.fate == :died and is_beyond(contact, event.contact, heading))
+      }
+  }
+
+  var told = List<Event>()
+  for turn in 0..pulse.passages.size {
+    contact = if heading == :right { turn } else { pulse.passages.size - 1 - turn }
+    fate = pulse.passages[contact].fate()
+    if pulse.passages[contact].heading != heading or fate == :unreached { continue }
+    told.push(Event { contact, fate })
+    if fate == :died { break }
+  }
+
+  told
+}
+
+// The contact tells of the pulse that's heading this way, and isn't quiet.
+spec fn acts_at(pulse: Pulse, heading: Side, contact: Int) -> Bool {
+  0 <= contact < pulse.passages.size
+    and pulse.passages[contact].heading == heading
+    and pulse.passages[contact].fate() != :unreached
+}
+
+spec fn is_beyond(later: Int, contact: Int, heading: Side) -> Bool {
+  if heading == :right { later > contact } else { later < contact }
+}
+
+// The pulse didn't go through here, but had over four times the energy at some later contact.
+spec fn is_slight_setback(pulse: Pulse, heading: Side, contact: Int) -> Bool {
+  acts_at(pulse, heading, contact)
+    and pulse.passages[contact].fate() != :through
+    and any later, passage in pulse.passages {
+      is_beyond(later, contact, heading)
+        and acts_at(pulse, heading, later)
+        and pulse.passages[contact].arrived() < passage.arrived() / 4.0
+    }
+}
