@@ -35,6 +35,11 @@ been tried only in Chromium.
 - A contact reads "died" only if more became heat than went on or went back, and the heat is at
   least a third of its four figures together: on, back, heat and trails. With less, it reads
   "split".
+- A headline passes over a "split", "back" or "died" at a contact whose four figures, unrounded, come
+  to under a quarter of those at any one later contact of the same pulse. Quiet contacts don't count.
+- If the total that's shown for "went on" is more than twice the one for heat, the pulse that's
+  heading "on" is said to have "split" where it would have "mostly died", and its story carries on.
+  Neither of these rules changes the verdict under a contact.
 - A headline that doesn't say "died" ends with the total for heat, if that's 33% or more.
 - Where two pulses meet, a contact tells of the one that's heading with most of the energy, among
   the balls that take part. So a ball that bounces off from the other side can read as "through".
@@ -120,8 +125,11 @@ These are proved, for every row and every swing:
 - **The chart's totals add up to 100,** and none is negative. That each is within a point of its true
   figure is only tested.
 - **A contact never reads "died" unless its heat is a third or more of its four figures.** That it
-  does read so when it should is only tested. Nothing is proved of the headline, which can say that
-  the pulse "mostly died" when most of it went on (see REVIEWS.md).
+  does read so when it should is only tested.
+- **A headline never has the pulse that's heading "on" die if over twice as much went on as became
+  heat,** going by the totals that are shown. It passes over the contacts that the rule of a quarter
+  says, and over no other that isn't quiet, up to where the pulse died. That's proved of the contacts
+  and fates that are chosen for it. Putting those into words is only tested.
 - **Each change in a total is the difference of the two results' totals, and the changes add up to
   zero.** "Took no part" is left out only if both have 0%.
 - **The comparison finds no differences exactly when Keep would call the two results the same.** Which
@@ -227,8 +235,9 @@ These are only tested:
 
 It's all in site/src. The rules have no vars or views, and read best in this order: `ball`, `ledger`,
 `contact`, `impact`, `pendulum`, `cradle`, `lift`, `pulse` and `player`, and then `trial`, `album`
-and `contrast` for kept results. `desk`, `workshop` and `results` hold the page's main state, and
-`app` puts the views together. The plain model is plain_model.tests.
+and `contrast` for kept results. `course` chooses what a headline tells, and `words` words it.
+`desk`, `workshop` and `results` hold the page's main state, and `app` puts the views together. The
+plain model is plain_model.tests.
 
 The page uses Stet's look, icons, sortable list, data table, undo history, dialog, toasts and
 shortcuts. It leaves extra/sortable/dragging, which is made for lifting a thing by resting a finger

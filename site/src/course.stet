@@ -1,5 +1,5 @@
 // Which contacts a headline tells of, and what it says of each.
-import ./pulse { Fate, Pulse, Side }
+import ./pulse { Fate, Passage, Pulse, Side }
 
 pub data Event { contact: Int, fate: Fate }
 
@@ -32,16 +32,39 @@ pub fn events(pulse: Pulse, heading: Side) -> List<Event> {
       }
   }
 
+  outcome = pulse.outcome()
+  carries_on = heading == pulse.heading and outcome.onward > 2 * outcome.heat
   var told = List<Event>()
   for turn in 0..pulse.passages.size {
+    invariant every contact in 0..pulse.passages.size {
+      (if heading == :right { contact } else { pulse.passages.size - 1 - contact }) >= turn
+        or not acts_at(pulse, heading, contact)
+        or is_slight_setback(pulse, heading, contact)
+        or any event in told { event.contact == contact }
+    }
+
     contact = if heading == :right { turn } else { pulse.passages.size - 1 - turn }
-    fate = pulse.passages[contact].fate()
-    if pulse.passages[contact].heading != heading or fate == :unreached { continue }
+    verdict = pulse.passages[contact].fate()
+    if pulse.passages[contact].heading != heading or verdict == :unreached { continue }
+    if verdict != :through and is_dwarfed(pulse.passages, contact) { continue }
+
+    fate: Fate = if verdict == :died and carries_on { :split } else { verdict }
     told.push(Event { contact, fate })
     if fate == :died { break }
   }
 
   told
+}
+
+// Balls that are lifted together each bring their own energy, so a later contact can have far more.
+fn is_dwarfed(passages: [Passage], contact: Int) -> Bool {
+  here = passages[contact]
+  ahead = if here.heading == :right { passages[contact + 1..] } else { passages[..contact] }
+  ahead.any(later => {
+    later.heading == here.heading
+      and later.fate() != :unreached
+      and here.arrived() < later.arrived() / 4.0
+  })
 }
 
 // The contact tells of the pulse that's heading this way, and isn't quiet.

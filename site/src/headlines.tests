@@ -13,7 +13,7 @@ fn expect_headline(tab: BrowserTab, headline: Text) {
 test "a little clay behind the ball that struck keeps its verdict, but isn't in the headline" {
   tab = keeping("left-2-15_clay-3-0_steel-40-0_steel-40-0")
   expect_headline(tab, "The pulse went through at 2–3.")
-  expect tab.texts(css("#fate-1 :is(strong, small)")) == ["died", "6% heat"]
+  expect tab.texts(css("#fate-1 :is(strong, small)")) == ["died", "1% on", "6% heat"]
   expect figures(tab, ".chart") == "93 / 0 / 7"
 }
 

@@ -76,6 +76,11 @@ view Explanation() {
     }
   </dl>
   <p>
+    "The headline follows the pulse from contact to contact, up to where it died. "
+    "It passes over a “split”, “back” or “died” whose figures come to under a quarter of those at a later contact of the same pulse. "
+    "If over twice as much went on as became heat, it says that the pulse heading “on” split, even at a contact that reads “died”, and carries on."
+  </p>
+  <p>
     "A pulse can lose a little at every contact. "
     "So a headline that doesn’t say “died” ends with the heat, if that’s 33% or more."
   </p>
