@@ -39,3 +39,14 @@ test "a pulse has split, and not mostly died, if over twice as much went on as b
   expect_headline(tab, headline)
   expect figures(tab, ".chart") == shares and tab.texts(css("#fate-1 strong")) == ["died"]
 }
+
+test "a headline that doesn't say that the pulse turned back tells how much came back" {
+  (code, headline): (Str, Text) = each(
+    (
+      "left-1-30_steel-2-3_steel-5-3_steel-14-3_steel-39-0",
+      "The pulse went all the way through. 50% came back.",
+    ),
+    ("left-1-40_steel-2-0_steel-10-0", "The pulse split at 1–2. 44% came back."),
+  )
+  expect_headline(keeping(code), headline)
+}
