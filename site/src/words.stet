@@ -63,6 +63,10 @@ pub fn setting(swung: Setup) -> Text {
 
 // A pulse can lose much of its energy without dying at any one contact, and then that's told too.
 pub fn story(pulse: Pulse) -> Text {
+  claim if pulse.outcome().back >= 33 {
+    result.contains("turned back") or result.contains(" {pulse.outcome().back}% came back.")
+  }
+
   (told, heat) = (courses(pulse), pulse.outcome().heat)
   if heat < least_told_heat or told.contains(Fate.died.label) { return told }
   "{told} {heat}% became heat on the way."

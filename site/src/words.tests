@@ -90,3 +90,25 @@ test "no headline makes much of a slight setback, or says that a pulse died whic
     }
   }
 }
+
+test "a headline ends with each large total that its words leave out, and with no other" (
+  balls: Row,
+  ends: Ends,
+  count: u8,
+  degrees: u8,
+) {
+  set_time_limit(120s)
+  for pulse in listed_pulses(drawn_setup(balls, ends, count, degrees), 20) {
+    (headline, totals) = (story(pulse), pulse.outcome())
+    var ending = ""
+    if totals.back >= 33 and not headline.contains("turned back") {
+      ending.add(" {totals.back}% came back.")
+    }
+
+    if totals.heat >= 33 and not headline.contains("died") {
+      ending.add(" {totals.heat}% became heat on the way.")
+    }
+
+    expect headline.strip_suffix(ending) is some(words) and not words.has('%')
+  }
+}
