@@ -40,6 +40,7 @@ been tried only in Chromium.
 - If the total that's shown for "went on" is more than twice the one for heat, the pulse that's
   heading "on" is said to have "split" where it would have "mostly died", and its story carries on.
   Neither of these rules changes the verdict under a contact.
+- A headline that doesn't say "turned back" adds the total that came back, if that's 33% or more.
 - A headline that doesn't say "died" ends with the total for heat, if that's 33% or more.
 - Where two pulses meet, a contact tells of the one that's heading with most of the energy, among
   the balls that take part. So a ball that bounces off from the other side can read as "through".
@@ -130,6 +131,8 @@ These are proved, for every row and every swing:
   heat,** going by the totals that are shown. It passes over the contacts that the rule of a quarter
   says, and over no other that isn't quiet, up to where the pulse died. That's proved of the contacts
   and fates that are chosen for it. Putting those into words is only tested.
+- **If 33% or more came back, the headline says "turned back" or gives that figure.** That it isn't
+  given otherwise, and the sentence about heat, are only tested.
 - **Each change in a total is the difference of the two results' totals, and the changes add up to
   zero.** "Took no part" is left out only if both have 0%.
 - **The comparison finds no differences exactly when Keep would call the two results the same.** Which

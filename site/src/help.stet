@@ -82,7 +82,8 @@ view Explanation() {
   </p>
   <p>
     "A pulse can lose a little at every contact. "
-    "So a headline that doesn’t say “died” ends with the heat, if that’s 33% or more."
+    "So a headline that doesn’t say “turned back” adds how much came back, if that’s 33% or more. "
+    "Likewise, one that doesn’t say “died” ends with the heat."
   </p>
   <h3>"Swinging from both ends"</h3>
   <p>

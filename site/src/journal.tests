@@ -31,7 +31,7 @@ test "each impact gets a line, and choosing one charts it" {
   tab = light_into_heavy()
   wait(1900ms)
   expect tab.is_visible("3 impacts in this swing") and tab.count(css(".entries li")) == 3
-  expect tab.is_visible("Impact 1: The pulse split at 1–2.")
+  expect tab.is_visible("Impact 1: The pulse split at 1–2. 35% came back.")
   expect numbers(tab, ".entries li:nth-child(2) path", "transform") == [-1.0, 1.0]
 
   tab.click(css(".entries li:nth-child(2) button"))

@@ -6,7 +6,7 @@ import ./pulse { Fate, Pulse, Side }
 import ./setup { Setup }
 
 // In percent.
-const least_told_heat = 33
+const least_told_total = 33
 
 pub fn duration(seconds: F64) -> Text {
   if seconds < 0.0009995 {
@@ -61,15 +61,24 @@ pub fn setting(swung: Setup) -> Text {
   "{lifted} {if gaps.size == 1 { "A gap" } else { "Gaps" }} of {listed(gaps)} mm."
 }
 
-// A pulse can lose much of its energy without dying at any one contact, and then that's told too.
+// A pulse can lose much of its energy without turning back or dying at any one contact, and then
+// that's told too.
 pub fn story(pulse: Pulse) -> Text {
   claim if pulse.outcome().back >= 33 {
     result.contains("turned back") or result.contains(" {pulse.outcome().back}% came back.")
   }
 
-  (told, heat) = (courses(pulse), pulse.outcome().heat)
-  if heat < least_told_heat or told.contains(Fate.died.label) { return told }
-  "{told} {heat}% became heat on the way."
+  (told, outcome) = (courses(pulse), pulse.outcome())
+  var headline = told
+  if outcome.back >= least_told_total and not told.contains(Fate.back.phrase) {
+    headline.add(" {outcome.back}% came back.")
+  }
+
+  if outcome.heat >= least_told_total and not told.contains(Fate.died.label) {
+    headline.add(" {outcome.heat}% became heat on the way.")
+  }
+
+  headline
 }
 
 fn courses(pulse: Pulse) -> Text {

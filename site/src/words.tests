@@ -1,15 +1,17 @@
 import ./cradle { Row }
 import ./experiments
 import ./lift { Ends }
+import ./link
 import ./samples { clay, drawn_setup, first_pulse, listed_pulses, rubber, steel, strike, wood }
 
 test "a story follows the pulse's own direction, and ends where the pulse dies" {
   balls = [steel(100, gap: 5), steel(400, gap: 5), clay(400), clay(400)]
-  expect story(Pulse(strike(balls))) == "The pulse split at 1–2 and mostly died at 2–3."
+  expect story(Pulse(strike(balls)))
+    == "The pulse split at 1–2 and mostly died at 2–3. 35% came back."
 
   mirrored = [clay(400), clay(400), steel(400, gap: 5), steel(100)]
   leftward = Pulse(strike(mirrored, velocities: [0.0, 0.0, 0.0, -1.0]))
-  expect story(leftward) == "The pulse split at 3–4 and mostly died at 2–3."
+  expect story(leftward) == "The pulse split at 3–4 and mostly died at 2–3. 35% came back."
 }
 
 test "a ball that never catches its neighbor isn't said to split the pulse there" {
@@ -47,6 +49,32 @@ test "a headline tells of the heat once the total that's shown is 33%" {
 test "a headline that says that the pulse died doesn't add the heat" {
   expect heat_and_story(experiments.all[0].setup)
     == (48, "The pulse split at 3–4 and mostly died at 4–5.")
+}
+
+test "a headline tells what came back once the total that's shown is 33%, and before the heat" {
+  (code, headline) = each(
+    ("both-1-35_rubber-33-0_wood-28-2", "The pulse went all the way through."),
+    ("both-1-23_steel-39-0_rubber-34-0", "The pulse went all the way through. 33% came back."),
+    (
+      "both-1-6_rubber-12-0_rubber-32-0_rubber-26-0_wood-7-0_steel-14-8_wood-13-0",
+      "The pulse split at 3–4 and split at 1–2. 39% came back. 33% became heat on the way.",
+    ),
+  )
+  pulse = first_pulse(link.parse(code) else panic("a bad link"))
+  expect pulse.outcome().back >= 32 and story(pulse) == headline
+}
+
+test "the rows to try have these headlines" {
+  expect experiments.all.map(each => story(first_pulse(each.setup))) == [
+    "The pulse split at 3–4 and mostly died at 4–5.",
+    "The pulse went all the way through.",
+    "The pulse split at 5–6.",
+    "The pulse turned back at 4–5.",
+    "The pulse went all the way through.",
+    "The pulse split at 4–5.",
+    "The pulse mostly died at 2–3.",
+    "The pulse went all the way through.",
+  ]
 }
 
 // The words for the pulse that's heading this way. If both have some, "on" comes first.
