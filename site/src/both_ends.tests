@@ -1,8 +1,8 @@
 // Swings with a hand at each end of the row, as the page shows them.
 import test_tabs { BrowserTab, css, open_tab, wait }
 import ./reading {
-  ball_x, baseline_name, classic, compared, drag_first_ball, figures, keeping, letters,
-  open_classic, swing_by, what_differs,
+  ball_x, baseline_name, choose_impact, classic, compared, drag_first_ball, figures, keeping,
+  letters, open_classic, swing_by, swung, what_differs,
 }
 
 with test_tabs
@@ -51,6 +51,43 @@ test "two are lifted from each end together, and the middle one hangs still" {
   wait(400ms)
   expect velocities(tab)
     == ["57.5 → −66.1", "57.5 → −46.5", "0.0 → 0.0", "−57.5 → 46.5", "−57.5 → 66.1"]
+}
+
+// As in "54.2 → −54.0", for the ball that's a mirror image of this one.
+fn opposite(change: Str) -> Text {
+  words = change.split(' ').list().map(word => match word {
+    "0.0" | "→" => Text(word)
+    else => if word.strip_prefix("−") is some(size) { Text(size) } else { "−{word}" }
+  })
+
+  words.join(" ")
+}
+
+test "three equal balls leave their second impact as evenly as they came to it" {
+  tab = swung("/?row=both-1-30_steel-10-0_steel-10-0_steel-10-0")
+  choose_impact(tab, 2)
+  expect velocities(tab) == ["54.2 → −54.0", "0.0 → 0.0", "−54.2 → 54.0"]
+}
+
+// The light balls of the last row rattle.
+test "in a mirrored row, twins have opposite velocities and the middle ball is still" {
+  set_time_limit(120s)
+  tab = swung(
+    "/?row=" + each(
+      "both-1-30_steel-10-0_steel-10-0_steel-10-0",
+      both_classic,
+      "both-2-30_steel-10-0_steel-10-0_steel-10-0_steel-10-0_steel-10-0",
+      "both-1-12_steel-40-4_steel-2-7_steel-10-7_steel-2-4_steel-40-0",
+    )
+  )
+
+  tab.click("Stop")
+  expect tab.count(css(".entries li")) >= 5
+  for number in 1..=tab.count(css(".entries li")) {
+    choose_impact(tab, number)
+    found = velocities(tab)
+    expect found[found.size / 2] == "0.0 → 0.0" and found.reversed().map(opposite) == found
+  }
 }
 
 test "a link swings from both ends, and on is the way that the heavier ball was heading" {
