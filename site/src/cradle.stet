@@ -3,6 +3,7 @@
 import ./ball { Ball }
 import ./impact { Impact }
 import ./ledger { Body, are_bodies_of, is_lawful }
+import ./mirror { is_own_mirror, move_as_twins }
 import ./pendulum { coast, frequency, string_meters, tick_seconds }
 
 pub const min_balls = 2
@@ -37,6 +38,15 @@ pub type Cradle {
     @balls == old @balls and is_lawful(coasted_bodies(old self), @bodies)
   }
   claim every method { are_only_pushed(@balls, coasted_offsets(old self), @offsets) }
+  // Neither an impact nor a neighbor's push favors a side.
+  claim every method {
+    not coasts_mirrored(old self) or is_own_mirror(@balls, @offsets, @bodies)
+  }
+
+// If each ball hung alone, the cradle would be its own mirror image a tick later.
+spec fn coasts_mirrored(cradle: Cradle) -> Bool {
+  is_own_mirror(cradle.balls, coasted_offsets(cradle), coasted_bodies(cradle))
+}
 
 // No ball has come further toward its neighbor than the gap between them allows.
 spec fn are_apart(balls: [Ball], offsets: [Int]) -> Bool {
@@ -148,6 +158,10 @@ fn Cradle.next_impact(self) -> Impact {
 pub fn Cradle.tick(edit self) -> List<Impact> {
   claim every impact in result { impact.balls == @balls }
   claim leads(result, coasted_bodies(old self), @bodies)
+
+  claim if coasts_mirrored(old self) {
+    every impact in result { move_as_twins(impact.before) and move_as_twins(impact.after) }
+  }
 
   // No impact is skipped.
   claim result.size == max_impacts_at_once or not @is_about_to_collide()
