@@ -66,6 +66,9 @@ been tried only in Chromium.
   ball. So it can be lower than for either end alone.
 - The chart reads as in any impact where two pulses meet. If the two ends bring the same energy, "on"
   is rightward. As always, a ball that takes no part brings none.
+- A row that reads the same from either end, in materials, weights and gaps between balls, stays its
+  own mirror image, even if it rattles. Each ball's velocity is the opposite of its twin's, and a
+  middle ball stays still.
 - It meets no challenge. That goes by the lift that was swung, whatever has been chosen since.
 - It's kept, rehung and compared like any other swing. In a link, `both` stands where `left` or
   `right` does, for `row` and for `vs`.
@@ -146,6 +149,9 @@ These are proved, for every row and every swing:
 - **Both ends are let go at the same instant, each from where it would be if it were lifted alone**
   to the same angle. Every ball starts from rest, the balls between the hands hang, and no ball is in
   both hands.
+- **No impact or lean makes a mirrored row lopsided.** If twins would be in opposite places with
+  opposite velocities after swinging alone, then they are after any impacts and any giving way, exactly.
+  That the lift and a lone ball's swing are the same on both sides is only tested.
 - **A result whose lift is from both ends meets no challenge.** That the page judges the lift that was
   swung, and not one that's been chosen since, is only tested.
 
@@ -178,6 +184,8 @@ These are only tested:
   only tested too.
 - **Links and kept results from one end give the figures that they always have.** Three are pinned to
   the micrometer a second, and many more to the figures that the page shows.
+- **A mirrored row that's swung from both ends stays mirrored** from the lift on. Drawn rows are checked
+  exactly, at every step of their first two seconds, and are compared with the plain model.
 - If the two ends bring the same energy, "on" is rightward. The three choices of end fit at 360 px.
 - The two compared charts have one scale, and the page doesn't scroll sideways. That's measured at
   1280 px and at 360 px.
@@ -237,8 +245,8 @@ These are only tested:
 ## The code
 
 It's all in site/src. The rules have no vars or views, and read best in this order: `ball`, `ledger`,
-`contact`, `impact`, `pendulum`, `cradle`, `lift`, `pulse` and `player`, and then `trial`, `album`
-and `contrast` for kept results. `course` chooses what a headline tells, and `words` words it.
+`contact`, `mirror`, `impact`, `pendulum`, `cradle`, `lift`, `pulse` and `player`, and then `trial`,
+`album` and `contrast` for kept results. `course` chooses what a headline tells, and `words` words it.
 `desk`, `workshop` and `results` hold the page's main state, and `app` puts the views together. The
 plain model is plain_model.tests.
 

@@ -3,7 +3,7 @@
 import ./ball { Ball }
 import ./impact { Impact }
 import ./ledger { Body, are_bodies_of, is_lawful }
-import ./mirror { is_own_mirror, move_as_twins }
+import ./mirror { are_opposite, is_mirrored, is_mirrored_row, is_own_mirror, move_as_twins }
 import ./pendulum { coast, frequency, string_meters, tick_seconds }
 
 pub const min_balls = 2
@@ -146,12 +146,13 @@ fn Cradle.is_about_to_collide(self) -> Bool {
 
 fn Cradle.next_impact(self) -> Impact {
   claim result.balls == @balls and result.before == @bodies
+  claim if is_own_mirror(@balls, @offsets, @bodies) { move_as_twins(result.after) }
 
   clearances = List.filled_by(@balls.size - 1, i => {
     if @clearance(i) <= impact_reach { @clearance(i) } else { F64.infinity() }
   })
 
-  impact.resolve(@balls, @bodies, clearances)
+  impact.resolve(@balls, @bodies, clearances, is_mirrored: is_mirrored(@balls, @offsets, @bodies))
 }
 
 // Moves on by one tick, and returns the impacts that it ends with.
@@ -196,7 +197,11 @@ fn Cradle.swing(edit self) {
     offsets.push(offset)
   }
 
-  @offsets = kept_apart(@balls, offsets)
+  @offsets = if is_mirrored(@balls, offsets, @bodies) {
+    kept_apart_evenly(@balls, offsets)
+  } else {
+    kept_apart(@balls, offsets)
+  }
 }
 
 spec fn coasted_bodies(cradle: Cradle) -> [Body] {
@@ -244,6 +249,22 @@ fn kept_apart(balls: [Ball], wanted: [Int]) -> List<Int> {
   }
 
   offsets
+}
+
+// Where two balls lean across a gap, `kept_apart` has the right one give way first. So a mirrored
+// row's left half is kept apart by itself, and on its own side of the middle, and is then
+// reflected.
+fn kept_apart_evenly(balls: [Ball], wanted: [Int]) -> List<Int> {
+  require wanted.size == balls.size and wanted.size >= 2
+  proved require is_mirrored_row(balls) and are_opposite(wanted)
+  claim result.size == wanted.size and are_apart(balls, result) and are_opposite(result)
+  claim are_only_pushed(balls, wanted, result)
+
+  (size, inner) = (wanted.size, (wanted.size - 1) / 2)
+  var half: List<Int> = wanted[..inner + 1]
+  half[inner] = min(half[inner], gap_of(balls[inner]) / 2)
+  left = kept_apart(balls[..inner + 1], half)
+  List.filled_by(size, i => if i <= inner { left[i] } else { -left[size - 1 - i] })
 }
 
 pub fn Cradle.is_nearly_still(self) -> Bool {

@@ -90,7 +90,8 @@ view Explanation() {
     "With “Both ends” chosen, Swing lifts the same number of balls from each end, to the same angle, and lets them all go together. "
     "Each hand can lift up to half of the row. "
     "If the two ends bring the same energy, “on” is rightward. "
-    "Such a swing can be kept and compared like any other, but it meets no challenge. "
+    "A row that reads the same from either end stays its own mirror image, so a middle ball stays still. "
+    "A swing from both ends can be kept and compared like any other, but it meets no challenge. "
     "Dragging a ball still lifts just its own side."
   </p>
   <h3>"Keeping and comparing"</h3>

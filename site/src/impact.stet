@@ -5,6 +5,7 @@ import ./contact { Contact }
 import ./ledger {
   Account, Body, Ledger, absorbed, are_bodies_of, energy, has_no_pull, is_lawful, momentum,
 }
+import ./mirror { is_mirrored_ledger, move_as_twins }
 
 // Times are in seconds. The quickest bounce, of two 20 g steel balls, takes about 90 steps.
 const step = 0.5e-6
@@ -60,14 +61,23 @@ spec fn is_balanced(frame: Frame, before: [Body]) -> Bool {
     and energy(frame.bodies) + absorbed(frame.accounts) == energy(before)
 }
 
-// `clearances` has the meters between each ball and the next.
-pub fn resolve(balls: [Ball], bodies: [Body], clearances: [F64]) -> Impact {
+// `clearances` has the meters between each ball and the next. If all of that is its own mirror
+// image, twin contacts push together, since a rattle or a later impact would magnify the least
+// difference.
+pub fn resolve(
+  balls: [Ball],
+  bodies: [Body],
+  clearances: [F64],
+  is_mirrored: Bool = false,
+) -> Impact {
   require bodies.size == balls.size and clearances.size == balls.size - 1
   proved require are_bodies_of(balls, bodies)
+  proved require not is_mirrored or move_as_twins(bodies)
   claim result.balls == balls and result.before == bodies
+  claim if is_mirrored { move_as_twins(result.after) }
 
   var books = Ledger(bodies)
-  var chain = Chain(balls, clearances)
+  var chain = Chain(balls, clearances, is_mirrored)
   var speed = chain.meeting_speed(bodies)
   joules = bodies.sum(body => body.joules())
   var frames: List<Frame> = [chain.frame(books)]
@@ -100,20 +110,24 @@ type Chain {
   contacts: List<Contact>,
   owed: List<F64>,
   takes_part: List<Bool>,
+  is_mirrored: Bool,
   seconds: F64 = 0.0,
   starts_on_left: Bool = false,
 }
 
-fn Chain.new(balls: [Ball], clearances: [F64]) -> Chain {
+fn Chain.new(balls: [Ball], clearances: [F64], is_mirrored: Bool) -> Chain {
   Chain {
     contacts: List.filled_by(clearances.size, i => Contact(balls[i], balls[i + 1], clearances[i])),
     owed: List.filled(clearances.size, 0.0),
     takes_part: List.filled(balls.size, false),
+    is_mirrored,
   }
 }
 
 fn Chain.advance(edit self, edit books: Ledger) {
   proved require @takes_part.size == books.bodies.size
+  proved require not @is_mirrored or is_mirrored_ledger(books)
+  claim @is_mirrored == old @is_mirrored and (not @is_mirrored or is_mirrored_ledger(books))
   claim books.before == old books.before and has_no_pull(old books.bodies, books.bodies)
   claim spares_the_rest(@takes_part, old books.bodies, books.bodies)
   claim every i, took_part in old @takes_part { @takes_part[i] or not took_part }
@@ -126,22 +140,33 @@ fn Chain.advance(edit self, edit books: Ledger) {
   // The ledger takes one push at a time, and credits an earlier one with a little of its neighbor's
   // work. Starting from each end in turn cancels that out.
   @starts_on_left = not @starts_on_left
-  for turn in 0..@contacts.size {
-    @push(edit books, if @starts_on_left { turn } else { @contacts.size - 1 - turn })
+  turns = if @is_mirrored { (@contacts.size + 1) / 2 } else { @contacts.size }
+  for turn in 0..turns {
+    @push(edit books, if @starts_on_left { turn } else { turns - 1 - turn })
   }
 }
 
+// In a mirrored row, a contact of the left half acts for its twin too.
 fn Chain.push(edit self, edit books: Ledger, at: Int) {
-  contact = @contacts[at]
+  proved require not @is_mirrored or is_mirrored_ledger(books)
+
+  (contact, twin) = (@contacts[at], books.accounts.size - 1 - at)
   if contact.is_squeezed() {
     @takes_part[at] = true
     @takes_part[at + 1] = true
     due = @owed[at] + contact.newtons() * step / newton_seconds_per_unit(books.bodies, at)
     units = due.to_int(low: 0) else panic("a squeeze's force is never negative")
     @owed[at] = due - F64(units)
-    books.push(at, units, contact.percent_stored())
+    if @is_mirrored {
+      @takes_part[twin] = true
+      @takes_part[twin + 1] = true
+      books.push_twins(at, units, contact.percent_stored())
+    } else {
+      books.push(at, units, contact.percent_stored())
+    }
   } else if books.accounts[at].stored > 0 {
     books.release(at)
+    if @is_mirrored { books.release(twin) }
   }
 }
 

@@ -1,6 +1,7 @@
 // The books of one impact. They are kept in whole numbers, so that nothing is lost to rounding, and
 // a push through them is the only way in which one ball can change another's velocity.
 import ./ball { Ball, Weight }
+import ./mirror { is_mirrored_ledger }
 
 pub type Percent = Int where 0 <= it <= 100
 pub type Amount = Int where it >= 0
@@ -83,16 +84,52 @@ pub fn Ledger.push(edit self, contact: Int, wanted: Amount, springiness: Percent
 
   (left, right, account) = (@bodies[contact], @bodies[contact + 1], @accounts[contact])
   units = affordable(left, right, wanted, account.stored)
-  work = work_of(left, right, units)
-  lost = max(work, 0) / 100 * (100 - springiness)
 
   @bodies[contact] = Body { ..left, velocity: left.velocity - units * right.weight }
   @bodies[contact + 1] = Body { ..right, velocity: right.velocity + units * left.weight }
-  @accounts[contact] = Account {
-    stored: account.stored + work - lost,
-    heat: account.heat + lost,
-    impulse: account.impulse + units * left.weight * right.weight,
+  @accounts[contact] =
+    account.credited(work_of(left, right, units), units * left.weight * right.weight, springiness)
+}
+
+// In a row that's its own mirror image, pushes at a contact and at its twin at the same time.
+pub fn Ledger.push_twins(edit self, contact: Int, wanted: Amount, springiness: Percent) {
+  require 0 <= 2 * contact < @accounts.size
+  proved require is_mirrored_ledger(self)
+  claim is_mirrored_ledger(self)
+
+  // No other ball is touched.
+  claim every i, body in @bodies {
+    min(i, @accounts.size - i) - contact is 0 | 1 or body == (old @bodies)[i]
   }
+
+  twin = @accounts.size - 1 - contact
+  if twin == contact + 1 { return @pinch(contact, wanted, springiness) }
+
+  units = affordable(@bodies[contact], @bodies[contact + 1], wanted, @accounts[contact].stored)
+  @push(contact, units, springiness)
+  if twin != contact { @push(twin, units, springiness) }
+}
+
+// The middle ball is pushed from both sides, so it stays still. If the pushes took turns, the first
+// would set it moving, and change the work of the second.
+fn Ledger.pinch(edit self, contact: Int, wanted: Amount, springiness: Percent) {
+  proved require 0 <= contact and 2 * contact + 2 == @accounts.size and is_mirrored_ledger(self)
+  claim is_mirrored_ledger(self)
+  claim every i, body in @bodies { i == contact or i == contact + 2 or body == (old @bodies)[i] }
+
+  (left, middle, account) = (@bodies[contact], @bodies[contact + 1], @accounts[contact])
+  units = affordable(left, middle, wanted, account.stored, is_braced: true)
+  work = work_of(left, middle, units, is_braced: true)
+
+  @bodies[contact].velocity -= units * middle.weight
+  @bodies[contact + 2].velocity += units * middle.weight
+  @accounts[contact] = account.credited(work, units * left.weight * middle.weight, springiness)
+  @accounts[contact + 1] = @accounts[contact]
+}
+
+fn Account.credited(self, work: Int, impulse: Amount, springiness: Percent) -> Account {
+  lost = max(work, 0) / 100 * (100 - springiness)
+  Account { stored: @stored + work - lost, heat: @heat + lost, impulse: @impulse + impulse }
 }
 
 // Once two balls have parted, whatever their squeeze didn't give back is heat.
@@ -105,17 +142,25 @@ pub fn Ledger.release(edit self, contact: Int) {
   @accounts[contact] = Account { ..account, stored: 0, heat: account.heat + account.stored }
 }
 
-// The energy that a push takes out of the balls' motion. It's negative if the push adds to it.
-fn work_of(left: Body, right: Body, units: Amount) -> Int {
+// The energy that a push takes out of the balls' motion. It's negative if the push adds to it. If
+// the right ball is braced, it doesn't move.
+fn work_of(left: Body, right: Body, units: Amount, is_braced: Bool = false) -> Int {
   closing = left.velocity - right.velocity
-  left.weight * right.weight * units * (2 * closing - units * (left.weight + right.weight))
+  give = if is_braced { Int(right.weight) } else { left.weight + right.weight }
+  left.weight * right.weight * units * (2 * closing - units * give)
 }
 
-fn affordable(left: Body, right: Body, wanted: Amount, stored: Amount) -> Amount {
-  claim stored + work_of(left, right, result) >= 0
-  claim if stored + work_of(left, right, wanted) >= 0 { result == wanted }
+fn affordable(
+  left: Body,
+  right: Body,
+  wanted: Amount,
+  stored: Amount,
+  is_braced: Bool = false,
+) -> Amount {
+  claim stored + work_of(left, right, result, is_braced: is_braced) >= 0
+  claim if stored + work_of(left, right, wanted, is_braced: is_braced) >= 0 { result == wanted }
 
   var units = wanted
-  while stored + work_of(left, right, units) < 0 { units /= 2 }
+  while stored + work_of(left, right, units, is_braced: is_braced) < 0 { units /= 2 }
   units
 }

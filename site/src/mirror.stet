@@ -1,7 +1,21 @@
 // What it means to be one's own mirror image. A ball's twin is as far from the other end of the
 // row, so a middle ball is its own twin.
 import ./ball { Ball }
-import ./ledger { Body }
+import ./ledger { Body, Ledger, are_bodies_of }
+
+pub fn is_mirrored(balls: [Ball], offsets: [Int], bodies: [Body]) -> Bool {
+  proved require offsets.size == balls.size and are_bodies_of(balls, bodies)
+  claim result == is_own_mirror(balls, offsets, bodies)
+
+  last = balls.size - 1
+  balls.size.all_below(i => {
+    offsets[i] == -offsets[last - i]
+      and bodies[i].velocity == -bodies[last - i].velocity
+      and balls[i].weight == balls[last - i].weight
+      and balls[i].material == balls[last - i].material
+      and (i == last or balls[i].gap == balls[last - 1 - i].gap)
+  })
+}
 
 pub spec fn is_own_mirror(balls: [Ball], offsets: [Int], bodies: [Body]) -> Bool {
   is_mirrored_row(balls) and are_opposite(offsets) and move_as_twins(bodies)
@@ -24,5 +38,11 @@ pub spec fn move_as_twins(bodies: [Body]) -> Bool {
   every i, body in bodies {
     body.weight == bodies[bodies.size - 1 - i].weight
       and body.velocity == -bodies[bodies.size - 1 - i].velocity
+  }
+}
+
+pub spec fn is_mirrored_ledger(books: Ledger) -> Bool {
+  move_as_twins(books.bodies) and every i, account in books.accounts {
+    account == books.accounts[books.accounts.size - 1 - i]
   }
 }

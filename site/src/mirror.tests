@@ -1,17 +1,6 @@
 import ./cradle { Cradle, Row }
-import ./samples { drawn_setup }
-
-// The left half of the row, and its reflection. The last ball's gap is left as it was drawn.
-fn reflected(balls: Row) -> Row {
-  var row: List<Ball> = balls
-  last = row.size - 1
-  for i in 0..row.size / 2 {
-    row[last - i] = Ball { ..balls[i], gap: row[last - i].gap }
-    row[last - 1 - i].gap = balls[i].gap
-  }
-
-  row
-}
+import ./link
+import ./samples { clay, drawn_setup, played, reflected, steel }
 
 fn expect_opposite(figures: [Int]) { expect figures.reversed().map(figure => -figure) == figures }
 
@@ -39,4 +28,19 @@ test "a mirrored row that's swung from both ends is exactly mirrored at every mo
 ) {
   set_time_limit(120s)
   expect_stays_mirrored(drawn_setup(reflected(balls), :both, count, degrees).lifted(), 4000)
+}
+
+// The two middle balls come to lean on each other across their gap, too slowly for an impact.
+test "balls that lean on each other give way evenly" {
+  balls = [steel(20), Ball { ..clay(30), gap: 1 }, clay(30), steel(20)]
+  expect_stays_mirrored(drawn_setup(balls, :both, 0, 0).lifted(), 4000)
+}
+
+// These are in nanometers, two seconds after the balls are let go.
+test "a mirrored row that's swung from one end goes on just as it always has" {
+  (code, offsets): (Str, List<Int>) = each(
+    ("left-1-30_steel-10-0_steel-10-0_steel-10-0", [-7492918, 1242399, 2686932]),
+    ("right-1-40_steel-2-0_clay-3-1_clay-3-0_steel-2-0", [938020, 938020, 918284, 918284]),
+  )
+  expect played(link.parse(code) else panic("a bad link"), 28).cradle.offsets == offsets
 }

@@ -52,6 +52,18 @@ pub fn drawn_setup(balls: Row, ends: Ends, count: u8, degrees: u8) -> Setup {
   Setup { balls, lift: wanted.fitted(balls) }
 }
 
+// The left half of the row, and its reflection. The last ball's gap is left as it was drawn.
+pub fn reflected(balls: Row) -> Row {
+  var row: List<Ball> = balls
+  last = row.size - 1
+  for i in 0..row.size / 2 {
+    row[last - i] = Ball { ..balls[i], gap: row[last - i].gap }
+    row[last - 1 - i].gap = balls[i].gap
+  }
+
+  row
+}
+
 // A swing at full speed, this many tenths of a second after Swing is pressed. The lift takes eight.
 pub fn played(setup: Setup, tenths: Int) -> Player {
   var playing = Player(setup.balls, setup.lift)

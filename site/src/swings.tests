@@ -7,7 +7,7 @@ import ./lift { Ends }
 import ./link
 import ./plain_model { Start, pair }
 import ./pulse { Pulse }
-import ./samples { drawn_setup, first_pulse, played, rubber, steel }
+import ./samples { drawn_setup, first_pulse, played, reflected, rubber, steel }
 import ./setup { Setup }
 
 // The greatest error in a ball's velocity, as a share of the speed at which the balls met, and in a
@@ -70,6 +70,17 @@ test "the impacts of any swing agree with the plain model" (
 ) {
   set_time_limit(120s)
   all = errors_in(drawn_setup(balls, ends, count, degrees))
+  expect not all.is_empty()
+  for errors in all { expect_agreement(errors) }
+}
+
+test "the impacts of a mirrored row that's swung from both ends agree with the plain model" (
+  balls: Row,
+  count: u8,
+  degrees: u8,
+) {
+  set_time_limit(120s)
+  all = errors_in(drawn_setup(reflected(balls), :both, count, degrees))
   expect not all.is_empty()
   for errors in all { expect_agreement(errors) }
 }
