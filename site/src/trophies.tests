@@ -1,5 +1,5 @@
 import test_tabs { css, open_blank_tab, open_tab, wait }
-import ./reading { figures }
+import ./reading { figures, swung }
 
 with test_tabs
 
@@ -29,6 +29,16 @@ test "a challenge that was met stays met, though the same swing wouldn't meet it
   tab.click("Off")
   wait(2s)
   expect tab.is_visible("25% went on") and tab.texts(css(".met strong")) == ["Mixed team"]
+}
+
+// In the first row, the impact ends while ball 2 is still on its way to the wood.
+test "Mixed team isn't met by a pulse that only touches steel" {
+  (code, onward, count) = each(
+    ("left-1-5_steel-2-0_steel-4-10_wood-10-0_rubber-10-0_clay-10-0", "88% went on", 0),
+    ("left-1-17_steel-40-0_rubber-20-0_wood-6-0_clay-2-0", "85% went on", 1),
+  )
+  tab = swung("/?row={code}")
+  expect tab.is_visible(onward) and tab.count(css(".met strong", text: "Mixed team")) == count
 }
 
 // Five steel balls have the figures for Fifty–fifty, and two of clay those for Thud.
