@@ -15,6 +15,15 @@ pub table Challenge | title: Str         | goal: Str {
 pub fn Challenge.is_met_by(self, tried: Trial) -> Bool {
   claim if tried.setup.lift.ends == :both { not result }
 
+  // Every material has to be in the impact, and not just in the row.
+  spec pulse = tried.pulse.value
+  claim if self == :team and tried.setup.lift.ends != :both {
+    result
+      == (pulse.outcome().onward >= 80 and every material: Material {
+        any i, ball in pulse.balls { ball.material == material and pulse.takes_part[i] }
+      })
+  }
+
   // Two hands would make some of them too easy.
   tried.setup.lift.ends != :both and @is_shown_by(tried.pulse.value)
 }
