@@ -30,6 +30,7 @@ been tried only in Chromium.
   0%. Only the balls that take part set which way is "on".
 - The totals are shares of the whole row's energy. They're whole percents that add up to 100, each
   within a point of its true figure. Challenges go by them, and one that's been met stays met.
+- "Mixed team" needs a ball of each material to take part, and not just to hang in the row.
 - Each figure under a contact is rounded by itself, and 0% is left out. A quiet contact shows only
   its heat. Verdicts go by the unrounded figures, so one that made 1.7% reads "quiet" and "2% heat".
 - A contact reads "died" only if more became heat than went on or went back, and the heat is at
@@ -154,6 +155,8 @@ These are proved, for every row and every swing:
   That the lift and a lone ball's swing are the same on both sides is only tested.
 - **A result whose lift is from both ends meets no challenge.** That the page judges the lift that was
   swung, and not one that's been chosen since, is only tested.
+- **From one end, "Mixed team" is met exactly when the total that went on is 80% or more, and a ball of
+  each material is counted as taking part.** The other challenges' goals are only tested.
 
 The rules of motion hold because the forces only propose each push. A ledger then makes it in whole
 numbers, and cuts it down if it would take more energy than the squeeze has stored. Likewise, a

@@ -9,7 +9,7 @@ pub table Challenge | title: Str         | goal: Str {
   thud              | "Thud"             | "Turn at least 90% of it into heat."
   halves            | "Fifty–fifty"      | "Have at least 48% go on, and at least 48% come back."
   whip              | "Crack the whip"   | "Send a ball off at three times the speed that came in."
-  team              | "Mixed team"       | "Hang all four materials, and have at least 80% go on."
+  team              | "Mixed team"       | "Have a ball of each material take part, and at least 80% go on."
 }
 
 pub fn Challenge.is_met_by(self, tried: Trial) -> Bool {
@@ -35,12 +35,14 @@ fn Challenge.is_shown_by(self, pulse: Pulse) -> Bool {
     :thud => outcome.heat >= 90
     :halves => outcome.onward >= 48 and outcome.back >= 48
     :whip => top_speed(pulse.after) >= 3 * top_speed(pulse.before)
-    :team => outcome.onward >= 80 and has_every_material(pulse)
+    :team => outcome.onward >= 80 and squeezes_every_material(pulse)
   }
 }
 
 fn top_speed(bodies: [Body]) -> Int { bodies.map(body => body.velocity.abs()).max() else 0 }
 
-fn has_every_material(pulse: Pulse) -> Bool {
-  Material.all.all(material => pulse.balls.any(ball => ball.material == material))
+fn squeezes_every_material(pulse: Pulse) -> Bool {
+  Material.all.all(material => {
+    pulse.balls.size.any_below(i => pulse.takes_part[i] and pulse.balls[i].material == material)
+  })
 }

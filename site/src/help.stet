@@ -62,6 +62,7 @@ view Explanation() {
   <p>
     "Each percentage is a share of the energy that the whole row had as the impact began. "
     "A ball that isn’t squeezed at all takes no part. Its ribbon is gray, and its energy has a total of its own. "
+    "Such a ball doesn’t count toward “Mixed team”. "
     "Among the other balls, “on” is the way that most of the energy was heading."
   </p>
   <p>

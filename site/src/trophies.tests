@@ -39,6 +39,7 @@ test "Mixed team isn't met by a pulse that only touches steel" {
   )
   tab = swung("/?row={code}")
   expect tab.is_visible(onward) and tab.count(css(".met strong", text: "Mixed team")) == count
+  expect tab.is_visible("Have a ball of each material take part, and at least 80% go on.")
 }
 
 // Five steel balls have the figures for Fifty–fifty, and two of clay those for Thud.
