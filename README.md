@@ -19,10 +19,13 @@ been tried only in Chromium.
   that **Angle** shows, so any swing can be repeated.
 - Lift **From left**, **From right** or from **Both ends** at once.
 - Pick one of the rows to try, or select a ball and change its material, weight and gap.
-- Every ball stays wholly in the picture, except while slow motion is zoomed in. The camera pulls
-  back in the last moments of that. The cradle is only drawn smaller when it's set up for a swing
-  that could send an end ball past about 43°, going by the row's momentum and energy. The picture
-  keeps its size while a ball is dragged, and is fitted to the new swing when that's let go.
+- Every ball stays wholly in the picture, except while slow motion is zoomed in, or a ball that was
+  grabbed then is still held. The camera pulls back in the last moments of slow motion. The cradle is
+  only drawn smaller when it's set up for a swing that could send an end ball past about 43°, going
+  by the row's momentum and energy.
+- The picture keeps its size and zoom from the moment that a ball is pressed, until it's let go or the
+  drag is canceled. So the ball stays under the pointer, as far as it can be lifted. The picture is
+  then fitted to the new swing.
 - The chart stays on a swing's first impact, so that there's time to read it. Click it to stop time
   at that moment, or choose a later impact from the list below it.
 - A ball takes no part in an impact if neither side of it is squeezed at any moment. Its ribbon is
@@ -215,6 +218,8 @@ These are only tested:
   So is the rule that under 2% of the energy crosses a quiet contact, either way.
 - **Every ball stays in the picture.** The tests skip the camera's glide, and only see when it
   begins.
+- **A grabbed ball stays under the pointer,** to within 1 px across, whether or not the camera is zoomed
+  in. Grabbing one in the middle of the camera's glide has been tried, but has no test.
 - Neighboring contacts' figures stay apart, and the headline keeps each contact's name on one line.
   That's measured in windows from 360 px to 1600 px wide, in one machine's fonts.
 - All that the page shows: the picture, the slow motion, the chart, its verdicts and the figures.

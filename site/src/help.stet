@@ -56,7 +56,8 @@ view Explanation() {
   <p>
     "Where two balls meet, they flatten a little and push each other apart. "
     "The page works that out half a microsecond at a time, from their weights, materials and gaps. "
-    "A real squeeze is too small to see, so the picture exaggerates it."
+    "A real squeeze is too small to see, so the picture exaggerates it. "
+    "You can grab a ball even in slow motion, and the picture keeps its zoom until you let go."
   </p>
   <h3>"Reading the chart"</h3>
   <p>

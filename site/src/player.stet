@@ -40,7 +40,7 @@ pub type Player {
   spare_seconds: F64 = 0.0,
   // How far the latest record's clacks have been given out, from 0 to 1.
   heard_to: F64 = 1.0,
-  // What `highest_flight` stays at while the balls swing or are held, whatever lift is chosen.
+  // What `highest_flight` stays at while the balls swing, whatever lift is chosen.
   kept_flight: F64? = none,
 }
   // Slow motion only ever shows the row that's hanging.
@@ -102,10 +102,7 @@ pub fn Player.start(edit self) {
 
 // Holds a ball at an angle, which is positive to the right.
 pub fn Player.hold(edit self, at: Int, degrees: F64) {
-  // If the picture changed size now, the ball would slip from under the finger.
-  flight = @highest_flight()
   @stop()
-  @kept_flight = flight
   side: Side = if degrees < 0.0 { :left } else { :right }
   lift = Lift.by_ball(@cradle.balls, at, side, degrees.abs().round().to_int_clamped(0, 90))
   allowed = min(degrees.abs(), F64(lift.highest_degrees(@cradle.balls)))

@@ -20,7 +20,7 @@
 .ball:active { cursor: grabbing; }
 .handle { fill: transparent; }
 
-/* Both transforms list the same steps, so that the browser can glide from one to the other. */
+/* All of its transforms list the same steps, so that the browser can glide from one to another. */
 .camera {
   --zoom: var(--wide-zoom);
   transform: translate(0, 130px) scale(1) translate(0, -130px);
@@ -39,6 +39,11 @@
 
   .stand { transition: opacity 0.45s; }
   .close .stand { opacity: 0; }
+}
+
+.camera.held {
+  transform: translate(var(--held-x), var(--held-y)) scale(var(--held-zoom)) translate(0, -130px);
+  transition: none;
 }
 
 @media (max-width: 40rem) {

@@ -1,4 +1,5 @@
 // The picture of the cradle, whose balls can be dragged aside.
+import browser
 import ./desk
 import ./layout { Layout, dragged_degrees, string_length }
 import ./paints { Paints }
@@ -17,10 +18,24 @@ const pull_back_seconds = 0.3
 // A press becomes a drag once it has moved this many pixels, so that a click doesn't stop a swing.
 const least_drag = 4.0
 
-data Grip { ball: Int, pointer: Int, client_x: F64, radians: F64, has_moved: Bool = false }
+// How the picture is framed. The camera has enlarged it by `zoom`, and has put the middle of the
+// hanging row at `x` and `y`.
+data Shot { flight: F64, zoom: F64, x: F64, y: F64 }
+
+// The picture keeps the shot in which a ball was grabbed, or the ball would slip from under the
+// finger.
+data Grip {
+  ball: Int,
+  pointer: Int,
+  client_x: F64,
+  radians: F64,
+  shot: Shot,
+  has_moved: Bool = false,
+}
 
 var grip: Grip? = none
-live plan = Layout(desk.balls, flight: desk.highest_flight)
+live flight = @grip?.shot.flight else desk.highest_flight
+live plan = Layout(desk.balls, flight: @flight)
 live centers = @plan.centers(desk.shown_cradle)
 
 live is_close = desk.slowed is some(slowed)
@@ -30,7 +45,20 @@ live is_close = desk.slowed is some(slowed)
 fn grab(at: Int, event: PointerEvent) {
   if event.button != 0 or @grip?.has_moved == true { return }
   radians = desk.shown_cradle.radians(at)
-  @grip = Grip { ball: at, pointer: event.id, client_x: event.client_x, radians }
+  @grip = Grip {
+    ball: at,
+    pointer: event.id,
+    client_x: event.client_x,
+    radians,
+    shot: current_shot(),
+  }
+}
+
+// The camera may be in the middle of a glide, so only the browser knows where it is.
+fn current_shot() -> Shot {
+  camera = document.query_selector(".camera") else panic("the stage has a camera")
+  placed = DOMMatrix(window.get_computed_style(camera).get_property_value("transform"))
+  Shot { flight: @flight, zoom: placed.a, x: placed.e, y: placed.f + placed.a * string_length }
 }
 
 fn follow(event: PointerEvent) {
@@ -38,7 +66,7 @@ fn follow(event: PointerEvent) {
   pixels = event.client_x - held.client_x
   if event.id != held.pointer or (not held.has_moved and pixels.abs() < least_drag) { return }
   @grip = Grip { ..held, has_moved: true }
-  millimeters = pixels * @plan.millimeters_per_pixel(event.width, event.height)
+  millimeters = pixels * @plan.millimeters_per_pixel(event.width, event.height) / held.shot.zoom
   desk.hold(held.ball, dragged_degrees(held.radians, millimeters))
 }
 
@@ -77,6 +105,10 @@ pub view Stage() {
       class="camera"
       class.slowed={desk.slowed is not none}
       class.close={@is_close}
+      class.held={@grip is not none}
+      style.--held-zoom={@grip?.shot.zoom else 1.0}
+      style.--held-x="{@grip?.shot.x else 0.0}px"
+      style.--held-y="{@grip?.shot.y else string_length}px"
       style.--look-x="{@plan.middle(@centers).0}px"
       style.--look-y="{@plan.middle(@centers).1}px"
       style.--narrow-zoom={@plan.zoom(narrow_aspect)}
