@@ -17,7 +17,8 @@ been tried only in Chromium.
 
 - Drag a ball aside and let go, or press **Swing**. A dragged ball is let go from the whole degree
   that **Angle** shows, so any swing can be repeated.
-- Lift **From left**, **From right** or from **Both ends** at once.
+- Lift **From left**, **From right** or from **Both ends** at once. An angle that has been lowered or
+  dragged stays where it's left.
 - Pick one of the rows to try, or select a ball and change its material, weight and gap.
 - Every ball stays wholly in the picture, except while slow motion is zoomed in, or a ball that was
   grabbed then is still held. The camera pulls back in the last moments of slow motion. The cradle is
@@ -32,10 +33,13 @@ been tried only in Chromium.
   gray, it's in no baton, and its energy has a fourth total, "took no part", which is left out at
   0%. Only the balls that take part set which way is "on".
 - The totals are shares of the whole row's energy. They're whole percents that add up to 100, each
-  within a point of its true figure. Challenges go by them, and one that's been met stays met.
+  within a point of its true figure, so equal shares may read a point apart. Challenges go by them,
+  and one that's been met stays met.
 - "Mixed team" needs a ball of each material to take part, and not just to hang in the row.
 - Each figure under a contact is rounded by itself, and 0% is left out. A quiet contact shows only
   its heat. Verdicts go by the unrounded figures, so one that made 1.7% reads "quiet" and "2% heat".
+- An impact may end while a slow ball is still crossing a gap. That contact then reads "quiet", and
+  the balls may meet in a later impact.
 - A contact reads "died" only if more became heat than went on or went back, and the heat is at
   least a third of its four figures together: on, back, heat and trails. With less, it reads
   "split".

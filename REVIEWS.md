@@ -1,5 +1,8 @@
 # Reviews
 
+The bugs in both of these reviews have been fixed, and the owner has settled their questions.
+README.md says what holds today.
+
 ## 2027-01-08, at da2b616
 
 ### Bugs

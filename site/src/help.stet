@@ -78,6 +78,10 @@ view Explanation() {
     }
   </dl>
   <p>
+    "An impact may end while a slow ball is still crossing a gap. "
+    "That contact then reads “quiet”, and the balls may meet in a later impact."
+  </p>
+  <p>
     "The headline follows the pulse from contact to contact, up to where it died. "
     "It passes over a “split”, “back” or “died” whose figures come to under a quarter of those at a later contact of the same pulse. "
     "If over twice as much went on as became heat, it says that the pulse heading “on” split, even at a contact that reads “died”, and carries on."

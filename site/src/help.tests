@@ -21,6 +21,7 @@ test "the keys do what the help says" {
   tab.press("?")
   expect tab.is_visible("Reading the chart") and tab.is_visible("Keeping and comparing")
   expect tab.is_visible("Swinging from both ends")
+  expect tab.has_text(css(".help"), "then reads “quiet”, and the balls may meet in a later impact")
   tab.click("Close")
   expect not tab.is_visible("Reading the chart")
 }
