@@ -1,5 +1,5 @@
 import test_tabs { css, open_tab, wait }
-import ./reading { ball_x, open_classic }
+import ./reading { ball_x, leaving, open_classic, swing_by, velocities }
 
 with test_tabs
 
@@ -53,6 +53,19 @@ test "a swing can be paused, resumed and stopped" {
   expect ball_x(tab, 5) > paused_at
   tab.click("Stop")
   expect ball_x(tab, 5) == 58.08 and tab.is_disabled("Stop") and tab.is_disabled("Pause")
+}
+
+test "a lift can be paused, and goes on to an angle that was chosen meanwhile" {
+  tab = open_tab("/")
+  tab.click("The classic")
+  wait(300ms)
+  tab.click("Pause")
+  paused_at = ball_x(tab, 1)
+  wait(2s)
+  expect tab.is_visible("Time is stopped") and paused_at < -58.08 and ball_x(tab, 1) == paused_at
+  tab.type("Angle", "20")
+  swing_by(tab, "Resume")
+  expect velocities(tab)[0].starts_with("38.4 → ") and leaving(tab)[4] == "37.6"
 }
 
 // Drag alone stills the highest flight in 32 s.

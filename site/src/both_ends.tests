@@ -2,7 +2,7 @@
 import test_tabs { BrowserTab, css, open_tab, wait }
 import ./reading {
   ball_x, baseline_name, choose_impact, classic, compared, drag_first_ball, figures, keeping,
-  letters, open_classic, swing_by, swung, what_differs,
+  letters, open_classic, swing_by, swung, velocities, what_differs,
 }
 
 with test_tabs
@@ -12,10 +12,6 @@ const both_classic = "both-1-30_steel-10-0_steel-10-0_steel-10-0_steel-10-0_stee
 const classic_velocities: List<Text> = [
   "57.5 → −56.6", "0.0 → −7.6", "0.0 → 0.0", "0.0 → 7.6", "−57.5 → 56.6",
 ]
-
-fn velocities(tab: BrowserTab) -> List<Text> {
-  tab.texts(css(".figures tbody tr:not(:last-child) > :nth-child(2)"))
-}
 
 fn chosen_ends(tab: BrowserTab) -> List<Text> {
   tab.texts(css("[aria-label='The ends to lift'] [aria-pressed='true']"))
@@ -97,6 +93,16 @@ test "a link swings from both ends, and on is the way that the heavier ball was 
   expect velocities(tab) == ["38.4 → −63.7", "−38.4 → 12.7"]
   expect figures(tab, ".chart") == "92 / 7 / 1"
   expect tab.attribute(css("#fate-1 path"), "transform") == "scale(-1 1)"
+}
+
+test "the weaker pulse gets a sentence of its own, and the page says what both ends can't do" {
+  tab = swung("/?row=both-3-11_steel-2-4_steel-40-5_steel-10-6_steel-10-8_steel-2-8_steel-40-8")
+  expect tab.texts(css(".story")) == [
+    "The pulse went through at 2–3, 3–4, 4–5 and 5–6. Another, from the right, split at 1–2. 38% came back.",
+  ]
+  expect tab.is_visible(
+    "Each hand can lift up to half of the row. A swing from both ends meets no challenge."
+  )
 }
 
 test "Balls lifted goes up to half of the row, and follows the row's length" {

@@ -126,3 +126,15 @@ test "five wooden balls don't read as steel ones do" {
   expect tab.texts(css(".story"))
     == ["The pulse went all the way through. 44% became heat on the way."]
 }
+
+test "an impact of a row that has since been changed can be charted, but not replayed" {
+  tab = swung("/")
+  tab.click("Clay")
+  choose_impact(tab, 2)
+  tab.press("r")
+  expect tab.is_visible("Impact 2")
+    and tab.texts(css(".story")) == ["The pulse mostly died at 4–5."]
+  expect totals(tab) == ["42% went on", "0% came back", "58% became heat"]
+  expect tab.is_visible("The row has changed. Swing it")
+  expect tab.count(css(".baton")) == 0 and tab.is_disabled("Stop")
+}

@@ -128,3 +128,23 @@ test "undoing a ready-made row brings back the lift that it replaced" {
   tab.click("Undo")
   expect addressed(tab) == ("right-1-12", "wood-5-0_clay-7-0")
 }
+
+test "a ball that's added is a copy of the selected one, and is selected in its place" {
+  tab = open_tab("/")
+  tab.click("Ball 3: rubber, 60 g")
+  tab.click("Add a ball")
+  expect tab.attribute("Ball 4: rubber, 60 g", "aria-pressed") == "true"
+  expect addressed(tab)
+    == ("left-1-30", "steel-8-0_wood-6-0_rubber-6-3_rubber-6-3_steel-30-3_clay-30-0")
+  tab.click("Undo")
+  expect hanging(tab) == "steel wood rubber steel clay"
+}
+
+test "the last ball's gap is hidden until it has a neighbor" {
+  tab = open_tab("/?row=left-1-30_steel-10-0_wood-10-0_clay-10-7")
+  tab.click("Ball 3: clay, 100 g")
+  expect not tab.is_visible("Gap to next")
+  tab.click("Add a ball")
+  tab.click("Ball 3: clay, 100 g")
+  expect tab.is_visible("Gap to next") and tab.is_visible("0.7 mm")
+}

@@ -1,6 +1,6 @@
 import test_tabs { BrowserTab, css, open_tab, role, wait }
 import ./reading {
-  baseline_name, choose_impact, classic, figures, follow_link, hanging, keeping, letters,
+  baseline_name, choose_impact, classic, figures, follow_link, hanging, keeping, leaving, letters,
   make_third_ball, swing_by, swung,
 }
 
@@ -118,4 +118,22 @@ test "if the browser can't save a result, the page says so and still compares it
   wait(1100ms)
   tab.click("Keep")
   expect tab.has_text(role(:alert), "couldn't be saved") and baseline_name(tab) == "A"
+}
+
+test "a card gives a single gap, and leaves out the last ball's" {
+  tab = keeping("right-1-25_rubber-12-4_wood-30-9")
+  expect leaving(tab) == ["−65.8", "−21.6"]
+  expect card(tab, "a")[2..] == [
+    "1 lifted from the right to 25°. A gap of 0.4 mm.",
+    "The pulse went all the way through.",
+    "96% went on",
+    "0% came back",
+    "4% became heat",
+  ]
+}
+
+test "a card gives the lift and gaps of a mirrored row that was swung from both ends" {
+  tab = keeping("both-2-20_wood-10-2_steel-20-5_steel-20-2_wood-10-9")
+  expect leaving(tab) == ["−55.6", "−8.7", "8.7", "55.6"]
+  expect card(tab, "a")[4] == "2 lifted from each end to 20°. Gaps of 0.2, 0.5 and 0.2 mm."
 }

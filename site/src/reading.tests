@@ -58,6 +58,15 @@ pub fn totals(tab: BrowserTab) -> List<Text> {
   tab.texts(css(".chart .legend li:not(:last-child)"))
 }
 
+// Each ball's velocity in the charted impact, as in "57.5 → −3.9".
+pub fn velocities(tab: BrowserTab) -> List<Text> {
+  tab.texts(css(".figures tbody tr:not(:last-child) > :nth-child(2)"))
+}
+
+pub fn leaving(tab: BrowserTab) -> List<Text> {
+  velocities(tab).map(change => Text(change.cut_text(" → ").1 else panic("{change} has no arrow")))
+}
+
 pub const classic = "left-1-30_steel-10-0_steel-10-0_steel-10-0_steel-10-0_steel-10-0"
 
 // Presses a button that starts a swing, and waits for its first impact.

@@ -154,3 +154,15 @@ test "with less motion, a link shows its baseline and waits to be swung" {
   expect figures(tab, "#baseline") == "18 / 81 / 1"
   expect tab.is_visible("There’s no swing to compare yet. Press Swing.")
 }
+
+test "a link with a baseline but no row, or an unreadable one, compares the usual row with it" {
+  (query, warnings): (Str, List<Text>) =
+    each(("", []), ("row=nonsense&", ["That link’s row couldn’t be read, so here is another."]))
+  tab = open_tab("/?{query}vs={classic}")
+  wait(1100ms)
+  expect tab.count(css(".toast")) == warnings.size and warnings.all(text => tab.is_visible(text))
+  expect hanging(tab) == "steel wood rubber steel clay" and baseline_name(tab) == "Shared"
+  expect table_lines(tab, "changes")
+    == ["Went on 98% 34% −64", "Came back 0% 18% +18", "Became heat 2% 48% +46"]
+  expect tab.texts(css("#verdicts li")) == ["At 3–4: through → split", "At 4–5: through → died"]
+}
