@@ -5,7 +5,7 @@ import ./contact { Contact }
 import ./ledger {
   Account, Body, Ledger, absorbed, are_bodies_of, energy, has_no_pull, is_lawful, momentum,
 }
-import ./mirror { is_mirrored_ledger, move_as_twins }
+import ./mirror { is_mirrored_ledger, move_as_twins, push_twins }
 
 // Times are in seconds. The quickest bounce, of two 20 g steel balls, takes about 90 steps.
 const step = 0.5e-6
@@ -76,33 +76,34 @@ pub fn resolve(
   claim result.balls == balls and result.before == bodies
   claim if is_mirrored { move_as_twins(result.after) }
 
-  var books = Ledger(bodies)
+  var ledger = Ledger(bodies)
   var chain = Chain(balls, clearances, is_mirrored)
   var speed = chain.meeting_speed(bodies)
   joules = bodies.sum(body => body.joules())
-  var frames: List<Frame> = [chain.frame(books)]
+  var frames: List<Frame> = [chain.frame(ledger)]
 
   loop {
     invariant every i in 1..frames.size { has_no_pull(frames[i - 1].bodies, frames[i].bodies) }
-    invariant has_no_pull(frames[frames.size - 1].bodies, books.bodies)
-    invariant spares_the_rest(chain.takes_part, bodies, books.bodies)
+    invariant has_no_pull(frames[frames.size - 1].bodies, ledger.bodies)
+    invariant spares_the_rest(chain.takes_part, bodies, ledger.bodies)
     invariant every frame in frames { spares_the_rest(chain.takes_part, bodies, frame.bodies) }
 
-    chain.advance(edit books)
-    speed = max(speed, chain.meeting_speed(books.bodies))
-    is_over = chain.is_over(books.bodies, speed, joules)
-    if is_over or is_due(frames[frames.size - 1], chain.seconds, books.bodies, speed) {
-      frames.push(chain.frame(books))
+    chain.advance(edit ledger)
+    speed = max(speed, chain.meeting_speed(ledger.bodies))
+    is_over = chain.is_over(ledger.bodies, speed, joules)
+    if is_over or is_due(frames[frames.size - 1], chain.seconds, ledger.bodies, speed) {
+      frames.push(chain.frame(ledger))
     }
 
     if is_over { break }
   }
 
   prove every i in 0..clearances.size {
-    books.accounts[i].impulse >= 0 and momentum(books.bodies[..i + 1]) <= momentum(bodies[..i + 1])
+    ledger.accounts[i].impulse >= 0
+      and momentum(ledger.bodies[..i + 1]) <= momentum(bodies[..i + 1])
   }
 
-  Impact { balls, before: bodies, frames, after: books.bodies, takes_part: chain.takes_part }
+  Impact { balls, before: bodies, frames, after: ledger.bodies, takes_part: chain.takes_part }
 }
 
 // `owed` has the fraction of a unit that each contact has yet to push by.
@@ -124,15 +125,15 @@ fn Chain.new(balls: [Ball], clearances: [F64], is_mirrored: Bool) -> Chain {
   }
 }
 
-fn Chain.advance(edit self, edit books: Ledger) {
-  proved require @takes_part.size == books.bodies.size
-  proved require not @is_mirrored or is_mirrored_ledger(books)
-  claim @is_mirrored == old @is_mirrored and (not @is_mirrored or is_mirrored_ledger(books))
-  claim books.before == old books.before and has_no_pull(old books.bodies, books.bodies)
-  claim spares_the_rest(@takes_part, old books.bodies, books.bodies)
+fn Chain.advance(edit self, edit ledger: Ledger) {
+  proved require @takes_part.size == ledger.bodies.size
+  proved require not @is_mirrored or is_mirrored_ledger(ledger)
+  claim @is_mirrored == old @is_mirrored and (not @is_mirrored or is_mirrored_ledger(ledger))
+  claim ledger.before == old ledger.before and has_no_pull(old ledger.bodies, ledger.bodies)
+  claim spares_the_rest(@takes_part, old ledger.bodies, ledger.bodies)
   claim every i, took_part in old @takes_part { @takes_part[i] or not took_part }
 
-  for i, edit contact in @contacts { contact.close_by(closing_speed(books.bodies, i) * step) }
+  for i, edit contact in @contacts { contact.close_by(closing_speed(ledger.bodies, i) * step) }
 
   // An impact is timed from the first touch.
   if @seconds > 0.0 or @is_squeezed() { @seconds += step }
@@ -142,31 +143,31 @@ fn Chain.advance(edit self, edit books: Ledger) {
   @starts_on_left = not @starts_on_left
   turns = if @is_mirrored { (@contacts.size + 1) / 2 } else { @contacts.size }
   for turn in 0..turns {
-    @push(edit books, if @starts_on_left { turn } else { turns - 1 - turn })
+    @push(edit ledger, if @starts_on_left { turn } else { turns - 1 - turn })
   }
 }
 
 // In a mirrored row, a contact of the left half acts for its twin too.
-fn Chain.push(edit self, edit books: Ledger, at: Int) {
-  proved require not @is_mirrored or is_mirrored_ledger(books)
+fn Chain.push(edit self, edit ledger: Ledger, at: Int) {
+  proved require not @is_mirrored or is_mirrored_ledger(ledger)
 
-  (contact, twin) = (@contacts[at], books.accounts.size - 1 - at)
+  (contact, twin) = (@contacts[at], ledger.accounts.size - 1 - at)
   if contact.is_squeezed() {
     @takes_part[at] = true
     @takes_part[at + 1] = true
-    due = @owed[at] + contact.newtons() * step / newton_seconds_per_unit(books.bodies, at)
+    due = @owed[at] + contact.newtons() * step / newton_seconds_per_unit(ledger.bodies, at)
     units = due.to_int(low: 0) else panic("a squeeze's force is never negative")
     @owed[at] = due - F64(units)
     if @is_mirrored {
       @takes_part[twin] = true
       @takes_part[twin + 1] = true
-      books.push_twins(at, units, contact.percent_stored())
+      push_twins(edit ledger, at, units, contact.percent_stored())
     } else {
-      books.push(at, units, contact.percent_stored())
+      ledger.push(at, units, contact.percent_stored())
     }
-  } else if books.accounts[at].stored > 0 {
-    books.release(at)
-    if @is_mirrored { books.release(twin) }
+  } else if ledger.accounts[at].stored > 0 {
+    ledger.release(at)
+    if @is_mirrored { ledger.release(twin) }
   }
 }
 
@@ -203,11 +204,11 @@ fn Chain.is_over(self, bodies: [Body], speed: F64, joules: F64) -> Bool {
   })
 }
 
-fn Chain.frame(self, books: Ledger) -> Frame {
+fn Chain.frame(self, ledger: Ledger) -> Frame {
   Frame {
     seconds: @seconds,
-    bodies: books.bodies,
-    accounts: books.accounts,
+    bodies: ledger.bodies,
+    accounts: ledger.accounts,
     squeezes: @contacts.map(contact => contact.joules()),
     clearances: @contacts.map(contact => contact.clearance),
   }

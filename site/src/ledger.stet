@@ -1,7 +1,6 @@
 // The books of one impact. They are kept in whole numbers, so that nothing is lost to rounding, and
 // a push through them is the only way in which one ball can change another's velocity.
 import ./ball { Ball, Weight }
-import ./mirror { is_mirrored_ledger }
 
 pub type Percent = Int where 0 <= it <= 100
 pub type Amount = Int where it >= 0
@@ -83,7 +82,7 @@ pub fn Ledger.push(edit self, contact: Int, wanted: Amount, springiness: Percent
   claim every i, body in @bodies { i == contact or i == contact + 1 or body == (old @bodies)[i] }
 
   (left, right, account) = (@bodies[contact], @bodies[contact + 1], @accounts[contact])
-  units = affordable(left, right, wanted, account.stored)
+  units = @affordable(contact, wanted)
 
   @bodies[contact] = Body { ..left, velocity: left.velocity - units * right.weight }
   @bodies[contact + 1] = Body { ..right, velocity: right.velocity + units * left.weight }
@@ -91,40 +90,25 @@ pub fn Ledger.push(edit self, contact: Int, wanted: Amount, springiness: Percent
     account.credited(work_of(left, right, units), units * left.weight * right.weight, springiness)
 }
 
-// In a row that's its own mirror image, pushes at a contact and at its twin at the same time.
-pub fn Ledger.push_twins(edit self, contact: Int, wanted: Amount, springiness: Percent) {
-  require 0 <= 2 * contact < @accounts.size
-  proved require is_mirrored_ledger(self)
-  claim is_mirrored_ledger(self)
-
-  // No other ball is touched.
-  claim every i, body in @bodies {
-    min(i, @accounts.size - i) - contact is 0 | 1 or body == (old @bodies)[i]
-  }
-
-  twin = @accounts.size - 1 - contact
-  if twin == contact + 1 { return @pinch(contact, wanted, springiness) }
-
-  units = affordable(@bodies[contact], @bodies[contact + 1], wanted, @accounts[contact].stored)
-  @push(contact, units, springiness)
-  if twin != contact { @push(twin, units, springiness) }
+// How many of the wanted units a push would be made with.
+pub fn Ledger.affordable(self, contact: Int, wanted: Amount) -> Amount {
+  (left, right) = (@bodies[contact], @bodies[contact + 1])
+  cut_down(wanted, @accounts[contact].stored, units => work_of(left, right, units))
 }
 
-// The middle ball is pushed from both sides, so it stays still. If the pushes took turns, the first
-// would set it moving, and change the work of the second.
-fn Ledger.pinch(edit self, contact: Int, wanted: Amount, springiness: Percent) {
-  proved require 0 <= contact and 2 * contact + 2 == @accounts.size and is_mirrored_ledger(self)
-  claim is_mirrored_ledger(self)
-  claim every i, body in @bodies { i == contact or i == contact + 2 or body == (old @bodies)[i] }
+// The energy that a push takes out of the balls' motion. It's negative if the push adds to it.
+fn work_of(left: Body, right: Body, units: Amount) -> Int {
+  closing = left.velocity - right.velocity
+  left.weight * right.weight * units * (2 * closing - units * (left.weight + right.weight))
+}
 
-  (left, middle, account) = (@bodies[contact], @bodies[contact + 1], @accounts[contact])
-  units = affordable(left, middle, wanted, account.stored, is_braced: true)
-  work = work_of(left, middle, units, is_braced: true)
+fn cut_down(wanted: Amount, stored: Amount, work: fn(Amount) -> Int) -> Amount {
+  claim stored + work(result) >= 0
+  claim if stored + work(wanted) >= 0 { result == wanted }
 
-  @bodies[contact].velocity -= units * middle.weight
-  @bodies[contact + 2].velocity += units * middle.weight
-  @accounts[contact] = account.credited(work, units * left.weight * middle.weight, springiness)
-  @accounts[contact + 1] = @accounts[contact]
+  var units = wanted
+  while stored + work(units) < 0 { units /= 2 }
+  units
 }
 
 fn Account.credited(self, work: Int, impulse: Amount, springiness: Percent) -> Account {
@@ -142,25 +126,38 @@ pub fn Ledger.release(edit self, contact: Int) {
   @accounts[contact] = Account { ..account, stored: 0, heat: account.heat + account.stored }
 }
 
-// The energy that a push takes out of the balls' motion. It's negative if the push adds to it. If
-// the right ball is braced, it doesn't move.
-fn work_of(left: Body, right: Body, units: Amount, is_braced: Bool = false) -> Int {
-  closing = left.velocity - right.velocity
-  give = if is_braced { Int(right.weight) } else { left.weight + right.weight }
-  left.weight * right.weight * units * (2 * closing - units * give)
+// Pushes at a contact and at the next as one push, so that the ball between them stays still. An
+// ordinary impact never does this, and mirror.stet says when it's needed.
+pub fn Ledger.pinch(edit self, contact: Int, wanted: Amount, springiness: Percent) {
+  proved require is_evenly_pinched(self, contact)
+  claim is_evenly_pinched(self, contact)
+
+  // No other ball or contact is touched.
+  claim every i, body in @bodies { i == contact or i == contact + 2 or body == (old @bodies)[i] }
+  claim every i, account in @accounts {
+    i == contact or i == contact + 1 or account == (old @accounts)[i]
+  }
+
+  (outer, middle, account) = (@bodies[contact], @bodies[contact + 1], @accounts[contact])
+  units = cut_down(wanted, account.stored, tried => work_of_pinch(outer, middle, tried))
+  work = work_of_pinch(outer, middle, units)
+
+  @bodies[contact].velocity -= units * middle.weight
+  @bodies[contact + 2].velocity += units * middle.weight
+  @accounts[contact] = account.credited(work, units * outer.weight * middle.weight, springiness)
+  @accounts[contact + 1] = @accounts[contact]
 }
 
-fn affordable(
-  left: Body,
-  right: Body,
-  wanted: Amount,
-  stored: Amount,
-  is_braced: Bool = false,
-) -> Amount {
-  claim stored + work_of(left, right, result, is_braced: is_braced) >= 0
-  claim if stored + work_of(left, right, wanted, is_braced: is_braced) >= 0 { result == wanted }
+// The ball to the right of this contact is still, and is met in the same way on both sides.
+spec fn is_evenly_pinched(ledger: Ledger, contact: Int) -> Bool {
+  0 <= contact < ledger.accounts.size - 1
+    and ledger.bodies[contact + 1].velocity == 0
+    and ledger.bodies[contact].weight == ledger.bodies[contact + 2].weight
+    and ledger.bodies[contact].velocity == -ledger.bodies[contact + 2].velocity
+    and ledger.accounts[contact] == ledger.accounts[contact + 1]
+}
 
-  var units = wanted
-  while stored + work_of(left, right, units, is_braced: is_braced) < 0 { units /= 2 }
-  units
+// The energy that a pinch takes out of one outer ball's motion.
+fn work_of_pinch(outer: Body, middle: Body, units: Amount) -> Int {
+  outer.weight * middle.weight * units * (2 * outer.velocity - units * middle.weight)
 }

@@ -36,18 +36,3 @@ test "what is still stored when the balls part becomes heat" {
   ledger.release(0)
   expect ledger.accounts == [Account { stored: 0, heat: 120_000_000, impulse: 30_000 }]
 }
-
-// Each outer ball brings 10 × 3000², and has 30 taken from its velocity by each unit.
-test "a ball that's pushed from both sides stays still, and each side stores its own ball's energy" {
-  var ledger = Ledger([(10, 3000), (30, 0), (10, -3000)].map(((weight, velocity)) => Body {
-    weight,
-    velocity,
-  }))
-
-  ledger.push_twins(0, 100, 100)
-  expect velocities(ledger) == [0, 0, 0]
-  expect ledger.accounts == List.filled(2, Account { stored: 90_000_000, heat: 0, impulse: 30_000 })
-
-  ledger.push_twins(0, 400, 100)
-  expect velocities(ledger) == [-3000, 0, 3000]
-}

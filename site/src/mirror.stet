@@ -1,7 +1,7 @@
 // What it means to be one's own mirror image. A ball's twin is as far from the other end of the
 // row, so a middle ball is its own twin.
 import ./ball { Ball }
-import ./ledger { Body, Ledger, are_bodies_of }
+import ./ledger { Amount, Body, Ledger, Percent, are_bodies_of, has_no_pull }
 
 pub fn is_mirrored(balls: [Ball], offsets: [Int], bodies: [Body]) -> Bool {
   proved require offsets.size == balls.size and are_bodies_of(balls, bodies)
@@ -41,8 +41,30 @@ pub spec fn move_as_twins(bodies: [Body]) -> Bool {
   }
 }
 
-pub spec fn is_mirrored_ledger(books: Ledger) -> Bool {
-  move_as_twins(books.bodies) and every i, account in books.accounts {
-    account == books.accounts[books.accounts.size - 1 - i]
+pub spec fn is_mirrored_ledger(ledger: Ledger) -> Bool {
+  move_as_twins(ledger.bodies) and every i, account in ledger.accounts {
+    account == ledger.accounts[ledger.accounts.size - 1 - i]
   }
+}
+
+// Pushes at a contact and at its twin at the same time.
+pub fn push_twins(edit ledger: Ledger, contact: Int, wanted: Amount, springiness: Percent) {
+  require 0 <= 2 * contact < ledger.accounts.size
+  proved require is_mirrored_ledger(ledger)
+  claim is_mirrored_ledger(ledger)
+  claim ledger.before == old ledger.before and has_no_pull(old ledger.bodies, ledger.bodies)
+
+  // No other ball is touched.
+  claim every i, body in ledger.bodies {
+    min(i, ledger.accounts.size - i) - contact is 0 | 1 or body == (old ledger.bodies)[i]
+  }
+
+  // If two pushes on a middle ball took turns, the first would set it moving, and change the work
+  // of the second.
+  twin = ledger.accounts.size - 1 - contact
+  if twin == contact + 1 { return ledger.pinch(contact, wanted, springiness) }
+
+  units = ledger.affordable(contact, wanted)
+  ledger.push(contact, units, springiness)
+  if twin != contact { ledger.push(twin, units, springiness) }
 }

@@ -1,4 +1,5 @@
 import ./cradle { Cradle, Row }
+import ./ledger { Account }
 import ./link
 import ./samples { clay, drawn_setup, played, reflected, steel }
 
@@ -43,4 +44,19 @@ test "a mirrored row that's swung from one end goes on just as it always has" {
     ("right-1-40_steel-2-0_clay-3-1_clay-3-0_steel-2-0", [938020, 938020, 918284, 918284]),
   )
   expect played(link.parse(code) else panic("a bad link"), 28).cradle.offsets == offsets
+}
+
+// Each outer ball brings 10 × 3000², and has 30 taken from its velocity by each unit.
+test "a ball that's pushed from both sides stays still, and each side stores its own ball's energy" {
+  var ledger = Ledger([(10, 3000), (30, 0), (10, -3000)].map(((weight, velocity)) => Body {
+    weight,
+    velocity,
+  }))
+
+  push_twins(edit ledger, 0, 100, 100)
+  expect ledger.bodies.map(body => body.velocity) == [0, 0, 0]
+  expect ledger.accounts == List.filled(2, Account { stored: 90_000_000, heat: 0, impulse: 30_000 })
+
+  push_twins(edit ledger, 0, 400, 100)
+  expect ledger.bodies.map(body => body.velocity) == [-3000, 0, 3000]
 }
