@@ -152,7 +152,11 @@ fn Cradle.next_impact(self) -> Impact {
     if @clearance(i) <= impact_reach { @clearance(i) } else { F64.infinity() }
   })
 
-  impact.resolve(@balls, @bodies, clearances, is_mirrored: is_mirrored(@balls, @offsets, @bodies))
+  if is_mirrored(@balls, @offsets, @bodies) {
+    mirror.resolve(@balls, @bodies, clearances)
+  } else {
+    impact.resolve(@balls, @bodies, clearances)
+  }
 }
 
 // Moves on by one tick, and returns the impacts that it ends with.

@@ -38,6 +38,13 @@ pub spec fn is_lawful(before: [Body], after: [Body]) -> Bool {
     and energy(after) <= energy(before)
 }
 
+// Any ball that takes no part has kept its velocity.
+pub spec fn spares_the_rest(takes_part: [Bool], before: [Body], after: [Body]) -> Bool {
+  takes_part.size == before.size
+    and after.size == before.size
+    and every i, body in after { takes_part[i] or body == before[i] }
+}
+
 // What has happened between two neighbors: the energy that their squeeze can still give back, the
 // energy that it has lost, and the momentum that it has passed from left to right.
 pub data Account { stored: Amount = 0, heat: Amount = 0, impulse: Amount = 0 }
@@ -46,11 +53,13 @@ pub spec fn absorbed(accounts: [Account]) -> Int {
   accounts.sum(account => account.stored + account.heat)
 }
 
-// Account i is for the contact between balls i and i + 1.
+// Account i is for the contact between balls i and i + 1. A ball takes part once either side of it
+// has been pushed at, even by no units.
 pub type Ledger {
   pub readonly before: List<Body>,
   pub readonly bodies: List<Body>,
   pub readonly accounts: List<Account>,
+  pub readonly takes_part: List<Bool>,
 }
   claim @bodies.size == @before.size and @accounts.size == @bodies.size - 1
   claim every i, body in @bodies { body.weight == @before[i].weight }
@@ -61,13 +70,26 @@ pub type Ledger {
   claim every i, account in @accounts {
     momentum(@bodies[..i + 1]) + account.impulse == momentum(@before[..i + 1])
   }
-  claim every method { @before == old @before and has_no_pull(old @bodies, @bodies) }
+  claim spares_the_rest(@takes_part, @before, @bodies)
+  claim every method { is_later(self, old self) }
+
+// It's the same impact, and since then no ball has pulled on another or stopped taking part.
+pub spec fn is_later(later: Ledger, earlier: Ledger) -> Bool {
+  later.before == earlier.before
+    and has_no_pull(earlier.bodies, later.bodies)
+    and every i, took_part in earlier.takes_part { later.takes_part[i] or not took_part }
+}
 
 pub fn Ledger.new(bodies: [Body]) -> Ledger {
   require bodies.size >= 1
   claim result.before == bodies and result.bodies == bodies
 
-  Ledger { before: bodies, bodies, accounts: List.filled(bodies.size - 1, Account {}) }
+  Ledger {
+    before: bodies,
+    bodies,
+    accounts: List.filled(bodies.size - 1, Account {}),
+    takes_part: List.filled(bodies.size, false),
+  }
 }
 
 // Pushes two neighbors apart. Each unit of a push changes a ball's velocity by the other ball's
@@ -88,6 +110,8 @@ pub fn Ledger.push(edit self, contact: Int, wanted: Amount, springiness: Percent
   @bodies[contact + 1] = Body { ..right, velocity: right.velocity + units * left.weight }
   @accounts[contact] =
     account.credited(work_of(left, right, units), units * left.weight * right.weight, springiness)
+  @takes_part[contact] = true
+  @takes_part[contact + 1] = true
 }
 
 // How many of the wanted units a push would be made with.
@@ -146,6 +170,7 @@ pub fn Ledger.pinch(edit self, contact: Int, wanted: Amount, springiness: Percen
   @bodies[contact + 2].velocity += units * middle.weight
   @accounts[contact] = account.credited(work, units * outer.weight * middle.weight, springiness)
   @accounts[contact + 1] = @accounts[contact]
+  for ball in contact..=contact + 2 { @takes_part[ball] = true }
 }
 
 // The ball to the right of this contact is still, and is met in the same way on both sides.

@@ -1,7 +1,9 @@
 // What it means to be one's own mirror image. A ball's twin is as far from the other end of the
 // row, so a middle ball is its own twin.
 import ./ball { Ball }
-import ./ledger { Amount, Body, Ledger, Percent, are_bodies_of, has_no_pull }
+import ./chain { Chain }
+import ./impact { Impact, Recorder, has_recorded }
+import ./ledger { Amount, Body, Ledger, Percent, are_bodies_of, is_later }
 
 pub fn is_mirrored(balls: [Ball], offsets: [Int], bodies: [Body]) -> Bool {
   proved require offsets.size == balls.size and are_bodies_of(balls, bodies)
@@ -41,18 +43,55 @@ pub spec fn move_as_twins(bodies: [Body]) -> Bool {
   }
 }
 
-pub spec fn is_mirrored_ledger(ledger: Ledger) -> Bool {
+spec fn is_mirrored_ledger(ledger: Ledger) -> Bool {
   move_as_twins(ledger.bodies) and every i, account in ledger.accounts {
     account == ledger.accounts[ledger.accounts.size - 1 - i]
   }
 }
 
+// As `impact.resolve`, for a cradle that the caller has found to be mirrored. This doesn't check.
+pub fn resolve(balls: [Ball], bodies: [Body], clearances: [F64]) -> Impact {
+  require bodies.size == balls.size and clearances.size == balls.size - 1
+  proved require are_bodies_of(balls, bodies) and move_as_twins(bodies)
+  claim result.balls == balls and result.before == bodies and move_as_twins(result.after)
+
+  var chain = Chain(balls, clearances), ledger = Ledger(bodies)
+  var recorder = Recorder(chain, ledger)
+  while not recorder.is_over {
+    invariant ledger.before == bodies and has_recorded(recorder, ledger)
+
+    chain.advance(ledger.bodies)
+    push_in_pairs(edit chain, edit ledger)
+    recorder.watch(chain, ledger)
+  }
+
+  recorder.finish(balls, ledger)
+}
+
+// Only the contacts of the left half take turns, and each acts for its twin too.
+fn push_in_pairs(edit chain: Chain, edit ledger: Ledger) {
+  proved require is_mirrored_ledger(ledger)
+  claim is_mirrored_ledger(ledger) and is_later(ledger, old ledger)
+
+  turns = (chain.contacts.size + 1) / 2
+  for turn in 0..turns {
+    at = chain.in_turn(turn, turns)
+    if chain.contacts[at].is_squeezed() {
+      units = chain.collect_units(ledger.bodies, at)
+      push_twins(edit ledger, at, units, chain.contacts[at].percent_stored())
+    } else if ledger.accounts[at].stored > 0 {
+      ledger.release(at)
+      ledger.release(ledger.accounts.size - 1 - at)
+    }
+  }
+}
+
 // Pushes at a contact and at its twin at the same time.
-pub fn push_twins(edit ledger: Ledger, contact: Int, wanted: Amount, springiness: Percent) {
+fn push_twins(edit ledger: Ledger, contact: Int, wanted: Amount, springiness: Percent) {
   require 0 <= 2 * contact < ledger.accounts.size
   proved require is_mirrored_ledger(ledger)
   claim is_mirrored_ledger(ledger)
-  claim ledger.before == old ledger.before and has_no_pull(old ledger.bodies, ledger.bodies)
+  claim is_later(ledger, old ledger)
 
   // No other ball is touched.
   claim every i, body in ledger.bodies {

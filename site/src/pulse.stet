@@ -1,8 +1,8 @@
 // Reads an impact as the story of a pulse: where its energy was at each moment, and what became of
 // it at each contact. Every energy here is a share of what the balls had as the impact began.
 import ./ball { Ball }
-import ./impact { Frame, Impact, spares_the_rest }
-import ./ledger { Body, are_bodies_of, is_lawful }
+import ./impact { Frame, Impact }
+import ./ledger { Body, are_bodies_of, is_lawful, spares_the_rest }
 
 // The ledger counts twice the energy, in steps of 10⁻² kg and 10⁻⁶ m/s.
 pub const joules_per_unit = 0.5e-14
