@@ -2,8 +2,9 @@
 // small angles. An impact is so short that it takes no time on the swing's clock.
 import ./ball { Ball }
 import ./impact { Impact }
+import ./leaning { are_apart, are_only_pushed, gap_of, nanometers_per_gap_step, touches_next }
 import ./ledger { Body, are_bodies_of, is_lawful }
-import ./mirror { are_opposite, is_mirrored, is_mirrored_row, is_own_mirror, move_as_twins }
+import ./mirror { is_mirrored, is_mirrored_spec, move_as_twins }
 import ./pendulum { coast, frequency, string_meters, tick_seconds }
 
 pub const min_balls = 2
@@ -20,7 +21,6 @@ const least_swing = 0.0015
 
 // One impact can set off another at the same instant. Any beyond this many wait for the next tick.
 const max_impacts_at_once = 8
-const nanometers_per_gap_step = 100_000
 
 pub type Row = List<Ball> where min_balls <= it.size <= max_balls
 
@@ -40,33 +40,12 @@ pub type Cradle {
   claim every method { are_only_pushed(@balls, coasted_offsets(old self), @offsets) }
   // Neither an impact nor a neighbor's push favors a side.
   claim every method {
-    not coasts_mirrored(old self) or is_own_mirror(@balls, @offsets, @bodies)
+    not coasts_mirrored(old self) or is_mirrored_spec(@balls, @offsets, @bodies)
   }
 
 // If each ball hung alone, the cradle would be its own mirror image a tick later.
 spec fn coasts_mirrored(cradle: Cradle) -> Bool {
-  is_own_mirror(cradle.balls, coasted_offsets(cradle), coasted_bodies(cradle))
-}
-
-// No ball has come further toward its neighbor than the gap between them allows.
-spec fn are_apart(balls: [Ball], offsets: [Int]) -> Bool {
-  offsets.size <= balls.size and every i in 1..offsets.size {
-    offsets[i - 1] - offsets[i] <= balls[i - 1].gap * nanometers_per_gap_step
-  }
-}
-
-// A ball that isn't where it would be alone has been pushed there, by a neighbor that's touching
-// it. It has given way toward where it hangs, so it hasn't been lifted.
-spec fn are_only_pushed(balls: [Ball], alone: [Int], offsets: [Int]) -> Bool {
-  alone.size == balls.size and offsets.size == balls.size and every i, offset in offsets {
-    (offset <= alone[i] or (offset <= 0 and touches_next(balls, offsets, i - 1)))
-      and (offset >= alone[i] or (offset >= 0 and touches_next(balls, offsets, i)))
-  }
-}
-
-spec fn touches_next(balls: [Ball], offsets: [Int], at: Int) -> Bool {
-  0 <= at < min(balls.size, offsets.size) - 1
-    and offsets[at] - offsets[at + 1] == balls[at].gap * nanometers_per_gap_step
+  is_mirrored_spec(cradle.balls, coasted_offsets(cradle), coasted_bodies(cradle))
 }
 
 // Where a ball's center is, given every ball's radius in nanometers.
@@ -126,8 +105,6 @@ pub fn Cradle.joined(left: Cradle, right: Cradle, at: Int) -> Cradle {
   }
 }
 
-fn gap_of(ball: Ball) -> Int { ball.gap * nanometers_per_gap_step }
-
 fn Cradle.meters(self, at: Int) -> F64 { F64(@offsets[at]) / 1e9 }
 
 pub fn Cradle.radians(self, at: Int) -> F64 { @meters(at) / string_meters }
@@ -146,7 +123,7 @@ fn Cradle.is_about_to_collide(self) -> Bool {
 
 fn Cradle.next_impact(self) -> Impact {
   claim result.balls == @balls and result.before == @bodies
-  claim if is_own_mirror(@balls, @offsets, @bodies) { move_as_twins(result.after) }
+  claim if is_mirrored_spec(@balls, @offsets, @bodies) { move_as_twins(result.after) }
 
   clearances = List.filled_by(@balls.size - 1, i => {
     if @clearance(i) <= impact_reach { @clearance(i) } else { F64.infinity() }
@@ -202,9 +179,9 @@ fn Cradle.swing(edit self) {
   }
 
   @offsets = if is_mirrored(@balls, offsets, @bodies) {
-    kept_apart_evenly(@balls, offsets)
+    mirror.give_way(@balls, offsets)
   } else {
-    kept_apart(@balls, offsets)
+    leaning.give_way(@balls, offsets)
   }
 }
 
@@ -217,58 +194,6 @@ spec fn coasted_bodies(cradle: Cradle) -> [Body] {
 
 spec fn coasted_offsets(cradle: Cradle) -> [Int] {
   range_list(0, cradle.bodies.size).map(i => coast(cradle.offsets[i], cradle.bodies[i].velocity).0)
-}
-
-// Where two balls lean on each other, the higher one gives way, since lifting one would add energy.
-fn kept_apart(balls: [Ball], wanted: [Int]) -> List<Int> {
-  require wanted.size == balls.size and wanted.size >= 1
-  claim result.size == wanted.size and are_apart(balls, result)
-  claim every i, offset in result { min(0, wanted[i]) <= offset <= max(0, wanted[i]) }
-  claim are_only_pushed(balls, wanted, result)
-  claim if are_apart(balls, wanted) { result == wanted }
-
-  var offsets: List<Int> = wanted
-  for i in 1..offsets.size {
-    offsets[i] = max(offsets[i], min(0, offsets[i - 1] - gap_of(balls[i - 1])))
-  }
-
-  // The first pass has only moved a ball rightward, until it's clear of its neighbor or hangs.
-  spec first_pass = offsets
-  prove every k in 1..offsets.size {
-    first_pass[k] == max(wanted[k], min(0, first_pass[k - 1] - gap_of(balls[k - 1])))
-  }
-
-  for i in reverse 1..offsets.size {
-    // After the first pass, only a ball that has swung to the right can still need to give way.
-    invariant every k in 1..offsets.size {
-      offsets[k] >= min(0, offsets[k - 1] - gap_of(balls[k - 1]))
-    }
-
-    invariant every k, offset in offsets {
-      offset == first_pass[k]
-        or (k >= i - 1 and 0 <= offset < first_pass[k] and touches_next(balls, offsets, k))
-    }
-
-    offsets[i - 1] = min(offsets[i - 1], offsets[i] + gap_of(balls[i - 1]))
-  }
-
-  offsets
-}
-
-// Where two balls lean across a gap, `kept_apart` has the right one give way first. So a mirrored
-// row's left half is kept apart by itself, and on its own side of the middle, and is then
-// reflected.
-fn kept_apart_evenly(balls: [Ball], wanted: [Int]) -> List<Int> {
-  require wanted.size == balls.size and wanted.size >= 2
-  proved require is_mirrored_row(balls) and are_opposite(wanted)
-  claim result.size == wanted.size and are_apart(balls, result) and are_opposite(result)
-  claim are_only_pushed(balls, wanted, result)
-
-  (size, inner) = (wanted.size, (wanted.size - 1) / 2)
-  var half: List<Int> = wanted[..inner + 1]
-  half[inner] = min(half[inner], gap_of(balls[inner]) / 2)
-  left = kept_apart(balls[..inner + 1], half)
-  List.filled_by(size, i => if i <= inner { left[i] } else { -left[size - 1 - i] })
 }
 
 pub fn Cradle.is_nearly_still(self) -> Bool {

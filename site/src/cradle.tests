@@ -94,13 +94,6 @@ test "a ball that swings away from its neighbor leaves it hanging" {
   expect cradle.bodies.count(body => body.velocity == 0) == 2
 }
 
-test "of two balls that lean on each other, the higher gives way, and no third ball follows" {
-  balls = List.filled(3, steel(100))
-  expect kept_apart(balls, [0, 500, 300]) == [0, 300, 300]
-  expect kept_apart(balls, [-300, -500, 0]) == [-300, -300, 0]
-  expect kept_apart(balls, [200, -100, 700]) == [0, 0, 700]
-}
-
 // Whether two balls are closing at 3 mm/s and would touch within half a millisecond. The slack is
 // in micrometers a second and in nanometers, and allows for a tie.
 fn are_any_meeting(cradle: Cradle, bodies: [Body], slack: Int) -> Bool {

@@ -1,13 +1,20 @@
-// What it means to be one's own mirror image. A ball's twin is as far from the other end of the
-// row, so a middle ball is its own twin.
+// All that's special about a cradle which is its own mirror image. A ball's or a contact's twin is
+// as far from the other end of the row, so one in the middle is its own twin.
+//
+// The ordinary rules favor a side very slightly, in two ways. In an impact the contacts push one at
+// a time, and where two balls lean across a gap the right one gives way first. A rattle or a later
+// impact would magnify the least difference, and the row would go lopsided. So whenever the cradle
+// finds that it `is_mirrored`, it uses the `resolve` and `give_way` here, which treat twins alike.
 import ./ball { Ball }
 import ./chain { Chain }
 import ./impact { Impact, Recorder, has_recorded }
+import ./leaning { are_apart, are_only_pushed, gap_of }
 import ./ledger { Amount, Body, Ledger, Percent, are_bodies_of, is_later }
 
+// This is the check that runs, and `is_mirrored_spec` says what it means, for claims.
 pub fn is_mirrored(balls: [Ball], offsets: [Int], bodies: [Body]) -> Bool {
   proved require offsets.size == balls.size and are_bodies_of(balls, bodies)
-  claim result == is_own_mirror(balls, offsets, bodies)
+  claim result == is_mirrored_spec(balls, offsets, bodies)
 
   last = balls.size - 1
   balls.size.all_below(i => {
@@ -19,19 +26,19 @@ pub fn is_mirrored(balls: [Ball], offsets: [Int], bodies: [Body]) -> Bool {
   })
 }
 
-pub spec fn is_own_mirror(balls: [Ball], offsets: [Int], bodies: [Body]) -> Bool {
-  is_mirrored_row(balls) and are_opposite(offsets) and move_as_twins(bodies)
+pub spec fn is_mirrored_spec(balls: [Ball], offsets: [Int], bodies: [Body]) -> Bool {
+  reads_both_ways(balls) and are_opposite(offsets) and move_as_twins(bodies)
 }
 
 // The row reads the same from either end. The last ball's gap isn't between two balls.
-pub spec fn is_mirrored_row(balls: [Ball]) -> Bool {
+spec fn reads_both_ways(balls: [Ball]) -> Bool {
   (every i, ball in balls {
     ball.material == balls[balls.size - 1 - i].material
       and ball.weight == balls[balls.size - 1 - i].weight
   }) and every i in 0..balls.size - 1 { balls[i].gap == balls[balls.size - 2 - i].gap }
 }
 
-pub spec fn are_opposite(offsets: [Int]) -> Bool {
+spec fn are_opposite(offsets: [Int]) -> Bool {
   every i, offset in offsets { offset == -offsets[offsets.size - 1 - i] }
 }
 
@@ -43,7 +50,8 @@ pub spec fn move_as_twins(bodies: [Body]) -> Bool {
   }
 }
 
-spec fn is_mirrored_ledger(ledger: Ledger) -> Bool {
+// Twin balls move as twins, and twin contacts have the same account.
+spec fn has_equal_twins(ledger: Ledger) -> Bool {
   move_as_twins(ledger.bodies) and every i, account in ledger.accounts {
     account == ledger.accounts[ledger.accounts.size - 1 - i]
   }
@@ -70,8 +78,8 @@ pub fn resolve(balls: [Ball], bodies: [Body], clearances: [F64]) -> Impact {
 
 // Only the contacts of the left half take turns, and each acts for its twin too.
 fn push_in_pairs(edit chain: Chain, edit ledger: Ledger) {
-  proved require is_mirrored_ledger(ledger)
-  claim is_mirrored_ledger(ledger) and is_later(ledger, old ledger)
+  proved require has_equal_twins(ledger)
+  claim has_equal_twins(ledger) and is_later(ledger, old ledger)
 
   turns = (chain.contacts.size + 1) / 2
   for turn in 0..turns {
@@ -89,8 +97,8 @@ fn push_in_pairs(edit chain: Chain, edit ledger: Ledger) {
 // Pushes at a contact and at its twin at the same time.
 fn push_twins(edit ledger: Ledger, contact: Int, wanted: Amount, springiness: Percent) {
   require 0 <= 2 * contact < ledger.accounts.size
-  proved require is_mirrored_ledger(ledger)
-  claim is_mirrored_ledger(ledger)
+  proved require has_equal_twins(ledger)
+  claim has_equal_twins(ledger)
   claim is_later(ledger, old ledger)
 
   // No other ball is touched.
@@ -106,4 +114,19 @@ fn push_twins(edit ledger: Ledger, contact: Int, wanted: Amount, springiness: Pe
   units = ledger.affordable(contact, wanted)
   ledger.push(contact, units, springiness)
   if twin != contact { ledger.push(twin, units, springiness) }
+}
+
+// As `leaning.give_way`, for a mirrored cradle. The left half gives way by itself, and on its own
+// side of the middle, and is then reflected.
+pub fn give_way(balls: [Ball], wanted: [Int]) -> List<Int> {
+  require wanted.size == balls.size and wanted.size >= 2
+  proved require reads_both_ways(balls) and are_opposite(wanted)
+  claim result.size == wanted.size and are_apart(balls, result) and are_opposite(result)
+  claim are_only_pushed(balls, wanted, result)
+
+  (size, inner) = (wanted.size, (wanted.size - 1) / 2)
+  var half: List<Int> = wanted[..inner + 1]
+  half[inner] = min(half[inner], gap_of(balls[inner]) / 2)
+  left = leaning.give_way(balls[..inner + 1], half)
+  List.filled_by(size, i => if i <= inner { left[i] } else { -left[size - 1 - i] })
 }
