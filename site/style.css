@@ -9,7 +9,7 @@
   --night: #0d1118;
   --panel: #151b25;
   --hairline: #273140;
-  --quiet: #9aa7b8;
+  --faded: #9aa7b8;
   --chart-margin: 3.2rem;
 
   /* Each kind of energy has one color, wherever it's drawn. */
@@ -38,7 +38,7 @@ h1 { font-size: 1.7rem; }
 h2 { font-size: 1.15rem; }
 
 .masthead { grid-column: 1 / -1; display: flex; flex-wrap: wrap; gap: 2px 18px; align-items: baseline; }
-.masthead > p { flex: 1 1 16rem; color: var(--quiet); }
+.masthead > p { flex: 1 1 16rem; color: var(--faded); }
 .workshop { grid-area: 2 / 2 / span 2; }
 .results { grid-column: 1 / -1; }
 .bench, .workshop, .records, .results { display: grid; grid-template-columns: minmax(0, 1fr); gap: 14px; }
@@ -49,16 +49,16 @@ h2 { font-size: 1.15rem; }
 .panel > header { display: flex; flex-wrap: wrap; gap: 6px; align-items: center; }
 .panel > header h2 { margin-inline-end: auto; }
 .choice { display: flex; gap: 2px; align-items: center; justify-content: center; padding: 4px 2px; border: 1px solid var(--hairline); border-radius: 8px; }
-.choice:hover { border-color: var(--quiet); }
+.choice:hover { border-color: var(--faded); }
 .choice[aria-pressed="true"] { border-color: var(--onward); background: #ffb9401a; }
-.note { color: var(--quiet); font-size: 0.8rem; }
+.note { color: var(--faded); font-size: 0.8rem; }
 
 .tone-onward, .tone-through { color: var(--onward); }
 .tone-back { color: var(--back); }
 .tone-heat, .tone-died { color: var(--heat); }
 .tone-squeeze, .tone-split { color: var(--squeeze); }
 .tone-idle { color: var(--idle); }
-.tone-kept, .tone-unreached { color: var(--quiet); }
+.tone-trails, .tone-quiet { color: var(--faded); }
 
 @media (max-width: 62rem) {
   main { grid-template-columns: minmax(0, 1fr); padding-inline: 8px; }

@@ -28,7 +28,7 @@ test "one ball from each end of the classic bounces off, and on is rightward" {
   tab = classic_from_both_ends()
   swing_by(tab, "Swing")
   expect velocities(tab) == classic_velocities
-  expect tab.attribute(css("#fate-1 path"), "transform") == "scale(1 1)"
+  expect tab.attribute(css("#verdict-1 path"), "transform") == "scale(1 1)"
   expect tab.address() == "/?row={both_classic}"
 }
 
@@ -92,7 +92,7 @@ test "a link swings from both ends, and on is the way that the heavier ball was 
   expect chosen_ends(tab) == ["Both ends"]
   expect velocities(tab) == ["38.4 → −63.7", "−38.4 → 12.7"]
   expect figures(tab, ".chart") == "92 / 7 / 1"
-  expect tab.attribute(css("#fate-1 path"), "transform") == "scale(-1 1)"
+  expect tab.attribute(css("#verdict-1 path"), "transform") == "scale(-1 1)"
 }
 
 test "the weaker pulse gets a sentence of its own, and the page says what both ends can't do" {

@@ -1,8 +1,8 @@
 /* This is about as tall as a chart, so that the page hardly shifts between swings. */
-.blank { padding: 11rem 1rem; color: var(--quiet); text-align: center; }
+.blank { padding: 11rem 1rem; color: var(--faded); text-align: center; }
 
 h2 { flex: 1 1 18rem; }
-h2 small { margin-inline-end: 10px; color: var(--quiet); font: 600 0.75rem var(--font-sans); letter-spacing: 0.05em; text-transform: uppercase; }
+h2 small { margin-inline-end: 10px; color: var(--faded); font: 600 0.75rem var(--font-sans); letter-spacing: 0.05em; text-transform: uppercase; }
 .word { white-space: nowrap; }
 header input { width: 8rem; margin-inline-end: 6px; }
 
@@ -11,7 +11,7 @@ header input { width: 8rem; margin-inline-end: 6px; }
 .sheet.still { width: calc(var(--chart-margin) + (100% - var(--chart-margin)) * var(--lanes) / var(--room)); }
 
 .lanes { display: grid; grid-auto-columns: minmax(0, 1fr); grid-auto-flow: column; margin: 0; padding: 0; list-style: none; }
-.lanes li { display: flex; flex-wrap: wrap; gap: 0 4px; align-items: center; justify-content: center; margin: 0; color: var(--quiet); font-size: 0.78rem; }
+.lanes li { display: flex; flex-wrap: wrap; gap: 0 4px; align-items: center; justify-content: center; margin: 0; color: var(--faded); font-size: 0.78rem; }
 .lanes b { margin-inline-end: 3px; color: var(--squeeze); }
 
 .plot { position: relative; }
@@ -20,7 +20,7 @@ header input { width: 8rem; margin-inline-end: 6px; }
 .lane { stroke: var(--hairline); vector-effect: non-scaling-stroke; }
 .ribbon { fill: currentColor; }
 .future { position: absolute; inset: 0; border-top: 1px solid var(--squeeze); background: #0d1118d8; pointer-events: none; }
-.time { position: absolute; right: calc(100% + 6px); translate: 0 -50%; color: var(--quiet); font-size: 0.7rem; white-space: nowrap; }
+.time { position: absolute; right: calc(100% + 6px); translate: 0 -50%; color: var(--faded); font-size: 0.7rem; white-space: nowrap; }
 
 .legend { display: flex; flex-wrap: wrap; gap: 2px 18px; margin: 0; padding: 8px 0 0; border-top: 1px solid var(--hairline); font-weight: 600; list-style: none; }
 .legend li { margin: 0; }

@@ -1,7 +1,7 @@
 // The chart under the row, which shows one impact from its start, at the top, to its end.
 import icons { Icon }
 import ./desk
-import ./fates { Fates }
+import ./verdicts { Verdicts }
 import ./pulse { Outcome, Pulse }
 import ./ribbons { lane_width, ribbons_of }
 import ./sphere { Bead }
@@ -14,7 +14,7 @@ pub view Chart() {
       <div class="sheet" class.stale={desk.is_chart_stale} style.--lanes={record.pulse.balls.size}>
         <Lanes pulse={record.pulse}/>
         <Plot pulse={record.pulse}/>
-        <Fates pulse={record.pulse} progress={desk.chart_progress else 1.0}/>
+        <Verdicts pulse={record.pulse} progress={desk.chart_progress else 1.0}/>
       </div>
       <Legend pulse={record.pulse}/>
     } else if desk.current_lift.count == desk.balls.size {
@@ -31,7 +31,7 @@ pub view StillSheet(name: Literal, pulse: Pulse, room: Int, marked: List<Int>) {
   <div class="sheet still" style.--lanes={pulse.balls.size} style.--room={room}>
     <Lanes pulse={pulse}/>
     <div class="plot"><Drawing pulse={pulse}/><Times pulse={pulse}/></div>
-    <Fates name="{name}-fate" pulse={pulse} marked={marked}/>
+    <Verdicts name="{name}-verdict" pulse={pulse} marked={marked}/>
   </div>
 }
 

@@ -17,7 +17,7 @@ test "the chart shows a pulse going through five steel balls" {
   tab.click("Swing")
   wait(5s)
   expect tab.texts(css(".story")) == ["The pulse went all the way through."]
-  expect tab.texts(css(".fates strong")) == List.filled(4, "through")
+  expect tab.texts(css(".verdicts strong")) == List.filled(4, "through")
   expect ribbon_ends(tab, "onward", 50) == (100, 0)
   expect ribbon_ends(tab, "onward", 350) == (0, 2) and ribbon_ends(tab, "onward", 450) == (0, 96)
 }
@@ -54,11 +54,11 @@ test "a replay puts the balls back for a while, and then the swing goes on from 
 test "the chart shows a pulse that splits and then dies" {
   tab = open_tab("/?row=left-1-40_steel-10-0_steel-40-3_clay-40-0")
   wait(1500ms)
-  expect tab.texts(css(".fates strong")) == ["split", "died"]
+  expect tab.texts(css(".verdicts strong")) == ["split", "died"]
   expect tab.texts(css(".lanes li")) == ["1 100 g", "2 400 g", "3 400 g"]
   expect tab.attribute(css(".entries .mark:nth-child(2)"), "aria-label") == "mostly died"
-  expect tab.texts(css("#fate-1 small")) == ["64% on", "36% back", "1% heat"]
-  expect tab.texts(css("#fate-2 small")) == ["21% on", "31% heat", "12% trails"]
+  expect tab.texts(css("#verdict-1 small")) == ["64% on", "36% back", "1% heat"]
+  expect tab.texts(css("#verdict-2 small")) == ["21% on", "31% heat", "12% trails"]
   expect tab.texts(css(".legend li"))[..3] == ["32% went on", "36% came back", "32% became heat"]
   expect ribbon_ends(tab, "onward", 50) == (100, 0) and ribbon_ends(tab, "back", 50) == (0, 36)
   expect ribbon_ends(tab, "onward", 150) == (0, 12) and ribbon_ends(tab, "onward", 250) == (0, 21)

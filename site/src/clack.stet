@@ -9,7 +9,7 @@ pub data Clack { material: Material, loudness: F64 }
 pub fn clacks_between(pulse: Pulse, from: F64, to: F64) -> List<Clack> {
   var clacks = List<Clack>()
   for contact, passage in pulse.passages {
-    if passage.fate() == :unreached or not (from < pulse.climax(contact) <= to) { continue }
+    if passage.verdict() == :quiet or not (from < pulse.climax(contact) <= to) { continue }
     (left, right) = (pulse.balls[contact].material, pulse.balls[contact + 1].material)
     softer = if left.stiffness < right.stiffness { left } else { right }
     clacks.push(Clack {

@@ -30,14 +30,14 @@ test "a clack is as loud as the pulse that leaves, if that's stronger than the o
 
 fn expect_every_clack(pulse: Pulse) {
   expect clacks_between(pulse, 0.0, 1.0).size
-    == pulse.passages.count(passage => passage.fate() != :unreached)
+    == pulse.passages.count(passage => passage.verdict() != :quiet)
 }
 
 test "a contact clacks even if its squeeze comes and goes between two frames" {
   code = "right-2-35_steel-36-0_steel-26-0_steel-21-5_steel-13-1_steel-18-0_steel-22-0_steel-2-0_steel-8-3"
   pulse = listed_pulses(link.parse(code) else panic("a bad link"), 30)[19]
   expect pulse.instants.all(now => now.squeezes[0] == 0.0)
-    and pulse.passages[0].fate() != :unreached
+    and pulse.passages[0].verdict() != :quiet
   expect_every_clack(pulse)
 }
 

@@ -27,7 +27,7 @@ test "the comparison follows each new swing, and marks the verdicts that differ"
 test "each half shows all that the chart does for its first impact, whatever is charted since" {
   set_time_limit(120s)
   parts =
-    ":is(.story, .lanes li, .time, .fates strong, .fates small, .legend li:not(.tone-squeeze))"
+    ":is(.story, .lanes li, .time, .verdicts strong, .verdicts small, .legend li:not(.tone-squeeze))"
   tab = keeping("left-1-30" + "_wood-10-0".repeat(5))
   wooden = tab.texts(css(".chart {parts}"))
   expect wooden[0] == "The pulse went all the way through. 44% became heat on the way."

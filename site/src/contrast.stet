@@ -87,14 +87,14 @@ pub fn marked_contacts(baseline: Pulse, latest: Pulse) -> List<Int> {
     result.is_empty()
   } else {
     every i, passage in baseline.passages {
-      result.has(i) == (passage.fate() != latest.passages[i].fate())
+      result.has(i) == (passage.verdict() != latest.passages[i].verdict())
     }
   }
 
   var marked = List<Int>()
   if not are_matched(baseline, latest) { return marked }
   for i, passage in baseline.passages {
-    if passage.fate() != latest.passages[i].fate() { marked.push(i) }
+    if passage.verdict() != latest.passages[i].verdict() { marked.push(i) }
   }
 
   marked

@@ -1,7 +1,7 @@
 // Which contacts a headline tells of, and what it says of each.
-import ./pulse { Fate, Passage, Pulse, Side }
+import ./pulse { Verdict, Passage, Pulse, Side }
 
-pub data Event { contact: Int, fate: Fate }
+pub data Event { contact: Int, verdict: Verdict }
 
 // What happened to the energy that was heading this way, in the order that it met the contacts, up
 // to where it died.
@@ -10,14 +10,14 @@ pub fn events(pulse: Pulse, heading: Side) -> List<Event> {
     heading == pulse.heading and pulse.outcome().onward > 2 * pulse.outcome().heat
 
   claim if mostly_went_on {
-    every event in result { event.fate != :died }
+    every event in result { event.verdict != :died }
   }
 
   // Otherwise each contact is told by its own verdict.
   claim every event in result {
     acts_at(pulse, heading, event.contact) and {
-      verdict = pulse.passages[event.contact].fate()
-      event.fate == if mostly_went_on and verdict == :died { Fate.split } else { verdict }
+      verdict = pulse.passages[event.contact].verdict()
+      event.verdict == if mostly_went_on and verdict == :died { Verdict.split } else { verdict }
     }
   }
 
@@ -28,7 +28,7 @@ pub fn events(pulse: Pulse, heading: Side) -> List<Event> {
       or is_slight_setback(pulse, heading, contact)
       or any event in result {
         event.contact == contact
-          or (event.fate == :died and is_beyond(contact, event.contact, heading))
+          or (event.verdict == :died and is_beyond(contact, event.contact, heading))
       }
   }
 
@@ -44,13 +44,13 @@ pub fn events(pulse: Pulse, heading: Side) -> List<Event> {
     }
 
     contact = if heading == :right { turn } else { pulse.passages.size - 1 - turn }
-    verdict = pulse.passages[contact].fate()
-    if pulse.passages[contact].heading != heading or verdict == :unreached { continue }
+    verdict = pulse.passages[contact].verdict()
+    if pulse.passages[contact].heading != heading or verdict == :quiet { continue }
     if verdict != :through and is_dwarfed(pulse.passages, contact) { continue }
 
-    fate: Fate = if verdict == :died and carries_on { :split } else { verdict }
-    told.push(Event { contact, fate })
-    if fate == :died { break }
+    said: Verdict = if verdict == :died and carries_on { :split } else { verdict }
+    told.push(Event { contact, verdict: said })
+    if said == :died { break }
   }
 
   told
@@ -62,7 +62,7 @@ fn is_dwarfed(passages: [Passage], contact: Int) -> Bool {
   ahead = if here.heading == :right { passages[contact + 1..] } else { passages[..contact] }
   ahead.any(later => {
     later.heading == here.heading
-      and later.fate() != :unreached
+      and later.verdict() != :quiet
       and here.arrived() < later.arrived() / 4.0
   })
 }
@@ -71,7 +71,7 @@ fn is_dwarfed(passages: [Passage], contact: Int) -> Bool {
 spec fn acts_at(pulse: Pulse, heading: Side, contact: Int) -> Bool {
   0 <= contact < pulse.passages.size
     and pulse.passages[contact].heading == heading
-    and pulse.passages[contact].fate() != :unreached
+    and pulse.passages[contact].verdict() != :quiet
 }
 
 spec fn is_beyond(later: Int, contact: Int, heading: Side) -> Bool {
@@ -81,7 +81,7 @@ spec fn is_beyond(later: Int, contact: Int, heading: Side) -> Bool {
 // The pulse didn't go through here, but had over four times the energy at some later contact.
 spec fn is_slight_setback(pulse: Pulse, heading: Side, contact: Int) -> Bool {
   acts_at(pulse, heading, contact)
-    and pulse.passages[contact].fate() != :through
+    and pulse.passages[contact].verdict() != :through
     and any later, passage in pulse.passages {
       is_beyond(later, contact, heading)
         and acts_at(pulse, heading, later)

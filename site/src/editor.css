@@ -1,5 +1,5 @@
 h3 { margin-inline-end: auto; font: 600 1rem var(--font-sans); }
-h3 small { margin-inline-start: 8px; color: var(--quiet); font-weight: 400; }
+h3 small { margin-inline-start: 8px; color: var(--faded); font-weight: 400; }
 
 .chips { display: grid; grid-auto-columns: minmax(0, 1fr); grid-auto-flow: column; gap: 4px; }
 .chips :global(li) { flex-direction: column-reverse; gap: 0; padding: 0; border: 0; background: none; }

@@ -1,7 +1,7 @@
 // The foot of the comparison: what differs, and what that changed.
 import fields
 import extra/data_table
-import ./books
+import ./before_after
 import ./contrast
 import ./pulse { Pulse }
 import ./trial { Trial }
@@ -37,10 +37,10 @@ view Differences(baseline: Trial, latest: Trial) {
   </ul>
   if not @marked.is_empty() {
     <h3>"Verdicts that differ, marked ≠"</h3>
-    <ul id="verdicts">
+    <ul id="marked-verdicts">
       for contact in @marked {
         (from, to) =
-          (baseline.pulse.passages[contact].fate(), latest.pulse.passages[contact].fate())
+          (baseline.pulse.passages[contact].verdict(), latest.pulse.passages[contact].verdict())
         <li>"At {words.contact_name(contact)}: {from.label} → {to.label}"</li>
       }
     </ul>
@@ -69,8 +69,8 @@ view Changes(baseline: Pulse, latest: Pulse) {
 view Velocities(baseline: Pulse, latest: Pulse) {
   live lines = List.filled_by(baseline.after.size, i => Line {
     name: "{i + 1}",
-    baseline: books.velocity(baseline.after[i]),
-    latest: books.velocity(latest.after[i]),
+    baseline: before_after.velocity(baseline.after[i]),
+    latest: before_after.velocity(latest.after[i]),
   })
 
   live figures = data_table.table(@lines, line => line.name, paired_columns("Ball"))

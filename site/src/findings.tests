@@ -19,13 +19,13 @@ test "one other ball is the one difference, and the totals and velocities show w
   expect table_lines(tab, "changes")
     == ["Went on 98% 67% −31", "Came back 0% 3% +3", "Became heat 2% 30% +28"]
   expect table_lines(tab, "velocities")[3..] == ["4 7.3 31.1", "5 56.4 35.4"]
-  expect tab.texts(css("#verdicts li")) == ["At 4–5: through → split"]
+  expect tab.texts(css("#marked-verdicts li")) == ["At 4–5: through → split"]
 
   tab.click("Clay")
   swing_by(tab, "Swing")
   expect table_lines(tab, "changes")
     == ["Went on 98% 26% −72", "Came back 0% 0% 0", "Became heat 2% 74% +72"]
-  expect tab.texts(css("#verdicts li")).map(line => Text(line.cut(':').0))
+  expect tab.texts(css("#marked-verdicts li")).map(line => Text(line.cut(':').0))
     == ["At 2–3", "At 3–4", "At 4–5"]
 }
 

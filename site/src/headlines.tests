@@ -13,7 +13,7 @@ fn expect_headline(tab: BrowserTab, headline: Text) {
 test "a little clay behind the ball that struck keeps its verdict, but isn't in the headline" {
   tab = keeping("left-2-15_clay-3-0_steel-40-0_steel-40-0")
   expect_headline(tab, "The pulse went through at 2–3.")
-  expect tab.texts(css("#fate-1 :is(strong, small)")) == ["died", "1% on", "6% heat"]
+  expect tab.texts(css("#verdict-1 :is(strong, small)")) == ["died", "1% on", "6% heat"]
   expect figures(tab, ".chart") == "93 / 0 / 7"
 }
 
@@ -37,7 +37,7 @@ test "a pulse has split, and not mostly died, if over twice as much went on as b
   )
   tab = keeping(code)
   expect_headline(tab, headline)
-  expect figures(tab, ".chart") == shares and tab.texts(css("#fate-1 strong")) == ["died"]
+  expect figures(tab, ".chart") == shares and tab.texts(css("#verdict-1 strong")) == ["died"]
 }
 
 test "a headline that doesn't say that the pulse turned back tells how much came back" {

@@ -2,8 +2,8 @@
 import widgets/dialog
 import widgets/shortcuts { Command }
 import ./desk
-import ./fates { Mark }
-import ./pulse { Fate }
+import ./verdicts { Mark }
+import ./pulse { Verdict }
 import ./sound
 import ./workshop
 
@@ -72,9 +72,9 @@ view Explanation() {
     "A contact that only a weaker pulse from the other side reaches tells of that one, and its mark faces the other way."
   </p>
   <dl class="meanings">
-    for fate in Fate.all {
-      <dt class="tone-{fate.name}"><Mark fate={fate} heading={:right}/>{fate.label}</dt>
-      <dd>{meaning(fate)}</dd>
+    for verdict in Verdict.all {
+      <dt class="tone-{verdict.name}"><Mark verdict={verdict} heading={:right}/>{verdict.label}</dt>
+      <dd>{meaning(verdict)}</dd>
     }
   </dl>
   <p>
@@ -118,10 +118,10 @@ view Explanation() {
   </p>
 }
 
-table meaning(fate: Fate) -> Str {
-  :through   => "At least three quarters of what arrived went on."
-  :split     => "It was divided, or much of it trailed, and no other word fits."
-  :back      => "More than half of it turned back."
-  :died      => "At least a third of it became heat, and that’s more than went either way."
-  :unreached => "Less than 2% of the energy went on, went back or was lost here."
+table meaning(verdict: Verdict) -> Str {
+  :through => "At least three quarters of what arrived went on."
+  :split   => "It was divided, or much of it trailed, and no other word fits."
+  :back    => "More than half of it turned back."
+  :died    => "At least a third of it became heat, and that’s more than went either way."
+  :quiet   => "Less than 2% of the energy went on, went back or was lost here."
 }

@@ -2,7 +2,7 @@
 .entries li { margin: 0; }
 .entries .choice { gap: 0; width: 100%; padding-inline: 0; }
 .entries .choice[aria-pressed="false"]:not(:hover) { border-color: transparent; }
-.ordinal { width: var(--chart-margin); color: var(--quiet); text-align: center; }
+.ordinal { width: var(--chart-margin); color: var(--faded); text-align: center; }
 
 /* Each mark lies under its contact in the chart. */
 .marks { display: flex; flex: 1; justify-content: center; }

@@ -1,8 +1,8 @@
 // The rest of a swing's record: a line for every impact, and the figures of the one that's charted.
 import extra/data_table
-import ./books
+import ./before_after
 import ./desk
-import ./fates { Mark }
+import ./verdicts { Mark }
 import ./pulse { Pulse }
 import ./words
 
@@ -35,7 +35,7 @@ view Entry(index: Int, pulse: Pulse) {
       <span class="ordinal">"{index + 1}"</span>
       <span class="marks">
         for i, passage in pulse.passages key i {
-          <Mark fate={passage.fate()} heading={passage.heading}/>
+          <Mark verdict={passage.verdict()} heading={passage.heading}/>
         }
       </span>
     </button>
@@ -49,7 +49,7 @@ view Figures(pulse: Pulse) {
     data_table.column("momentum", "Momentum, g·m/s", sortable: false, numeric: true),
     data_table.column("energy", "Energy, mJ", sortable: false, numeric: true),
   ]
-  live lines = books.lines(pulse)
+  live lines = before_after.lines(pulse)
   live figures = data_table.table(@lines, line => line.name, @columns)
 
   <section class="panel figures">

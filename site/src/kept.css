@@ -7,4 +7,4 @@
 .result :global(.legend) { column-gap: 12px; font-size: 0.75rem; }
 
 .balls { display: grid; grid-template-columns: repeat(8, minmax(0, 1fr)); margin: 0; padding: 0; list-style: none; }
-.balls li { display: grid; justify-items: center; margin: 0; color: var(--quiet); font-size: 0.7rem; line-height: 1.2; text-align: center; }
+.balls li { display: grid; justify-items: center; margin: 0; color: var(--faded); font-size: 0.7rem; line-height: 1.2; text-align: center; }

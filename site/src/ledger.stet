@@ -1,5 +1,5 @@
-// The books of one impact. They are kept in whole numbers, so that nothing is lost to rounding, and
-// a push through them is the only way in which one ball can change another's velocity.
+// The ledger of one impact. It counts in whole numbers, so that nothing is lost to rounding, and
+// a push through it is the only way in which one ball can change another's velocity.
 import ./ball { Ball, Weight }
 
 pub type Percent = Int where 0 <= it <= 100

@@ -19,8 +19,8 @@ fn charted(address: Str, impact: Int) -> BrowserTab {
 
 // The fewest pixels across the page from any of these under one contact to any under the next.
 fn least_gap(tab: BrowserTab, selector: Str, chart: Str = ".chart") -> F64 {
-  boxes = List.filled_by(tab.count(css("{chart} .fates li")), contact => {
-    tab.bounding_boxes(css("{chart} .fates li:nth-child({contact + 1}) {selector}"))
+  boxes = List.filled_by(tab.count(css("{chart} .verdicts li")), contact => {
+    tab.bounding_boxes(css("{chart} .verdicts li:nth-child({contact + 1}) {selector}"))
   })
 
   var least = F64.infinity()
@@ -42,8 +42,8 @@ fn expect_whole_words(tab: BrowserTab) {
 // Figures of the same contact are 7 pixels apart.
 test "a contact's figures are much nearer to each other than to its neighbor's" {
   tab = charted("/", 2)
-  expect tab.texts(css("#fate-1 small")).has("5% trails")
-    and tab.texts(css("#fate-2 small")).has("32% on")
+  expect tab.texts(css("#verdict-1 small")).has("5% trails")
+    and tab.texts(css("#verdict-2 small")).has("32% on")
   expect least_gap(tab, "small") >= 21.0
 }
 
@@ -68,7 +68,7 @@ test "contacts stay apart and names stay whole, for any length of row in any win
   for width in [360, 375, 390, 430, 520, 640, 641, 800, 993, 1100, 1280, 1600] {
     tab.resize(width, 800)
     expect least_gap(tab, "small") >= 6.0 and least_gap(tab, "strong span") >= 3.0
-    expect not tab.overflows_horizontally(css(".fates li"))
+    expect not tab.overflows_horizontally(css(".verdicts li"))
     expect_whole_words(tab)
   }
 }

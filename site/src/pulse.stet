@@ -19,12 +19,12 @@ pub fn Side.opposite(self) -> Side {
 // Less than this share of the energy is too little to tell of.
 const least_told = 0.02
 
-pub table Fate | label: Str | phrase: Str {
+pub table Verdict | label: Str | phrase: Str {
   through      | "through"  | "went through"
   split        | "split"    | "split"
   back         | "back"     | "turned back"
   died         | "died"     | "mostly died"
-  unreached    | "quiet"    | "not reached"
+  quiet        | "quiet"    | "not reached"
 }
 
 // `motion` has each ball's energy, which is negative if it moves against the pulse's heading, and 0
@@ -38,31 +38,31 @@ pub data Instant {
   clearances: List<F64>,
 }
 
-// What became of the energy that reached a contact, going toward `heading`. What's `kept` stayed
-// with the ball that brought it, which followed on behind. What `died` is all of the heat that was
-// made there. Balls on both sides can feed that, so the four may add up to more than its strength.
-pub data Passage { heading: Side, through: F64, back: F64, died: F64, kept: F64 }
+// What became of the energy that reached a contact, going toward `heading`. What `trails` stayed
+// with the ball that brought it, which followed on behind. `heat` is all that was made there. Balls
+// on both sides can feed that, so the four may add up to more than the pulse's strength.
+pub data Passage { heading: Side, onward: F64, back: F64, heat: F64, trails: F64 }
 
-pub fn Passage.arrived(self) -> F64 { @through + @back + @died + @kept }
+pub fn Passage.arrived(self) -> F64 { @onward + @back + @heat + @trails }
 
-pub fn Passage.fate(self) -> Fate {
-  claim if @died >= 0.02 and @through >= 0.0 and @back >= 0.0 { result != :unreached }
+pub fn Passage.verdict(self) -> Verdict {
+  claim if @heat >= 0.02 and @onward >= 0.0 and @back >= 0.0 { result != :quiet }
 
   // A pulse has only died where its heat is at least a third of the four figures.
-  claim if result == :died { not (@died < (@through + @back + @died + @kept) / 3.0) }
+  claim if result == :died { not (@heat < (@onward + @back + @heat + @trails) / 3.0) }
 
   leaning = @leaning()
-  if leaning == :died and @died < @arrived() / 3.0 { :split } else { leaning }
+  if leaning == :died and @heat < @arrived() / 3.0 { :split } else { leaning }
 }
 
-// The fate that the energy leans to, even if too little became heat to say that it died.
-fn Passage.leaning(self) -> Fate {
+// The verdict that the energy leans to, even if too little became heat to say that it died.
+fn Passage.leaning(self) -> Verdict {
   // A ball may be carrying much of the energy, and yet never meet its neighbor.
-  if @through + @back + @died < least_told { return :unreached }
+  if @onward + @back + @heat < least_told { return :quiet }
   arrived = @arrived()
-  if @through >= arrived * 0.75 { return :through }
+  if @onward >= arrived * 0.75 { return :through }
   if @back > arrived / 2.0 { return :back }
-  if @died > max(@through, @back) { :died } else { :split }
+  if @heat > max(@onward, @back) { :died } else { :split }
 }
 
 // The heading is the way that most of the energy was moving as the impact began, among the balls
@@ -166,13 +166,13 @@ fn instant_of(frame: Frame, takes_part: [Bool], heading: Side, total: F64) -> In
 }
 
 // Where the pulse hardly acts, a weaker one may be coming the other way. If that leans to another
-// fate, it's the one that's told of.
+// verdict, it's the one that's told of.
 fn passage_at(contact: Int, instants: [Instant], heading: Side) -> Passage {
   along = passage_toward(heading, contact, instants, heading)
-  if along.through + along.back >= least_told { return along }
+  if along.onward + along.back >= least_told { return along }
 
   against = passage_toward(heading.opposite(), contact, instants, heading)
-  acts_more = against.through + against.back > along.through + along.back
+  acts_more = against.onward + against.back > along.onward + along.back
   if acts_more and against.leaning() != along.leaning() { against } else { along }
 }
 
@@ -182,20 +182,20 @@ fn passage_toward(side: Side, contact: Int, instants: [Instant], heading: Side) 
   (near, far) = near_and_far(contact, side)
   last = instants[instants.size - 1]
   from_far = instants.map(instant => instant.energy_from(far, side))
-  through = greatest_rise(from_far, from_far[0])
-  stopped = max(brought_toward(side, contact, instants, heading) - through, 0.0)
+  onward = greatest_rise(from_far, from_far[0])
+  stopped = max(brought_toward(side, contact, instants, heading) - onward, 0.0)
   still_moving = max(stopped - last.heat[contact], 0.0)
-  kept = last.motion_toward(side, near, heading).clamp(0.0, still_moving)
+  trails = last.motion_toward(side, near, heading).clamp(0.0, still_moving)
 
   // A squeeze that's left when the impact ends is never given back.
-  died = last.heat[contact] + last.stored[contact]
-  Passage { heading: side, through, back: still_moving - kept, died, kept }
+  heat = last.heat[contact] + last.stored[contact]
+  Passage { heading: side, onward, back: still_moving - trails, heat, trails }
 }
 
 // The pulse's energy as it comes to a contact or as it leaves, whichever is more.
 pub fn Pulse.strength(self, contact: Int) -> F64 {
   passage = @passages[contact]
-  max(brought_toward(passage.heading, contact, @instants, @heading), passage.through)
+  max(brought_toward(passage.heading, contact, @instants, @heading), passage.onward)
 }
 
 // The energy that a pulse itself brings to a contact, including what the near ball began with.

@@ -6,10 +6,10 @@ import ./samples {
   are_near, clay, drawn_setup, first_pulse, listed_pulses, rubber, steel, strike, wood,
 }
 
-fn fates(pulse: Pulse) -> List<Fate> { pulse.passages.map(passage => passage.fate()) }
+fn verdicts(pulse: Pulse) -> List<Verdict> { pulse.passages.map(passage => passage.verdict()) }
 
 fn shares(passage: Passage) -> List<F64> {
-  [passage.through, passage.back, passage.died, passage.kept]
+  [passage.onward, passage.back, passage.heat, passage.trails]
 }
 
 // Without loss, a ball passes on 4ab / (a + b)² of its energy, which is 64% for weights of 1 and 4.
@@ -20,22 +20,22 @@ test "a heavier ball sends the rest of the pulse back, and a lighter one leaves 
 
   into_light = Pulse(strike([steel(400), steel(100)]))
   expect are_near(shares(into_light.passages[0]), [0.64, 0.0, 0.0, 0.36], 0.01)
-  expect fates(into_heavy) == [:split] and fates(into_light) == [:split]
+  expect verdicts(into_heavy) == [:split] and verdicts(into_light) == [:split]
 }
 
 // With a restitution of √0.02, the balls leave at 0.429 and 0.571 m/s.
 test "the pulse dies in clay" {
   pulse = Pulse(strike([steel(100), clay(100)]))
   expect are_near(shares(pulse.passages[0]), [0.326, 0.0, 0.49, 0.184], 0.005)
-  expect fates(pulse) == [:died]
+  expect verdicts(pulse) == [:died]
 }
 
 test "an echo is put down to the contact that caused it, from either side" {
   balls = [steel(40), steel(40), steel(40), steel(400)]
-  expect fates(Pulse(strike(balls))) == [:through, :through, :back]
+  expect verdicts(Pulse(strike(balls))) == [:through, :through, :back]
 
   leftward = Pulse(strike(balls.reversed(), velocities: [0.0, 0.0, 0.0, -1.0]))
-  expect leftward.heading == :left and fates(leftward) == [:back, :through, :through]
+  expect leftward.heading == :left and verdicts(leftward) == [:back, :through, :through]
 }
 
 // The ends only have the same weights and gaps. Their materials, and the balls between, may differ.
@@ -56,7 +56,7 @@ test "ends of the same weight tie however it's shared out, and ten grams breaks 
 
 test "the contacts behind a pulse aren't reached" {
   pulse = Pulse(strike(List.filled(3, steel(100, gap: 5)), velocities: [0.0, 1.0]))
-  expect fates(pulse) == [:unreached, :through]
+  expect verdicts(pulse) == [:quiet, :through]
 }
 
 test "all of the energy is somewhere at every instant" (balls: Row, hundredths: u8) {
@@ -76,9 +76,9 @@ test "what goes through one contact is what arrives at the next" (balls: Row) {
     expect (pulse.strength(contact) - arriving).abs() < 1e-6
 
     // The figures go beyond that only by heat, from an echo or from a squeeze that's left over.
-    echo_heat = max(passage.through + pulse.end().heat[contact] - arriving, 0.0)
+    echo_heat = max(passage.onward + pulse.end().heat[contact] - arriving, 0.0)
     expect (passage.arrived() - arriving - echo_heat - pulse.end().stored[contact]).abs() < 1e-6
-    arriving = passage.through
+    arriving = passage.onward
   }
 }
 
@@ -90,10 +90,10 @@ fn share_lost(pulse: Pulse) -> F64 {
 }
 
 fn expect_all_heat_placed(pulse: Pulse) {
-  expect pulse.passages.sum(passage => passage.died).is_near(share_lost(pulse), 1e-9)
+  expect pulse.passages.sum(passage => passage.heat).is_near(share_lost(pulse), 1e-9)
   for contact, passage in pulse.passages {
-    expect passage.died >= pulse.end().heat[contact]
-    expect passage.died < 0.02 or passage.fate() != :unreached
+    expect passage.heat >= pulse.end().heat[contact]
+    expect passage.heat < 0.02 or passage.verdict() != :quiet
   }
 }
 
@@ -116,22 +116,22 @@ test "a squeeze that's left when its impact ends is heat too" {
   expect_all_heat_placed(pulse)
 }
 
-fn fate_of(through: F64, back: F64, died: F64, kept: F64) -> Fate {
-  Passage { heading: :right, through, back, died, kept }.fate()
+fn verdict_of(onward: F64, back: F64, heat: F64, trails: F64) -> Verdict {
+  Passage { heading: :right, onward, back, heat, trails }.verdict()
 }
 
-test "a fate changes where the help says that it does" {
-  expect fate_of(through: 0.75, back: 0.25, died: 0.0, kept: 0.0) == :through
-  expect fate_of(through: 0.74, back: 0.26, died: 0.0, kept: 0.0) == :split
-  expect fate_of(through: 0.25, back: 0.25, died: 0.0, kept: 0.0) == :split
-  expect fate_of(through: 0.24, back: 0.26, died: 0.0, kept: 0.0) == :back
-  expect fate_of(through: 0.2, back: 0.2, died: 0.21, kept: 0.0) == :died
-  expect fate_of(through: 0.2, back: 0.2, died: 0.21, kept: 0.3) == :split
-  expect fate_of(through: 0.125, back: 0.0, died: 0.25, kept: 0.375) == :died
-  expect fate_of(through: 0.125, back: 0.0, died: 0.25, kept: 0.376) == :split
-  expect fate_of(through: 0.26, back: 0.0, died: 0.25, kept: 0.0) == :split
-  expect fate_of(through: 0.02, back: 0.0, died: 0.0, kept: 0.0) == :through
-  expect fate_of(through: 0.019, back: 0.0, died: 0.0, kept: 0.0) == :unreached
+test "a verdict changes where the help says that it does" {
+  expect verdict_of(onward: 0.75, back: 0.25, heat: 0.0, trails: 0.0) == :through
+  expect verdict_of(onward: 0.74, back: 0.26, heat: 0.0, trails: 0.0) == :split
+  expect verdict_of(onward: 0.25, back: 0.25, heat: 0.0, trails: 0.0) == :split
+  expect verdict_of(onward: 0.24, back: 0.26, heat: 0.0, trails: 0.0) == :back
+  expect verdict_of(onward: 0.2, back: 0.2, heat: 0.21, trails: 0.0) == :died
+  expect verdict_of(onward: 0.2, back: 0.2, heat: 0.21, trails: 0.3) == :split
+  expect verdict_of(onward: 0.125, back: 0.0, heat: 0.25, trails: 0.375) == :died
+  expect verdict_of(onward: 0.125, back: 0.0, heat: 0.25, trails: 0.376) == :split
+  expect verdict_of(onward: 0.26, back: 0.0, heat: 0.25, trails: 0.0) == :split
+  expect verdict_of(onward: 0.02, back: 0.0, heat: 0.0, trails: 0.0) == :through
+  expect verdict_of(onward: 0.019, back: 0.0, heat: 0.0, trails: 0.0) == :quiet
 }
 
 // Of the main pulse, 1.6% goes on at 3–4, 1.8% is heat and 64% trails. From the right, 5% goes on.
@@ -139,13 +139,13 @@ test "a main pulse that hardly acts gives way to the other, though both would re
   setup = link.parse("right-1-9_wood-24-0_rubber-25-6_wood-34-0_steel-6-1") else panic("a bad link")
   pulse = listed_pulses(setup, 30)[5]
   expect pulse.heading == :right and pulse.passages[2].heading == :left
-  expect pulse.passages[2].fate() == :split
+  expect pulse.passages[2].verdict() == :split
 }
 
 // What some balls and the contacts between them gained, going by the velocities and the heat.
 fn share_gained(pulse: Pulse, from: Int, to: Int) -> F64 {
   motion = pulse.after[from..to].sum(Body.joules) - pulse.before[from..to].sum(Body.joules)
-  heat = pulse.passages[from..to - 1].sum(passage => passage.died)
+  heat = pulse.passages[from..to - 1].sum(passage => passage.heat)
   motion / pulse.before.sum(Body.joules) + heat
 }
 
@@ -158,7 +158,7 @@ test "under 2% of the energy crosses a quiet contact, either way, in any impact"
   set_time_limit(120s)
   for pulse in listed_pulses(drawn_setup(balls, ends, count, degrees), 25) {
     for contact, passage in pulse.passages {
-      if passage.fate() != :unreached { continue }
+      if passage.verdict() != :quiet { continue }
       expect share_gained(pulse, 0, contact + 1).abs() < 0.02
       expect share_gained(pulse, contact + 1, balls.size).abs() < 0.02
     }

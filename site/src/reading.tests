@@ -103,8 +103,8 @@ pub fn baseline_name(tab: BrowserTab) -> Text? {
 // The verdicts that are marked in one half of the comparison, as in "4 split" for the fourth.
 pub fn marks(tab: BrowserTab, half: Str) -> List<Text> {
   var found = List<Text>()
-  for i, verdict in tab.texts(css("#{half} .fates strong")) {
-    if tab.texts(css("#{half}-fate-{i + 1} .differs")) == ["≠"] { found.push("{i + 1} {verdict}") }
+  for i, verdict in tab.texts(css("#{half} .verdicts strong")) {
+    if tab.texts(css("#{half}-verdict-{i + 1} .differs")) == ["≠"] { found.push("{i + 1} {verdict}") }
   }
 
   found

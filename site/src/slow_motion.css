@@ -17,7 +17,7 @@
 }
 
 .stopwatch strong { font-size: 1.5rem; }
-.stopwatch span { color: var(--quiet); font-size: 0.8rem; }
+.stopwatch span { color: var(--faded); font-size: 0.8rem; }
 
 @media (max-width: 40rem) {
   .stopwatch { inset: 2px auto auto 2px; display: flex; gap: 8px; align-items: baseline; padding-block: 2px; }

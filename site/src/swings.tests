@@ -37,7 +37,7 @@ fn errors_of(pulse: Pulse, cradle: Cradle) -> Errors {
     velocity: greatest(velocities.size, i => {
       (F64(pulse.after[i].velocity) * 1e-6 - plain.velocities[i]).abs() / speed
     }),
-    heat: greatest(gaps.size, i => (pulse.passages[i].died - plain.joules[i] / joules).abs()),
+    heat: greatest(gaps.size, i => (pulse.passages[i].heat - plain.joules[i] / joules).abs()),
     rebounds: plain.rebounds,
     start,
     seconds: pulse.end().seconds,

@@ -2,7 +2,7 @@
 import ./ball { Gap, grams_per_step }
 import ./contrast { Difference }
 import ./course
-import ./pulse { Fate, Pulse, Side }
+import ./pulse { Verdict, Pulse, Side }
 import ./setup { Setup }
 
 // In percent.
@@ -70,11 +70,11 @@ pub fn story(pulse: Pulse) -> Text {
 
   (told, outcome) = (courses(pulse), pulse.outcome())
   var headline = told
-  if outcome.back >= least_told_total and not told.contains(Fate.back.phrase) {
+  if outcome.back >= least_told_total and not told.contains(Verdict.back.phrase) {
     headline.add(" {outcome.back}% came back.")
   }
 
-  if outcome.heat >= least_told_total and not told.contains(Fate.died.label) {
+  if outcome.heat >= least_told_total and not told.contains(Verdict.died.label) {
     headline.add(" {outcome.heat}% became heat on the way.")
   }
 
@@ -93,9 +93,9 @@ fn courses(pulse: Pulse) -> Text {
 // The contacts that a pulse went through are only named if nothing else happened to it.
 fn course_of(pulse: Pulse, heading: Side) -> Text? {
   events = course.events(pulse, heading)
-  setbacks = events.filter(event => event.fate != :through)
+  setbacks = events.filter(event => event.verdict != :through)
   if not setbacks.is_empty() {
-    return listed(setbacks.map(event => "{event.fate.phrase} at {contact_name(event.contact)}"))
+    return listed(setbacks.map(event => "{event.verdict.phrase} at {contact_name(event.contact)}"))
   }
 
   if events.size == pulse.passages.size { return "went all the way through" }

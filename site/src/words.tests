@@ -79,9 +79,7 @@ test "the rows to try have these headlines" {
 
 // The words for the pulse that's heading this way. If both have some, "on" comes first.
 fn sentence_for(pulse: Pulse, heading: Side) -> Text {
-  if not pulse.passages.any(
-    passage => passage.heading == heading and passage.fate() != :unreached
-  ) {
+  if not pulse.passages.any(passage => passage.heading == heading and passage.verdict() != :quiet) {
     return ""
   }
 
@@ -103,8 +101,8 @@ test "no headline makes much of a slight setback, or says that a pulse died whic
     }
 
     for contact, passage in pulse.passages {
-      setback = "{passage.fate().phrase} at {contact_name(contact)}"
-      if passage.fate() == :through or not story(pulse).contains(setback) { continue }
+      setback = "{passage.verdict().phrase} at {contact_name(contact)}"
+      if passage.verdict() == :through or not story(pulse).contains(setback) { continue }
       ahead = if passage.heading == :right {
         pulse.passages[contact + 1..]
       } else {
@@ -112,7 +110,7 @@ test "no headline makes much of a slight setback, or says that a pulse died whic
       }
 
       for later in ahead {
-        if later.heading != passage.heading or later.fate() == :unreached { continue }
+        if later.heading != passage.heading or later.verdict() == :quiet { continue }
         expect 4.0 * passage.arrived() >= later.arrived()
       }
     }

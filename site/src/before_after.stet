@@ -1,4 +1,4 @@
-// An impact's figures in everyday units, each as "before → after".
+// The lines of the table "Before and after": an impact's figures, in everyday units.
 import fields
 import ./ledger { Body, energy, momentum }
 import ./pulse { Pulse, joules_per_unit }

@@ -11,8 +11,8 @@ with test_tabs
 
 // The verdict and the figures under each contact, from left to right.
 fn under_contacts(tab: BrowserTab) -> List<Text> {
-  List.filled_by(tab.count(css(".fates li")), contact => {
-    tab.texts(css("#fate-{contact + 1} :is(strong, small)")).join(", ")
+  List.filled_by(tab.count(css(".verdicts li")), contact => {
+    tab.texts(css("#verdict-{contact + 1} :is(strong, small)")).join(", ")
   })
 }
 
@@ -84,10 +84,10 @@ fn percents(tab: BrowserTab, selector: Str) -> List<Int> {
 }
 
 fn expect_heat_adds_up(tab: BrowserTab) {
-  missing = percents(tab, ".legend .tone-heat")[0] - percents(tab, ".fates small.tone-died").sum()
+  missing = percents(tab, ".legend .tone-heat")[0] - percents(tab, ".verdicts small.tone-heat").sum()
 
   // Rounding can move the total, and each contact's figure, by half a point.
-  expect missing.abs() <= (tab.count(css(".fates li")) + 1) / 2
+  expect missing.abs() <= (tab.count(css(".verdicts li")) + 1) / 2
 }
 
 // A swing of the page takes seconds, so this draws fewer than pulse.tests does.
@@ -135,7 +135,7 @@ test "a contact that only a pulse from the other side reaches isn't quiet" {
   expect tab.texts(css(".story"))
     == ["The pulse turned back at 2–3. Another, from the left, went through at 1–2."]
 
-  for marks in [".fates li", ".entries li:nth-child(2) .mark"] {
+  for marks in [".verdicts li", ".entries li:nth-child(2) .mark"] {
     expect numbers(tab, "{marks}:first-child path", "transform") == [1.0, 1.0]
     expect numbers(tab, "{marks}:last-child path", "transform") == [-1.0, 1.0]
   }
