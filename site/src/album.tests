@@ -16,14 +16,14 @@ test "whatever is kept and removed, the album agrees with six plain boxes" (step
     match step {
       :keep(number, gap) => {
         swung = pair(5 + number % 9, last_gap: gap)
-        outcome = album.keep(swung)
+        keeping = album.keep(swung)
         if boxes.find_where(box => box?.lift == swung.lift) is some(at) {
-          expect outcome == :already(Letter.all[at])
+          expect keeping == :already(Letter.all[at])
         } else if boxes.find_where(box => box is none) is some(at) {
-          expect outcome == :added(Letter.all[at])
+          expect keeping == :added(Letter.all[at])
           boxes[at] = swung
         } else {
-          expect outcome == :refused
+          expect keeping == :refused
         }
       }
       :remove(letter) => {

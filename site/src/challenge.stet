@@ -19,7 +19,7 @@ pub fn Challenge.is_met_by(self, tried: Trial) -> Bool {
   spec pulse = tried.pulse.value
   claim if self == :team and tried.setup.lift.ends != :both {
     result
-      == (pulse.outcome().onward >= 80 and every material: Material {
+      == (pulse.totals().onward >= 80 and every material: Material {
         any i, ball in pulse.balls { ball.material == material and pulse.takes_part[i] }
       })
   }
@@ -29,13 +29,13 @@ pub fn Challenge.is_met_by(self, tried: Trial) -> Bool {
 }
 
 fn Challenge.is_shown_by(self, pulse: Pulse) -> Bool {
-  outcome = pulse.outcome()
+  totals = pulse.totals()
   match self {
-    :echo => outcome.back >= 75
-    :thud => outcome.heat >= 90
-    :halves => outcome.onward >= 48 and outcome.back >= 48
+    :echo => totals.back >= 75
+    :thud => totals.heat >= 90
+    :halves => totals.onward >= 48 and totals.back >= 48
     :whip => top_speed(pulse.after) >= 3 * top_speed(pulse.before)
-    :team => outcome.onward >= 80 and squeezes_every_material(pulse)
+    :team => totals.onward >= 80 and squeezes_every_material(pulse)
   }
 }
 

@@ -2,7 +2,7 @@
 import icons { Icon }
 import ./desk
 import ./verdicts { Verdicts }
-import ./pulse { Outcome, Pulse }
+import ./pulse { Totals, Pulse }
 import ./ribbons { lane_width, ribbons_of }
 import ./sphere { Bead }
 import ./words
@@ -135,18 +135,18 @@ view Playhead() {
 }
 
 view Legend(pulse: Pulse) {
-  <Totals outcome={pulse.outcome()} explains_white={true}/>
+  <TotalsList totals={pulse.totals()} explains_white={true}/>
   <p class="note">
     "A ribbon is as wide as the energy it carries. Time runs down, and is stretched where much happens. Click the chart to stop time there."
   </p>
 }
 
-pub view Totals(outcome: Outcome, shows_idle: Bool = false, explains_white: Bool = false) {
+pub view TotalsList(totals: Totals, shows_idle: Bool = false, explains_white: Bool = false) {
   <ul class="legend" aria-label="Where the energy ended up">
-    <li class="tone-onward">"{outcome.onward}% went on"</li>
-    <li class="tone-back">"{outcome.back}% came back"</li>
-    <li class="tone-heat">"{outcome.heat}% became heat"</li>
-    if outcome.idle > 0 or shows_idle { <li class="tone-idle">"{outcome.idle}% took no part"</li> }
+    <li class="tone-onward">"{totals.onward}% went on"</li>
+    <li class="tone-back">"{totals.back}% came back"</li>
+    <li class="tone-heat">"{totals.heat}% became heat"</li>
+    if totals.idle > 0 or shows_idle { <li class="tone-idle">"{totals.idle}% took no part"</li> }
     if explains_white { <li class="tone-squeeze">"White is a squeeze"</li> }
   </ul>
 }

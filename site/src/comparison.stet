@@ -1,5 +1,5 @@
 // The baseline, set against the latest swing's first impact.
-import ./chart { StillSheet, Story, Totals }
+import ./chart { StillSheet, Story, TotalsList }
 import ./contrast
 import ./desk
 import ./findings { Findings }
@@ -66,6 +66,6 @@ view Half(name: Literal, title: Str, shown: Trial, other: Trial?) {
       room={max(shown.pulse.balls.size, @beside.balls.size)}
       marked={contrast.marked_contacts(shown.pulse.value, @beside.value)}
     />
-    <Totals outcome={shown.pulse.outcome()} shows_idle={@beside.outcome().idle > 0}/>
+    <TotalsList totals={shown.pulse.totals()} shows_idle={@beside.totals().idle > 0}/>
   </div>
 }

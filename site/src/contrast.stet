@@ -48,8 +48,8 @@ pub table Total | label: Str {
 pub data Change { total: Total, from: Int, to: Int, points: Int }
 
 pub fn changes(baseline: Pulse, latest: Pulse) -> List<Change> {
-  spec was = baseline.outcome()
-  spec now = latest.outcome()
+  spec was = baseline.totals()
+  spec now = latest.totals()
 
   // The figures are the charts' own totals, and each change is the difference of its two.
   claim result.size == if was.idle == 0 and now.idle == 0 { 3 } else { 4 }
@@ -62,7 +62,7 @@ pub fn changes(baseline: Pulse, latest: Pulse) -> List<Change> {
 
   claim result.sum(line => line.points) == 0
 
-  (from, to) = (baseline.outcome(), latest.outcome())
+  (from, to) = (baseline.totals(), latest.totals())
   var all: List<Change> = [
     change(:onward, from.onward, to.onward),
     change(:back, from.back, to.back),

@@ -64,6 +64,6 @@ test "a wooden third ball changes the totals and one verdict" {
 }
 
 test "a pulse that only comes from the other side has the same verdicts" {
-  mirrored = Setup { ..classic(), lift: Lift { ends: :right } }
-  expect marked_contacts(first_pulse(classic()), first_pulse(mirrored)).is_empty()
+  reversed = Setup { ..classic(), lift: Lift { ends: :right } }
+  expect marked_contacts(first_pulse(classic()), first_pulse(reversed)).is_empty()
 }

@@ -7,7 +7,7 @@ pub data Event { contact: Int, verdict: Verdict }
 // to where it died.
 pub fn events(pulse: Pulse, heading: Side) -> List<Event> {
   spec mostly_went_on =
-    heading == pulse.heading and pulse.outcome().onward > 2 * pulse.outcome().heat
+    heading == pulse.heading and pulse.totals().onward > 2 * pulse.totals().heat
 
   claim if mostly_went_on {
     every event in result { event.verdict != :died }
@@ -32,8 +32,8 @@ pub fn events(pulse: Pulse, heading: Side) -> List<Event> {
       }
   }
 
-  outcome = pulse.outcome()
-  carries_on = heading == pulse.heading and outcome.onward > 2 * outcome.heat
+  totals = pulse.totals()
+  carries_on = heading == pulse.heading and totals.onward > 2 * totals.heat
   var told = List<Event>()
   for turn in 0..pulse.passages.size {
     invariant every contact in 0..pulse.passages.size {

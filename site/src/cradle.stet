@@ -151,9 +151,9 @@ pub fn Cradle.tick(edit self) -> List<Impact> {
   @swing()
   var impacts = List<Impact>()
   while impacts.size < max_impacts_at_once and @is_about_to_collide() {
-    outcome = @next_impact()
-    @bodies = outcome.after
-    impacts.push(outcome)
+    next = @next_impact()
+    @bodies = next.after
+    impacts.push(next)
   }
 
   impacts
@@ -205,7 +205,7 @@ pub fn Cradle.is_nearly_still(self) -> Bool {
 // The most radians that either end ball can swing to from now on. No impact affects how the row's
 // center of mass swings, so a ball can only add to that with the energy that's left over. It can't
 // have all of that either, since the others have to recoil.
-pub fn Cradle.highest_flight(self) -> F64 {
+pub fn Cradle.flight_radians(self) -> F64 {
   weights = @bodies.map(body => F64(body.weight))
   var offset_sum = 0.0, speed_sum = 0.0, square_sum = 0.0
   for i, weight in weights {

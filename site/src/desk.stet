@@ -38,7 +38,7 @@ pub live chosen = @playing.chosen
 pub live charted = @records.get(@chosen)
 pub live is_chart_stale = @playing.has_stale_records()
 pub live chart_progress = if @slow_motion?.index == @chosen { @slow_motion?.progress } else { none }
-pub live highest_flight = @playing.highest_flight()
+pub live flight_radians = @playing.flight_radians()
 pub live slowed = @playing.slowed(@pace.rate)
 
 // A replay shows the balls where they were at the time.

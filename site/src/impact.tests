@@ -67,8 +67,8 @@ test "a row struck from the right is the mirror of one struck from the left" (
   c: Ball,
 ) {
   balls = [a, b, c].map(ball => Ball { ..ball, gap: 0 })
-  mirrored = speeds(strike(balls.reversed(), velocities: [0.0, 0.0, -1.0]))
-  expect are_near(speeds(strike(balls)), mirrored.reversed().map(speed => -speed), 0.01)
+  reversed = speeds(strike(balls.reversed(), velocities: [0.0, 0.0, -1.0]))
+  expect are_near(speeds(strike(balls)), reversed.reversed().map(speed => -speed), 0.01)
 }
 
 test "the order in which the contacts push doesn't favor either end" {

@@ -1,7 +1,7 @@
 // The list of kept results.
 import icons { Icon }
 import ./album { Letter }
-import ./chart { Story, Totals }
+import ./chart { Story, TotalsList }
 import ./controls { swing_in_view }
 import ./results
 import ./setup { Setup }
@@ -64,6 +64,6 @@ view Card(letter: Letter, swung: Setup) {
     </ol>
     <p class="note">{words.setting(swung)}</p>
     <p><Story pulse={@found.pulse.value}/></p>
-    <Totals outcome={@found.pulse.outcome()}/>
+    <TotalsList totals={@found.pulse.totals()}/>
   </li>
 }

@@ -32,7 +32,7 @@ test "each ball is drawn at the end of its string, all through any swing" (
 }
 
 fn layout_for(balls: Row, lift: Lift) -> Layout {
-  Layout(balls, flight: lift.cradle_at(balls, F64(lift.degrees)).highest_flight())
+  Layout(balls, flight: lift.cradle_at(balls, F64(lift.degrees)).flight_radians())
 }
 
 test "no ball needs the margin, in any swing" (balls: Row, ends: Ends, count: u8, degrees: u8) {

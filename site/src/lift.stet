@@ -8,7 +8,7 @@ pub const min_degrees = 5
 pub const max_degrees = 40
 
 // A string would go slack if its ball flew much higher than this.
-const highest_flight = 80.0
+const slack_degrees = 80.0
 
 // Where a lift is from. The columns word that for a button, a difference and a result.
 pub table Ends | choice: Str  | label: Str  | phrase: Str {
@@ -44,7 +44,7 @@ pub fn Lift.highest_degrees(self, balls: Row) -> Int {
 
   lightest = balls.map(ball => Int(ball.weight)).min() else panic("a row has balls")
   ratio = F64(lightest) / F64(lifted)
-  (highest_flight * ratio.sqrt()).floor().to_int_clamped(min_degrees, max_degrees)
+  (slack_degrees * ratio.sqrt()).floor().to_int_clamped(min_degrees, max_degrees)
 }
 
 fn weight_of(balls: [Ball]) -> Int { balls.sum(ball => Int(ball.weight)) }

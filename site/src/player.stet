@@ -40,8 +40,8 @@ pub type Player {
   spare_seconds: F64 = 0.0,
   // How far the latest record's clacks have been given out, from 0 to 1.
   heard_to: F64 = 1.0,
-  // What `highest_flight` stays at while the balls swing, whatever lift is chosen.
-  kept_flight: F64? = none,
+  // What `flight_radians` stays at while the balls swing, whatever lift is chosen.
+  swing_flight: F64? = none,
 }
   // Slow motion only ever shows the row that's hanging.
   claim if @slow_motion is some(motion) {
@@ -76,18 +76,18 @@ pub fn Player.has_stale_records(self) -> Bool {
 
 // The radians that the picture needs room for: those of the swing that's under way, or else of the
 // next one and of any impact that's being replayed.
-pub fn Player.highest_flight(self) -> F64 {
-  if @kept_flight is some(flight) { return flight }
-  next = @setup().lifted().highest_flight()
+pub fn Player.flight_radians(self) -> F64 {
+  if @swing_flight is some(flight) { return flight }
+  next = @setup().lifted().flight_radians()
   motion = @slow_motion else return next
-  max(next, @records[motion.index].cradle.highest_flight())
+  max(next, @records[motion.index].cradle.flight_radians())
 }
 
 // Stops the swing and hangs this row. What has been recorded stays until the next swing.
 pub fn Player.hang(edit self, balls: Row) {
   @cradle = Cradle(balls)
   @phase = :still
-  @kept_flight = none
+  @swing_flight = none
   @waiting.clear()
   @slow_motion = none
   @is_paused = false
@@ -114,11 +114,11 @@ pub fn Player.hold(edit self, at: Int, degrees: F64) {
 // A ball that has been brought back to its place is just put down.
 pub fn Player.let_go(edit self) {
   :held(degrees) = @phase else return
-  if degrees >= F64(min_degrees) { @release() } else { @stop() }
+  if degrees >= F64(min_degrees) { @begin_swing() } else { @stop() }
 }
 
 // A dragged ball may be between two degrees, but it's let go from the whole one that's shown.
-fn Player.release(edit self) {
+fn Player.begin_swing(edit self) {
   proved require @slow_motion is none
   claim @swung == old @setup() and @cradle == old @setup().lifted() and @records.is_empty()
 
@@ -126,7 +126,7 @@ fn Player.release(edit self) {
   @cradle = chosen_setup.lifted()
   @swung = chosen_setup
   @phase = :swinging
-  @kept_flight = @cradle.highest_flight()
+  @swing_flight = @cradle.flight_radians()
   @records.clear()
   @chosen = 0
   @heard_to = 1.0
@@ -192,7 +192,7 @@ fn Player.raise(edit self, progress: F64) {
   part = min(progress / 0.75, 1.0)
   eased = part * part * (3.0 - 2.0 * part)
   @cradle = @lift().cradle_at(@cradle.balls, F64(@lift().degrees) * eased)
-  if progress < 1.0 { @phase = :lifting(progress) } else { @release() }
+  if progress < 1.0 { @phase = :lifting(progress) } else { @begin_swing() }
 }
 
 fn Player.swing(edit self, seconds: F64, slows: Bool) -> List<Clack> {

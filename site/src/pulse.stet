@@ -288,11 +288,11 @@ pub fn Pulse.jolt(self) -> F64 {
 }
 
 // Where the energy was at the end, in whole percents.
-pub data Outcome { onward: Int, back: Int, heat: Int, idle: Int }
+pub data Totals { onward: Int, back: Int, heat: Int, idle: Int }
 
 // It's the running total that's rounded, so the figures add up. The idle energy is added after the
 // pulse's, so that rounding can't move any of it into what went on or came back.
-pub fn Pulse.outcome(self) -> Outcome {
+pub fn Pulse.totals(self) -> Totals {
   claim result.onward + result.back + result.heat + result.idle == 100
   claim result.onward >= 0 and result.back >= 0 and result.heat >= 0 and result.idle >= 0
   claim result.onward + result.back <= percent(@end().motion.sum(share => share.abs()))
@@ -301,7 +301,7 @@ pub fn Pulse.outcome(self) -> Outcome {
   moving = percent(in_pulse + @idle.sum())
   carried = min(percent(in_pulse), moving)
   onward = min(percent(@end().motion.sum(share => max(share, 0.0))), carried)
-  Outcome { onward, back: carried - onward, heat: 100 - moving, idle: moving - carried }
+  Totals { onward, back: carried - onward, heat: 100 - moving, idle: moving - carried }
 }
 
 pub fn percent(share: F64) -> Int { (share * 100.0).round().to_int_clamped(0, 100) }

@@ -16,7 +16,7 @@ fn shares(passage: Passage) -> List<F64> {
 test "a heavier ball sends the rest of the pulse back, and a lighter one leaves it to follow on" {
   into_heavy = Pulse(strike([steel(100), steel(400)]))
   expect are_near(shares(into_heavy.passages[0]), [0.64, 0.36, 0.0, 0.0], 0.01)
-  expect into_heavy.outcome() == Outcome { onward: 64, back: 35, heat: 1, idle: 0 }
+  expect into_heavy.totals() == Totals { onward: 64, back: 35, heat: 1, idle: 0 }
 
   into_light = Pulse(strike([steel(400), steel(100)]))
   expect are_near(shares(into_light.passages[0]), [0.64, 0.0, 0.0, 0.36], 0.01)

@@ -20,8 +20,8 @@ pub fn Setup.is_same_as(self, other: Setup) -> Bool {
   })
 }
 
-// Hangs a twin to the right of a ball, if there's room.
-pub fn with_twin(balls: Row, at: Int) -> Row {
+// Hangs a copy of a ball to its right, if there's room.
+pub fn with_copy(balls: Row, at: Int) -> Row {
   if balls.size == max_balls { balls } else { balls[..at + 1] + balls[at..] }
 }
 

@@ -34,7 +34,7 @@ data Grip {
 }
 
 var grip: Grip? = none
-live flight = @grip?.shot.flight else desk.highest_flight
+live flight = @grip?.shot.flight else desk.flight_radians
 live plan = Layout(desk.balls, flight: @flight)
 live centers = @plan.centers(desk.shown_cradle)
 

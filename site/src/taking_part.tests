@@ -3,7 +3,7 @@
 import ./cradle { Row }
 import ./ledger { Body }
 import ./lift { Ends }
-import ./pulse { Outcome, Pulse, Side }
+import ./pulse { Totals, Pulse, Side }
 import ./ribbons { Kind, ribbons_of }
 import ./samples { drawn_setup, listed_pulses, steel, strike }
 import ./shapes { batons }
@@ -35,8 +35,8 @@ fn expect_only_touched_balls_counted(pulse: Pulse) {
 
   (onward, back) =
     (share_toward(ahead, pulse.after, pulse), share_toward(behind, pulse.after, pulse))
-  expect F64(pulse.outcome().onward).is_near(100.0 * onward, 1.0)
-  expect F64(pulse.outcome().back).is_near(100.0 * back, 1.0)
+  expect F64(pulse.totals().onward).is_near(100.0 * onward, 1.0)
+  expect F64(pulse.totals().back).is_near(100.0 * back, 1.0)
 
   // A ribbon of under 0.1% isn't drawn.
   expect width_at_foot(pulse, :onward).is_near(onward, 0.008)
@@ -51,8 +51,8 @@ fn expect_only_touched_balls_counted(pulse: Pulse) {
 fn expect_the_rest_counted_apart(pulse: Pulse) {
   joules = pulse.before.sum(Body.joules)
   idle = 1.0 - touched_balls(pulse).sum(ball => pulse.before[ball].joules()) / joules
-  expect F64(pulse.outcome().idle).is_near(100.0 * idle, 1.0)
-  expect F64(pulse.outcome().heat)
+  expect F64(pulse.totals().idle).is_near(100.0 * idle, 1.0)
+  expect F64(pulse.totals().heat)
     .is_near(100.0 - 100.0 * pulse.after.sum(Body.joules) / joules, 0.501)
   expect width_at_foot(pulse, :idle).is_near(idle, 0.008)
 }
@@ -75,15 +75,15 @@ test "the slightest squeeze counts, even one that's too faint to change a veloci
   balls = [steel(400), steel(400), steel(20)]
   pressing = Pulse(strike(balls, velocities: [0.50001, 0.5, 0.5]))
   expect pressing.takes_part == [true, true, false] and pressing.after == pressing.before
-  expect pressing.outcome() == Outcome { onward: 98, back: 0, heat: 0, idle: 2 }
+  expect pressing.totals() == Totals { onward: 98, back: 0, heat: 0, idle: 2 }
 
   parting = Pulse(strike(balls, velocities: [0.49999, 0.5, 0.5]))
-  expect parting.outcome() == Outcome { onward: 0, back: 0, heat: 0, idle: 100 }
+  expect parting.totals() == Totals { onward: 0, back: 0, heat: 0, idle: 100 }
 }
 
 // Ball 1 is flying away with most of the energy. Of the two that meet, ball 2 has more.
 test "where two pulses meet, a ball that takes no part doesn't choose which is told of" {
   pulse = Pulse(strike(List.filled(3, steel(100, gap: 5)), velocities: [-1.0, 0.5, -0.3]))
   expect pulse.heading == :right and pulse.passages[1].heading == :right
-  expect pulse.outcome() == Outcome { onward: 19, back: 6, heat: 0, idle: 75 }
+  expect pulse.totals() == Totals { onward: 19, back: 6, heat: 0, idle: 75 }
 }

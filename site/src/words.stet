@@ -64,18 +64,18 @@ pub fn setting(swung: Setup) -> Text {
 // A pulse can lose much of its energy without turning back or dying at any one contact, and then
 // that's told too.
 pub fn story(pulse: Pulse) -> Text {
-  claim if pulse.outcome().back >= 33 {
-    result.contains("turned back") or result.contains(" {pulse.outcome().back}% came back.")
+  claim if pulse.totals().back >= 33 {
+    result.contains("turned back") or result.contains(" {pulse.totals().back}% came back.")
   }
 
-  (told, outcome) = (courses(pulse), pulse.outcome())
+  (told, totals) = (courses(pulse), pulse.totals())
   var headline = told
-  if outcome.back >= least_told_total and not told.contains(Verdict.back.phrase) {
-    headline.add(" {outcome.back}% came back.")
+  if totals.back >= least_told_total and not told.contains(Verdict.back.phrase) {
+    headline.add(" {totals.back}% came back.")
   }
 
-  if outcome.heat >= least_told_total and not told.contains(Verdict.died.label) {
-    headline.add(" {outcome.heat}% became heat on the way.")
+  if totals.heat >= least_told_total and not told.contains(Verdict.died.label) {
+    headline.add(" {totals.heat}% became heat on the way.")
   }
 
   headline

@@ -9,8 +9,8 @@ test "a story follows the pulse's own direction, and ends where the pulse dies" 
   expect story(Pulse(strike(balls)))
     == "The pulse split at 1–2 and mostly died at 2–3. 35% came back."
 
-  mirrored = [clay(400), clay(400), steel(400, gap: 5), steel(100)]
-  leftward = Pulse(strike(mirrored, velocities: [0.0, 0.0, 0.0, -1.0]))
+  reversed = [clay(400), clay(400), steel(400, gap: 5), steel(100)]
+  leftward = Pulse(strike(reversed, velocities: [0.0, 0.0, 0.0, -1.0]))
   expect story(leftward) == "The pulse split at 3–4 and mostly died at 2–3. 35% came back."
 }
 
@@ -32,7 +32,7 @@ test "a ball that hands its neighbor all that it has isn't said to nudge it" {
 
 fn heat_and_story(swung: Setup) -> (Int, Text) {
   pulse = first_pulse(swung)
-  (pulse.outcome().heat, story(pulse))
+  (pulse.totals().heat, story(pulse))
 }
 
 test "a headline tells of the heat once the total that's shown is 33%" {
@@ -61,7 +61,7 @@ test "a headline tells what came back once the total that's shown is 33%, and be
     ),
   )
   pulse = first_pulse(link.parse(code) else panic("a bad link"))
-  expect pulse.outcome().back >= 32 and story(pulse) == headline
+  expect pulse.totals().back >= 32 and story(pulse) == headline
 }
 
 test "the rows to try have these headlines" {
@@ -96,7 +96,7 @@ test "no headline makes much of a slight setback, or says that a pulse died whic
 ) {
   set_time_limit(120s)
   for pulse in listed_pulses(drawn_setup(balls, ends, count, degrees), 20) {
-    if pulse.outcome().onward > 2 * pulse.outcome().heat {
+    if pulse.totals().onward > 2 * pulse.totals().heat {
       expect not sentence_for(pulse, pulse.heading).contains("died")
     }
 
@@ -125,7 +125,7 @@ test "a headline ends with each large total that its words leave out, and with n
 ) {
   set_time_limit(120s)
   for pulse in listed_pulses(drawn_setup(balls, ends, count, degrees), 20) {
-    (headline, totals) = (story(pulse), pulse.outcome())
+    (headline, totals) = (story(pulse), pulse.totals())
     var ending = ""
     if totals.back >= 33 and not headline.contains("turned back") {
       ending.add(" {totals.back}% came back.")

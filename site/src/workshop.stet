@@ -4,7 +4,7 @@ import ./ball { Ball, Gap, Material, Weight }
 import ./cradle { Row }
 import ./desk
 import ./lift { Lift }
-import ./setup { Setup, moved, with_twin, without }
+import ./setup { Setup, moved, with_copy, without }
 
 type Slide = weight(ball: Int) | gap(ball: Int)
 
@@ -39,7 +39,7 @@ pub fn load(next: Setup) {
   desk.set_up(next)
 }
 
-fn rehang(balls: Row, slide: Slide? = none) {
+fn change_row(balls: Row, slide: Slide? = none) {
   if balls == desk.balls { return }
   if slide is none or slide != @latest_slide { @history.record(Earlier { balls: desk.balls }) }
   @latest_slide = slide
@@ -54,14 +54,14 @@ pub fn undo_change() {
   @latest_slide = none
 }
 
-pub fn set_material(material: Material) { rehang(replaced(Ball { ..@selected_ball, material })) }
+pub fn set_material(material: Material) { change_row(replaced(Ball { ..@selected_ball, material })) }
 
 pub fn set_weight(weight: Weight) {
-  rehang(replaced(Ball { ..@selected_ball, weight }), slide: :weight(@selected))
+  change_row(replaced(Ball { ..@selected_ball, weight }), slide: :weight(@selected))
 }
 
 pub fn set_gap(gap: Gap) {
-  rehang(replaced(Ball { ..@selected_ball, gap }), slide: :gap(@selected))
+  change_row(replaced(Ball { ..@selected_ball, gap }), slide: :gap(@selected))
 }
 
 fn replaced(ball: Ball) -> Row {
@@ -72,13 +72,13 @@ fn replaced(ball: Ball) -> Row {
 
 pub fn add_ball() {
   at = @selected
-  rehang(with_twin(desk.balls, at))
+  change_row(with_copy(desk.balls, at))
   select(at + 1)
 }
 
-pub fn remove_ball() { rehang(without(desk.balls, @selected)) }
+pub fn remove_ball() { change_row(without(desk.balls, @selected)) }
 
 pub fn move_ball(from: Int, to: Int) {
-  rehang(moved(desk.balls, from, to))
+  change_row(moved(desk.balls, from, to))
   select(to)
 }
