@@ -2,6 +2,7 @@
 import ./ball { Material }
 import ./ledger { Body }
 import ./pulse { Pulse }
+import ./totals { Totals }
 import ./trial { Trial }
 
 pub table Challenge | title: Str         | goal: Str {
@@ -19,7 +20,7 @@ pub fn Challenge.is_met_by(self, tried: Trial) -> Bool {
   spec pulse = tried.pulse.value
   claim if self == :team and tried.setup.lift.ends != :both {
     result
-      == (pulse.totals().onward >= 80 and every material: Material {
+      == (Totals(pulse).onward >= 80 and every material: Material {
         any i, ball in pulse.balls { ball.material == material and pulse.takes_part[i] }
       })
   }
@@ -29,7 +30,7 @@ pub fn Challenge.is_met_by(self, tried: Trial) -> Bool {
 }
 
 fn Challenge.is_shown_by(self, pulse: Pulse) -> Bool {
-  totals = pulse.totals()
+  totals = Totals(pulse)
   match self {
     :echo => totals.back >= 75
     :thud => totals.heat >= 90

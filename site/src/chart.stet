@@ -1,8 +1,10 @@
 // The chart under the row, which shows one impact from its start, at the top, to its end.
 import icons { Icon }
 import ./desk
+import ./sampling { instant_at }
+import ./totals { Totals }
 import ./verdicts { Verdicts }
-import ./pulse { Totals, Pulse }
+import ./pulse { Pulse }
 import ./ribbons { lane_width, ribbons_of }
 import ./sphere { Bead }
 import ./words
@@ -110,7 +112,7 @@ view Drawing(pulse: Pulse, ...svg) {
 view Times(pulse: Pulse) {
   for quarter in 0..=4 {
     <span class="time" style.top="{quarter * 25}%">
-      {words.duration(pulse.at(F64(quarter) / 4.0).seconds)}
+      {words.duration(instant_at(pulse, F64(quarter) / 4.0).seconds)}
     </span>
   }
 }
@@ -135,7 +137,7 @@ view Playhead() {
 }
 
 view Legend(pulse: Pulse) {
-  <TotalsList totals={pulse.totals()} explains_white={true}/>
+  <TotalsList totals={Totals(pulse)} explains_white={true}/>
   <p class="note">
     "A ribbon is as wide as the energy it carries. Time runs down, and is stretched where much happens. Click the chart to stop time there."
   </p>

@@ -4,6 +4,7 @@ import ./contrast
 import ./desk
 import ./findings { Findings }
 import ./results
+import ./totals { Totals }
 import ./trial { Trial }
 import ./words
 
@@ -66,6 +67,6 @@ view Half(name: Literal, title: Str, shown: Trial, other: Trial?) {
       room={max(shown.pulse.balls.size, @beside.balls.size)}
       marked={contrast.marked_contacts(shown.pulse.value, @beside.value)}
     />
-    <TotalsList totals={shown.pulse.totals()} shows_idle={@beside.totals().idle > 0}/>
+    <TotalsList totals={Totals(shown.pulse.value)} shows_idle={Totals(@beside.value).idle > 0}/>
   </div>
 }

@@ -3,6 +3,7 @@ import ./ball { Gap, Material, Weight }
 import ./lift { Ends }
 import ./pulse { Pulse }
 import ./setup { Setup }
+import ./totals { Totals }
 
 // Each has the baseline's value, and then the latest swing's.
 pub type Difference =
@@ -48,8 +49,8 @@ pub table Total | label: Str {
 pub data Change { total: Total, from: Int, to: Int, points: Int }
 
 pub fn changes(baseline: Pulse, latest: Pulse) -> List<Change> {
-  spec was = baseline.totals()
-  spec now = latest.totals()
+  spec was = Totals(baseline)
+  spec now = Totals(latest)
 
   // The figures are the charts' own totals, and each change is the difference of its two.
   claim result.size == if was.idle == 0 and now.idle == 0 { 3 } else { 4 }
@@ -62,7 +63,7 @@ pub fn changes(baseline: Pulse, latest: Pulse) -> List<Change> {
 
   claim result.sum(line => line.points) == 0
 
-  (from, to) = (baseline.totals(), latest.totals())
+  (from, to) = (Totals(baseline), Totals(latest))
   var all: List<Change> = [
     change(:onward, from.onward, to.onward),
     change(:back, from.back, to.back),

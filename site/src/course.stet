@@ -1,13 +1,14 @@
 // Which contacts a headline tells of, and what it says of each.
-import ./pulse { Verdict, Passage, Pulse, Side }
+import ./pulse { Passage, Pulse, Verdict }
+import ./side { Side }
+import ./totals { Totals }
 
 pub data Event { contact: Int, verdict: Verdict }
 
 // What happened to the energy that was heading this way, in the order that it met the contacts, up
 // to where it died.
 pub fn events(pulse: Pulse, heading: Side) -> List<Event> {
-  spec mostly_went_on =
-    heading == pulse.heading and pulse.totals().onward > 2 * pulse.totals().heat
+  spec mostly_went_on = heading == pulse.heading and Totals(pulse).onward > 2 * Totals(pulse).heat
 
   claim if mostly_went_on {
     every event in result { event.verdict != :died }
@@ -32,7 +33,7 @@ pub fn events(pulse: Pulse, heading: Side) -> List<Event> {
       }
   }
 
-  totals = pulse.totals()
+  totals = Totals(pulse)
   carries_on = heading == pulse.heading and totals.onward > 2 * totals.heat
   var told = List<Event>()
   for turn in 0..pulse.passages.size {

@@ -1,6 +1,7 @@
 // Each lesson is held to what it says.
 import ./pulse { Pulse }
 import ./samples { first_pulse }
+import ./totals { Totals }
 
 fn swung(title: Str) -> Pulse {
   first_pulse((all.first_where(each => each.title == title) else panic("no such row")).setup)
@@ -20,11 +21,11 @@ expect -0.1 < leaving("The classic")[0] < -0.03 and leaving("The classic")[4] > 
 expect leaving("Two for two").map(share => share.abs().round_to(1))
   == [0.0, 0.0, 0.0, 0.0, 1.0, 1.0]
 
-expect 47 <= swung("The wall").totals().back <= 53
+expect 47 <= Totals(swung("The wall")).back <= 53
   and swung("The wall").passages[3].verdict() == :back
 
 expect leaving("The whip")[4] > 2.0
 expect leaving("Rubber heart")[3] > 0.5
 expect (leaving("Rubber heart")[3] - leaving("Rubber heart")[4]).abs() < 0.01
-expect swung("Dead center").totals().heat > 75
+expect Totals(swung("Dead center")).heat > 75
 expect swung("The courier").passages[1].onward > 0.88

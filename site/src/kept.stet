@@ -6,6 +6,7 @@ import ./controls { swing_in_view }
 import ./results
 import ./setup { Setup }
 import ./sphere { Bead }
+import ./totals { Totals }
 import ./words
 import ./workshop
 
@@ -64,6 +65,6 @@ view Card(letter: Letter, swung: Setup) {
     </ol>
     <p class="note">{words.setting(swung)}</p>
     <p><Story pulse={@found.pulse.value}/></p>
-    <TotalsList totals={@found.pulse.totals()}/>
+    <TotalsList totals={Totals(@found.pulse.value)}/>
   </li>
 }

@@ -2,7 +2,7 @@
 import ./ball { Ball }
 import ./cradle { Cradle, Row }
 import ./pendulum { offset_at }
-import ./pulse { Side }
+import ./side { Side }
 
 pub const min_degrees = 5
 pub const max_degrees = 40

@@ -4,15 +4,13 @@ import ./clack { Clack, clacks_between }
 import ./cradle { Cradle, Row }
 import ./pendulum { tick_seconds }
 import ./lift { Lift, min_degrees }
-import ./pulse { Instant, Pulse, Side }
+import ./pulse { Instant, Pulse }
+import ./rattle { is_rattle, jolt }
+import ./sampling { instant_at, seconds_per_progress }
 import ./setup { Setup }
+import ./side { Side }
 
 const lifting_seconds = 0.8
-
-// An impact is only a rattle, which isn't slowed or recorded, if it changes no ball's velocity by
-// this many meters a second, nor by enough to give a still ball this share of the swing's energy.
-const least_jolt = 0.06
-const least_share = 0.02
 
 pub type Phase = still | lifting(progress: F64) | held(degrees: F64) | swinging
 
@@ -227,16 +225,10 @@ fn Player.record(edit self, take pulse: Pulse, slows: Bool) {
   @heard_to = 0.0
 }
 
-// A swing's energy is what its first impact began with.
-fn is_rattle(pulse: Pulse, first: Pulse) -> Bool {
-  least_joules = least_share * first.before.sum(body => body.joules())
-  pulse.jolt() < least_jolt and pulse.kicks().all(kick => kick.joules() < least_joules)
-}
-
 // How long a pulse's slow motion lasts. A swing has dozens, so all but the chosen one are brief.
 fn Player.slow_seconds(self, index: Int) -> F64 {
   full = (F64(@records[index].pulse.instants.size) / 20.0).clamp(2.5, 6.0)
-  if index == @chosen { full } else { full * (@records[index].pulse.jolt() * 0.7).clamp(0.12, 0.4) }
+  if index == @chosen { full } else { full * (jolt(@records[index].pulse) * 0.7).clamp(0.12, 0.4) }
 }
 
 // What slow motion is showing. The factor is how many times slower than life it's running, and the
@@ -253,8 +245,8 @@ pub fn Player.slowed(self, pace: F64?) -> Slowed? {
   Slowed {
     index: motion.index,
     record,
-    now: record.pulse.at(motion.progress),
-    factor: watched_seconds / record.pulse.seconds_per_progress(motion.progress),
+    now: instant_at(record.pulse, motion.progress),
+    factor: watched_seconds / seconds_per_progress(record.pulse, motion.progress),
     seconds_left: watched_seconds * (1.0 - motion.progress),
   }
 }

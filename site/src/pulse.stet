@@ -3,28 +3,20 @@
 import ./ball { Ball }
 import ./impact { Frame, Impact }
 import ./ledger { Body, are_bodies_of, is_lawful, spares_the_rest }
+import ./side { Side }
 
 // The ledger counts twice the energy, in steps of 10⁻² kg and 10⁻⁶ m/s.
 pub const joules_per_unit = 0.5e-14
-
-pub table Side | sign: F64 {
-  left         | -1.0
-  right        | 1.0
-}
-
-pub fn Side.opposite(self) -> Side {
-  if self == :left { :right } else { :left }
-}
 
 // Less than this share of the energy is too little to tell of.
 const least_told = 0.02
 
 pub table Verdict | label: Str | phrase: Str {
-  through      | "through"  | "went through"
-  split        | "split"    | "split"
-  back         | "back"     | "turned back"
-  died         | "died"     | "mostly died"
-  quiet        | "quiet"    | "not reached"
+  through         | "through"  | "went through"
+  split           | "split"    | "split"
+  back            | "back"     | "turned back"
+  died            | "died"     | "mostly died"
+  quiet           | "quiet"    | "not reached"
 }
 
 // `motion` has each ball's energy, which is negative if it moves against the pulse's heading, and 0
@@ -216,7 +208,7 @@ fn near_and_far(contact: Int, heading: Side) -> (Int, Int) {
 }
 
 // The energy of every kind in a ball and in all that lies beyond it.
-fn Instant.energy_from(self, ball: Int, heading: Side) -> F64 {
+pub fn Instant.energy_from(self, ball: Int, heading: Side) -> F64 {
   (from, to) = if heading == :right { (ball, @motion.size - 1) } else { (0, ball) }
   @motion[from..to + 1].sum(share => share.abs()) + @stored[from..to].sum() + @heat[from..to].sum()
 }
@@ -232,76 +224,3 @@ fn greatest_rise(levels: [F64], start: F64) -> F64 {
 }
 
 pub fn Pulse.end(self) -> read Instant { @instants[@instants.size - 1] }
-
-// The instant that's this far through the impact's frames, from 0 to 1.
-pub fn Pulse.at(self, progress: F64) -> Instant {
-  position = progress * F64(@instants.size - 1)
-  index = position.floor().to_int_clamped(0, @instants.size - 2)
-  (a, b, part) = (@instants[index], @instants[index + 1], position - F64(index))
-
-  Instant {
-    seconds: a.seconds + (b.seconds - a.seconds) * part,
-    motion: blend(a.motion, b.motion, part),
-    stored: blend(a.stored, b.stored, part),
-    heat: blend(a.heat, b.heat, part),
-    squeezes: blend(a.squeezes, b.squeezes, part),
-    clearances: if part < 0.5 { a.clearances } else { b.clearances },
-  }
-}
-
-// How long the impact would last if all its frames were as far apart as those near this point.
-pub fn Pulse.seconds_per_progress(self, progress: F64) -> F64 {
-  (from, to) = (max(progress - 0.05, 0.0), min(progress + 0.05, 1.0))
-  (@at(to).seconds - @at(from).seconds) / (to - from)
-}
-
-// Sizes and signs are blended apart, or a ball that turns round would seem to lose energy.
-fn blend(from: [F64], to: [F64], part: F64) -> List<F64> {
-  List.filled_by(from.size, i => {
-    size = from[i].abs() + (to[i].abs() - from[i].abs()) * part
-    size.copysign(from[i] + (to[i] - from[i]) * part)
-  })
-}
-
-// How far through the impact a contact is squeezed hardest, from 0 to 1. A squeeze that comes and
-// goes between two frames shows only in its heat.
-pub fn Pulse.climax(self, contact: Int) -> F64 {
-  signs = @instants.map(instant => (instant.squeezes[contact], instant.heat[contact]))
-  var hardest = 0
-  for i, sign in signs {
-    if sign > signs[hardest] { hardest = i }
-  }
-
-  F64(hardest) / F64(@instants.size - 1)
-}
-
-// Each ball, with only the change that the impact made to its velocity.
-pub fn Pulse.kicks(self) -> List<Body> {
-  List.filled_by(@before.size, i => {
-    Body { ..@before[i], velocity: @after[i].velocity - @before[i].velocity }
-  })
-}
-
-// The greatest change in any ball's velocity, in meters a second.
-pub fn Pulse.jolt(self) -> F64 {
-  @kicks().map(kick => kick.meters_a_second().abs()).max() else 0.0
-}
-
-// Where the energy was at the end, in whole percents.
-pub data Totals { onward: Int, back: Int, heat: Int, idle: Int }
-
-// It's the running total that's rounded, so the figures add up. The idle energy is added after the
-// pulse's, so that rounding can't move any of it into what went on or came back.
-pub fn Pulse.totals(self) -> Totals {
-  claim result.onward + result.back + result.heat + result.idle == 100
-  claim result.onward >= 0 and result.back >= 0 and result.heat >= 0 and result.idle >= 0
-  claim result.onward + result.back <= percent(@end().motion.sum(share => share.abs()))
-
-  in_pulse = @end().motion.sum(share => share.abs())
-  moving = percent(in_pulse + @idle.sum())
-  carried = min(percent(in_pulse), moving)
-  onward = min(percent(@end().motion.sum(share => max(share, 0.0))), carried)
-  Totals { onward, back: carried - onward, heat: 100 - moving, idle: moving - carried }
-}
-
-pub fn percent(share: F64) -> Int { (share * 100.0).round().to_int_clamped(0, 100) }

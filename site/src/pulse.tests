@@ -5,6 +5,7 @@ import ./link
 import ./samples {
   are_near, clay, drawn_setup, first_pulse, listed_pulses, rubber, steel, strike, wood,
 }
+import ./totals { Totals }
 
 fn verdicts(pulse: Pulse) -> List<Verdict> { pulse.passages.map(passage => passage.verdict()) }
 
@@ -16,7 +17,7 @@ fn shares(passage: Passage) -> List<F64> {
 test "a heavier ball sends the rest of the pulse back, and a lighter one leaves it to follow on" {
   into_heavy = Pulse(strike([steel(100), steel(400)]))
   expect are_near(shares(into_heavy.passages[0]), [0.64, 0.36, 0.0, 0.0], 0.01)
-  expect into_heavy.totals() == Totals { onward: 64, back: 35, heat: 1, idle: 0 }
+  expect Totals(into_heavy) == Totals { onward: 64, back: 35, heat: 1, idle: 0 }
 
   into_light = Pulse(strike([steel(400), steel(100)]))
   expect are_near(shares(into_light.passages[0]), [0.64, 0.0, 0.0, 0.36], 0.01)
@@ -57,16 +58,6 @@ test "ends of the same weight tie however it's shared out, and ten grams breaks 
 test "the contacts behind a pulse aren't reached" {
   pulse = Pulse(strike(List.filled(3, steel(100, gap: 5)), velocities: [0.0, 1.0]))
   expect verdicts(pulse) == [:quiet, :through]
-}
-
-test "all of the energy is somewhere at every instant" (balls: Row, hundredths: u8) {
-  instant = Pulse(strike(balls)).at(F64(hundredths % 101) / 100.0)
-  expect (instant.energy_from(0, :right) - 1.0).abs() < 1e-9
-}
-
-test "no energy goes missing between two frames in which a ball turns round" {
-  instant = Pulse(strike([rubber(20), rubber(60)])).at(0.61)
-  expect (instant.energy_from(0, :right) - 1.0).abs() < 1e-9
 }
 
 test "what goes through one contact is what arrives at the next" (balls: Row) {

@@ -104,7 +104,9 @@ pub fn baseline_name(tab: BrowserTab) -> Text? {
 pub fn marks(tab: BrowserTab, half: Str) -> List<Text> {
   var found = List<Text>()
   for i, verdict in tab.texts(css("#{half} .verdicts strong")) {
-    if tab.texts(css("#{half}-verdict-{i + 1} .differs")) == ["≠"] { found.push("{i + 1} {verdict}") }
+    if tab.texts(css("#{half}-verdict-{i + 1} .differs")) == ["≠"] {
+      found.push("{i + 1} {verdict}")
+    }
   }
 
   found

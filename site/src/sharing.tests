@@ -164,5 +164,6 @@ test "a link with a baseline but no row, or an unreadable one, compares the usua
   expect hanging(tab) == "steel wood rubber steel clay" and baseline_name(tab) == "Shared"
   expect table_lines(tab, "changes")
     == ["Went on 98% 34% −64", "Came back 0% 18% +18", "Became heat 2% 48% +46"]
-  expect tab.texts(css("#marked-verdicts li")) == ["At 3–4: through → split", "At 4–5: through → died"]
+  expect tab.texts(css("#marked-verdicts li"))
+    == ["At 3–4: through → split", "At 4–5: through → died"]
 }

@@ -1,8 +1,10 @@
 // What's added to the picture of the cradle while time is slowed.
 import ./desk
 import ./layout { Layout }
-import ./pulse { Instant, Side, percent }
+import ./pulse { Instant }
 import ./shapes { Baton, batons }
+import ./side { Side }
+import ./totals { percent }
 import ./words
 
 // The batons run above the balls, and shrink as their energy does.

@@ -3,10 +3,12 @@
 import ./cradle { Row }
 import ./ledger { Body }
 import ./lift { Ends }
-import ./pulse { Totals, Pulse, Side }
+import ./pulse { Pulse }
 import ./ribbons { Kind, ribbons_of }
 import ./samples { drawn_setup, listed_pulses, steel, strike }
 import ./shapes { batons }
+import ./side { Side }
+import ./totals { Totals }
 
 // A squeeze can fall between two frames, but then it shows in the ball's velocity.
 fn touched_balls(pulse: Pulse) -> List<Int> {
@@ -35,8 +37,8 @@ fn expect_only_touched_balls_counted(pulse: Pulse) {
 
   (onward, back) =
     (share_toward(ahead, pulse.after, pulse), share_toward(behind, pulse.after, pulse))
-  expect F64(pulse.totals().onward).is_near(100.0 * onward, 1.0)
-  expect F64(pulse.totals().back).is_near(100.0 * back, 1.0)
+  expect F64(Totals(pulse).onward).is_near(100.0 * onward, 1.0)
+  expect F64(Totals(pulse).back).is_near(100.0 * back, 1.0)
 
   // A ribbon of under 0.1% isn't drawn.
   expect width_at_foot(pulse, :onward).is_near(onward, 0.008)
@@ -51,8 +53,8 @@ fn expect_only_touched_balls_counted(pulse: Pulse) {
 fn expect_the_rest_counted_apart(pulse: Pulse) {
   joules = pulse.before.sum(Body.joules)
   idle = 1.0 - touched_balls(pulse).sum(ball => pulse.before[ball].joules()) / joules
-  expect F64(pulse.totals().idle).is_near(100.0 * idle, 1.0)
-  expect F64(pulse.totals().heat)
+  expect F64(Totals(pulse).idle).is_near(100.0 * idle, 1.0)
+  expect F64(Totals(pulse).heat)
     .is_near(100.0 - 100.0 * pulse.after.sum(Body.joules) / joules, 0.501)
   expect width_at_foot(pulse, :idle).is_near(idle, 0.008)
 }
@@ -75,15 +77,15 @@ test "the slightest squeeze counts, even one that's too faint to change a veloci
   balls = [steel(400), steel(400), steel(20)]
   pressing = Pulse(strike(balls, velocities: [0.50001, 0.5, 0.5]))
   expect pressing.takes_part == [true, true, false] and pressing.after == pressing.before
-  expect pressing.totals() == Totals { onward: 98, back: 0, heat: 0, idle: 2 }
+  expect Totals(pressing) == Totals { onward: 98, back: 0, heat: 0, idle: 2 }
 
   parting = Pulse(strike(balls, velocities: [0.49999, 0.5, 0.5]))
-  expect parting.totals() == Totals { onward: 0, back: 0, heat: 0, idle: 100 }
+  expect Totals(parting) == Totals { onward: 0, back: 0, heat: 0, idle: 100 }
 }
 
 // Ball 1 is flying away with most of the energy. Of the two that meet, ball 2 has more.
 test "where two pulses meet, a ball that takes no part doesn't choose which is told of" {
   pulse = Pulse(strike(List.filled(3, steel(100, gap: 5)), velocities: [-1.0, 0.5, -0.3]))
   expect pulse.heading == :right and pulse.passages[1].heading == :right
-  expect pulse.totals() == Totals { onward: 19, back: 6, heat: 0, idle: 75 }
+  expect Totals(pulse) == Totals { onward: 19, back: 6, heat: 0, idle: 75 }
 }

@@ -84,7 +84,8 @@ fn percents(tab: BrowserTab, selector: Str) -> List<Int> {
 }
 
 fn expect_heat_adds_up(tab: BrowserTab) {
-  missing = percents(tab, ".legend .tone-heat")[0] - percents(tab, ".verdicts small.tone-heat").sum()
+  missing =
+    percents(tab, ".legend .tone-heat")[0] - percents(tab, ".verdicts small.tone-heat").sum()
 
   // Rounding can move the total, and each contact's figure, by half a point.
   expect missing.abs() <= (tab.count(css(".verdicts li")) + 1) / 2

@@ -2,8 +2,10 @@
 import ./ball { Gap, grams_per_step }
 import ./contrast { Difference }
 import ./course
-import ./pulse { Verdict, Pulse, Side }
+import ./pulse { Pulse, Verdict }
 import ./setup { Setup }
+import ./side { Side }
+import ./totals { Totals }
 
 // In percent.
 const least_told_total = 33
@@ -64,11 +66,11 @@ pub fn setting(swung: Setup) -> Text {
 // A pulse can lose much of its energy without turning back or dying at any one contact, and then
 // that's told too.
 pub fn story(pulse: Pulse) -> Text {
-  claim if pulse.totals().back >= 33 {
-    result.contains("turned back") or result.contains(" {pulse.totals().back}% came back.")
+  claim if Totals(pulse).back >= 33 {
+    result.contains("turned back") or result.contains(" {Totals(pulse).back}% came back.")
   }
 
-  (told, totals) = (courses(pulse), pulse.totals())
+  (told, totals) = (courses(pulse), Totals(pulse))
   var headline = told
   if totals.back >= least_told_total and not told.contains(Verdict.back.phrase) {
     headline.add(" {totals.back}% came back.")

@@ -32,7 +32,7 @@ test "a ball that hands its neighbor all that it has isn't said to nudge it" {
 
 fn heat_and_story(swung: Setup) -> (Int, Text) {
   pulse = first_pulse(swung)
-  (pulse.totals().heat, story(pulse))
+  (Totals(pulse).heat, story(pulse))
 }
 
 test "a headline tells of the heat once the total that's shown is 33%" {
@@ -61,7 +61,7 @@ test "a headline tells what came back once the total that's shown is 33%, and be
     ),
   )
   pulse = first_pulse(link.parse(code) else panic("a bad link"))
-  expect pulse.totals().back >= 32 and story(pulse) == headline
+  expect Totals(pulse).back >= 32 and story(pulse) == headline
 }
 
 test "the rows to try have these headlines" {
@@ -96,7 +96,7 @@ test "no headline makes much of a slight setback, or says that a pulse died whic
 ) {
   set_time_limit(120s)
   for pulse in listed_pulses(drawn_setup(balls, ends, count, degrees), 20) {
-    if pulse.totals().onward > 2 * pulse.totals().heat {
+    if Totals(pulse).onward > 2 * Totals(pulse).heat {
       expect not sentence_for(pulse, pulse.heading).contains("died")
     }
 
@@ -125,7 +125,7 @@ test "a headline ends with each large total that its words leave out, and with n
 ) {
   set_time_limit(120s)
   for pulse in listed_pulses(drawn_setup(balls, ends, count, degrees), 20) {
-    (headline, totals) = (story(pulse), pulse.totals())
+    (headline, totals) = (story(pulse), Totals(pulse))
     var ending = ""
     if totals.back >= 33 and not headline.contains("turned back") {
       ending.add(" {totals.back}% came back.")

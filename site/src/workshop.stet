@@ -54,7 +54,9 @@ pub fn undo_change() {
   @latest_slide = none
 }
 
-pub fn set_material(material: Material) { change_row(replaced(Ball { ..@selected_ball, material })) }
+pub fn set_material(material: Material) {
+  change_row(replaced(Ball { ..@selected_ball, material }))
+}
 
 pub fn set_weight(weight: Weight) {
   change_row(replaced(Ball { ..@selected_ball, weight }), slide: :weight(@selected))
