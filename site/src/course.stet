@@ -1,5 +1,6 @@
 // Which contacts a headline tells of, and what it says of each.
-import ./pulse { Passage, Pulse, Verdict }
+import ./passage { Passage, Verdict }
+import ./pulse { Pulse }
 import ./side { Side }
 import ./totals { Totals }
 

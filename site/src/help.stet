@@ -2,8 +2,8 @@
 import widgets/dialog
 import widgets/shortcuts { Command }
 import ./desk
+import ./passage { Verdict }
 import ./verdicts { Mark }
-import ./pulse { Verdict }
 import ./sound
 import ./workshop
 

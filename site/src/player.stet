@@ -2,9 +2,10 @@
 // waits while that impact is shown in slow motion.
 import ./clack { Clack, clacks_between }
 import ./cradle { Cradle, Row }
+import ./instant { Instant }
 import ./pendulum { tick_seconds }
 import ./lift { Lift, min_degrees }
-import ./pulse { Instant, Pulse }
+import ./pulse { Pulse }
 import ./rattle { is_rattle, jolt }
 import ./sampling { instant_at, seconds_per_progress }
 import ./setup { Setup }

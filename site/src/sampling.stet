@@ -1,6 +1,7 @@
 // Finds moments in an impact by its progress, which runs evenly through its frames from 0 to 1.
 // Slow motion, the chart and the clacks all go by that, and not by the impact's own seconds.
-import ./pulse { Instant, Pulse }
+import ./instant { Instant }
+import ./pulse { Pulse }
 
 pub fn instant_at(pulse: Pulse, progress: F64) -> Instant {
   position = progress * F64(pulse.instants.size - 1)
@@ -9,6 +10,7 @@ pub fn instant_at(pulse: Pulse, progress: F64) -> Instant {
 
   Instant {
     seconds: a.seconds + (b.seconds - a.seconds) * part,
+    heading: pulse.heading,
     motion: blend(a.motion, b.motion, part),
     stored: blend(a.stored, b.stored, part),
     heat: blend(a.heat, b.heat, part),

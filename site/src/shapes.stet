@@ -1,6 +1,6 @@
 // The shapes that show a pulse on the cradle. A real squeeze is far too small to see, so these
 // exaggerate it.
-import ./pulse { Instant }
+import ./instant { Instant }
 
 // One side of a ball. `strain` runs from 0 to 1, and `stretch` is how many millimeters the side
 // reaches out to close its half of a gap.

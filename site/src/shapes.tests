@@ -1,6 +1,7 @@
 fn instant(squeeze: F64, clearance: F64) -> Instant {
   Instant {
     seconds: 0.0,
+    heading: :right,
     motion: [-0.25, 0.375],
     stored: [0.125],
     heat: [0.25],

@@ -1,22 +1,27 @@
 // What's added to the picture of the cradle while time is slowed.
 import ./desk
+import ./instant { Instant }
 import ./layout { Layout }
-import ./pulse { Instant }
 import ./shapes { Baton, batons }
-import ./side { Side }
 import ./totals { percent }
 import ./words
 
 // The batons run above the balls, and shrink as their energy does.
-pub view Batons(now: Instant, heading: Side, plan: Layout, centers: [(F64, F64)]) {
+pub view Batons(now: Instant, plan: Layout, centers: [(F64, F64)]) {
   (onward, back) = batons(now, centers.map(center => center.0), plan.radii)
 
   // A long row is drawn small, so its batons are enlarged to stay readable.
   scale = max(plan.row_width / 200.0, 1.0)
   y = plan.middle(centers).1 - plan.largest_radius() - 10.0 * scale
 
-  <BatonShape baton={back} y={y - 10.0 * scale} scale={scale} sign={-heading.sign} class="back"/>
-  <BatonShape baton={onward} y={y} scale={scale} sign={heading.sign} class="onward"/>
+  <BatonShape
+    baton={back}
+    y={y - 10.0 * scale}
+    scale={scale}
+    sign={-now.heading.sign}
+    class="back"
+  />
+  <BatonShape baton={onward} y={y} scale={scale} sign={now.heading.sign} class="onward"/>
 }
 
 view BatonShape(baton: Baton, y: F64, scale: F64, sign: F64, ...g) {

@@ -135,12 +135,7 @@ pub view Stage() {
         </g>
       }
       if desk.slowed is some(slowed) {
-        <Batons
-          now={slowed.now}
-          heading={slowed.record.pulse.heading}
-          plan={@plan}
-          centers={@centers}
-        />
+        <Batons now={slowed.now} plan={@plan} centers={@centers}/>
       }
     </g>
   </svg>

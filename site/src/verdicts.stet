@@ -1,5 +1,6 @@
 // The foot of the chart, which says what became of the pulse at each contact.
-import ./pulse { Passage, Pulse, Verdict }
+import ./passage { Passage, Verdict }
+import ./pulse { Pulse }
 import ./sampling { climax }
 import ./side { Side }
 import ./totals { percent }

@@ -2,7 +2,8 @@
 import ./ball { Gap, grams_per_step }
 import ./contrast { Difference }
 import ./course
-import ./pulse { Pulse, Verdict }
+import ./passage { Verdict }
+import ./pulse { Pulse }
 import ./setup { Setup }
 import ./side { Side }
 import ./totals { Totals }
