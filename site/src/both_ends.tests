@@ -97,7 +97,7 @@ test "a link swings from both ends, and on is the way that the heavier ball was 
 
 test "the weaker pulse gets a sentence of its own, and the page says what both ends can't do" {
   tab = swung("/?row=both-3-11_steel-2-4_steel-40-5_steel-10-6_steel-10-8_steel-2-8_steel-40-8")
-  expect tab.texts(css(".story")) == [
+  expect tab.texts(css(".headline")) == [
     "The pulse went through at 2–3, 3–4, 4–5 and 5–6. Another, from the right, split at 1–2. 38% came back.",
   ]
   expect tab.is_visible(

@@ -40,7 +40,7 @@ pub view StillSheet(name: Literal, pulse: Pulse, room: Int, marked: List<Int>) {
 view Heading(pulse: Pulse) {
   <header>
     <h2>
-      <small>"Impact {desk.chosen + 1}"</small> <Story pulse={pulse}/>
+      <small>"Impact {desk.chosen + 1}"</small> <HeadlineText pulse={pulse}/>
     </h2>
     if desk.is_chart_stale {
       <button class="small" on.click={desk.start()}>"The row has changed. Swing it"</button>
@@ -61,9 +61,9 @@ view Heading(pulse: Pulse) {
 }
 
 // A browser would break a line at the dash in a contact's name, so each word is kept whole.
-pub view Story(pulse: Pulse) {
-  <span class="story">
-    for i, word in words.story(pulse).split(' ').list() key i {
+pub view HeadlineText(pulse: Pulse) {
+  <span class="headline">
+    for i, word in words.headline(pulse).split(' ').list() key i {
       if i > 0 { " " }
       <span class="word">{word}</span>
     }

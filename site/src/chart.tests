@@ -16,7 +16,7 @@ test "the chart shows a pulse going through five steel balls" {
   tab = open_classic()
   tab.click("Swing")
   wait(5s)
-  expect tab.texts(css(".story")) == ["The pulse went all the way through."]
+  expect tab.texts(css(".headline")) == ["The pulse went all the way through."]
   expect tab.texts(css(".verdicts strong")) == List.filled(4, "through")
   expect ribbon_ends(tab, "onward", 50) == (100, 0)
   expect ribbon_ends(tab, "onward", 350) == (0, 2) and ribbon_ends(tab, "onward", 450) == (0, 96)
@@ -92,7 +92,7 @@ test "a ball that's never touched is gray, and doesn't set which way is on" {
   tab = swung("/?row=left-1-30_steel-5-0_steel-5-0_steel-5-0_steel-5-0_steel-40-0")
   choose_impact(tab, 4)
   expect velocity(tab, 1) == "33.8 → 33.8"
-  expect tab.texts(css(".story")) == ["The pulse went through at 4–5, 3–4 and 2–3."]
+  expect tab.texts(css(".headline")) == ["The pulse went through at 4–5, 3–4 and 2–3."]
   expect totals(tab) == ["48% went on", "0% came back", "0% became heat", "52% took no part"]
   expect ribbon_ends(tab, "idle", 50) == (51, 51)
   expect tab.count(css(".ribbon[data-center='50']")) == 1
@@ -123,7 +123,7 @@ test "a lifted ball that hasn't caught up takes no part, and doesn't help to mee
 
 test "five wooden balls don't read as steel ones do" {
   tab = swung("/?row=left-1-30" + "_wood-10-0".repeat(5))
-  expect tab.texts(css(".story"))
+  expect tab.texts(css(".headline"))
     == ["The pulse went all the way through. 44% became heat on the way."]
 }
 
@@ -133,7 +133,7 @@ test "an impact of a row that has since been changed can be charted, but not rep
   choose_impact(tab, 2)
   tab.press("r")
   expect tab.is_visible("Impact 2")
-    and tab.texts(css(".story")) == ["The pulse mostly died at 4–5."]
+    and tab.texts(css(".headline")) == ["The pulse mostly died at 4–5."]
   expect totals(tab) == ["42% went on", "0% came back", "58% became heat"]
   expect tab.is_visible("The row has changed. Swing it")
   expect tab.count(css(".baton")) == 0 and tab.is_disabled("Stop")

@@ -6,7 +6,7 @@
 .half { display: grid; grid-template: subgrid / minmax(0, 1fr); align-items: start; padding-bottom: 10px; }
 .half header { display: flex; flex-wrap: wrap; gap: 0 10px; align-items: baseline; }
 .half h3 { color: var(--faded); font: 600 0.75rem var(--font-sans); letter-spacing: 0.05em; text-transform: uppercase; }
-.headline { font-size: 1rem; font-weight: 600; }
+.half > p { font-size: 1rem; font-weight: 600; }
 
 .missing { display: grid; place-content: center; min-height: 6rem; padding: 1rem; border: 1px dashed var(--hairline); border-radius: 8px; color: var(--faded); text-align: center; }
 

@@ -1,5 +1,5 @@
 // The baseline, set against the latest swing's first impact.
-import ./chart { StillSheet, Story, TotalsList }
+import ./chart { StillSheet, HeadlineText, TotalsList }
 import ./contrast
 import ./desk
 import ./findings { Findings }
@@ -60,7 +60,7 @@ view Half(name: Literal, title: Str, shown: Trial, other: Trial?) {
       <h3>{title}</h3>
       <p class="note">{words.setting(shown.setup)}</p>
     </header>
-    <p class="headline"><Story pulse={shown.pulse.value}/></p>
+    <p><HeadlineText pulse={shown.pulse.value}/></p>
     <StillSheet
       name={name}
       pulse={shown.pulse.value}

@@ -26,7 +26,7 @@ test "the comparison follows each new swing, and marks the verdicts that differ"
 // The chart dims the verdicts that slow motion hasn't come to.
 test "each half shows all that the chart does for its first impact, whatever is charted since" {
   set_time_limit(120s)
-  parts = ":is(.story, .lanes li, .time, .verdicts strong, .verdicts small, .legend li:not(.tone-squeeze))"
+  parts = ":is(.headline, .lanes li, .time, .verdicts strong, .verdicts small, .legend li:not(.tone-squeeze))"
   tab = keeping("left-1-30" + "_wood-10-0".repeat(5))
   wooden = tab.texts(css(".chart {parts}"))
   expect wooden[0] == "The pulse went all the way through. 44% became heat on the way."

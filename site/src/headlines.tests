@@ -6,7 +6,7 @@ with test_tabs
 
 // It's on the chart, on the kept result's card, in both halves of the comparison and in the list.
 fn expect_headline(tab: BrowserTab, headline: Text) {
-  expect tab.texts(css(".story")) == List.filled(4, headline)
+  expect tab.texts(css(".headline")) == List.filled(4, headline)
   expect tab.is_visible("Impact 1: {headline}")
 }
 

@@ -25,7 +25,7 @@ view Entry(index: Int, pulse: Pulse) {
   <li>
     <button
       class="plain choice"
-      aria-label="Impact {index + 1}: {words.story(pulse)}"
+      aria-label="Impact {index + 1}: {words.headline(pulse)}"
       aria-pressed={index == desk.chosen}
       on.click={
         desk.replay(index)

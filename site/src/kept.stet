@@ -1,7 +1,7 @@
 // The list of kept results.
 import icons { Icon }
 import ./album { Letter }
-import ./chart { Story, TotalsList }
+import ./chart { HeadlineText, TotalsList }
 import ./controls { swing_in_view }
 import ./results
 import ./setup { Setup }
@@ -64,7 +64,7 @@ view Card(letter: Letter, swung: Setup) {
       }
     </ol>
     <p class="note">{words.setting(swung)}</p>
-    <p><Story pulse={@found.pulse.value}/></p>
+    <p><HeadlineText pulse={@found.pulse.value}/></p>
     <TotalsList totals={Totals(@found.pulse.value)}/>
   </li>
 }

@@ -35,7 +35,7 @@ fn least_gap(tab: BrowserTab, selector: Str, chart: Str = ".chart") -> F64 {
 
 // A word that's broken over two lines is twice as tall as the first word.
 fn expect_whole_words(tab: BrowserTab) {
-  words = tab.bounding_boxes(css(".story .word"))
+  words = tab.bounding_boxes(css(".headline .word"))
   expect words.all(word => word.height < words[0].height * 1.5)
 }
 
@@ -56,7 +56,7 @@ test "on a phone, a full row's figures don't run together" {
 test "on a phone, the headline doesn't break inside a contact's name" {
   tab = charted(full_row, 1)
   tab.resize(390, 800)
-  expect tab.texts(css(".story")) == ["The pulse split at 6–7 and mostly died at 7–8."]
+  expect tab.texts(css(".headline")) == ["The pulse split at 6–7 and mostly died at 7–8."]
   expect_whole_words(tab)
 }
 

@@ -11,7 +11,7 @@ with test_tabs
 test "a link opens its row, and swings it" {
   tab = open_tab("/?row=right-1-20_steel-40-0_steel-4-0_steel-4-0")
   wait(1500ms)
-  expect tab.texts(css(".story")) == ["The pulse turned back at 1–2."]
+  expect tab.texts(css(".headline")) == ["The pulse turned back at 1–2."]
     and tab.value("Angle") == "20"
 }
 

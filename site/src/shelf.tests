@@ -7,7 +7,7 @@ test "the page opens by swinging a mixed row" {
   tab = open_tab("/")
   wait(2s)
   expect hanging(tab) == "steel wood rubber steel clay"
-  expect tab.texts(css(".story")) == ["The pulse split at 3–4 and mostly died at 4–5."]
+  expect tab.texts(css(".headline")) == ["The pulse split at 3–4 and mostly died at 4–5."]
 }
 
 test "it waits to be swung if the person prefers less motion" {

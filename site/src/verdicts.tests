@@ -18,7 +18,7 @@ fn under_contacts(tab: BrowserTab) -> List<Text> {
 
 test "the contacts of Odds and ends show all their heat, in its first impact and its second" {
   tab = swung("/")
-  expect tab.texts(css(".story")) == ["The pulse split at 3–4 and mostly died at 4–5."]
+  expect tab.texts(css(".headline")) == ["The pulse split at 3–4 and mostly died at 4–5."]
   expect under_contacts(tab) == [
     "through, 83% on, 4% back, 12% heat",
     "through, 77% on, 6% heat",
@@ -51,7 +51,7 @@ test "a contact that made nearly all of the heat isn't quiet, in the chart or in
   choose_impact(tab, 2)
   expect under_contacts(tab) == ["died, 12% heat", "back, 1% on, 54% back, 1% heat"]
   expect totals(tab) == ["0% went on", "88% came back", "12% became heat"]
-  expect tab.texts(css(".story")) == ["The pulse turned back at 2–3 and mostly died at 1–2."]
+  expect tab.texts(css(".headline")) == ["The pulse turned back at 2–3 and mostly died at 1–2."]
 
   mark = css(".entries li:nth-child(2) .mark:first-child")
   expect tab.attribute(mark, "aria-label") == "mostly died"
@@ -62,7 +62,7 @@ test "a verdict and the headline go by all of a contact's heat" {
   tab = swung("/?row=left-2-40_wood-2-10_wood-2-1_steel-10-0")
   expect under_contacts(tab) == ["split, 38% on, 18% heat", "through, 61% on, 12% heat"]
   expect totals(tab) == ["61% went on", "9% came back", "30% became heat"]
-  expect tab.texts(css(".story")) == ["The pulse split at 1–2."]
+  expect tab.texts(css(".headline")) == ["The pulse split at 1–2."]
 }
 
 // The ledger has 1.87% at the last contact.
@@ -133,7 +133,7 @@ test "a contact that only a pulse from the other side reaches isn't quiet" {
   tab = swung("/?row=right-1-21_steel-37-0_steel-28-9_steel-2-0")
   choose_impact(tab, 2)
   expect under_contacts(tab) == ["through, 24% on", "back, 74% back, 1% heat"]
-  expect tab.texts(css(".story"))
+  expect tab.texts(css(".headline"))
     == ["The pulse turned back at 2–3. Another, from the left, went through at 1–2."]
 
   for marks in [".verdicts li", ".entries li:nth-child(2) .mark"] {
@@ -145,9 +145,9 @@ test "a contact that only a pulse from the other side reaches isn't quiet" {
 test "a pulse isn't said to have died where little of it became heat" {
   tab = swung("/?row=left-1-35_wood-2-0_wood-2-2_clay-21-8")
   choose_impact(tab, 2)
-  expect tab.texts(css(".story")) == ["The pulse split at 2–3 and split at 1–2."]
+  expect tab.texts(css(".headline")) == ["The pulse split at 2–3 and split at 1–2."]
 
   lumps = swung("/?row=left-1-30_clay-40-0_clay-15-0")
   expect under_contacts(lumps) == ["split, 26% on, 27% heat, 47% trails"]
-  expect lumps.texts(css(".story")) == ["The pulse split at 1–2."]
+  expect lumps.texts(css(".headline")) == ["The pulse split at 1–2."]
 }

@@ -1,15 +1,10 @@
 // How the page words its figures.
 import ./ball { Gap, grams_per_step }
 import ./contrast { Difference }
-import ./course
-import ./passage { Verdict }
+import ./headline { Course, Headline, says }
 import ./pulse { Pulse }
 import ./setup { Setup }
-import ./side { Side }
 import ./totals { Totals }
-
-// In percent.
-const least_told_total = 33
 
 pub fn duration(seconds: F64) -> Text {
   if seconds < 0.0009995 {
@@ -64,49 +59,41 @@ pub fn setting(swung: Setup) -> Text {
   "{lifted} {if gaps.size == 1 { "A gap" } else { "Gaps" }} of {listed(gaps)} mm."
 }
 
-// A pulse can lose much of its energy without turning back or dying at any one contact, and then
-// that's told too.
-pub fn story(pulse: Pulse) -> Text {
+pub fn headline(pulse: Pulse) -> Text {
   claim if Totals(pulse).back >= 33 {
     result.contains("turned back") or result.contains(" {Totals(pulse).back}% came back.")
   }
 
-  (told, totals) = (courses(pulse), Totals(pulse))
-  var headline = told
-  if totals.back >= least_told_total and not told.contains(Verdict.back.phrase) {
-    headline.add(" {totals.back}% came back.")
+  chosen = Headline(pulse)
+  var text = if chosen.first is some(course) {
+    "The pulse {clause(course)}."
+  } else {
+    "The balls only nudged each other."
   }
 
-  if totals.heat >= least_told_total and not told.contains(Verdict.died.label) {
-    headline.add(" {totals.heat}% became heat on the way.")
+  if chosen.second is some(course) {
+    text.add(" Another, from the {chosen.second_from.name}, {clause(course)}.")
   }
 
-  headline
+  if chosen.back is some(total) { text.add(" {total}% came back.") }
+  if chosen.heat is some(total) { text.add(" {total}% became heat on the way.") }
+  text
 }
 
-fn courses(pulse: Pulse) -> Text {
-  match (course_of(pulse, pulse.heading), course_of(pulse, pulse.heading.opposite())) {
-    (some(main), some(other)) =>
-      "The pulse {main}. Another, from the {pulse.heading.name}, {other}."
-    (some(only), none) | (none, some(only)) => "The pulse {only}."
-    (none, none) => "The balls only nudged each other."
-  }
-}
+fn clause(course: Course) -> Text {
+  claim if says(course, :back) { result.contains("turned back") }
 
-// The contacts that a pulse went through are only named if nothing else happened to it.
-fn course_of(pulse: Pulse, heading: Side) -> Text? {
-  events = course.events(pulse, heading)
-  setbacks = events.filter(event => event.verdict != :through)
-  if not setbacks.is_empty() {
-    return listed(setbacks.map(event => "{event.verdict.phrase} at {contact_name(event.contact)}"))
+  match course {
+    :setbacks(told) =>
+      listed(told.map(mention => "{mention.verdict.phrase} at {contact_name(mention.contact)}"))
+    :all_the_way => "went all the way through"
+    :through(contacts) => "went through at {listed(contacts.map(contact_name))}"
   }
-
-  if events.size == pulse.passages.size { return "went all the way through" }
-  if events.is_empty() { return none }
-  "went through at {listed(events.map(event => contact_name(event.contact)))}"
 }
 
 fn listed(items: [Text]) -> Text {
+  claim every item in items { result.contains(item) }
+
   last = items.size - 1
   if last == 0 { items[0] } else { "{items[..last].join(", ")} and {items[last]}" }
 }
