@@ -1,5 +1,6 @@
 // What a ball is made of, and what follows from that.
 import math { pi }
+import ./units { gap_steps_per_millimeter, grams_per_step, nanometers_per_gap_step }
 
 // Density is in kg/m³, and stiffness is the elastic modulus in pascals. Springiness is the share of
 // the work of squeezing a material that it gives back.
@@ -10,8 +11,7 @@ pub table Material | label: Str | density: F64 | stiffness: F64 | springiness: F
   clay             | "Clay"     | 1800.0       | 8e6            | 0.02
 }
 
-// A weight counts in steps of 10 g, and a gap in steps of 0.1 mm.
-pub const grams_per_step = 10
+// Weights and gaps count in the steps that units.stet gives.
 pub const min_weight = 2
 pub const max_weight = 40
 pub const max_gap = 10
@@ -26,7 +26,9 @@ pub fn Ball.grams(self) -> Int { @weight * grams_per_step }
 
 pub fn Ball.kilograms(self) -> F64 { F64(@grams()) / 1000.0 }
 
-pub fn Ball.gap_millimeters(self) -> F64 { F64(@gap) / 10.0 }
+pub fn gap_millimeters(gap: Gap) -> F64 { F64(gap) / F64(gap_steps_per_millimeter) }
+
+pub fn gap_nanometers(gap: Gap) -> Int { gap * nanometers_per_gap_step }
 
 // In meters. A ball is solid, so its size follows from its weight and its material.
 pub fn Ball.radius(self) -> F64 {

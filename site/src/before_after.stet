@@ -1,7 +1,8 @@
 // The lines of the table "Before and after": an impact's figures, in everyday units.
 import fields
 import ./ledger { Body, energy, momentum }
-import ./pulse { Pulse, joules_per_unit }
+import ./pulse { Pulse }
+import ./units { joules_per_energy, momentum_per_gram_meter_a_second }
 
 pub data Line { name: Text, velocity: Text, momentum: Text, energy: Text }
 pub Line is fields.Fields
@@ -42,13 +43,13 @@ fn line(name: Str, velocities: Str, before: [Body], after: [Body]) -> Line {
 fn gram_meters_a_second(bodies: [Body]) -> F64 {
   claim result == F64(momentum(bodies)) / 1e5
 
-  F64(bodies.sum(body => body.weight * body.velocity)) / 1e5
+  F64(bodies.sum(body => body.weight * body.velocity)) / momentum_per_gram_meter_a_second
 }
 
 fn millijoules(bodies: [Body]) -> F64 {
-  claim result == F64(energy(bodies)) * joules_per_unit * 1000.0
+  claim result == F64(energy(bodies)) * 0.5e-14 * 1000.0
 
-  F64(bodies.sum(body => body.weight * body.velocity * body.velocity)) * joules_per_unit * 1000.0
+  F64(bodies.sum(body => body.weight * body.velocity * body.velocity)) * joules_per_energy * 1000.0
 }
 
 fn change(before: F64, after: F64) -> Text { "{figure(before)} → {figure(after)}" }

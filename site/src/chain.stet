@@ -3,6 +3,7 @@
 import ./ball { Ball }
 import ./contact { Contact }
 import ./ledger { Amount, Body }
+import ./units { newton_seconds_per_momentum }
 
 // The quickest bounce, of two 20 g steel balls, takes about 90 steps.
 const step_seconds = 0.5e-6
@@ -57,9 +58,9 @@ pub fn Chain.collect_units(edit self, bodies: [Body], at: Int) -> Amount {
   units
 }
 
-// A step of weight is 10⁻² kg, and a step of velocity is 10⁻⁶ m/s.
+// One unit of a push passes on as much momentum as the two weights multiplied together.
 fn newton_seconds_per_unit(bodies: [Body], contact: Int) -> F64 {
-  F64(bodies[contact].weight * bodies[contact + 1].weight) * 1e-8
+  F64(bodies[contact].weight * bodies[contact + 1].weight) * newton_seconds_per_momentum
 }
 
 fn closing_speed(bodies: [Body], contact: Int) -> F64 {

@@ -1,11 +1,12 @@
 // The balls on their strings. Between impacts each one swings by itself, as a pendulum does at
 // small angles. An impact is so short that it takes no time on the swing's clock.
-import ./ball { Ball }
+import ./ball { Ball, gap_nanometers }
 import ./impact { Impact }
-import ./leaning { are_apart, are_only_pushed, gap_of, nanometers_per_gap_step, touches_next }
+import ./leaning { are_apart, are_only_pushed, touches_next }
 import ./ledger { Body, are_bodies_of, is_lawful }
 import ./mirror { is_mirrored, is_mirrored_spec, move_as_twins }
 import ./pendulum { coast, frequency, string_meters, tick_seconds }
+import ./units { nanometers_per_meter }
 
 pub const min_balls = 2
 pub const max_balls = 8
@@ -52,7 +53,7 @@ spec fn coasts_mirrored(cradle: Cradle) -> Bool {
 spec fn center(cradle: Cradle, radii: [Int], at: Int) -> Int {
   require radii.size == cradle.balls.size and 0 <= at < radii.size
 
-  gaps = cradle.balls[..at].sum(ball => ball.gap * nanometers_per_gap_step)
+  gaps = cradle.balls[..at].sum(ball => ball.gap * 100_000)
   2 * radii[..at].sum() + gaps + radii[at] + cradle.offsets[at]
 }
 
@@ -87,8 +88,13 @@ pub fn Cradle.held(take balls: Row, held: Int, offset: Int) -> Cradle {
 
   var offsets = List.filled(balls.size, 0)
   offsets[held] = offset
-  for i in reverse 0..held { offsets[i] = min(0, offsets[i + 1] + gap_of(balls[i])) }
-  for i in held + 1..balls.size { offsets[i] = max(0, offsets[i - 1] - gap_of(balls[i - 1])) }
+  for i in reverse 0..held {
+    offsets[i] = min(0, offsets[i + 1] + gap_nanometers(balls[i].gap))
+  }
+
+  for i in held + 1..balls.size {
+    offsets[i] = max(0, offsets[i - 1] - gap_nanometers(balls[i - 1].gap))
+  }
 
   Cradle { balls, offsets, bodies: balls.map(ball => Body { weight: ball.weight, velocity: 0 }) }
 }
@@ -105,12 +111,13 @@ pub fn Cradle.joined(left: Cradle, right: Cradle, at: Int) -> Cradle {
   }
 }
 
-fn Cradle.meters(self, at: Int) -> F64 { F64(@offsets[at]) / 1e9 }
+fn Cradle.meters(self, at: Int) -> F64 { F64(@offsets[at]) / nanometers_per_meter }
 
 pub fn Cradle.radians(self, at: Int) -> F64 { @meters(at) / string_meters }
 
 fn Cradle.clearance(self, contact: Int) -> F64 {
-  F64(gap_of(@balls[contact]) + @offsets[contact + 1] - @offsets[contact]) / 1e9
+  F64(gap_nanometers(@balls[contact].gap) + @offsets[contact + 1] - @offsets[contact])
+    / nanometers_per_meter
 }
 
 // Whether two balls would run into each other during the next tick.

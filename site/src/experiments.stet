@@ -1,8 +1,9 @@
 // Rows that are worth a look, each with what to watch for.
-import ./ball { Ball, Gap, Material, grams_per_step }
+import ./ball { Ball, Gap, Material }
 import ./cradle { Row }
 import ./lift { Lift }
 import ./setup { Setup }
+import ./units { grams_per_step }
 
 pub data Experiment { key title: Text, lesson: Text, setup: Setup }
 

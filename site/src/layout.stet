@@ -1,6 +1,6 @@
 // Where things go in the picture of the cradle. Its unit is the millimeter, and its origin is the
 // middle of the bar.
-import ./ball { Ball }
+import ./ball { Ball, gap_millimeters }
 import ./cradle { Cradle }
 import ./pendulum { string_meters }
 
@@ -19,7 +19,7 @@ pub fn Layout.new(balls: [Ball], flight: F64 = 0.0) -> Layout {
   radii = balls.map(ball => ball.radius() * 1000.0)
   var centers = List<F64>(), edge = 0.0
   for i, radius in radii {
-    if i > 0 { edge += balls[i - 1].gap_millimeters() }
+    if i > 0 { edge += gap_millimeters(balls[i - 1].gap) }
     centers.push(edge + radius)
     edge += 2.0 * radius
   }

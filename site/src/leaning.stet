@@ -1,16 +1,12 @@
 // How neighbors stay out of each other between impacts. An offset is how far a ball is along its
 // arc, in nanometers to the right of where it hangs.
-import ./ball { Ball }
+import ./ball { Ball, gap_nanometers }
 
-pub const nanometers_per_gap_step = 100_000
-
-pub fn gap_of(ball: Ball) -> Int { ball.gap * nanometers_per_gap_step }
-
-// No ball has come further toward its neighbor than the gap between them allows.
+// No ball has come further toward its neighbor than the gap between them allows. A step of gap is
+// 100,000 nm.
 pub spec fn are_apart(balls: [Ball], offsets: [Int]) -> Bool {
-  offsets.size <= balls.size and every i in 1..offsets.size {
-    offsets[i - 1] - offsets[i] <= balls[i - 1].gap * nanometers_per_gap_step
-  }
+  offsets.size <= balls.size
+    and every i in 1..offsets.size { offsets[i - 1] - offsets[i] <= balls[i - 1].gap * 100_000 }
 }
 
 // A ball that isn't where it would be alone has been pushed there, by a neighbor that's touching
@@ -24,7 +20,7 @@ pub spec fn are_only_pushed(balls: [Ball], alone: [Int], offsets: [Int]) -> Bool
 
 pub spec fn touches_next(balls: [Ball], offsets: [Int], at: Int) -> Bool {
   0 <= at < min(balls.size, offsets.size) - 1
-    and offsets[at] - offsets[at + 1] == balls[at].gap * nanometers_per_gap_step
+    and offsets[at] - offsets[at + 1] == balls[at].gap * 100_000
 }
 
 // Where two balls lean on each other, the higher one gives way, since lifting one would add energy.
@@ -37,19 +33,19 @@ pub fn give_way(balls: [Ball], wanted: [Int]) -> List<Int> {
 
   var offsets: List<Int> = wanted
   for i in 1..offsets.size {
-    offsets[i] = max(offsets[i], min(0, offsets[i - 1] - gap_of(balls[i - 1])))
+    offsets[i] = max(offsets[i], min(0, offsets[i - 1] - gap_nanometers(balls[i - 1].gap)))
   }
 
   // The first pass has only moved a ball rightward, until it's clear of its neighbor or hangs.
   spec first_pass = offsets
   prove every k in 1..offsets.size {
-    first_pass[k] == max(wanted[k], min(0, first_pass[k - 1] - gap_of(balls[k - 1])))
+    first_pass[k] == max(wanted[k], min(0, first_pass[k - 1] - gap_nanometers(balls[k - 1].gap)))
   }
 
   for i in reverse 1..offsets.size {
     // After the first pass, only a ball that has swung to the right can still need to give way.
     invariant every k in 1..offsets.size {
-      offsets[k] >= min(0, offsets[k - 1] - gap_of(balls[k - 1]))
+      offsets[k] >= min(0, offsets[k - 1] - gap_nanometers(balls[k - 1].gap))
     }
 
     invariant every k, offset in offsets {
@@ -57,7 +53,7 @@ pub fn give_way(balls: [Ball], wanted: [Int]) -> List<Int> {
         or (k >= i - 1 and 0 <= offset < first_pass[k] and touches_next(balls, offsets, k))
     }
 
-    offsets[i - 1] = min(offsets[i - 1], offsets[i] + gap_of(balls[i - 1]))
+    offsets[i - 1] = min(offsets[i - 1], offsets[i] + gap_nanometers(balls[i - 1].gap))
   }
 
   offsets

@@ -1,16 +1,19 @@
 // The ledger of one impact. It counts in whole numbers, so that nothing is lost to rounding, and
 // a push through it is the only way in which one ball can change another's velocity.
 import ./ball { Ball, Weight }
+import ./units { kilograms_per_step, micrometers_per_meter }
 
 pub type Percent = Int where 0 <= it <= 100
 pub type Amount = Int where it >= 0
 
-// A velocity is in micrometers a second, and is positive to the right.
+// A velocity is positive to the right. units.stet has the units of all that the ledger counts.
 pub data Body { weight: Weight, velocity: Int }
 
-pub fn Body.meters_a_second(self) -> F64 { F64(@velocity) / 1e6 }
+pub fn Body.meters_a_second(self) -> F64 { F64(@velocity) / micrometers_per_meter }
 
-pub fn Body.joules(self) -> F64 { F64(@weight) * 0.01 * @meters_a_second().powi(2) / 2.0 }
+pub fn Body.joules(self) -> F64 {
+  F64(@weight) * kilograms_per_step * @meters_a_second().powi(2) / 2.0
+}
 
 pub spec fn are_bodies_of(balls: [Ball], bodies: [Body]) -> Bool {
   bodies.size == balls.size and every i, body in bodies { body.weight == balls[i].weight }
@@ -18,7 +21,7 @@ pub spec fn are_bodies_of(balls: [Ball], bodies: [Body]) -> Bool {
 
 pub spec fn momentum(bodies: [Body]) -> Int { bodies.sum(body => body.weight * body.velocity) }
 
-// This is twice the kinetic energy, which keeps it whole. Accounts are in the same unit.
+// The kinetic energy, in the unit that accounts are in too.
 pub spec fn energy(bodies: [Body]) -> Int {
   bodies.sum(body => body.weight * body.velocity * body.velocity)
 }

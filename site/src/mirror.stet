@@ -5,10 +5,10 @@
 // a time, and where two balls lean across a gap the right one gives way first. A rattle or a later
 // impact would magnify the least difference, and the row would go lopsided. So whenever the cradle
 // finds that it `is_mirrored`, it uses the `resolve` and `give_way` here, which treat twins alike.
-import ./ball { Ball }
+import ./ball { Ball, gap_nanometers }
 import ./chain { Chain }
 import ./impact { Impact, Recorder, has_recorded }
-import ./leaning { are_apart, are_only_pushed, gap_of }
+import ./leaning { are_apart, are_only_pushed }
 import ./ledger { Amount, Body, Ledger, Percent, are_bodies_of, is_later }
 
 // This is the check that runs, and `is_mirrored_spec` says what it means, for claims.
@@ -126,7 +126,7 @@ pub fn give_way(balls: [Ball], wanted: [Int]) -> List<Int> {
 
   (size, inner) = (wanted.size, (wanted.size - 1) / 2)
   var half: List<Int> = wanted[..inner + 1]
-  half[inner] = min(half[inner], gap_of(balls[inner]) / 2)
+  half[inner] = min(half[inner], gap_nanometers(balls[inner].gap) / 2)
   left = leaning.give_way(balls[..inner + 1], half)
   List.filled_by(size, i => if i <= inner { left[i] } else { -left[size - 1 - i] })
 }

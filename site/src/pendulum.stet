@@ -1,5 +1,7 @@
 // One ball on its string, which swings as a pendulum does at small angles. Nothing here can see
-// another ball. An offset is in nanometers along the arc, and a velocity in micrometers a second.
+// another ball.
+import ./units { micrometers_per_meter, nanometers_per_meter }
+
 pub const string_meters = 0.13
 pub const tick_seconds = 0.0005
 
@@ -14,7 +16,7 @@ const drag = 0.3
 pub fn offset_at(radians: F64) -> Int {
   claim if radians >= 0.0 { result >= 0 }
 
-  whole(radians * string_meters * 1e9)
+  whole(radians * string_meters * nanometers_per_meter)
 }
 
 fn whole(number: F64) -> Int {
@@ -36,9 +38,13 @@ pub fn coast(offset: Int, velocity: Int) -> (Int, Int) {
     swing_energy(result.0, result.1) <= swing_energy(offset, velocity) + 3e-6
   }
 
-  (aside, speed) = (F64(offset) / 1e9 * frequency, F64(velocity) / 1e6)
+  aside = F64(offset) / nanometers_per_meter * frequency
+  speed = F64(velocity) / micrometers_per_meter
   (next_aside, next_speed) = turned(aside, speed)
-  next = (whole(next_aside / frequency * 1e9), whole(next_speed * 1e6))
+  next = (
+    whole(next_aside / frequency * nanometers_per_meter),
+    whole(next_speed * micrometers_per_meter),
+  )
 
   // Rounding moves each by at most half a step.
   spec is_in_range = aside.abs() <= 2.0 and speed.abs() <= 2.0

@@ -6,9 +6,7 @@ import ./instant { Instant }
 import ./ledger { Body, are_bodies_of, is_lawful, spares_the_rest }
 import ./passage { Passage, brought_toward, passage_at }
 import ./side { Side }
-
-// The ledger counts twice the energy, in steps of 10⁻² kg and 10⁻⁶ m/s.
-pub const joules_per_unit = 0.5e-14
+import ./units { joules_per_energy }
 
 // The heading is the way that most of the energy was moving as the impact began, among the balls
 // that take part. `idle` has each other ball's energy, which is the same at every instant.
@@ -107,7 +105,7 @@ fn instant_of(frame: Frame, takes_part: [Bool], heading: Side, total: F64) -> In
     }),
     stored: frame.accounts.map(account => F64(account.stored) / total),
     heat: frame.accounts.map(account => F64(account.heat) / total),
-    squeezes: frame.squeezes.map(joules => joules / joules_per_unit / total),
+    squeezes: frame.squeezes.map(joules => joules / joules_per_energy / total),
     clearances: frame.clearances,
   }
 }

@@ -28,11 +28,7 @@ pub fn strike(balls: [Ball], velocities: [F64] = [1.0]) -> Impact {
     }
   })
 
-  impact.resolve(
-    balls,
-    bodies,
-    balls[..balls.size - 1].map(ball => ball.gap_millimeters() / 1000.0),
-  )
+  impact.resolve(balls, bodies, balls[..balls.size - 1].map(ball => F64(ball.gap) / 10.0 / 1000.0))
 }
 
 pub fn are_near(found: [F64], expected: [F64], tolerance: F64) -> Bool {

@@ -1,10 +1,11 @@
 // How the page words its figures.
-import ./ball { Gap, grams_per_step }
+import ./ball { Gap, gap_millimeters }
 import ./contrast { Difference }
 import ./headline { Course, Headline, says }
 import ./pulse { Pulse }
 import ./setup { Setup }
 import ./totals { Totals }
+import ./units { grams_per_step }
 
 pub fn duration(seconds: F64) -> Text {
   if seconds < 0.0009995 {
@@ -27,7 +28,7 @@ expect roughly(12_845.0) == "12,000" and roughly(7.2) == "7"
 pub fn contact_name(contact: Int) -> Text { "{contact + 1}–{contact + 2}" }
 
 pub fn gap(steps: Gap) -> Text {
-  if steps == 0 { "touching" } else { "{(F64(steps) / 10.0).to_fixed(1)} mm" }
+  if steps == 0 { "touching" } else { "{gap_millimeters(steps).to_fixed(1)} mm" }
 }
 
 pub fn signed(points: Int) -> Text {
@@ -55,7 +56,7 @@ pub fn setting(swung: Setup) -> Text {
   (lift, spaced) = (swung.lift, swung.balls[..swung.balls.size - 1])
   lifted = "{lift.count} lifted from {lift.ends.phrase} to {lift.degrees}°."
   if spaced.all(ball => ball.gap == 0) { return "{lifted} No gaps." }
-  gaps = spaced.map(ball => if ball.gap == 0 { "0" } else { ball.gap_millimeters().to_fixed(1) })
+  gaps = spaced.map(ball => if ball.gap == 0 { "0" } else { gap_millimeters(ball.gap).to_fixed(1) })
   "{lifted} {if gaps.size == 1 { "A gap" } else { "Gaps" }} of {listed(gaps)} mm."
 }
 
