@@ -1,7 +1,6 @@
 import ./cradle { Row }
 import ./lift { Ends }
-import ./link
-import ./samples { clay, drawn_setup, listed_pulses, steel, strike, wood }
+import ./samples { clay, drawn_setup, listed_pulses, parsed, steel, strike, wood }
 
 test "each contact clacks once, in its softer ball's voice, and more faintly as the pulse fades" {
   pulse = Pulse(strike([steel(100), wood(100), clay(100), steel(100)]))
@@ -35,7 +34,7 @@ fn expect_every_clack(pulse: Pulse) {
 
 test "a contact clacks even if its squeeze comes and goes between two frames" {
   code = "right-2-35_steel-36-0_steel-26-0_steel-21-5_steel-13-1_steel-18-0_steel-22-0_steel-2-0_steel-8-3"
-  pulse = listed_pulses(link.parse(code) else panic("a bad link"), 30)[19]
+  pulse = listed_pulses(parsed(code), 30)[19]
   expect pulse.instants.all(now => now.squeezes[0] == 0.0) and pulse.passages[0].verdict() != :quiet
   expect_every_clack(pulse)
 }

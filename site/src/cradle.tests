@@ -111,8 +111,7 @@ test "an impact comes when two balls meet, and at no other time" (
   degrees: u8,
 ) {
   set_time_limit(120s)
-  lift = drawn_setup(balls, ends, count, degrees).lift
-  var cradle = lift.cradle_at(balls, F64(lift.degrees))
+  var cradle = drawn_setup(balls, ends, count, degrees).lifted()
   for _ in 0..1500 {
     impacts = cradle.tick()
     for found in impacts { expect are_any_meeting(cradle, found.before, 1) }

@@ -1,11 +1,9 @@
 // Each lesson is held to what it says.
 import ./pulse { Pulse }
-import ./samples { first_pulse }
+import ./samples { first_pulse, ready_made }
 import ./totals { Totals }
 
-fn swung(title: Str) -> Pulse {
-  first_pulse((all.first_where(each => each.title == title) else panic("no such row")).setup)
-}
+fn swung(title: Str) -> Pulse { first_pulse(ready_made(title)) }
 
 // Each ball's velocity after the impact, as a share of the first ball's before it.
 fn leaving(title: Str) -> List<F64> {

@@ -1,12 +1,12 @@
 // Whatever is done on the page, the balls stay within the picture's viewBox, all of which shows in
 // a window of any shape.
-import random
+import random { Rng }
 import test_tabs { BrowserTab, css, open_tab, wait }
 import ./ball { Ball, Material }
 import ./lift { Ends }
 import ./link
 import ./reading { choose_impact, numbers }
-import ./samples { drawn_setup }
+import ./samples { drawn_close_row, drawn_setup }
 
 with test_tabs
 
@@ -24,16 +24,16 @@ fn watch_in_view(tab: BrowserTab, balls: [Ball], frames: Int) {
   }
 }
 
+fn steel_or_rubber(edit rng: Rng) -> Material {
+  if rng.below(4) == 0 { :rubber } else { :steel }
+}
+
 // The balls get lighter along the row, so the far one flies high.
 test "every ball stays in the picture, though the lift is changed under a swing or its replay" {
   set_time_limit(120s)
   (size, ends) = (each(2, 3, 5, 8), each(Ends.left, Ends.right, Ends.both))
   var rng = random.new(2 * size + Int(ends))
-  var balls = List.filled_by(size, _ => {
-    material = if rng.below(4) == 0 { Material.rubber } else { Material.steel }
-    Ball { material, weight: 2 + rng.below(39), gap: rng.below(4) }
-  })
-
+  var balls: List<Ball> = drawn_close_row(edit rng, size, steel_or_rubber)
   balls.sort_by(ball => if ends == :left { -Int(ball.weight) } else { Int(ball.weight) })
   tab = open_tab("/?row={link.write(drawn_setup(balls, ends, u8(rng.below(2)), 0))}")
   tab.set_frame_rate(20)

@@ -2,6 +2,7 @@ import ./cradle { Row }
 import ./experiments
 import ./lift { Ends, Lift }
 import ./samples { are_near, drawn_setup, steel, wood }
+import ./setup { Setup }
 
 // Their radii are 14.52, 50.31 and 14.52 mm, so with the gap the row is 159.7 mm wide.
 test "the balls hang side by side, with their gaps, about the middle of the bar" {
@@ -18,8 +19,8 @@ test "each ball is drawn at the end of its string, all through any swing" (
   degrees: u8,
 ) {
   set_time_limit(120s)
-  (plan, lift) = (Layout(balls), drawn_setup(balls, ends, count, degrees).lift)
-  var swinging = lift.cradle_at(balls, F64(lift.degrees))
+  plan = Layout(balls)
+  var swinging = drawn_setup(balls, ends, count, degrees).lifted()
   for _ in 0..1500 {
     for i, (x, y) in plan.centers(swinging) {
       radians = F64(swinging.offsets[i]) / 130e6
@@ -31,17 +32,17 @@ test "each ball is drawn at the end of its string, all through any swing" (
   }
 }
 
-fn layout_for(balls: Row, lift: Lift) -> Layout {
-  Layout(balls, flight: lift.cradle_at(balls, F64(lift.degrees)).flight_radians())
+fn layout_for(swung: Setup) -> Layout {
+  Layout(swung.balls, flight: swung.lifted().flight_radians())
 }
 
 test "no ball needs the margin, in any swing" (balls: Row, ends: Ends, count: u8, degrees: u8) {
   set_time_limit(120s)
 
   // Only a high swing comes near the edge, so this draws from 29° to 40°.
-  lift = drawn_setup(balls, ends, count, degrees % 12).lift
-  plan = layout_for(balls, lift)
-  var swinging = lift.cradle_at(balls, F64(lift.degrees))
+  swung = drawn_setup(balls, ends, count, degrees % 12)
+  plan = layout_for(swung)
+  var swinging = swung.lifted()
   for _ in 0..3000 {
     for i, (x, y) in plan.centers(swinging) {
       expect x.abs() + plan.radii[i] <= plan.width() / 2.0 - flight_margin
@@ -53,12 +54,16 @@ test "no ball needs the margin, in any swing" (balls: Row, ends: Ends, count: u8
 }
 
 test "room is only taken for a swing that may need it" {
-  roomy = experiments.all.filter(row => layout_for(row.setup.balls, row.setup.lift).room > 92.0)
+  roomy = experiments.all.filter(row => layout_for(row.setup).room > 92.0)
   expect roomy.map(row => row.title) == ["The whip"]
-  expect layout_for(roomy[0].setup.balls, Lift { degrees: 15 }).room == 92.0
+  expect layout_for(Setup { balls: roomy[0].setup.balls, lift: Lift { degrees: 15 } }).room == 92.0
 
   // One ball can't send another off at over twice its speed, and balls that swing as one never
   // meet.
-  expect layout_for([steel(400), steel(20)], Lift { degrees: 17 }).room == 92.0
-  expect layout_for(List.filled(5, steel(100)), Lift { count: 5, degrees: 40 }).room == 92.0
+  expect layout_for(Setup { balls: [steel(400), steel(20)], lift: Lift { degrees: 17 } }).room
+    == 92.0
+  expect layout_for(Setup {
+    balls: List.filled(5, steel(100)),
+    lift: Lift { count: 5, degrees: 40 },
+  }).room == 92.0
 }

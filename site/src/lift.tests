@@ -1,4 +1,5 @@
 import ./samples { steel }
+import ./setup { Setup }
 
 test "a lift is cut down to fit the row" {
   even = List.filled(3, steel(100))
@@ -38,7 +39,7 @@ test "each hand closes the gaps at its own end, and the middle ball hangs" {
 test "no ball flies as high as the bar" (balls: Row, ends: Ends, count: u8) {
   set_time_limit(120s)
   lift = Lift { ends, count: Int(count), degrees: 90 }.fitted(balls)
-  var swinging = lift.cradle_at(balls, F64(lift.degrees))
+  var swinging = Setup { balls, lift }.lifted()
   for _ in 0..1500 {
     _ = swinging.tick()
     expect balls.size.all_below(i => swinging.radians(i).to_degrees().abs() <= 80.0)

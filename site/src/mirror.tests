@@ -1,7 +1,6 @@
 import ./cradle { Cradle, Row }
 import ./ledger { Account }
-import ./link
-import ./samples { clay, drawn_setup, played, reflected, steel }
+import ./samples { clay, drawn_setup, parsed, played, reflected, steel }
 
 fn expect_opposite(figures: [Int]) { expect figures.reversed().map(figure => -figure) == figures }
 
@@ -43,7 +42,7 @@ test "a mirrored row that's swung from one end goes on just as it always has" {
     ("left-1-30_steel-10-0_steel-10-0_steel-10-0", [-7492918, 1242399, 2686932]),
     ("right-1-40_steel-2-0_clay-3-1_clay-3-0_steel-2-0", [938020, 938020, 918284, 918284]),
   )
-  expect played(link.parse(code) else panic("a bad link"), 28).cradle.offsets == offsets
+  expect played(parsed(code), 28).cradle.offsets == offsets
 }
 
 // Each outer ball brings 10 × 3000², and has 30 taken from its velocity by each unit.

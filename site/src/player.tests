@@ -152,7 +152,7 @@ test "any impact that squeezes a contact with a tenth of the swing's energy is l
   // Faint impacts matter most in a low swing, so this draws from 5° to 16°.
   setup = drawn_setup(balls, ends, count, 35 - degrees % 12)
   listed = listed_pulses(setup, 20).map(pulse => pulse.before)
-  var swinging = setup.lift.cradle_at(balls, F64(setup.lift.degrees))
+  var swinging = setup.lifted()
   heights = List.filled_by(balls.size, i => 0.13 * (1.0 - swinging.radians(i).cos()))
   joules = List.filled_by(balls.size, i => balls[i].kilograms() * 9.81 * heights[i]).sum()
 

@@ -1,10 +1,9 @@
 import ./ball { Ball }
 import ./cradle { Row }
 import ./lift { Ends }
-import ./link
 import ./passage { Verdict }
 import ./samples {
-  are_near, clay, drawn_setup, first_pulse, listed_pulses, rubber, steel, strike, wood,
+  are_near, clay, drawn_setup, first_pulse, listed_pulses, parsed, rubber, steel, strike, wood,
 }
 import ./totals { Totals }
 
@@ -103,14 +102,14 @@ test "all that the balls lose in any impact is heat at the contact that made it"
 
 test "a squeeze that's left when its impact ends is heat too" {
   code = "left-2-13_steel-2-6_steel-2-0_steel-2-10_steel-40-9_steel-35-10_steel-17-1_steel-2-0"
-  pulse = listed_pulses(link.parse(code) else panic("a bad link"), 12)[0]
+  pulse = listed_pulses(parsed(code), 12)[0]
   expect pulse.end().stored.sum() > 0.001
   expect_all_heat_placed(pulse)
 }
 
 // Of the main pulse, 1.6% goes on at 3–4, 1.8% is heat and 64% trails. From the right, 5% goes on.
 test "a main pulse that hardly acts gives way to the other, though both would read as split" {
-  setup = link.parse("right-1-9_wood-24-0_rubber-25-6_wood-34-0_steel-6-1") else panic("a bad link")
+  setup = parsed("right-1-9_wood-24-0_rubber-25-6_wood-34-0_steel-6-1")
   pulse = listed_pulses(setup, 30)[5]
   expect pulse.heading == :right and pulse.passages[2].heading == :left
   expect pulse.passages[2].verdict() == :split

@@ -1,9 +1,12 @@
-// Helpers that several files of tests share.
-import ./ball { Ball, Gap }
+// Balls, rows and swings for the tests to use. Nothing here opens a page.
+import random { Rng }
+import ./ball { Ball, Gap, Material }
 import ./cradle { Row }
+import ./experiments
 import ./impact { Impact }
 import ./ledger { Body }
 import ./lift { Ends, Lift, max_degrees, min_degrees }
+import ./link
 import ./player { Player }
 import ./pulse { Pulse }
 import ./setup { Setup }
@@ -35,6 +38,29 @@ pub fn are_near(found: [F64], expected: [F64], tolerance: F64) -> Bool {
   found.size == expected.size
     and found.size.all_below(i => (found[i] - expected[i]).abs() <= tolerance)
 }
+
+pub fn parsed(code: Str) -> Setup { link.parse(code) else panic("{code} can't be read") }
+
+pub fn ready_made(title: Str) -> Setup {
+  (experiments.all.first_where(row => row.title == title) else panic("no such row")).setup
+}
+
+// Any balls. Half of them touch, so that several contacts are squeezed at once.
+pub fn drawn_row(edit rng: Rng, size: Int) -> Row {
+  List.filled_by(size, _ => {
+    gap = if rng.below(2) == 0 { 0 } else { 1 + rng.below(10) }
+    Ball { material: any_material(edit rng), weight: 2 + rng.below(39), gap }
+  })
+}
+
+// Balls whose gaps are at most 0.3 mm, of the materials that `material` draws.
+pub fn drawn_close_row(edit rng: Rng, size: Int, material: fn(edit Rng) -> Material) -> Row {
+  List.filled_by(size, _ => {
+    Ball { material: material(edit rng), weight: 2 + rng.below(39), gap: rng.below(4) }
+  })
+}
+
+pub fn any_material(edit rng: Rng) -> Material { Material.all[rng.below(4)] }
 
 // Makes a swing out of generated values. One hand never has every ball, so there's an impact.
 pub fn drawn_setup(balls: Row, ends: Ends, count: u8, degrees: u8) -> Setup {

@@ -1,14 +1,12 @@
-import random
+import random { Rng }
 import test_tabs { BrowserTab, becomes_true, css, open_tab, wait }
-import ./ball { Ball, Material }
+import ./ball { Material }
 import ./clack { clacks_between }
-import ./experiments
 import ./lift { Ends }
 import ./link
 import ./pulse { Pulse }
 import ./reading { ball_x, choose_impact, classic }
-import ./samples { are_near, drawn_setup, listed_pulses }
-import ./setup { Setup }
+import ./samples { any_material, are_near, drawn_close_row, drawn_setup, listed_pulses, ready_made }
 
 test "a swing plays through with the sound on, slowed or not" with test_tabs {
   tab = open_tab("/")
@@ -36,10 +34,6 @@ fn heard() -> List<Clack> { Speaker.play.calls.map(call => call.args.clack) }
 fn clacks_of(pulse: Pulse) -> List<Clack> {
   clacks = clacks_between(pulse, 0.0, 1.0)
   clacks.map(clack => Clack { ..clack, loudness: clack.loudness / F64(clacks.size) })
-}
-
-fn ready_made(title: Str) -> Setup {
-  (experiments.all.first_where(row => row.title == title) else panic("no such row")).setup
 }
 
 fn listed(tab: BrowserTab) -> Int { tab.count(css(".entries li")) }
@@ -76,16 +70,16 @@ fn sit_out(tab: BrowserTab, number: Str = "") {
   expect becomes_true(20s, () => not tab.has_text(css(".stopwatch"), "Into impact {number}"))
 }
 
+fn mostly_steel(edit rng: Rng) -> Material {
+  if rng.below(2) == 0 { :steel } else { any_material(edit rng) }
+}
+
 test "every listed impact is heard once, and again if it's replayed, however it's watched"
     with test_tabs, Speaker = Ear {} {
   set_time_limit(120s)
   seed = each(0..8)
   var rng = random.new(seed)
-  balls = List.filled_by(3 + seed % 3, _ => {
-    material = if rng.below(2) == 0 { Material.steel } else { Material.all[rng.below(4)] }
-    Ball { material, weight: 2 + rng.below(39), gap: rng.below(4) }
-  })
-
+  balls = drawn_close_row(edit rng, 3 + seed % 3, mostly_steel)
   setup = drawn_setup(balls, Ends.all[seed % 2], u8(rng.below(256)), 0)
   tab = open_tab("/?row={link.write(setup)}")
   tab.set_frame_rate([10, 30][seed / 4])

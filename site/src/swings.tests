@@ -1,13 +1,11 @@
 // Compares the impacts of whole swings, as the page plays them, with the plain model.
 import random
-import ./ball { Ball, Material }
 import ./cradle { Cradle, Row, max_balls, min_balls }
 import ./impact { Impact }
 import ./lift { Ends }
-import ./link
 import ./plain_model { Start, pair }
 import ./pulse { Pulse }
-import ./samples { drawn_setup, first_pulse, played, reflected, rubber, steel }
+import ./samples { drawn_row, drawn_setup, first_pulse, parsed, played, reflected, rubber, steel }
 import ./setup { Setup }
 
 // The greatest error in a ball's velocity, as a share of the speed at which the balls met, and in a
@@ -100,16 +98,7 @@ test "a squeeze that the model is still in the middle of isn't taken for heat" {
 // Wood drifts off steel at a quarter of a millimeter a second, and is then knocked back into it.
 test "a single rebound that turns on a micrometer is within the model's own spread" {
   code = "left-4-17_rubber-3-9_steel-3-3_steel-19-9_clay-39-8_rubber-38-3_steel-38-2_wood-10-0_rubber-3-0"
-  for errors in errors_in(link.parse(code) else panic("a bad link")) { expect_agreement(errors) }
-}
-
-// Half of them touch, so that several contacts are squeezed at once.
-fn drawn_row(size: Int, seed: Int) -> Row {
-  var rng = random.new(seed)
-  List.filled_by(size, _ => {
-    gap = if rng.below(2) == 0 { 0 } else { 1 + rng.below(10) }
-    Ball { material: Material.all[rng.below(4)], weight: 2 + rng.below(39), gap }
-  })
+  for errors in errors_in(parsed(code)) { expect_agreement(errors) }
 }
 
 // Over 47,000 such impacts, 95% agreed.
@@ -120,7 +109,8 @@ test "nine impacts in ten agree, however they rattle, over every length of row a
   for size in min_balls..=max_balls {
     for count in 0..size - 1 {
       for round in 0..3 {
-        balls = drawn_row(size, 1000 * round + 100 * size + 2 * count + Int(ends))
+        var rng = random.new(1000 * round + 100 * size + 2 * count + Int(ends))
+        balls = drawn_row(edit rng, size)
         all.extend(errors_in(drawn_setup(balls, ends, u8(count), u8(12 * round))))
       }
     }
@@ -152,8 +142,7 @@ test "no impact ends just as a hundredth of its energy is coming to a contact" (
   degrees: u8,
 ) {
   set_time_limit(120s)
-  lift = drawn_setup(balls, ends, count, degrees).lift
-  var swinging = lift.cradle_at(balls, F64(lift.degrees))
+  var swinging = drawn_setup(balls, ends, count, degrees).lifted()
   for _ in 0..1500 {
     for found in swinging.tick() { expect left_to_come(found) < 0.01 }
   }

@@ -1,7 +1,7 @@
 import ./cradle { Row }
 import ./lift { Ends, Lift }
 import ./link
-import ./samples { drawn_setup, first_pulse, played, steel }
+import ./samples { drawn_setup, first_pulse, parsed, played, steel }
 
 test "a result that's read from its code has the very impact that its swing is listed with" (
   balls: Row,
@@ -11,7 +11,7 @@ test "a result that's read from its code has the very impact that its swing is l
 ) {
   set_time_limit(120s)
   swung = drawn_setup(balls, ends, count, degrees)
-  found = run(link.parse(link.write(swung)) else panic("unreadable")) else panic("no impact")
+  found = run(parsed(link.write(swung))) else panic("no impact")
   expect found.setup == swung and found.pulse.value == first_pulse(swung)
 }
 
@@ -56,6 +56,6 @@ test "a code for a swing from one end gives the very figures that it always has"
     ),
   )
 
-  found = run(link.parse(code) else panic("unreadable")) else panic("no impact")
+  found = run(parsed(code)) else panic("no impact")
   expect found.pulse.after.map(body => body.velocity) == velocities
 }

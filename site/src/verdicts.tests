@@ -1,11 +1,10 @@
 import random
 import test_tabs { BrowserTab, css }
-import ./ball { Ball, Material }
 import ./cradle { max_balls, min_balls }
 import ./lift { Ends }
 import ./link
 import ./reading { choose_impact, numbers, swung, totals }
-import ./samples { drawn_setup }
+import ./samples { drawn_row, drawn_setup }
 
 with test_tabs
 
@@ -96,12 +95,7 @@ test "the heat under the contacts adds up to the total, in every listed impact" 
   set_time_limit(120s)
   (size, ends, round) = (each(min_balls..=max_balls), each(Ends.left, Ends.right), each(0..4))
   var rng = random.new(100 * round + 2 * size + Int(ends))
-  balls = List.filled_by(size, _ => {
-    // Half of them touch, so that several contacts are squeezed at once.
-    gap = if rng.below(2) == 0 { 0 } else { 1 + rng.below(10) }
-    Ball { material: Material.all[rng.below(4)], weight: 2 + rng.below(39), gap }
-  })
-
+  balls = drawn_row(edit rng, size)
   setup = drawn_setup(balls, ends, u8(rng.below(256)), u8(rng.below(256)))
   tab = swung("/?row={link.write(setup)}")
   expect tab.count(css(".entries li")) > 0

@@ -1,8 +1,9 @@
 import ./cradle { Row }
 import ./experiments
 import ./lift { Ends }
-import ./link
-import ./samples { clay, drawn_setup, first_pulse, listed_pulses, rubber, steel, strike, wood }
+import ./samples {
+  clay, drawn_setup, first_pulse, listed_pulses, parsed, rubber, steel, strike, wood,
+}
 import ./side { Side }
 
 test "a headline follows the pulse's own direction, and ends where the pulse dies" {
@@ -61,7 +62,7 @@ test "a headline tells what came back once the total that's shown is 33%, and be
       "The pulse split at 3–4 and split at 1–2. 39% came back. 33% became heat on the way.",
     ),
   )
-  pulse = first_pulse(link.parse(code) else panic("a bad link"))
+  pulse = first_pulse(parsed(code))
   expect Totals(pulse).back >= 32 and headline(pulse) == expected
 }
 
