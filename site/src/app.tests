@@ -1,5 +1,6 @@
 import test_tabs { css, open_tab, wait }
-import ./reading { ball_x, leaving, open_classic, swing_by, velocities }
+import ./driving { open_classic, open_page, swing_by }
+import ./reading { ball_x, leaving, velocities }
 
 with test_tabs
 
@@ -42,8 +43,7 @@ test "the lift's settings choose the end, the number of balls and the angle" {
 test "a swing can be paused, resumed and stopped" {
   tab = open_classic()
   tab.click("Off")
-  tab.click("Swing")
-  wait(1100ms)
+  swing_by(tab, "Swing")
   tab.click("Pause")
   paused_at = ball_x(tab, 5)
   wait(1s)
@@ -101,8 +101,7 @@ test "the angle's slider follows the row's limit, down and up again" {
 
 test "the page survives being used at random" {
   set_time_limit(120s)
-  tab = open_tab("/")
-  tab.set_frame_rate(10)
+  tab = open_page("/", frame_rate: 10)
   for _ in 0..6 {
     wait(1200ms)
     tab.run_random_steps(15)

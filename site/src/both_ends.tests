@@ -1,8 +1,11 @@
 // Swings with a hand at each end of the row, as the page shows them.
 import test_tabs { BrowserTab, css, open_tab, wait }
+import ./driving {
+  choose_impact, classic, open_classic, open_kept, open_swung, open_to_impact, swing_by,
+  until_first_impact,
+}
 import ./reading {
-  ball_x, baseline_name, choose_impact, classic, compared, drag_first_ball, figures, keeping,
-  letters, open_classic, swing_by, swung, velocities, what_differs,
+  ball_x, baseline_name, drag_first_ball, figures, letters, velocities, what_differs,
 }
 
 with test_tabs
@@ -60,7 +63,7 @@ fn opposite(change: Str) -> Text {
 }
 
 test "three equal balls leave their second impact as evenly as they came to it" {
-  tab = swung("/?row=both-1-30_steel-10-0_steel-10-0_steel-10-0")
+  tab = open_swung("/?row=both-1-30_steel-10-0_steel-10-0_steel-10-0")
   choose_impact(tab, 2)
   expect velocities(tab) == ["54.2 → −54.0", "0.0 → 0.0", "−54.2 → 54.0"]
 }
@@ -68,7 +71,7 @@ test "three equal balls leave their second impact as evenly as they came to it" 
 // The light balls of the last row rattle.
 test "in a mirrored row, twins have opposite velocities and the middle ball is still" {
   set_time_limit(120s)
-  tab = swung(
+  tab = open_swung(
     "/?row=" + each(
       "both-1-30_steel-10-0_steel-10-0_steel-10-0",
       both_classic,
@@ -88,7 +91,7 @@ test "in a mirrored row, twins have opposite velocities and the middle ball is s
 
 test "a link swings from both ends, and on is the way that the heavier ball was heading" {
   tab = open_tab("/?row=both-1-20_steel-10-0_steel-20-0")
-  wait(1100ms)
+  wait(until_first_impact)
   expect chosen_ends(tab) == ["Both ends"]
   expect velocities(tab) == ["38.4 → −63.7", "−38.4 → 12.7"]
   expect figures(tab, ".chart") == "92 / 7 / 1"
@@ -96,7 +99,9 @@ test "a link swings from both ends, and on is the way that the heavier ball was 
 }
 
 test "the weaker pulse gets a sentence of its own, and the page says what both ends can't do" {
-  tab = swung("/?row=both-3-11_steel-2-4_steel-40-5_steel-10-6_steel-10-8_steel-2-8_steel-40-8")
+  tab = open_swung(
+    "/?row=both-3-11_steel-2-4_steel-40-5_steel-10-6_steel-10-8_steel-2-8_steel-40-8"
+  )
   expect tab.texts(css(".headline")) == [
     "The pulse went through at 2–3, 3–4, 4–5 and 5–6. Another, from the right, split at 1–2. 38% came back.",
   ]
@@ -121,7 +126,7 @@ test "Balls lifted goes up to half of the row, and follows the row's length" {
 
 test "two clay balls all but stop each other, and that can be a shared baseline" {
   code = "both-1-30_clay-10-0_clay-10-0"
-  tab = compared(code, code)
+  tab = open_to_impact("/?row={code}&vs={code}")
   expect velocities(tab) == ["57.5 → −8.1", "−57.5 → 8.1"]
   expect baseline_name(tab) == "Shared" and figures(tab, "#baseline") == "1 / 1 / 98"
   expect tab.count(css(".toast")) == 0 and tab.address() == "/?row={code}&vs={code}"
@@ -129,7 +134,7 @@ test "two clay balls all but stop each other, and that can be a shared baseline"
 
 test "a swing from both ends is compared, kept and rehung like any other" {
   set_time_limit(120s)
-  tab = keeping(classic)
+  tab = open_kept("/?row={classic}")
   tab.click("Both ends")
   swing_by(tab, "Swing")
   expect what_differs(tab) == ["Lifted from: left → both ends"]

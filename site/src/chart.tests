@@ -1,5 +1,6 @@
 import test_tabs { BrowserTab, css, open_tab, wait }
-import ./reading { ball_x, choose_impact, numbers, open_classic, swung, totals }
+import ./driving { choose_impact, open_classic, open_swung }
+import ./reading { ball_x, numbers, totals }
 
 with test_tabs
 
@@ -89,7 +90,7 @@ fn velocity(tab: BrowserTab, ball: Int) -> Text {
 
 // The true figures are 48.4%, 0%, 0.4% and 51.2%.
 test "a ball that's never touched is gray, and doesn't set which way is on" {
-  tab = swung("/?row=left-1-30_steel-5-0_steel-5-0_steel-5-0_steel-5-0_steel-40-0")
+  tab = open_swung("/?row=left-1-30_steel-5-0_steel-5-0_steel-5-0_steel-5-0_steel-40-0")
   choose_impact(tab, 4)
   expect velocity(tab, 1) == "33.8 → 33.8"
   expect tab.texts(css(".headline")) == ["The pulse went through at 4–5, 3–4 and 2–3."]
@@ -103,7 +104,7 @@ test "a ball that's never touched is gray, and doesn't set which way is on" {
 
 // The true figures are 1.6%, 0.6%, 0% and 97.8%.
 test "a ball that's flying clear is in no baton, and only its own total" {
-  tab = swung("/?row=left-1-30" + "_steel-10-0".repeat(5))
+  tab = open_swung("/?row=left-1-30" + "_steel-10-0".repeat(5))
   expect totals(tab) == ["98% went on", "0% came back", "2% became heat"]
   choose_impact(tab, 2)
   expect velocity(tab, 5) == "−53.4 → −53.4"
@@ -115,20 +116,20 @@ test "a ball that's flying clear is in no baton, and only its own total" {
 
 // The true figures are 25.3%, 0%, 12.3% and 62.4%.
 test "a lifted ball that hasn't caught up takes no part, and doesn't help to meet a challenge" {
-  tab = swung("/?row=left-2-5_steel-40-10_rubber-20-0_clay-10-0_wood-2-0")
+  tab = open_swung("/?row=left-2-5_steel-40-10_rubber-20-0_clay-10-0_wood-2-0")
   expect velocity(tab, 1) == "8.7 → 8.7"
   expect totals(tab) == ["25% went on", "0% came back", "12% became heat", "63% took no part"]
   expect tab.is_visible("0 of 5")
 }
 
 test "five wooden balls don't read as steel ones do" {
-  tab = swung("/?row=left-1-30" + "_wood-10-0".repeat(5))
+  tab = open_swung("/?row=left-1-30" + "_wood-10-0".repeat(5))
   expect tab.texts(css(".headline"))
     == ["The pulse went all the way through. 44% became heat on the way."]
 }
 
 test "an impact of a row that has since been changed can be charted, but not replayed" {
-  tab = swung("/")
+  tab = open_swung("/")
   tab.click("Clay")
   choose_impact(tab, 2)
   tab.press("r")

@@ -1,14 +1,12 @@
 import test_tabs { BrowserTab, css, wait }
-import ./reading {
-  baseline_name, choose_impact, classic, compared, figures, keeping, letters, make_third_ball,
-  marks, numbers, swing_by,
-}
+import ./driving { choose_impact, classic, make_third_ball, open_kept, open_to_impact, swing_by }
+import ./reading { baseline_name, figures, letters, marks, numbers }
 
 with test_tabs
 
 test "the comparison follows each new swing, and marks the verdicts that differ" {
   set_time_limit(120s)
-  tab = keeping(classic)
+  tab = open_kept("/?row={classic}")
   expect baseline_name(tab) == "A" and marks(tab, "latest").is_empty()
 
   make_third_ball(tab, "Wood")
@@ -27,7 +25,7 @@ test "the comparison follows each new swing, and marks the verdicts that differ"
 test "each half shows all that the chart does for its first impact, whatever is charted since" {
   set_time_limit(120s)
   parts = ":is(.headline, .lanes li, .time, .verdicts strong, .verdicts small, .legend li:not(.tone-squeeze))"
-  tab = keeping("left-1-30" + "_wood-10-0".repeat(5))
+  tab = open_kept("/?row=left-1-30" + "_wood-10-0".repeat(5))
   wooden = tab.texts(css(".chart {parts}"))
   expect wooden[0] == "The pulse went all the way through. 44% became heat on the way."
 
@@ -43,7 +41,7 @@ test "each half shows all that the chart does for its first impact, whatever is 
 
 test "another result can be the baseline, or none, and removing the baseline leaves none" {
   set_time_limit(120s)
-  tab = keeping(classic)
+  tab = open_kept("/?row={classic}")
   swing_by(tab, "Odds and ends")
   tab.click("Keep")
   expect baseline_name(tab) == "B" and tab.attribute("Baseline B", "aria-pressed") == "true"
@@ -67,14 +65,15 @@ test "another result can be the baseline, or none, and removing the baseline lea
 
 test "each tab has its own baseline, and loses it if the other removes that result" {
   set_time_limit(120s)
-  (first, second) = (keeping(classic), keeping("left-1-30_steel-2-0_steel-40-0"))
+  (first, second) =
+    (open_kept("/?row={classic}"), open_kept("/?row=left-1-30_steel-2-0_steel-40-0"))
   expect baseline_name(first) == "A" and baseline_name(second) == "B"
   second.click("Remove A")
   expect baseline_name(first) is none and baseline_name(second) == "B"
 }
 
 test "the comparison says when the latest swing has no impact" {
-  tab = keeping(classic)
+  tab = open_kept("/?row={classic}")
   tab.click("Swing")
   wait(900ms)
   expect tab.texts(css(".missing")) == ["This swing has no impact yet."]
@@ -102,7 +101,7 @@ test "the charts have one scale, and are side by side at 1280 px and stacked on 
     (eight, 1, "left-1-30_steel-2-0_steel-40-0"),
     (classic, 1, eight),
   )
-  tab = compared(row, baseline)
+  tab = open_to_impact("/?row={row}&vs={baseline}")
   tab.click("Keep the shared result")
   for width in [1280, 360] {
     tab.resize(width, 800)
@@ -120,7 +119,7 @@ test "the charts have one scale, and are side by side at 1280 px and stacked on 
 }
 
 test "a button by the cradle brings the comparison into view" {
-  tab = compared(classic, eight)
+  tab = open_to_impact("/?row={classic}&vs={eight}")
   tab.resize(360, 700)
   tab.click("See the comparison")
   wait(1s)

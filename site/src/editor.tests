@@ -1,5 +1,6 @@
 import test_tabs { BrowserTab, css, open_tab, wait }
-import ./reading { ball_x, hanging, open_classic }
+import ./driving { open_classic }
+import ./reading { ball_x, hanging }
 
 with test_tabs
 

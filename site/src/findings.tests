@@ -1,14 +1,12 @@
-import test_tabs { css, open_tab, wait }
-import ./reading {
-  baseline_name, classic, drag_first_ball, keeping, make_third_ball, open_classic, swing_by,
-  table_lines, what_differs,
-}
+import test_tabs { css, wait }
+import ./driving { classic, make_third_ball, open_classic, open_kept, swing_by }
+import ./reading { baseline_name, drag_first_ball, table_lines, what_differs }
 
 with test_tabs
 
 test "one other ball is the one difference, and the totals and velocities show what it changed" {
   set_time_limit(120s)
-  tab = keeping(classic)
+  tab = open_kept("/?row={classic}")
   expect what_differs(tab) == ["Nothing differs."]
 
   // Only a swing changes the comparison.
@@ -50,7 +48,7 @@ test "a dragged swing that's kept is repeated exactly by Rehang, after a reload"
 }
 
 test "balls are matched by number, whichever side was lifted" {
-  tab = keeping(classic)
+  tab = open_kept("/?row={classic}")
   tab.click("From right")
   swing_by(tab, "Swing")
   expect what_differs(tab) == ["Lifted from: left → right"] and tab.count(css(".differs")) == 0

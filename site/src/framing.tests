@@ -1,11 +1,12 @@
 // Whatever is done on the page, the balls stay within the picture's viewBox, all of which shows in
 // a window of any shape.
 import random { Rng }
-import test_tabs { BrowserTab, css, open_tab, wait }
+import test_tabs { BrowserTab, css, wait }
 import ./ball { Ball, Material }
+import ./driving { choose_impact, open_page }
 import ./lift { Ends }
 import ./link
-import ./reading { choose_impact, numbers }
+import ./reading { numbers }
 import ./samples { drawn_close_row, drawn_setup }
 
 with test_tabs
@@ -35,8 +36,10 @@ test "every ball stays in the picture, though the lift is changed under a swing 
   var rng = random.new(2 * size + Int(ends))
   var balls: List<Ball> = drawn_close_row(edit rng, size, steel_or_rubber)
   balls.sort_by(ball => if ends == :left { -Int(ball.weight) } else { Int(ball.weight) })
-  tab = open_tab("/?row={link.write(drawn_setup(balls, ends, u8(rng.below(2)), 0))}")
-  tab.set_frame_rate(20)
+  tab = open_page(
+    "/?row={link.write(drawn_setup(balls, ends, u8(rng.below(2)), 0))}",
+    frame_rate: 20,
+  )
   tab.click("Off")
   wait(900ms)
   tab.type("Angle", "5")

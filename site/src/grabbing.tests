@@ -1,6 +1,7 @@
 // A ball that's grabbed stays under the pointer. All of this is measured in the window's pixels.
-import test_tabs { BrowserTab, css, open_tab, wait }
-import ./reading { ball_x, choose_impact, numbers }
+import test_tabs { BrowserTab, css, wait }
+import ./driving { choose_impact, open_page }
+import ./reading { ball_x, numbers }
 
 with test_tabs
 
@@ -31,9 +32,7 @@ fn is_all_in_picture(tab: BrowserTab) -> Bool {
 
 test "a ball that's grabbed in slow motion doesn't jump away, and swings when it's let go" {
   set_time_limit(120s)
-  tab = open_tab("/")
-  tab.resize(1280, 800)
-  tab.set_frame_rate(20)
+  tab = open_page("/", frame_rate: 20, window: (1280, 800))
   tab.click("The classic")
   whole = scale(tab)
   wait(1600ms)
@@ -58,9 +57,11 @@ type Occasion = lifted | first_impact | later_impact | replay | paused | replay_
 
 // The whip's swing needs a wider picture at 25° than at 10°, so its replay has one of its own.
 fn whip_at(occasion: Occasion, width: Int) -> BrowserTab {
-  tab = open_tab("/?row=left-1-25_steel-40-2_steel-23-2_steel-13-2_steel-7-2_steel-4-2")
-  tab.resize(width, 900)
-  tab.set_frame_rate(10)
+  tab = open_page(
+    "/?row=left-1-25_steel-40-2_steel-23-2_steel-13-2_steel-7-2_steel-4-2",
+    frame_rate: 10,
+    window: (width, 900),
+  )
   if occasion == :later_impact { tab.click("Off") }
   wait(match occasion {
     :lifted => 800ms

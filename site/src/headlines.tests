@@ -1,6 +1,7 @@
 // The headline of a swing's first impact, wherever the page shows it.
 import test_tabs { BrowserTab, css }
-import ./reading { figures, keeping }
+import ./driving { open_kept }
+import ./reading { figures }
 
 with test_tabs
 
@@ -11,7 +12,7 @@ fn expect_headline(tab: BrowserTab, headline: Text) {
 }
 
 test "a little clay behind the ball that struck keeps its verdict, but isn't in the headline" {
-  tab = keeping("left-2-15_clay-3-0_steel-40-0_steel-40-0")
+  tab = open_kept("/?row=left-2-15_clay-3-0_steel-40-0_steel-40-0")
   expect_headline(tab, "The pulse went through at 2–3.")
   expect tab.texts(css("#verdict-1 :is(strong, small)")) == ["died", "1% on", "6% heat"]
   expect figures(tab, ".chart") == "93 / 0 / 7"
@@ -23,7 +24,7 @@ test "a headline passes over a slight setback, and goes on to where the energy w
     ("right-2-15_steel-40-0_steel-40-0_clay-3-0", "The pulse went through at 1–2."),
     ("right-2-30_clay-40-0_steel-10-6_rubber-10-10_clay-2-0", "The pulse mostly died at 1–2."),
   )
-  expect_headline(keeping(code), headline)
+  expect_headline(open_kept("/?row={code}"), headline)
 }
 
 test "a pulse has split, and not mostly died, if over twice as much went on as became heat" {
@@ -35,7 +36,7 @@ test "a pulse has split, and not mostly died, if over twice as much went on as b
     ),
     ("left-1-30_clay-10-0_clay-10-0", "51 / 0 / 49", "The pulse mostly died at 1–2."),
   )
-  tab = keeping(code)
+  tab = open_kept("/?row={code}")
   expect_headline(tab, headline)
   expect figures(tab, ".chart") == shares and tab.texts(css("#verdict-1 strong")) == ["died"]
 }
@@ -48,5 +49,5 @@ test "a headline that doesn't say that the pulse turned back tells how much came
     ),
     ("left-1-40_steel-2-0_steel-10-0", "The pulse split at 1–2. 44% came back."),
   )
-  expect_headline(keeping(code), headline)
+  expect_headline(open_kept("/?row={code}"), headline)
 }

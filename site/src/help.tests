@@ -1,5 +1,6 @@
 import test_tabs { css, wait }
-import ./reading { hanging, open_classic }
+import ./driving { open_classic }
+import ./reading { hanging }
 
 with test_tabs
 

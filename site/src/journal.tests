@@ -1,5 +1,6 @@
-import test_tabs { BrowserTab, css, open_tab, wait }
-import ./reading { numbers, open_classic }
+import test_tabs { BrowserTab, css, wait }
+import ./driving { open_classic, open_swung, swing_by, until_first_impact }
+import ./reading { numbers }
 
 with test_tabs
 
@@ -18,7 +19,7 @@ fn light_into_heavy() -> BrowserTab {
 // comes back at 0.596 of that, and the heavy ball leaves at 0.399.
 test "the table has each ball's figures, and the row's" {
   tab = light_into_heavy()
-  wait(1100ms)
+  wait(until_first_impact)
   expect tab.texts(css(".figures tbody :is(th, td)")).chunks(4).map(cells => cells.join(" | ")) == [
     "1. Steel, 100 g | 57.5 → −34.3 | 57.5 → −34.3 | 16.5 → 5.9",
     "2. Steel, 400 g | 0.0 → 23.0 | 0.0 → 91.8 | 0.0 → 10.5",
@@ -38,17 +39,14 @@ test "each impact gets a line, and choosing one charts it" {
   expect tab.is_visible("Before and after impact 2") and tab.is_visible("Impact 2")
   expect tab.is_visible("−54.5 → −54.5")
 
-  tab.click("Swing")
-  wait(1100ms)
+  swing_by(tab, "Swing")
   expect tab.is_visible("1 impact in this swing") and tab.is_visible("Impact 1")
 }
 
 // From 5°, the heavy ball is sent off at 3.8 cm/s with 64% of the energy, and takes 26 ms to cross
 // the gap. By then the first impact is over.
 test "a gentle impact that passes on most of the swing's energy is listed" {
-  tab = open_tab("/?row=left-1-5_steel-10-0_steel-40-10_steel-40-0")
-  tab.click("Off")
-  wait(1200ms)
+  tab = open_swung("/?row=left-1-5_steel-10-0_steel-40-10_steel-40-0", time: 1200ms)
   expect tab.is_visible("2 impacts in this swing")
   expect tab.is_visible("Impact 2: The pulse went through at 2–3.")
 }

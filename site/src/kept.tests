@@ -1,8 +1,9 @@
 import test_tabs { BrowserTab, css, open_tab, role, wait }
-import ./reading {
-  baseline_name, choose_impact, classic, figures, follow_link, hanging, keeping, leaving, letters,
-  make_third_ball, swing_by, swung,
+import ./driving {
+  choose_impact, classic, follow_link, make_third_ball, open_kept, open_swung, swing_by,
+  until_first_impact,
 }
+import ./reading { baseline_name, figures, hanging, leaving, letters }
 
 with test_tabs
 
@@ -12,7 +13,7 @@ fn card(tab: BrowserTab, letter: Str) -> List<Text> {
 
 test "Keep takes the first impact, and the row and lift that made it, whatever has changed since" {
   set_time_limit(120s)
-  tab = swung("/?row={classic}")
+  tab = open_swung("/?row={classic}")
   choose_impact(tab, 2)
   tab.type("Angle", "20")
   make_third_ball(tab, "Clay")
@@ -37,7 +38,7 @@ test "Keep takes the first impact, and the row and lift that made it, whatever h
 test "Keep is disabled until the latest swing has had an impact" {
   tab = open_tab("/")
   expect tab.is_disabled("Keep") and tab.count(css(".result")) == 0
-  wait(1100ms)
+  wait(until_first_impact)
   expect not tab.is_disabled("Keep")
 
   // By now the ball has been let go, and hasn't arrived.
@@ -49,7 +50,7 @@ test "Keep is disabled until the latest swing has had an impact" {
 
 test "six results are kept by letter, none of them twice, and they outlast a reload" {
   set_time_limit(120s)
-  tab = swung("/?row={classic}")
+  tab = open_swung("/?row={classic}")
   tab.click("Keep")
   follow_link(tab, "/?row=left-1-30{"_steel-10-0".repeat(4)}_steel-10-7")
   tab.click("Keep")
@@ -84,7 +85,7 @@ test "six results are kept by letter, none of them twice, and they outlast a rel
 
 test "a card gives the gaps, the side, the heat's sentence and what took no part" {
   set_time_limit(120s)
-  tab = swung("/?row=left-1-30" + "_wood-10-0".repeat(5))
+  tab = open_swung("/?row=left-1-30" + "_wood-10-0".repeat(5))
   tab.click("Keep")
   expect card(tab, "a")[6] == "The pulse went all the way through. 44% became heat on the way."
 
@@ -96,7 +97,7 @@ test "a card gives the gaps, the side, the heat's sentence and what took no part
 
 test "two tabs share the list, and neither loses the other's result" {
   set_time_limit(120s)
-  (first, second) = (swung("/?row={classic}"), swung("/"))
+  (first, second) = (open_swung("/?row={classic}"), open_swung("/"))
   first.click("Keep")
   second.click("Keep")
   first.click("Remove A")
@@ -107,7 +108,7 @@ test "two tabs share the list, and neither loses the other's result" {
 }
 
 test "a card follows its letter when another tab gives that to another result" {
-  tab = keeping(classic)
+  tab = open_kept("/?row={classic}")
   tab.store(:local, "results", `{"codes":[["a","left-1-30_steel-2-0_steel-40-0"]]}`)
   expect figures(tab, "#result-a") == "18 / 81 / 1" and baseline_name(tab) is none
 }
@@ -115,13 +116,13 @@ test "a card follows its letter when another tab gives that to another result" {
 test "if the browser can't save a result, the page says so and still compares it" {
   tab = open_tab("/?row={classic}")
   tab.set_storage_full(true)
-  wait(1100ms)
+  wait(until_first_impact)
   tab.click("Keep")
   expect tab.has_text(role(:alert), "couldn't be saved") and baseline_name(tab) == "A"
 }
 
 test "a card gives a single gap, and leaves out the last ball's" {
-  tab = keeping("right-1-25_rubber-12-4_wood-30-9")
+  tab = open_kept("/?row=right-1-25_rubber-12-4_wood-30-9")
   expect leaving(tab) == ["−65.8", "−21.6"]
   expect card(tab, "a")[2..] == [
     "1 lifted from the right to 25°. A gap of 0.4 mm.",
@@ -133,7 +134,7 @@ test "a card gives a single gap, and leaves out the last ball's" {
 }
 
 test "a card gives the lift and gaps of a mirrored row that was swung from both ends" {
-  tab = keeping("both-2-20_wood-10-2_steel-20-5_steel-20-2_wood-10-9")
+  tab = open_kept("/?row=both-2-20_wood-10-2_steel-20-5_steel-20-2_wood-10-9")
   expect leaving(tab) == ["−55.6", "−8.7", "8.7", "55.6"]
   expect card(tab, "a")[4] == "2 lifted from each end to 20°. Gaps of 0.2, 0.5 and 0.2 mm."
 }

@@ -1,5 +1,5 @@
-// Helpers that open the page, and read its drawings back.
-import test_tabs { BrowserTab, css, open_tab, wait }
+// Helpers that read the page back.
+import test_tabs { BrowserTab, css }
 import ./ball { Material }
 
 // All the numbers in an attribute such as a path or a transform.
@@ -23,14 +23,6 @@ pub fn hanging(tab: BrowserTab) -> Text {
   materials.map(found => Text(found[0].name)).join(" ")
 }
 
-// A page with five steel balls of 100 g, hanging still.
-pub fn open_classic() -> BrowserTab {
-  tab = open_tab("/")
-  tab.click("The classic")
-  tab.click("Stop")
-  tab
-}
-
 // Drags the first ball out to the left, and lets go.
 pub fn drag_first_ball(tab: BrowserTab, degrees: F64) {
   x = ball_x(tab, 1)
@@ -39,18 +31,6 @@ pub fn drag_first_ball(tab: BrowserTab, degrees: F64) {
   tab.point_at(css(".stage"), x - 130.0 * degrees.to_radians().sin(), 130.0)
   expect numbers(tab, "#ball-1", "transform")[2].is_near(degrees, 0.09)
   tab.pointer_up()
-}
-
-// A page that has swung for a while at full speed.
-pub fn swung(address: Str) -> BrowserTab {
-  tab = open_tab(address)
-  tab.click("Off")
-  wait(3s)
-  tab
-}
-
-pub fn choose_impact(tab: BrowserTab, number: Int) {
-  tab.click(css(".entries li:nth-child({number}) button"))
 }
 
 // The totals under the chart. The legend's last item isn't one.
@@ -65,25 +45,6 @@ pub fn velocities(tab: BrowserTab) -> List<Text> {
 
 pub fn leaving(tab: BrowserTab) -> List<Text> {
   velocities(tab).map(change => Text(change.cut_text(" → ").1 else panic("{change} has no arrow")))
-}
-
-pub const classic = "left-1-30_steel-10-0_steel-10-0_steel-10-0_steel-10-0_steel-10-0"
-
-// Presses a button that starts a swing, and waits for its first impact.
-pub fn swing_by(tab: BrowserTab, button: Str) {
-  tab.click(button)
-  wait(1100ms)
-}
-
-// Opens a link, and waits for its swing's first impact.
-pub fn follow_link(tab: BrowserTab, address: Str) {
-  tab.visit(address)
-  wait(1100ms)
-}
-
-pub fn make_third_ball(tab: BrowserTab, material: Str) {
-  tab.click(css(".ball-chip[aria-label^='Ball 3']"))
-  tab.click(material)
 }
 
 pub fn letters(tab: BrowserTab) -> Text { tab.texts(css(".result h3")).join("") }
@@ -119,21 +80,4 @@ pub fn table_lines(tab: BrowserTab, id: Str) -> List<Text> {
   columns = tab.count(css("#{id} thead th"))
   if columns == 0 { return [] }
   tab.texts(css("#{id} tbody :is(th, td)")).chunks(columns).map(cells => cells.join(" "))
-}
-
-// A page that has swung this row as far as its first impact, and kept it.
-pub fn keeping(code: Str) -> BrowserTab {
-  tab = open_tab("/?row={code}")
-  tab.set_frame_rate(20)
-  wait(1100ms)
-  tab.click("Keep")
-  tab
-}
-
-// A page that has opened a link with a baseline, and swung as far as its first impact.
-pub fn compared(row: Str, baseline: Str) -> BrowserTab {
-  tab = open_tab("/?row={row}&vs={baseline}")
-  tab.set_frame_rate(20)
-  wait(1100ms)
-  tab
 }

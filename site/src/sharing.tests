@@ -1,10 +1,8 @@
 import json
 import test_tabs { css, open_blank_tab, open_tab, wait }
 import ./album { Letter }
-import ./reading {
-  baseline_name, classic, compared, figures, follow_link, hanging, keeping, letters, swing_by,
-  table_lines, what_differs,
-}
+import ./driving { classic, follow_link, open_kept, open_to_impact, swing_by, until_first_impact }
+import ./reading { baseline_name, figures, hanging, letters, table_lines, what_differs }
 
 with test_tabs
 
@@ -40,7 +38,7 @@ test "a damaged link says so, and shows the usual row" {
 const rebound = "left-1-30_steel-2-0_steel-40-0"
 
 test "the address and the copied link have the baseline while there is one" {
-  tab = keeping(rebound)
+  tab = open_kept("/?row={rebound}")
   swing_by(tab, "The classic")
   expect tab.address() == "/?row={classic}&vs={rebound}"
   tab.click("Stop comparing")
@@ -60,16 +58,16 @@ test "the address and the copied link have the baseline while there is one" {
 }
 
 test "a friend who opens the link sees the same figures" {
-  tab = keeping("right-2-17_clay-7-2_wood-33-0_rubber-12-5_steel-21-0")
+  tab = open_kept("/?row=right-2-17_clay-7-2_wood-33-0_rubber-12-5_steel-21-0")
   swing_by(tab, "Odds and ends")
   friend = open_tab(tab.address(), browser: "phone")
-  wait(1100ms)
+  wait(until_first_impact)
   shown = css("#comparison :is(.half > :not(header), .findings)")
   expect baseline_name(friend) == "Shared" and friend.texts(shown) == tab.texts(shown)
 }
 
 test "a shared baseline of another length has its totals compared, but no ball or contact" {
-  tab = compared("left-2-5_steel-40-10_rubber-20-0_clay-10-0_wood-2-0", classic)
+  tab = open_to_impact("/?row=left-2-5_steel-40-10_rubber-20-0_clay-10-0_wood-2-0&vs={classic}")
   expect baseline_name(tab) == "Shared" and letters(tab) == ""
   expect what_differs(tab)
     == ["The row: 5 balls → 4 balls", "Balls lifted: 1 → 2", "Angle: 30° → 5°"]
@@ -86,7 +84,7 @@ test "a shared baseline of another length has its totals compared, but no ball o
 
 test "a shared result meets no challenge, even once it's kept, until it's rehung" {
   set_time_limit(120s)
-  tab = compared(classic, rebound)
+  tab = open_to_impact("/?row={classic}&vs={rebound}")
   expect figures(tab, "#baseline") == "18 / 81 / 1"
   expect table_lines(tab, "changes")
     == ["Went on 18% 98% +80", "Came back 81% 0% −81", "Became heat 1% 2% +1"]
@@ -109,14 +107,14 @@ test "a baseline that's unreadable or has no impact gets a warning, and the row 
     ("", "couldn’t be read"),
     ("left-2-30_steel-10-0_steel-10-0", "has no impact"),
   )
-  tab = compared(classic, code)
+  tab = open_to_impact("/?row={classic}&vs={code}")
   expect tab.is_visible("That link’s baseline {fault}, so there’s no comparison.")
   expect baseline_name(tab) is none and figures(tab, ".chart") == "98 / 0 / 2"
   expect tab.address() == "/?row={classic}"
 }
 
 test "gaps can change the velocities and no total, and with every ball lifted there's no impact" {
-  tab = compared("left-1-30" + "_steel-10-1".repeat(5), classic)
+  tab = open_to_impact("/?row=left-1-30{"_steel-10-1".repeat(5)}&vs={classic}")
   expect what_differs(tab) == [1, 2, 3, 4].map(ball => "Gap after ball {ball}: touching → 0.1 mm")
   expect table_lines(tab, "changes")
     == ["Went on 98% 98% 0", "Came back 0% 0% 0", "Became heat 2% 2% 0"]
@@ -129,7 +127,7 @@ test "gaps can change the velocities and no total, and with every ball lifted th
 }
 
 test "a link's baseline that's already kept goes by its letter and its code" {
-  tab = keeping(rebound)
+  tab = open_kept("/?row={rebound}")
   follow_link(tab, "/?row={classic}&vs=left-1-30_steel-2-0_steel-40-7")
   expect baseline_name(tab) == "A" and tab.address() == "/?row={classic}&vs={rebound}"
 }
@@ -159,7 +157,7 @@ test "a link with a baseline but no row, or an unreadable one, compares the usua
   (query, warnings): (Str, List<Text>) =
     each(("", []), ("row=nonsense&", ["That link’s row couldn’t be read, so here is another."]))
   tab = open_tab("/?{query}vs={classic}")
-  wait(1100ms)
+  wait(until_first_impact)
   expect tab.count(css(".toast")) == warnings.size and warnings.all(text => tab.is_visible(text))
   expect hanging(tab) == "steel wood rubber steel clay" and baseline_name(tab) == "Shared"
   expect table_lines(tab, "changes")

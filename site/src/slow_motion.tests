@@ -1,5 +1,6 @@
 import test_tabs { css, open_tab, wait }
-import ./reading { ball_x, numbers, open_classic }
+import ./driving { open_classic }
+import ./reading { ball_x, numbers }
 
 with test_tabs
 

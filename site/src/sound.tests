@@ -2,10 +2,11 @@ import random { Rng }
 import test_tabs { BrowserTab, becomes_true, css, open_tab, wait }
 import ./ball { Material }
 import ./clack { clacks_between }
+import ./driving { choose_impact, classic, open_page, swing_by, until_first_impact }
 import ./lift { Ends }
 import ./link
 import ./pulse { Pulse }
-import ./reading { ball_x, choose_impact, classic }
+import ./reading { ball_x }
 import ./samples { any_material, are_near, drawn_close_row, drawn_setup, listed_pulses, ready_made }
 
 test "a swing plays through with the sound on, slowed or not" with test_tabs {
@@ -81,8 +82,7 @@ test "every listed impact is heard once, and again if it's replayed, however it'
   var rng = random.new(seed)
   balls = drawn_close_row(edit rng, 3 + seed % 3, mostly_steel)
   setup = drawn_setup(balls, Ends.all[seed % 2], u8(rng.below(256)), 0)
-  tab = open_tab("/?row={link.write(setup)}")
-  tab.set_frame_rate([10, 30][seed / 4])
+  tab = open_page("/?row={link.write(setup)}", frame_rate: [10, 30][seed / 4])
   tab.click("Sound")
 
   var replays = 0
@@ -116,8 +116,7 @@ test "every listed impact is heard once, and again if it's replayed, however it'
 test "turning sound on, or slow motion off, doesn't sound the impacts that are past"
     with test_tabs, Speaker = Ear {} {
   set_time_limit(120s)
-  tab = open_tab("/")
-  tab.set_frame_rate(30)
+  tab = open_page("/", frame_rate: 30)
   tab.click(each("Slow", "Off"))
   tab.click("The courier")
   expect becomes_true(20s, () => listed(tab) == 2)
@@ -136,8 +135,7 @@ test "dragging forward through an impact sounds the clacks that are passed"
     with test_tabs, Speaker = Ear {} {
   tab = open_tab("/")
   tab.click("Off")
-  tab.click("The classic")
-  wait(1100ms)
+  swing_by(tab, "The classic")
   tab.click("Sound")
   tab.type("Moment in the impact", "0")
   expect heard().is_empty()
@@ -157,7 +155,7 @@ test "keeping, comparing and removing don't disturb a swing, make a clack or mee
   busy = open_tab("/?row={classic}&vs=left-1-30_steel-2-0_steel-40-0")
   for tab in [plain, busy] { tab.click(pace) }
   busy.click("Sound")
-  wait(1100ms)
+  wait(until_first_impact)
 
   watched = css(":is(.stopwatch, .chart, .records)")
   for button in [

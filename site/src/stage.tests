@@ -1,5 +1,6 @@
-import test_tabs { BrowserTab, css, open_tab, wait }
-import ./reading { ball_x, drag_first_ball, numbers, open_classic }
+import test_tabs { BrowserTab, css, wait }
+import ./driving { open_classic, open_page }
+import ./reading { ball_x, drag_first_ball, numbers }
 
 with test_tabs
 
@@ -74,13 +75,6 @@ const whip = "left-1-25_steel-40-2_steel-23-2_steel-13-2_steel-7-2_steel-4-2"
 const long_whip =
   "right-1-17_steel-2-2_steel-3-2_steel-5-2_steel-8-2_steel-12-2_steel-18-2_steel-27-2_steel-40-2"
 
-fn open_phone(row: Str, width: Int) -> BrowserTab {
-  tab = open_tab("/?row={row}")
-  tab.resize(width, 800)
-  tab.set_frame_rate(30)
-  tab
-}
-
 // Watches a flight, and returns the greatest angle that the ball reached.
 fn watch_in_picture(tab: BrowserTab, ball: Int) -> F64 {
   var highest = 0.0
@@ -101,7 +95,7 @@ fn watch_in_picture(tab: BrowserTab, ball: Int) -> F64 {
 test "a ball that's whipped high stays wholly in the picture on a phone" {
   set_time_limit(120s)
   (row, ball, degrees) = each((whip, 5, 63.0), (long_whip, 1, 60.0))
-  tab = open_phone(row, each(360, 390))
+  tab = open_page("/?row={row}", frame_rate: 30, window: (each(360, 390), 800))
   tab.click("Off")
   wait(1s)
   expect watch_in_picture(tab, ball).is_near(degrees, 2.0)
@@ -110,7 +104,7 @@ test "a ball that's whipped high stays wholly in the picture on a phone" {
 // A test skips the camera's glide, which takes 0.3 s, so this looks at when that begins.
 test "the camera has time to pull back before slow motion lets the balls fly" {
   set_time_limit(120s)
-  tab = open_phone(whip, 360)
+  tab = open_page("/?row={whip}", frame_rate: 30, window: (360, 800))
   tab.click(each("Slow", "Slower"))
   wait(2s)
   expect tab.count(css(".camera.close")) == 1
@@ -125,7 +119,7 @@ test "the camera has time to pull back before slow motion lets the balls fly" {
 test "a dragged ball stays under the finger, and the room is fitted to its swing once it's let go" {
   set_time_limit(120s)
   (angle, pixels) = each(("25", 18.0), ("10", 53.0))
-  tab = open_phone(whip, 390)
+  tab = open_page("/?row={whip}", frame_rate: 30, window: (390, 800))
   tab.click("Stop")
   tab.type("Angle", angle)
   (before, picture) = (tab.bounding_box(css("#ball-1 .body")), tab.bounding_box(css(".stage")))

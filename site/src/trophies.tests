@@ -1,5 +1,6 @@
 import test_tabs { css, open_blank_tab, open_tab, wait }
-import ./reading { figures, swung }
+import ./driving { open_page, open_swung, open_to_impact, swing_by }
+import ./reading { figures }
 
 with test_tabs
 
@@ -17,8 +18,7 @@ test "a challenge is met once its impact has been shown, and is remembered" {
 
   tab.click("Clay")
   tab.click("Off")
-  tab.click("Swing")
-  wait(1100ms)
+  swing_by(tab, "Swing")
   expect tab.texts(css(".met strong")) == ["Return to sender", "Thud"]
 }
 
@@ -37,7 +37,7 @@ test "Mixed team isn't met by a pulse that only touches steel" {
     ("left-1-5_steel-2-0_steel-4-10_wood-10-0_rubber-10-0_clay-10-0", "88% went on", 0),
     ("left-1-17_steel-40-0_rubber-20-0_wood-6-0_clay-2-0", "85% went on", 1),
   )
-  tab = swung("/?row={code}")
+  tab = open_swung("/?row={code}")
   expect tab.is_visible(onward) and tab.count(css(".met strong", text: "Mixed team")) == count
   expect tab.is_visible("Have a ball of each material take part, and at least 80% go on.")
 }
@@ -46,8 +46,7 @@ test "Mixed team isn't met by a pulse that only touches steel" {
 test "a swing from both ends meets no challenge, but can be kept" {
   (row, shares) =
     each(("_steel-10-0".repeat(5), "49 / 50 / 1"), ("_clay-10-0".repeat(2), "1 / 1 / 98"))
-  tab = open_tab("/?row=both-1-30{row}")
-  tab.set_frame_rate(20)
+  tab = open_page("/?row=both-1-30{row}", frame_rate: 20)
   wait(8s)
   expect figures(tab, ".chart") == shares and not tab.is_visible("Into impact 1")
   expect tab.is_visible("0 of 5") and not tab.is_disabled("Keep")
@@ -59,9 +58,7 @@ test "a challenge goes by the ends that were swung, and not by those that are ch
     ("both-1-30_clay-10-0_clay-10-0", "From left", "0 of 5"),
     ("left-1-30_steel-2-0_clay-40-0", "Both ends", "1 of 5"),
   )
-  tab = open_tab("/?row={code}")
-  tab.set_frame_rate(20)
-  wait(1100ms)
+  tab = open_to_impact("/?row={code}")
   expect tab.is_visible("Into impact 1") and tab.is_visible("0 of 5")
   tab.click(chosen)
   wait(7s)

@@ -1,9 +1,10 @@
 import random
 import test_tabs { BrowserTab, css }
 import ./cradle { max_balls, min_balls }
+import ./driving { choose_impact, open_swung }
 import ./lift { Ends }
 import ./link
-import ./reading { choose_impact, numbers, swung, totals }
+import ./reading { numbers, totals }
 import ./samples { drawn_row, drawn_setup }
 
 with test_tabs
@@ -16,7 +17,7 @@ fn under_contacts(tab: BrowserTab) -> List<Text> {
 }
 
 test "the contacts of Odds and ends show all their heat, in its first impact and its second" {
-  tab = swung("/")
+  tab = open_swung("/")
   expect tab.texts(css(".headline")) == ["The pulse split at 3–4 and mostly died at 4–5."]
   expect under_contacts(tab) == [
     "through, 83% on, 4% back, 12% heat",
@@ -37,16 +38,16 @@ test "the contacts of Odds and ends show all their heat, in its first impact and
 
 test "the heat between two balls that were lifted together is all shown, from either side" {
   expected: List<Text> = ["died, 5% on, 62% heat", "split, 32% on, 13% back, 5% trails"]
-  tab = swung("/?row=left-2-30_clay-10-0_steel-10-0_steel-40-0")
+  tab = open_swung("/?row=left-2-30_clay-10-0_steel-10-0_steel-40-0")
   expect under_contacts(tab) == expected
   expect totals(tab) == ["37% went on", "0% came back", "63% became heat"]
 
-  mirror = swung("/?row=right-2-30_steel-40-0_steel-10-0_clay-10-0")
+  mirror = open_swung("/?row=right-2-30_steel-40-0_steel-10-0_clay-10-0")
   expect under_contacts(mirror) == expected.reversed()
 }
 
 test "a contact that made nearly all of the heat isn't quiet, in the chart or in the list" {
-  tab = swung("/?row=right-1-37_clay-7-1_steel-30-0_steel-5-0")
+  tab = open_swung("/?row=right-1-37_clay-7-1_steel-30-0_steel-5-0")
   choose_impact(tab, 2)
   expect under_contacts(tab) == ["died, 12% heat", "back, 1% on, 54% back, 1% heat"]
   expect totals(tab) == ["0% went on", "88% came back", "12% became heat"]
@@ -58,7 +59,7 @@ test "a contact that made nearly all of the heat isn't quiet, in the chart or in
 
 // 38 is less than three quarters of 38 + 18.
 test "a verdict and the headline go by all of a contact's heat" {
-  tab = swung("/?row=left-2-40_wood-2-10_wood-2-1_steel-10-0")
+  tab = open_swung("/?row=left-2-40_wood-2-10_wood-2-1_steel-10-0")
   expect under_contacts(tab) == ["split, 38% on, 18% heat", "through, 61% on, 12% heat"]
   expect totals(tab) == ["61% went on", "9% came back", "30% became heat"]
   expect tab.texts(css(".headline")) == ["The pulse split at 1–2."]
@@ -66,7 +67,7 @@ test "a verdict and the headline go by all of a contact's heat" {
 
 // The ledger has 1.87% at the last contact.
 test "a quiet contact still shows its heat" {
-  tab = swung("/?row=left-1-24_steel-2-0_rubber-38-0_wood-25-8_clay-2-0_steel-40-3_clay-14-7")
+  tab = open_swung("/?row=left-1-24_steel-2-0_rubber-38-0_wood-25-8_clay-2-0_steel-40-3_clay-14-7")
   choose_impact(tab, 2)
   expect totals(tab) == ["0% went on", "71% came back", "29% became heat"]
   expect under_contacts(tab) == [
@@ -97,7 +98,7 @@ test "the heat under the contacts adds up to the total, in every listed impact" 
   var rng = random.new(100 * round + 2 * size + Int(ends))
   balls = drawn_row(edit rng, size)
   setup = drawn_setup(balls, ends, u8(rng.below(256)), u8(rng.below(256)))
-  tab = swung("/?row={link.write(setup)}")
+  tab = open_swung("/?row={link.write(setup)}")
   expect tab.count(css(".entries li")) > 0
   for number in 1..=tab.count(css(".entries li")) {
     choose_impact(tab, number)
@@ -106,7 +107,7 @@ test "the heat under the contacts adds up to the total, in every listed impact" 
 }
 
 test "the heat adds up when two balls meet for the second time" {
-  tab = swung("/?row=right-1-40_rubber-3-0_wood-2-0")
+  tab = open_swung("/?row=right-1-40_rubber-3-0_wood-2-0")
   choose_impact(tab, 2)
   expect_heat_adds_up(tab)
 }
@@ -114,7 +115,7 @@ test "the heat adds up when two balls meet for the second time" {
 // The light ball gives 18% to the heavy steel, at under a tenth of its own speed. Of that, the clay
 // gets 0.326, 0.49 is lost, and 0.184 stays with the steel.
 test "a slow pulse in a heavy ball is followed into the ball that it's touching" {
-  tab = swung("/?row=left-1-30_steel-2-0_steel-40-0_clay-40-0")
+  tab = open_swung("/?row=left-1-30_steel-2-0_steel-40-0_clay-40-0")
   expect under_contacts(tab)
     == ["back, 18% on, 81% back, 1% heat", "died, 6% on, 9% heat, 3% trails"]
 
@@ -124,7 +125,7 @@ test "a slow pulse in a heavy ball is followed into the ball that it's touching"
 // Ball 3 has three quarters of the energy, and is heading left. Ball 1 comes the other way with
 // the rest, and stops dead against ball 2.
 test "a contact that only a pulse from the other side reaches isn't quiet" {
-  tab = swung("/?row=right-1-21_steel-37-0_steel-28-9_steel-2-0")
+  tab = open_swung("/?row=right-1-21_steel-37-0_steel-28-9_steel-2-0")
   choose_impact(tab, 2)
   expect under_contacts(tab) == ["through, 24% on", "back, 74% back, 1% heat"]
   expect tab.texts(css(".headline"))
@@ -137,11 +138,11 @@ test "a contact that only a pulse from the other side reaches isn't quiet" {
 }
 
 test "a pulse isn't said to have died where little of it became heat" {
-  tab = swung("/?row=left-1-35_wood-2-0_wood-2-2_clay-21-8")
+  tab = open_swung("/?row=left-1-35_wood-2-0_wood-2-2_clay-21-8")
   choose_impact(tab, 2)
   expect tab.texts(css(".headline")) == ["The pulse split at 2–3 and split at 1–2."]
 
-  lumps = swung("/?row=left-1-30_clay-40-0_clay-15-0")
+  lumps = open_swung("/?row=left-1-30_clay-40-0_clay-15-0")
   expect under_contacts(lumps) == ["split, 26% on, 27% heat, 47% trails"]
   expect lumps.texts(css(".headline")) == ["The pulse split at 1–2."]
 }
