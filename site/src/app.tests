@@ -1,6 +1,7 @@
 import test_tabs { css, open_tab, wait }
 import ./driving { open_classic, open_page, swing_by }
-import ./reading { ball_x, leaving, velocities }
+import ./read_chart { arriving, leaving }
+import ./read_picture { ball_x }
 
 with test_tabs
 
@@ -65,7 +66,7 @@ test "a lift can be paused, and goes on to an angle that was chosen meanwhile" {
   expect tab.is_visible("Time is stopped") and paused_at < -58.08 and ball_x(tab, 1) == paused_at
   tab.type("Angle", "20")
   swing_by(tab, "Resume")
-  expect velocities(tab)[0].starts_with("38.4 → ") and leaving(tab)[4] == "37.6"
+  expect arriving(tab)[0] == "38.4" and leaving(tab)[4] == "37.6"
 }
 
 // Drag alone stills the highest flight in 32 s.

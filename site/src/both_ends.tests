@@ -1,12 +1,12 @@
 // Swings with a hand at each end of the row, as the page shows them.
 import test_tabs { BrowserTab, css, open_tab, wait }
 import ./driving {
-  choose_impact, classic, open_classic, open_kept, open_swung, open_to_impact, swing_by,
-  until_first_impact,
+  choose_impact, classic, drag_first_ball, open_classic, open_kept, open_swung, open_to_impact,
+  swing_by, until_first_impact,
 }
-import ./reading {
-  ball_x, baseline_name, drag_first_ball, figures, letters, velocities, what_differs,
-}
+import ./read_chart { arriving, totals, velocities }
+import ./read_picture { ball_x }
+import ./read_results { baseline_name, letters, what_differs }
 
 with test_tabs
 
@@ -94,7 +94,7 @@ test "a link swings from both ends, and on is the way that the heavier ball was 
   wait(until_first_impact)
   expect chosen_ends(tab) == ["Both ends"]
   expect velocities(tab) == ["38.4 → −63.7", "−38.4 → 12.7"]
-  expect figures(tab, ".chart") == "92 / 7 / 1"
+  expect totals(tab) == "92 / 7 / 1"
   expect tab.attribute(css("#verdict-1 path"), "transform") == "scale(-1 1)"
 }
 
@@ -128,7 +128,7 @@ test "two clay balls all but stop each other, and that can be a shared baseline"
   code = "both-1-30_clay-10-0_clay-10-0"
   tab = open_to_impact("/?row={code}&vs={code}")
   expect velocities(tab) == ["57.5 → −8.1", "−57.5 → 8.1"]
-  expect baseline_name(tab) == "Shared" and figures(tab, "#baseline") == "1 / 1 / 98"
+  expect baseline_name(tab) == "Shared" and totals(tab, within: "#baseline") == "1 / 1 / 98"
   expect tab.count(css(".toast")) == 0 and tab.address() == "/?row={code}&vs={code}"
 }
 
@@ -154,7 +154,7 @@ test "a drag lifts just its own side, and chooses it" {
   drag_first_ball(tab, 23.0)
   expect ball_x(tab, 5) == 58.08 and chosen_ends(tab) == ["From left"]
   wait(500ms)
-  expect velocities(tab)[0].starts_with("44.1 → ") and velocities(tab)[4].starts_with("0.0 → ")
+  expect arriving(tab)[0] == "44.1" and arriving(tab)[4] == "0.0"
 }
 
 test "a row to try has its own lift, and Undo brings back both ends" {

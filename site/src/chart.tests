@@ -1,6 +1,7 @@
 import test_tabs { BrowserTab, css, open_tab, wait }
 import ./driving { choose_impact, open_classic, open_swung }
-import ./reading { ball_x, numbers, totals }
+import ./read_chart { totals, velocities }
+import ./read_picture { ball_x, numbers }
 
 with test_tabs
 
@@ -60,7 +61,8 @@ test "the chart shows a pulse that splits and then dies" {
   expect tab.attribute(css(".entries .mark:nth-child(2)"), "aria-label") == "mostly died"
   expect tab.texts(css("#verdict-1 small")) == ["64% on", "36% back", "1% heat"]
   expect tab.texts(css("#verdict-2 small")) == ["21% on", "31% heat", "12% trails"]
-  expect tab.texts(css(".legend li"))[..3] == ["32% went on", "36% came back", "32% became heat"]
+  expect tab.texts(css(".legend li"))
+    == ["32% went on", "36% came back", "32% became heat", "White is a squeeze"]
   expect ribbon_ends(tab, "onward", 50) == (100, 0) and ribbon_ends(tab, "back", 50) == (0, 36)
   expect ribbon_ends(tab, "onward", 150) == (0, 12) and ribbon_ends(tab, "onward", 250) == (0, 21)
   expect ribbon_ends(tab, "heat", 200) == (0, 31)
@@ -84,17 +86,13 @@ test "a swing with no impact says why there's nothing to chart" {
   expect tab.is_visible("With every ball lifted, none hits another. Lift fewer to send a pulse.")
 }
 
-fn velocity(tab: BrowserTab, ball: Int) -> Text {
-  tab.texts(css(".figures tbody :is(th, td)"))[4 * (ball - 1) + 1]
-}
-
 // The true figures are 48.4%, 0%, 0.4% and 51.2%.
 test "a ball that's never touched is gray, and doesn't set which way is on" {
   tab = open_swung("/?row=left-1-30_steel-5-0_steel-5-0_steel-5-0_steel-5-0_steel-40-0")
   choose_impact(tab, 4)
-  expect velocity(tab, 1) == "33.8 → 33.8"
+  expect velocities(tab)[0] == "33.8 → 33.8"
   expect tab.texts(css(".headline")) == ["The pulse went through at 4–5, 3–4 and 2–3."]
-  expect totals(tab) == ["48% went on", "0% came back", "0% became heat", "52% took no part"]
+  expect totals(tab) == "48 / 0 / 0 / 52"
   expect ribbon_ends(tab, "idle", 50) == (51, 51)
   expect tab.count(css(".ribbon[data-center='50']")) == 1
 
@@ -105,10 +103,10 @@ test "a ball that's never touched is gray, and doesn't set which way is on" {
 // The true figures are 1.6%, 0.6%, 0% and 97.8%.
 test "a ball that's flying clear is in no baton, and only its own total" {
   tab = open_swung("/?row=left-1-30" + "_steel-10-0".repeat(5))
-  expect totals(tab) == ["98% went on", "0% came back", "2% became heat"]
+  expect totals(tab) == "98 / 0 / 2"
   choose_impact(tab, 2)
-  expect velocity(tab, 5) == "−53.4 → −53.4"
-  expect totals(tab) == ["2% went on", "0% came back", "0% became heat", "98% took no part"]
+  expect velocities(tab)[4] == "−53.4 → −53.4"
+  expect totals(tab) == "2 / 0 / 0 / 98"
 
   tab.type("Moment in the impact", "100")
   expect tab.texts(css(".baton")) == ["2%"]
@@ -117,8 +115,8 @@ test "a ball that's flying clear is in no baton, and only its own total" {
 // The true figures are 25.3%, 0%, 12.3% and 62.4%.
 test "a lifted ball that hasn't caught up takes no part, and doesn't help to meet a challenge" {
   tab = open_swung("/?row=left-2-5_steel-40-10_rubber-20-0_clay-10-0_wood-2-0")
-  expect velocity(tab, 1) == "8.7 → 8.7"
-  expect totals(tab) == ["25% went on", "0% came back", "12% became heat", "63% took no part"]
+  expect velocities(tab)[0] == "8.7 → 8.7"
+  expect totals(tab) == "25 / 0 / 12 / 63"
   expect tab.is_visible("0 of 5")
 }
 
@@ -135,7 +133,7 @@ test "an impact of a row that has since been changed can be charted, but not rep
   tab.press("r")
   expect tab.is_visible("Impact 2")
     and tab.texts(css(".headline")) == ["The pulse mostly died at 4–5."]
-  expect totals(tab) == ["42% went on", "0% came back", "58% became heat"]
+  expect totals(tab) == "42 / 0 / 58"
   expect tab.is_visible("The row has changed. Swing it")
   expect tab.count(css(".baton")) == 0 and tab.is_disabled("Stop")
 }

@@ -1,6 +1,8 @@
 import test_tabs { BrowserTab, css, wait }
 import ./driving { choose_impact, classic, make_third_ball, open_kept, open_to_impact, swing_by }
-import ./reading { baseline_name, figures, letters, marks, numbers }
+import ./read_chart { totals }
+import ./read_picture { numbers }
+import ./read_results { baseline_name, letters, marks }
 
 with test_tabs
 
@@ -10,9 +12,10 @@ test "the comparison follows each new swing, and marks the verdicts that differ"
   expect baseline_name(tab) == "A" and marks(tab, "latest").is_empty()
 
   make_third_ball(tab, "Wood")
-  expect figures(tab, "#latest") == "98 / 0 / 2"
+  expect totals(tab, within: "#latest") == "98 / 0 / 2"
   swing_by(tab, "Swing")
-  expect figures(tab, "#baseline") == "98 / 0 / 2" and figures(tab, "#latest") == "67 / 3 / 30"
+  expect totals(tab, within: "#baseline") == "98 / 0 / 2"
+    and totals(tab, within: "#latest") == "67 / 3 / 30"
   expect marks(tab, "baseline") == ["4 through"] and marks(tab, "latest") == ["4 split"]
 
   tab.click("Clay")
@@ -46,7 +49,7 @@ test "another result can be the baseline, or none, and removing the baseline lea
   tab.click("Keep")
   expect baseline_name(tab) == "B" and tab.attribute("Baseline B", "aria-pressed") == "true"
   tab.click("Baseline A")
-  expect baseline_name(tab) == "A" and figures(tab, "#baseline") == "98 / 0 / 2"
+  expect baseline_name(tab) == "A" and totals(tab, within: "#baseline") == "98 / 0 / 2"
   tab.click("Baseline A")
   expect baseline_name(tab) is none
 
@@ -79,7 +82,7 @@ test "the comparison says when the latest swing has no impact" {
   expect tab.texts(css(".missing")) == ["This swing has no impact yet."]
   tab.click("Stop")
   expect tab.texts(css(".missing")) == ["This swing has no impact, so there’s nothing to compare."]
-  expect figures(tab, "#baseline") == "98 / 0 / 2"
+  expect totals(tab, within: "#baseline") == "98 / 0 / 2"
 }
 
 const eight =

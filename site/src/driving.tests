@@ -1,5 +1,6 @@
 // Helpers that open the page and work its controls.
 import test_tabs { BrowserTab, css, open_tab, wait }
+import ./read_picture { ball_degrees, ball_x }
 
 pub const classic = "left-1-30_steel-10-0_steel-10-0_steel-10-0_steel-10-0_steel-10-0"
 
@@ -63,4 +64,14 @@ pub fn choose_impact(tab: BrowserTab, number: Int) {
 pub fn make_third_ball(tab: BrowserTab, material: Str) {
   tab.click(css(".ball-chip[aria-label^='Ball 3']"))
   tab.click(material)
+}
+
+// Drags the first ball out to the left, and lets go.
+pub fn drag_first_ball(tab: BrowserTab, degrees: F64) {
+  x = ball_x(tab, 1)
+  tab.point_at(css(".stage"), x, 130.0)
+  tab.pointer_down()
+  tab.point_at(css(".stage"), x - 130.0 * degrees.to_radians().sin(), 130.0)
+  expect ball_degrees(tab, 1).is_near(degrees, 0.09)
+  tab.pointer_up()
 }

@@ -1,6 +1,6 @@
 import test_tabs { BrowserTab, css, open_tab, wait }
 import ./driving { open_classic }
-import ./reading { ball_x, hanging }
+import ./read_picture { ball_x, hanging }
 
 with test_tabs
 

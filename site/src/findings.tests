@@ -1,6 +1,6 @@
 import test_tabs { css, wait }
-import ./driving { classic, make_third_ball, open_classic, open_kept, swing_by }
-import ./reading { baseline_name, drag_first_ball, table_lines, what_differs }
+import ./driving { classic, drag_first_ball, make_third_ball, open_classic, open_kept, swing_by }
+import ./read_results { baseline_name, table_lines, what_differs }
 
 with test_tabs
 

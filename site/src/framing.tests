@@ -6,7 +6,7 @@ import ./ball { Ball, Material }
 import ./driving { choose_impact, open_page }
 import ./lift { Ends }
 import ./link
-import ./reading { numbers }
+import ./read_picture { numbers }
 import ./samples { drawn_close_row, drawn_setup }
 
 with test_tabs

@@ -1,7 +1,8 @@
 // A ball that's grabbed stays under the pointer. All of this is measured in the window's pixels.
 import test_tabs { BrowserTab, css, wait }
 import ./driving { choose_impact, open_page }
-import ./reading { ball_x, numbers }
+import ./read_chart { arriving }
+import ./read_picture { ball_degrees, ball_x, is_all_in_picture, numbers }
 
 with test_tabs
 
@@ -18,16 +19,6 @@ fn center(tab: BrowserTab, ball: Int) -> (F64, F64) {
     base.x + base.width / 2.0 + ball_x(tab, ball) * scale(tab) - theater.x,
     base.y - above_base * scale(tab) - theater.y,
   )
-}
-
-fn is_all_in_picture(tab: BrowserTab) -> Bool {
-  picture = tab.bounding_box(css(".stage"))
-  tab.bounding_boxes(css(".stage .body")).all(body => {
-    picture.x <= body.x
-      and body.x + body.width <= picture.x + picture.width
-      and picture.y <= body.y
-      and body.y + body.height <= picture.y + picture.height
-  })
 }
 
 test "a ball that's grabbed in slow motion doesn't jump away, and swings when it's let go" {
@@ -47,10 +38,10 @@ test "a ball that's grabbed in slow motion doesn't jump away, and swings when it
   expect tab.value("Angle") == "7"
 
   tab.pointer_up()
-  expect numbers(tab, "#ball-1", "transform")[2].is_near(7.0, 0.01)
+  expect ball_degrees(tab, 1).is_near(7.0, 0.01)
   expect scale(tab).is_near(whole, 0.01) and is_all_in_picture(tab)
   wait(500ms)
-  expect tab.texts(css(".figures tbody :is(th, td)"))[1].starts_with("13.4 → ")
+  expect arriving(tab)[0] == "13.4"
 }
 
 type Occasion = lifted | first_impact | later_impact | replay | paused | replay_with_less_motion
@@ -120,7 +111,5 @@ test "the picture is whole again once a drag from slow motion is canceled, or st
     tab.press("x")
   }
 
-  expect scale(tab) < zoomed / 1.5
-    and is_all_in_picture(tab)
-    and numbers(tab, "#ball-1", "transform")[2] == 0.0
+  expect scale(tab) < zoomed / 1.5 and is_all_in_picture(tab) and ball_degrees(tab, 1) == 0.0
 }

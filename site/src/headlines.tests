@@ -1,7 +1,7 @@
 // The headline of a swing's first impact, wherever the page shows it.
 import test_tabs { BrowserTab, css }
 import ./driving { open_kept }
-import ./reading { figures }
+import ./read_chart { totals }
 
 with test_tabs
 
@@ -15,7 +15,7 @@ test "a little clay behind the ball that struck keeps its verdict, but isn't in 
   tab = open_kept("/?row=left-2-15_clay-3-0_steel-40-0_steel-40-0")
   expect_headline(tab, "The pulse went through at 2–3.")
   expect tab.texts(css("#verdict-1 :is(strong, small)")) == ["died", "1% on", "6% heat"]
-  expect figures(tab, ".chart") == "93 / 0 / 7"
+  expect totals(tab) == "93 / 0 / 7"
 }
 
 test "a headline passes over a slight setback, and goes on to where the energy was" {
@@ -38,7 +38,7 @@ test "a pulse has split, and not mostly died, if over twice as much went on as b
   )
   tab = open_kept("/?row={code}")
   expect_headline(tab, headline)
-  expect figures(tab, ".chart") == shares and tab.texts(css("#verdict-1 strong")) == ["died"]
+  expect totals(tab) == shares and tab.texts(css("#verdict-1 strong")) == ["died"]
 }
 
 test "a headline that doesn't say that the pulse turned back tells how much came back" {

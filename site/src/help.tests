@@ -1,6 +1,6 @@
 import test_tabs { css, wait }
 import ./driving { open_classic }
-import ./reading { hanging }
+import ./read_picture { hanging }
 
 with test_tabs
 

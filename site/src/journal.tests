@@ -1,6 +1,6 @@
 import test_tabs { BrowserTab, css, wait }
 import ./driving { open_classic, open_swung, swing_by, until_first_impact }
-import ./reading { numbers }
+import ./read_picture { numbers }
 
 with test_tabs
 

@@ -3,7 +3,9 @@ import ./driving {
   choose_impact, classic, follow_link, make_third_ball, open_kept, open_swung, swing_by,
   until_first_impact,
 }
-import ./reading { baseline_name, figures, hanging, leaving, letters }
+import ./read_chart { leaving, totals }
+import ./read_picture { hanging }
+import ./read_results { baseline_name, letters }
 
 with test_tabs
 
@@ -30,7 +32,7 @@ test "Keep takes the first impact, and the row and lift that made it, whatever h
 
   swing_by(tab, "Rehang A")
   expect hanging(tab) == "steel steel steel steel steel" and tab.value("Angle") == "30"
-  expect figures(tab, ".chart") == "98 / 0 / 2" and not tab.is_disabled("Stop")
+  expect totals(tab) == "98 / 0 / 2" and not tab.is_disabled("Stop")
   tab.click("Undo")
   expect hanging(tab) == "steel steel clay steel steel" and tab.value("Angle") == "20"
 }
@@ -59,7 +61,7 @@ test "six results are kept by letter, none of them twice, and they outlast a rel
   for title in ["Odds and ends", "Two for two", "The wall", "The whip", "Rubber heart"] {
     swing_by(tab, title)
     tab.click("Keep")
-    expect figures(tab, ".result:last-child") == figures(tab, ".chart")
+    expect totals(tab, within: ".result:last-child") == totals(tab)
   }
 
   six = tab.texts(css(".result"))
@@ -72,7 +74,7 @@ test "six results are kept by letter, none of them twice, and they outlast a rel
   tab.click("Remove B")
   expect letters(tab) == "ACDEF"
   tab.click("Keep")
-  expect letters(tab) == "ABCDEF" and figures(tab, "#result-b") == figures(tab, ".chart")
+  expect letters(tab) == "ABCDEF" and totals(tab, within: "#result-b") == totals(tab)
   expect card(tab, "b")[2] == "clay 200 g"
 
   expect baseline_name(tab) == "B"
@@ -92,7 +94,7 @@ test "a card gives the gaps, the side, the heat's sentence and what took no part
   follow_link(tab, "/?row=right-2-5_wood-2-0_clay-10-0_rubber-20-10_steel-40-3")
   tab.click("Keep")
   expect card(tab, "b")[4] == "2 lifted from the right to 5°. Gaps of 0, 0 and 1.0 mm."
-  expect figures(tab, "#result-b") == "25 / 0 / 12 / 63"
+  expect totals(tab, within: "#result-b") == "25 / 0 / 12 / 63"
 }
 
 test "two tabs share the list, and neither loses the other's result" {
@@ -103,14 +105,15 @@ test "two tabs share the list, and neither loses the other's result" {
   first.click("Remove A")
   first.click("Keep")
   for tab in [first, second] {
-    expect figures(tab, "#result-a") == "98 / 0 / 2" and figures(tab, "#result-b") == "34 / 18 / 48"
+    expect totals(tab, within: "#result-a") == "98 / 0 / 2"
+      and totals(tab, within: "#result-b") == "34 / 18 / 48"
   }
 }
 
 test "a card follows its letter when another tab gives that to another result" {
   tab = open_kept("/?row={classic}")
   tab.store(:local, "results", `{"codes":[["a","left-1-30_steel-2-0_steel-40-0"]]}`)
-  expect figures(tab, "#result-a") == "18 / 81 / 1" and baseline_name(tab) is none
+  expect totals(tab, within: "#result-a") == "18 / 81 / 1" and baseline_name(tab) is none
 }
 
 test "if the browser can't save a result, the page says so and still compares it" {

@@ -2,7 +2,9 @@ import json
 import test_tabs { css, open_blank_tab, open_tab, wait }
 import ./album { Letter }
 import ./driving { classic, follow_link, open_kept, open_to_impact, swing_by, until_first_impact }
-import ./reading { baseline_name, figures, hanging, letters, table_lines, what_differs }
+import ./read_chart { totals }
+import ./read_picture { hanging }
+import ./read_results { baseline_name, letters, table_lines, what_differs }
 
 with test_tabs
 
@@ -71,8 +73,8 @@ test "a shared baseline of another length has its totals compared, but no ball o
   expect baseline_name(tab) == "Shared" and letters(tab) == ""
   expect what_differs(tab)
     == ["The row: 5 balls → 4 balls", "Balls lifted: 1 → 2", "Angle: 30° → 5°"]
-  expect figures(tab, "#baseline") == "98 / 0 / 2 / 0"
-    and figures(tab, "#latest") == "25 / 0 / 12 / 63"
+  expect totals(tab, within: "#baseline") == "98 / 0 / 2 / 0"
+    and totals(tab, within: "#latest") == "25 / 0 / 12 / 63"
   expect table_lines(tab, "changes") == [
     "Went on 98% 25% −73",
     "Came back 0% 0% 0",
@@ -85,13 +87,13 @@ test "a shared baseline of another length has its totals compared, but no ball o
 test "a shared result meets no challenge, even once it's kept, until it's rehung" {
   set_time_limit(120s)
   tab = open_to_impact("/?row={classic}&vs={rebound}")
-  expect figures(tab, "#baseline") == "18 / 81 / 1"
+  expect totals(tab, within: "#baseline") == "18 / 81 / 1"
   expect table_lines(tab, "changes")
     == ["Went on 18% 98% +80", "Came back 81% 0% −81", "Became heat 1% 2% +1"]
   wait(4s)
   tab.click("Keep the shared result")
   wait(4s)
-  expect baseline_name(tab) == "A" and figures(tab, "#result-a") == "18 / 81 / 1"
+  expect baseline_name(tab) == "A" and totals(tab, within: "#result-a") == "18 / 81 / 1"
   expect tab.is_visible("0 of 5") and not tab.is_visible("Keep the shared result")
 
   tab.click("Rehang A")
@@ -109,7 +111,7 @@ test "a baseline that's unreadable or has no impact gets a warning, and the row 
   )
   tab = open_to_impact("/?row={classic}&vs={code}")
   expect tab.is_visible("That link’s baseline {fault}, so there’s no comparison.")
-  expect baseline_name(tab) is none and figures(tab, ".chart") == "98 / 0 / 2"
+  expect baseline_name(tab) is none and totals(tab) == "98 / 0 / 2"
   expect tab.address() == "/?row={classic}"
 }
 
@@ -149,7 +151,7 @@ test "with less motion, a link shows its baseline and waits to be swung" {
   tab = open_blank_tab()
   tab.set_reduced_motion(true)
   tab.visit("/?row={classic}&vs={rebound}")
-  expect figures(tab, "#baseline") == "18 / 81 / 1"
+  expect totals(tab, within: "#baseline") == "18 / 81 / 1"
   expect tab.is_visible("There’s no swing to compare yet. Press Swing.")
 }
 

@@ -1,5 +1,5 @@
 import test_tabs { css, open_blank_tab, open_tab, wait }
-import ./reading { hanging }
+import ./read_picture { hanging }
 
 with test_tabs
 

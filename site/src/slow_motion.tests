@@ -1,6 +1,6 @@
 import test_tabs { css, open_tab, wait }
 import ./driving { open_classic }
-import ./reading { ball_x, numbers }
+import ./read_picture { ball_x, numbers }
 
 with test_tabs
 

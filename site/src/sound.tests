@@ -6,7 +6,7 @@ import ./driving { choose_impact, classic, open_page, swing_by, until_first_impa
 import ./lift { Ends }
 import ./link
 import ./pulse { Pulse }
-import ./reading { ball_x }
+import ./read_picture { ball_x }
 import ./samples { any_material, are_near, drawn_close_row, drawn_setup, listed_pulses, ready_made }
 
 test "a swing plays through with the sound on, slowed or not" with test_tabs {

@@ -1,6 +1,7 @@
 import test_tabs { BrowserTab, css, wait }
-import ./driving { open_classic, open_page }
-import ./reading { ball_x, drag_first_ball, numbers }
+import ./driving { drag_first_ball, open_classic, open_page }
+import ./read_chart { arriving }
+import ./read_picture { ball_degrees, ball_x, is_all_in_picture, numbers }
 
 with test_tabs
 
@@ -30,7 +31,7 @@ test "a dragged ball is let go from the whole degree that Angle shows" {
   drag_first_ball(tab, 23.4)
   expect tab.value("Angle") == "23"
   wait(500ms)
-  expect tab.texts(css(".figures tbody :is(th, td)"))[1].starts_with("44.1 → ")
+  expect arriving(tab)[0] == "44.1"
 }
 
 test "a ball that is dragged back to its place doesn't swing" {
@@ -75,17 +76,13 @@ const whip = "left-1-25_steel-40-2_steel-23-2_steel-13-2_steel-7-2_steel-4-2"
 const long_whip =
   "right-1-17_steel-2-2_steel-3-2_steel-5-2_steel-8-2_steel-12-2_steel-18-2_steel-27-2_steel-40-2"
 
-// Watches a flight, and returns the greatest angle that the ball reached.
-fn watch_in_picture(tab: BrowserTab, ball: Int) -> F64 {
+// Watches a flight, which has to stay in the picture, and returns the greatest angle that the ball
+// reached.
+fn highest_in_flight(tab: BrowserTab, ball: Int) -> F64 {
   var highest = 0.0
   for _ in 0..12 {
-    picture = tab.bounding_box(css(".stage"))
-    for body in tab.bounding_boxes(css(".stage .body")) {
-      expect picture.x <= body.x and body.x + body.width <= picture.x + picture.width
-      expect picture.y <= body.y and body.y + body.height <= picture.y + picture.height
-    }
-
-    highest = max(highest, numbers(tab, "#ball-{ball}", "transform")[2].abs())
+    expect is_all_in_picture(tab)
+    highest = max(highest, ball_degrees(tab, ball).abs())
     wait(33ms)
   }
 
@@ -98,7 +95,7 @@ test "a ball that's whipped high stays wholly in the picture on a phone" {
   tab = open_page("/?row={row}", frame_rate: 30, window: (each(360, 390), 800))
   tab.click("Off")
   wait(1s)
-  expect watch_in_picture(tab, ball).is_near(degrees, 2.0)
+  expect highest_in_flight(tab, ball).is_near(degrees, 2.0)
 }
 
 // A test skips the camera's glide, which takes 0.3 s, so this looks at when that begins.

@@ -1,6 +1,6 @@
 import test_tabs { css, open_blank_tab, open_tab, wait }
 import ./driving { open_page, open_swung, open_to_impact, swing_by }
-import ./reading { figures }
+import ./read_chart { totals }
 
 with test_tabs
 
@@ -48,7 +48,7 @@ test "a swing from both ends meets no challenge, but can be kept" {
     each(("_steel-10-0".repeat(5), "49 / 50 / 1"), ("_clay-10-0".repeat(2), "1 / 1 / 98"))
   tab = open_page("/?row=both-1-30{row}", frame_rate: 20)
   wait(8s)
-  expect figures(tab, ".chart") == shares and not tab.is_visible("Into impact 1")
+  expect totals(tab) == shares and not tab.is_visible("Into impact 1")
   expect tab.is_visible("0 of 5") and not tab.is_disabled("Keep")
 }
 

@@ -4,7 +4,8 @@ import ./cradle { max_balls, min_balls }
 import ./driving { choose_impact, open_swung }
 import ./lift { Ends }
 import ./link
-import ./reading { numbers, totals }
+import ./read_chart { totals }
+import ./read_picture { numbers }
 import ./samples { drawn_row, drawn_setup }
 
 with test_tabs
@@ -27,7 +28,7 @@ test "the contacts of Odds and ends show all their heat, in its first impact and
   ]
 
   choose_impact(tab, 2)
-  expect totals(tab) == ["42% went on", "0% came back", "58% became heat"]
+  expect totals(tab) == "42 / 0 / 58"
   expect under_contacts(tab) == [
     "through, 25% on, 3% heat, 5% trails",
     "split, 32% on, 7% heat, 6% trails",
@@ -40,7 +41,7 @@ test "the heat between two balls that were lifted together is all shown, from ei
   expected: List<Text> = ["died, 5% on, 62% heat", "split, 32% on, 13% back, 5% trails"]
   tab = open_swung("/?row=left-2-30_clay-10-0_steel-10-0_steel-40-0")
   expect under_contacts(tab) == expected
-  expect totals(tab) == ["37% went on", "0% came back", "63% became heat"]
+  expect totals(tab) == "37 / 0 / 63"
 
   mirror = open_swung("/?row=right-2-30_steel-40-0_steel-10-0_clay-10-0")
   expect under_contacts(mirror) == expected.reversed()
@@ -50,7 +51,7 @@ test "a contact that made nearly all of the heat isn't quiet, in the chart or in
   tab = open_swung("/?row=right-1-37_clay-7-1_steel-30-0_steel-5-0")
   choose_impact(tab, 2)
   expect under_contacts(tab) == ["died, 12% heat", "back, 1% on, 54% back, 1% heat"]
-  expect totals(tab) == ["0% went on", "88% came back", "12% became heat"]
+  expect totals(tab) == "0 / 88 / 12"
   expect tab.texts(css(".headline")) == ["The pulse turned back at 2–3 and mostly died at 1–2."]
 
   mark = css(".entries li:nth-child(2) .mark:first-child")
@@ -61,7 +62,7 @@ test "a contact that made nearly all of the heat isn't quiet, in the chart or in
 test "a verdict and the headline go by all of a contact's heat" {
   tab = open_swung("/?row=left-2-40_wood-2-10_wood-2-1_steel-10-0")
   expect under_contacts(tab) == ["split, 38% on, 18% heat", "through, 61% on, 12% heat"]
-  expect totals(tab) == ["61% went on", "9% came back", "30% became heat"]
+  expect totals(tab) == "61 / 9 / 30"
   expect tab.texts(css(".headline")) == ["The pulse split at 1–2."]
 }
 
@@ -69,7 +70,7 @@ test "a verdict and the headline go by all of a contact's heat" {
 test "a quiet contact still shows its heat" {
   tab = open_swung("/?row=left-1-24_steel-2-0_rubber-38-0_wood-25-8_clay-2-0_steel-40-3_clay-14-7")
   choose_impact(tab, 2)
-  expect totals(tab) == ["0% went on", "71% came back", "29% became heat"]
+  expect totals(tab) == "0 / 71 / 29"
   expect under_contacts(tab) == [
     "back, 9% on, 70% back, 14% heat",
     "through, 9% on, 1% heat",
@@ -119,7 +120,7 @@ test "a slow pulse in a heavy ball is followed into the ball that it's touching"
   expect under_contacts(tab)
     == ["back, 18% on, 81% back, 1% heat", "died, 6% on, 9% heat, 3% trails"]
 
-  expect totals(tab) == ["9% went on", "81% came back", "10% became heat"]
+  expect totals(tab) == "9 / 81 / 10"
 }
 
 // Ball 3 has three quarters of the energy, and is heading left. Ball 1 comes the other way with
