@@ -3,6 +3,7 @@ import test_tabs { BrowserTab, css, open_tab, wait }
 import ./read_picture { ball_degrees, ball_x }
 
 pub const classic = "left-1-30_steel-10-0_steel-10-0_steel-10-0_steel-10-0_steel-10-0"
+pub const whip = "left-1-25_steel-40-2_steel-23-2_steel-13-2_steel-7-2_steel-4-2"
 
 // A lift takes 0.8 s and the fall takes 0.18 s, so by now a swing's first impact has begun.
 pub const until_first_impact = 1100ms
