@@ -1,5 +1,5 @@
 // Works out an impact in very short steps. At each step the chain of contacts says how hard each
-// would push, the ledger makes those pushes, and a recorder takes a frame if one is due.
+// would push, the ledger makes those pushes, and a frame is added to the film if one is due.
 import ./ball { Ball }
 import ./chain { Chain }
 import ./ledger {
@@ -47,16 +47,16 @@ pub fn resolve(balls: [Ball], bodies: [Body], clearances: [F64]) -> Impact {
   claim result.balls == balls and result.before == bodies
 
   var chain = Chain(balls, clearances), ledger = Ledger(bodies)
-  var recorder = Recorder(chain, ledger)
-  while not recorder.is_over {
-    invariant ledger.before == bodies and has_recorded(recorder, ledger)
+  var film = Film(chain, ledger)
+  while not film.is_over {
+    invariant ledger.before == bodies and is_film_of(film, ledger)
 
     chain.advance(ledger.bodies)
     push_in_turn(edit chain, edit ledger)
-    recorder.watch(chain, ledger)
+    film.follow(chain, ledger)
   }
 
-  recorder.finish(balls, ledger)
+  film.finish(balls, ledger)
 }
 
 fn push_in_turn(edit chain: Chain, edit ledger: Ledger) {
@@ -74,8 +74,8 @@ fn push_in_turn(edit chain: Chain, edit ledger: Ledger) {
   }
 }
 
-// Takes an impact's frames, and notices when it's over.
-pub type Recorder {
+// The frames of an impact so far, and whether it's over.
+pub type Film {
   pub readonly is_over: Bool = false,
   frames: List<Frame>,
   // The fastest that any two balls have met so far, and the energy that the impact began with.
@@ -84,8 +84,8 @@ pub type Recorder {
 }
 
 // The frames are a lawful history of this ledger, which is up to date if the impact is over.
-pub spec fn has_recorded(recorder: Recorder, ledger: Ledger) -> Bool {
-  frames = recorder.frames
+pub spec fn is_film_of(film: Film, ledger: Ledger) -> Bool {
+  frames = film.frames
   frames.size >= 1
     and frames[0].bodies == ledger.before
     and (every frame in frames { is_balanced(frame, ledger.before) })
@@ -94,12 +94,11 @@ pub spec fn has_recorded(recorder: Recorder, ledger: Ledger) -> Bool {
     })
     and (every i in 1..frames.size { has_no_pull(frames[i - 1].bodies, frames[i].bodies) })
     and has_no_pull(frames[frames.size - 1].bodies, ledger.bodies)
-    and (not recorder.is_over
-      or (frames.size >= 2 and frames[frames.size - 1].bodies == ledger.bodies))
+    and (not film.is_over or (frames.size >= 2 and frames[frames.size - 1].bodies == ledger.bodies))
 }
 
-pub fn Recorder.new(chain: Chain, ledger: Ledger) -> Recorder {
-  Recorder {
+pub fn Film.new(chain: Chain, ledger: Ledger) -> Film {
+  Film {
     frames: [frame_of(chain, ledger)],
     speed: chain.meeting_speed(ledger.bodies),
     joules: ledger.bodies.sum(body => body.joules()),
@@ -107,9 +106,9 @@ pub fn Recorder.new(chain: Chain, ledger: Ledger) -> Recorder {
 }
 
 // Call this at the end of each step.
-pub fn Recorder.watch(edit self, chain: Chain, ledger: Ledger) {
-  proved require has_recorded(self, ledger)
-  claim has_recorded(self, ledger)
+pub fn Film.follow(edit self, chain: Chain, ledger: Ledger) {
+  proved require is_film_of(self, ledger)
+  claim is_film_of(self, ledger)
 
   @speed = max(@speed, chain.meeting_speed(ledger.bodies))
   @is_over = chain.is_over(ledger.bodies, @speed, @joules)
@@ -118,8 +117,8 @@ pub fn Recorder.watch(edit self, chain: Chain, ledger: Ledger) {
   }
 }
 
-pub fn Recorder.finish(take self, balls: [Ball], ledger: Ledger) -> Impact {
-  proved require @is_over and has_recorded(self, ledger) and are_bodies_of(balls, ledger.before)
+pub fn Film.finish(take self, balls: [Ball], ledger: Ledger) -> Impact {
+  proved require @is_over and is_film_of(self, ledger) and are_bodies_of(balls, ledger.before)
   claim result.balls == balls and result.before == ledger.before and result.after == ledger.bodies
 
   prove every i in 0..ledger.accounts.size {

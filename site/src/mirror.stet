@@ -7,7 +7,7 @@
 // finds that it `is_mirrored`, it uses the `resolve` and `give_way` here, which treat twins alike.
 import ./ball { Ball, gap_nanometers }
 import ./chain { Chain }
-import ./impact { Impact, Recorder, has_recorded }
+import ./impact { Film, Impact, is_film_of }
 import ./leaning { are_apart, are_only_pushed }
 import ./ledger { Amount, Body, Ledger, Percent, are_bodies_of, is_later }
 
@@ -64,16 +64,16 @@ pub fn resolve(balls: [Ball], bodies: [Body], clearances: [F64]) -> Impact {
   claim result.balls == balls and result.before == bodies and move_as_twins(result.after)
 
   var chain = Chain(balls, clearances), ledger = Ledger(bodies)
-  var recorder = Recorder(chain, ledger)
-  while not recorder.is_over {
-    invariant ledger.before == bodies and has_recorded(recorder, ledger)
+  var film = Film(chain, ledger)
+  while not film.is_over {
+    invariant ledger.before == bodies and is_film_of(film, ledger)
 
     chain.advance(ledger.bodies)
     push_in_pairs(edit chain, edit ledger)
-    recorder.watch(chain, ledger)
+    film.follow(chain, ledger)
   }
 
-  recorder.finish(balls, ledger)
+  film.finish(balls, ledger)
 }
 
 // Only the contacts of the left half take turns, and each acts for its twin too.

@@ -1,5 +1,5 @@
-// Reads an impact as a pulse: where its energy was at each moment, and what became of
-// it at each contact. Every energy here is a share of what the balls had as the impact began.
+// Reads an impact as a pulse: where its energy was at each moment, and what became of it at each
+// contact. Every energy here is a share of what the balls had as the impact began.
 import ./ball { Ball }
 import ./impact { Frame, Impact }
 import ./instant { Instant }
