@@ -52,10 +52,12 @@ test "a replay puts the balls back for a while, and then the swing goes on from 
 }
 
 // Ball 1 gives 63.7% to a ball four times its weight. The clay gets 0.326 of that, 0.49 of it is
-// lost, and 0.184 stays with ball 2.
+// lost, and 0.184 stays with ball 2. This is README.md's first swing.
 test "the chart shows a pulse that splits and then dies" {
   tab = open_tab("/?row=left-1-40_steel-10-0_steel-40-3_clay-40-0")
   wait(1500ms)
+  expect tab.texts(css(".headline"))
+    == ["The pulse split at 1–2 and mostly died at 2–3. 36% came back."]
   expect tab.texts(css(".verdicts strong")) == ["split", "died"]
   expect tab.texts(css(".lanes li")) == ["1 100 g", "2 400 g", "3 400 g"]
   expect tab.attribute(css(".entries .mark:nth-child(2)"), "aria-label") == "mostly died"
