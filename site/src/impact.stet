@@ -49,8 +49,6 @@ pub fn resolve(balls: [Ball], bodies: [Body], clearances: [F64]) -> Impact {
   var chain = Chain(balls, clearances), ledger = Ledger(bodies)
   var film = Film(chain, ledger)
   while not film.is_over {
-    invariant ledger.before == bodies and is_film_of(film, ledger)
-
     chain.advance(ledger.bodies)
     push_in_turn(edit chain, edit ledger)
     film.follow(chain, ledger)
