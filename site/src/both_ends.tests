@@ -1,6 +1,9 @@
 // Swings with a hand at each end of the row, as the page shows them.
 import test_tabs { BrowserTab, css, open_tab, wait }
-import ./driving { choose_impact, classic, drag_first_ball, open_classic, open_kept, open_swung, open_to_impact, swing_by, until_first_impact }
+import ./driving {
+  choose_impact, classic, drag_first_ball, open_classic, open_kept, open_swung, open_to_impact,
+  swing_by, until_first_impact,
+}
 import ./read_chart { arriving, totals, velocities }
 import ./read_picture { ball_x }
 import ./read_results { baseline_name, letters, what_differs }

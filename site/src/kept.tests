@@ -1,5 +1,8 @@
 import test_tabs { BrowserTab, css, open_tab, role, wait }
-import ./driving { choose_impact, classic, follow_link, make_third_ball, open_kept, open_swung, swing_by, until_first_impact }
+import ./driving {
+  choose_impact, classic, follow_link, make_third_ball, open_kept, open_swung, swing_by,
+  until_first_impact,
+}
 import ./read_chart { leaving, totals }
 import ./read_picture { hanging }
 import ./read_results { baseline_name, letters }
